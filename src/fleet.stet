@@ -1,0 +1,81 @@
+// All that the fleet planner supplies, with names turned into positions and dates into days.
+// Day 0 is the first of the month that's being planned.
+import time
+import ./network { Km, Length, Network, Station }
+
+// Positions in the lists of a `Fleet`.
+pub type DutyId = Size
+pub type InspectionId = Size
+
+pub type Interval = Int where 1 <= it <= 1_000_000_000
+pub type WorkshopDays = Int where 1 <= it <= 366
+pub type BayCount = Int where it >= 0
+
+// At least one of the two limits is given.
+pub data Inspection {
+  name: Text,
+  limit_km: Length?,
+  limit_days: Interval?,
+  workshop_days: WorkshopDays,
+}
+
+// How far a train has run since one inspection, and the day on which that ended.
+pub data Counter { km: Int, done_on: Int }
+
+// What a train does during one day. `days_left` counts the days of a visit after this one, so the
+// inspection is finished on the day when it's 0.
+pub type Task = spare | duty(DutyId) | visit(inspection: InspectionId, days_left: Size)
+
+// A train on the night before the month. It has a counter for each of the fleet's inspections.
+pub data Train {
+  name: Text,
+  class: Text,
+  station: Station,
+  counters: List<Counter>,
+  last_task: Task = :spare,
+}
+
+pub type Weekday = mon | tue | wed | thu | fri | sat | sun
+
+// `suits` has an entry for each of the fleet's trains.
+pub data Duty {
+  name: Text,
+  from: Station,
+  to: Station,
+  km: Length,
+  suits: List<Bool>,
+  weekdays: List<Weekday>,
+}
+
+pub data Day { date: time.Date, bays: BayCount, duties: List<DutyId> }
+
+// `days` goes on past the month's `month_days`, so that the plan looks ahead.
+pub data Fleet {
+  network: Network,
+  inspections: List<Inspection>,
+  trains: List<Train>,
+  duties: List<Duty>,
+  days: List<Day>,
+  month_days: Size,
+}
+
+// The task that has to follow this one, if it's a visit that isn't over.
+pub fn Task.sequel(self) -> Task? {
+  if self is :visit(inspection, days_left) and days_left > 0 {
+    return :visit(inspection, days_left - 1)
+  }
+
+  none
+}
+
+// The task for the first day of a visit.
+pub fn Fleet.start_of_visit(self, inspection: InspectionId) -> Task {
+  :visit(inspection, @inspections[inspection].workshop_days - 1)
+}
+
+// These two are negative once the limit is passed, and none if there's no such limit.
+pub fn Inspection.km_left(self, counter: Counter) -> Int? { (try @limit_km) - counter.km }
+
+pub fn Inspection.days_left(self, counter: Counter, day: Int) -> Int? {
+  counter.done_on + (try @limit_days) - day
+}

@@ -1,0 +1,194 @@
+// Checks the sheets against each other, and builds a `Fleet` from them.
+import csv
+import time
+import ./fleet {
+  BayCount, Counter, Day, Duty, DutyId, Fleet, Inspection, Interval, Train, Weekday, WorkshopDays,
+}
+import ./network as railway { Km, Length, Line, Network, Station }
+import ./sheets { Invalid, Place, Sheets }
+
+// Without a look past the month's end, the plan could leave every train due on the 1st.
+const lookahead_days = 14
+
+data WorkshopRow { station: Name, from: time.Date, bays: BayCount }
+data LineRow { from: Name, to: Name, km: Length }
+
+data InspectionRow {
+  inspection: Name,
+  limit_km: Length?,
+  limit_days: Interval?,
+  workshop_days: WorkshopDays,
+}
+
+data TrainRow { train: Name, class: Name, station: Name }
+data CounterRow { train: Name, inspection: Name, km: Km, done: time.Date }
+data DutyRow { duty: Name, from: Name, to: Name, km: Length, classes: Text, days: Text }
+
+type Name = Text where not it.is_empty(), "can't be blank"
+
+WorkshopRow is csv.Csv
+LineRow is csv.Csv
+InspectionRow is csv.Csv
+TrainRow is csv.Csv
+CounterRow is csv.Csv
+DutyRow is csv.Csv
+
+pub fn read_fleet(source: Sheets, month: time.YearMonth) -> Fleet {
+  first_day = month.first_day()
+  workshop = read_workshop(source, first_day)
+  network = read_network(source, workshop[0].station)
+  inspections = read_inspections(source)
+  var trains = read_trains(source, network)
+  read_counters(source, edit trains, inspections, first_day)
+  duties = read_duties(source, network, trains)
+
+  // Every visit that begins in the month has to end within the plan.
+  month_days = month.last_day().day
+  var day_count = month_days + lookahead_days
+  for inspection in inspections {
+    day_count = max(day_count, month_days + inspection.workshop_days)
+  }
+
+  days = List.filled_by(day_count, day => {
+    date = first_day.plus_days(day) else panic("the month is before 9998")
+    day_of(date, workshop, duties)
+  })
+
+  Fleet { network, inspections, trains, duties, days, month_days }
+}
+
+fn day_of(date: time.Date, workshop: [WorkshopRow], duties: [Duty]) -> Day {
+  current = workshop.last_where(row => row.from <= date) else panic("the first row is early enough")
+  weekday = Weekday.all[date.weekday() - 1]
+  var running = List<DutyId>()
+  for id, duty in duties {
+    if duty.weekdays.has(weekday) { running.push(id) }
+  }
+
+  Day { date, bays: current.bays, duties: running }
+}
+
+// Returns rows in order of date, of which the first applies by `first_day`.
+fn read_workshop(source: Sheets, first_day: time.Date) -> List<WorkshopRow> {
+  var rows = List<WorkshopRow>()
+  for (place, row) in source.rows<WorkshopRow>(:workshop) {
+    if rows.last() is some(above) {
+      if row.station != above.station { fail place.invalid("there can be only one workshop") }
+      if row.from <= above.from {
+        fail place.invalid("the date must be later than the one above")
+      }
+    }
+
+    rows.push(row)
+  }
+
+  if not rows.any(row => row.from <= first_day) {
+    fail Invalid { sheet: :workshop, message: "no row gives the bays on {first_day}" }
+  }
+
+  rows
+}
+
+fn read_network(source: Sheets, workshop_name: Str) -> Network {
+  lines =
+    source.rows<LineRow>(:lines).map(((_, row)) => Line { from: row.from, to: row.to, km: row.km })
+  Network(workshop_name, lines) catch e {
+    message = match e {
+      :none_between(from, to) => "no route joins {from} and {to}"
+      :too_long(from, to) => "the route from {from} to {to} is over a billion km"
+    }
+
+    fail Invalid { sheet: :lines, message }
+  }
+}
+
+fn read_inspections(source: Sheets) -> List<Inspection> {
+  var names = Set<Text>()
+  source.rows<InspectionRow>(:inspections).map(((place, row)) => {
+    declare(edit names, row.inspection, place)
+    if row.limit_km is none and row.limit_days is none {
+      fail place.invalid("give limit_km, limit_days or both")
+    }
+
+    Inspection {
+      name: row.inspection,
+      limit_km: row.limit_km,
+      limit_days: row.limit_days,
+      workshop_days: row.workshop_days,
+    }
+  })
+}
+
+// The trains have no counters until `read_counters` adds them.
+fn read_trains(source: Sheets, network: Network) -> List<Train> {
+  var names = Set<Text>()
+  source.rows<TrainRow>(:trains).map(((place, row)) => {
+    declare(edit names, row.train, place)
+    if row.class.words().count() != 1 { fail place.invalid("a class must be one word") }
+    station = station_named(network, row.station, place)
+    Train { name: row.train, class: row.class, station, counters: [] }
+  })
+}
+
+fn read_counters(
+  source: Sheets,
+  edit trains: [Train],
+  inspections: [Inspection],
+  first_day: time.Date,
+) {
+  var counters = Map<(Size, Size), Counter>()
+  for (place, row) in source.rows<CounterRow>(:counters) {
+    train = trains.find_where(known => known.name == row.train)
+      else fail place.invalid("train {row.train} isn't in trains.csv")
+    inspection = inspections.find_where(known => known.name == row.inspection)
+      else fail place.invalid("inspection {row.inspection} isn't in inspections.csv")
+    if counters.has((train, inspection)) {
+      fail place.invalid("{row.train} already has a counter for {row.inspection}")
+    }
+
+    counter = Counter { km: row.km, done_on: time.days_between(first_day, row.done) }
+    if counter.done_on >= 0 { fail place.invalid("done must be before {first_day}") }
+    counters[(train, inspection)] = counter
+  }
+
+  for id, edit train in trains {
+    for kind, inspection in inspections {
+      train.counters.push(counters.get((id, kind)) else fail Invalid {
+        sheet: :counters,
+        message: "{train.name} has no counter for {inspection.name}",
+      })
+    }
+  }
+}
+
+fn read_duties(source: Sheets, network: Network, trains: [Train]) -> List<Duty> {
+  var names = Set<Text>()
+  source.rows<DutyRow>(:duties).map(((place, row)) => {
+    declare(edit names, row.duty, place)
+    Duty {
+      name: row.duty,
+      from: station_named(network, row.from, place),
+      to: station_named(network, row.to, place),
+      km: row.km,
+      suits: trains.map(train => row.classes.is_empty() or row.classes.words().has(train.class)),
+      weekdays: read_weekdays(row.days, place),
+    }
+  })
+}
+
+fn read_weekdays(cell: Str, place: Place) -> List<Weekday> {
+  if cell.is_empty() { return copy Weekday.all }
+  cell.words().map(word => {
+    Weekday.from_name(word.lower_ascii())
+      else fail place.invalid("{word} isn't one of Mon Tue Wed Thu Fri Sat Sun")
+  })
+}
+
+fn station_named(network: Network, name: Str, place: Place) -> Station {
+  network.find(name) else fail place.invalid("station {name} isn't in lines.csv")
+}
+
+fn declare(edit names: Set<Text>, name: Str, place: Place) {
+  if names.has(name) { fail place.invalid("{name} is listed twice") }
+  names.add(name)
+}

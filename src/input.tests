@@ -1,0 +1,84 @@
+import ./samples { Sample }
+
+fn refusal(sample: Sample) -> Text {
+  _ = sample.fleet() catch e { return "{e}" }
+  "accepted"
+}
+
+test "names become positions, and dates become days" {
+  read = Sample {}.fleet()
+  expect read.month_days == 28 and read.days.size == 42
+  expect read.trains[1].station == 1
+  expect read.trains[0].counters
+    == [Counter { km: 1000, done_on: -1 }, Counter { km: 2000, done_on: -31 }]
+  expect read.duties[0].suits == [true, true] and read.duties[1].suits == [false, true]
+  expect read.days[1].duties == [0, 1] and read.days[2].duties == [0]
+  expect read.days[6].duties == [0] and read.days[7].duties == [0, 1]
+}
+
+test "a number of bays holds until the next row's date" {
+  read = Sample { workshop: "Depot,2027-02-01,2; Depot,2027-02-03,0; Depot,2027-02-04,1" }.fleet()
+  expect read.days[..5].map(day => day.bays) == [2, 2, 0, 1, 1]
+}
+
+test "the plan looks far enough ahead for the longest visit" {
+  expect Sample { inspections: "light,5000,30,1; heavy,100000,,40" }.fleet().days.size == 68
+}
+
+test "mistakes in the workshop and the lines" {
+  expect refusal(Sample { workshop: each("", "Depot,2027-02-02,1") })
+    == "workshop.csv: no row gives the bays on 2027-02-01"
+  expect refusal(Sample { workshop: "Depot,2027-01-01,1; City,2027-01-02,1" })
+    == "workshop.csv: line 3: there can be only one workshop"
+  expect refusal(Sample { workshop: "Depot,2027-01-01,1; Depot,2027-01-01,2" })
+    == "workshop.csv: line 3: the date must be later than the one above"
+  expect refusal(Sample { workshop: "Depot,2027-01-01,-1" })
+    == "workshop.csv: bays: must be at least 0, on line 2"
+  expect refusal(Sample { lines: "Town,City,5" }) == "lines.csv: no route joins Depot and Town"
+}
+
+test "mistakes in the inspections and the trains" {
+  expect refusal(Sample { inspections: "light,,,1" })
+    == "inspections.csv: line 2: give limit_km, limit_days or both"
+  expect refusal(Sample { inspections: "light,1,,1; light,2,,1" })
+    == "inspections.csv: line 3: light is listed twice"
+  expect refusal(Sample { trains: "T1,a,City; T1,a,City" })
+    == "trains.csv: line 3: T1 is listed twice"
+  expect refusal(Sample { trains: "T1,a b,City" }) == "trains.csv: line 2: a class must be one word"
+  expect refusal(Sample { trains: "T1,a,Town" })
+    == "trains.csv: line 2: station Town isn't in lines.csv"
+  expect refusal(Sample { trains: ",a,City" }) == "trains.csv: train: can't be blank, on line 2"
+}
+
+test "every train needs exactly one counter for each inspection" {
+  expect refusal(Sample { counters: "T1,light,0,2027-01-01" })
+    == "counters.csv: T1 has no counter for heavy"
+  expect refusal(Sample { counters: "T1,light,0,2027-01-01; T1,light,5,2027-01-01" })
+    == "counters.csv: line 3: T1 already has a counter for light"
+  expect refusal(Sample { counters: "T9,light,0,2027-01-01" })
+    == "counters.csv: line 2: train T9 isn't in trains.csv"
+  expect refusal(Sample { counters: "T1,roof,0,2027-01-01" })
+    == "counters.csv: line 2: inspection roof isn't in inspections.csv"
+}
+
+test "an inspection can't be dated in the future" {
+  expect refusal(Sample { counters: "T1,light,0,2072-01-01" })
+    == "counters.csv: line 2: done must be before 2027-02-01"
+}
+
+test "mistakes in the duties" {
+  expect refusal(Sample { duties: "a,City,City,5,,; a,City,City,5,," })
+    == "duties.csv: line 3: a is listed twice"
+  expect refusal(Sample { duties: "a,City,City,5,,Mon-Fri" })
+    == "duties.csv: line 2: Mon-Fri isn't one of Mon Tue Wed Thu Fri Sat Sun"
+  expect refusal(Sample { duties: "a,City,City,0,," })
+    == "duties.csv: km: must be 1 to 1000000000, on line 2"
+}
+
+test "a sheet needs its header" {
+  text = each("", "Depot,City,100\n")
+  expect Sheets(_ => text).rows<LineRow>(:lines) fails Invalid {
+    sheet: :lines,
+    message: "the header has no column named from",
+  }
+}

@@ -1,0 +1,42 @@
+// Small inputs for the tests of other modules. February 2027 begins on a Monday.
+import time
+import ./fleet { Fleet }
+import ./input
+import ./sheets { Sheet, Sheets }
+
+table header(sheet: Sheet) -> Str {
+  :workshop    => "station,from,bays"
+  :lines       => "from,to,km"
+  :inspections => "inspection,limit_km,limit_days,workshop_days"
+  :trains      => "train,class,station"
+  :counters    => "train,inspection,km,done"
+  :duties      => "duty,from,to,km,classes,days"
+}
+
+// The rows of each sheet, with semicolons between them.
+pub data Sample {
+  workshop: Text = "Depot,2027-01-01,1",
+  lines: Text = "Depot,City,100",
+  inspections: Text = "light,5000,30,1; heavy,100000,,2",
+  trains: Text = "T1,single,Depot; T2,duplex,City",
+  counters: Text = "T1,light,1000,2027-01-31; T1,heavy,2000,2027-01-01;"
+    + "T2,light,0,2027-01-20; T2,heavy,0,2027-01-01",
+  duties: Text = "out,Depot,City,500,,; back,City,Depot,700,duplex,Mon Tue",
+}
+
+pub fn Sample.text(self, sheet: Sheet) -> Text {
+  rows = match sheet {
+    :workshop => @workshop
+    :lines => @lines
+    :inspections => @inspections
+    :trains => @trains
+    :counters => @counters
+    :duties => @duties
+  }
+
+  "{header(sheet)};{rows};".replace(";", "\n")
+}
+
+pub fn Sample.fleet(self) -> Fleet {
+  input.read_fleet(Sheets(sheet => @text(sheet)), time.YearMonth { year: 2027, month: 2 })
+}
