@@ -79,3 +79,9 @@ pub fn Inspection.km_left(self, counter: Counter) -> Int? { (try @limit_km) - co
 pub fn Inspection.days_left(self, counter: Counter, day: Int) -> Int? {
   counter.done_on + (try @limit_days) - day
 }
+
+// A train may run right up to a distance limit, and all through the last day of a calendar limit.
+pub fn Inspection.is_passed(self, counter: Counter, day: Int) -> Bool {
+  (@limit_km is some(km) and counter.km > km)
+    or (@limit_days is some(days) and day - counter.done_on > days)
+}

@@ -4,7 +4,7 @@ import time
 import ./fleet {
   BayCount, Counter, Day, Duty, DutyId, Fleet, Inspection, Interval, Train, Weekday, WorkshopDays,
 }
-import ./network as railway { Km, Length, Line, Network, Station }
+import ./network { Km, Length, Line, Network, Station }
 import ./sheets { Invalid, Place, Sheets }
 
 // Without a look past the month's end, the plan could leave every train due on the 1st.

@@ -47,7 +47,16 @@ pub fn Network.new(workshop_name: Str, lines: [Line]) -> Network {
 pub fn Network.find(self, name: Str) -> Station? { @names.find_where(known => known == name) }
 
 // The length of the shortest route.
-pub fn Network.distance(self, from: Station, to: Station) -> Km { @distances[from][to] }
+pub fn Network.distance(self, from: Station, to: Station) -> Km {
+  claim result == @route_km(from, to)
+
+  @distances[from][to]
+}
+
+pub spec fn Network.route_km(self, from: Station, to: Station) -> Int {
+  row = @distances.get(from) else return 0
+  row.get(to) else 0
+}
 
 fn number_of(edit numbers: Map<Text, Int>, name: Str) -> Int {
   next = numbers.size

@@ -1,7 +1,9 @@
 // Small inputs for the tests of other modules. February 2027 begins on a Monday.
 import time
-import ./fleet { Fleet }
+import ./fleet { Fleet, Task }
 import ./input
+import ./network { Station }
+import ./roster { Turn }
 import ./sheets { Sheet, Sheets }
 
 table header(sheet: Sheet) -> Str {
@@ -40,3 +42,20 @@ pub fn Sample.text(self, sheet: Sheet) -> Text {
 pub fn Sample.fleet(self) -> Fleet {
   input.read_fleet(Sheets(sheet => @text(sheet)), time.YearMonth { year: 2027, month: 2 })
 }
+
+// A plan in which every train stands where it is.
+pub fn idle_turns(fleet: Fleet) -> List<List<Turn>> {
+  fleet.trains.map(train => List.filled(fleet.days.size, Turn {
+    task: :spare,
+    night: train.station,
+  }))
+}
+
+// Gives a train a task, and leaves it standing at `night` from then on.
+pub fn set_turn(edit turns: [Turn], day: Size, task: Task, night: Station) {
+  for edit turn in turns[day..] { turn = Turn { task: :spare, night } }
+  turns[day].task = task
+}
+
+pub const depot: Station = 0
+pub const city: Station = 1

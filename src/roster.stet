@@ -1,0 +1,84 @@
+// What one train does on each day, and the places, distances and counters that follow from that.
+// The rules and the report both read a plan through this module. The planner keeps its own count.
+import ./fleet { Counter, Fleet, InspectionId, Task, Train }
+import ./network { Km, Station }
+
+// One day of one train. If the task doesn't end at `night`, the train runs there empty that
+// evening.
+pub data Turn { task: Task, night: Station }
+
+// `id` is the train's position in the fleet.
+pub data Roster { fleet: read Fleet, id: Size, turns: [Turn] }
+
+pub fn Roster.train(self) -> read Train { @fleet.trains[@id] }
+
+pub fn Roster.task_before(self, day: Size) -> Task {
+  if day == 0 { @train().last_task } else { @turns[day - 1].task }
+}
+
+// Where the train spent the night before `day`.
+pub fn Roster.morning(self, day: Size) -> Station {
+  if day == 0 { @train().station } else { @turns[day - 1].night }
+}
+
+// Where the day's task ends.
+pub fn Roster.evening(self, day: Size) -> Station {
+  if @turns[day].task is :duty(duty) { @fleet.duties[duty].to } else { @morning(day) }
+}
+
+pub fn Roster.duty_km(self, day: Size) -> Km {
+  if @turns[day].task is :duty(duty) { @fleet.duties[duty].km } else { 0 }
+}
+
+pub fn Roster.empty_km(self, day: Size) -> Km {
+  @fleet.network.distance(@evening(day), @turns[day].night)
+}
+
+pub fn Roster.km(self, day: Size) -> Int { @duty_km(day) + @empty_km(day) }
+
+// One of the train's counters on the morning of `day`.
+pub fn Roster.counter(self, inspection: InspectionId, day: Size) -> Counter {
+  // A counter holds all that the train has run since this inspection was last finished.
+  claim @is_counter(inspection, day, result)
+
+  var counter = @train().counters[inspection]
+  for past in 0..day {
+    invariant @is_counter(inspection, past, counter)
+
+    if @turns[past].task == :visit(inspection, 0) { counter = Counter { km: 0, done_on: past } }
+    counter.km += @km(past)
+  }
+
+  counter
+}
+
+// Whether the train stands outside the workshop on `day`, with this inspection past a limit.
+pub fn Roster.is_overdue(self, inspection: InspectionId, day: Size) -> Bool {
+  @turns[day].task is not :visit(_, _)
+    and @fleet.inspections[inspection].is_passed(@counter(inspection, day), day)
+}
+
+spec fn Roster.is_counter(self, inspection: InspectionId, day: Size, counter: Counter) -> Bool {
+  opening = @train().counters[inspection]
+  if @turns[..day].find_last_where(turn => turn.task == :visit(inspection, 0)) is some(finished) {
+    counter.done_on == finished and counter.km == @km_between(finished, day)
+  } else {
+    counter.done_on == opening.done_on and counter.km == opening.km + @km_between(0, day)
+  }
+}
+
+spec fn Roster.km_between(self, from: Size, to: Size) -> Int {
+  if to <= from { 0 } else { @km_between(from, to - 1) + @km_run(to - 1) }
+}
+
+// A spec needs a value for every input, so a day, a duty or a station that doesn't exist adds 0.
+spec fn Roster.km_run(self, day: Size) -> Int {
+  turn = @turns.get(day) else return 0
+  if turn.task is :duty(id) {
+    duty = @fleet.duties.get(id) else return 0
+    return duty.km + @fleet.network.route_km(duty.to, turn.night)
+  }
+
+  train = @fleet.trains.get(@id) else return 0
+  @fleet.network.route_km(if day == 0 { train.station } else { @turns[day - 1].night }, turn.night)
+}

@@ -1,0 +1,88 @@
+import ./fleet { Counter, Task }
+import ./samples { Sample, city, depot, idle_turns, set_turn }
+
+const out: Task = :duty(0)
+const back: Task = :duty(1)
+const light: Task = :visit(0, 0)
+const heavy_begins: Task = :visit(1, 1)
+const heavy_ends: Task = :visit(1, 0)
+
+// Each step is a train, a day, a task and where it spends the night.
+fn verdict(sample: Sample, steps: [(Size, Size, Task, Size)]) -> Rule? {
+  fleet = sample.fleet()
+  var turns = idle_turns(fleet)
+  for (train, day, task, night) in steps { set_turn(edit turns[train], day, task, night) }
+  broken_rule(fleet, turns)
+}
+
+test "a plan needs every train on every day" {
+  fleet = Sample {}.fleet()
+  var turns = idle_turns(fleet)
+  if each(true, false) { turns.truncate(1) } else { turns[1].truncate(28) }
+  expect Plan(fleet, turns) fails :complete
+}
+
+test "a duty takes one suitable train, on the days that it runs" {
+  expect verdict(Sample {}, [(0, 0, out, city), (1, 0, back, depot)]) is none
+  expect verdict(Sample {}, [(1, 0, back, depot), (1, 1, out, city), (0, 1, out, city)])
+    == :one_train_per_duty
+  expect verdict(Sample {}, [(1, 2, back, depot)]) == :one_train_per_duty
+  expect verdict(Sample {}, [(0, 0, out, city), (0, 1, back, depot)]) == :suitable_trains
+}
+
+test "work starts where the train spent the night" {
+  task = each(out, light)
+  expect verdict(Sample {}, [(1, each(0, 1), task, city)]) == :starts_where_it_slept
+  expect verdict(Sample {}, [(1, 0, :spare, depot), (1, 1, task, city)]) is none
+}
+
+test "a visit can't be cut short at either end" {
+  expect verdict(Sample {}, [(0, 0, heavy_begins, depot), (0, 1, heavy_ends, depot)]) is none
+  expect verdict(Sample {}, [(0, 0, each(heavy_begins, heavy_ends), depot)]) == :whole_visits
+}
+
+test "a bay is taken for every day of a visit" {
+  day = each(1, 2)
+  expect verdict(Sample {}, [
+    (0, 0, heavy_begins, depot),
+    (0, 1, heavy_ends, depot),
+    (1, 0, :spare, depot),
+    (1, day, light, depot),
+  ]) == if day == 1 { :enough_bays } else { none }
+}
+
+test "a train may reach a distance limit, but not pass it, even empty" {
+  limit = each(1099, 1100)
+  sample = Sample { inspections: "light,{limit},,1; heavy,100000,,2" }
+  expect verdict(sample, [(0, 0, :spare, city)])
+    == if limit == 1099 { :within_limits } else { none }
+}
+
+test "a duty has to leave enough for the way to the workshop" {
+  limit = each(1599, 1600)
+  sample = Sample { inspections: "light,{limit},,1; heavy,100000,,2" }
+  expect verdict(sample, [(0, 0, out, city)])
+    == if limit == 1599 { :can_reach_workshop } else { none }
+}
+
+test "a train may run on the last day of a calendar limit, and then needs that inspection" {
+  expect verdict(Sample {}, [(0, 29, out, city)]) is none
+  expect verdict(Sample {}, [(0, 30, each(out, :spare), city)]) == :within_limits
+  expect verdict(Sample {}, [(0, 5, light, depot), (0, 30, out, city)]) is none
+  expect verdict(Sample {}, [
+    (0, 5, heavy_begins, depot),
+    (0, 6, heavy_ends, depot),
+    (0, 30, out, city),
+  ]) == :within_limits
+}
+
+test "a finished visit resets its own counter, before that evening's empty run" {
+  fleet = Sample {}.fleet()
+  var turns = idle_turns(fleet)
+  set_turn(edit turns[0], 0, heavy_begins, depot)
+  set_turn(edit turns[0], 1, heavy_ends, city)
+  plan = Plan(fleet, turns)
+  expect plan.roster(0).counter(1, 1) == Counter { km: 2000, done_on: -31 }
+  expect plan.roster(0).counter(1, 2) == Counter { km: 100, done_on: 1 }
+  expect plan.roster(0).counter(0, 2) == Counter { km: 1100, done_on: -1 }
+}
