@@ -50,10 +50,11 @@ pub fn Network.find(self, name: Str) -> Station? { @names.find_where(known => kn
 pub fn Network.distance(self, from: Station, to: Station) -> Km {
   claim result == @route_km(from, to)
 
-  @distances[from][to]
+  if from == to { 0 } else { @distances[from][to] }
 }
 
 pub spec fn Network.route_km(self, from: Station, to: Station) -> Int {
+  if from == to { return 0 }
   row = @distances.get(from) else return 0
   row.get(to) else 0
 }

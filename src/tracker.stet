@@ -1,0 +1,159 @@
+// Follows one train through the days for the planner, and says what it may do next.
+//
+// A train that has to start its next task elsewhere runs there empty at the first chance: on the
+// evening of its previous task, or of the first day if it has had none.
+import ./fleet { Counter, Fleet, Inspection, InspectionId, Task }
+import ./network { Km, Station, workshop }
+import ./roster { Turn }
+
+// The highest odometer reading and the last day that an inspection allows.
+pub data Due { km: Int, day: Int }
+
+const unlimited = Int.max_value()
+
+// `odometer` starts at 0 with the month. `dues` has an entry for each inspection, and `nearest`
+// caches their minimum, since the search asks for it on every day of every roster that it tries.
+pub type Tracker {
+  train: Size,
+  pub readonly station: Station,
+  pub readonly odometer: Int,
+  pub readonly dues: List<Due>,
+  nearest: Due,
+}
+  claim is_nearest(@nearest, @dues)
+
+pub fn Tracker.new(fleet: Fleet, train: Size) -> Tracker {
+  opening = fleet.trains[train]
+  dues = List.filled_by(fleet.inspections.size, id => {
+    due_after(fleet.inspections[id], opening.counters[id], 0)
+  })
+
+  nearest = nearest_of(dues)
+  Tracker { train, station: opening.station, odometer: 0, dues, nearest }
+}
+
+// How far the train has to run empty before it can start `task`.
+pub fn Tracker.empty_km_to(self, fleet: Fleet, task: Task) -> Km {
+  fleet.network.distance(@station, start_of(fleet, task) else return 0)
+}
+
+pub fn Tracker.allows(self, fleet: Fleet, day: Size, task: Task) -> Bool {
+  // A duty is allowed exactly when it suits the train, the train can be there in the morning, and
+  // every inspection has room for the way there, the duty and the way on to the workshop.
+  claim if task is :duty(id) {
+    duty = fleet.duties[id]
+    there = fleet.network.route_km(@station, duty.from)
+    home = fleet.network.route_km(duty.to, workshop)
+    result
+      == (duty.suits[@train] and (day > 0 or @station == duty.from) and every due in @dues {
+        day <= due.day and @odometer + there + duty.km + home <= due.km
+      })
+  }
+
+  match task {
+    :spare => true
+    :visit(_, _) => @station == workshop or (day > 0 and @can_run_to_workshop(fleet))
+    :duty(id) => {
+      duty = fleet.duties[id]
+      needed = @empty_km_to(fleet, task) + duty.km + fleet.network.distance(duty.to, workshop)
+      duty.suits[@train]
+        and (day > 0 or @station == duty.from)
+        and day <= @nearest.day
+        and @odometer + needed <= @nearest.km
+    }
+  }
+}
+
+// Does the task if it's allowed, and returns whether it was.
+pub fn Tracker.perform(edit self, fleet: Fleet, day: Size, task: Task) -> Bool {
+  claim result == (old self).allows(fleet, day, task)
+  claim if not result { self == old self }
+
+  // The train never moves past a distance limit.
+  claim @odometer == old @odometer or every due in old @dues { @odometer <= due.km }
+
+  // Nothing but the end of its own visit changes when an inspection is due.
+  claim @dues.size == old @dues.size
+  claim every id, due in @dues { due == (old @dues)[id] or task == :visit(id, 0) }
+
+  if not @allows(fleet, day, task) { return false }
+  @odometer += @empty_km_to(fleet, task)
+  match task {
+    :spare => {}
+    :duty(id) => {
+      @odometer += fleet.duties[id].km
+      @station = fleet.duties[id].to
+    }
+    :visit(id, days_left) => {
+      @station = workshop
+      if days_left == 0 {
+        @dues[id] = due_after(fleet.inspections[id], Counter { km: 0, done_on: day }, @odometer)
+        @nearest = nearest_of(@dues)
+      }
+    }
+  }
+
+  true
+}
+
+// Adds the empty runs to a train's tasks. It stands spare in place of any that it may not do.
+pub fn turns_for(fleet: Fleet, train: Size, tasks: [Task]) -> List<Turn> {
+  var tracker = Tracker(fleet, train), done = List<Task>()
+  for day, task in tasks {
+    done.push(if tracker.perform(fleet, day, task) { task } else { :spare })
+  }
+
+  var night = tracker.resting_place(fleet), turns = List<Turn>()
+  for task in reverse done {
+    turns.push(Turn { task, night })
+    night = start_of(fleet, task) else night
+  }
+
+  turns.reversed()
+}
+
+// Where the train stays after its last task. If a calendar limit will run out, that's the workshop,
+// since it couldn't move there afterward.
+pub fn Tracker.resting_place(self, fleet: Fleet) -> Station {
+  if @nearest.day < fleet.days.size and @can_run_to_workshop(fleet) { workshop } else { @station }
+}
+
+// A train that's away is either where a duty left it, on a day within its limits, or where it began
+// the month. So only the first evening needs a test of the calendar.
+fn Tracker.can_run_to_workshop(self, fleet: Fleet) -> Bool {
+  @nearest.day >= 0 and @odometer + fleet.network.distance(@station, workshop) <= @nearest.km
+}
+
+fn start_of(fleet: Fleet, task: Task) -> Station? {
+  match task {
+    :spare => none
+    :duty(id) => fleet.duties[id].from
+    :visit(_, _) => workshop
+  }
+}
+
+fn due_after(inspection: Inspection, counter: Counter, odometer: Int) -> Due {
+  Due {
+    km: if inspection.km_left(counter) is some(left) { odometer + left } else { unlimited },
+    day: inspection.days_left(counter, 0) else unlimited,
+  }
+}
+
+fn nearest_of(dues: [Due]) -> Due {
+  claim is_nearest(result, dues)
+
+  var nearest = Due { km: unlimited, day: unlimited }
+  for at, due in dues {
+    invariant is_nearest(nearest, dues[..at])
+
+    nearest = Due { km: min(nearest.km, due.km), day: min(nearest.day, due.day) }
+  }
+
+  nearest
+}
+
+spec fn is_nearest(nearest: Due, dues: [Due]) -> Bool {
+  (every due in dues { nearest.km <= due.km and nearest.day <= due.day })
+    and (nearest.km == unlimited or any due in dues { due.km == nearest.km })
+    and (nearest.day == unlimited or any due in dues { due.day == nearest.day })
+}
