@@ -68,9 +68,14 @@ pub fn Task.sequel(self) -> Task? {
   none
 }
 
-// The task for the first day of a visit.
-pub fn Fleet.start_of_visit(self, inspection: InspectionId) -> Task {
-  :visit(inspection, @inspections[inspection].workshop_days - 1)
+// The task for one day of a visit.
+pub fn Fleet.visit_task(self, inspection: InspectionId, days_done: Size) -> Task {
+  :visit(inspection, @inspections[inspection].workshop_days - 1 - days_done)
+}
+
+// The day after a visit, or the end of the plan if that's sooner.
+pub fn Fleet.end_of_visit(self, inspection: InspectionId, start: Size) -> Size {
+  min(start + @inspections[inspection].workshop_days, @days.size)
 }
 
 // These two are negative once the limit is passed, and none if there's no such limit.

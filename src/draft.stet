@@ -1,0 +1,69 @@
+// A first plan, made a day at a time. Trains go to the workshop when they're nearly due, and the
+// others share the duties with the least empty running.
+import graph
+import ./board { Board }
+import ./fleet { Fleet, InspectionId }
+import ./network { workshop }
+import ./tracker { Tracker }
+
+// The cost of pairing a train with a duty that it can't do, which is more than any empty run.
+const refused = u32.max_value()
+
+data Request { days_of_work: Int, train: Size, inspection: InspectionId }
+
+pub fn first_draft(fleet: Fleet) -> Board {
+  var board = Board(fleet)
+  var trackers = List.filled_by(fleet.trains.size, train => Tracker(fleet, train))
+  for day in 0..fleet.days.size {
+    book_visits(fleet, edit board, trackers, day)
+    assign_duties(fleet, edit board, trackers, day)
+    for train, edit tracker in trackers {
+      if not tracker.perform(fleet, day, board.tasks[train][day]) { panic("the task was allowed") }
+    }
+  }
+
+  board
+}
+
+// The most urgent requests get the bays.
+fn book_visits(fleet: Fleet, edit board: Board, trackers: [Tracker], day: Size) {
+  for Request { train, inspection, .. } in requests(fleet, trackers, day) {
+    if board.tasks[train][day] is :spare
+        and trackers[train].allows(fleet, day, fleet.visit_task(inspection, 0)) {
+      _ = board.book_visit(fleet, train, inspection, day)
+    }
+  }
+}
+
+// A train asks for a bay on its last day, or when it has too few km left for the longest duty.
+fn requests(fleet: Fleet, trackers: [Tracker], day: Size) -> List<Request> {
+  var longest_day = 1, found = List<Request>()
+  for duty in fleet.duties {
+    longest_day = max(longest_day, duty.km + fleet.network.distance(duty.to, workshop))
+  }
+
+  for train, tracker in trackers {
+    for inspection, due in tracker.dues {
+      days_of_work = min((due.km - tracker.odometer) / longest_day, due.day - day)
+      if days_of_work <= 0 { found.push(Request { days_of_work, train, inspection }) }
+    }
+  }
+
+  found.sorted_by(request => request.days_of_work)
+}
+
+fn assign_duties(fleet: Fleet, edit board: Board, trackers: [Tracker], day: Size) {
+  duties = board.open_duties[day]
+  var costs = List<u32>()
+  for train, tracker in trackers {
+    for duty in duties {
+      can_run = board.tasks[train][day] is :spare and tracker.allows(fleet, day, :duty(duty))
+      costs.push(if can_run { u32(tracker.empty_km_to(fleet, :duty(duty))) } else { refused })
+    }
+  }
+
+  for train, choice in graph.min_cost_assignment(trackers.size, duties.size, costs) {
+    at = Int(choice else continue)
+    if costs[train * duties.size + at] != refused { board.assign(train, day, :duty(duties[at])) }
+  }
+}

@@ -1,0 +1,30 @@
+import ./rules { Plan }
+import ./samples { Sample }
+
+test "each duty goes to a train that's already there" {
+  board = first_draft(Sample {}.fleet())
+  expect board.tasks[0][0] == :duty(0) and board.tasks[1][0] == :duty(1)
+  expect board.open_duties[0].is_empty()
+}
+
+test "a duty that no train suits stays open" {
+  board = first_draft(Sample { duties: "night,Depot,City,500,sleeper," }.fleet())
+  expect board.open_duties.all(duties => duties == [0])
+}
+
+test "trains that are due together take turns in one bay" {
+  fleet = Sample {
+    inspections: "light,5000,,2",
+    trains: "T1,a,Depot; T2,a,Depot",
+    counters: "T1,light,4900,2027-01-31; T2,light,4900,2027-01-31",
+  }.fleet()
+
+  board = first_draft(fleet)
+  expect board.tasks[0][..3] == [:visit(0, 1), :visit(0, 0), :duty(0)]
+  expect board.tasks[1][..4] == [:spare, :spare, :visit(0, 1), :visit(0, 0)]
+}
+
+test "a draft keeps the rules, even with no bays" {
+  fleet = Sample { workshop: "Depot,2027-01-01,{each(0, 1, 2)}" }.fleet()
+  _ = Plan(fleet, first_draft(fleet).turns(fleet))
+}
