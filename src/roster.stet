@@ -1,7 +1,7 @@
 // What one train does on each day, and the places, distances and counters that follow from that.
 // The rules and the report both read a plan through this module. The planner keeps its own count.
 import ./fleet { Counter, Fleet, InspectionId, Task, Train }
-import ./network { Km, Station }
+import ./network { Km, Station, workshop }
 
 // One day of one train. If the task doesn't end at `night`, the train runs there empty that
 // evening.
@@ -52,10 +52,13 @@ pub fn Roster.counter(self, inspection: InspectionId, day: Size) -> Counter {
   counter
 }
 
-// Whether the train stands outside the workshop on `day`, with this inspection past a limit.
-pub fn Roster.is_overdue(self, inspection: InspectionId, day: Size) -> Bool {
-  @turns[day].task is not :visit(_, _)
-    and @fleet.inspections[inspection].is_passed(@counter(inspection, day), day)
+// Whether the train stands idle on `day` because of this inspection: it's past one of its limits,
+// or couldn't reach the workshop without passing one.
+pub fn Roster.is_stood_down(self, inspection: InspectionId, day: Size) -> Bool {
+  if @turns[day].task is not :spare or @km(day) > 0 { return false }
+  var on_arrival = @counter(inspection, day)
+  on_arrival.km += @fleet.network.distance(@morning(day), workshop)
+  @fleet.inspections[inspection].is_passed(on_arrival, day)
 }
 
 spec fn Roster.is_counter(self, inspection: InspectionId, day: Size, counter: Counter) -> Bool {
