@@ -35,7 +35,17 @@ pub data Train {
   last_task: Task = :spare,
 }
 
-pub type Weekday = mon | tue | wed | thu | fri | sat | sun
+pub table Weekday | label: Str {
+  mon             | "Mon"
+  tue             | "Tue"
+  wed             | "Wed"
+  thu             | "Thu"
+  fri             | "Fri"
+  sat             | "Sat"
+  sun             | "Sun"
+}
+
+pub fn Weekday.on(date: time.Date) -> Weekday { Weekday.all[date.weekday() - 1] }
 
 // `suits` has an entry for each of the fleet's trains.
 pub data Duty {
@@ -57,6 +67,12 @@ pub data Fleet {
   duties: List<Duty>,
   days: List<Day>,
   month_days: Size,
+}
+
+// The date of any day that a counter or the plan names.
+pub fn Fleet.date_text(self, day: Int) -> Text {
+  date = @days[0].date.plus_days(day) else panic("the day came from a date")
+  "{date}"
 }
 
 // The task that has to follow this one, if it's a visit that isn't over.

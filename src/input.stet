@@ -59,7 +59,7 @@ pub fn read_fleet(source: Sheets, month: time.YearMonth) -> Fleet {
 
 fn day_of(date: time.Date, workshop: [WorkshopRow], duties: [Duty]) -> Day {
   current = workshop.last_where(row => row.from <= date) else panic("the first row is early enough")
-  weekday = Weekday.all[date.weekday() - 1]
+  weekday = Weekday.on(date)
   var running = List<DutyId>()
   for id, duty in duties {
     if duty.weekdays.has(weekday) { running.push(id) }

@@ -1,0 +1,49 @@
+// These tests run the real main on a simulated machine.
+import server/scenarios { CommandResult, run_command }
+import ./samples { Sample }
+import ./sheets { Sheet }
+
+// Runs a test's commands on a machine that has the sample in the folder "in".
+fn with_sheets(sample: Sample, scene: fn()) {
+  texts = Sheet.all.map(sheet => ("in/{sheet.file_name()}", sample.text(sheet)))
+  var files = List<(Str, [u8])>()
+  for (path, text) in texts { files.push((path, text.bytes)) }
+  scenarios.run(main, autostart: false, files: files, scene)
+}
+
+fn one_train(duties: Str) -> Sample {
+  Sample {
+    inspections: "light,50000,,1",
+    trains: "T1,a,Depot",
+    counters: "T1,light,0,2027-01-31",
+    duties,
+  }
+}
+
+test "the exit code says whether every duty is covered" with scenarios {
+  (duties, exit_code, summary) = each(
+    ("a,Depot,Depot,100,,", 0, "28 of 28"),
+    ("a,Depot,Depot,100,,; b,Depot,Depot,100,,Sun", 1, "28 of 32"),
+  )
+
+  with_sheets(one_train(duties), () => {
+    ran = run_command("in 2027-02")
+    expect ran.exit_code == exit_code and ran.stderr == ""
+    expect ran.stdout.lines()[0]
+      == "Plan for 2027-02: {summary} duties covered, 0 workshop visits, 0 km run empty"
+  })
+}
+
+test "bad input prints no plan, and exits with 2" with scenarios {
+  (arguments, message) = each(
+    ("in 2027-02", "duties.csv: line 2: station Town isn't in lines.csv"),
+    ("gone 2027-02", "\"gone/workshop.csv\": no such file or folder"),
+    ("in 2027-13", "MONTH must be a year and month, such as 2026-01 (see --help)"),
+    ("in 9999-12", "MONTH must be before 9998, since the plan looks past its end (see --help)"),
+  )
+
+  with_sheets(one_train("a,Depot,Town,100,,"), () => {
+    expect run_command(arguments)
+      == CommandResult { exit_code: 2, stderr: "trainsets: {message}\n" }
+  })
+}
