@@ -32,6 +32,8 @@ pub fn Tracker.new(fleet: Fleet, train: Size) -> Tracker {
   Tracker { train, station: opening.station, odometer: 0, dues, nearest }
 }
 
+pub fn Tracker.is_overdue(self, day: Size) -> Bool { day > @nearest.day or @odometer > @nearest.km }
+
 // How far the train has to run empty before it can start `task`.
 pub fn Tracker.empty_km_to(self, fleet: Fleet, task: Task) -> Km {
   fleet.network.distance(@station, start_of(fleet, task) else return 0)

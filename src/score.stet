@@ -1,0 +1,81 @@
+// How good one train's tasks are. A plan's score is the sum over its trains, and lower is better.
+import ./fleet { Fleet, InspectionId, Task }
+import ./tracker { Tracker }
+
+// Each field matters more than any amount of those after it. `uncovered` is minus the duties that
+// are run, since trains can only add those up. `waste` is in km.
+pub data Score { overdue_days: Int = 0, uncovered: Int = 0, waste: Int = 0 }
+
+Score is Ordered
+
+// The month counts for more than the lookahead, which will be planned again.
+const month_weight = 2
+
+// What a day early costs, for an inspection that has no distance limit.
+const km_per_unused_day = 500
+
+pub fn Score.plus(self, other: Score) -> Score {
+  Score {
+    overdue_days: @overdue_days + other.overdue_days,
+    uncovered: @uncovered + other.uncovered,
+    waste: @waste + other.waste,
+  }
+}
+
+pub fn Score.minus(self, other: Score) -> Score {
+  Score {
+    overdue_days: @overdue_days - other.overdue_days,
+    uncovered: @uncovered - other.uncovered,
+    waste: @waste - other.waste,
+  }
+}
+
+// Returns none if the train can't make one of its visits. A duty that it can't run is only left
+// uncovered, so that a later change, such as an earlier visit, can bring it back.
+pub fn score_of(fleet: Fleet, train: Size, tasks: [Task]) -> Score? {
+  // An empty km uses up a km of every inspection, so it must cost more than that seems to save.
+  empty_weight = fleet.inspections.size + 2
+  var tracker = Tracker(fleet, train), score = Score {}, weight_of_last_task = month_weight
+  for day, task in tasks {
+    weight = if day < fleet.month_days { month_weight } else { 1 }
+    empty_km = tracker.empty_km_to(fleet, task)
+    if task is :visit(inspection, _) {
+      if task == fleet.visit_task(inspection, 0) {
+        score.waste += weight * unused(fleet, tracker, inspection, day, empty_km)
+      }
+    } else if tracker.is_overdue(day) {
+      score.overdue_days += weight
+    }
+
+    if task is :spare { continue }
+    if tracker.perform(fleet, day, task) {
+      score.waste += weight_of_last_task * empty_weight * empty_km
+      if task is :duty(_) { score.uncovered -= weight }
+      weight_of_last_task = weight
+    } else if task is :visit(_, _) {
+      return none
+    }
+  }
+
+  last_run = fleet.network.distance(tracker.station, tracker.resting_place(fleet))
+  score.waste += weight_of_last_task * empty_weight * last_run
+  score
+}
+
+// What's thrown away by a visit that starts on `day`, after an empty run of `empty_km`.
+fn unused(
+  fleet: Fleet,
+  tracker: Tracker,
+  inspection: InspectionId,
+  day: Size,
+  empty_km: Int,
+) -> Int {
+  due = tracker.dues[inspection]
+  left = if fleet.inspections[inspection].limit_km is none {
+    (due.day + 1 - day) * km_per_unused_day
+  } else {
+    due.km - tracker.odometer - empty_km
+  }
+
+  max(left, 0)  // Being late earns nothing.
+}
