@@ -1,7 +1,7 @@
 // All that the fleet planner supplies, with names turned into positions and dates into days.
 // Day 0 is the first of the month that's being planned.
 import time
-import ./network { Km, Length, Network, Station }
+import ./network { Km, Length, Network, Station, workshop }
 
 // Positions in the lists of a `Fleet`.
 pub type DutyId = Size
@@ -82,6 +82,19 @@ pub fn Task.sequel(self) -> Task? {
   }
 
   none
+}
+
+// Where a task starts and ends. A train can stand spare anywhere.
+pub fn Fleet.start_of(self, task: Task) -> Station? {
+  match task {
+    :spare => none
+    :duty(id) => @duties[id].from
+    :visit(_, _) => workshop
+  }
+}
+
+pub fn Fleet.end_of(self, task: Task) -> Station? {
+  if task is :duty(id) { @duties[id].to } else { @start_of(task) }
 }
 
 // The task for one day of a visit.

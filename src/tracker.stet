@@ -36,7 +36,7 @@ pub fn Tracker.is_overdue(self, day: Size) -> Bool { day > @nearest.day or @odom
 
 // How far the train has to run empty before it can start `task`.
 pub fn Tracker.empty_km_to(self, fleet: Fleet, task: Task) -> Km {
-  fleet.network.distance(@station, start_of(fleet, task) else return 0)
+  fleet.network.distance(@station, fleet.start_of(task) else return 0)
 }
 
 pub fn Tracker.allows(self, fleet: Fleet, day: Size, task: Task) -> Bool {
@@ -108,7 +108,7 @@ pub fn turns_for(fleet: Fleet, train: Size, tasks: [Task]) -> List<Turn> {
   var night = tracker.resting_place(fleet), turns = List<Turn>()
   for task in reverse done {
     turns.push(Turn { task, night })
-    night = start_of(fleet, task) else night
+    night = fleet.start_of(task) else night
   }
 
   turns.reversed()
@@ -124,14 +124,6 @@ pub fn Tracker.resting_place(self, fleet: Fleet) -> Station {
 // the month. So only the first evening needs a test of the calendar.
 fn Tracker.can_run_to_workshop(self, fleet: Fleet) -> Bool {
   @nearest.day >= 0 and @odometer + fleet.network.distance(@station, workshop) <= @nearest.km
-}
-
-fn start_of(fleet: Fleet, task: Task) -> Station? {
-  match task {
-    :spare => none
-    :duty(id) => fleet.duties[id].from
-    :visit(_, _) => workshop
-  }
 }
 
 fn due_after(inspection: Inspection, counter: Counter, odometer: Int) -> Due {
