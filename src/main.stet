@@ -10,16 +10,20 @@ import ./input
 import ./outcome { Outcome }
 import ./report
 import ./rules { Plan }
+import ./search
 import ./sheets { Sheets }
 
 const exit_shortfall: u8 = 1
 const exit_bad_input: u8 = 2
 const exit_lost_output: u8 = 3
 
+type Effort = Int where 0 <= it <= 1_000_000
+
 // Assigns trainsets to a month's duties, so that they reach the workshop in turn.
 data Options {
   folder: cli.File,       // has workshop, lines, inspections, trains, counters and duties.csv
   month: time.YearMonth,  // the month to plan, such as 2027-02
+  effort: Effort = 200,   // thousands of changes to try for each train
 } where month.year < 9998, "MONTH must be before 9998, since the plan looks past its end"
 
 Options is cli.Cli { folder as "FOLDER", month as "MONTH" }
@@ -31,7 +35,7 @@ fn main() -> u8 {
     return complain(exit_bad_input, "{e}")
   }
 
-  board = draft.first_draft(fleet)
+  board = search.improve(fleet, draft.first_draft(fleet), options.effort * 1000)
   plan = Plan(fleet, board.turns(fleet)) catch rule { panic("the planner broke the rule {rule}") }
   outcome = Outcome(plan)
   io.with_stdout(print => print(report.text(plan, outcome))) catch e {

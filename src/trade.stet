@@ -41,10 +41,8 @@ pub fn Trade.swap_days(edit self, fleet: Fleet, start: Size, end: Size, is_seaml
 fn Trade.can_swap_on(self, fleet: Fleet, day: Size, is_seamless: Bool) -> Bool {
   if @own.is_mid_visit(fleet, day) or @partner.is_mid_visit(fleet, day) { return false }
   not is_seamless
-    or station_before(fleet, @own.train, @own.tasks, day)
-      == station_before(fleet, @partner.train, @partner.tasks, day)
-    or (day > 0
-      and next_start(fleet, @own.tasks[day..]) == next_start(fleet, @partner.tasks[day..]))
+    or Seam(fleet, @own.train, @own.tasks, day)
+      .fits(Seam(fleet, @partner.train, @partner.tasks, day))
 }
 
 // Whatever the train was to do on those days is dropped.
@@ -97,15 +95,22 @@ pub fn Trade.apply(self, edit board: Board) {
   }
 }
 
-// Where the last of a train's tasks before `day` leaves it.
-pub fn station_before(fleet: Fleet, train: Size, tasks: [Task], day: Size) -> Station {
-  for task in reverse tasks[..day] { return fleet.end_of(task) else continue }
-  fleet.trains[train].station
+// Where a train's tasks before some day leave it, and where those from that day on need it.
+pub type Seam { left_at: Station, needed_at: Station }
+
+pub fn Seam.new(fleet: Fleet, train: Size, tasks: [Task], day: Size) -> Seam {
+  previous = tasks[..day].last_where(task => task is not :spare) else :spare
+  next = tasks[day..].first_where(task => task is not :spare) else :spare
+  left_at = fleet.end_of(previous) else fleet.trains[train].station
+  Seam { left_at, needed_at: fleet.start_of(next) else left_at }
 }
 
-fn next_start(fleet: Fleet, tasks: [Task]) -> Station? {
-  for task in tasks { return fleet.start_of(task) else continue }
-  none
+// If two seams share a station, swapping what follows them can't add to the empty running.
+pub fn Seam.fits(self, other: Seam) -> Bool {
+  @left_at == other.left_at
+    or @left_at == other.needed_at
+    or @needed_at == other.left_at
+    or @needed_at == other.needed_at
 }
 
 fn Side.is_mid_visit(self, fleet: Fleet, day: Size) -> Bool {

@@ -1,0 +1,117 @@
+// Thinks up trades at random, leaning toward those that have a chance of helping.
+import random { Rng }
+import ./board { Board }
+import ./fleet { Fleet, InspectionId }
+import ./trade { Seam, Trade }
+
+type Idea = swap_days | move_visit | add_visit | drop_visit | cover_duty
+
+table idea_for(roll: Int) -> Idea {
+  0..=54  => :swap_days
+  55..=84 => :move_visit
+  85..=89 => :add_visit
+  90..=92 => :drop_visit
+  else    => :cover_duty
+}
+
+// How many trains are tried in search of a good partner, before any will do.
+const partner_tries = 20
+
+// How many days a visit usually moves, at most.
+const visit_reach = 3
+
+// Writes a proposal into `trade`, or returns false if the idea came to nothing.
+pub fn propose(fleet: Fleet, board: Board, edit rng: Rng, edit trade: Trade) -> Bool {
+  train = rng.below(fleet.trains.size)
+  day = rng.below(fleet.days.size)
+  match idea_for(rng.below(100)) {
+    :swap_days => swap_days(fleet, board, edit rng, edit trade, train, day)
+    :move_visit => {
+      (old_start, inspection) = next_visit(fleet, board, train, day) else return false
+      reach = if rng.chance(0.9) { visit_reach } else { fleet.days.size }
+      start = rng.between(max(old_start - reach, 0), min(old_start + reach, fleet.days.size - 1))
+      trade.begin(board, train, stand_in(fleet, board, edit rng, train, start))
+      trade.clear(fleet, old_start) and make_visit(fleet, edit rng, edit trade, inspection, start)
+    }
+    :add_visit => {
+      if fleet.inspections.is_empty() { return false }
+      inspection = rng.below(fleet.inspections.size)
+      trade.begin(board, train, stand_in(fleet, board, edit rng, train, day))
+      make_visit(fleet, edit rng, edit trade, inspection, day)
+    }
+    :drop_visit => {
+      (start, _) = next_visit(fleet, board, train, day) else return false
+      trade.begin(board, train, train)
+      trade.clear(fleet, start)
+    }
+    :cover_duty => {
+      duty = rng.choice(board.open_duties[day]) else return false
+      spare = pick_train(fleet, edit rng, other => {
+        board.tasks[other][day] is :spare and fleet.duties[duty].suits[other]
+      })
+
+      trade.begin(board, spare, spare)
+      trade.put_duty(fleet, duty, day)
+    }
+  }
+}
+
+// This is what steers mileage: one train gets the other's longer duties for a few days.
+fn swap_days(
+  fleet: Fleet,
+  board: Board,
+  edit rng: Rng,
+  edit trade: Trade,
+  train: Size,
+  day: Size,
+) -> Bool {
+  seam = Seam(fleet, train, board.tasks[train], day)
+  is_anywhere = rng.chance(0.1)
+  partner = pick_train(fleet, edit rng, other => {
+    other != train and (is_anywhere or seam.fits(Seam(fleet, other, board.tasks[other], day)))
+  })
+
+  end = if rng.chance(0.7) { day + 1 } else { rng.between(day + 1, fleet.days.size) }
+  trade.begin(board, train, partner)
+  trade.swap_days(fleet, day, end, is_seamless: rng.chance(0.9))
+  trade.has_partner()
+}
+
+// Hands the days of a new visit to the trade's partner, and books it.
+fn make_visit(
+  fleet: Fleet,
+  edit rng: Rng,
+  edit trade: Trade,
+  inspection: InspectionId,
+  start: Size,
+) -> Bool {
+  trade.swap_days(fleet, start, fleet.end_of_visit(inspection, start), is_seamless: rng.chance(0.8))
+  trade.put_visit(fleet, inspection, start)
+}
+
+// A train that could take over `train`'s work from `day`. A spare train needs none but itself.
+fn stand_in(fleet: Fleet, board: Board, edit rng: Rng, train: Size, day: Size) -> Size {
+  if board.tasks[train][day] is :spare and rng.chance(0.5) { return train }
+  pick_train(fleet, edit rng, other => board.tasks[other][day] is not :duty(_))
+}
+
+fn pick_train(fleet: Fleet, edit rng: Rng, is_good: fn(Size) -> Bool) -> Size {
+  for _ in 0..partner_tries {
+    train = rng.below(fleet.trains.size)
+    if is_good(train) { return train }
+  }
+
+  rng.below(fleet.trains.size)
+}
+
+// The first of a train's visits that starts on `day` or later.
+fn next_visit(fleet: Fleet, board: Board, train: Size, day: Size) -> (Size, InspectionId)? {
+  for start in day..fleet.days.size {
+    task = board.tasks[train][start]
+    if task is :visit(inspection, _) and task == fleet.visit_task(inspection, 0) {
+      return (start, inspection)
+    }
+  }
+
+  none
+}

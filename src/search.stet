@@ -1,0 +1,121 @@
+// Improves a draft by simulated annealing. It tries one trade after another, keeps those that help,
+// and keeps fewer and fewer of those that don't. The same input always gives the same plan.
+import random { Rng }
+import ./board { Board }
+import ./fleet { Fleet }
+import ./proposals
+import ./score { Score, score_of }
+import ./trade { Trade }
+
+// Temperatures and costs are amounts of waste, in units of the longest duty.
+data Phase { hottest: F64, coldest: F64, uncovered_cost: F64, is_strict: Bool }
+
+// No one setting suits every fleet, so these run side by side. A roomy fleet does best when it's
+// kept cool, and a full workshop needs heat to move its whole queue.
+table Strategy | hottest: F64 | uncovered_cost: F64 {
+  cool         | 1.2          | 4.0
+  loose        | 2.0          | 2.0
+  warm         | 3.0          | 4.0
+  hot          | 8.0          | 10.0
+}
+
+const settled_temperature = 0.25
+const last_temperature = 0.02
+
+// An overdue day costs as much as this many uncovered duties.
+const duties_per_overdue_day = 3.0
+
+// `scores` has each train's score on `board`, and `total` is their sum.
+type State { board: Board, scores: List<Score>, total: Score }
+
+type Search { strategy: Strategy, rng: Rng, current: State, best: State }
+
+// Returns the best board that any strategy met, which is never worse than the draft.
+pub fn improve(fleet: Fleet, draft: Board, tries_per_train: Size) -> Board {
+  start = State(fleet, draft)
+  var searches = Strategy.all.map(strategy => {
+    Search { strategy, rng: random.new(Int(strategy)), current: start, best: start }
+  })
+
+  searches.parallel_each((_, edit search) => search.run(fleet, tries_per_train * fleet.trains.size))
+  winner = searches.min_by(search => search.best.total) else panic("there's a strategy")
+  winner.best.board
+}
+
+// Explores with most of the tries, and then polishes the best that it found.
+fn Search.run(edit self, fleet: Fleet, tries: Size) {
+  explore = Phase {
+    hottest: @strategy.hottest,
+    coldest: settled_temperature,
+    uncovered_cost: @strategy.uncovered_cost,
+    is_strict: false,
+  }
+
+  polish = Phase {
+    ..explore,
+    hottest: settled_temperature,
+    coldest: last_temperature,
+    is_strict: true,
+  }
+
+  @anneal(fleet, explore, tries - tries / 4)
+  @current = @best
+  @anneal(fleet, polish, tries / 4)
+}
+
+fn Search.anneal(edit self, fleet: Fleet, phase: Phase, tries: Size) {
+  var longest_duty = 1
+  for duty in fleet.duties { longest_duty = max(longest_duty, duty.km) }
+
+  var trade = Trade(), temperature = phase.hottest
+  cooling = (phase.coldest / phase.hottest).pow(1.0 / F64(tries))
+  for _ in 0..tries {
+    temperature *= cooling
+    if not proposals.propose(fleet, @current.board, edit @rng, edit trade) { continue }
+    @current.try_trade(fleet, trade, change => {
+      cost = phase.cost_of(change, longest_duty)
+      cost <= 0.0 or @rng.chance((-cost / temperature).exp())
+    })
+
+    if @current.total < @best.total { @best = @current }
+  }
+}
+
+// A strict phase ranks changes just as scores are ranked. In another, saved mileage may make up for
+// lost cover, which gets rid of needless visits. Nothing ever makes up for overdue days.
+fn Phase.cost_of(self, change: Score, unit_km: Int) -> F64 {
+  cover = F64(change.uncovered) * @uncovered_cost
+  waste = F64(change.waste) / F64(unit_km)
+  if not @is_strict and change.overdue_days == 0 { return cover + waste }
+  if change <= Score {} { return 0.0 }
+  overdue = F64(change.overdue_days) * duties_per_overdue_day * @uncovered_cost
+  overdue + max(cover, 0.0) + max(waste, 0.0)
+}
+
+fn State.new(fleet: Fleet, take board: Board) -> State {
+  var scores = List<Score>(), total = Score {}
+  for train, tasks in board.tasks {
+    score = score_of(fleet, train, tasks) else panic("a draft's visits can be made")
+    scores.push(score)
+    total = total.plus(score)
+  }
+
+  State { board, scores, total }
+}
+
+// Makes the trade if it's possible, and `is_wanted` accepts its change to the total.
+fn State.try_trade(edit self, fleet: Fleet, trade: Trade, is_wanted: fn(Score) -> Bool) {
+  if not trade.fits_bays(@board) { return }
+  own = score_of(fleet, trade.own.train, trade.own.tasks) else return
+  var partner = own, change = own.minus(@scores[trade.own.train])
+  if trade.has_partner() {
+    partner = score_of(fleet, trade.partner.train, trade.partner.tasks) else return
+    change = change.plus(partner.minus(@scores[trade.partner.train]))
+  }
+
+  if not is_wanted(change) { return }
+  trade.apply(edit @board)
+  @scores[trade.own.train] = own
+  @scores[trade.partner.train] = partner
+  @total = @total.plus(change)
+}

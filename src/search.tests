@@ -1,0 +1,83 @@
+import ./draft
+import ./outcome { Outcome }
+import ./rules { Plan }
+import ./samples { Sample }
+
+fn outcome_of(sample: Sample, tries_per_train: Size = 30_000) -> Outcome {
+  fleet = sample.fleet()
+  board = improve(fleet, draft.first_draft(fleet), tries_per_train)
+  Outcome(Plan(fleet, board.turns(fleet)))
+}
+
+test "trains with equal counters are steered so that they reach one bay in turn" {
+  set_time_limit(120s)
+  sample = Sample {
+    inspections: "light,6000,,2",
+    trains: "T1,a,Depot; T2,a,Depot; T3,a,Depot; T4,a,Depot",
+    counters: [1, 2, 3, 4].map(number => "T{number},light,2500,2027-01-31").join(";"),
+    duties: "long,Depot,Depot,1000,,; twin,Depot,Depot,1000,,; short,Depot,Depot,500,,",
+  }
+
+  expect outcome_of(sample, tries_per_train: 0).has_shortfall()
+  steered = outcome_of(sample, tries_per_train: 200_000)
+  expect not steered.has_shortfall()
+
+  // By hand: the trains go in on days 0, 2, 4 and 6. The first two waste 3,500 and 1,500 km, and
+  // no later visit wastes any.
+  expect steered.visits.sum(visit => 6000 - visit.counter.km) <= 5000
+}
+
+test "a train reaches the workshop on a duty, where that saves an empty run" {
+  sample = Sample {
+    inspections: "light,6000,,1",
+    trains: "T1,a,Depot; T2,a,City; T3,a,Depot",
+    counters: "T1,light,0,2027-01-31; T2,light,1000,2027-01-31; T3,light,2000,2027-01-31",
+    duties: "out,Depot,City,1000,,; back,City,Depot,1000,,",
+    lines: "Depot,City,500",
+  }
+
+  expect not outcome_of(sample, tries_per_train: 0).empty_runs.is_empty()
+  steered = outcome_of(sample)
+  expect not steered.has_shortfall() and steered.empty_runs.is_empty()
+  expect steered.visits.all(visit => visit.counter.km == 6000)
+}
+
+test "trains that fall due on the same date go in early, even if that costs duties" {
+  steered = outcome_of(Sample {
+    inspections: "heavy,900000,70,3",
+    trains: "T1,a,Depot; T2,a,City; T3,a,Depot",
+    counters: [1, 2, 3].map(number => "T{number},heavy,0,2026-12-01").join(";"),
+    duties: "a,Depot,Depot,500,,; b,City,City,500,,; c,Depot,Depot,500,,",
+  })
+
+  expect steered.stand_downs.is_empty()
+  expect steered.visits.size == 3 and steered.uncovered.size == 9
+}
+
+test "a train is inspected before a closure, though that's after the month" {
+  steered = outcome_of(Sample {
+    workshop: "Depot,2027-01-01,1; Depot,2027-03-01,0",
+    inspections: "light,,33,1",
+    trains: "T1,a,Depot",
+    counters: "T1,light,0,2027-01-31",
+    duties: "",
+  })
+
+  expect steered.visits.map(visit => visit.day) == [27]
+}
+
+test "mileage is given up to keep a duty covered" {
+  steered = outcome_of(Sample {
+    workshop: "Depot,2027-01-01,1; Depot,2027-02-02,0",
+    inspections: "light,50000,,1",
+    trains: "T1,a,Depot",
+    counters: "T1,light,27000,2027-01-31",
+    duties: "a,Depot,Depot,1000,,Tue Wed Thu Fri Sat Sun",
+  })
+
+  expect not steered.has_shortfall()
+}
+
+test "with no trains, every duty is uncovered" {
+  expect outcome_of(Sample { trains: "", counters: "" }).uncovered.size == 28 + 8
+}
