@@ -10,13 +10,22 @@ pub type Board {
   pub readonly free_bays: List<Int>,
 }
 
-// Every train stands spare.
+// Every train stands spare, once it has finished any visit that began before the month.
 pub fn Board.new(fleet: Fleet) -> Board {
-  Board {
+  var board = Board {
     tasks: fleet.trains.map(_ => List.filled(fleet.days.size, Task.spare)),
     open_duties: fleet.days.map(day => day.duties),
     free_bays: fleet.days.map(day => day.bays),
   }
+
+  for id, train in fleet.trains {
+    :visit(inspection, days_left) = train.last_task else continue
+    for day in 0..days_left {
+      board.assign(id, day, :visit(inspection, days_left - 1 - day))
+    }
+  }
+
+  board
 }
 
 // Replaces a train's task. A duty has to be open, and a visit needs a free bay.

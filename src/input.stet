@@ -2,9 +2,10 @@
 import csv
 import time
 import ./fleet {
-  BayCount, Counter, Day, Duty, DutyId, Fleet, Inspection, Interval, Train, Weekday, WorkshopDays,
+  BayCount, Counter, Day, Duty, DutyId, Fleet, Inspection, InspectionId, Interval, Train, Weekday,
+  WorkshopDays,
 }
-import ./network { Km, Length, Line, Network, Station }
+import ./network { Km, Length, Line, Network, Station, workshop }
 import ./sheets { Invalid, Place, Sheets }
 
 // Without a look past the month's end, the plan could leave every train due on the 1st.
@@ -35,8 +36,8 @@ DutyRow is csv.Csv
 
 pub fn read_fleet(source: Sheets, month: time.YearMonth) -> Fleet {
   first_day = month.first_day()
-  workshop = read_workshop(source, first_day)
-  network = read_network(source, workshop[0].station)
+  bay_changes = read_workshop(source, first_day)
+  network = read_network(source, bay_changes[0].station)
   inspections = read_inspections(source)
   var trains = read_trains(source, network)
   read_counters(source, edit trains, inspections, first_day)
@@ -51,14 +52,16 @@ pub fn read_fleet(source: Sheets, month: time.YearMonth) -> Fleet {
 
   days = List.filled_by(day_count, day => {
     date = first_day.plus_days(day) else panic("the month is before 9998")
-    day_of(date, workshop, duties)
+    day_of(date, bay_changes, duties)
   })
 
+  check_bays_for_resumed_visits(trains, days)
   Fleet { network, inspections, trains, duties, days, month_days }
 }
 
-fn day_of(date: time.Date, workshop: [WorkshopRow], duties: [Duty]) -> Day {
-  current = workshop.last_where(row => row.from <= date) else panic("the first row is early enough")
+fn day_of(date: time.Date, bay_changes: [WorkshopRow], duties: [Duty]) -> Day {
+  current =
+    bay_changes.last_where(row => row.from <= date) else panic("the first row is early enough")
   weekday = Weekday.on(date)
   var running = List<DutyId>()
   for id, duty in duties {
@@ -147,7 +150,14 @@ fn read_counters(
     }
 
     counter = Counter { km: row.km, done_on: time.days_between(first_day, row.done) }
-    if counter.done_on >= 0 { fail place.invalid("done must be before {first_day}") }
+    if counter.done_on >= 0 {
+      if counter.done_on + 1 >= inspections[inspection].workshop_days {
+        fail place.invalid("that inspection wouldn't have begun before {first_day}")
+      }
+
+      resume_visit(edit trains[train], inspection, counter, place)
+    }
+
     counters[(train, inspection)] = counter
   }
 
@@ -157,6 +167,29 @@ fn read_counters(
         sheet: :counters,
         message: "{train.name} has no counter for {inspection.name}",
       })
+    }
+  }
+}
+
+// A counter that's dated in the month or later stands for a visit that goes on until that day.
+fn resume_visit(edit train: Train, inspection: InspectionId, counter: Counter, place: Place) {
+  if train.last_task is not :spare {
+    fail place.invalid("{train.name} is already in the workshop for another inspection")
+  }
+
+  if train.station != workshop or counter.km != 0 {
+    fail place.invalid("{train.name} is being inspected, so it must be at the workshop with 0 km")
+  }
+
+  train.last_task = :visit(inspection, counter.done_on + 1)
+}
+
+fn check_bays_for_resumed_visits(trains: [Train], days: [Day]) {
+  for day, today in days {
+    inside = trains.count(train => train.last_task is :visit(_, days_left) and day < days_left)
+    if inside > today.bays {
+      message = "there are too few bays on {today.date} for the trains that are already inside"
+      fail Invalid { sheet: :workshop, message }
     }
   }
 }

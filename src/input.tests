@@ -62,8 +62,27 @@ test "every train needs exactly one counter for each inspection" {
 }
 
 test "an inspection can't be dated in the future" {
-  expect refusal(Sample { counters: "T1,light,0,2072-01-01" })
-    == "counters.csv: line 2: done must be before 2027-02-01"
+  expect refusal(Sample {
+    counters: each("T1,light,0,2072-01-01", "T1,light,0,2027-02-01", "T1,heavy,0,2027-02-02"),
+  }) == "counters.csv: line 2: that inspection wouldn't have begun before 2027-02-01"
+}
+
+test "a visit that's under way has to be possible" {
+  expect refusal(Sample { counters: "T1,heavy,5,2027-02-01" })
+    == "counters.csv: line 2: T1 is being inspected, so it must be at the workshop with 0 km"
+  expect refusal(Sample { counters: "T2,heavy,0,2027-02-01" })
+    == "counters.csv: line 2: T2 is being inspected, so it must be at the workshop with 0 km"
+  expect refusal(Sample {
+    inspections: "a,1,,2; b,1,,2",
+    counters: "T1,a,0,2027-02-01; T1,b,0,2027-02-01",
+  }) == "counters.csv: line 3: T1 is already in the workshop for another inspection"
+
+  expect refusal(Sample {
+    workshop: "Depot,2027-01-01,1; Depot,2027-02-02,0",
+    inspections: "a,1,,3",
+    trains: "T1,a,Depot",
+    counters: "T1,a,0,2027-02-02",
+  }) == "workshop.csv: there are too few bays on 2027-02-02 for the trains that are already inside"
 }
 
 test "mistakes in the duties" {

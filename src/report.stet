@@ -1,7 +1,8 @@
 // Writes a plan for people to read.
 import unicode { Align }
-import ./fleet { Fleet, Task, Weekday }
+import ./fleet { Counter, Fleet, InspectionId, Task, Weekday }
 import ./outcome { Outcome }
+import ./roster { Roster }
 import ./rules { Plan }
 
 const days_per_grid = 7
@@ -152,7 +153,7 @@ fn closing_counters(plan: Plan) -> Text {
     roster = plan.roster(id)
     station = fleet.network.names[roster.morning(fleet.month_days)]
     for kind, inspection in fleet.inspections {
-      counter = roster.counter(kind, fleet.month_days)
+      counter = closing_counter(roster, kind)
       done = fleet.date_text(counter.done_on)
       rows.push([train.name, station, inspection.name, done, "{counter.km}"])
     }
@@ -165,6 +166,16 @@ fn closing_counters(plan: Plan) -> Text {
     rows,
     row => row,
   )
+}
+
+// A visit that runs past the month is given by the day on which it will end.
+fn closing_counter(roster: Roster, inspection: InspectionId) -> Counter {
+  end = roster.fleet.month_days
+  if roster.task_before(end) is :visit(begun, days_left) and begun == inspection and days_left > 0 {
+    return Counter { km: 0, done_on: end - 1 + days_left }
+  }
+
+  roster.counter(inspection, end)
 }
 
 // A titled table with a row for each item. The columns of `numbers` come last, aligned right.

@@ -50,11 +50,11 @@ test "a report ends with the empty runs, the mileage left unused and the counter
     heavy            1  97400         97.4%
 
     At the month's end
-    Train  Station  Inspection  Done          km
-    T1     Depot    light       2027-02-02     0
-    T1     Depot    heavy       2027-01-01  2600
-    T2     City     light       2027-01-20     0
-    T2     City     heavy       2027-01-01     0
+    Train  Station  Inspection  Done        km
+    T1     Depot    light       2027-02-02   0
+    T1     Depot    heavy       2027-03-01   0
+    T2     City     light       2027-01-20   0
+    T2     City     heavy       2027-01-01   0
 
     """)
 }

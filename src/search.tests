@@ -81,3 +81,15 @@ test "mileage is given up to keep a duty covered" {
 test "with no trains, every duty is uncovered" {
   expect outcome_of(Sample { trains: "", counters: "" }).uncovered.size == 28 + 8
 }
+
+test "a visit that began last month keeps its train and its bay" {
+  steered = outcome_of(Sample {
+    inspections: "heavy,50000,,3",
+    trains: "T1,a,Depot; T2,a,Depot",
+    counters: "T1,heavy,0,2027-02-02; T2,heavy,50000,2027-01-01",
+    duties: "a,Depot,Depot,500,,",
+  })
+
+  expect steered.uncovered.map(gap => gap.day) == [0, 1]
+  expect steered.visits.all(visit => visit.train == 1 and visit.day >= 2)
+}
