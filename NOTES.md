@@ -15,4 +15,4 @@
 3. No train runs past a distance limit or a calendar limit, even empty.
 4. A counter is reset only when its own inspection has been done in full, at the workshop.
 5. The workshop never holds more trains than it has bays that day.
-6. No duty leaves a train with too few kilometres to reach the workshop.
+6. No duty or empty run leaves a train with too few kilometres to reach the workshop.

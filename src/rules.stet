@@ -98,8 +98,8 @@ fn runs_within_limits(roster: Roster) -> Bool {
 
 fn can_reach_workshop(roster: Roster) -> Bool {
   every day, turn in roster.turns {
-    needed = roster.duty_km(day) + roster.fleet.network.distance(roster.evening(day), workshop)
-    turn.task is not :duty(_) or has_km_left(roster, day, needed)
+    roster.km(day) == 0
+      or has_km_left(roster, day + 1, roster.fleet.network.distance(turn.night, workshop))
   }
 }
 

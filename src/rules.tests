@@ -52,10 +52,9 @@ test "a bay is taken for every day of a visit" {
 }
 
 test "a train may reach a distance limit, but not pass it, even empty" {
-  limit = each(1099, 1100)
+  limit = each(99, 100)
   sample = Sample { inspections: "light,{limit},,1; heavy,100000,,2" }
-  expect verdict(sample, [(0, 0, :spare, city)])
-    == if limit == 1099 { :within_limits } else { none }
+  expect verdict(sample, [(1, 0, :spare, depot)]) == if limit == 99 { :within_limits } else { none }
 }
 
 test "a duty has to leave enough for the way to the workshop" {
@@ -63,6 +62,13 @@ test "a duty has to leave enough for the way to the workshop" {
   sample = Sample { inspections: "light,{limit},,1; heavy,100000,,2" }
   expect verdict(sample, [(0, 0, out, city)])
     == if limit == 1599 { :can_reach_workshop } else { none }
+}
+
+test "so does an empty run" {
+  limit = each(1199, 1200)
+  sample = Sample { inspections: "light,{limit},,1; heavy,100000,,2" }
+  expect verdict(sample, [(0, 0, :spare, city)])
+    == if limit == 1199 { :can_reach_workshop } else { none }
 }
 
 test "a train may run on the last day of a calendar limit, and then needs that inspection" {

@@ -41,14 +41,16 @@ pub fn Tracker.empty_km_to(self, fleet: Fleet, task: Task) -> Km {
 
 pub fn Tracker.allows(self, fleet: Fleet, day: Size, task: Task) -> Bool {
   // A duty is allowed exactly when it suits the train, the train can be there in the morning, and
-  // every inspection has room for the way there, the duty and the way on to the workshop.
+  // every inspection has room to reach the workshop, both after the duty and after any empty run.
   claim if task is :duty(id) {
     duty = fleet.duties[id]
-    there = fleet.network.route_km(@station, duty.from)
-    home = fleet.network.route_km(duty.to, workshop)
+    is_there = @station == duty.from
+    at_start = @odometer + fleet.network.route_km(@station, duty.from)
     result
-      == (duty.suits[@train] and (day > 0 or @station == duty.from) and every due in @dues {
-        day <= due.day and @odometer + there + duty.km + home <= due.km
+      == (duty.suits[@train] and (day > 0 or is_there) and every due in @dues {
+        day <= due.day
+          and at_start + duty.km + fleet.network.route_km(duty.to, workshop) <= due.km
+          and (is_there or at_start + fleet.network.route_km(duty.from, workshop) <= due.km)
       })
   }
 
@@ -57,11 +59,17 @@ pub fn Tracker.allows(self, fleet: Fleet, day: Size, task: Task) -> Bool {
     :visit(_, _) => @station == workshop or (day > 0 and @can_run_to_workshop(fleet))
     :duty(id) => {
       duty = fleet.duties[id]
-      needed = @empty_km_to(fleet, task) + duty.km + fleet.network.distance(duty.to, workshop)
-      duty.suits[@train]
-        and (day > 0 or @station == duty.from)
-        and day <= @nearest.day
-        and @odometer + needed <= @nearest.km
+      if not duty.suits[@train] or day > @nearest.day { return false }
+      var needed = duty.km + fleet.network.distance(duty.to, workshop)
+      if @station != duty.from {
+        if day == 0 { return false }
+
+        // A duty may be a shorter way to the workshop than any that's open to empty trains.
+        needed =
+          @empty_km_to(fleet, task) + max(needed, fleet.network.distance(duty.from, workshop))
+      }
+
+      @odometer + needed <= @nearest.km
     }
   }
 }

@@ -1,0 +1,234 @@
+// Plans generated fleets, and replays the printed report against the words of the spec. The replay
+// knows only the generated values and the report's text, and calls nothing of the program's.
+import random { Rng }
+import time
+import ./draft
+import ./outcome { Outcome }
+import ./report
+import ./rules { Plan }
+import ./samples { Sample }
+import ./search
+
+// The stations lie along one line, 100 km apart. The workshop is at the first.
+const stations: List<Text> = ["W", "X", "Y"]
+const classes: List<Text> = ["a", "b"]
+const month_days = 28
+
+data Check { km: Int?, days: Int?, length: Int }
+data Job { from: Text, to: Text, km: Int, class: Text, is_weekly: Bool }
+
+// `km` and `done` have an entry for each check. A train is in a bay for `inside` until its `done`.
+data Unit { class: Text, at: Text, km: List<Int>, done: List<Int>, inside: Size? = none }
+data World { checks: List<Check>, jobs: List<Job>, units: List<Unit>, weekly_bays: List<Int> }
+
+// Distances are in round hundreds, so that trains often land exactly on a limit.
+fn World.new(seed: u32) -> World {
+  var rng = random.new(seed)
+  checks = List.filled_by(rng.below(4), _ => {
+    limits = rng.below(4)
+    Check {
+      km: if limits == 0 { none } else { 100 * rng.between(1, 40) },
+      days: if limits == 1 { none } else { rng.between(1, 40) },
+      length: rng.between(1, 4),
+    }
+  })
+
+  jobs = List.filled_by(rng.below(6), _ => Job {
+    from: stations[rng.below(3)],
+    to: stations[rng.below(3)],
+    km: 100 * rng.between(1, 6),
+    class: if rng.chance(0.5) { "" } else { classes[rng.below(2)] },
+    is_weekly: rng.chance(0.2),
+  })
+
+  weekly_bays = List.filled_by(6, _ => rng.below(3))
+  var units = List.filled_by(rng.below(7), _ => random_unit(edit rng, checks))
+  if units.size > 0 and checks.size > 0 and checks[0].length > 1 and weekly_bays[0] > 0 {
+    edit first = units[0]
+    (first.at, first.inside) = ("W", 0)
+    (first.km[0], first.done[0]) = (0, rng.below(checks[0].length - 1))
+  }
+
+  World { checks, jobs, units, weekly_bays }
+}
+
+// Some trains begin past a limit.
+fn random_unit(edit rng: Rng, checks: [Check]) -> Unit {
+  Unit {
+    class: classes[rng.below(2)],
+    at: stations[rng.below(3)],
+    km: checks.map(rule => 100 * rng.below((rule.km else 1000) / 100 + 2)),
+    done: checks.map(rule => -rng.between(1, (rule.days else 10) + 1)),
+  }
+}
+
+fn date(day: Int) -> Text {
+  first = time.Date { year: 2027, month: 2, day: 1 }
+  "{first.plus_days(day) else panic("it's near")}"
+}
+
+fn cell(number: Int?, blank: Str = "") -> Text {
+  if number is some(n) { "{n}" } else { blank }
+}
+
+fn World.sample(self) -> Sample {
+  var sample = Sample {
+    workshop: "",
+    lines: "W,X,100;X,Y,100",
+    inspections: "",
+    trains: "",
+    counters: "",
+    duties: "",
+  }
+
+  for week, bays in @weekly_bays { sample.workshop += "W,{date(7 * week)},{bays};" }
+  for c, rule in @checks {
+    sample.inspections += "{c},{cell(rule.km)},{cell(rule.days)},{rule.length};"
+  }
+
+  for j, job in @jobs {
+    sample.duties += "{j},{job.from},{job.to},{job.km},{job.class},{if job.is_weekly { "Mon" } else { "" }};"
+  }
+
+  for u, unit in @units {
+    sample.trains += "T{u},{unit.class},{unit.at};"
+    for c, km in unit.km { sample.counters += "T{u},{c},{km},{date(unit.done[c])};" }
+  }
+
+  sample
+}
+
+// The rows of one of the report's tables, with single spaces between their cells.
+fn rows_under(printed: Str, title: Str) -> List<Text> {
+  (_, some(rest)) = printed.cut_text("\n{title}\n") else return []
+  rest.cut_text("\n\n").0.lines()[1..].map(line => line.words().list().join(" "))
+}
+
+// A train's cell in the assignments, for each day.
+fn cells_of(printed: Str, train: Str) -> List<Text> {
+  grids = printed.cut_text("\nEmpty runs").0.cut_text("\nAssignments").1 else panic("it's printed")
+  var cells = List<Text>()
+  for line in grids.lines() {
+    if not line.starts_with("{train} ") { continue }
+    for word in line.words().list()[1..] { cells.push(word) }
+  }
+
+  cells
+}
+
+fn Unit.travel(edit self, checks: [Check], day: Int, km: Int, to: Str) {
+  @at = to
+  for c, rule in checks {
+    @km[c] += km
+    if rule.km is some(limit) { expect @km[c] <= limit }
+    if rule.days is some(limit) { expect day - @done[c] <= limit }
+  }
+}
+
+fn km_between(from: Str, to: Str) -> Int { 100 * (Int(from[0]) - Int(to[0])).abs() }
+
+// Follows one train through the month, and returns the rows that its visits should have.
+fn World.replay(self, printed: Str, u: Size) -> List<Text> {
+  var unit = copy @units[u], visits = List<Text>()
+  empty_runs = rows_under(printed, "Empty runs")
+  for day, marked in cells_of(printed, "T{u}") {
+    task = marked.trim_suffix(">")
+    if unit.inside is some(c) {
+      expect task == "[{c}]" and unit.at == "W"
+    } else if task.to_int() is some(j) {
+      job = @jobs[j]
+      expect unit.at == job.from and (job.class == "" or job.class == unit.class)
+      unit.travel(@checks, day, job.km, job.to)
+      for c, rule in @checks {
+        if rule.km is some(limit) { expect unit.km[c] + km_between(unit.at, "W") <= limit }
+      }
+    } else if task != "." {
+      c = task.trim_prefix("[").trim_suffix("]").to_int() else panic("it's an inspection")
+      rule = @checks[c]
+      expect unit.at == "W"
+      unused_km = cell(rule.km.map(limit => limit - unit.km[c]), "-")
+      unused_days = cell(rule.days.map(limit => unit.done[c] + limit + 1 - day), "-")
+      (unit.inside, unit.done[c]) = (c, day + rule.length - 1)
+      visits.push(
+        "{date(day)} {date(unit.done[c])} T{u} {c} {unit.km[c]} {unused_km} {unused_days}"
+      )
+      unit.km[c] = 0
+    }
+
+    if unit.inside is some(c) and unit.done[c] == day { unit.inside = none }
+    runs = empty_runs.filter(run => run.starts_with("{date(day)} T{u} "))
+    expect runs.size == if marked.ends_with(">") { 1 } else { 0 }
+    for run in runs {
+      to = run.words().list()[3]
+      expect run.ends_with(" {unit.at} {to} {km_between(unit.at, to)}")
+      unit.travel(@checks, day, km_between(unit.at, to), to)
+    }
+
+    if task == "." and runs.is_empty() { @check_stand_downs(printed, u, unit, day) }
+  }
+
+  closing = rows_under(printed, "At the month's end")
+  for c, km in unit.km {
+    expect closing.has("T{u} {unit.at} {c} {date(unit.done[c])} {km}")
+  }
+
+  visits
+}
+
+// A train that's out of limits is reported. It's only stuck outside the depot if it began that way.
+fn World.check_stand_downs(self, printed: Str, u: Size, unit: Unit, day: Int) {
+  rows = rows_under(printed, "Trains stood down")
+  for c, rule in @checks {
+    is_reported = rows.any(row => {
+      words = row.words().list()
+      row.starts_with("T{u} {c} ") and words[2] <= date(day) <= words[3]
+    })
+
+    expect is_reported == unit.is_stuck(rule, c, day)
+    if is_reported and unit.at != "W" {
+      expect any other, its_rule in @checks { @units[u].is_stuck(its_rule, other, 0) }
+    }
+  }
+}
+
+fn Unit.is_stuck(self, rule: Check, c: Size, day: Int) -> Bool {
+  (rule.km is some(km) and @km[c] + km_between(@at, "W") > km)
+    or (rule.days is some(days) and day - @done[c] > days)
+}
+
+fn World.audit(self, printed: Str) {
+  var visits = List<Text>(), uncovered = List<Text>()
+  for u in 0..@units.size { visits.append(@replay(printed, u)) }
+  expect rows_under(printed, "Workshop visits").sorted() == visits.sorted()
+
+  grid = List.filled_by(@units.size, u => cells_of(printed, "T{u}"))
+  for day in 0..month_days {
+    expect grid.count(cells => cells[day].starts_with("[")) <= @weekly_bays[day / 7]
+    for j, job in @jobs {
+      wanted = if job.is_weekly and day % 7 != 0 { 0 } else { 1 }
+      given = grid.count(cells => cells[day].trim_suffix(">") == "{j}")
+      expect given <= wanted
+      if given < wanted {
+        uncovered.push("{date(day)} {j} {job.from} {job.to} {job.km}")
+      }
+    }
+  }
+
+  expect rows_under(printed, "Uncovered duties") == uncovered
+}
+
+fn plan_and_audit(seed: u32, tries: u8) {
+  world = World(seed)
+  fleet = world.sample().fleet()
+  board = search.improve(fleet, draft.first_draft(fleet), 4 * Int(tries))
+  plan = Plan(fleet, board.turns(fleet))
+  world.audit(report.text(plan, Outcome(plan)))
+}
+
+test "the printed plan keeps every rule, however long the search" (seed: u32, tries: u8) {
+  plan_and_audit(seed, tries)
+}
+
+test "a fleet in which a train was once left out of the workshop's reach" {
+  plan_and_audit(8388617, 16)
+}
