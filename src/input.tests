@@ -1,3 +1,5 @@
+import ./draft
+import ./rules { Plan }
 import ./samples { Sample }
 
 fn refusal(sample: Sample) -> Text {
@@ -100,4 +102,25 @@ test "a sheet needs its header" {
     sheet: :lines,
     message: "the header has no column named from",
   }
+}
+
+test "a damaged sheet is refused, or else can be planned" (
+  damaged: sheets.Sheet,
+  position: u16,
+  new: u8,
+) {
+  fleet = read_fleet(
+    Sheets(sheet => {
+      text = Sample {}.text(sheet)
+      if sheet != damaged { return text }
+      at = Int(position) % text.size
+      pieces: [Str] = ["", "0", "9", "99999999999999999999", "-", ",", "\"", "\n", " ", "é"]
+      "{text[..at]}{pieces[Int(new) % pieces.size]}{text[at + 1..]}"
+    }),
+    time.YearMonth { year: 2027, month: 2 },
+  ) catch Invalid(_) {
+    return
+  }
+
+  _ = Plan(fleet, draft.first_draft(fleet).turns(fleet))
 }

@@ -1,0 +1,28 @@
+#!/bin/sh
+# Runs the built program, $PROGRAM, on the example, and then carries its plan on for three months.
+set -eu
+
+cp -R "$(dirname "$0")/../example" fleet
+
+expect_line() {
+  grep -qE -- "$1" plan || { echo "expected '$1' in: $(cat plan)"; exit 1; }
+}
+
+"$PROGRAM" fleet 2027-02 > plan
+expect_line '^Plan for 2027-02: 264 of 264 duties covered, .* visits, 0 km run empty$'
+expect_line '^light .* [0-7]\.[0-9]%$'
+expect_line '^bogie .* [01]\.[0-9]%$'
+
+"$PROGRAM" fleet 2027-02 > again
+cmp plan again
+
+# Each month starts from the last one's closing table. Exit code 0 means that all is covered.
+for month in 2027-03 2027-04 2027-05; do
+  sed "1,/^At the month's end/d" plan | sed 1d > closing
+  awk 'BEGIN { print "train,inspection,km,done" } { print $1 "," $3 "," $5 "," $4 }' \
+    closing > fleet/counters.csv
+  awk 'BEGIN { print "train,class,station" }
+    $3 == "light" { print $1 "," ($1 ~ /^D/ ? "duplex" : "single") "," $2 }' \
+    closing > fleet/trains.csv
+  "$PROGRAM" fleet "$month" > plan || { head -20 plan; exit 1; }
+done
