@@ -16,3 +16,19 @@
 4. A counter is reset only when its own inspection has been done in full, at the workshop.
 5. The workshop never holds more trains than it has bays that day.
 6. No duty or empty run leaves a train with too few kilometres to reach the workshop.
+
+## Other rules
+- The plan first keeps trains within their limits, then covers duties, and then saves mileage. So it
+  leaves a duty uncovered rather than let a train go overdue. All duties count the same.
+- An empty km counts for more than the unused mileage that it burns, so no train runs just to use it up.
+- A train may run right up to a distance limit, and all through the day `done` + `limit_days`.
+- A visit takes one bay for whole days, and is for one inspection. A train may leave empty on the
+  evening of its last day.
+- A train that begins the month past a limit, or too far from the workshop, isn't bad input. If it's
+  at the workshop it waits for a bay, and otherwise it's stood down all month, since nothing is towed.
+- A late visit shows negative unused km or days, and adds nothing to the total of unused mileage.
+- The plan looks at least 14 days past the month, with the same duties, so that the next month isn't
+  swamped. Those days aren't printed, but they can cause a visit, an empty run or an uncovered duty.
+- A duty may name a class that no train has. If it names no other, it's reported as uncovered.
+- The same files, month and effort always give the same plan.
+- Distances and limits go up to a billion, a visit up to 366 days, and the month up to 9997-12.
