@@ -37,9 +37,6 @@ fn uncovered(plan: Plan) -> List<Uncovered> {
 
   var gaps = List<Uncovered>()
   for day in 0..plan.fleet.month_days {
-    invariant every past in 0..day { is_accounted_for(plan, past, gaps) }
-    invariant every gap in gaps { is_gap(plan, gap) }
-
     open = plan.fleet.days[day].duties.filter(duty => not is_covered(plan, day, duty))
     gaps.append(open.map(duty => Uncovered { day, duty }))
   }

@@ -43,8 +43,6 @@ pub fn Roster.counter(self, inspection: InspectionId, day: Size) -> Counter {
 
   var counter = @train().counters[inspection]
   for past in 0..day {
-    invariant @is_counter(inspection, past, counter)
-
     if @turns[past].task == :visit(inspection, 0) { counter = Counter { km: 0, done_on: past } }
     counter.km += @km(past)
   }

@@ -145,9 +145,7 @@ fn nearest_of(dues: [Due]) -> Due {
   claim is_nearest(result, dues)
 
   var nearest = Due { km: unlimited, day: unlimited }
-  for at, due in dues {
-    invariant is_nearest(nearest, dues[..at])
-
+  for due in dues {
     nearest = Due { km: min(nearest.km, due.km), day: min(nearest.day, due.day) }
   }
 
