@@ -12,18 +12,29 @@ import ./search
 // The stations lie along one line, 100 km apart. The workshop is at the first.
 const stations: List<Text> = ["W", "X", "Y"]
 const classes: List<Text> = ["a", "b"]
-const month_days = 28
+const weekdays: List<Text> = ["Mon", "Tue", "Wed", "Thu", "Fri", "Sat", "Sun"]
 
 data Check { km: Int?, days: Int?, length: Int }
-data Job { from: Text, to: Text, km: Int, class: Text, is_weekly: Bool }
+
+// A blank `class` or `weekday` stands for all of them.
+data Job { from: Text, to: Text, km: Int, class: Text = "", weekday: Text = "" }
 
 // `km` and `done` have an entry for each check. A train is in a bay for `inside` until its `done`.
 data Unit { class: Text, at: Text, km: List<Int>, done: List<Int>, inside: Size? = none }
-data World { checks: List<Check>, jobs: List<Job>, units: List<Unit>, weekly_bays: List<Int> }
+
+// `bays` gives the day of each change, and the bays from then on. Day 0 is the first of `month`.
+data World {
+  month: time.YearMonth,
+  checks: List<Check>,
+  jobs: List<Job>,
+  units: List<Unit>,
+  bays: List<(Int, Int)>,
+}
 
 // Distances are in round hundreds, so that trains often land exactly on a limit.
 fn World.new(seed: u32) -> World {
   var rng = random.new(seed)
+  month = time.YearMonth { year: rng.between(2027, 2032), month: rng.between(1, 12) }
   checks = List.filled_by(rng.below(4), _ => {
     limits = rng.below(4)
     Check {
@@ -38,18 +49,18 @@ fn World.new(seed: u32) -> World {
     to: stations[rng.below(3)],
     km: 100 * rng.between(1, 6),
     class: if rng.chance(0.5) { "" } else { classes[rng.below(2)] },
-    is_weekly: rng.chance(0.2),
+    weekday: if rng.chance(0.2) { weekdays[rng.below(7)] } else { "" },
   })
 
-  weekly_bays = List.filled_by(6, _ => rng.below(3))
+  bays = List.filled_by(11, week => (7 * week, rng.below(3)))
   var units = List.filled_by(rng.below(7), _ => random_unit(edit rng, checks))
-  if units.size > 0 and checks.size > 0 and checks[0].length > 1 and weekly_bays[0] > 0 {
+  if units.size > 0 and checks.size > 0 and checks[0].length > 1 and bays[0].1 > 0 {
     edit first = units[0]
     (first.at, first.inside) = ("W", 0)
     (first.km[0], first.done[0]) = (0, rng.below(checks[0].length - 1))
   }
 
-  World { checks, jobs, units, weekly_bays }
+  World { month, checks, jobs, units, bays }
 }
 
 // Some trains begin past a limit.
@@ -62,9 +73,20 @@ fn random_unit(edit rng: Rng, checks: [Check]) -> Unit {
   }
 }
 
-fn date(day: Int) -> Text {
-  first = time.Date { year: 2027, month: 2, day: 1 }
-  "{first.plus_days(day) else panic("it's near")}"
+fn World.month_days(self) -> Size { @month.last_day().day }
+
+fn World.date(self, day: Int) -> Text {
+  "{@month.first_day().plus_days(day) else panic("it's near")}"
+}
+
+// 1 January 2024 was a Monday.
+fn World.weekday(self, day: Size) -> Text {
+  monday = time.Date { year: 2024, month: 1, day: 1 }
+  weekdays[(time.days_between(monday, @month.first_day()) + day) % 7]
+}
+
+fn World.bays_on(self, day: Size) -> Int {
+  (@bays.last_where(((from, _)) => from <= day) else panic("the first change is early enough")).1
 }
 
 fn cell(number: Int?, blank: Str = "") -> Text {
@@ -81,18 +103,18 @@ fn World.sample(self) -> Sample {
     duties: "",
   }
 
-  for week, bays in @weekly_bays { sample.workshop += "W,{date(7 * week)},{bays};" }
+  for (day, bays) in @bays { sample.workshop += "W,{@date(day)},{bays};" }
   for c, rule in @checks {
     sample.inspections += "{c},{cell(rule.km)},{cell(rule.days)},{rule.length};"
   }
 
   for j, job in @jobs {
-    sample.duties += "{j},{job.from},{job.to},{job.km},{job.class},{if job.is_weekly { "Mon" } else { "" }};"
+    sample.duties += "{j},{job.from},{job.to},{job.km},{job.class},{job.weekday};"
   }
 
   for u, unit in @units {
     sample.trains += "T{u},{unit.class},{unit.at};"
-    for c, km in unit.km { sample.counters += "T{u},{c},{km},{date(unit.done[c])};" }
+    for c, km in unit.km { sample.counters += "T{u},{c},{km},{@date(unit.done[c])};" }
   }
 
   sample
@@ -127,9 +149,11 @@ fn Unit.travel(edit self, checks: [Check], day: Int, km: Int, to: Str) {
 
 fn km_between(from: Str, to: Str) -> Int { 100 * (Int(from[0]) - Int(to[0])).abs() }
 
-// Follows one train through the month, and returns the rows that its visits should have.
-fn World.replay(self, printed: Str, u: Size) -> List<Text> {
-  var unit = copy @units[u], visits = List<Text>()
+// Follows one train through the month, and returns it as it ends up. It adds the rows that its
+// visits should have to `visits`.
+fn World.replay(self, printed: Str, u: Size, edit visits: List<Text>) -> Unit {
+  var unit = copy @units[u]
+  expect cells_of(printed, "T{u}").size == @month_days()
   empty_runs = rows_under(printed, "Empty runs")
   for day, marked in cells_of(printed, "T{u}") {
     task = marked.trim_suffix(">")
@@ -150,13 +174,13 @@ fn World.replay(self, printed: Str, u: Size) -> List<Text> {
       unused_days = cell(rule.days.map(limit => unit.done[c] + limit + 1 - day), "-")
       (unit.inside, unit.done[c]) = (c, day + rule.length - 1)
       visits.push(
-        "{date(day)} {date(unit.done[c])} T{u} {c} {unit.km[c]} {unused_km} {unused_days}"
+        "{@date(day)} {@date(unit.done[c])} T{u} {c} {unit.km[c]} {unused_km} {unused_days}"
       )
       unit.km[c] = 0
     }
 
     if unit.inside is some(c) and unit.done[c] == day { unit.inside = none }
-    runs = empty_runs.filter(run => run.starts_with("{date(day)} T{u} "))
+    runs = empty_runs.filter(run => run.starts_with("{@date(day)} T{u} "))
     expect runs.size == if marked.ends_with(">") { 1 } else { 0 }
     for run in runs {
       to = run.words().list()[3]
@@ -169,10 +193,10 @@ fn World.replay(self, printed: Str, u: Size) -> List<Text> {
 
   closing = rows_under(printed, "At the month's end")
   for c, km in unit.km {
-    expect closing.has("T{u} {unit.at} {c} {date(unit.done[c])} {km}")
+    expect closing.has("T{u} {unit.at} {c} {@date(unit.done[c])} {km}")
   }
 
-  visits
+  unit
 }
 
 // A train that's out of limits is reported. It's only stuck outside the depot if it began that way.
@@ -181,7 +205,7 @@ fn World.check_stand_downs(self, printed: Str, u: Size, unit: Unit, day: Int) {
   for c, rule in @checks {
     is_reported = rows.any(row => {
       words = row.words().list()
-      row.starts_with("T{u} {c} ") and words[2] <= date(day) <= words[3]
+      row.starts_with("T{u} {c} ") and words[2] <= @date(day) <= words[3]
     })
 
     expect is_reported == unit.is_stuck(rule, c, day)
@@ -196,39 +220,69 @@ fn Unit.is_stuck(self, rule: Check, c: Size, day: Int) -> Bool {
     or (rule.days is some(days) and day - @done[c] > days)
 }
 
-fn World.audit(self, printed: Str) {
+// Returns the world that the next month begins with.
+fn World.audit(self, printed: Str) -> World {
   var visits = List<Text>(), uncovered = List<Text>()
-  for u in 0..@units.size { visits.append(@replay(printed, u)) }
+  units = List.filled_by(@units.size, u => @replay(printed, u, edit visits))
   expect rows_under(printed, "Workshop visits").sorted() == visits.sorted()
 
   grid = List.filled_by(@units.size, u => cells_of(printed, "T{u}"))
-  for day in 0..month_days {
-    expect grid.count(cells => cells[day].starts_with("[")) <= @weekly_bays[day / 7]
+  for day in 0..@month_days() {
+    expect grid.count(cells => cells[day].starts_with("[")) <= @bays_on(day)
     for j, job in @jobs {
-      wanted = if job.is_weekly and day % 7 != 0 { 0 } else { 1 }
+      wanted = if job.weekday == "" or job.weekday == @weekday(day) { 1 } else { 0 }
       given = grid.count(cells => cells[day].trim_suffix(">") == "{j}")
       expect given <= wanted
       if given < wanted {
-        uncovered.push("{date(day)} {j} {job.from} {job.to} {job.km}")
+        uncovered.push("{@date(day)} {j} {job.from} {job.to} {job.km}")
       }
     }
   }
 
   expect rows_under(printed, "Uncovered duties") == uncovered
+  World {
+    ..self,
+    month: @month.plus_months(1) else panic("it's near"),
+    units: units.map(unit => Unit { ..unit, done: unit.done.map(day => day - @month_days()) }),
+    bays: @bays.map(((day, bays)) => (day - @month_days(), bays)),
+  }
 }
 
-fn plan_and_audit(seed: u32, tries: u8) {
-  world = World(seed)
-  fleet = world.sample().fleet()
+fn World.plan_and_audit(self, tries: u8) -> World {
+  fleet = @sample().fleet(@month)
   board = search.improve(fleet, draft.first_draft(fleet), 4 * Int(tries))
   plan = Plan(fleet, board.turns(fleet))
-  world.audit(report.text(plan, Outcome(plan)))
+  @audit(report.text(plan, Outcome(plan)))
 }
 
 test "the printed plan keeps every rule, however long the search" (seed: u32, tries: u8) {
-  plan_and_audit(seed, tries)
+  _ = World(seed).plan_and_audit(tries)
+}
+
+test "the next month can be planned from the closing counters" (seed: u32, tries: u8) {
+  _ = World(seed).plan_and_audit(tries / 8).plan_and_audit(tries / 8)
+}
+
+test "a month may have any length, and end its year" {
+  (year, month) = each((2027, 2), (2028, 2), (2027, 4), (2027, 12), (2100, 2))
+  _ = World { ..World(each(1, 2, 3)), month: time.YearMonth { year, month } }.plan_and_audit(4)
 }
 
 test "a fleet in which a train was once left out of the workshop's reach" {
-  plan_and_audit(8388617, 16)
+  _ = World {
+    month: samples.february,
+    checks: [Check { km: 2900, days: 27, length: 1 }, Check { km: 1200, days: none, length: 2 }],
+    jobs: [
+      Job { from: "Y", to: "Y", km: 600, class: "b" },
+      Job { from: "Y", to: "W", km: 100 },
+      Job { from: "W", to: "X", km: 300, class: "a" },
+      Job { from: "W", to: "W", km: 200 },
+    ],
+    units: [
+      Unit { class: "b", at: "X", km: [700, 0], done: [-5, -11] },
+      Unit { class: "b", at: "X", km: [800, 1100], done: [-13, -9] },
+      Unit { class: "a", at: "Y", km: [0, 100], done: [-14, -4] },
+    ],
+    bays: [(0, 0), (7, 1), (14, 2), (21, 0), (28, 1), (35, 2)],
+  }.plan_and_audit(16)
 }

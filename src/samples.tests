@@ -39,8 +39,10 @@ pub fn Sample.text(self, sheet: Sheet) -> Text {
   "{header(sheet)};{rows};".replace(";", "\n")
 }
 
-pub fn Sample.fleet(self) -> Fleet {
-  input.read_fleet(Sheets(sheet => @text(sheet)), time.YearMonth { year: 2027, month: 2 })
+pub const february = time.YearMonth { year: 2027, month: 2 }
+
+pub fn Sample.fleet(self, month: time.YearMonth = february) -> Fleet {
+  input.read_fleet(Sheets(sheet => @text(sheet)), month)
 }
 
 // A plan in which every train stands where it is.
