@@ -9,11 +9,12 @@ import ./rules { Plan }
 import ./samples { Sample }
 import ./search
 
-// The stations lie along one line, 100 km apart. The workshop is at the first.
-const stations: List<Text> = ["W", "X", "Y"]
+// The workshop is at the first station.
+const stations: List<Text> = ["W", "V", "X", "Y", "Z"]
 const classes: List<Text> = ["a", "b"]
 const weekdays: List<Text> = ["Mon", "Tue", "Wed", "Thu", "Fri", "Sat", "Sun"]
 
+data Track { from: Text, to: Text, km: Int }
 data Check { km: Int?, days: Int?, length: Int }
 
 // A blank `class` or `weekday` stands for all of them.
@@ -25,6 +26,7 @@ data Unit { class: Text, at: Text, km: List<Int>, done: List<Int>, inside: Size?
 // `bays` gives the day of each change, and the bays from then on. Day 0 is the first of `month`.
 data World {
   month: time.YearMonth,
+  tracks: List<Track>,
   checks: List<Check>,
   jobs: List<Job>,
   units: List<Unit>,
@@ -35,6 +37,8 @@ data World {
 fn World.new(seed: u32) -> World {
   var rng = random.new(seed)
   month = time.YearMonth { year: rng.between(2027, 2032), month: rng.between(1, 12) }
+  places = stations[..rng.between(2, stations.size)]
+  tracks = random_tracks(edit rng, places)
   checks = List.filled_by(rng.below(4), _ => {
     limits = rng.below(4)
     Check {
@@ -45,29 +49,42 @@ fn World.new(seed: u32) -> World {
   })
 
   jobs = List.filled_by(rng.below(6), _ => Job {
-    from: stations[rng.below(3)],
-    to: stations[rng.below(3)],
+    from: places[rng.below(places.size)],
+    to: places[rng.below(places.size)],
     km: 100 * rng.between(1, 6),
     class: if rng.chance(0.5) { "" } else { classes[rng.below(2)] },
     weekday: if rng.chance(0.2) { weekdays[rng.below(7)] } else { "" },
   })
 
   bays = List.filled_by(11, week => (7 * week, rng.below(3)))
-  var units = List.filled_by(rng.below(7), _ => random_unit(edit rng, checks))
+  var units = List.filled_by(rng.below(7), _ => random_unit(edit rng, places, checks))
   if units.size > 0 and checks.size > 0 and checks[0].length > 1 and bays[0].1 > 0 {
     edit first = units[0]
     (first.at, first.inside) = ("W", 0)
     (first.km[0], first.done[0]) = (0, rng.below(checks[0].length - 1))
   }
 
-  World { month, checks, jobs, units, bays }
+  World { month, tracks, checks, jobs, units, bays }
+}
+
+// A tree joins all the places. The other tracks make shortcuts, detours, twins and loops.
+fn random_tracks(edit rng: Rng, places: [Text]) -> List<Track> {
+  var ends = List<(Size, Size)>()
+  for place in 1..places.size { ends.push((place, rng.below(place))) }
+  for _ in 0..rng.below(6) { ends.push((rng.below(places.size), rng.below(places.size))) }
+  rng.shuffle(edit ends)
+  ends.map(((from, to)) => Track {
+    from: places[from],
+    to: places[to],
+    km: 100 * rng.between(1, 4),
+  })
 }
 
 // Some trains begin past a limit.
-fn random_unit(edit rng: Rng, checks: [Check]) -> Unit {
+fn random_unit(edit rng: Rng, places: [Text], checks: [Check]) -> Unit {
   Unit {
     class: classes[rng.below(2)],
-    at: stations[rng.below(3)],
+    at: places[rng.below(places.size)],
     km: checks.map(rule => 100 * rng.below((rule.km else 1000) / 100 + 2)),
     done: checks.map(rule => -rng.between(1, (rule.days else 10) + 1)),
   }
@@ -96,7 +113,7 @@ fn cell(number: Int?, blank: Str = "") -> Text {
 fn World.sample(self) -> Sample {
   var sample = Sample {
     workshop: "",
-    lines: "W,X,100;X,Y,100",
+    lines: @tracks.map(track => "{track.from},{track.to},{track.km}").join(";"),
     inspections: "",
     trains: "",
     counters: "",
@@ -138,16 +155,42 @@ fn cells_of(printed: Str, train: Str) -> List<Text> {
   cells
 }
 
-fn Unit.travel(edit self, checks: [Check], day: Int, km: Int, to: Str) {
-  @at = to
-  for c, rule in checks {
-    @km[c] += km
-    if rule.km is some(limit) { expect @km[c] <= limit }
-    if rule.days is some(limit) { expect day - @done[c] <= limit }
+// Any run has to stay within the limits, and leave enough to get to the workshop.
+fn World.travel(self, edit unit: Unit, day: Int, km: Int, to: Str) {
+  unit.at = to
+  for c, rule in @checks {
+    unit.km[c] += km
+    if rule.km is some(limit) { expect unit.km[c] + @km_between(to, "W") <= limit }
+    if rule.days is some(limit) { expect day - unit.done[c] <= limit }
   }
 }
 
-fn km_between(from: Str, to: Str) -> Int { 100 * (Int(from[0]) - Int(to[0])).abs() }
+fn World.km_between(self, from: Str, to: Str) -> Int {
+  @shortest(from, to, []) else panic("the tracks join every place")
+}
+
+// Tries every route that passes no station twice.
+fn World.shortest(self, from: Str, to: Str, passed: [Text]) -> Int? {
+  if from == to { return 0 }
+  var lengths = List<Int>()
+  for track in @tracks {
+    next = if track.from == from {
+      track.to
+    } else if track.to == from {
+      track.from
+    } else {
+      continue
+    }
+
+    if next != from
+        and not passed.has(next)
+        and @shortest(next, to, passed + ["{from}"]) is some(rest) {
+      lengths.push(track.km + rest)
+    }
+  }
+
+  lengths.min()
+}
 
 // Follows one train through the month, and returns it as it ends up. It adds the rows that its
 // visits should have to `visits`.
@@ -162,10 +205,7 @@ fn World.replay(self, printed: Str, u: Size, edit visits: List<Text>) -> Unit {
     } else if task.to_int() is some(j) {
       job = @jobs[j]
       expect unit.at == job.from and (job.class == "" or job.class == unit.class)
-      unit.travel(@checks, day, job.km, job.to)
-      for c, rule in @checks {
-        if rule.km is some(limit) { expect unit.km[c] + km_between(unit.at, "W") <= limit }
-      }
+      @travel(edit unit, day, job.km, job.to)
     } else if task != "." {
       c = task.trim_prefix("[").trim_suffix("]").to_int() else panic("it's an inspection")
       rule = @checks[c]
@@ -184,8 +224,8 @@ fn World.replay(self, printed: Str, u: Size, edit visits: List<Text>) -> Unit {
     expect runs.size == if marked.ends_with(">") { 1 } else { 0 }
     for run in runs {
       to = run.words().list()[3]
-      expect run.ends_with(" {unit.at} {to} {km_between(unit.at, to)}")
-      unit.travel(@checks, day, km_between(unit.at, to), to)
+      expect run.ends_with(" {unit.at} {to} {@km_between(unit.at, to)}")
+      @travel(edit unit, day, @km_between(unit.at, to), to)
     }
 
     if task == "." and runs.is_empty() { @check_stand_downs(printed, u, unit, day) }
@@ -202,22 +242,22 @@ fn World.replay(self, printed: Str, u: Size, edit visits: List<Text>) -> Unit {
 // A train that's out of limits is reported. It's only stuck outside the depot if it began that way.
 fn World.check_stand_downs(self, printed: Str, u: Size, unit: Unit, day: Int) {
   rows = rows_under(printed, "Trains stood down")
-  for c, rule in @checks {
+  for c in 0..@checks.size {
     is_reported = rows.any(row => {
       words = row.words().list()
       row.starts_with("T{u} {c} ") and words[2] <= @date(day) <= words[3]
     })
 
-    expect is_reported == unit.is_stuck(rule, c, day)
+    expect is_reported == @is_stuck(unit, c, day)
     if is_reported and unit.at != "W" {
-      expect any other, its_rule in @checks { @units[u].is_stuck(its_rule, other, 0) }
+      expect any other in 0..@checks.size { @is_stuck(@units[u], other, 0) }
     }
   }
 }
 
-fn Unit.is_stuck(self, rule: Check, c: Size, day: Int) -> Bool {
-  (rule.km is some(km) and @km[c] + km_between(@at, "W") > km)
-    or (rule.days is some(days) and day - @done[c] > days)
+fn World.is_stuck(self, unit: Unit, c: Size, day: Int) -> Bool {
+  (@checks[c].km is some(km) and unit.km[c] + @km_between(unit.at, "W") > km)
+    or (@checks[c].days is some(days) and day - unit.done[c] > days)
 }
 
 // Returns the world that the next month begins with.
@@ -271,6 +311,7 @@ test "a month may have any length, and end its year" {
 test "a fleet in which a train was once left out of the workshop's reach" {
   _ = World {
     month: samples.february,
+    tracks: [Track { from: "W", to: "X", km: 100 }, Track { from: "X", to: "Y", km: 100 }],
     checks: [Check { km: 2900, days: 27, length: 1 }, Check { km: 1200, days: none, length: 2 }],
     jobs: [
       Job { from: "Y", to: "Y", km: 600, class: "b" },
