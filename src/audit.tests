@@ -14,17 +14,17 @@ const stations: List<Text> = ["W", "V", "X", "Y", "Z"]
 const classes: List<Text> = ["a", "b"]
 const weekdays: List<Text> = ["Mon", "Tue", "Wed", "Thu", "Fri", "Sat", "Sun"]
 
-data Track { from: Text, to: Text, km: Int }
-data Check { km: Int?, days: Int?, length: Int }
+pub data Track { from: Text, to: Text, km: Int }
+pub data Check { km: Int?, days: Int?, length: Int }
 
 // A blank `class` or `weekday` stands for all of them.
-data Job { from: Text, to: Text, km: Int, class: Text = "", weekday: Text = "" }
+pub data Job { from: Text, to: Text, km: Int, class: Text = "", weekday: Text = "" }
 
 // `km` and `done` have an entry for each check. A train is in a bay for `inside` until its `done`.
-data Unit { class: Text, at: Text, km: List<Int>, done: List<Int>, inside: Size? = none }
+pub data Unit { class: Text, at: Text, km: List<Int>, done: List<Int>, inside: Size? = none }
 
 // `bays` gives the day of each change, and the bays from then on. Day 0 is the first of `month`.
-data World {
+pub data World {
   month: time.YearMonth,
   tracks: List<Track>,
   checks: List<Check>,
@@ -34,7 +34,7 @@ data World {
 }
 
 // Distances are in round hundreds, so that trains often land exactly on a limit.
-fn World.new(seed: u32) -> World {
+pub fn World.new(seed: u32) -> World {
   var rng = random.new(seed)
   month = time.YearMonth { year: rng.between(2027, 2032), month: rng.between(1, 12) }
   places = stations[..rng.between(2, stations.size)]
@@ -110,7 +110,7 @@ fn cell(number: Int?, blank: Str = "") -> Text {
   if number is some(n) { "{n}" } else { blank }
 }
 
-fn World.sample(self) -> Sample {
+pub fn World.sample(self) -> Sample {
   var sample = Sample {
     workshop: "",
     lines: @tracks.map(track => "{track.from},{track.to},{track.km}").join(";"),
@@ -143,12 +143,12 @@ fn rows_under(printed: Str, title: Str) -> List<Text> {
   rest.cut_text("\n\n").0.lines()[1..].map(line => line.words().list().join(" "))
 }
 
-// A train's cell in the assignments, for each day.
-fn cells_of(printed: Str, train: Str) -> List<Text> {
+// A row's cells in the assignments, from all of the weeks.
+fn cells_of(printed: Str, heading: Str) -> List<Text> {
   grids = printed.cut_text("\nEmpty runs").0.cut_text("\nAssignments").1 else panic("it's printed")
   var cells = List<Text>()
   for line in grids.lines() {
-    if not line.starts_with("{train} ") { continue }
+    if not line.starts_with("{heading} ") { continue }
     for word in line.words().list()[1..] { cells.push(word) }
   }
 
@@ -192,10 +192,21 @@ fn World.shortest(self, from: Str, to: Str, passed: [Text]) -> Int? {
   lengths.min()
 }
 
-// Follows one train through the month, and returns it as it ends up. It adds the rows that its
-// visits should have to `visits`.
-fn World.replay(self, printed: Str, u: Size, edit visits: List<Text>) -> Unit {
-  var unit = copy @units[u]
+// What the replay expects the report to list. `unused_km` has a check and its km for each visit.
+data Expected {
+  uncovered: List<Text> = [],
+  stand_downs: List<Text> = [],
+  empty_runs: List<Text> = [],
+  visits: List<Text> = [],
+  closing: List<Text> = [],
+  unused_km: List<(Size, Int)> = [],
+  duty_count: Int = 0,
+  empty_km: Int = 0,
+}
+
+// Follows one train through the month, and returns it as it ends up.
+fn World.replay(self, printed: Str, u: Size, edit expected: Expected) -> Unit {
+  var unit = copy @units[u], stuck_days = @checks.map(_ => List<Int>())
   expect cells_of(printed, "T{u}").size == @month_days()
   empty_runs = rows_under(printed, "Empty runs")
   for day, marked in cells_of(printed, "T{u}") {
@@ -213,7 +224,8 @@ fn World.replay(self, printed: Str, u: Size, edit visits: List<Text>) -> Unit {
       unused_km = cell(rule.km.map(limit => limit - unit.km[c]), "-")
       unused_days = cell(rule.days.map(limit => unit.done[c] + limit + 1 - day), "-")
       (unit.inside, unit.done[c]) = (c, day + rule.length - 1)
-      visits.push(
+      if rule.km is some(limit) { expected.unused_km.push((c, max(limit - unit.km[c], 0))) }
+      expected.visits.push(
         "{@date(day)} {@date(unit.done[c])} T{u} {c} {unit.km[c]} {unused_km} {unused_days}"
       )
       unit.km[c] = 0
@@ -224,35 +236,38 @@ fn World.replay(self, printed: Str, u: Size, edit visits: List<Text>) -> Unit {
     expect runs.size == if marked.ends_with(">") { 1 } else { 0 }
     for run in runs {
       to = run.words().list()[3]
-      expect run.ends_with(" {unit.at} {to} {@km_between(unit.at, to)}")
-      @travel(edit unit, day, @km_between(unit.at, to), to)
+      km = @km_between(unit.at, to)
+      expect km > 0
+      expected.empty_runs.push("{@date(day)} T{u} {unit.at} {to} {km}")
+      expected.empty_km += km
+      @travel(edit unit, day, km, to)
     }
 
-    if task == "." and runs.is_empty() { @check_stand_downs(printed, u, unit, day) }
+    if task != "." or not runs.is_empty() { continue }
+    for c in 0..@checks.size {
+      if not @is_stuck(unit, c, day) { continue }
+      stuck_days[c].push(day)
+
+      // A train is only stuck outside the depot if it began that way.
+      expect unit.at == "W" or any other in 0..@checks.size { @is_stuck(@units[u], other, 0) }
+    }
   }
 
-  closing = rows_under(printed, "At the month's end")
-  for c, km in unit.km {
-    expect closing.has("T{u} {unit.at} {c} {@date(unit.done[c])} {km}")
+  for c, days in stuck_days {
+    expected.closing.push("T{u} {unit.at} {c} {@date(unit.done[c])} {unit.km[c]}")
+    for (first, last) in spells(days) {
+      expected.stand_downs.push("T{u} {c} {@date(first)} {@date(last)}")
+    }
   }
 
   unit
 }
 
-// A train that's out of limits is reported. It's only stuck outside the depot if it began that way.
-fn World.check_stand_downs(self, printed: Str, u: Size, unit: Unit, day: Int) {
-  rows = rows_under(printed, "Trains stood down")
-  for c in 0..@checks.size {
-    is_reported = rows.any(row => {
-      words = row.words().list()
-      row.starts_with("T{u} {c} ") and words[2] <= @date(day) <= words[3]
-    })
-
-    expect is_reported == @is_stuck(unit, c, day)
-    if is_reported and unit.at != "W" {
-      expect any other in 0..@checks.size { @is_stuck(@units[u], other, 0) }
-    }
-  }
+// The first and last of each run of consecutive days.
+fn spells(days: [Int]) -> List<(Int, Int)> {
+  lasts = days.filter(day => not days.has(day + 1))
+  firsts = days.filter(day => not days.has(day - 1))
+  List.filled_by(firsts.size, at => (firsts[at], lasts[at]))
 }
 
 fn World.is_stuck(self, unit: Unit, c: Size, day: Int) -> Bool {
@@ -260,26 +275,61 @@ fn World.is_stuck(self, unit: Unit, c: Size, day: Int) -> Bool {
     or (@checks[c].days is some(days) and day - unit.done[c] > days)
 }
 
-// Returns the world that the next month begins with.
-fn World.audit(self, printed: Str) -> World {
-  var visits = List<Text>(), uncovered = List<Text>()
-  units = List.filled_by(@units.size, u => @replay(printed, u, edit visits))
-  expect rows_under(printed, "Workshop visits").sorted() == visits.sorted()
-
+// Goes down each day's column of the assignments.
+fn World.check_days(self, printed: Str, edit expected: Expected) {
   grid = List.filled_by(@units.size, u => cells_of(printed, "T{u}"))
+  var headings = List<Text>(), bays = List<Text>()
   for day in 0..@month_days() {
-    expect grid.count(cells => cells[day].starts_with("[")) <= @bays_on(day)
+    headings.push("{@weekday(day)} {day + 1}")
+    inside = grid.count(cells => cells[day].starts_with("["))
+    expect inside <= @bays_on(day)
+    bays.push("{inside}/{@bays_on(day)}")
     for j, job in @jobs {
       wanted = if job.weekday == "" or job.weekday == @weekday(day) { 1 } else { 0 }
       given = grid.count(cells => cells[day].trim_suffix(">") == "{j}")
       expect given <= wanted
+      expected.duty_count += wanted
       if given < wanted {
-        uncovered.push("{@date(day)} {j} {job.from} {job.to} {job.km}")
+        expected.uncovered.push("{@date(day)} {j} {job.from} {job.to} {job.km}")
       }
     }
   }
 
-  expect rows_under(printed, "Uncovered duties") == uncovered
+  expect cells_of(printed, "Train").join(" ") == headings.join(" ")
+  expect cells_of(printed, "Bays") == bays
+}
+
+fn World.check_totals(self, printed: Str, expected: Expected) {
+  Expected { duty_count, empty_km, .. } = expected
+  visits = expected.visits.size
+  expect printed.lines()[0]
+    == "Plan for {@month}: {duty_count - expected.uncovered.size} of {duty_count} duties covered, "
+      + "{visits} workshop visit{if visits == 1 { "" } else { "s" }}, {empty_km} km run empty"
+
+  var totals = List<Text>()
+  for c, rule in @checks {
+    unused = expected.unused_km.filter(((check, _)) => check == c).map(((_, km)) => km)
+    if rule.km is some(limit) and not unused.is_empty() {
+      percent = F64(100 * unused.sum()) / F64(limit * unused.size)
+      totals.push("{c} {unused.size} {unused.sum()} {percent.to_fixed(1)}%")
+    }
+  }
+
+  expect rows_under(printed, "Mileage left unused") == totals
+}
+
+// Returns the world that the next month begins with.
+pub fn World.audit(self, printed: Str, has_shortfall: Bool) -> World {
+  var expected = Expected {}
+  units = List.filled_by(@units.size, u => @replay(printed, u, edit expected))
+  @check_days(printed, edit expected)
+  @check_totals(printed, expected)
+  expect rows_under(printed, "Uncovered duties") == expected.uncovered
+  expect rows_under(printed, "Trains stood down") == expected.stand_downs
+  expect rows_under(printed, "Empty runs") == expected.empty_runs.sorted()
+  expect rows_under(printed, "Workshop visits").sorted() == expected.visits.sorted()
+  expect rows_under(printed, "At the month's end") == expected.closing
+  expect has_shortfall == (expected.uncovered.size + expected.stand_downs.size > 0)
   World {
     ..self,
     month: @month.plus_months(1) else panic("it's near"),
@@ -292,7 +342,8 @@ fn World.plan_and_audit(self, tries: u8) -> World {
   fleet = @sample().fleet(@month)
   board = search.improve(fleet, draft.first_draft(fleet), 4 * Int(tries))
   plan = Plan(fleet, board.turns(fleet))
-  @audit(report.text(plan, Outcome(plan)))
+  outcome = Outcome(plan)
+  @audit(report.text(plan, outcome), outcome.has_shortfall())
 }
 
 test "the printed plan keeps every rule, however long the search" (seed: u32, tries: u8) {

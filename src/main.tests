@@ -1,5 +1,6 @@
 // These tests run the real main on a simulated machine.
 import server/scenarios { CommandResult, run_command }
+import ./audit { World }
 import ./samples { Sample }
 import ./sheets { Sheet }
 
@@ -31,6 +32,29 @@ test "the exit code says whether every duty is covered" with scenarios {
     expect ran.exit_code == exit_code and ran.stderr == ""
     expect ran.stdout.lines()[0]
       == "Plan for 2027-02: {summary} duties covered, 0 workshop visits, 0 km run empty"
+  })
+}
+
+test "a train that's stood down makes the exit code 1, though no duty is uncovered" with scenarios {
+  (bays, exit_code) = each((0, 1), (1, 0))
+  sample = Sample {
+    ..one_train(""),
+    workshop: "Depot,2027-01-01,{bays}",
+    inspections: "light,,9,1",
+  }
+
+  with_sheets(sample, () => {
+    expect run_command("in 2027-02 --effort 1").exit_code == exit_code
+  })
+}
+
+test "the command's report and exit code pass the replay" (seed: u32, is_steered: Bool)
+    with scenarios {
+  world = World(seed)
+  with_sheets(world.sample(), () => {
+    ran = run_command("in {world.month} --effort {if is_steered { 1 } else { 0 }}")
+    expect ran.exit_code is 0 | 1 and ran.stderr == ""
+    _ = world.audit(ran.stdout, has_shortfall: ran.exit_code == 1)
   })
 }
 

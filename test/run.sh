@@ -16,6 +16,14 @@ expect_line '^bogie .* [01]\.[0-9]%$'
 "$PROGRAM" fleet 2027-02 > again
 cmp plan again
 
+# A plan that can't be written isn't passed off as done.
+if [ -w /dev/full ]; then
+  code=0
+  "$PROGRAM" fleet 2027-02 --effort 0 > /dev/full 2> complaint || code=$?
+  test $code = 3
+  grep -q '^trainsets: the output is incomplete' complaint
+fi
+
 # Each month starts from the last one's closing table. Exit code 0 means that all is covered.
 for month in 2027-03 2027-04 2027-05; do
   sed "1,/^At the month's end/d" plan | sed 1d > closing
