@@ -34,15 +34,23 @@ pub fn Roster.empty_km(self, day: Size) -> Km {
   @fleet.network.distance(@evening(day), @turns[day].night)
 }
 
-pub fn Roster.km(self, day: Size) -> Int { @duty_km(day) + @empty_km(day) }
+pub fn Roster.km(self, day: Size) -> Int {
+  claim if @id < @fleet.trains.size { result == @km_run(day) }
+
+  @duty_km(day) + @empty_km(day)
+}
 
 // One of the train's counters on the morning of `day`.
 pub fn Roster.counter(self, inspection: InspectionId, day: Size) -> Counter {
   // A counter holds all that the train has run since this inspection was last finished.
   claim @is_counter(inspection, day, result)
+  claim result.km == @km_since(inspection, day) and result.done_on == @last_done(inspection, day)
 
   var counter = @train().counters[inspection]
   for past in 0..day {
+    invariant counter.km == @km_since(inspection, past)
+      and counter.done_on == @last_done(inspection, past)
+
     if @turns[past].task == :visit(inspection, 0) { counter = Counter { km: 0, done_on: past } }
     counter.km += @km(past)
   }
@@ -72,8 +80,42 @@ spec fn Roster.km_between(self, from: Size, to: Size) -> Int {
   if to <= from { 0 } else { @km_between(from, to - 1) + @km_run(to - 1) }
 }
 
-// A spec needs a value for every input, so a day, a duty or a station that doesn't exist adds 0.
-spec fn Roster.km_run(self, day: Size) -> Int {
+// The words that the rules are stated in. A spec needs a value for every input, so a train, a day,
+// a duty or a station that doesn't exist counts as spare, or as 0.
+pub spec fn Roster.task_on(self, day: Int) -> Task {
+  if day < 0 {
+    @fleet.trains.get(@id)?.last_task else :spare
+  } else {
+    @turns.get(day)?.task else :spare
+  }
+}
+
+// Where the train spent the night before `day`.
+pub spec fn Roster.slept_at(self, day: Int) -> Station {
+  if day <= 0 { @fleet.trains.get(@id)?.station else 0 } else { @turns.get(day - 1)?.night else 0 }
+}
+
+// The km that count toward an inspection on the morning of `day`.
+pub spec fn Roster.km_since(self, inspection: InspectionId, day: Int) -> Int {
+  if day <= 0 { return @opening(inspection).km }
+  if @task_on(day - 1) == :visit(inspection, 0) { return @km_run(day - 1) }
+  @km_since(inspection, day - 1) + @km_run(day - 1)
+}
+
+// The day on which an inspection was last finished, as of the morning of `day`.
+pub spec fn Roster.last_done(self, inspection: InspectionId, day: Int) -> Int {
+  if day <= 0 { return @opening(inspection).done_on }
+  if @task_on(day - 1) == :visit(inspection, 0) { day - 1 } else { @last_done(inspection, day - 1) }
+}
+
+pub spec fn Roster.opening(self, inspection: InspectionId) -> Counter {
+  train = @fleet.trains.get(@id) else return Counter { km: 0, done_on: 0 }
+  train.counters.get(inspection) else Counter { km: 0, done_on: 0 }
+}
+
+pub spec fn Roster.km_run(self, day: Int) -> Int {
+  claim result >= 0
+
   turn = @turns.get(day) else return 0
   if turn.task is :duty(id) {
     duty = @fleet.duties.get(id) else return 0

@@ -1,6 +1,10 @@
 // The rules in NOTES.md. The planner only proposes, and nothing but a `Plan` can be printed.
 import ./fleet { Fleet }
 import ./network { workshop }
+import ./promises {
+  earns_its_reset, fits_the_bays, has_every_turn, is_suited, keeps_every_rule, keeps_own_rules,
+  length_of, may_follow, shares_out_duties, starts_in_place, stays_in_limits, stays_in_reach,
+}
 import ./roster { Roster, Turn }
 
 pub type Rule =
@@ -16,8 +20,13 @@ pub type Rule =
 // `turns` has a list for each train, with a turn for each of the fleet's days.
 pub type Plan { pub readonly fleet: Fleet, pub readonly turns: List<List<Turn>> }
   claim broken_rule(@fleet, @turns) is none
+  claim keeps_every_rule(@fleet, @turns)
 
 pub fn Plan.new(take fleet: Fleet, take turns: List<List<Turn>>) -> Plan {
+  // A plan is refused only if it breaks a rule, and is otherwise kept as it is.
+  claim succeeds == keeps_every_rule(fleet, turns)
+  claim if succeeds { identical(result.fleet, fleet) and result.turns == turns }
+
   if broken_rule(fleet, turns) is some(rule) { fail rule }
   Plan { fleet, turns }
 }
@@ -25,10 +34,16 @@ pub fn Plan.new(take fleet: Fleet, take turns: List<List<Turn>>) -> Plan {
 pub fn Plan.roster(self, id: Size) -> Roster { Roster { fleet: @fleet, id, turns: @turns[id] } }
 
 fn broken_rule(fleet: Fleet, turns: [List<Turn>]) -> Rule? {
+  claim (result is none) == keeps_every_rule(fleet, turns)
+
   if not is_complete(fleet, turns) { return :complete }
   if not has_one_train_per_duty(fleet, turns) { return :one_train_per_duty }
   if not has_enough_bays(fleet, turns) { return :enough_bays }
   for id in 0..turns.size {
+    invariant every other in 0..id {
+      keeps_own_rules(Roster { fleet, id: other, turns: turns[other] })
+    }
+
     roster = Roster { fleet, id, turns: turns[id] }
     if not suits_its_duties(roster) { return :suitable_trains }
     if not starts_where_it_slept(roster) { return :starts_where_it_slept }
@@ -45,6 +60,9 @@ fn is_complete(fleet: Fleet, turns: [List<Turn>]) -> Bool {
 }
 
 fn has_one_train_per_duty(fleet: Fleet, turns: [List<Turn>]) -> Bool {
+  proved require has_every_turn(fleet, turns)
+  claim result == shares_out_duties(fleet, turns)
+
   every day, today in fleet.days {
     every duty in 0..fleet.duties.size {
       turns.count(row => row[day].task == :duty(duty)) <= if today.duties.has(duty) { 1 } else { 0 }
@@ -53,18 +71,27 @@ fn has_one_train_per_duty(fleet: Fleet, turns: [List<Turn>]) -> Bool {
 }
 
 fn has_enough_bays(fleet: Fleet, turns: [List<Turn>]) -> Bool {
+  proved require has_every_turn(fleet, turns)
+  claim result == fits_the_bays(fleet, turns)
+
   every day, today in fleet.days {
     turns.count(row => row[day].task is :visit(_, _)) <= today.bays
   }
 }
 
 fn suits_its_duties(roster: Roster) -> Bool {
+  proved require roster.id < roster.fleet.trains.size
+  claim result == every day in 0..roster.turns.size { is_suited(roster, day) }
+
   roster.turns.all(
     turn => turn.task is not :duty(duty) or roster.fleet.duties[duty].suits[roster.id]
   )
 }
 
 fn starts_where_it_slept(roster: Roster) -> Bool {
+  proved require roster.id < roster.fleet.trains.size
+  claim result == every day in 0..roster.turns.size { starts_in_place(roster, day) }
+
   every day, turn in roster.turns {
     match turn.task {
       :spare => true
@@ -76,6 +103,11 @@ fn starts_where_it_slept(roster: Roster) -> Bool {
 
 // A visit that has begun goes on, and any other starts from its first day.
 fn has_whole_visits(roster: Roster) -> Bool {
+  proved require roster.id < roster.fleet.trains.size
+  claim result == every day in 0..roster.turns.size {
+    may_follow(roster.fleet, roster.task_on(day - 1), roster.task_on(day))
+  }
+
   every day, turn in roster.turns {
     if roster.task_before(day).sequel() is some(sequel) {
       turn.task == sequel
@@ -89,6 +121,9 @@ fn has_whole_visits(roster: Roster) -> Bool {
 
 // On a day when the train moves, it's still within every limit when it stops for the night.
 fn runs_within_limits(roster: Roster) -> Bool {
+  proved require roster.id < roster.fleet.trains.size
+  claim result == every day in 0..roster.turns.size { stays_in_limits(roster, day) }
+
   every day in 0..roster.turns.size {
     every id, inspection in roster.fleet.inspections {
       roster.km(day) == 0 or not inspection.is_passed(roster.counter(id, day + 1), day)
@@ -97,6 +132,9 @@ fn runs_within_limits(roster: Roster) -> Bool {
 }
 
 fn can_reach_workshop(roster: Roster) -> Bool {
+  proved require roster.id < roster.fleet.trains.size
+  claim result == every day in 0..roster.turns.size { stays_in_reach(roster, day) }
+
   every day, turn in roster.turns {
     roster.km(day) == 0
       or has_km_left(roster, day + 1, roster.fleet.network.distance(turn.night, workshop))
@@ -106,5 +144,57 @@ fn can_reach_workshop(roster: Roster) -> Bool {
 fn has_km_left(roster: Roster, day: Size, needed: Int) -> Bool {
   every id, inspection in roster.fleet.inspections {
     inspection.limit_km is not some(limit) or roster.counter(id, day).km + needed <= limit
+  }
+}
+
+// Rule 4 follows from the check, though that only ever looks at two days together.
+pub proof fn resets_are_earned(plan: Plan, id: Size, day: Size) {
+  require id < plan.turns.size, day < plan.fleet.days.size
+  claim earns_its_reset(plan.roster(id), day)
+
+  roster = plan.roster(id)
+  prove keeps_own_rules(roster)
+  if roster.task_on(day) is :visit(inspection, 0) {
+    prove every past in max(day + 1 - length_of(plan.fleet, inspection), -1)..day + 1 {
+      roster.task_on(past) is :visit(same, days_left)
+        and same == inspection
+        and days_left == day - past
+        and (past < 0 or starts_in_place(roster, past))
+    } by {
+      visit_goes_back(roster, inspection, day, past)
+    }
+  }
+}
+
+proof fn visit_goes_back(roster: Roster, inspection: Size, day: Size, past: Int) {
+  require keeps_own_rules(roster),
+    day < roster.turns.size,
+    roster.task_on(day) == :visit(inspection, 0)
+  require -1 <= past <= day, day - past < length_of(roster.fleet, inspection)
+  decreases day - past
+  claim roster.task_on(past) is :visit(same, days_left)
+    and same == inspection
+    and days_left == day - past
+
+  if past < day {
+    visit_goes_back(roster, inspection, day, past + 1)
+    prove may_follow(roster.fleet, roster.task_on(past), roster.task_on(past + 1))
+  }
+}
+
+// However a plan is made, no train that begins within a distance limit is ever found past it.
+pub proof fn no_counter_overruns(plan: Plan, id: Size, inspection: Size, limit: Int, day: Size) {
+  require id < plan.turns.size,
+    day <= plan.fleet.days.size,
+    inspection < plan.fleet.inspections.size
+  require plan.fleet.inspections[inspection].limit_km is some(km) and km == limit
+  decreases day
+  claim plan.roster(id).km_since(inspection, day)
+    <= max(limit, plan.roster(id).opening(inspection).km)
+
+  if day > 0 {
+    no_counter_overruns(plan, id, inspection, limit, day - 1)
+    prove keeps_own_rules(plan.roster(id))
+    prove stays_in_limits(plan.roster(id), day - 1)
   }
 }
