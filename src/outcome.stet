@@ -1,6 +1,7 @@
 // What a plan comes to within its month. The days of its lookahead are left out.
 import ./fleet { Counter, DutyId, InspectionId }
 import ./network { Km, Station }
+import ./roster { Roster }
 import ./rules { Plan }
 
 pub data Uncovered { day: Size, duty: DutyId }
@@ -65,9 +66,16 @@ spec fn is_gap(plan: Plan, gap: Uncovered) -> Bool {
 }
 
 fn empty_runs(plan: Plan) -> List<EmptyRun> {
+  // Each empty run of the month is listed once, with its stations and its km, and no other is.
+  claim lists_empty_runs(plan, result, plan.fleet.month_days, 0)
+
   var runs = List<EmptyRun>()
   for day in 0..plan.fleet.month_days {
+    invariant lists_empty_runs(plan, runs, day, 0)
+
     for train, turns in plan.turns {
+      invariant lists_empty_runs(plan, runs, day, train)
+
       roster = plan.roster(train)
       (from, to) = (roster.evening(day), turns[day].night)
       if from != to {
@@ -79,11 +87,44 @@ fn empty_runs(plan: Plan) -> List<EmptyRun> {
   runs
 }
 
-// The visits that begin in the month.
+// Whether `runs` has just those of the days before `end`, and of that day's first `trains`.
+spec fn lists_empty_runs(plan: Plan, runs: [EmptyRun], end: Int, trains: Int) -> Bool {
+  (every run in runs {
+    (run.day, run.train) < (end, trains) and is_empty_run(plan, run)
+  })
+    and (every i in 1..runs.size {
+      (runs[i - 1].day, runs[i - 1].train) < (runs[i].day, runs[i].train)
+    })
+    and every day in 0..end + 1 {
+      every train in 0..plan.turns.size {
+        roster = plan.roster(train)
+        if (day, train) < (end, trains) and roster.ends_at(day) != roster.slept_at(day + 1) {
+          any run in runs { run.day == day and run.train == train }
+        }
+      }
+    }
+}
+
+spec fn is_empty_run(plan: Plan, run: EmptyRun) -> Bool {
+  run.train < plan.turns.size
+    and run.from == plan.roster(run.train).ends_at(run.day)
+    and run.to == plan.roster(run.train).slept_at(run.day + 1)
+    and run.from != run.to
+    and run.km == plan.fleet.network.route_km(run.from, run.to)
+}
+
 fn visits(plan: Plan) -> List<Visit> {
+  // Each visit that begins in the month is listed once, with the counter that the train brings to
+  // it, and no other is.
+  claim lists_visits(plan, result, plan.fleet.month_days, 0)
+
   var found = List<Visit>()
   for day in 0..plan.fleet.month_days {
+    invariant lists_visits(plan, found, day, 0)
+
     for train, turns in plan.turns {
+      invariant lists_visits(plan, found, day, train)
+
       roster = plan.roster(train)
       if turns[day].task is :visit(inspection, _) and roster.task_before(day).sequel() is none {
         found.push(Visit { day, train, inspection, counter: roster.counter(inspection, day) })
@@ -92,6 +133,37 @@ fn visits(plan: Plan) -> List<Visit> {
   }
 
   found
+}
+
+spec fn lists_visits(plan: Plan, found: [Visit], end: Int, trains: Int) -> Bool {
+  (every visit in found {
+    (visit.day, visit.train) < (end, trains) and is_visit(plan, visit)
+  })
+    and (every i in 1..found.size {
+      (found[i - 1].day, found[i - 1].train) < (found[i].day, found[i].train)
+    })
+    and every day in 0..end + 1 {
+      every train in 0..plan.turns.size {
+        if (day, train) < (end, trains) and begins_visit(plan.roster(train), day) {
+          any visit in found { visit.day == day and visit.train == train }
+        }
+      }
+    }
+}
+
+spec fn is_visit(plan: Plan, visit: Visit) -> Bool {
+  if visit.train >= plan.turns.size { return false }
+  roster = plan.roster(visit.train)
+  begins_visit(roster, visit.day)
+    and roster.task_on(visit.day) is :visit(inspection, _)
+    and inspection == visit.inspection
+    and visit.counter.km == roster.km_since(inspection, visit.day)
+    and visit.counter.done_on == roster.last_done(inspection, visit.day)
+}
+
+spec fn begins_visit(roster: Roster, day: Int) -> Bool {
+  roster.task_on(day) is :visit(_, _)
+    and not (roster.task_on(day - 1) is :visit(_, left) and left > 0)
 }
 
 fn stand_downs(plan: Plan) -> List<StandDown> {

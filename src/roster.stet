@@ -95,6 +95,11 @@ pub spec fn Roster.slept_at(self, day: Int) -> Station {
   if day <= 0 { @fleet.trains.get(@id)?.station else 0 } else { @turns.get(day - 1)?.night else 0 }
 }
 
+// Where the day's task leaves the train, before any empty run.
+pub spec fn Roster.ends_at(self, day: Int) -> Station {
+  if @task_on(day) is :duty(id) { @fleet.duties.get(id)?.to else 0 } else { @slept_at(day) }
+}
+
 // The km that count toward an inspection on the morning of `day`.
 pub spec fn Roster.km_since(self, inspection: InspectionId, day: Int) -> Int {
   if day <= 0 { return @opening(inspection).km }
