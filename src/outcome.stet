@@ -11,11 +11,16 @@ pub data EmptyRun { day: Size, train: Size, from: Station, to: Station, km: Km }
 pub data Visit { day: Size, train: Size, inspection: InspectionId, counter: Counter }
 pub data StandDown { train: Size, inspection: InspectionId, first_day: Size, last_day: Size }
 
+// What the next month's trains.csv and counters.csv would hold for a train, if the plan is
+// followed.
+pub data Closing { station: Station, counters: List<Counter> }
+
 pub data Outcome {
   uncovered: List<Uncovered>,
   empty_runs: List<EmptyRun>,
   visits: List<Visit>,
   stand_downs: List<StandDown>,
+  closing: List<Closing>,
 }
 
 pub fn Outcome.new(plan: Plan) -> Outcome {
@@ -24,6 +29,7 @@ pub fn Outcome.new(plan: Plan) -> Outcome {
     empty_runs: empty_runs(plan),
     visits: visits(plan),
     stand_downs: stand_downs(plan),
+    closing: closing(plan),
   }
 }
 
@@ -167,20 +173,133 @@ spec fn begins_visit(roster: Roster, day: Int) -> Bool {
 }
 
 fn stand_downs(plan: Plan) -> List<StandDown> {
+  // Each spell is listed from its first day to its last, and no day of one is left out.
+  claim every spell in result { is_whole_spell(plan, spell, plan.fleet.month_days) }
+  claim every train in 0..plan.turns.size {
+    every inspection in 0..plan.fleet.inspections.size {
+      covers_spells(plan, result, train, inspection, plan.fleet.month_days)
+    }
+  }
+
   var found = List<StandDown>()
   for train in 0..plan.turns.size {
-    roster = plan.roster(train)
+    invariant every spell in found { is_whole_spell(plan, spell, plan.fleet.month_days) }
+    invariant every other in 0..train {
+      every inspection in 0..plan.fleet.inspections.size {
+        covers_spells(plan, found, other, inspection, plan.fleet.month_days)
+      }
+    }
+
     for inspection in 0..plan.fleet.inspections.size {
-      for day in 0..plan.fleet.month_days {
-        if not roster.is_stood_down(inspection, day) { continue }
-        if day > 0 and roster.is_stood_down(inspection, day - 1) {
-          found[found.size - 1].last_day = day
-        } else {
-          found.push(StandDown { train, inspection, first_day: day, last_day: day })
+      invariant every spell in found { is_whole_spell(plan, spell, plan.fleet.month_days) }
+      invariant every other in 0..train {
+        every kind in 0..plan.fleet.inspections.size {
+          covers_spells(plan, found, other, kind, plan.fleet.month_days)
         }
       }
+
+      invariant every kind in 0..inspection {
+        covers_spells(plan, found, train, kind, plan.fleet.month_days)
+      }
+
+      found.append(spells(plan, train, inspection))
     }
   }
 
   found
+}
+
+fn spells(plan: Plan, train: Size, inspection: InspectionId) -> List<StandDown> {
+  claim every spell in result { is_whole_spell(plan, spell, plan.fleet.month_days) }
+  claim covers_spells(plan, result, train, inspection, plan.fleet.month_days)
+
+  roster = plan.roster(train)
+  var found = List<StandDown>()
+  for day in 0..plan.fleet.month_days {
+    invariant every spell in found {
+      spell.train == train and spell.inspection == inspection and is_whole_spell(plan, spell, day)
+    }
+
+    invariant covers_spells(plan, found, train, inspection, day)
+    invariant every i in 0..found.size - 1 { found[i].last_day < day - 1 }
+    invariant if day > 0 and roster.is_stuck(inspection, day - 1) {
+      found.size > 0 and found[found.size - 1].last_day == day - 1
+    }
+
+    if not roster.is_stood_down(inspection, day) { continue }
+    if day > 0 and roster.is_stood_down(inspection, day - 1) {
+      found[found.size - 1].last_day = day
+    } else {
+      found.push(StandDown { train, inspection, first_day: day, last_day: day })
+    }
+  }
+
+  found
+}
+
+// Only the days before `end` count.
+spec fn is_whole_spell(plan: Plan, spell: StandDown, end: Int) -> Bool {
+  if spell.train >= plan.turns.size { return false }
+  roster = plan.roster(spell.train)
+  spell.first_day <= spell.last_day < end
+    and (every day in spell.first_day..spell.last_day + 1 {
+      roster.is_stuck(spell.inspection, day)
+    })
+    and (spell.first_day == 0 or not roster.is_stuck(spell.inspection, spell.first_day - 1))
+    and (spell.last_day == end - 1 or not roster.is_stuck(spell.inspection, spell.last_day + 1))
+}
+
+spec fn covers_spells(
+  plan: Plan,
+  found: [StandDown],
+  train: Size,
+  inspection: InspectionId,
+  end: Int,
+) -> Bool {
+  train < plan.turns.size and every day in 0..end {
+    if plan.roster(train).is_stuck(inspection, day) {
+      any spell in found {
+        spell.train == train
+          and spell.inspection == inspection
+          and spell.first_day <= day <= spell.last_day
+      }
+    }
+  }
+}
+
+fn closing(plan: Plan) -> List<Closing> {
+  // Next month starts from where each train is, and from all that it has run.
+  claim result.size == plan.turns.size
+  claim every train, state in result { closes_month(plan.roster(train), state) }
+
+  List.filled_by(plan.turns.size, train => {
+    roster = plan.roster(train)
+    Closing {
+      station: roster.morning(plan.fleet.month_days),
+      counters: List.filled_by(plan.fleet.inspections.size, id => closing_counter(roster, id)),
+    }
+  })
+}
+
+// A visit that runs past the month is given by the day on which it will end.
+fn closing_counter(roster: Roster, inspection: InspectionId) -> Counter {
+  end = roster.fleet.month_days
+  if roster.task_before(end) is :visit(begun, days_left) and begun == inspection and days_left > 0 {
+    return Counter { km: 0, done_on: end - 1 + days_left }
+  }
+
+  roster.counter(inspection, end)
+}
+
+spec fn closes_month(roster: Roster, state: Closing) -> Bool {
+  end = roster.fleet.month_days
+  state.station == roster.slept_at(end)
+    and state.counters.size == roster.fleet.inspections.size
+    and every id, counter in state.counters {
+      if roster.task_on(end - 1) is :visit(begun, days_left) and begun == id and days_left > 0 {
+        counter.done_on == end - 1 + days_left and counter.km == 0
+      } else {
+        counter.done_on == roster.last_done(id, end) and counter.km == roster.km_since(id, end)
+      }
+    }
 }

@@ -14,6 +14,16 @@ test "an outcome lists what happens in the month, and nothing after it" {
       Visit { day: 8, train: 0, inspection: 1, counter: Counter { km: 2600, done_on: -31 } },
     ],
     stand_downs: [StandDown { train: 1, inspection: 0, first_day: 19, last_day: 27 }],
+    closing: [
+      Closing {
+        station: depot,
+        counters: [Counter { km: 1600, done_on: -1 }, Counter { km: 0, done_on: 9 }],
+      },
+      Closing {
+        station: city,
+        counters: [Counter { km: 0, done_on: -12 }, Counter { km: 0, done_on: -31 }],
+      },
+    ],
   }
 }
 

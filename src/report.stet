@@ -1,8 +1,7 @@
 // Writes a plan for people to read.
 import unicode { Align }
-import ./fleet { Counter, Fleet, InspectionId, Task, Weekday }
+import ./fleet { Fleet, Task, Weekday }
 import ./outcome { Outcome }
-import ./roster { Roster }
 import ./rules { Plan }
 
 const days_per_grid = 7
@@ -17,7 +16,7 @@ pub fn text(plan: Plan, outcome: Outcome) -> Text {
     empty_runs(fleet, outcome),
     visits(fleet, outcome),
     unused_mileage(fleet, outcome),
-    closing_counters(plan),
+    closing_counters(fleet, outcome),
   ]
 
   sections.join("\n")
@@ -145,17 +144,19 @@ fn unused_mileage(fleet: Fleet, outcome: Outcome) -> Text {
   section("Mileage left unused", ["Inspection"], ["Visits", "km", "Of the limit"], rows, row => row)
 }
 
-// What the next month's trains.csv and counters.csv would hold, if this plan is followed.
-fn closing_counters(plan: Plan) -> Text {
-  fleet = plan.fleet
+fn closing_counters(fleet: Fleet, outcome: Outcome) -> Text {
   var rows = List<List<Text>>()
-  for id, train in fleet.trains {
-    roster = plan.roster(id)
-    station = fleet.network.names[roster.morning(fleet.month_days)]
-    for kind, inspection in fleet.inspections {
-      counter = closing_counter(roster, kind)
+  for id, closing in outcome.closing {
+    station = fleet.network.names[closing.station]
+    for kind, counter in closing.counters {
       done = fleet.date_text(counter.done_on)
-      rows.push([train.name, station, inspection.name, done, "{counter.km}"])
+      rows.push([
+        fleet.trains[id].name,
+        station,
+        fleet.inspections[kind].name,
+        done,
+        "{counter.km}",
+      ])
     }
   }
 
@@ -166,16 +167,6 @@ fn closing_counters(plan: Plan) -> Text {
     rows,
     row => row,
   )
-}
-
-// A visit that runs past the month is given by the day on which it will end.
-fn closing_counter(roster: Roster, inspection: InspectionId) -> Counter {
-  end = roster.fleet.month_days
-  if roster.task_before(end) is :visit(begun, days_left) and begun == inspection and days_left > 0 {
-    return Counter { km: 0, done_on: end - 1 + days_left }
-  }
-
-  roster.counter(inspection, end)
 }
 
 // A titled table with a row for each item. The columns of `numbers` come last, aligned right.

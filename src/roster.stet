@@ -61,6 +61,9 @@ pub fn Roster.counter(self, inspection: InspectionId, day: Size) -> Counter {
 // Whether the train stands idle on `day` because of this inspection: it's past one of its limits,
 // or couldn't reach the workshop without passing one.
 pub fn Roster.is_stood_down(self, inspection: InspectionId, day: Size) -> Bool {
+  proved require @id < @fleet.trains.size
+  claim result == @is_stuck(inspection, day)
+
   if @turns[day].task is not :spare or @km(day) > 0 { return false }
   var on_arrival = @counter(inspection, day)
   on_arrival.km += @fleet.network.distance(@morning(day), workshop)
@@ -111,6 +114,18 @@ pub spec fn Roster.km_since(self, inspection: InspectionId, day: Int) -> Int {
 pub spec fn Roster.last_done(self, inspection: InspectionId, day: Int) -> Int {
   if day <= 0 { return @opening(inspection).done_on }
   if @task_on(day - 1) == :visit(inspection, 0) { day - 1 } else { @last_done(inspection, day - 1) }
+}
+
+// The train doesn't move on `day`, and is out of date or hasn't the km to get to the workshop.
+pub spec fn Roster.is_stuck(self, inspection: InspectionId, day: Int) -> Bool {
+  opaque
+
+  limits = @fleet.inspections.get(inspection) else return false
+  way_back = @fleet.network.route_km(@slept_at(day), workshop)
+  @task_on(day) is :spare
+    and @km_run(day) == 0
+    and ((limits.limit_km is some(km) and @km_since(inspection, day) + way_back > km)
+      or (limits.limit_days is some(days) and day > @last_done(inspection, day) + days))
 }
 
 pub spec fn Roster.opening(self, inspection: InspectionId) -> Counter {
