@@ -23,6 +23,8 @@ pub type Tracker {
   claim is_nearest(@nearest, @dues)
 
 pub fn Tracker.new(fleet: Fleet, train: Size) -> Tracker {
+  claim result.opens_month(fleet, train)
+
   opening = fleet.trains[train]
   dues = List.filled_by(fleet.inspections.size, id => {
     due_after(fleet.inspections[id], opening.counters[id], 0)
@@ -40,19 +42,7 @@ pub fn Tracker.empty_km_to(self, fleet: Fleet, task: Task) -> Km {
 }
 
 pub fn Tracker.allows(self, fleet: Fleet, day: Size, task: Task) -> Bool {
-  // A duty is allowed exactly when it suits the train, the train can be there in the morning, and
-  // every inspection has room to reach the workshop, both after the duty and after any empty run.
-  claim if task is :duty(id) {
-    duty = fleet.duties[id]
-    is_there = @station == duty.from
-    at_start = @odometer + fleet.network.route_km(@station, duty.from)
-    result
-      == (duty.suits[@train] and (day > 0 or is_there) and every due in @dues {
-        day <= due.day
-          and at_start + duty.km + fleet.network.route_km(duty.to, workshop) <= due.km
-          and (is_there or at_start + fleet.network.route_km(duty.from, workshop) <= due.km)
-      })
-  }
+  claim result == @may_do(fleet, day, task)
 
   match task {
     :spare => true
@@ -85,6 +75,7 @@ pub fn Tracker.perform(edit self, fleet: Fleet, day: Size, task: Task) -> Bool {
   // Nothing but the end of its own visit changes when an inspection is due.
   claim @dues.size == old @dues.size
   claim every id, due in @dues { due == (old @dues)[id] or task == :visit(id, 0) }
+  claim if result { (old self).leads_to(fleet, day, task, self) }
 
   if not @allows(fleet, day, task) { return false }
   @odometer += @empty_km_to(fleet, task)
@@ -132,6 +123,78 @@ pub fn Tracker.resting_place(self, fleet: Fleet) -> Station {
 // the month. So only the first evening needs a test of the calendar.
 fn Tracker.can_run_to_workshop(self, fleet: Fleet) -> Bool {
   @nearest.day >= 0 and @odometer + fleet.network.distance(@station, workshop) <= @nearest.km
+}
+
+// The tracker begins where the train is, with what its counters have left.
+spec fn Tracker.opens_month(self, fleet: Fleet, train: Size) -> Bool {
+  opening = fleet.trains.get(train) else return false
+  @train == train
+    and @station == opening.station
+    and @odometer == 0
+    and @dues.size == fleet.inspections.size
+    and every id, due in @dues {
+      opening.counters.get(id) is some(counter)
+        and is_due(due, fleet.inspections[id], -counter.km, counter.done_on)
+    }
+}
+
+spec fn Tracker.may_do(self, fleet: Fleet, day: Size, task: Task) -> Bool {
+  match task {
+    :spare => true
+
+    // A train at the workshop may go in, however overdue. Another needs an evening to get there.
+    :visit(_, _) => @station == workshop or (day > 0 and @has_way_to_workshop(fleet))
+
+    // A duty is allowed exactly when it suits the train, the train can be there in the morning, and
+    // every inspection has room to reach the workshop, both after the duty and after any empty run.
+    :duty(id) => {
+      duty = fleet.duties.get(id) else return false
+      is_there = @station == duty.from
+      at_start = @odometer + fleet.network.route_km(@station, duty.from)
+      duty.suits.get(@train) == true and (day > 0 or is_there) and every due in @dues {
+        day <= due.day
+          and at_start + duty.km + fleet.network.route_km(duty.to, workshop) <= due.km
+          and (is_there or at_start + fleet.network.route_km(duty.from, workshop) <= due.km)
+      }
+    }
+  }
+}
+
+spec fn Tracker.has_way_to_workshop(self, fleet: Fleet) -> Bool {
+  every due in @dues {
+    due.day >= 0 and @odometer + fleet.network.route_km(@station, workshop) <= due.km
+  }
+}
+
+// The odometer grows by the empty run to the task, and by the task itself. An inspection that ends
+// is next due a whole limit later, from that reading and that day.
+spec fn Tracker.leads_to(self, fleet: Fleet, day: Size, task: Task, next: Tracker) -> Bool {
+  has_moved = match task {
+    :spare => next.station == @station and next.odometer == @odometer
+    :duty(id) => fleet.duties.get(id) is some(duty)
+      and next.station == duty.to
+      and next.odometer == @odometer + fleet.network.route_km(@station, duty.from) + duty.km
+    :visit(_, _) => next.station == workshop
+      and next.odometer == @odometer + fleet.network.route_km(@station, workshop)
+  }
+
+  has_moved
+    and next.train == @train
+    and next.dues.size == @dues.size
+    and every id, due in next.dues {
+      if task == :visit(id, 0) {
+        fleet.inspections.get(id) is some(inspection)
+          and is_due(due, inspection, next.odometer, day)
+      } else {
+        due == @dues[id]
+      }
+    }
+}
+
+// When an inspection is due, if it was last done at this odometer reading and on this day.
+spec fn is_due(due: Due, inspection: Inspection, odometer: Int, day: Int) -> Bool {
+  due.km == (if inspection.limit_km is some(km) { odometer + km } else { unlimited })
+    and due.day == if inspection.limit_days is some(days) { day + days } else { unlimited }
 }
 
 fn due_after(inspection: Inspection, counter: Counter, odometer: Int) -> Due {
