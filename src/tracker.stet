@@ -4,7 +4,12 @@
 // evening of its previous task, or of the first day if it has had none.
 import ./fleet { Counter, Fleet, Inspection, InspectionId, Task }
 import ./network { Km, Station, workshop }
-import ./roster { Turn }
+import ./promises {
+  is_suited, keeps_own_rules, may_follow, starts_in_place, stays_in_limits, stays_in_reach,
+}
+import ./roster { Roster, Turn }
+
+part proofs/tracker
 
 // The highest odometer reading and the last day that an inspection allows.
 pub data Due { km: Int, day: Int }
@@ -99,18 +104,72 @@ pub fn Tracker.perform(edit self, fleet: Fleet, day: Size, task: Task) -> Bool {
 
 // Adds the empty runs to a train's tasks. It stands spare in place of any that it may not do.
 pub fn turns_for(fleet: Fleet, train: Size, tasks: [Task]) -> List<Turn> {
+  claim result.size == tasks.size
+  claim every day, turn in result { turn.task == tasks[day] or turn.task is :spare }
+
+  // Whatever duties it's offered, the train keeps every rule that's about it alone.
+  claim if is_workable(fleet, train, tasks) {
+    keeps_own_rules(Roster { fleet, id: train, turns: result })
+  }
+
   var tracker = Tracker(fleet, train), done = List<Task>()
+  spec var mornings: List<Tracker> = [tracker]
   for day, task in tasks {
+    invariant done.size == day and mornings.size == day + 1 and identical(mornings[day], tracker)
+    invariant mornings[0].opens_month(fleet, train)
+    invariant every past in 0..day {
+      mornings[past].takes(fleet, past, tasks[past], done[past], mornings[past + 1])
+    }
+
     done.push(if tracker.perform(fleet, day, task) { task } else { :spare })
+    spec mornings = mornings + [tracker]
   }
 
   var night = tracker.resting_place(fleet), turns = List<Turn>()
-  for task in reverse done {
+  for day, task in reverse done {
+    invariant turns.size == done.size - day
+    invariant every back, turn in turns { turn.task == done[done.size - 1 - back] }
+    invariant every back in 1..turns.size { turns[back].night == start_for(fleet, turns[back - 1]) }
+    invariant if turns.size > 0 { night == start_for(fleet, turns[turns.size - 1]) }
+    invariant tracker.can_be_at(
+      fleet,
+      if turns.size > 0 { turns[0].night } else { night },
+      done.size,
+    )
+
     turns.push(Turn { task, night })
     night = fleet.start_of(task) else night
   }
 
-  turns.reversed()
+  turns.reverse()
+  proof tracked_train_keeps_rules(Roster { fleet, id: train, turns }, tasks, mornings)
+  turns
+}
+
+// Each visit among a train's tasks is whole, and one on the first day finds it at the workshop.
+pub spec fn is_workable(fleet: Fleet, train: Size, tasks: [Task]) -> Bool {
+  has_whole_visits(fleet, train, tasks) and can_begin(fleet, train, tasks)
+}
+
+pub spec fn has_whole_visits(fleet: Fleet, train: Size, tasks: [Task]) -> Bool {
+  every day, task in tasks { may_follow(fleet, eve_of(fleet, train, tasks, day), task) }
+}
+
+pub spec fn can_begin(fleet: Fleet, train: Size, tasks: [Task]) -> Bool {
+  if tasks.size > 0 and tasks[0] is :visit(_, _) {
+    fleet.trains.get(train)?.station == workshop
+  } else {
+    true
+  }
+}
+
+// The task of the day before.
+pub spec fn eve_of(fleet: Fleet, train: Size, tasks: [Task], day: Int) -> Task {
+  if day <= 0 {
+    fleet.trains.get(train)?.last_task else :spare
+  } else {
+    tasks.get(day - 1) else :spare
+  }
 }
 
 // Where the train stays after its last task. If a calendar limit will run out, that's the workshop,
