@@ -1,13 +1,42 @@
 // The planner's working copy: each train's task on each day, and the duties and bays that are left.
-import ./fleet { DutyId, Fleet, InspectionId, Task }
-import ./roster { Turn }
-import ./tracker
+import ./fleet { Day, DutyId, Fleet, InspectionId, Task }
+import ./promises { fits_the_bays, keeps_every_rule, keeps_own_rules, shares_out_duties }
+import ./roster { Roster, Turn }
+import ./tracker { is_workable }
 
-// `tasks` has a list for each train. The other two have an entry for each day.
+part proofs/board
+
+// `tasks` has a list for each train. The others have an entry for each day.
 pub type Board {
   pub readonly tasks: List<List<Task>>,
   pub readonly open_duties: List<List<DutyId>>,
   pub readonly free_bays: List<Int>,
+  pub readonly days: ProofOnly<List<Day>>,
+}
+  claim @open_duties.size == @days.size and @free_bays.size == @days.size
+  claim every row in @tasks { row.size == @days.size }
+  // Each bay is free or holds a train, and each duty is open or has one.
+  claim every day, today in @days { @free_bays[day] + trains_inside(@tasks, day) == today.bays }
+  claim every day, today in @days {
+    every duty: DutyId {
+      @open_duties[day].count_of(duty) + trains_on(@tasks, day, duty) == today.duties.count_of(duty)
+    }
+  }
+
+spec fn trains_inside(tasks: [List<Task>], day: Size) -> Int {
+  tasks.count(row => day < row.size and row[day] is :visit(_, _))
+}
+
+spec fn trains_on(tasks: [List<Task>], day: Size, duty: DutyId) -> Int {
+  tasks.count(row => day < row.size and row[day] == :duty(duty))
+}
+
+// What the draft and the search have to keep true, if the board is to give a plan.
+pub spec fn Board.is_sound(self, fleet: Fleet) -> Bool {
+  @days == fleet.days
+    and @tasks.size == fleet.trains.size
+    and (every free in @free_bays { free >= 0 })
+    and every train, row in @tasks { is_workable(fleet, train, row) }
 }
 
 // Every train stands spare, once it has finished any visit that began before the month.
@@ -16,6 +45,7 @@ pub fn Board.new(fleet: Fleet) -> Board {
     tasks: fleet.trains.map(_ => List.filled(fleet.days.size, Task.spare)),
     open_duties: fleet.days.map(day => day.duties),
     free_bays: fleet.days.map(day => day.bays),
+    days: proof_only(fleet.days),
   }
 
   for id, train in fleet.trains {
@@ -64,5 +94,9 @@ pub fn Board.book_visit(
 }
 
 pub fn Board.turns(self, fleet: Fleet) -> List<List<Turn>> {
-  List.filled_by(@tasks.size, train => tracker.turns_for(fleet, train, @tasks[train]))
+  claim if fleet.is_sound() and @is_sound(fleet) { keeps_every_rule(fleet, result) }
+
+  turns = List.filled_by(@tasks.size, train => tracker.turns_for(fleet, train, @tasks[train]))
+  proof dropping_keeps_shared_rules(self, fleet, turns)
+  turns
 }

@@ -69,6 +69,20 @@ pub data Fleet {
   month_days: Size,
 }
 
+// What the planner relies on. No day lists a duty twice, and the trains whose visits began before
+// the month are at the workshop, and have bays.
+pub spec fn Fleet.is_sound(self) -> Bool {
+  (every today in @days {
+    every duty: DutyId { today.duties.count_of(duty) <= 1 }
+  })
+    and (every train in @trains { train.last_task is :spare or train.station == workshop })
+    and every day, today in @days { still_inside(@trains, day) <= today.bays }
+}
+
+pub spec fn still_inside(trains: [Train], day: Int) -> Int {
+  trains.count(train => train.last_task is :visit(_, days_left) and day < days_left)
+}
+
 // The date of any day that a counter or the plan names.
 pub fn Fleet.date_text(self, day: Int) -> Text {
   date = @days[0].date.plus_days(day) else panic("the day came from a date")
