@@ -1,8 +1,11 @@
 // The planner's working copy: each train's task on each day, and the duties and bays that are left.
-import ./fleet { Day, DutyId, Fleet, InspectionId, Task }
-import ./promises { fits_the_bays, keeps_every_rule, keeps_own_rules, shares_out_duties }
+import ./fleet { Day, DutyId, Fleet, InspectionId, Task, still_inside }
+import ./network { workshop }
+import ./promises {
+  length_of, may_follow, fits_the_bays, keeps_every_rule, keeps_own_rules, shares_out_duties,
+}
 import ./roster { Roster, Turn }
-import ./tracker { is_workable }
+import ./tracker { eve_of, is_workable }
 
 part proofs/board
 
@@ -23,6 +26,10 @@ pub type Board {
     }
   }
 
+pub spec fn bays_used(task: Task) -> Int {
+  if task is :visit(_, _) { 1 } else { 0 }
+}
+
 spec fn trains_inside(tasks: [List<Task>], day: Size) -> Int {
   tasks.count(row => day < row.size and row[day] is :visit(_, _))
 }
@@ -39,8 +46,21 @@ pub spec fn Board.is_sound(self, fleet: Fleet) -> Bool {
     and every train, row in @tasks { is_workable(fleet, train, row) }
 }
 
+// From `day` on, the trains have nothing to do but finish their visits.
+pub spec fn Board.is_blank_from(self, fleet: Fleet, day: Int) -> Bool {
+  every train, row in @tasks {
+    every later, task in row {
+      later < day
+        or task is :spare
+        or (eve_of(fleet, train, row, later) is :visit(_, left) and left > 0)
+    }
+  }
+}
+
 // Every train stands spare, once it has finished any visit that began before the month.
 pub fn Board.new(fleet: Fleet) -> Board {
+  claim if fleet.is_sound() { result.is_sound(fleet) and result.is_blank_from(fleet, 0) }
+
   var board = Board {
     tasks: fleet.trains.map(_ => List.filled(fleet.days.size, Task.spare)),
     open_duties: fleet.days.map(day => day.duties),
@@ -49,17 +69,29 @@ pub fn Board.new(fleet: Fleet) -> Board {
   }
 
   for id, train in fleet.trains {
+    invariant has_resumed(board, fleet, id, 0)
+
     :visit(inspection, days_left) = train.last_task else continue
     for day in 0..days_left {
+      invariant has_resumed(board, fleet, id, day)
+
       board.assign(id, day, :visit(inspection, days_left - 1 - day))
     }
   }
 
+  proof resumed_board_is_sound(board, fleet)
   board
 }
 
 // Replaces a train's task. A duty has to be open, and a visit needs a free bay.
 pub fn Board.assign(edit self, train: Size, day: Size, task: Task) {
+  claim @days == old @days
+    and @tasks == (old @tasks).with_item_at(train, (old @tasks)[train].with_item_at(day, task))
+  claim @free_bays == (old @free_bays).with_item_at(
+    day,
+    (old @free_bays)[day] + bays_used((old @tasks)[train][day]) - bays_used(task),
+  )
+
   match replace(edit @tasks[train][day], task) {
     :spare => {}
     :duty(duty) => @open_duties[day].push(duty)
@@ -84,13 +116,29 @@ pub fn Board.book_visit(
   inspection: InspectionId,
   start: Size,
 ) -> Bool {
+  claim if (old self).can_book(fleet, train, start) {
+    @is_sound(fleet) and @is_blank_from(fleet, start + 1)
+  }
+
+  spec before = self
   end = fleet.end_of_visit(inspection, start)
   if @free_bays[start..end].any(free => free <= 0) { return false }
   for day in start..end {
+    invariant has_booked(before, self, fleet, train, inspection, start, day)
+
     @assign(train, day, fleet.visit_task(inspection, day - start))
   }
 
+  proof booked_board_is_sound(before, self, fleet, train, inspection, start, end)
   true
+}
+
+spec fn Board.can_book(self, fleet: Fleet, train: Size, start: Size) -> Bool {
+  @is_sound(fleet)
+    and @is_blank_from(fleet, start + 1)
+    and train < @tasks.size
+    and @tasks[train].get(start) == :spare
+    and (start > 0 or fleet.trains[train].station == workshop)
 }
 
 pub fn Board.turns(self, fleet: Fleet) -> List<List<Turn>> {

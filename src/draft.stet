@@ -12,9 +12,14 @@ const refused = u32.max_value()
 data Request { days_of_work: Int, train: Size, inspection: InspectionId }
 
 pub fn first_draft(fleet: Fleet) -> Board {
+  claim if fleet.is_sound() { result.is_sound(fleet) }
+
   var board = Board(fleet)
   var trackers = List.filled_by(fleet.trains.size, train => Tracker(fleet, train))
   for day in 0..fleet.days.size {
+    invariant if fleet.is_sound() { is_drafting(board, fleet, day) }
+    invariant if day == 0 { have_not_moved(trackers, fleet) }
+
     book_visits(fleet, edit board, trackers, day)
     assign_duties(fleet, edit board, trackers, day)
     for train, edit tracker in trackers {
@@ -25,9 +30,22 @@ pub fn first_draft(fleet: Fleet) -> Board {
   board
 }
 
+spec fn is_drafting(board: Board, fleet: Fleet, blank_from: Int) -> Bool {
+  board.is_sound(fleet) and board.is_blank_from(fleet, blank_from)
+}
+
+spec fn have_not_moved(trackers: [Tracker], fleet: Fleet) -> Bool {
+  every train, tracker in trackers { fleet.trains.get(train)?.station == tracker.station }
+}
+
 // The most urgent requests get the bays.
 fn book_visits(fleet: Fleet, edit board: Board, trackers: [Tracker], day: Size) {
+  proved require day > 0 or have_not_moved(trackers, fleet)
+  claim if is_drafting(old board, fleet, day + 1) { is_drafting(board, fleet, day + 1) }
+
   for Request { train, inspection, .. } in requests(fleet, trackers, day) {
+    invariant if is_drafting(old board, fleet, day + 1) { is_drafting(board, fleet, day + 1) }
+
     if board.tasks[train][day] is :spare
         and trackers[train].allows(fleet, day, fleet.visit_task(inspection, 0)) {
       _ = board.book_visit(fleet, train, inspection, day)
@@ -53,17 +71,39 @@ fn requests(fleet: Fleet, trackers: [Tracker], day: Size) -> List<Request> {
 }
 
 fn assign_duties(fleet: Fleet, edit board: Board, trackers: [Tracker], day: Size) {
+  claim if is_drafting(old board, fleet, day + 1) { is_drafting(board, fleet, day + 1) }
+
   duties = board.open_duties[day]
   var costs = List<u32>()
   for train, tracker in trackers {
-    for duty in duties {
+    invariant costs.size == train * duties.size
+      and offers_only_spares(board, day, costs, duties.size)
+
+    for at, duty in duties {
+      invariant costs.size == train * duties.size + at
+        and offers_only_spares(board, day, costs, duties.size)
+
+      prove costs.size / duties.size == train
       can_run = board.tasks[train][day] is :spare and tracker.allows(fleet, day, :duty(duty))
       costs.push(if can_run { u32(tracker.empty_km_to(fleet, :duty(duty))) } else { refused })
     }
   }
 
   for train, choice in graph.min_cost_assignment(trackers.size, duties.size, costs) {
+    invariant if is_drafting(old board, fleet, day + 1) { is_drafting(board, fleet, day + 1) }
+    invariant board.tasks.size == (old board).tasks.size
+      and every other in train..board.tasks.size { board.tasks[other] == (old board).tasks[other] }
+
     at = Int(choice else continue)
+    prove if at < duties.size { (train * duties.size + at) / duties.size == train }
     if costs[train * duties.size + at] != refused { board.assign(train, day, :duty(duties[at])) }
+  }
+}
+
+// `costs` has a row of `width` for each train.
+spec fn offers_only_spares(board: Board, day: Size, costs: [u32], width: Int) -> Bool {
+  every at, cost in costs {
+    cost == refused
+      or (width > 0 and board.tasks.get(at / width) is some(row) and row.get(day) == :spare)
   }
 }

@@ -27,3 +27,87 @@ proof fn dropping_keeps_shared_rules(board: Board, fleet: Fleet, turns: [List<Tu
     }
   }
 }
+
+// How far `Board.new` has got: through the trains before `next`, and that one's first `days`.
+spec fn has_resumed(board: Board, fleet: Fleet, next: Size, days: Size) -> Bool {
+  board.days == fleet.days
+    and board.tasks.size == fleet.trains.size
+    and every train, row in board.tasks {
+      every day, task in row {
+        if (train, day) < (next, days)
+            and fleet.trains[train].last_task is :visit(id, left)
+            and day < left {
+          task is :visit(same, rest) and same == id and rest == left - 1 - day
+        } else {
+          task is :spare
+        }
+      }
+    }
+}
+
+proof fn resumed_board_is_sound(board: Board, fleet: Fleet) {
+  require has_resumed(board, fleet, fleet.trains.size, 0)
+  claim if fleet.is_sound() { board.is_sound(fleet) and board.is_blank_from(fleet, 0) }
+
+  prove every day in 0..fleet.days.size {
+    trains_inside(board.tasks, day) <= still_inside(fleet.trains, day)
+  }
+}
+
+// `after` is `before` with the days `start..end` of a visit.
+spec fn has_booked(
+  before: Board,
+  after: Board,
+  fleet: Fleet,
+  train: Size,
+  inspection: InspectionId,
+  start: Size,
+  end: Int,
+) -> Bool {
+  after.days == before.days
+    and after.tasks.size == before.tasks.size
+    and (every day, free in after.free_bays {
+      if start <= day < end { free >= 0 } else { free == before.free_bays[day] }
+    })
+    and every other, row in after.tasks {
+      if other != train {
+        row == before.tasks[other]
+      } else {
+        every day, task in row {
+          if start <= day < end {
+            task is :visit(id, left)
+              and id == inspection
+              and left == length_of(fleet, id) - 1 - (day - start)
+          } else {
+            task == before.tasks[train][day]
+          }
+        }
+      }
+    }
+}
+
+proof fn booked_board_is_sound(
+  before: Board,
+  after: Board,
+  fleet: Fleet,
+  train: Size,
+  inspection: InspectionId,
+  start: Size,
+  end: Size,
+) {
+  require has_booked(before, after, fleet, train, inspection, start, end)
+  require inspection < fleet.inspections.size,
+    end == min(start + length_of(fleet, inspection), fleet.days.size)
+  claim if before.can_book(fleet, train, start) {
+    after.is_sound(fleet) and after.is_blank_from(fleet, start + 1)
+  }
+
+  if not before.can_book(fleet, train, start) { return }
+  prove every day in start..fleet.days.size { before.tasks[train][day] is :spare }
+  prove may_follow(
+    fleet,
+    eve_of(fleet, train, before.tasks[train], start),
+    before.tasks[train][start],
+  )
+  prove is_workable(fleet, train, after.tasks[train])
+}
