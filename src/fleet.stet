@@ -70,13 +70,18 @@ pub data Fleet {
 }
 
 // What the planner relies on. No day lists a duty twice, and the trains whose visits began before
-// the month are at the workshop, and have bays.
+// the month are at the workshop, have spent a day there, and have bays.
 pub spec fn Fleet.is_sound(self) -> Bool {
   (every today in @days {
     every duty: DutyId { today.duties.count_of(duty) <= 1 }
   })
-    and (every train in @trains { train.last_task is :spare or train.station == workshop })
+    and (every train in @trains { train.can_resume(@inspections) })
     and every day, today in @days { still_inside(@trains, day) <= today.bays }
+}
+
+pub spec fn Train.can_resume(self, inspections: [Inspection]) -> Bool {
+  :visit(id, days_left) = @last_task else return true
+  @station == workshop and id < inspections.size and days_left < inspections[id].workshop_days
 }
 
 pub spec fn still_inside(trains: [Train], day: Int) -> Int {

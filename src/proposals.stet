@@ -22,6 +22,8 @@ const visit_reach = 3
 
 // Writes a proposal into `trade`, or returns false if the idea came to nothing.
 pub fn propose(fleet: Fleet, board: Board, edit rng: Rng, edit trade: Trade) -> Bool {
+  claim if result and fleet.is_sound() and board.is_sound(fleet) { trade.is_sound(fleet, board) }
+
   train = rng.below(fleet.trains.size)
   day = rng.below(fleet.days.size)
   match idea_for(rng.below(100)) {

@@ -1,7 +1,11 @@
 // A proposed change to two trains' tasks. Each edit keeps visits whole.
-import ./board { Board }
+import ./board { Board, bays_used }
 import ./fleet { DutyId, Fleet, InspectionId, Task }
 import ./network { Station }
+import ./promises { length_of, may_follow }
+import ./tracker { can_begin, eve_of, has_whole_visits }
+
+part proofs/trade
 
 pub data Side { train: Size = 0, tasks: List<Task> = [] }
 
@@ -9,6 +13,31 @@ pub data Side { train: Size = 0, tasks: List<Task> = [] }
 pub type Trade { pub readonly own: Side, pub readonly partner: Side }
 
 pub fn Trade.new() -> Trade { Trade { own: Side {}, partner: Side {} } }
+
+// The trade's visits are whole, and a train that's its own partner is only changed once.
+pub spec fn Trade.is_sound(self, fleet: Fleet, board: Board) -> Bool {
+  @is_whole(fleet)
+    and (@own.train != @partner.train
+      or (board.tasks.get(@partner.train) is some(row) and row == @partner.tasks))
+}
+
+spec fn Trade.is_whole(self, fleet: Fleet) -> Bool {
+  fleet.is_sound() and @own.is_whole(fleet) and @partner.is_whole(fleet)
+}
+
+spec fn Side.is_whole(self, fleet: Fleet) -> Bool {
+  @train < fleet.trains.size
+    and @tasks.size == fleet.days.size
+    and has_whole_visits(fleet, @train, @tasks)
+}
+
+// What each edit promises.
+spec fn Trade.is_edit_of(self, before: Trade, fleet: Fleet) -> Bool {
+  @own.train == before.own.train
+    and @partner.train == before.partner.train
+    and (@own.train != @partner.train or @partner.tasks == before.partner.tasks)
+    and if before.is_whole(fleet) { @is_whole(fleet) } else { true }
+}
 
 // Starts again from what two trains have on the board, without allocating.
 pub fn Trade.begin(edit self, board: Board, own: Size, partner: Size) {
@@ -28,6 +57,8 @@ pub fn Trade.has_partner(self) -> Bool { @own.train != @partner.train }
 // Swaps the tasks of the days `start..end`, and of more on either side so as not to split a visit.
 // If `is_seamless`, it goes on to mornings when the trains can swap with no more empty running.
 pub fn Trade.swap_days(edit self, fleet: Fleet, start: Size, end: Size, is_seamless: Bool) {
+  claim @is_edit_of(old self, fleet)
+
   if not @has_partner() { return }
   var from = start, to = end
   while from > 0 and not @can_swap_on(fleet, from, is_seamless) { from -= 1 }
@@ -35,7 +66,18 @@ pub fn Trade.swap_days(edit self, fleet: Fleet, start: Size, end: Size, is_seaml
 
   // A visit that began before the month can't change hands.
   while from < to and not @can_swap_on(fleet, from, false) { from += 1 }
-  for day in from..to { swap(edit @own.tasks[day], edit @partner.tasks[day]) }
+  spec before = self
+  for day in from..to {
+    invariant @own.is_spliced(before.own, before.partner, from, day)
+      and @partner.is_spliced(before.partner, before.own, from, day)
+
+    swap(edit @own.tasks[day], edit @partner.tasks[day])
+  }
+
+  prove if before.is_whole(fleet) and from < to { @is_whole(fleet) } by {
+    splice_is_whole(fleet, @own, before.own, before.partner, from, to)
+    splice_is_whole(fleet, @partner, before.partner, before.own, from, to)
+  }
 }
 
 fn Trade.can_swap_on(self, fleet: Fleet, day: Size, is_seamless: Bool) -> Bool {
@@ -47,16 +89,36 @@ fn Trade.can_swap_on(self, fleet: Fleet, day: Size, is_seamless: Bool) -> Bool {
 
 // Whatever the train was to do on those days is dropped.
 pub fn Trade.put_visit(edit self, fleet: Fleet, inspection: InspectionId, start: Size) -> Bool {
+  claim @is_edit_of(old self, fleet)
+
   end = fleet.end_of_visit(inspection, start)
   for day in start..end {
+    invariant @is_edit_of(old self, fleet)
+    invariant if (old self).is_whole(fleet) {
+      every past in start..day { @own.tasks[past] is :spare }
+    }
+
     if not @clear(fleet, day) { return false }
   }
 
-  for day in start..end { @own.tasks[day] = fleet.visit_task(inspection, day - start) }
+  spec cleared = self
+  for day in start..end {
+    invariant @partner == cleared.partner
+      and @own.has_new_visit(cleared.own, fleet, inspection, start, day)
+
+    @own.tasks[day] = fleet.visit_task(inspection, day - start)
+  }
+
+  prove if (old self).is_whole(fleet) and start < end { @own.is_whole(fleet) } by {
+    new_visit_is_whole(fleet, @own, cleared.own, inspection, start, end)
+  }
+
   true
 }
 
 pub fn Trade.put_duty(edit self, fleet: Fleet, duty: DutyId, day: Size) -> Bool {
+  claim @is_edit_of(old self, fleet)
+
   if not @clear(fleet, day) { return false }
   @own.tasks[day] = :duty(duty)
   true
@@ -65,10 +127,27 @@ pub fn Trade.put_duty(edit self, fleet: Fleet, duty: DutyId, day: Size) -> Bool 
 // Drops the day's task, and the rest of it if it's a visit. Like the two above, this returns false
 // for a visit that began before the month, and the trade is then of no use.
 pub fn Trade.clear(edit self, fleet: Fleet, day: Size) -> Bool {
+  claim @is_edit_of(old self, fleet)
+  claim if result and (old self).is_whole(fleet) {
+    every other, task in @own.tasks {
+      task is :spare or (other != day and task == (old @own.tasks)[other])
+    }
+  }
+
   if @own.tasks[day] is :visit(inspection, days_left) {
     start = day + days_left + 1 - fleet.inspections[inspection].workshop_days
     if start < 0 { return false }
     for edit task in @own.tasks[start..fleet.end_of_visit(inspection, start)] { task = :spare }
+    prove if (old self).is_whole(fleet) { @own.is_whole(fleet) and @own.tasks[day] is :spare } by {
+      dropping_visit_keeps_whole(
+        fleet,
+        @own,
+        old @own,
+        day,
+        start,
+        min(start + length_of(fleet, inspection), fleet.days.size),
+      )
+    }
   } else {
     @own.tasks[day] = :spare
   }
@@ -77,14 +156,40 @@ pub fn Trade.clear(edit self, fleet: Fleet, day: Size) -> Bool {
 }
 
 pub fn Trade.fits_bays(self, board: Board) -> Bool {
+  claim if result { @has_bays(board) }
+
   every day, free in board.free_bays {
     @own.extra_bays(board, day) + @partner.extra_bays(board, day) <= free
   }
 }
 
+pub spec fn Trade.can_be_made(self, fleet: Fleet, board: Board) -> Bool {
+  @is_sound(fleet, board)
+    and @has_bays(board)
+    and can_begin(fleet, @own.train, @own.tasks)
+    and can_begin(fleet, @partner.train, @partner.tasks)
+}
+
+spec fn Trade.has_bays(self, board: Board) -> Bool {
+  every day, free in board.free_bays {
+    @own.bays_added(board, day) + @partner.bays_added(board, day) <= free
+  }
+}
+
+spec fn Side.bays_added(self, board: Board, day: Size) -> Int {
+  row = board.tasks.get(@train) else return 0
+  bays_used(@tasks.get(day) else :spare) - bays_used(row.get(day) else :spare)
+}
+
 // A duty has to be given up before the other train can take it.
 pub fn Trade.apply(self, edit board: Board) {
+  claim every fleet: Fleet {
+    if (old board).is_sound(fleet) and @can_be_made(fleet, old board) { board.is_sound(fleet) }
+  }
+
   for day, task in @own.tasks {
+    invariant @is_applied(old board, board, day)
+
     changes = board.tasks[@own.train][day] != task
     if changes { board.assign(@own.train, day, :spare) }
     if @has_partner() and board.tasks[@partner.train][day] != @partner.tasks[day] {
