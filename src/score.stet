@@ -1,6 +1,6 @@
 // How good one train's tasks are. A plan's score is the sum over its trains, and lower is better.
 import ./fleet { Fleet, InspectionId, Task }
-import ./tracker { Tracker }
+import ./tracker { Tracker, can_begin }
 
 // Each field matters more than any amount of those after it. `uncovered` is minus the duties that
 // are run, since trains can only add those up. `waste` is in km.
@@ -33,10 +33,18 @@ pub fn Score.minus(self, other: Score) -> Score {
 // Returns none if the train can't make one of its visits. A duty that it can't run is only left
 // uncovered, so that a later change, such as an earlier visit, can bring it back.
 pub fn score_of(fleet: Fleet, train: Size, tasks: [Task]) -> Score? {
+  claim if result is not none { can_begin(fleet, train, tasks) }
+
   // An empty km uses up a km of every inspection, so it must cost more than that seems to save.
   empty_weight = fleet.inspections.size + 2
   var tracker = Tracker(fleet, train), score = Score {}, weight_of_last_task = month_weight
   for day, task in tasks {
+    invariant if day == 0 {
+      tracker.station == fleet.trains[train].station
+    } else {
+      can_begin(fleet, train, tasks)
+    }
+
     weight = if day < fleet.month_days { month_weight } else { 1 }
     empty_km = tracker.empty_km_to(fleet, task)
     if task is :visit(inspection, _) {

@@ -32,18 +32,33 @@ type Search { strategy: Strategy, rng: Rng, current: State, best: State }
 
 // Returns the best board that any strategy met, which is never worse than the draft.
 pub fn improve(fleet: Fleet, draft: Board, tries_per_train: Size) -> Board {
+  claim if fleet.is_sound() and draft.is_sound(fleet) { result.is_sound(fleet) }
+
   start = State(fleet, draft)
   var searches = Strategy.all.map(strategy => {
     Search { strategy, rng: random.new(Int(strategy)), current: start, best: start }
   })
 
-  searches.parallel_each((_, edit search) => search.run(fleet, tries_per_train * fleet.trains.size))
+  searches.parallel_each((_, edit search) => {
+    invariant if fleet.is_sound() and draft.is_sound(fleet) {
+      every other in searches { other.is_sound(fleet) }
+    }
+
+    search.run(fleet, tries_per_train * fleet.trains.size)
+  })
+
   winner = searches.min_by(search => search.best.total) else panic("there's a strategy")
   winner.best.board
 }
 
+spec fn Search.is_sound(self, fleet: Fleet) -> Bool {
+  fleet.is_sound() and @current.board.is_sound(fleet) and @best.board.is_sound(fleet)
+}
+
 // Explores with most of the tries, and then polishes the best that it found.
 fn Search.run(edit self, fleet: Fleet, tries: Size) {
+  claim if (old self).is_sound(fleet) { @is_sound(fleet) }
+
   explore = Phase {
     hottest: @strategy.hottest,
     coldest: settled_temperature,
@@ -64,12 +79,16 @@ fn Search.run(edit self, fleet: Fleet, tries: Size) {
 }
 
 fn Search.anneal(edit self, fleet: Fleet, phase: Phase, tries: Size) {
+  claim if (old self).is_sound(fleet) { @is_sound(fleet) }
+
   var longest_duty = 1
   for duty in fleet.duties { longest_duty = max(longest_duty, duty.km) }
 
   var trade = Trade(), temperature = phase.hottest
   cooling = (phase.coldest / phase.hottest).pow(1.0 / F64(tries))
   for _ in 0..tries {
+    invariant if (old self).is_sound(fleet) { @is_sound(fleet) }
+
     temperature *= cooling
     if not proposals.propose(fleet, @current.board, edit @rng, edit trade) { continue }
     @current.try_trade(fleet, trade, change => {
@@ -105,6 +124,10 @@ fn State.new(fleet: Fleet, take board: Board) -> State {
 
 // Makes the trade if it's possible, and `is_wanted` accepts its change to the total.
 fn State.try_trade(edit self, fleet: Fleet, trade: Trade, is_wanted: fn(Score) -> Bool) {
+  claim if (old @board).is_sound(fleet) and trade.is_sound(fleet, old @board) {
+    @board.is_sound(fleet)
+  }
+
   if not trade.fits_bays(@board) { return }
   own = score_of(fleet, trade.own.train, trade.own.tasks) else return
   var partner = own, change = own.minus(@scores[trade.own.train])
