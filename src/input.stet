@@ -3,7 +3,7 @@ import csv
 import time
 import ./fleet {
   BayCount, Counter, Day, Duty, DutyId, Fleet, Inspection, InspectionId, Interval, Train, Weekday,
-  WorkshopDays,
+  WorkshopDays, still_inside,
 }
 import ./network { Km, Length, Line, Network, Station, workshop }
 import ./sheets { Invalid, Place, Sheets }
@@ -35,6 +35,8 @@ CounterRow is csv.Csv
 DutyRow is csv.Csv
 
 pub fn read_fleet(source: Sheets, month: time.YearMonth) -> Fleet {
+  claim if succeeds { result.is_sound() }
+
   first_day = month.first_day()
   bay_changes = read_workshop(source, first_day)
   network = read_network(source, bay_changes[0].station)
@@ -60,11 +62,17 @@ pub fn read_fleet(source: Sheets, month: time.YearMonth) -> Fleet {
 }
 
 fn day_of(date: time.Date, bay_changes: [WorkshopRow], duties: [Duty]) -> Day {
+  claim every duty: DutyId { result.duties.count_of(duty) <= 1 }
+
   current =
     bay_changes.last_where(row => row.from <= date) else panic("the first row is early enough")
   weekday = Weekday.on(date)
   var running = List<DutyId>()
   for id, duty in duties {
+    invariant every other: DutyId {
+      running.count_of(other) <= if other < id { 1 } else { 0 }
+    }
+
     if duty.weekdays.has(weekday) { running.push(id) }
   }
 
@@ -124,6 +132,10 @@ fn read_inspections(source: Sheets) -> List<Inspection> {
 
 // The trains have no counters until `read_counters` adds them.
 fn read_trains(source: Sheets, network: Network) -> List<Train> {
+  claim if succeeds {
+    every train in result { train.last_task is :spare }
+  }
+
   var names = Set<Text>()
   source.rows<TrainRow>(:trains).map(((place, row)) => {
     declare(edit names, row.train, place)
@@ -139,8 +151,15 @@ fn read_counters(
   inspections: [Inspection],
   first_day: time.Date,
 ) {
+  proved require every train in trains { train.last_task is :spare }
+  claim if succeeds {
+    every train in trains { train.can_resume(inspections) }
+  }
+
   var counters = Map<(Size, Size), Counter>()
   for (place, row) in source.rows<CounterRow>(:counters) {
+    invariant every train in trains { train.can_resume(inspections) }
+
     train = trains.find_where(known => known.name == row.train)
       else fail place.invalid("train {row.train} isn't in trains.csv")
     inspection = inspections.find_where(known => known.name == row.inspection)
@@ -185,6 +204,8 @@ fn resume_visit(edit train: Train, inspection: InspectionId, counter: Counter, p
 }
 
 fn check_bays_for_resumed_visits(trains: [Train], days: [Day]) {
+  claim succeeds == every day, today in days { still_inside(trains, day) <= today.bays }
+
   for day, today in days {
     inside = trains.count(train => train.last_task is :visit(_, days_left) and day < days_left)
     if inside > today.bays {
