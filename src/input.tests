@@ -37,6 +37,8 @@ test "mistakes in the workshop and the lines" {
   expect refusal(Sample { workshop: "Depot,2027-01-01,-1" })
     == "workshop.csv: bays: must be at least 0, on line 2"
   expect refusal(Sample { lines: "Town,City,5" }) == "lines.csv: no route joins Depot and Town"
+  expect refusal(Sample { lines: "Depot,City,1000000000; City,Town,1" })
+    == "lines.csv: the route from Depot to Town is over a billion km"
 }
 
 test "mistakes in the inspections and the trains" {

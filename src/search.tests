@@ -1,3 +1,4 @@
+import ./audit { World }
 import ./draft
 import ./outcome { Outcome }
 import ./rules { Plan }
@@ -92,4 +93,47 @@ test "a visit that began last month keeps its train and its bay" {
 
   expect steered.uncovered.map(gap => gap.day) == [0, 1]
   expect steered.visits.all(visit => visit.train == 1 and visit.day >= 2)
+}
+
+test "a train that's too far from the workshop to run there empty may get there on a duty" {
+  steered = outcome_of(
+    Sample {
+      inspections: "light,5000,,1",
+      trains: "T1,a,City",
+      counters: "T1,light,4950,2027-01-31",
+      duties: "shortcut,City,Depot,50,,Wed",
+    },
+    tries_per_train: 0,
+  )
+
+  expect steered.stand_downs.map(spell => (spell.first_day, spell.last_day)) == [(0, 1)]
+  expect steered.visits[0].day == 3 and steered.visits[0].counter.km == 5000
+}
+
+test "a train that's inspected as soon as it's overdue isn't stood down" {
+  steered = outcome_of(
+    Sample {
+      inspections: "light,5000,,1; heavy,9000,,1",
+      trains: "T1,a,Depot",
+      counters: "T1,light,5001,2027-01-31; T1,heavy,9001,2027-01-31",
+      duties: "",
+    },
+    tries_per_train: 0,
+  )
+
+  expect steered.visits.map(visit => visit.day) == [0, 1] and not steered.has_shortfall()
+}
+
+test "the search's running scores stay true, and it's never worse than the draft" (seed: u32) {
+  world = World(seed)
+  fleet = world.sample().fleet(world.month)
+  start = State(fleet, draft.first_draft(fleet))
+  var search = Search { strategy: :hot, rng: random.new(seed), current: start, best: start }
+  search.run(fleet, 200 * fleet.trains.size)
+  for state in [search.current, search.best] {
+    afresh = State(fleet, state.board)
+    expect state.scores == afresh.scores and state.total == afresh.total
+  }
+
+  expect State(fleet, improve(fleet, start.board, 50)).total <= start.total
 }
