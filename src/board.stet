@@ -124,6 +124,7 @@ pub fn Board.book_visit(
   end = fleet.end_of_visit(inspection, start)
   if @free_bays[start..end].any(free => free <= 0) { return false }
   for day in start..end {
+    // The visit's days so far are booked, and nothing else has changed.
     invariant has_booked(before, self, fleet, train, inspection, start, day)
 
     @assign(train, day, fleet.visit_task(inspection, day - start))

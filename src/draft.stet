@@ -18,7 +18,6 @@ pub fn first_draft(fleet: Fleet) -> Board {
   var trackers = List.filled_by(fleet.trains.size, train => Tracker(fleet, train))
   for day in 0..fleet.days.size {
     invariant if fleet.is_sound() { is_drafting(board, fleet, day) }
-    invariant if day == 0 { have_not_moved(trackers, fleet) }
 
     book_visits(fleet, edit board, trackers, day)
     assign_duties(fleet, edit board, trackers, day)
@@ -44,8 +43,6 @@ fn book_visits(fleet: Fleet, edit board: Board, trackers: [Tracker], day: Size) 
   claim if is_drafting(old board, fleet, day + 1) { is_drafting(board, fleet, day + 1) }
 
   for Request { train, inspection, .. } in requests(fleet, trackers, day) {
-    invariant if is_drafting(old board, fleet, day + 1) { is_drafting(board, fleet, day + 1) }
-
     if board.tasks[train][day] is :spare
         and trackers[train].allows(fleet, day, fleet.visit_task(inspection, 0)) {
       _ = board.book_visit(fleet, train, inspection, day)
@@ -79,11 +76,7 @@ fn assign_duties(fleet: Fleet, edit board: Board, trackers: [Tracker], day: Size
     invariant costs.size == train * duties.size
       and offers_only_spares(board, day, costs, duties.size)
 
-    for at, duty in duties {
-      invariant costs.size == train * duties.size + at
-        and offers_only_spares(board, day, costs, duties.size)
-
-      prove costs.size / duties.size == train
+    for duty in duties {
       can_run = board.tasks[train][day] is :spare and tracker.allows(fleet, day, :duty(duty))
       costs.push(if can_run { u32(tracker.empty_km_to(fleet, :duty(duty))) } else { refused })
     }

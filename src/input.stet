@@ -158,8 +158,6 @@ fn read_counters(
 
   var counters = Map<(Size, Size), Counter>()
   for (place, row) in source.rows<CounterRow>(:counters) {
-    invariant every train in trains { train.can_resume(inspections) }
-
     train = trains.find_where(known => known.name == row.train)
       else fail place.invalid("train {row.train} isn't in trains.csv")
     inspection = inspections.find_where(known => known.name == row.inspection)

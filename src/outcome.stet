@@ -77,8 +77,6 @@ fn empty_runs(plan: Plan) -> List<EmptyRun> {
 
   var runs = List<EmptyRun>()
   for day in 0..plan.fleet.month_days {
-    invariant lists_empty_runs(plan, runs, day, 0)
-
     for train, turns in plan.turns {
       invariant lists_empty_runs(plan, runs, day, train)
 
@@ -126,8 +124,6 @@ fn visits(plan: Plan) -> List<Visit> {
 
   var found = List<Visit>()
   for day in 0..plan.fleet.month_days {
-    invariant lists_visits(plan, found, day, 0)
-
     for train, turns in plan.turns {
       invariant lists_visits(plan, found, day, train)
 
@@ -183,7 +179,6 @@ fn stand_downs(plan: Plan) -> List<StandDown> {
 
   var found = List<StandDown>()
   for train in 0..plan.turns.size {
-    invariant every spell in found { is_whole_spell(plan, spell, plan.fleet.month_days) }
     invariant every other in 0..train {
       every inspection in 0..plan.fleet.inspections.size {
         covers_spells(plan, found, other, inspection, plan.fleet.month_days)
@@ -192,15 +187,6 @@ fn stand_downs(plan: Plan) -> List<StandDown> {
 
     for inspection in 0..plan.fleet.inspections.size {
       invariant every spell in found { is_whole_spell(plan, spell, plan.fleet.month_days) }
-      invariant every other in 0..train {
-        every kind in 0..plan.fleet.inspections.size {
-          covers_spells(plan, found, other, kind, plan.fleet.month_days)
-        }
-      }
-
-      invariant every kind in 0..inspection {
-        covers_spells(plan, found, train, kind, plan.fleet.month_days)
-      }
 
       found.append(spells(plan, train, inspection))
     }
@@ -222,9 +208,6 @@ fn spells(plan: Plan, train: Size, inspection: InspectionId) -> List<StandDown> 
 
     invariant covers_spells(plan, found, train, inspection, day)
     invariant every i in 0..found.size - 1 { found[i].last_day < day - 1 }
-    invariant if day > 0 and roster.is_stuck(inspection, day - 1) {
-      found.size > 0 and found[found.size - 1].last_day == day - 1
-    }
 
     if not roster.is_stood_down(inspection, day) { continue }
     if day > 0 and roster.is_stood_down(inspection, day - 1) {

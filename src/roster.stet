@@ -48,9 +48,6 @@ pub fn Roster.counter(self, inspection: InspectionId, day: Size) -> Counter {
 
   var counter = @train().counters[inspection]
   for past in 0..day {
-    invariant counter.km == @km_since(inspection, past)
-      and counter.done_on == @last_done(inspection, past)
-
     if @turns[past].task == :visit(inspection, 0) { counter = Counter { km: 0, done_on: past } }
     counter.km += @km(past)
   }

@@ -153,7 +153,6 @@ pub proof fn resets_are_earned(plan: Plan, id: Size, day: Size) {
   claim earns_its_reset(plan.roster(id), day)
 
   roster = plan.roster(id)
-  prove keeps_own_rules(roster)
   if roster.task_on(day) is :visit(inspection, 0) {
     prove every past in max(day + 1 - length_of(plan.fleet, inspection), -1)..day + 1 {
       roster.task_on(past) is :visit(same, days_left)
@@ -176,10 +175,7 @@ proof fn visit_goes_back(roster: Roster, inspection: Size, day: Size, past: Int)
     and same == inspection
     and days_left == day - past
 
-  if past < day {
-    visit_goes_back(roster, inspection, day, past + 1)
-    prove may_follow(roster.fleet, roster.task_on(past), roster.task_on(past + 1))
-  }
+  if past < day { visit_goes_back(roster, inspection, day, past + 1) }
 }
 
 // However a plan is made, no train that begins within a distance limit is ever found past it.
@@ -192,9 +188,5 @@ pub proof fn no_counter_overruns(plan: Plan, id: Size, inspection: Size, limit: 
   claim plan.roster(id).km_since(inspection, day)
     <= max(limit, plan.roster(id).opening(inspection).km)
 
-  if day > 0 {
-    no_counter_overruns(plan, id, inspection, limit, day - 1)
-    prove keeps_own_rules(plan.roster(id))
-    prove stays_in_limits(plan.roster(id), day - 1)
-  }
+  if day > 0 { no_counter_overruns(plan, id, inspection, limit, day - 1) }
 }

@@ -87,8 +87,6 @@ fn Search.anneal(edit self, fleet: Fleet, phase: Phase, tries: Size) {
   var trade = Trade(), temperature = phase.hottest
   cooling = (phase.coldest / phase.hottest).pow(1.0 / F64(tries))
   for _ in 0..tries {
-    invariant if (old self).is_sound(fleet) { @is_sound(fleet) }
-
     temperature *= cooling
     if not proposals.propose(fleet, @current.board, edit @rng, edit trade) { continue }
     @current.try_trade(fleet, trade, change => {

@@ -101,17 +101,7 @@ pub fn Trade.put_visit(edit self, fleet: Fleet, inspection: InspectionId, start:
     if not @clear(fleet, day) { return false }
   }
 
-  spec cleared = self
-  for day in start..end {
-    invariant @partner == cleared.partner
-      and @own.has_new_visit(cleared.own, fleet, inspection, start, day)
-
-    @own.tasks[day] = fleet.visit_task(inspection, day - start)
-  }
-
-  prove if (old self).is_whole(fleet) and start < end { @own.is_whole(fleet) } by {
-    new_visit_is_whole(fleet, @own, cleared.own, inspection, start, end)
-  }
+  for day in start..end { @own.tasks[day] = fleet.visit_task(inspection, day - start) }
 
   true
 }

@@ -16,11 +16,6 @@ proof fn dropping_keeps_shared_rules(board: Board, fleet: Fleet, turns: [List<Tu
   }
 
   prove every day in 0..board.days.size {
-    turns.count(row => day < row.size and row[day].task is :visit(_, _))
-      <= trains_inside(board.tasks, day)
-  }
-
-  prove every day in 0..board.days.size {
     every duty in 0..fleet.duties.size {
       turns.count(row => day < row.size and row[day].task == :duty(duty))
         <= trains_on(board.tasks, day, duty)
@@ -48,10 +43,6 @@ spec fn has_resumed(board: Board, fleet: Fleet, next: Size, days: Size) -> Bool 
 proof fn resumed_board_is_sound(board: Board, fleet: Fleet) {
   require has_resumed(board, fleet, fleet.trains.size, 0)
   claim if fleet.is_sound() { board.is_sound(fleet) and board.is_blank_from(fleet, 0) }
-
-  prove every day in 0..fleet.days.size {
-    trains_inside(board.tasks, day) <= still_inside(fleet.trains, day)
-  }
 }
 
 // `after` is `before` with the days `start..end` of a visit.
@@ -104,10 +95,5 @@ proof fn booked_board_is_sound(
 
   if not before.can_book(fleet, train, start) { return }
   prove every day in start..fleet.days.size { before.tasks[train][day] is :spare }
-  prove may_follow(
-    fleet,
-    eve_of(fleet, train, before.tasks[train], start),
-    before.tasks[train][start],
-  )
   prove is_workable(fleet, train, after.tasks[train])
 }

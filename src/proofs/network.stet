@@ -82,7 +82,6 @@ proof fn route_exists(
   claim has_route(lines, names[start], names[end], row[end])
 
   if end == start { return }
-  prove has_last_line(lines, edges, row, end)
   prove every e, line in lines {
     if is_last_line(row, edges[e], line, end) {
       has_route(lines, names[start], names[end], row[end])

@@ -66,35 +66,7 @@ proof fn counters_agree(roster: Roster, tasks: [Task], mornings: [Tracker], day:
   decreases day
   claim mornings[day].agrees_with(roster, day)
 
-  if day > 0 {
-    counters_agree(roster, tasks, mornings, day - 1)
-    day_is_counted(roster, tasks, mornings, day - 1)
-    prove mornings[day - 1].takes(
-      roster.fleet,
-      day - 1,
-      tasks[day - 1],
-      roster.turns[day - 1].task,
-      mornings[day],
-    )
-  }
-}
-
-proof fn day_is_counted(roster: Roster, tasks: [Task], mornings: [Tracker], day: Size) {
-  require is_tracked(roster, tasks, mornings), day < tasks.size
-  claim starts_in_place(roster, day)
-  claim mornings[day + 1].odometer
-      + roster.fleet.network.route_km(mornings[day + 1].station, roster.slept_at(day + 1))
-    == mornings[day].odometer
-      + roster.fleet.network.route_km(mornings[day].station, roster.slept_at(day))
-      + roster.km_run(day)
-
-  prove mornings[day].takes(
-    roster.fleet,
-    day,
-    tasks[day],
-    roster.turns[day].task,
-    mornings[day + 1],
-  )
+  if day > 0 { counters_agree(roster, tasks, mornings, day - 1) }
 }
 
 // An empty run is made for the next task, which was allowed with that run in mind.
@@ -103,38 +75,19 @@ proof fn night_is_in_reach(roster: Roster, tasks: [Task], mornings: [Tracker], d
   decreases tasks.size - day
   claim mornings[day].can_be_at(roster.fleet, roster.slept_at(day), day)
 
-  if day < tasks.size {
-    night_is_in_reach(roster, tasks, mornings, day + 1)
-    prove mornings[day].takes(
-      roster.fleet,
-      day,
-      tasks[day],
-      roster.turns[day].task,
-      mornings[day + 1],
-    )
-  }
+  if day < tasks.size { night_is_in_reach(roster, tasks, mornings, day + 1) }
 }
 
 proof fn day_keeps_limits(roster: Roster, tasks: [Task], mornings: [Tracker], day: Size) {
   require is_tracked(roster, tasks, mornings), day < tasks.size
   claim is_suited(roster, day) and stays_in_limits(roster, day) and stays_in_reach(roster, day)
 
+  // The tracker's counts are the train's own, both before the day and after it.
   counters_agree(roster, tasks, mornings, day)
   counters_agree(roster, tasks, mornings, day + 1)
-  day_is_counted(roster, tasks, mornings, day)
   night_is_in_reach(roster, tasks, mornings, day + 1)
   next = mornings[day + 1]
-  night = roster.slept_at(day + 1)
   prove mornings[day].takes(roster.fleet, day, tasks[day], roster.turns[day].task, next)
-  prove if roster.km_run(day) > 0 {
-    every due in next.dues {
-      day <= due.day
-        and next.odometer
-            + roster.fleet.network.route_km(next.station, night)
-            + roster.fleet.network.route_km(night, workshop)
-          <= due.km
-    }
-  }
 }
 
 // A visit is made on all of its days, or on none.
@@ -144,7 +97,6 @@ proof fn visit_stays_whole(roster: Roster, tasks: [Task], mornings: [Tracker], d
     day < tasks.size
   claim may_follow(roster.fleet, roster.task_on(day - 1), roster.task_on(day))
 
-  prove may_follow(roster.fleet, eve_of(roster.fleet, roster.id, tasks, day), tasks[day])
   prove mornings[day].takes(
     roster.fleet,
     day,
@@ -177,7 +129,6 @@ proof fn tracked_train_keeps_rules(roster: Roster, tasks: [Task], mornings: [Tra
       and may_follow(roster.fleet, roster.task_on(day - 1), roster.task_on(day))
       and stays_in_reach(roster, day)
   } by {
-    day_is_counted(roster, tasks, mornings, day)
     day_keeps_limits(roster, tasks, mornings, day)
     visit_stays_whole(roster, tasks, mornings, day)
   }

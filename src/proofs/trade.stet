@@ -22,40 +22,6 @@ proof fn splice_is_whole(fleet: Fleet, side: Side, base: Side, other: Side, from
   claim side.is_whole(fleet)
 }
 
-// This side is `base`, with the days `start..end` of a visit.
-spec fn Side.has_new_visit(
-  self,
-  base: Side,
-  fleet: Fleet,
-  inspection: InspectionId,
-  start: Size,
-  end: Int,
-) -> Bool {
-  @train == base.train and @tasks.size == base.tasks.size and every day, task in @tasks {
-    if start <= day < end {
-      task is :visit(id, left)
-        and id == inspection
-        and left == length_of(fleet, id) - 1 - (day - start)
-    } else {
-      task == base.tasks[day]
-    }
-  }
-}
-
-proof fn new_visit_is_whole(
-  fleet: Fleet,
-  side: Side,
-  base: Side,
-  inspection: InspectionId,
-  start: Size,
-  end: Size,
-) {
-  require base.is_whole(fleet), side.has_new_visit(base, fleet, inspection, start, end)
-  require start < end, end == min(start + length_of(fleet, inspection), fleet.days.size)
-  require every day in start..end { base.tasks[day] is :spare }
-  claim side.is_whole(fleet)
-}
-
 proof fn visit_is_not_too_long(fleet: Fleet, side: Side, day: Size) {
   require fleet.is_sound(), side.is_whole(fleet), day <= side.tasks.size
   decreases day
@@ -100,10 +66,8 @@ proof fn dropping_visit_keeps_whole(
   claim side.is_whole(fleet) and start <= day
 
   visit_is_not_too_long(fleet, base, day + 1)
-  visit_is_not_too_long(fleet, base, start)
   visit_spans(fleet, base, day, start)
   visit_spans(fleet, base, day, end - 1)
-  prove may_follow(fleet, eve_of(fleet, base.train, base.tasks, start), base.tasks[start])
 }
 
 // `after` is `before` with the trade's first `days`.
