@@ -31,7 +31,12 @@ pub fn Plan.new(take fleet: Fleet, take turns: List<List<Turn>>) -> Plan {
   Plan { fleet, turns }
 }
 
-pub fn Plan.roster(self, id: Size) -> Roster { Roster { fleet: @fleet, id, turns: @turns[id] } }
+pub fn Plan.roster(self, id: Size) -> Roster {
+  // Claims read a plan through this too, so a slip here would otherwise go unseen.
+  claim identical(result.fleet, @fleet) and result.id == id and result.turns == @turns[id]
+
+  Roster { fleet: @fleet, id, turns: @turns[id] }
+}
 
 fn broken_rule(fleet: Fleet, turns: [List<Turn>]) -> Rule? {
   claim (result is none) == keeps_every_rule(fleet, turns)
