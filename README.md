@@ -43,20 +43,46 @@ The folder holds six CSV files, as [example/](example) does.
 
 ## How far to trust it
 
-**Checked on every run.** The search only proposes a plan. [src/rules.stet](src/rules.stet) tests it,
-and the program stops rather than print one that fails:
-- No duty has two trains or an unsuitable one, and work starts where the train spent the night.
-- No train moves past a distance or calendar limit, or out of reach of the workshop.
-- Every visit lasts its full length, and visits never outnumber the bays.
+**Proved,** of the fleet as it was read and the plan before it's turned into text:
+- Every plan keeps the six rules of [NOTES.md](NOTES.md). [src/promises.stet](src/promises.stet)
+  states them apart from the code, and the check in [src/rules.stet](src/rules.stet) accepts exactly
+  the plans that keep them.
+  - No duty has two trains or an unsuitable one, and work starts where the train spent the night.
+  - No train moves past a distance or calendar limit, or out of reach of the workshop. One that
+    begins within a distance limit is never found past it.
+  - A counter holds every km since its own inspection was last finished, in full and at the
+    workshop. The days of a visit that came before the month are taken on trust.
+  - Visits never outnumber the bays.
+- For any input that's accepted, and any effort, the plan that the planner comes up with passes that
+  check. That it does come up with one is only tested (see below).
+- The km of an empty run, and of the way back to the workshop, are those of a real route along the
+  lines, and no route is shorter. This relies on the claims of Stet's graph library.
+- The lists of uncovered duties, empty runs, visits and trains stood down hold all of the month's,
+  and no others. Each empty run is listed once with its km, and each visit once with the counter
+  that the train brought. Each stand-down has its first and last day in the month.
+- The closing table has each train's last station and its counters. A visit that's under way has
+  0 km and the day on which it will end.
+- The planner's own count of a train begins with its counters, grows by each km run, and makes an
+  inspection due a whole limit after its visit ends. It allows a duty exactly when it suits the train,
+  can be reached, is in date and leaves enough km to get to the workshop. It allows a visit exactly
+  when the train is there, or can get there within its limits.
 
-**Proved.**
-- The list of uncovered duties holds just those of the month's duties that have no train.
-- The counters that the check reads hold every km since the matching inspection was last finished,
-  and nothing else resets them.
-- Given when a train's inspections are due, the planner allows a duty exactly when it suits the
-  train, can be reached, is in date and leaves enough km to get to the workshop. No task takes the
-  train past the km at which one is due, and only its own inspection puts that off.
+**Checked on every run.** The program stops with no plan if one of these fails, and nothing proves
+that they can't:
+- The planner only gives a train a duty that's still open. The proof that no duty has two trains
+  rests on this check.
+- Each task of the first draft is one that its train is allowed.
+- No index is out of range, and no sum overflows.
 
-**Only tested.** Reading the files, finding the shortest routes, the check's own wording, the printed
-text, and how good the plans are. One test replays the printed plans of generated fleets against the
-spec, without using the program's own counting.
+The finished plan also still goes through the check of the rules.
+
+**Only tested.**
+- Reading the files, which includes which trains suit a duty, and each day's duties and bays.
+- The printed text, with its totals, unused km and days, and the exit code. So is that no uncovered
+  duty or stand-down is listed twice.
+- That the program ends with a plan, and how good that is. A planner that covered no duty would
+  satisfy the proofs.
+
+The tests replay the printed plans of generated fleets against the spec, without using the program's
+own counting. The fleets have railways with a choice of routes, and any month. The replay checks
+every row of the report and the exit code, and goes on into the next month.
