@@ -124,6 +124,19 @@ test "a train that's inspected as soon as it's overdue isn't stood down" {
   expect steered.visits.map(visit => visit.day) == [0, 1] and not steered.has_shortfall()
 }
 
+test "a train that waits for a long inspection is stood down, and isn't given short ones" {
+  steered = outcome_of(Sample {
+    workshop: "Depot,2027-01-01,1; Depot,2027-02-06,0; Depot,2027-02-08,1",
+    inspections: "light,12000,60,1; heavy,500000,365,6",
+    trains: "T1,a,Depot",
+    counters: "T1,light,0,2027-01-31; T1,heavy,400000,2026-01-31",
+    duties: "",
+  })
+
+  expect steered.visits.map(visit => (visit.day, visit.inspection)) == [(7, 1)]
+  expect steered.stand_downs.map(spell => (spell.first_day, spell.last_day)) == [(0, 6)]
+}
+
 test "the search's running scores stay true, and it's never worse than the draft" (seed: u32) {
   world = World(seed)
   fleet = world.sample().fleet(world.month)
