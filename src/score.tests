@@ -1,10 +1,15 @@
+import random { Rng }
+import ./audit { Check, Unit, World }
+import ./fleet { Fleet }
 import ./samples { Sample }
 
 const out: Task = :duty(0)
 const light: Task = :visit(0, 0)
 
-fn score(sample: Sample, tasks: [Task]) -> Score {
-  score_of(sample.fleet(), 0, tasks) else panic("the visits can be made")
+fn score(sample: Sample, tasks: [Task]) -> Score { score_in(sample.fleet(), tasks) }
+
+fn score_in(fleet: Fleet, tasks: [Task]) -> Score {
+  score_of(fleet, 0, tasks) else panic("the visits can be made")
 }
 
 test "staying in date comes before cover, and cover before waste" {
@@ -31,4 +36,70 @@ test "a visit by the calendar is best on the day after the limit's last" {
 
 test "a visit that the train can't get to has no score" {
   expect score_of(Sample {}.fleet(), 1, [light]) is none
+}
+
+// One train at the workshop, with no duties. It was last inspected on the days in `done`.
+fn lone_train(checks: [Check], done: [Int]) -> Fleet {
+  unit = Unit { class: "a", at: "W", km: checks.map(_ => 0), done }
+  World {
+    month: samples.february,
+    tracks: [],
+    checks,
+    jobs: [],
+    units: [unit],
+    bays: [(0, 1)],
+  }.sample().fleet()
+}
+
+// Idle days, mixed with visits for the first `kinds` inspections.
+fn random_visits(edit rng: Rng, fleet: Fleet, kinds: Size) -> List<Task> {
+  var tasks = List<Task>()
+  while tasks.size < fleet.days.size {
+    if rng.chance(0.6) {
+      tasks.push(:spare)
+      continue
+    }
+
+    id = rng.below(kinds)
+    for left in reverse 0..fleet.inspections[id].workshop_days { tasks.push(:visit(id, left)) }
+  }
+
+  tasks[..fleet.days.size]
+}
+
+test "a plan is always better without a visit that's months early" (seed: u32) {
+  var rng = random.new(seed)
+  checks = List.filled_by(rng.between(2, 4), _ => {
+    Check { km: if rng.chance(0.5) { 9000 } else { none }, days: 365, length: rng.between(1, 6) }
+  })
+
+  // An inspection was either done last month, or falls due around now.
+  var done = checks.map(_ => if rng.chance(0.5) { -1 } else { rng.between(-3, 20) - 365 })
+  fleet = lone_train(checks, done)
+  tasks = random_visits(edit rng, fleet, checks.size)
+  for last_day, task in tasks {
+    :visit(id, 0) = task else continue
+    if done[id] >= -1 {
+      var without = copy tasks
+      for edit dropped in without[last_day + 1 - checks[id].length..last_day + 1] {
+        dropped = :spare
+      }
+
+      expect score_in(fleet, without) < score_in(fleet, tasks)
+    }
+
+    done[id] = last_day
+  }
+}
+
+test "no other visits make up for an overdue inspection that's longer than they are" (seed: u32) {
+  var rng = random.new(seed)
+  short = List.filled_by(rng.between(1, 3), _ => {
+    Check { km: none, days: rng.between(1, 40), length: rng.between(1, 5) }
+  })
+
+  long = Check { km: none, days: 365, length: rng.between(6, 9) }
+  fleet = lone_train(short + [long], short.map(_ => -rng.between(1, 40)) + [-366])
+  expect score_in(fleet, random_visits(edit rng, fleet, short.size)).overdue_days
+    == score_in(fleet, List.filled(fleet.days.size, Task.spare)).overdue_days
 }
