@@ -28,6 +28,8 @@
   at the workshop it waits for a bay, and otherwise it's stood down all month, since nothing is towed.
   One that's only too far may still take a duty that's a shorter way there than the lines are.
 - A train is listed as stood down only for the days on which it stands idle, and not for those in a bay.
+  While it waits for a long inspection, it isn't given others just to keep it in a bay. So those may
+  fall overdue too, and wait their turn.
 - A late visit shows negative unused km or days, and adds nothing to the total of unused mileage.
 - The plan looks at least 14 days past the month, with the same duties, so that the next month isn't
   swamped. Those days aren't printed, but they can cause a visit, an empty run or an uncovered duty.

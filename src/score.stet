@@ -1,6 +1,6 @@
 // How good one train's tasks are. A plan's score is the sum over its trains, and lower is better.
-import ./fleet { Fleet, InspectionId, Task }
-import ./tracker { Tracker, can_begin }
+import ./fleet { Fleet, Inspection, InspectionId, Task }
+import ./tracker { Due, Tracker, can_begin }
 
 // Each field matters more than any amount of those after it. `uncovered` is minus the duties that
 // are run, since trains can only add those up. `waste` is in km.
@@ -51,7 +51,9 @@ pub fn score_of(fleet: Fleet, train: Size, tasks: [Task]) -> Score? {
       if task == fleet.visit_task(inspection, 0) {
         score.waste += weight * unused(fleet, tracker, inspection, day, empty_km)
       }
-    } else if tracker.is_overdue(day) {
+    }
+
+    if tracker.is_overdue(day) and not is_excused(fleet, tracker, day, task) {
       score.overdue_days += weight
     }
 
@@ -68,6 +70,28 @@ pub fn score_of(fleet: Fleet, train: Size, tasks: [Task]) -> Score? {
   last_run = fleet.network.distance(tracker.station, tracker.resting_place(fleet))
   score.waste += weight_of_last_task * empty_weight * last_run
   score
+}
+
+// A day in a bay isn't held against an overdue train, unless the visit could be there just to fill
+// a wait: it's far too early, or too short for the other overdue inspections to have had its days.
+fn is_excused(fleet: Fleet, tracker: Tracker, day: Size, task: Task) -> Bool {
+  :visit(begun, days_left) = task else return false
+  inspection = fleet.inspections[begun]
+  start = day + days_left + 1 - inspection.workshop_days
+  var days_owed = 0
+  for id, due in tracker.dues {
+    if id != begun and tracker.is_past(due, day) {
+      days_owed += fleet.inspections[id].workshop_days
+    }
+  }
+
+  days_owed <= inspection.workshop_days
+    and is_half_used(inspection, tracker.dues[begun], tracker.odometer, start)
+}
+
+fn is_half_used(inspection: Inspection, due: Due, odometer: Int, day: Int) -> Bool {
+  (inspection.limit_km is some(km) and due.km - odometer <= km / 2)
+    or (inspection.limit_days is some(days) and due.day - day <= days / 2)
 }
 
 // What's thrown away by a visit that starts on `day`, after an empty run of `empty_km`.

@@ -34,6 +34,20 @@ test "a visit by the calendar is best on the day after the limit's last" {
   expect score(sample, [:spare, :spare, out, light]) == Score { overdue_days: 2 }
 }
 
+test "a day in a bay is overdue if the train is waiting for a longer inspection" {
+  (heavy_days, overdue_days) = each((1, 0), (2, 2))
+  sample = Sample { inspections: "light,1000,,1; heavy,,30,{heavy_days}" }
+  expect score(sample, [light]).overdue_days == overdue_days
+}
+
+test "a short limit may run out during a long visit, unless that visit is far too early" {
+  // T1 has run 2,000 km since its last heavy inspection.
+  (limit, overdue_days) = each((4000, 0), (4002, 4))
+  sample = Sample { inspections: "light,,1,1; heavy,{limit},,3" }
+  tasks: List<Task> = [:visit(1, 2), :visit(1, 1), :visit(1, 0), light]
+  expect score(sample, tasks).overdue_days == overdue_days
+}
+
 test "a visit that the train can't get to has no score" {
   expect score_of(Sample {}.fleet(), 1, [light]) is none
 }

@@ -39,7 +39,9 @@ pub fn Tracker.new(fleet: Fleet, train: Size) -> Tracker {
   Tracker { train, station: opening.station, odometer: 0, dues, nearest }
 }
 
-pub fn Tracker.is_overdue(self, day: Size) -> Bool { day > @nearest.day or @odometer > @nearest.km }
+pub fn Tracker.is_overdue(self, day: Size) -> Bool { @is_past(@nearest, day) }
+
+pub fn Tracker.is_past(self, due: Due, day: Size) -> Bool { day > due.day or @odometer > due.km }
 
 // How far the train has to run empty before it can start `task`.
 pub fn Tracker.empty_km_to(self, fleet: Fleet, task: Task) -> Km {
