@@ -110,6 +110,17 @@ test "a train that's too far from the workshop to run there empty may get there 
   expect steered.visits[0].day == 3 and steered.visits[0].counter.km == 5000
 }
 
+test "a train that's too far from the workshop gets that duty, though another could run it" {
+  steered = outcome_of(Sample {
+    inspections: "light,5000,,1",
+    trains: "T1,a,City; T2,a,City",
+    counters: "T1,light,0,2027-01-31; T2,light,4950,2027-01-31",
+    duties: "shortcut,City,Depot,50,,Mon; out,Depot,City,50,,Tue",
+  })
+
+  expect not steered.has_shortfall()
+}
+
 test "a train that's inspected as soon as it's overdue isn't stood down" {
   steered = outcome_of(
     Sample {
