@@ -1,6 +1,8 @@
 import random { Rng }
 import ./audit { Check, Unit, World }
+import ./draft
 import ./fleet { Fleet }
+import ./roster { Roster }
 import ./samples { Sample }
 
 const out: Task = :duty(0)
@@ -116,4 +118,28 @@ test "no other visits make up for an overdue inspection that's longer than they 
   fleet = lone_train(short + [long], short.map(_ => -rng.between(1, 40)) + [-366])
   expect score_in(fleet, random_visits(edit rng, fleet, short.size)).overdue_days
     == score_in(fleet, List.filled(fleet.days.size, Task.spare)).overdue_days
+}
+
+// The search only works to avoid what the score counts.
+test "outside the bays, the score counts just the days that are reported as stood down" (
+  seed: u32,
+) {
+  world = World(seed)
+  fleet = world.sample().fleet(world.month)
+  for id, drafted in draft.first_draft(fleet).tasks {
+    for tasks in [drafted, drafted.map(task => if task is :duty(_) { task } else { Task.spare })] {
+      turns = tracker.turns_for(fleet, id, tasks)
+      roster = Roster { fleet, id, turns }
+      var reported = 0
+      for day in 0..tasks.size {
+        if any kind in 0..fleet.inspections.size { roster.is_stood_down(kind, day) } {
+          reported += if day < fleet.month_days { month_weight } else { 1 }
+        }
+      }
+
+      counted = (score_of(fleet, id, tasks) else panic("the visits can be made")).overdue_days
+      bay_days = tasks.count(task => task is :visit(_, _))
+      expect reported <= counted <= reported + month_weight * bay_days
+    }
+  }
 }
