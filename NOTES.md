@@ -26,7 +26,7 @@
   evening of its last day.
 - A train that begins the month past a limit, or too far from the workshop, isn't bad input. If it's
   at the workshop it waits for a bay, and otherwise it's stood down all month, since nothing is towed.
-  One that's only too far may still take a duty that's a shorter way there than the lines are.
+  One that's only too far has first call on a duty that's a shorter way there than the lines are.
 - A train is listed as stood down only for the days on which it stands idle, and not for those in a bay.
   While it waits for a long inspection, it isn't given others just to keep it in a bay. So those may
   fall overdue too, and wait their turn.

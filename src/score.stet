@@ -53,7 +53,7 @@ pub fn score_of(fleet: Fleet, train: Size, tasks: [Task]) -> Score? {
       }
     }
 
-    if tracker.is_overdue(day) and not is_excused(fleet, tracker, day, task) {
+    if tracker.is_overdue(fleet, day) and not is_excused(fleet, tracker, day, task) {
       score.overdue_days += weight
     }
 
@@ -72,21 +72,35 @@ pub fn score_of(fleet: Fleet, train: Size, tasks: [Task]) -> Score? {
   score
 }
 
-// A day in a bay isn't held against an overdue train, unless the visit could be there just to fill
-// a wait: it's far too early, or too short for the other overdue inspections to have had its days.
+// Whether the day's task keeps an overdue train from counting as stood down.
 fn is_excused(fleet: Fleet, tracker: Tracker, day: Size, task: Task) -> Bool {
-  :visit(begun, days_left) = task else return false
+  match task {
+    :spare => false
+    :duty(_) => tracker.allows(fleet, day, task)
+    :visit(begun, days_left) => not could_be_filler(fleet, tracker, day, begun, days_left)
+  }
+}
+
+// A visit could be there just to fill a wait if it's far too early, or if it's too short for the
+// train's other overdue inspections to have had its days.
+fn could_be_filler(
+  fleet: Fleet,
+  tracker: Tracker,
+  day: Size,
+  begun: InspectionId,
+  days_left: Size,
+) -> Bool {
   inspection = fleet.inspections[begun]
   start = day + days_left + 1 - inspection.workshop_days
   var days_owed = 0
   for id, due in tracker.dues {
-    if id != begun and tracker.is_past(due, day) {
+    if id != begun and tracker.is_past(fleet, due, day) {
       days_owed += fleet.inspections[id].workshop_days
     }
   }
 
-  days_owed <= inspection.workshop_days
-    and is_half_used(inspection, tracker.dues[begun], tracker.odometer, start)
+  days_owed > inspection.workshop_days
+    or not is_half_used(inspection, tracker.dues[begun], tracker.odometer, start)
 }
 
 fn is_half_used(inspection: Inspection, due: Due, odometer: Int, day: Int) -> Bool {

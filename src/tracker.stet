@@ -39,9 +39,12 @@ pub fn Tracker.new(fleet: Fleet, train: Size) -> Tracker {
   Tracker { train, station: opening.station, odometer: 0, dues, nearest }
 }
 
-pub fn Tracker.is_overdue(self, day: Size) -> Bool { @is_past(@nearest, day) }
+pub fn Tracker.is_overdue(self, fleet: Fleet, day: Size) -> Bool { @is_past(fleet, @nearest, day) }
 
-pub fn Tracker.is_past(self, due: Due, day: Size) -> Bool { day > due.day or @odometer > due.km }
+// The train is out of date, or hasn't the km to run empty to the workshop.
+pub fn Tracker.is_past(self, fleet: Fleet, due: Due, day: Size) -> Bool {
+  day > due.day or @odometer + fleet.network.distance(@station, workshop) > due.km
+}
 
 // How far the train has to run empty before it can start `task`.
 pub fn Tracker.empty_km_to(self, fleet: Fleet, task: Task) -> Km {
