@@ -28,3 +28,14 @@ test "a draft keeps the rules, even with no bays" {
   fleet = Sample { workshop: "Depot,2027-01-01,{each(0, 1, 2)}" }.fleet()
   _ = Plan(fleet, first_draft(fleet).turns(fleet))
 }
+
+test "a duty that no train can run sends none to the workshop" {
+  fleet = Sample {
+    inspections: "light,50000,,1",
+    trains: "T1,a,Depot",
+    counters: "T1,light,0,2027-01-31",
+    duties: "day,Depot,Depot,500,,; odd,Depot,Depot,{each("50001,", "50000,sleeper")},Sun",
+  }.fleet()
+
+  expect first_draft(fleet).tasks[0].all(task => task == :duty(0))
+}
