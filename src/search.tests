@@ -1,5 +1,6 @@
-import ./audit { World }
+import ./audit { Job, World }
 import ./draft
+import ./fleet { Task }
 import ./outcome { Outcome }
 import ./rules { Plan }
 import ./samples { Sample }
@@ -160,4 +161,23 @@ test "the search's running scores stay true, and it's never worse than the draft
   }
 
   expect State(fleet, improve(fleet, start.board, 50)).total <= start.total
+}
+
+fn tasks_with(world: World, extra: Job) -> List<List<Task>> {
+  fleet = World { ..world, jobs: world.jobs + [extra] }.sample().fleet(world.month)
+  improve(fleet, draft.first_draft(fleet), 50).tasks
+}
+
+test "the length of a duty that no train can run makes no difference to the plan" (seed: u32) {
+  world = World(seed)
+  var impossible: List<Job> = [Job { from: "W", to: "W", km: 1, class: "sleeper" }]
+  if world.checks.filter_map(check => check.km).min() is some(limit) {
+    // This one is within the limit, but the way back isn't.
+    impossible.push(Job { from: "W", to: "V", km: limit })
+  }
+
+  for job in impossible {
+    longer = Job { ..job, km: job.km + 10_000 }
+    expect tasks_with(world, job) == tasks_with(world, longer)
+  }
 }
