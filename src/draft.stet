@@ -50,10 +50,11 @@ fn book_visits(fleet: Fleet, edit board: Board, trackers: [Tracker], day: Size) 
   }
 }
 
-// A train asks for a bay on its last day, or when it has too few km left for the longest duty.
+// A train asks for a bay on its last day, or when it has too few km left for the longest duty that
+// can be run.
 fn requests(fleet: Fleet, trackers: [Tracker], day: Size) -> List<Request> {
   var longest_day = 1, found = List<Request>()
-  for duty in fleet.duties {
+  for duty in fleet.possible_duties() {
     longest_day = max(longest_day, duty.km + fleet.network.distance(duty.to, workshop))
   }
 

@@ -94,6 +94,16 @@ pub fn Fleet.date_text(self, day: Int) -> Text {
   "{date}"
 }
 
+// Leaves out any duty that suits no train, or that's too long even for one just out of the
+// workshop.
+pub fn Fleet.possible_duties(self) -> List<Duty> {
+  @duties.filter(duty => {
+    needed = duty.km + @network.distance(duty.to, workshop)
+    duty.suits.has(true)
+      and @inspections.all(inspection => inspection.limit_km is not some(km) or needed <= km)
+  })
+}
+
 // The task that has to follow this one, if it's a visit that isn't over.
 pub fn Task.sequel(self) -> Task? {
   if self is :visit(inspection, days_left) and days_left > 0 {

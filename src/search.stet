@@ -7,7 +7,7 @@ import ./proposals
 import ./score { Score, score_of }
 import ./trade { Trade }
 
-// Temperatures and costs are amounts of waste, in units of the longest duty.
+// Temperatures and costs are amounts of waste, in units of the longest duty that can be run.
 data Phase { hottest: F64, coldest: F64, uncovered_cost: F64, is_strict: Bool }
 
 // No one setting suits every fleet, so these run side by side. A roomy fleet does best when it's
@@ -82,7 +82,7 @@ fn Search.anneal(edit self, fleet: Fleet, phase: Phase, tries: Size) {
   claim if (old self).is_sound(fleet) { @is_sound(fleet) }
 
   var longest_duty = 1
-  for duty in fleet.duties { longest_duty = max(longest_duty, duty.km) }
+  for duty in fleet.possible_duties() { longest_duty = max(longest_duty, duty.km) }
 
   var trade = Trade(), temperature = phase.hottest
   cooling = (phase.coldest / phase.hottest).pow(1.0 / F64(tries))
