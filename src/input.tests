@@ -98,6 +98,12 @@ test "mistakes in the duties" {
     == "duties.csv: km: must be 1 to 1000000000, on line 2"
 }
 
+test "a list that has only a line break is blank, and so means all" {
+  read = Sample { duties: "out,Depot,City,500,\"\n\",\"\n\"" }.fleet()
+  expect read.days.all(day => day.duties == [0])
+  expect read.duties[0].suits == [true, true]
+}
+
 test "a sheet needs its header" {
   text = each("", "Depot,City,100\n")
   expect Sheets(_ => text).rows<LineRow>(:lines) fails Invalid {
