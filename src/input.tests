@@ -104,6 +104,41 @@ test "a list that has only a line break is blank, and so means all" {
   expect read.duties[0].suits == [true, true]
 }
 
+// Pads one cell of each row. A column that the sheet doesn't have leaves it as it was.
+fn padded(text: Str, column: Size, before: Str, after: Str) -> Text {
+  var rows = List<Text>()
+  for number, line in text.lines() {
+    var cells = line.split(',').map(cell => "{cell}")
+    if number > 0 and column < cells.size and not line.is_empty() {
+      cells[column] = "\"{before}{cells[column]}{after}\""
+    }
+
+    rows.push(cells.join(","))
+  }
+
+  rows.join("\n")
+}
+
+test "white space around a cell is ignored or refused, and never changes the fleet" {
+  (changed, column) = (each(sheets.Sheet.all), each(0..6))
+  space = each(" ", "\t", "\n", "\r\n", "\u{a0}", "\u{2009}", "\u{3000}")
+  (before, after) = each((space, ""), ("", space))
+  source = Sheets(sheet => {
+    text = Sample {}.text(sheet)
+    if sheet == changed { padded(text, column, before, after) } else { text }
+  })
+
+  read = read_fleet(source, samples.february) catch Invalid(_) {
+    expect space is not " " | "\t"
+    return
+  }
+
+  plain = Sample {}.fleet()
+  expect read.duties == plain.duties
+  expect read.trains == plain.trains and read.inspections == plain.inspections
+  expect read.days == plain.days and read.network.names == plain.network.names
+}
+
 test "a sheet needs its header" {
   text = each("", "Depot,City,100\n")
   expect Sheets(_ => text).rows<LineRow>(:lines) fails Invalid {
