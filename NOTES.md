@@ -34,5 +34,7 @@
 - The plan looks at least 14 days past the month, with the same duties, so that the next month isn't
   swamped. Those days aren't printed, but they can cause a visit, an empty run or an uncovered duty.
 - A duty may name a class that no train has. If it names no other, it's reported as uncovered.
+- Spaces and tabs around a cell are ignored. Any white space separates the words of a list, but a name
+  that begins or ends with another kind, such as a line break or a no-break space, is refused.
 - The same files, month and effort always give the same plan.
 - Distances and limits go up to a billion, a visit up to 366 days, and the month up to 9997-12.

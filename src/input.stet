@@ -1,6 +1,7 @@
 // Checks the sheets against each other, and builds a `Fleet` from them.
 import csv
 import time
+import unicode
 import ./fleet {
   BayCount, Counter, Day, Duty, DutyId, Fleet, Inspection, InspectionId, Interval, Train, Weekday,
   WorkshopDays, still_inside,
@@ -25,7 +26,11 @@ data TrainRow { train: Name, class: Name, station: Name }
 data CounterRow { train: Name, inspection: Name, km: Km, done: time.Date }
 data DutyRow { duty: Name, from: Name, to: Name, km: Length, classes: Text, days: Text }
 
-type Name = Text where not it.is_empty(), "can't be blank"
+// Spaces and tabs are trimmed as a row is read. Other white space would make a second name that
+// looks the same as the first.
+type Name = Text
+  where not it.is_empty(), "can't be blank",
+    unicode.trim(it) == it, "can't begin or end with a line break or a special space"
 
 WorkshopRow is csv.Csv
 LineRow is csv.Csv
@@ -139,7 +144,7 @@ fn read_trains(source: Sheets, network: Network) -> List<Train> {
   var names = Set<Text>()
   source.rows<TrainRow>(:trains).map(((place, row)) => {
     declare(edit names, row.train, place)
-    if row.class.words().count() != 1 { fail place.invalid("a class must be one word") }
+    if unicode.words(row.class).size != 1 { fail place.invalid("a class must be one word") }
     station = station_named(network, row.station, place)
     Train { name: row.train, class: row.class, station, counters: [] }
   })
@@ -217,20 +222,22 @@ fn read_duties(source: Sheets, network: Network, trains: [Train]) -> List<Duty> 
   var names = Set<Text>()
   source.rows<DutyRow>(:duties).map(((place, row)) => {
     declare(edit names, row.duty, place)
+    classes = unicode.words(row.classes)
     Duty {
       name: row.duty,
       from: station_named(network, row.from, place),
       to: station_named(network, row.to, place),
       km: row.km,
-      suits: trains.map(train => row.classes.is_empty() or row.classes.words().has(train.class)),
+      suits: trains.map(train => classes.is_empty() or classes.has(train.class)),
       weekdays: read_weekdays(row.days, place),
     }
   })
 }
 
 fn read_weekdays(cell: Str, place: Place) -> List<Weekday> {
-  if cell.is_empty() { return copy Weekday.all }
-  cell.words().map(word => {
+  words = unicode.words(cell)
+  if words.is_empty() { return copy Weekday.all }
+  words.map(word => {
     Weekday.from_name(word.lower_ascii())
       else fail place.invalid("{word} isn't one of Mon Tue Wed Thu Fri Sat Sun")
   })

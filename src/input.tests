@@ -52,6 +52,8 @@ test "mistakes in the inspections and the trains" {
   expect refusal(Sample { trains: "T1,a,Town" })
     == "trains.csv: line 2: station Town isn't in lines.csv"
   expect refusal(Sample { trains: ",a,City" }) == "trains.csv: train: can't be blank, on line 2"
+  expect refusal(Sample { trains: "T1,a\u{a0},City" })
+    == "trains.csv: class: can't begin or end with a line break or a special space, on line 2"
 }
 
 test "every train needs exactly one counter for each inspection" {
