@@ -1,6 +1,15 @@
 # Notes
 
 ## Open questions
+- **How far past the month should the plan look?** It sees 14 days, or the longest visit if that's
+  more, so a longer queue can swamp the next month with no warning. If ten trains fall due on
+  16 March for five days each in one bay, February's plan leaves the bay empty, and March's stands six
+  down. It could look as far as the whole fleet takes to get through the workshop, but would be slower.
+- **Should a class that no train has be refused?** It's accepted, since that class may be away for the
+  month. But then `Duplex` for `duplex`, or the comma in `duplex, single`, keeps trains off a duty with
+  no warning. If the duty names no other class, it's reported as uncovered.
+- **May a calendar limit run out while the train is in a bay for something else?** It may, and that
+  isn't reported as a stand-down. Otherwise no 20-day overhaul would fit in a 14-day light limit.
 - **What if a calendar limit can't be met?** Days pass even when no bay is free. The train is then
   stood down: it doesn't move until it's inspected, the plan names it, and the exit code is 1.
 - **Does a heavy inspection count as a light one too?** The spec says "only after the matching
@@ -31,10 +40,12 @@
   While it waits for a long inspection, it isn't given others just to keep it in a bay. So those may
   fall overdue too, and wait their turn.
 - A late visit shows negative unused km or days, and adds nothing to the total of unused mileage.
-- The plan looks at least 14 days past the month, with the same duties, so that the next month isn't
-  swamped. Those days aren't printed, but they can cause a visit, an empty run or an uncovered duty.
-- A duty may name a class that no train has. If it names no other, it's reported as uncovered.
+- The plan looks at least 14 days past the month, with the same duties, to leave room for what falls
+  due then. Those days aren't printed, but they can cause a visit, an empty run or an uncovered duty.
+- A duty that's too long for any train is reported as uncovered, and sends no train to the workshop.
+- Names are printed as they are, so a duty named `.` looks like a spare day in the assignments.
 - Spaces and tabs around a cell are ignored. Any white space separates the words of a list, but a name
   that begins or ends with another kind, such as a line break or a no-break space, is refused.
 - The same files, month and effort always give the same plan.
 - Distances and limits go up to a billion, a visit up to 366 days, and the month up to 9997-12.
+  A counter that closes above a billion km is printed, but refused as the next month's input.

@@ -23,7 +23,8 @@ The example's twelve trains all come due in the same week, and the workshop has 
 
 `--effort N` sets how long it searches. On four cores, the default of 200 takes about 2 seconds for
 12 trains, and 2 minutes for 400. `--effort 0` does no steering, and leaves 16 of the example's
-duties uncovered. The plan may not be the best possible, so if a duty is uncovered, try more effort.
+duties uncovered. The plan may not be the best possible, so if a duty is uncovered or a train is stood
+down, try more effort.
 
 The exit code is 0 for a full plan, 1 if the plan has an uncovered duty or a train stood down, 2 for
 bad input, and 3 if the output couldn't be written.
@@ -80,8 +81,10 @@ The finished plan also still goes through the check of the rules.
 - Reading the files, which includes which trains suit a duty, and each day's duties and bays.
 - The printed text, with its totals, unused km and days, and the exit code. So is that no uncovered
   duty or stand-down is listed twice.
-- That the program ends with a plan, and how good that is. A planner that covered no duty would
-  satisfy the proofs.
+- That the program ends with a plan, and how good that is. A planner that covered no duty, made
+  needless visits or let every train stand idle past its date would satisfy the proofs.
+- That the planner works to avoid every day of a stand-down, and gains nothing by a visit that's
+  months early.
 
 The tests replay the printed plans of generated fleets against the spec, without using the program's
 own counting. The fleets have railways with a choice of routes, and any month. The replay checks
