@@ -47,10 +47,8 @@ pub fn score_of(fleet: Fleet, train: Size, tasks: [Task]) -> Score? {
 
     weight = if day < fleet.month_days { month_weight } else { 1 }
     empty_km = tracker.empty_km_to(fleet, task)
-    if task is :visit(inspection, _) {
-      if task == fleet.visit_task(inspection, 0) {
-        score.waste += weight * unused(fleet, tracker, inspection, day, empty_km)
-      }
+    if task is :visit(inspection, _) and task == fleet.visit_task(inspection, 0) {
+      score.waste += weight * unused(fleet, tracker, inspection, day, empty_km)
     }
 
     if tracker.is_overdue(fleet, day) and not is_excused(fleet, tracker, day, task) {
