@@ -8,15 +8,6 @@
 - **Should a class that no train has be refused?** It's accepted, since that class may be away for the
   month. But then `Duplex` for `duplex`, or the comma in `duplex, single`, keeps trains off a duty with
   no warning. If the duty names no other class, it's reported as uncovered.
-- **May a calendar limit run out while the train is in a bay for something else?** It may, and that
-  isn't reported as a stand-down. Otherwise no 20-day overhaul would fit in a 14-day light limit.
-- **What if a calendar limit can't be met?** Days pass even when no bay is free. The train is then
-  stood down: it doesn't move until it's inspected, the plan names it, and the exit code is 1.
-- **Does a heavy inspection count as a light one too?** The spec says "only after the matching
-  inspection", so it doesn't.
-- **When do empty runs happen?** A duty starts where its train spent the night, so they're made in
-  the evening, after the day's work. The spec has no times of day, so a run of any length fits.
-- **Do limits differ by class of train?** The spec doesn't say so. Every train needs every inspection.
 
 ## Rules that must always hold
 1. Each duty gets one train of a class that suits it, or is reported as uncovered.
@@ -30,6 +21,11 @@
 - The plan first keeps trains within their limits, then covers duties, and then saves mileage. So it
   leaves a duty uncovered rather than let a train go overdue. All duties count the same.
 - An empty km counts for more than the unused mileage that it burns, so no train runs just to use it up.
+- Every train needs every inspection, with the same limits whatever its class. An inspection resets
+  only its own counter, so a heavy one doesn't count as a light one too.
+- A train that can't meet a calendar limit is stood down: it doesn't move until it's inspected, the
+  plan names it, and the exit code is 1. But the limit may run out while it's in a bay for something else.
+- Empty runs are made in the evening, after the day's work, and one of any length fits.
 - A train may run right up to a distance limit, and all through the day `done` + `limit_days`.
 - A visit takes one bay for whole days, and is for one inspection. A train may leave empty on the
   evening of its last day.
