@@ -71,3 +71,13 @@ test "bad input prints no plan, and exits with 2" with scenarios {
       == CommandResult { exit_code: 2, stderr: "trainsets: {message}\n" }
   })
 }
+
+test "a duty's name that would print as something else is bad input" with scenarios {
+  name = each(".", "[light]", "A>")
+  with_sheets(one_train("A.1,Depot,Depot,100,,; {name},Depot,Depot,100,,"), () => {
+    expect run_command("in 2027-02 --effort 0") == CommandResult {
+      exit_code: 2,
+      stderr: "trainsets: duties.csv: line 3: a duty's name can't be ., begin with [ or end with >\n",
+    }
+  })
+}
