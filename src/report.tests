@@ -58,3 +58,21 @@ test "a report ends with the empty runs, the mileage left unused and the counter
 
     """)
 }
+
+// What the key above the assignments says that a cell means.
+fn reads_as_plain_duty(cell: Str) -> Bool {
+  cell != "." and cell.strip_prefix("[") is none and cell.strip_suffix(">") is none
+}
+
+test "a duty's name is accepted just when its cell can only be read as that duty" {
+  marks: [Str] = ["", "A", ".", "[", "]", ">"]
+  name = "{each(marks[1..])}{each(marks)}{each(marks)}"
+  fleet = Sample { duties: "{name},Depot,Depot,500,," }.fleet() catch _ {
+    expect not reads_as_plain_duty(name)
+    return
+  }
+
+  cell = task_label(fleet, :duty(0))
+  expect cell == name and reads_as_plain_duty(cell)
+  expect [Task.spare, :visit(0, 0)].all(task => not reads_as_plain_duty(task_label(fleet, task)))
+}
