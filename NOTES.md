@@ -39,7 +39,6 @@
 - The plan looks at least 14 days past the month, with the same duties, to leave room for what falls
   due then. Those days aren't printed, but they can cause a visit, an empty run or an uncovered duty.
 - A duty that's too long for any train is reported as uncovered, and sends no train to the workshop.
-- Names are printed as they are, so a duty named `.` looks like a spare day in the assignments.
 - Spaces and tabs around a cell are ignored. Any white space separates the words of a list, but a name
   that begins or ends with another kind, such as a line break or a no-break space, is refused.
 - The same files, month and effort always give the same plan.

@@ -35,7 +35,7 @@ The folder holds six CSV files, as [example/](example) does.
 
 | File | Columns | |
 |-|-|-|
-| duties.csv | duty, from, to, km, classes, days | One train's work for a day. `classes` and `days` are lists such as `Mon Tue`, and blank means all. |
+| duties.csv | duty, from, to, km, classes, days | One train's work for a day. `classes` and `days` are lists such as `Mon Tue`, and blank means all. A duty's name can't be `.`, begin with `[` or end with `>`, which are the marks of the assignments. |
 | trains.csv | train, class, station | `station` is where it spends the night before the month. |
 | inspections.csv | inspection, limit_km, limit_days, workshop_days | One of the limits may be blank. |
 | counters.csv | train, inspection, km, done | For each train and inspection, the km since it was done, and the date on which it ended. For a visit that's under way, give 0 and the date on which it will end. |

@@ -222,6 +222,10 @@ fn read_duties(source: Sheets, network: Network, trains: [Train]) -> List<Duty> 
   var names = Set<Text>()
   source.rows<DutyRow>(:duties).map(((place, row)) => {
     declare(edit names, row.duty, place)
+    if has_report_mark(row.duty) {
+      fail place.invalid("a duty's name can't be ., begin with [ or end with >")
+    }
+
     classes = unicode.words(row.classes)
     Duty {
       name: row.duty,
@@ -232,6 +236,11 @@ fn read_duties(source: Sheets, network: Network, trains: [Train]) -> List<Duty> 
       weekdays: read_weekdays(row.days, place),
     }
   })
+}
+
+// In the assignments, these mark a spare day, an inspection and an empty run.
+fn has_report_mark(name: Str) -> Bool {
+  name == "." or name.starts_with("[") or name.ends_with(">")
 }
 
 fn read_weekdays(cell: Str, place: Place) -> List<Weekday> {
