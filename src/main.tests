@@ -81,3 +81,32 @@ test "a duty's name that would print as something else is bad input" with scenar
     }
   })
 }
+
+test "a class that no train has gets a warning, once for each duty that names it" with scenarios {
+  duties = "x,Depot,Depot,100,A,Sun; y,Depot,Depot,100,a,Mon; z,Depot,Depot,100,\"b, a A b,\",Tue"
+  with_sheets(one_train(duties), () => {
+    ran = run_command("in 2027-02 --effort 0")
+    expect ran.exit_code == 1 and ran.stdout.starts_with("Plan for 2027-02: 8 of 12 duties")
+    expect ran.stderr.lines() == [
+      "trainsets: warning: duties.csv: line 2: no train has the class A",
+      "trainsets: warning: duties.csv: line 4: no train has the class b,",
+      "trainsets: warning: duties.csv: line 4: no train has the class A",
+    ]
+  })
+}
+
+test "input that's refused gets its error, and no warning" with scenarios {
+  // The bays are the last thing that's checked.
+  sample = Sample {
+    ..one_train("x,Depot,Depot,100,b,"),
+    workshop: "Depot,2027-01-01,0",
+    inspections: "light,50000,,2",
+    counters: "T1,light,0,2027-02-01",
+  }
+
+  with_sheets(sample, () => {
+    ran = run_command("in 2027-02")
+    expect ran.exit_code == 2 and ran.stderr.lines().size == 1
+    expect ran.stderr.starts_with("trainsets: workshop.csv: there are too few bays")
+  })
+}
