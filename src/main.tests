@@ -1,4 +1,5 @@
 // These tests run the real main on a simulated machine.
+import random
 import server/scenarios { CommandResult, run_command }
 import ./audit { World }
 import ./samples { Sample }
@@ -48,12 +49,24 @@ test "a train that's stood down makes the exit code 1, though no duty is uncover
   })
 }
 
+fn warnings_for(world: World) -> Text {
+  var expected = ""
+  for j, job in world.jobs {
+    for word in Set.of(job.class.words().map(word => "{word}")) {
+      if world.units.any(unit => unit.class == word) { continue }
+      expected += "trainsets: warning: duties.csv: line {j + 2}: no train has the class {word}\n"
+    }
+  }
+
+  expected
+}
+
 test "the command's report and exit code pass the replay" (seed: u32, is_steered: Bool)
     with scenarios {
   world = World(seed)
   with_sheets(world.sample(), () => {
     ran = run_command("in {world.month} --effort {if is_steered { 1 } else { 0 }}")
-    expect ran.exit_code is 0 | 1 and ran.stderr == ""
+    expect ran.exit_code is 0 | 1 and ran.stderr == warnings_for(world)
     _ = world.audit(ran.stdout, has_shortfall: ran.exit_code == 1)
   })
 }
@@ -109,4 +122,28 @@ test "input that's refused gets its error, and no warning" with scenarios {
     expect ran.exit_code == 2 and ran.stderr.lines().size == 1
     expect ran.stderr.starts_with("trainsets: workshop.csv: there are too few bays")
   })
+}
+
+test "each unknown class is warned of, and changes neither the plan nor the exit code" (seed: u32)
+    with scenarios {
+  var rng = random.new(seed)
+  plain = World(seed)
+  var noisy = copy plain
+  for edit job in noisy.jobs {
+    if job.class == "" { continue }
+    for _ in 0..rng.below(4) {
+      job.class += [" A", " ab", " a.", " {job.class}"][rng.below(4)]
+    }
+  }
+
+  var results = List<(Int, Text)>()
+  for world in [plain, noisy] {
+    with_sheets(world.sample(), () => {
+      ran = run_command("in {world.month} --effort 0")
+      expect ran.stderr == warnings_for(world)
+      results.push((ran.exit_code, ran.stdout))
+    })
+  }
+
+  expect results[0] == results[1]
 }
