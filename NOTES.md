@@ -5,9 +5,6 @@
   more, so a longer queue can swamp the next month with no warning. If ten trains fall due on
   16 March for five days each in one bay, February's plan leaves the bay empty, and March's stands six
   down. It could look as far as the whole fleet takes to get through the workshop, but would be slower.
-- **Should a class that no train has be refused?** It's accepted, since that class may be away for the
-  month. But then `Duplex` for `duplex`, or the comma in `duplex, single`, keeps trains off a duty with
-  no warning. If the duty names no other class, it's reported as uncovered.
 
 ## Rules that must always hold
 1. Each duty gets one train of a class that suits it, or is reported as uncovered.

@@ -42,6 +42,11 @@ The folder holds six CSV files, as [example/](example) does.
 | workshop.csv | station, from, bays | The bays from each date on. There's one workshop. |
 | lines.csv | from, to, km | Two-way track for empty runs. It has to join every station to the workshop. |
 
+A duty may name a class that no train has, since that class may be away. It may also be misspelt, so
+each such word gets a line on standard error, which changes neither the plan nor the exit code:
+
+    trainsets: warning: duties.csv: line 2: no train has the class Duplex
+
 ## How far to trust it
 
 **Proved,** of the fleet as it was read and the plan before it's turned into text:

@@ -66,6 +66,19 @@ pub fn read_fleet(source: Sheets, month: time.YearMonth) -> Fleet {
   Fleet { network, inspections, trains, duties, days, month_days }
 }
 
+// A class that no train has may be misspelt, or only away for the month, so it isn't refused.
+pub fn warnings(source: Sheets, trains: [Train]) -> List<Text> {
+  var found = List<Text>()
+  for (place, row) in source.rows<DutyRow>(:duties) {
+    for class in Set.of(unicode.words(row.classes)) {
+      if trains.any(train => train.class == class) { continue }
+      found.push("{place.invalid("no train has the class {class}")}")
+    }
+  }
+
+  found
+}
+
 fn day_of(date: time.Date, bay_changes: [WorkshopRow], duties: [Duty]) -> Day {
   claim every duty: DutyId { result.duties.count_of(duty) <= 1 }
 

@@ -6,6 +6,7 @@ import io
 import system
 import time
 import ./draft
+import ./fleet { Fleet }
 import ./input
 import ./outcome { Outcome }
 import ./report
@@ -33,8 +34,7 @@ fn main() -> u8 {
   claim Plan.new never failed
 
   options = cli.read<Options>("trainsets") catch e { return cli.report(e) }
-  folder = options.folder.path()
-  fleet = input.read_fleet(read_sheets(folder), options.month) catch e {
+  fleet = read_input(options.folder.path(), options.month) catch e {
     return complain(exit_bad_input, "{e}")
   }
 
@@ -48,8 +48,17 @@ fn main() -> u8 {
   if outcome.has_shortfall() { exit_shortfall } else { 0 }
 }
 
-fn read_sheets(folder: Path) -> Sheets {
-  Sheets(sheet => io.read_text("{folder}/{sheet.file_name()}"))
+// Prints the warnings last, since input that's refused gets only its error.
+fn read_input(folder: Path, month: time.YearMonth) -> Fleet {
+  claim if succeeds { result.is_sound() }
+
+  source = Sheets(sheet => io.read_text("{folder}/{sheet.file_name()}"))
+  fleet = input.read_fleet(source, month)
+  for warning in input.warnings(source, fleet.trains) {
+    Log.line("trainsets: warning: {system.unquoted_line(warning)}")
+  }
+
+  fleet
 }
 
 fn complain(exit_code: u8, message: Str) -> u8 {
