@@ -1,0 +1,85 @@
+// What the year after the month does to a plan. These tests only look at what's planned, month by
+// month, and know nothing of how the year is estimated.
+import ./audit { Check, Job, Track, Unit, World }
+import ./draft
+import ./outcome { Outcome }
+import ./report
+import ./rules { Plan }
+import ./samples
+import ./search
+
+const weekdays: List<Text> = ["Mon", "Tue", "Wed", "Thu", "Fri"]
+
+// One bay, which is shut from March to May.
+const spring_closure: List<(Int, Int)> = [(0, 1), (28, 0), (120, 1)]
+
+fn depot(checks: [Check], units: [Unit], jobs: [Job], bays: [(Int, Int)]) -> World {
+  tracks: List<Track> = [Track { from: "W", to: "V", km: 400 }]
+  World { month: samples.february, tracks, checks, jobs, units, bays }
+}
+
+fn loops(count: Size, km: Int = 1000, class: Str = "") -> List<Job> {
+  List.filled(count, Job { from: "W", to: "W", km, class })
+}
+
+// A train that has `km` left of its one check, and has to go in by the day `due`.
+fn unit_for(rule: Check, km: Int = 0, due: Int = 0) -> Unit {
+  Unit {
+    class: "a",
+    at: "W",
+    km: [if rule.km is some(limit) { limit - km } else { 0 }],
+    done: [if rule.days is some(limit) { due - 1 - limit } else { -1 }],
+  }
+}
+
+// Plans each month from the last one's closing table, and replays its report.
+fn outcomes(first: World, months: Size, tries_per_train: Size = 300) -> List<Outcome> {
+  var world = copy first, found = List<Outcome>()
+  for _ in 0..months {
+    fleet = world.sample().fleet(world.month)
+    board = search.improve(fleet, draft.first_draft(fleet), tries_per_train)
+    plan = Plan(fleet, board.turns(fleet))
+    outcome = Outcome(plan)
+    world = world.audit(report.text(plan, outcome), outcome.has_shortfall())
+    found.push(outcome)
+  }
+
+  found
+}
+
+// The train and the first day of each of February's visits.
+fn first_visits(world: World) -> List<(Size, Size)> {
+  outcomes(world, 1, 20_000)[0].visits.map(visit => (visit.train, visit.day))
+}
+
+test "a queue that's due after the lookahead begins in the month, and no sooner than it must" {
+  heavy = Check { km: none, days: 730, length: 20 }
+  units = [28, 48, 49].map(due => unit_for(heavy, due: due))
+  expect first_visits(depot([heavy], units, [], [(0, 1)])) == [(0, 9)]
+}
+
+test "a train that falls due during a long closure goes in just before it" {
+  heavy = Check { km: none, days: 730, length: 3 }
+  expect first_visits(depot([heavy], [unit_for(heavy, due: 104)], [], spring_closure)) == [(0, 25)]
+}
+
+test "a train that would run out of km goes in on the last weekend, but only if there's a closure" {
+  overhaul = Check { km: 100_000, days: none, length: 2 }
+  jobs = weekdays.map(weekday => Job { from: "W", to: "W", km: 1000, weekday })
+  world = depot([overhaul], [unit_for(overhaul, km: 60_000)], jobs, spring_closure)
+  expect first_visits(world) == [(0, 26)]
+  expect first_visits(World { ..world, bays: [(0, 1)] }).is_empty()
+}
+
+test "twenty trains that fall due together all get through two bays" {
+  set_time_limit(120s)
+  rule =
+    each(Check { km: 600_000, days: none, length: 10 }, Check { km: none, days: 365, length: 6 })
+
+  units = List.filled(20, unit_for(rule, km: 180_000, due: 91))
+  year = outcomes(depot([rule], units, loops(18, 1200), [(0, 2)]), 8)
+  expect year.all(outcome => not outcome.has_shortfall())
+  if rule.km is some(limit) {
+    expect year.sum(outcome => outcome.visits.sum(visit => limit - visit.counter.km)) < 1_400_000
+  }
+}
