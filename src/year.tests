@@ -1,5 +1,6 @@
 // What the year after the month does to a plan. These tests only look at what's planned, month by
 // month, and know nothing of how the year is estimated.
+import random { Rng }
 import ./audit { Check, Job, Track, Unit, World }
 import ./draft
 import ./outcome { Outcome }
@@ -81,5 +82,52 @@ test "twenty trains that fall due together all get through two bays" {
   expect year.all(outcome => not outcome.has_shortfall())
   if rule.km is some(limit) {
     expect year.sum(outcome => outcome.visits.sum(visit => limit - visit.counter.km)) < 1_400_000
+  }
+}
+
+// Makes up a timetable that gets every train through the workshop, with no duty uncovered. Each
+// train then falls due at some time after its turn, and the workshop may shut after the last.
+fn feasible_world(edit rng: Rng) -> (World, Size) {
+  length = rng.between(1, 15)
+  rule = if rng.chance(0.5) {
+    Check { km: 900_000, days: none, length }
+  } else {
+    Check { km: none, days: 730, length }
+  }
+
+  (bays, spare, duties) = (rng.between(1, 3), rng.between(1, 3), rng.between(1, 5))
+  (first, count, lanes) = (rng.below(40), duties + spare, min(bays, spare))
+  end = first + count.ceil_div(lanes) * length
+  var units = List.filled_by(count, train => {
+    due = rng.between(max(first + train / lanes * length, end - 2 * length), end + 10)
+    unit_for(rule, km: 1000 * due, due: due)
+  })
+
+  rng.shuffle(edit units)
+  reopening = if rng.chance(0.5) { end + rng.between(1, 60) } else { end }
+  changes: List<(Int, Int)> = [(0, bays), (end, 0), (reopening, bays)]
+  workshop = if reopening > end { changes } else { changes[..1] }
+  (depot([rule], units, loops(duties), workshop), reopening / 30 + 2)
+}
+
+test "if some timetable gets a fleet through the year with no shortfall, its plans do" (seed: u32) {
+  set_time_limit(120s)
+  var rng = random.new(seed)
+  (world, months) = feasible_world(edit rng)
+  expect outcomes(world, months, 100).all(outcome => not outcome.has_shortfall())
+}
+
+test "with a bay and a stand-in whenever it's due, no train goes in early" (seed: u32) {
+  set_time_limit(120s)
+  var rng = random.new(seed)
+  (length, count) = (rng.between(1, 15), rng.between(2, 5))
+  limit = rng.between(120, 400)
+  rule = Check { km: none, days: limit, length }
+  var dues = List<Int>()
+  for _ in 0..count { dues.push((dues.last() else 0) + length + rng.below(6)) }
+  world = depot([rule], dues.map(due => unit_for(rule, due: due)), loops(count - 1), [(0, 1)])
+  for outcome in outcomes(world, 3, 100) {
+    // The first draft sends a train in on its last day, and so short a search may leave it there.
+    for visit in outcome.visits { expect visit.day - visit.counter.done_on >= limit }
   }
 }
