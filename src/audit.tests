@@ -4,6 +4,7 @@ import random { Rng }
 import time
 import ./draft
 import ./outcome { Outcome }
+import ./outlook { Outlook }
 import ./report
 import ./rules { Plan }
 import ./samples { Sample }
@@ -340,7 +341,8 @@ pub fn World.audit(self, printed: Str, has_shortfall: Bool) -> World {
 
 fn World.plan_and_audit(self, tries: u8) -> World {
   fleet = @sample().fleet(@month)
-  board = search.improve(fleet, draft.first_draft(fleet), 4 * Int(tries))
+  outlook = Outlook(fleet)
+  board = search.improve(fleet, outlook, draft.first_draft(fleet, outlook), 4 * Int(tries))
   plan = Plan(fleet, board.turns(fleet))
   outcome = Outcome(plan)
   @audit(report.text(plan, outcome), outcome.has_shortfall())

@@ -1,9 +1,10 @@
-// A first plan, made a day at a time. Trains go to the workshop when they're nearly due, and the
-// others share the duties with the least empty running.
+// A first plan, made a day at a time. Trains go to the workshop when they're booked or nearly
+// due, and the others share the duties with the least empty running.
 import graph
 import ./board { Board }
 import ./fleet { Fleet, InspectionId }
 import ./network { workshop }
+import ./outlook { Outlook }
 import ./tracker { Tracker }
 
 // The cost of pairing a train with a duty that it can't do, which is more than any empty run.
@@ -11,7 +12,7 @@ const refused = u32.max_value()
 
 data Request { days_of_work: Int, train: Size, inspection: InspectionId }
 
-pub fn first_draft(fleet: Fleet) -> Board {
+pub fn first_draft(fleet: Fleet, outlook: Outlook) -> Board {
   claim if fleet.is_sound() { result.is_sound(fleet) }
 
   var board = Board(fleet)
@@ -19,7 +20,7 @@ pub fn first_draft(fleet: Fleet) -> Board {
   for day in 0..fleet.days.size {
     invariant if fleet.is_sound() { is_drafting(board, fleet, day) }
 
-    book_visits(fleet, edit board, trackers, day)
+    book_visits(fleet, outlook, edit board, trackers, day)
     assign_duties(fleet, edit board, trackers, day)
     for train, edit tracker in trackers {
       if not tracker.perform(fleet, day, board.tasks[train][day]) { panic("the task was allowed") }
@@ -37,17 +38,30 @@ spec fn have_not_moved(trackers: [Tracker], fleet: Fleet) -> Bool {
   every train, tracker in trackers { fleet.trains.get(train)?.station == tracker.station }
 }
 
-// The most urgent requests get the bays.
-fn book_visits(fleet: Fleet, edit board: Board, trackers: [Tracker], day: Size) {
+// Bookings, and then the most urgent requests, get the bays.
+fn book_visits(fleet: Fleet, outlook: Outlook, edit board: Board, trackers: [Tracker], day: Size) {
   proved require day > 0 or have_not_moved(trackers, fleet)
   claim if is_drafting(old board, fleet, day + 1) { is_drafting(board, fleet, day + 1) }
 
-  for Request { train, inspection, .. } in requests(fleet, trackers, day) {
+  waiting = bookings_due(fleet, outlook, board, day) + requests(fleet, trackers, day)
+  for Request { train, inspection, .. } in waiting {
     if board.tasks[train][day] is :spare
         and trackers[train].allows(fleet, day, fleet.visit_task(inspection, 0)) {
       _ = board.book_visit(fleet, train, inspection, day)
     }
   }
+}
+
+fn bookings_due(fleet: Fleet, outlook: Outlook, board: Board, day: Size) -> List<Request> {
+  var found = List<Request>()
+  for train, bookings in outlook.bookings {
+    for booking in bookings {
+      if booking.day > day or booking.start_in(fleet, board.tasks[train]) is not none { continue }
+      found.push(Request { days_of_work: booking.day - day, train, inspection: booking.inspection })
+    }
+  }
+
+  found.sorted_by(request => request.days_of_work)
 }
 
 // A train asks for a bay on its last day, or when it has too few km left for the longest duty that

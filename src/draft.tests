@@ -1,14 +1,16 @@
 import ./rules { Plan }
 import ./samples { Sample }
 
+fn draft_for(fleet: Fleet) -> Board { first_draft(fleet, Outlook(fleet)) }
+
 test "each duty goes to a train that's already there" {
-  board = first_draft(Sample {}.fleet())
+  board = draft_for(Sample {}.fleet())
   expect board.tasks[0][0] == :duty(0) and board.tasks[1][0] == :duty(1)
   expect board.open_duties[0].is_empty()
 }
 
 test "a duty that no train suits stays open" {
-  board = first_draft(Sample { duties: "night,Depot,City,500,sleeper," }.fleet())
+  board = draft_for(Sample { duties: "night,Depot,City,500,sleeper," }.fleet())
   expect board.open_duties.all(duties => duties == [0])
 }
 
@@ -19,14 +21,14 @@ test "trains that are due together take turns in one bay" {
     counters: "T1,light,4900,2027-01-31; T2,light,4900,2027-01-31",
   }.fleet()
 
-  board = first_draft(fleet)
+  board = draft_for(fleet)
   expect board.tasks[0][..3] == [:visit(0, 1), :visit(0, 0), :duty(0)]
   expect board.tasks[1][..4] == [:spare, :spare, :visit(0, 1), :visit(0, 0)]
 }
 
 test "a draft keeps the rules, even with no bays" {
   fleet = Sample { workshop: "Depot,2027-01-01,{each(0, 1, 2)}" }.fleet()
-  _ = Plan(fleet, first_draft(fleet).turns(fleet))
+  _ = Plan(fleet, draft_for(fleet).turns(fleet))
 }
 
 test "a duty that no train can run sends none to the workshop" {
@@ -37,5 +39,5 @@ test "a duty that no train can run sends none to the workshop" {
     duties: "day,Depot,Depot,500,,; odd,Depot,Depot,{each("50001,", "50000,sleeper")},Sun",
   }.fleet()
 
-  expect first_draft(fleet).tasks[0].all(task => task == :duty(0))
+  expect draft_for(fleet).tasks[0].all(task => task == :duty(0))
 }

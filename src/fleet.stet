@@ -59,7 +59,8 @@ pub data Duty {
 
 pub data Day { date: time.Date, bays: BayCount, duties: List<DutyId> }
 
-// `days` goes on past the month's `month_days`, so that the plan looks ahead.
+// `days` goes on past the month's `month_days`, so that the plan looks ahead. `year_bays` has the
+// bays for each of `year_days`, and for as long after them as a visit can last.
 pub data Fleet {
   network: Network,
   inspections: List<Inspection>,
@@ -67,7 +68,14 @@ pub data Fleet {
   duties: List<Duty>,
   days: List<Day>,
   month_days: Size,
+  year_bays: List<BayCount>,
 }
+
+// A year, and the morning after, when a train whose limit ran out on its last day goes in.
+pub const days_foreseen = 367
+
+// The days of the month, and those after it that are estimated.
+pub fn Fleet.year_days(self) -> Size { @month_days + days_foreseen }
 
 // What the planner relies on. No day lists a duty twice, and the trains whose visits began before
 // the month are at the workshop, have spent a day there, and have bays.

@@ -4,7 +4,7 @@ import time
 import unicode
 import ./fleet {
   BayCount, Counter, Day, Duty, DutyId, Fleet, Inspection, InspectionId, Interval, Train, Weekday,
-  WorkshopDays, still_inside,
+  WorkshopDays, days_foreseen, still_inside,
 }
 import ./network { Km, Length, Line, Network, Station, workshop }
 import ./sheets { Invalid, Place, Sheets }
@@ -52,18 +52,19 @@ pub fn read_fleet(source: Sheets, month: time.YearMonth) -> Fleet {
 
   // Every visit that begins in the month has to end within the plan.
   month_days = month.last_day().day
-  var day_count = month_days + lookahead_days
-  for inspection in inspections {
-    day_count = max(day_count, month_days + inspection.workshop_days)
-  }
+  var longest_visit = 0
+  for inspection in inspections { longest_visit = max(longest_visit, inspection.workshop_days) }
+  year_bays = List.filled_by(month_days + days_foreseen + longest_visit, day => {
+    bays_on(day, first_day, bay_changes)
+  })
 
-  days = List.filled_by(day_count, day => {
+  days = List.filled_by(month_days + max(lookahead_days, longest_visit), day => {
     date = first_day.plus_days(day) else panic("the month is before 9998")
-    day_of(date, bay_changes, duties)
+    day_of(date, year_bays[day], duties)
   })
 
   check_bays_for_resumed_visits(trains, days)
-  Fleet { network, inspections, trains, duties, days, month_days }
+  Fleet { network, inspections, trains, duties, days, month_days, year_bays }
 }
 
 // A class that no train has may be misspelt, or only away for the month, so it isn't refused.
@@ -79,11 +80,15 @@ pub fn warnings(source: Sheets, trains: [Train]) -> List<Text> {
   found
 }
 
-fn day_of(date: time.Date, bay_changes: [WorkshopRow], duties: [Duty]) -> Day {
+fn bays_on(day: Size, first_day: time.Date, bay_changes: [WorkshopRow]) -> BayCount {
+  current = bay_changes.last_where(row => time.days_between(first_day, row.from) <= day)
+    else panic("the first row is early enough")
+  current.bays
+}
+
+fn day_of(date: time.Date, bays: BayCount, duties: [Duty]) -> Day {
   claim every duty: DutyId { result.duties.count_of(duty) <= 1 }
 
-  current =
-    bay_changes.last_where(row => row.from <= date) else panic("the first row is early enough")
   weekday = Weekday.on(date)
   var running = List<DutyId>()
   for id, duty in duties {
@@ -94,7 +99,7 @@ fn day_of(date: time.Date, bay_changes: [WorkshopRow], duties: [Duty]) -> Day {
     if duty.weekdays.has(weekday) { running.push(id) }
   }
 
-  Day { date, bays: current.bays, duties: running }
+  Day { date, bays, duties: running }
 }
 
 // Returns rows in order of date, of which the first applies by `first_day`.

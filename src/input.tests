@@ -1,4 +1,5 @@
 import ./draft
+import ./outlook { Outlook }
 import ./rules { Plan }
 import ./samples { Sample }
 
@@ -167,5 +168,5 @@ test "a damaged sheet is refused, or else can be planned" (
     return
   }
 
-  _ = Plan(fleet, draft.first_draft(fleet).turns(fleet))
+  _ = Plan(fleet, draft.first_draft(fleet, Outlook(fleet)).turns(fleet))
 }

@@ -9,6 +9,7 @@ import ./draft
 import ./fleet { Fleet }
 import ./input
 import ./outcome { Outcome }
+import ./outlook { Outlook }
 import ./report
 import ./rules { Plan }
 import ./search
@@ -38,7 +39,8 @@ fn main() -> u8 {
     return complain(exit_bad_input, "{e}")
   }
 
-  board = search.improve(fleet, draft.first_draft(fleet), options.effort * 1000)
+  outlook = Outlook(fleet)
+  board = search.improve(fleet, outlook, draft.first_draft(fleet, outlook), options.effort * 1000)
   plan = Plan(fleet, board.turns(fleet)) catch rule { panic("the planner broke the rule {rule}") }
   outcome = Outcome(plan)
   io.with_stdout(print => print(report.text(plan, outcome))) catch e {

@@ -106,6 +106,12 @@ fn is_half_used(inspection: Inspection, due: Due, odometer: Int, day: Int) -> Bo
     or (inspection.limit_days is some(days) and due.day - day <= days / 2)
 }
 
+// The waste of a visit that throws away a whole limit.
+pub fn most_unused(inspection: Inspection) -> Int {
+  days = inspection.limit_days else 0
+  month_weight * (inspection.limit_km else (days * km_per_unused_day))
+}
+
 // What's thrown away by a visit that starts on `day`, after an empty run of `empty_km`.
 fn unused(
   fleet: Fleet,

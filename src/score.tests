@@ -2,6 +2,7 @@ import random { Rng }
 import ./audit { Check, Unit, World }
 import ./draft
 import ./fleet { Fleet }
+import ./outlook { Outlook }
 import ./roster { Roster }
 import ./samples { Sample }
 
@@ -126,7 +127,7 @@ test "outside the bays, the score counts just the days that are reported as stoo
 ) {
   world = World(seed)
   fleet = world.sample().fleet(world.month)
-  for id, drafted in draft.first_draft(fleet).tasks {
+  for id, drafted in draft.first_draft(fleet, Outlook(fleet)).tasks {
     for tasks in [drafted, drafted.map(task => if task is :duty(_) { task } else { Task.spare })] {
       turns = tracker.turns_for(fleet, id, tasks)
       roster = Roster { fleet, id, turns }

@@ -2,9 +2,11 @@
 // and keeps fewer and fewer of those that don't. The same input always gives the same plan.
 import random { Rng }
 import ./board { Board }
-import ./fleet { Fleet }
+import ./fleet { Fleet, Task }
+import ./outlook { Outlook }
 import ./proposals
 import ./score { Score, score_of }
+import ./tracker { can_begin }
 import ./trade { Trade }
 
 // Temperatures and costs are amounts of waste, in units of the longest duty that can be run.
@@ -31,10 +33,10 @@ type State { board: Board, scores: List<Score>, total: Score }
 type Search { strategy: Strategy, rng: Rng, current: State, best: State }
 
 // Returns the best board that any strategy met, which is never worse than the draft.
-pub fn improve(fleet: Fleet, draft: Board, tries_per_train: Size) -> Board {
+pub fn improve(fleet: Fleet, outlook: Outlook, draft: Board, tries_per_train: Size) -> Board {
   claim if fleet.is_sound() and draft.is_sound(fleet) { result.is_sound(fleet) }
 
-  start = State(fleet, draft)
+  start = State(fleet, outlook, draft)
   var searches = Strategy.all.map(strategy => {
     Search { strategy, rng: random.new(Int(strategy)), current: start, best: start }
   })
@@ -44,7 +46,7 @@ pub fn improve(fleet: Fleet, draft: Board, tries_per_train: Size) -> Board {
       every other in searches { other.is_sound(fleet) }
     }
 
-    search.run(fleet, tries_per_train * fleet.trains.size)
+    search.run(fleet, outlook, tries_per_train * fleet.trains.size)
   })
 
   winner = searches.min_by(search => search.best.total) else panic("there's a strategy")
@@ -56,7 +58,7 @@ spec fn Search.is_sound(self, fleet: Fleet) -> Bool {
 }
 
 // Explores with most of the tries, and then polishes the best that it found.
-fn Search.run(edit self, fleet: Fleet, tries: Size) {
+fn Search.run(edit self, fleet: Fleet, outlook: Outlook, tries: Size) {
   claim if (old self).is_sound(fleet) { @is_sound(fleet) }
 
   explore = Phase {
@@ -73,12 +75,12 @@ fn Search.run(edit self, fleet: Fleet, tries: Size) {
     is_strict: true,
   }
 
-  @anneal(fleet, explore, tries - tries / 4)
+  @anneal(fleet, outlook, explore, tries - tries / 4)
   @current = @best
-  @anneal(fleet, polish, tries / 4)
+  @anneal(fleet, outlook, polish, tries / 4)
 }
 
-fn Search.anneal(edit self, fleet: Fleet, phase: Phase, tries: Size) {
+fn Search.anneal(edit self, fleet: Fleet, outlook: Outlook, phase: Phase, tries: Size) {
   claim if (old self).is_sound(fleet) { @is_sound(fleet) }
 
   var longest_duty = 1
@@ -89,7 +91,7 @@ fn Search.anneal(edit self, fleet: Fleet, phase: Phase, tries: Size) {
   for _ in 0..tries {
     temperature *= cooling
     if not proposals.propose(fleet, @current.board, edit @rng, edit trade) { continue }
-    @current.try_trade(fleet, trade, change => {
+    @current.try_trade(fleet, outlook, trade, change => {
       cost = phase.cost_of(change, longest_duty)
       cost <= 0.0 or @rng.chance((-cost / temperature).exp())
     })
@@ -109,10 +111,17 @@ fn Phase.cost_of(self, change: Score, unit_km: Int) -> F64 {
   overdue + max(cover, 0.0) + max(waste, 0.0)
 }
 
-fn State.new(fleet: Fleet, take board: Board) -> State {
+// A train's score for the plan's own days, and for the year after them.
+fn score_with(fleet: Fleet, outlook: Outlook, train: Size, tasks: [Task]) -> Score? {
+  claim if result is not none { can_begin(fleet, train, tasks) }
+
+  (try score_of(fleet, train, tasks)).plus(outlook.score_of(fleet, train, tasks))
+}
+
+fn State.new(fleet: Fleet, outlook: Outlook, take board: Board) -> State {
   var scores = List<Score>(), total = Score {}
   for train, tasks in board.tasks {
-    score = score_of(fleet, train, tasks) else panic("a draft's visits can be made")
+    score = score_with(fleet, outlook, train, tasks) else panic("a draft's visits can be made")
     scores.push(score)
     total = total.plus(score)
   }
@@ -121,16 +130,22 @@ fn State.new(fleet: Fleet, take board: Board) -> State {
 }
 
 // Makes the trade if it's possible, and `is_wanted` accepts its change to the total.
-fn State.try_trade(edit self, fleet: Fleet, trade: Trade, is_wanted: fn(Score) -> Bool) {
+fn State.try_trade(
+  edit self,
+  fleet: Fleet,
+  outlook: Outlook,
+  trade: Trade,
+  is_wanted: fn(Score) -> Bool,
+) {
   claim if (old @board).is_sound(fleet) and trade.is_sound(fleet, old @board) {
     @board.is_sound(fleet)
   }
 
   if not trade.fits_bays(@board) { return }
-  own = score_of(fleet, trade.own.train, trade.own.tasks) else return
+  own = score_with(fleet, outlook, trade.own.train, trade.own.tasks) else return
   var partner = own, change = own.minus(@scores[trade.own.train])
   if trade.has_partner() {
-    partner = score_of(fleet, trade.partner.train, trade.partner.tasks) else return
+    partner = score_with(fleet, outlook, trade.partner.train, trade.partner.tasks) else return
     change = change.plus(partner.minus(@scores[trade.partner.train]))
   }
 

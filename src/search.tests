@@ -1,13 +1,13 @@
 import ./audit { Job, World }
 import ./draft
-import ./fleet { Task }
 import ./outcome { Outcome }
 import ./rules { Plan }
 import ./samples { Sample }
 
 fn outcome_of(sample: Sample, tries_per_train: Size = 30_000) -> Outcome {
   fleet = sample.fleet()
-  board = improve(fleet, draft.first_draft(fleet), tries_per_train)
+  outlook = Outlook(fleet)
+  board = improve(fleet, outlook, draft.first_draft(fleet, outlook), tries_per_train)
   Outcome(Plan(fleet, board.turns(fleet)))
 }
 
@@ -152,20 +152,22 @@ test "a train that waits for a long inspection is stood down, and isn't given sh
 test "the search's running scores stay true, and it's never worse than the draft" (seed: u32) {
   world = World(seed)
   fleet = world.sample().fleet(world.month)
-  start = State(fleet, draft.first_draft(fleet))
+  outlook = Outlook(fleet)
+  start = State(fleet, outlook, draft.first_draft(fleet, outlook))
   var search = Search { strategy: :hot, rng: random.new(seed), current: start, best: start }
-  search.run(fleet, 200 * fleet.trains.size)
+  search.run(fleet, outlook, 200 * fleet.trains.size)
   for state in [search.current, search.best] {
-    afresh = State(fleet, state.board)
+    afresh = State(fleet, outlook, state.board)
     expect state.scores == afresh.scores and state.total == afresh.total
   }
 
-  expect State(fleet, improve(fleet, start.board, 50)).total <= start.total
+  expect State(fleet, outlook, improve(fleet, outlook, start.board, 50)).total <= start.total
 }
 
 fn tasks_with(world: World, extra: Job) -> List<List<Task>> {
   fleet = World { ..world, jobs: world.jobs + [extra] }.sample().fleet(world.month)
-  improve(fleet, draft.first_draft(fleet), 50).tasks
+  outlook = Outlook(fleet)
+  improve(fleet, outlook, draft.first_draft(fleet, outlook), 50).tasks
 }
 
 test "the length of a duty that no train can run makes no difference to the plan" (seed: u32) {

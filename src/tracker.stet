@@ -261,7 +261,7 @@ spec fn is_due(due: Due, inspection: Inspection, odometer: Int, day: Int) -> Boo
     and due.day == if inspection.limit_days is some(days) { day + days } else { unlimited }
 }
 
-fn due_after(inspection: Inspection, counter: Counter, odometer: Int) -> Due {
+pub fn due_after(inspection: Inspection, counter: Counter, odometer: Int) -> Due {
   Due {
     km: if inspection.km_left(counter) is some(left) { odometer + left } else { unlimited },
     day: inspection.days_left(counter, 0) else unlimited,

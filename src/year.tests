@@ -4,6 +4,7 @@ import random { Rng }
 import ./audit { Check, Job, Track, Unit, World }
 import ./draft
 import ./outcome { Outcome }
+import ./outlook { Outlook }
 import ./report
 import ./rules { Plan }
 import ./samples
@@ -38,7 +39,8 @@ fn outcomes(first: World, months: Size, tries_per_train: Size = 300) -> List<Out
   var world = copy first, found = List<Outcome>()
   for _ in 0..months {
     fleet = world.sample().fleet(world.month)
-    board = search.improve(fleet, draft.first_draft(fleet), tries_per_train)
+    outlook = Outlook(fleet)
+    board = search.improve(fleet, outlook, draft.first_draft(fleet, outlook), tries_per_train)
     plan = Plan(fleet, board.turns(fleet))
     outcome = Outcome(plan)
     world = world.audit(report.text(plan, outcome), outcome.has_shortfall())
@@ -130,4 +132,24 @@ test "with a bay and a stand-in whenever it's due, no train goes in early" (seed
     // The first draft sends a train in on its last day, and so short a search may leave it there.
     for visit in outcome.visits { expect visit.day - visit.counter.done_on >= limit }
   }
+}
+
+test "trains go in one at a time if their class has one to spare, however many bays there are" {
+  heavy = Check { km: none, days: 730, length: 15 }
+  units = ["a", "a", "a", "b", "b"].map(class => Unit { ..unit_for(heavy, due: 50), class })
+  world = depot([heavy], units, loops(2, class: "a"), [(0, 5)])
+  expect first_visits(world) == [(0, 20)]
+}
+
+test "a duty is left uncovered now, to keep a train in date months later" {
+  heavy = Check { km: none, days: 730, length: 3 }
+  world = depot([heavy], [unit_for(heavy, due: 119)], loops(1), spring_closure)
+  expect first_visits(world) == [(0, 25)]
+}
+
+test "the plan sees a limit that runs out on the last day of the year after the month" {
+  heavy = Check { km: none, days: 730, length: 1 }
+  (due, visits) = each((28 + 366, 1), (28 + 367, 0))
+  world = depot([heavy], [unit_for(heavy, due: due)], [], [(0, 1), (28, 0)])
+  expect first_visits(world).size == visits
 }

@@ -1,0 +1,98 @@
+// What the duties ask of the trains in the long run: how many have to stay out, and how far each
+// will go. Duties repeat every week, so lists of seven are indexed by the day modulo 7.
+import ./fleet { Duty, Fleet, Inspection, Weekday }
+import ./tracker { Tracker }
+
+// Trains that can stand in for each other, and how many of them the duties leave over.
+pub data Pool { members: List<Bool>, spare: List<Int> }
+
+// A train's part of one day's duties: the chance that it runs one, and its km on average.
+data Share { busy: F64 = 0.0, km: F64 = 0.0 }
+
+// A train isn't `in_service` if it can never get to the workshop. There's a pool for the whole
+// fleet, and one for each set of trains that suits a duty.
+pub type Workload {
+  pub readonly in_service: List<Bool>,
+  pub readonly pools: List<Pool>,
+  shares: List<List<Share>>,
+}
+
+pub fn Workload.new(fleet: Fleet, duties: [Duty]) -> Workload {
+  in_service = List.filled_by(fleet.trains.size, train => {
+    Tracker(fleet, train).allows(fleet, 1, :visit(0, 0))
+  })
+
+  var groups: List<List<Bool>> = [in_service]
+  for duty in duties { groups.push_unique(common(duty.suits, in_service)) }
+  var workload = Workload {
+    pools: groups.map(members => Pool { members, spare: List.filled(7, count_of(members)) }),
+    shares: List.filled(7, List.filled(fleet.trains.size, Share {})),
+    in_service,
+  }
+
+  // The duties with the least choice of trains are served first.
+  for duty in duties.sorted_by(duty => count_of(duty.suits)) { workload.add(fleet, duty) }
+  workload
+}
+
+// A duty that no train is left for adds nothing.
+fn Workload.add(edit self, fleet: Fleet, duty: Duty) {
+  suited = common(duty.suits, @in_service)
+  holders = @pools.map(pool => common(suited, pool.members) == suited)
+  for day in 0..7 {
+    if not duty.weekdays.has(Weekday.on(fleet.days[day].date)) { continue }
+    if any id, pool in @pools { holders[id] and pool.spare[day] == 0 } { continue }
+    for id, edit pool in @pools {
+      if holders[id] { pool.spare[day] -= 1 }
+    }
+
+    share_out(edit @shares[day], suited, duty.km)
+  }
+}
+
+// The trains that suit a duty share it in proportion to the time that they have free.
+fn share_out(edit shares: [Share], suited: [Bool], km: Int) {
+  var free = 0.0
+  for train, share in shares {
+    if suited[train] { free += 1.0 - share.busy }
+  }
+
+  for train, edit share in shares {
+    if not suited[train] { continue }
+    part = (1.0 - share.busy) / max(free, 1.0)
+    share = Share { busy: share.busy + part, km: share.km + part * F64(km) }
+  }
+}
+
+// How far a train is expected to go on each day of the year. While a queue lasts, the trains in the
+// bays leave their share to the others, so this takes the bays to be as full as the duties allow.
+pub fn Workload.daily_km(self, fleet: Fleet, train: Size) -> List<F64> {
+  var stretches = List.filled(fleet.year_bays.size, 1.0)
+  for pool in @pools {
+    if not pool.members[train] { continue }
+    size = count_of(pool.members)
+    for day, edit stretch in stretches {
+      on_duty = size - pool.spare[day % 7]
+      outside = max(size - fleet.year_bays[day], on_duty)
+      if on_duty > 0 { stretch = max(stretch, F64(size) / F64(outside)) }
+    }
+  }
+
+  List.filled_by(stretches.size, day => {
+    share = @shares[day % 7][train]
+    if share.busy > 0.0 { share.km * min(stretches[day], 1.0 / share.busy) } else { 0.0 }
+  })
+}
+
+// How many days a train works between two visits, which is infinite if it never falls due.
+pub fn Workload.cycle(self, train: Size, inspection: Inspection) -> F64 {
+  weekly_km = @shares.sum(shares => shares[train].km)
+  by_km = inspection.limit_km.map(km => 7.0 * F64(km) / weekly_km) else F64.infinity()
+  min(by_km, inspection.limit_days.map(days => F64(days)) else F64.infinity())
+}
+
+fn common(these: [Bool], those: [Bool]) -> List<Bool> {
+  List.filled_by(these.size, train => these[train] and those[train])
+}
+
+fn count_of(members: [Bool]) -> Int { members.count(is_member => is_member) }
