@@ -1,52 +1,113 @@
 // The room that's left for visits on each day of the year: the bays, and the trains that the duties
-// can spare.
+// can spare. Visits that come round often get no dates, but take a share of both.
 import ./fleet { Fleet }
 import ./workload { Workload }
 
-// How many more of the `members` can be in the workshop on each day.
-data Room { members: List<Bool>, places: List<Int> }
+// From the day `from`, a train spends this `share` of its days on visits that have no dates.
+pub data Chore { train: Size, from: Size, share: F64 }
+
+// However many chores there are, they're taken to leave some time for other visits.
+const most_for_chores = 0.9
+
+// Chores that don't fit are done sooner, by up to this many weeks' worth.
+const weeks_of_chores_put_forward = 2.0
+
+// Less time than this is a rounding error.
+const no_time = 0.000001
+
+// How many more of the `members` can be in the workshop on each day, and how much of that `time`
+// the chores leave.
+data Room { members: List<Bool>, places: List<Int>, time: List<F64> }
 
 pub type Capacity { bays: Room, pools: List<Room> }
 
-// All that's taken at first is by the visits that began before the month.
-pub fn Capacity.new(fleet: Fleet, workload: Workload) -> Capacity {
-  days = fleet.year_bays.size
+// The direction in which a timetable is being filled.
+pub table Toward | step: Int {
+  start          | -1
+  end            | 1
+}
+
+// All that's booked at first is the visits that began before the month.
+pub fn Capacity.new(fleet: Fleet, workload: Workload, chores: [Chore]) -> Capacity {
+  bays = fleet.year_bays
   var capacity = Capacity {
-    bays: Room {
-      members: fleet.trains.map(_ => true),
-      places: List.filled_by(days, day => fleet.year_bays[day]),
-    },
-    pools: workload.pools.map(pool => Room {
-      members: pool.members,
-      places: List.filled_by(days, day => pool.spare[day % 7]),
+    bays: Room(fleet.trains.map(_ => true), bays.map(count => Int(count)), chores),
+    pools: workload.pools.map(pool => {
+      Room(
+        pool.members,
+        List.filled_by(bays.size, day => min(bays[day], pool.spare[day % 7])),
+        chores,
+      )
     }),
   }
 
   for id, train in fleet.trains {
-    if train.last_task is :visit(_, days_left) { capacity.book(id, 0, days_left) }
+    if train.last_task is :visit(_, days_left) { capacity.book(id, 0, days_left, :end) }
   }
 
   capacity
 }
 
-pub fn Capacity.has_bay(self, start: Size, length: Size) -> Bool { @bays.fits(start, length) }
-
-// Whether the duties can all be covered without the train.
-pub fn Capacity.can_spare(self, train: Size, start: Size, length: Size) -> Bool {
-  @pools.all(room => not room.members[train] or room.fits(start, length))
+pub fn Capacity.has_bay(self, start: Size, length: Size, toward: Toward) -> Bool {
+  @bays.fits(start, length, toward)
 }
 
-pub fn Capacity.book(edit self, train: Size, start: Size, length: Size) {
-  @bays.book(start, length)
+// Whether the duties can all be covered without the train.
+pub fn Capacity.can_spare(self, train: Size, start: Size, length: Size, toward: Toward) -> Bool {
+  @pools.all(room => not room.members[train] or room.fits(start, length, toward))
+}
+
+pub fn Capacity.book(edit self, train: Size, start: Size, length: Size, toward: Toward) {
+  @bays.book(start, length, toward)
   for edit room in @pools {
-    if room.members[train] { room.book(start, length) }
+    if room.members[train] { room.book(start, length, toward) }
   }
 }
 
-fn Room.fits(self, start: Size, length: Size) -> Bool {
-  @places[start..start + length].all(places => places > 0)
+// Each week's chores are spread over its places.
+fn Room.new(members: [Bool], places: [Int], chores: [Chore]) -> Room {
+  var time = places.map(count => F64(count)), left_over = 0.0
+  for week in reverse 0..places.size.ceil_div(7) {
+    (start, end) = (7 * week, min(7 * week + 7, places.size))
+    var work = 0.0
+    for Chore { train, from, share } in chores {
+      if members[train] and from < end { work += share * F64(end - max(from, start)) }
+    }
+
+    available = time[start..end].sum()
+    done = min(work + left_over, most_for_chores * available)
+    left_over = min(work + left_over - done, weeks_of_chores_put_forward * work)
+    if done > 0.0 {
+      for edit free in time[start..end] { free *= 1.0 - done / available }
+    }
+  }
+
+  Room { members, places, time }
 }
 
-fn Room.book(edit self, start: Size, length: Size) {
-  for edit places in @places[start..start + length] { places -= 1 }
+// A visit has to wait until the chores that its neighbor displaced have been done.
+fn Room.fits(self, start: Size, length: Size, toward: Toward) -> Bool {
+  @time[edge(start, length, toward)] > no_time
+    and @places[start..start + length].all(places => places > 0)
+}
+
+// The chores that a visit displaces take the time that's free just beyond it.
+fn Room.book(edit self, start: Size, length: Size, toward: Toward) {
+  var owed = 0.0, day = edge(start, length, toward)
+  while start <= day < start + length or (owed > no_time and 0 <= day < @time.size) {
+    if start <= day < start + length {
+      if @places[day] > 0 { owed += 1.0 }
+      @places[day] -= 1
+    }
+
+    taken = min(owed, @time[day])
+    @time[day] -= taken
+    owed -= taken
+    day += toward.step
+  }
+}
+
+// The day of a visit that's met first, going in this direction.
+fn edge(start: Size, length: Size, toward: Toward) -> Int {
+  if toward is :end { start } else { start + length - 1 }
 }

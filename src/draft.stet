@@ -2,7 +2,8 @@
 // due, and the others share the duties with the least empty running.
 import graph
 import ./board { Board }
-import ./fleet { Fleet, InspectionId }
+import ./calls { Call }
+import ./fleet { Fleet }
 import ./network { workshop }
 import ./outlook { Outlook }
 import ./tracker { Tracker }
@@ -10,7 +11,7 @@ import ./tracker { Tracker }
 // The cost of pairing a train with a duty that it can't do, which is more than any empty run.
 const refused = u32.max_value()
 
-data Request { days_of_work: Int, train: Size, inspection: InspectionId }
+data Request { days_of_work: Int, call: Call }
 
 pub fn first_draft(fleet: Fleet, outlook: Outlook) -> Board {
   claim if fleet.is_sound() { result.is_sound(fleet) }
@@ -38,13 +39,13 @@ spec fn have_not_moved(trackers: [Tracker], fleet: Fleet) -> Bool {
   every train, tracker in trackers { fleet.trains.get(train)?.station == tracker.station }
 }
 
-// Bookings, and then the most urgent requests, get the bays.
+// The outlook's calls, and then the most urgent requests, get the bays.
 fn book_visits(fleet: Fleet, outlook: Outlook, edit board: Board, trackers: [Tracker], day: Size) {
   proved require day > 0 or have_not_moved(trackers, fleet)
   claim if is_drafting(old board, fleet, day + 1) { is_drafting(board, fleet, day + 1) }
 
-  waiting = bookings_due(fleet, outlook, board, day) + requests(fleet, trackers, day)
-  for Request { train, inspection, .. } in waiting {
+  waiting = calls.for_day(fleet, outlook, board, trackers, day) + requests(fleet, trackers, day)
+  for Call { train, inspection } in waiting {
     if board.tasks[train][day] is :spare
         and trackers[train].allows(fleet, day, fleet.visit_task(inspection, 0)) {
       _ = board.book_visit(fleet, train, inspection, day)
@@ -52,21 +53,9 @@ fn book_visits(fleet: Fleet, outlook: Outlook, edit board: Board, trackers: [Tra
   }
 }
 
-fn bookings_due(fleet: Fleet, outlook: Outlook, board: Board, day: Size) -> List<Request> {
-  var found = List<Request>()
-  for train, bookings in outlook.bookings {
-    for booking in bookings {
-      if booking.day > day or booking.start_in(fleet, board.tasks[train]) is not none { continue }
-      found.push(Request { days_of_work: booking.day - day, train, inspection: booking.inspection })
-    }
-  }
-
-  found.sorted_by(request => request.days_of_work)
-}
-
 // A train asks for a bay on its last day, or when it has too few km left for the longest duty that
 // can be run.
-fn requests(fleet: Fleet, trackers: [Tracker], day: Size) -> List<Request> {
+fn requests(fleet: Fleet, trackers: [Tracker], day: Size) -> List<Call> {
   var longest_day = 1, found = List<Request>()
   for duty in fleet.possible_duties() {
     longest_day = max(longest_day, duty.km + fleet.network.distance(duty.to, workshop))
@@ -75,11 +64,13 @@ fn requests(fleet: Fleet, trackers: [Tracker], day: Size) -> List<Request> {
   for train, tracker in trackers {
     for inspection, due in tracker.dues {
       days_of_work = min((due.km - tracker.odometer) / longest_day, due.day - day)
-      if days_of_work <= 0 { found.push(Request { days_of_work, train, inspection }) }
+      if days_of_work <= 0 {
+        found.push(Request { days_of_work, call: Call { train, inspection } })
+      }
     }
   }
 
-  found.sorted_by(request => request.days_of_work)
+  found.sorted_by(request => request.days_of_work).map(request => request.call)
 }
 
 fn assign_duties(fleet: Fleet, edit board: Board, trackers: [Tracker], day: Size) {

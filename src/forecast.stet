@@ -1,10 +1,17 @@
 // Estimates when each train falls due in the year ahead, and draws up timetables for those visits.
 // A timetable has a first day for each visit, which is `year_days` if it has none within the year.
-import ./capacity { Capacity }
+import ./capacity { Capacity, Chore }
 import ./fleet { Counter, Fleet, InspectionId }
 import ./network { workshop }
 import ./tracker { Due, Tracker }
 import ./workload { Workload }
+
+// Chores can't all be done on their last day, so they're given some percent more time. This mustn't
+// make a queue of its own, so the usual margin may at most double the days by which visits are
+// brought forward, and a wider one may add a quarter.
+const usual_margin = 14
+const widest_margin = 40
+const margin_step = 2
 
 // `due` is the first day on which the train can't work without this visit, and `limits` has the km
 // that it can run until then and its last day in date. The visit can't start before `earliest`,
@@ -16,11 +23,31 @@ pub data Visit {
   earliest: Size,
   due: Size,
   limits: Due,
-  is_first: Bool,
+  is_first: Bool = true,
 }
 
-// `visits` is in the order in which they fall due. The other lists have the last day on which each
-// can start if none is to be late: with a bay alone, and with a train to stand in as well.
+pub fn Visit.new(
+  fleet: Fleet,
+  workload: Workload,
+  train: Size,
+  inspection: InspectionId,
+  limits: Due,
+  earliest: Size,
+) -> Visit {
+  var km = 0.0, due = min(earliest, fleet.year_days())
+  while due < fleet.year_days() and due <= limits.day {
+    km += workload.daily_km[train][due]
+    if km.round() > F64(limits.km) { break }
+    due += 1
+  }
+
+  length = fleet.inspections[inspection].workshop_days
+  Visit { train, inspection, length, earliest, due, limits }
+}
+
+// `visits` is in the order in which they'd end if none were moved. The other lists have the last
+// day on which each can start if none is to be late: with a bay alone, and with a train to stand in
+// as well.
 pub type Forecast {
   pub readonly visits: List<Visit>,
   year_days: Size,
@@ -32,72 +59,92 @@ pub type Forecast {
 pub fn Forecast.new(fleet: Fleet, workload: Workload, inspections: [InspectionId]) -> Forecast {
   var visits = List<Visit>()
   for train, is_in_service in workload.in_service {
-    if is_in_service {
-      visits.append(visits_of(fleet, train, inspections, workload.daily_km(fleet, train)))
-    }
+    if not is_in_service { continue }
+    for id in inspections { visits.append(visits_of(fleet, workload, train, id)) }
   }
 
-  visits.sort_by(visit => (visit.due, visit.earliest, visit.limits.km))
-  capacity = Capacity(fleet, workload)
+  visits.sort_by(visit => (visit.due + visit.length, visit.earliest, visit.limits.km))
+  bare = Forecast.with_margin(fleet, workload, visits, 0)
+  least_lead = bare.lead() else return bare
+  for steps in reverse 1..=widest_margin / margin_step {
+    percent = steps * margin_step
+    safer = Forecast.with_margin(fleet, workload, visits, percent)
+    extra = if percent <= usual_margin { least_lead } else { least_lead / 4 }
+    if safer.lead() is some(lead) and lead <= least_lead + extra { return safer }
+  }
+
+  bare
+}
+
+fn Forecast.with_margin(
+  fleet: Fleet,
+  workload: Workload,
+  visits: [Visit],
+  percent: Int,
+) -> Forecast {
+  capacity = Capacity(fleet, workload, chores_of(fleet, workload, visits, percent))
   Forecast {
+    visits,
+    year_days: fleet.year_days(),
     last_bays: latest_starts(visits, capacity, fleet.year_days(), needs_stand_in: false),
     last_chances: latest_starts(visits, capacity, fleet.year_days(), needs_stand_in: true),
-    year_days: fleet.year_days(),
-    visits,
     capacity,
   }
 }
 
-// A train's visits for each inspection, as far as the first that's due after the month.
-fn visits_of(
-  fleet: Fleet,
-  train: Size,
-  inspections: [InspectionId],
-  daily_km: [F64],
-) -> List<Visit> {
+// The days by which the visits are brought forward in all, or none if they don't all fit.
+fn Forecast.lead(self) -> Int? {
+  var days = 0
+  for at, visit in @visits { days += visit.due - (try @last_chances[at]) }
+  days
+}
+
+// A train's visits for one inspection, as far as the first that's due after the month.
+fn visits_of(fleet: Fleet, workload: Workload, train: Size, id: InspectionId) -> List<Visit> {
   opening = fleet.trains[train]
-  var visits = List<Visit>()
-  for id in inspections {
-    inspection = fleet.inspections[id]
-    var limits = Tracker(fleet, train).dues[id]
-    var earliest = if opening.station == workshop { 0 } else { 1 }
-    if opening.last_task is :visit(_, days_left) { earliest = days_left }
-    first = visits.size
-
-    loop {
-      due = due_day(limits, daily_km[..fleet.year_days()], earliest)
-      length = inspection.workshop_days
-      visits.push(Visit {
-        train,
-        inspection: id,
-        length,
-        earliest,
-        due,
-        limits,
-        is_first: visits.size == first,
-      })
-
-      if due >= fleet.month_days { break }
-      earliest = due + length
-      limits = tracker.due_after(inspection, Counter { km: 0, done_on: earliest - 1 }, 0)
-    }
+  var earliest = if opening.station == workshop { 0 } else { 1 }
+  if opening.last_task is :visit(_, days_left) { earliest = days_left }
+  var visit = Visit(fleet, workload, train, id, Tracker(fleet, train).left(id), earliest)
+  var visits: List<Visit> = [visit]
+  while visit.due < fleet.month_days {
+    end = visit.due + visit.length
+    limits = tracker.due_after(fleet.inspections[id], Counter { km: 0, done_on: end - 1 }, 0)
+    visit = Visit { ..Visit(fleet, workload, train, id, limits, end), is_first: false }
+    visits.push(visit)
   }
 
   visits
 }
 
-fn due_day(limits: Due, daily_km: [F64], from: Size) -> Size {
-  var km = 0.0
-  for day in from..daily_km.size {
-    km += daily_km[day]
-    if day > limits.day or km.round() > F64(limits.km) { return day }
+// The workshop time that's needed apart from `visits`: for the other inspections, and for any that
+// comes round again within the year.
+fn chores_of(
+  fleet: Fleet,
+  workload: Workload,
+  visits: [Visit],
+  margin_percent: Int,
+) -> List<Chore> {
+  var last_dues = fleet.trains.map(_ => fleet.inspections.map(_ => 0)), chores = List<Chore>()
+  for visit in visits { last_dues[visit.train][visit.inspection] = visit.due }
+  for train, is_in_service in workload.in_service {
+    for id, inspection in fleet.inspections {
+      (from, length) = (last_dues[train][id], F64(inspection.workshop_days))
+      cycle = workload.cycle(train, inspection)
+      if is_in_service and F64(from) + length + cycle < F64(fleet.year_days()) {
+        chores.push(Chore {
+          train,
+          from,
+          share: length * (1.0 + F64(margin_percent) / 100.0) / (length + cycle),
+        })
+      }
+    }
   }
 
-  daily_km.size
+  chores
 }
 
 // Works back from the end of the year, so that each visit only makes way for those due after it.
-fn latest_starts(
+pub fn latest_starts(
   visits: [Visit],
   take capacity: Capacity,
   year_days: Size,
@@ -108,9 +155,9 @@ fn latest_starts(
     var found: Size? = if due == year_days { due } else { none }
     for start in reverse earliest..=due {
       if found is not none { break }
-      if capacity.has_bay(start, length)
-          and (not needs_stand_in or capacity.can_spare(train, start, length)) {
-        capacity.book(train, start, length)
+      if capacity.has_bay(start, length, :start)
+          and (not needs_stand_in or capacity.can_spare(train, start, length, :start)) {
+        capacity.book(train, start, length, :start)
         found = start
       }
     }
@@ -129,7 +176,7 @@ pub fn Forecast.just_in_time(self) -> List<Size> {
 
 // No visit is brought forward to before the day `hold`, so the queue may run late.
 pub fn Forecast.held_until(self, hold: Size) -> List<Size> {
-  all_fit = @last_chances.all(start => start is not none)
+  all_fit = @lead() is not none
   var capacity = copy @capacity, starts = List.filled(@visits.size, @year_days)
   for at in List.filled_by(@visits.size, at => at).sorted_by(at => @last_chances[at] else -1) {
     Visit { train, length, earliest, due, limits, .. } = @visits[at]
@@ -143,9 +190,9 @@ pub fn Forecast.held_until(self, hold: Size) -> List<Size> {
     }
 
     for start in release..@year_days {
-      if capacity.has_bay(start, length)
-          and (start > must_go or capacity.can_spare(train, start, length)) {
-        capacity.book(train, start, length)
+      if capacity.has_bay(start, length, :end)
+          and (start > must_go or capacity.can_spare(train, start, length, :end)) {
+        capacity.book(train, start, length, :end)
         starts[at] = start
         break
       }

@@ -1,6 +1,6 @@
 // What the year ahead asks of the plan. The plan's own days show what falls due in them, so this
 // only adds the visits that have to be brought forward for the sake of later days.
-import ./fleet { Duty, Fleet, InspectionId, Task }
+import ./fleet { Fleet, InspectionId, Task }
 import ./forecast { Forecast }
 import ./score { Score }
 import ./workload { Workload }
@@ -16,20 +16,29 @@ pub type Stake = limits | cover | nothing
 // `fallback`.
 pub data Booking { inspection: InspectionId, from: Size, day: Size, fallback: Size, stake: Stake }
 
-// `bookings` has a list for each train.
-pub type Outlook { pub readonly bookings: List<List<Booking>> }
+// `bookings` has a list for each train. The outlook `is_busy` if the plan's days have a booking
+// or a rare inspection.
+pub type Outlook {
+  pub readonly bookings: List<List<Booking>>,
+  pub readonly workload: Workload,
+  pub readonly is_busy: Bool,
+}
 
 pub fn Outlook.new(fleet: Fleet) -> Outlook {
-  var outlook = Outlook { bookings: fleet.trains.map(_ => List<Booking>()) }
+  workload = Workload(fleet, fleet.possible_duties())
+  var outlook = Outlook {
+    bookings: fleet.trains.map(_ => List<Booking>()),
+    workload,
+    is_busy: false,
+  }
 
   // What has to be done even with no duties to run is needed to keep within the limits.
-  outlook.allow_for(fleet, [], :limits)
-  outlook.allow_for(fleet, fleet.possible_duties(), :cover)
+  outlook.allow_for(fleet, Workload(fleet, []), :limits)
+  outlook.allow_for(fleet, workload, :cover)
   outlook
 }
 
-fn Outlook.allow_for(edit self, fleet: Fleet, duties: [Duty], stake: Stake) {
-  workload = Workload(fleet, duties)
+fn Outlook.allow_for(edit self, fleet: Fleet, workload: Workload, stake: Stake) {
   var rare = List<InspectionId>()
   for id, inspection in fleet.inspections {
     if every train in 0..fleet.trains.size { workload.cycle(train, inspection) > rare_cycle } {
@@ -38,7 +47,9 @@ fn Outlook.allow_for(edit self, fleet: Fleet, duties: [Duty], stake: Stake) {
   }
 
   forecast = Forecast(fleet, workload, rare)
-  @book(fleet, forecast, forecast.just_in_time(), stake)
+  starts = forecast.just_in_time()
+  if starts.any(start => start < fleet.days.size) { @is_busy = true }
+  @book(fleet, forecast, starts, stake)
 }
 
 fn Outlook.book(edit self, fleet: Fleet, forecast: Forecast, starts: [Size], stake: Stake) {
@@ -63,8 +74,22 @@ fn Outlook.book(edit self, fleet: Fleet, forecast: Forecast, starts: [Size], sta
 }
 
 // The day on which a train's tasks begin the visit, if they do.
-pub fn Booking.start_in(self, fleet: Fleet, tasks: [Task]) -> Size? {
+fn Booking.start_in(self, fleet: Fleet, tasks: [Task]) -> Size? {
   @from + (try tasks[@from..].find(fleet.visit_task(@inspection, 0)))
+}
+
+// The day of the first booking for an inspection that a train's tasks don't yet include.
+pub fn Outlook.next_booking(
+  self,
+  fleet: Fleet,
+  train: Size,
+  inspection: InspectionId,
+  tasks: [Task],
+) -> Size? {
+  @bookings[train]
+    .filter(booking => booking.inspection == inspection and booking.start_in(fleet, tasks) is none)
+    .map(booking => booking.day)
+    .min()
 }
 
 // What a train's tasks cost after the plan. Each day that a booking is late makes some train wait

@@ -46,6 +46,11 @@ pub fn Tracker.is_past(self, fleet: Fleet, due: Due, day: Size) -> Bool {
   day > due.day or @odometer + fleet.network.distance(@station, workshop) > due.km
 }
 
+// The km that an inspection allows from now on, and its last day.
+pub fn Tracker.left(self, inspection: InspectionId) -> Due {
+  Due { ..@dues[inspection], km: @dues[inspection].km - @odometer }
+}
+
 // How far the train has to run empty before it can start `task`.
 pub fn Tracker.empty_km_to(self, fleet: Fleet, task: Task) -> Km {
   fleet.network.distance(@station, fleet.start_of(task) else return 0)

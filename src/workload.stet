@@ -10,10 +10,11 @@ pub data Pool { members: List<Bool>, spare: List<Int> }
 data Share { busy: F64 = 0.0, km: F64 = 0.0 }
 
 // A train isn't `in_service` if it can never get to the workshop. There's a pool for the whole
-// fleet, and one for each set of trains that suits a duty.
+// fleet, and one for each set of trains that suits a duty. `daily_km` has a list for each train.
 pub type Workload {
   pub readonly in_service: List<Bool>,
   pub readonly pools: List<Pool>,
+  pub readonly daily_km: List<List<F64>>,
   shares: List<List<Share>>,
 }
 
@@ -27,11 +28,13 @@ pub fn Workload.new(fleet: Fleet, duties: [Duty]) -> Workload {
   var workload = Workload {
     pools: groups.map(members => Pool { members, spare: List.filled(7, count_of(members)) }),
     shares: List.filled(7, List.filled(fleet.trains.size, Share {})),
+    daily_km: [],
     in_service,
   }
 
   // The duties with the least choice of trains are served first.
   for duty in duties.sorted_by(duty => count_of(duty.suits)) { workload.add(fleet, duty) }
+  workload.daily_km = List.filled_by(fleet.trains.size, train => workload.km_of(fleet, train))
   workload
 }
 
@@ -66,7 +69,7 @@ fn share_out(edit shares: [Share], suited: [Bool], km: Int) {
 
 // How far a train is expected to go on each day of the year. While a queue lasts, the trains in the
 // bays leave their share to the others, so this takes the bays to be as full as the duties allow.
-pub fn Workload.daily_km(self, fleet: Fleet, train: Size) -> List<F64> {
+fn Workload.km_of(self, fleet: Fleet, train: Size) -> List<F64> {
   var stretches = List.filled(fleet.year_bays.size, 1.0)
   for pool in @pools {
     if not pool.members[train] { continue }

@@ -153,3 +153,30 @@ test "the plan sees a limit that runs out on the last day of the year after the 
   world = depot([heavy], [unit_for(heavy, due: due)], [], [(0, 1), (28, 0)])
   expect first_visits(world).size == visits
 }
+
+// The units get a second check, which they've had in turn over its last `days`.
+fn with_light_check(world: World, days: Int, length: Int = 1) -> World {
+  var changed = copy world
+  changed.checks.push(Check { km: none, days, length })
+  for at, edit unit in changed.units {
+    unit.km.push(0)
+    unit.done.push(-1 - at * days / world.units.size)
+  }
+
+  changed
+}
+
+test "a queue leaves the bays and the trains that light inspections need" {
+  set_time_limit(120s)
+  (bays, spare) = each((1, 2), (3, 1))
+  heavy = Check { km: none, days: 730, length: 10 }
+  world = depot([heavy], List.filled(6, unit_for(heavy, due: 100)), loops(6 - spare), [(0, bays)])
+  expect outcomes(with_light_check(world, 20), 4, 2000).all(outcome => not outcome.has_shortfall())
+}
+
+test "a workshop that's always busy, but has no queue, sends no train in early" {
+  heavy = Check { km: none, days: 730, length: 6 }
+  units = List.filled_by(20, train => unit_for(heavy, due: 50 + 12 * train))
+  world = with_light_check(depot([heavy], units, loops(18), [(0, 2)]), 14)
+  expect Outlook(world.sample().fleet()).bookings.all(bookings => bookings.is_empty())
+}

@@ -1,0 +1,114 @@
+// Calls trains in for the first draft when the outlook is busy. Its visits can fill the workshop
+// for weeks, so others can't wait until they're due.
+import ./board { Board }
+import ./capacity { Capacity }
+import ./fleet { Fleet, InspectionId, Task }
+import ./forecast { Visit }
+import ./outlook { Outlook }
+import ./tracker { Tracker }
+
+pub data Call { train: Size, inspection: InspectionId }
+
+// Each train's next visits, as of one morning. Those that are `booked` come with their day, and
+// take no `capacity` yet.
+type Morning { day: Size, capacity: Capacity, booked: List<(Size, Visit)>, others: List<Visit> }
+
+// The visits that should start on `day`: those that are booked, and then those that make way.
+pub fn for_day(
+  fleet: Fleet,
+  outlook: Outlook,
+  board: Board,
+  trackers: [Tracker],
+  day: Size,
+) -> List<Call> {
+  if not outlook.is_busy { return [] }
+  var morning = Morning {
+    day,
+    capacity: Capacity(fleet, outlook.workload, []),
+    booked: [],
+    others: [],
+  }
+
+  for train, tracker in trackers {
+    morning.add(fleet, outlook, train, tracker, board.tasks[train])
+  }
+
+  morning.booked.sort_by(((booked_day, _)) => booked_day)
+
+  // The last of these get first choice, which a train that's still inside has the most need of.
+  morning.others.sort_by(visit => (visit.earliest, visit.due + visit.length))
+  calls = morning.call_booked(fleet)
+  calls + morning.call_others(fleet)
+}
+
+fn Morning.add(
+  edit self,
+  fleet: Fleet,
+  outlook: Outlook,
+  train: Size,
+  tracker: Tracker,
+  tasks: [Task],
+) {
+  if not outlook.workload.in_service[train] { return }
+  var earliest = @day
+  if tasks[@day] is :visit(inside, days_left) {
+    earliest = @day + days_left + 1
+
+    // The capacity already has any visit from last month.
+    if earliest >= fleet.inspections[inside].workshop_days {
+      @capacity.book(train, @day, days_left + 1, :end)
+    }
+  }
+
+  for id in 0..fleet.inspections.size {
+    if tasks[@day] is :visit(inside, _) and inside == id { continue }
+    visit = Visit(fleet, outlook.workload, train, id, tracker.left(id), earliest)
+    if outlook.next_booking(fleet, train, id, tasks) is some(booked_day) {
+      @booked.push((booked_day, visit))
+    } else if visit.due < fleet.days.size {
+      @others.push(visit)
+    }
+  }
+}
+
+// A booking waits for other visits that it would crowd out, but only until it should have ended.
+fn Morning.call_booked(edit self, fleet: Fleet) -> List<Call> {
+  var calls = List<Call>()
+  for (booked_day, visit) in @booked {
+    Visit { train, inspection, length, earliest, .. } = visit
+    var start = max(booked_day, earliest)
+    if start == @day and @day < booked_day + length and @is_in_the_way(fleet, visit) {
+      start += @others.map(other => other.length).max() else panic("one is crowded out")
+    }
+
+    while start < fleet.days.size and not @capacity.has_bay(start, length, :end) { start += 1 }
+    if start < fleet.days.size { @capacity.book(train, start, length, :end) }
+    if start == @day { calls.push(Call { train, inspection }) }
+  }
+
+  calls
+}
+
+fn Morning.is_in_the_way(self, fleet: Fleet, visit: Visit) -> Bool {
+  var after = copy @capacity
+  after.book(visit.train, @day, visit.length, :end)
+  @latest_starts(fleet, after).count(start => start is none)
+    > @latest_starts(fleet, @capacity).count(start => start is none)
+}
+
+fn Morning.call_others(edit self, fleet: Fleet) -> List<Call> {
+  var calls = List<Call>()
+  for at, start in @latest_starts(fleet, @capacity) {
+    Visit { train, inspection, length, earliest, .. } = @others[at]
+    if (start else earliest) == @day and @capacity.can_spare(train, @day, length, :end) {
+      @capacity.book(train, @day, length, :end)
+      calls.push(Call { train, inspection })
+    }
+  }
+
+  calls
+}
+
+fn Morning.latest_starts(self, fleet: Fleet, capacity: Capacity) -> List<Size?> {
+  forecast.latest_starts(@others, capacity, fleet.year_days(), needs_stand_in: true)
+}
