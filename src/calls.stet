@@ -1,5 +1,5 @@
-// Calls trains in for the first draft when the outlook is busy. Its visits can fill the workshop
-// for weeks, so others can't wait until they're due.
+// Calls trains in for the first draft when the outlook has bookings. Those can fill the workshop
+// for weeks, so other visits can't wait until they're due.
 import ./board { Board }
 import ./capacity { Capacity }
 import ./fleet { Fleet, InspectionId, Task }
@@ -21,7 +21,7 @@ pub fn for_day(
   trackers: [Tracker],
   day: Size,
 ) -> List<Call> {
-  if not outlook.is_busy { return [] }
+  if outlook.bookings.all(bookings => bookings.is_empty()) { return [] }
   var morning = Morning {
     day,
     capacity: Capacity(fleet, outlook.workload, []),
@@ -63,8 +63,9 @@ fn Morning.add(
   for id in 0..fleet.inspections.size {
     if tasks[@day] is :visit(inside, _) and inside == id { continue }
     visit = Visit(fleet, outlook.workload, train, id, tracker.left(id), earliest)
-    if outlook.next_booking(fleet, train, id, tasks) is some(booked_day) {
-      @booked.push((booked_day, visit))
+    if outlook.next_booking(fleet, train, id, tasks) is some(booking) {
+      // Unless the day is firm, it goes by the km that the train has really run.
+      @booked.push((if booking.is_firm() { booking.day } else { visit.due }, visit))
     } else if visit.due < fleet.days.size {
       @others.push(visit)
     }
@@ -100,7 +101,8 @@ fn Morning.call_others(edit self, fleet: Fleet) -> List<Call> {
   var calls = List<Call>()
   for at, start in @latest_starts(fleet, @capacity) {
     Visit { train, inspection, length, earliest, .. } = @others[at]
-    if (start else earliest) == @day and @capacity.can_spare(train, @day, length, :end) {
+    if (start else earliest) == @day
+        and @others[at].fits(@capacity, @day, :end, needs_stand_in: true) {
       @capacity.book(train, @day, length, :end)
       calls.push(Call { train, inspection })
     }

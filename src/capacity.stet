@@ -6,6 +6,9 @@ import ./workload { Workload }
 // From the day `from`, a train spends this `share` of its days on visits that have no dates.
 pub data Chore { train: Size, from: Size, share: F64 }
 
+// Other chores only stand for the repeats of a visit that has a date.
+pub fn Chore.is_frequent(self) -> Bool { @from == 0 }
+
 // However many chores there are, they're taken to leave some time for other visits.
 const most_for_chores = 0.9
 

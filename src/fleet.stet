@@ -77,6 +77,9 @@ pub const days_foreseen = 367
 // The days of the month, and those after it that are estimated.
 pub fn Fleet.year_days(self) -> Size { @month_days + days_foreseen }
 
+// Duties repeat every week, so this holds for any day of the year.
+pub fn Fleet.weekday(self, day: Size) -> Weekday { Weekday.on(@days[day % 7].date) }
+
 // What the planner relies on. No day lists a duty twice, and the trains whose visits began before
 // the month are at the workshop, have spent a day there, and have bays.
 pub spec fn Fleet.is_sound(self) -> Bool {

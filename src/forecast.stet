@@ -1,6 +1,6 @@
 // Estimates when each train falls due in the year ahead, and draws up timetables for those visits.
 // A timetable has a first day for each visit, which is `year_days` if it has none within the year.
-import ./capacity { Capacity, Chore }
+import ./capacity { Capacity, Chore, Toward }
 import ./fleet { Counter, Fleet, InspectionId }
 import ./network { workshop }
 import ./tracker { Due, Tracker }
@@ -13,6 +13,8 @@ const usual_margin = 14
 const widest_margin = 40
 const margin_step = 2
 
+const days_of_hurry = 28
+
 // `due` is the first day on which the train can't work without this visit, and `limits` has the km
 // that it can run until then and its last day in date. The visit can't start before `earliest`,
 // which follows the train's previous one for that inspection unless this `is_first`.
@@ -23,6 +25,7 @@ pub data Visit {
   earliest: Size,
   due: Size,
   limits: Due,
+  can_be_spared: Bool,
   is_first: Bool = true,
 }
 
@@ -42,7 +45,23 @@ pub fn Visit.new(
   }
 
   length = fleet.inspections[inspection].workshop_days
-  Visit { train, inspection, length, earliest, due, limits }
+  can_be_spared = workload.can_spare(train, length)
+  Visit { train, inspection, length, earliest, due, limits, can_be_spared }
+}
+
+pub fn Visit.is_due_by_km(self) -> Bool { @due <= @limits.day }
+
+// It's no use waiting for a stand-in if there never is one.
+pub fn Visit.fits(
+  self,
+  capacity: Capacity,
+  start: Size,
+  toward: Toward,
+  needs_stand_in: Bool,
+) -> Bool {
+  capacity.has_bay(start, @length, toward)
+    and (not (needs_stand_in and @can_be_spared)
+      or capacity.can_spare(@train, start, @length, toward))
 }
 
 // `visits` is in the order in which they'd end if none were moved. The other lists have the last
@@ -50,6 +69,7 @@ pub fn Visit.new(
 // as well.
 pub type Forecast {
   pub readonly visits: List<Visit>,
+  pub readonly chores: List<Chore>,
   year_days: Size,
   capacity: Capacity,
   last_bays: List<Size?>,
@@ -82,12 +102,14 @@ fn Forecast.with_margin(
   visits: [Visit],
   percent: Int,
 ) -> Forecast {
-  capacity = Capacity(fleet, workload, chores_of(fleet, workload, visits, percent))
+  chores = chores_of(fleet, workload, visits, percent)
+  capacity = Capacity(fleet, workload, chores)
   Forecast {
     visits,
     year_days: fleet.year_days(),
     last_bays: latest_starts(visits, capacity, fleet.year_days(), needs_stand_in: false),
     last_chances: latest_starts(visits, capacity, fleet.year_days(), needs_stand_in: true),
+    chores,
     capacity,
   }
 }
@@ -124,11 +146,11 @@ fn chores_of(
   visits: [Visit],
   margin_percent: Int,
 ) -> List<Chore> {
-  var last_dues = fleet.trains.map(_ => fleet.inspections.map(_ => 0)), chores = List<Chore>()
-  for visit in visits { last_dues[visit.train][visit.inspection] = visit.due }
+  var dated_until = fleet.trains.map(_ => fleet.inspections.map(_ => 0)), chores = List<Chore>()
+  for visit in visits { dated_until[visit.train][visit.inspection] = visit.due + 1 }
   for train, is_in_service in workload.in_service {
     for id, inspection in fleet.inspections {
-      (from, length) = (last_dues[train][id], F64(inspection.workshop_days))
+      (from, length) = (dated_until[train][id], F64(inspection.workshop_days))
       cycle = workload.cycle(train, inspection)
       if is_in_service and F64(from) + length + cycle < F64(fleet.year_days()) {
         chores.push(Chore {
@@ -151,12 +173,12 @@ pub fn latest_starts(
   needs_stand_in: Bool,
 ) -> List<Size?> {
   var starts = List<Size?>()
-  for Visit { train, length, earliest, due, .. } in reverse visits {
+  for visit in reverse visits {
+    Visit { train, length, earliest, due, .. } = visit
     var found: Size? = if due == year_days { due } else { none }
     for start in reverse earliest..=due {
       if found is not none { break }
-      if capacity.has_bay(start, length, :start)
-          and (not needs_stand_in or capacity.can_spare(train, start, length, :start)) {
+      if visit.fits(capacity, start, :start, needs_stand_in) {
         capacity.book(train, start, length, :start)
         found = start
       }
@@ -168,19 +190,25 @@ pub fn latest_starts(
   starts.reversed()
 }
 
+pub fn Forecast.all_fit(self) -> Bool { @lead() is not none }
+
 // Each visit is as late as it can be with none waiting. If they don't all fit, they begin at once.
 pub fn Forecast.just_in_time(self) -> List<Size> {
-  starts = @last_chances.filter_map(start => start)
-  if starts.size == @visits.size { starts } else { @held_until(0) }
+  if @all_fit() { @last_chances.filter_map(start => start) } else { @held_until(0) }
 }
 
-// No visit is brought forward to before the day `hold`, so the queue may run late.
-pub fn Forecast.held_until(self, hold: Size) -> List<Size> {
-  all_fit = @lead() is not none
+// No visit is brought forward to before the day `hold`, so the queue may run late. The trains
+// that then do more of the work run out sooner, so from `hurry_from` those visits are offered
+// early.
+pub fn Forecast.held_until(self, hold: Size, hurry_from: Size? = none) -> List<Size> {
+  all_fit = @all_fit()
   var capacity = copy @capacity, starts = List.filled(@visits.size, @year_days)
   for at in List.filled_by(@visits.size, at => at).sorted_by(at => @last_chances[at] else -1) {
     Visit { train, length, earliest, due, limits, .. } = @visits[at]
-    release = min(max(@last_chances[at] else earliest, hold), due)
+    var release = min(max(@last_chances[at] else earliest, hold), due)
+    if hurry_from is some(from) and @visits[at].is_due_by_km() and due < @year_days {
+      release = min(release, max(max(from, earliest), release - days_of_hurry))
+    }
 
     // From this day the train goes in even if that leaves a duty uncovered.
     must_go = if all_fit {
@@ -190,8 +218,7 @@ pub fn Forecast.held_until(self, hold: Size) -> List<Size> {
     }
 
     for start in release..@year_days {
-      if capacity.has_bay(start, length, :end)
-          and (start > must_go or capacity.can_spare(train, start, length, :end)) {
+      if @visits[at].fits(capacity, start, :end, needs_stand_in: start <= must_go) {
         capacity.book(train, start, length, :end)
         starts[at] = start
         break
@@ -200,4 +227,26 @@ pub fn Forecast.held_until(self, hold: Size) -> List<Size> {
   }
 
   starts
+}
+
+// A plan can put a visit off by resting its train. For each that it could, this gives the last day
+// that leaves the timetable as it is from the day `end`, or none if any day before that will do.
+pub fn Forecast.leeway(self, starts: [Size], end: Size) -> List<Size?> {
+  var capacity = copy @capacity, deadlines: List<Size?> = List.filled(@visits.size, none)
+  for at in reverse List.filled_by(@visits.size, at => at).sorted_by(at => starts[at]) {
+    visit = @visits[at]
+    var start = starts[at]
+    if start < end and visit.is_due_by_km() {
+      start = end
+      while start > starts[at] and not visit.fits(capacity, start, :start, needs_stand_in: true) {
+        start -= 1
+      }
+
+      if start < end { deadlines[at] = start }
+    }
+
+    if start < @year_days { capacity.book(visit.train, start, visit.length, :start) }
+  }
+
+  deadlines
 }

@@ -1,6 +1,6 @@
 // What the duties ask of the trains in the long run: how many have to stay out, and how far each
 // will go. Duties repeat every week, so lists of seven are indexed by the day modulo 7.
-import ./fleet { Duty, Fleet, Inspection, Weekday }
+import ./fleet { Duty, Fleet, Inspection }
 import ./tracker { Tracker }
 
 // Trains that can stand in for each other, and how many of them the duties leave over.
@@ -12,6 +12,7 @@ data Share { busy: F64 = 0.0, km: F64 = 0.0 }
 // A train isn't `in_service` if it can never get to the workshop. There's a pool for the whole
 // fleet, and one for each set of trains that suits a duty. `daily_km` has a list for each train.
 pub type Workload {
+  pub readonly duties: List<Duty>,
   pub readonly in_service: List<Bool>,
   pub readonly pools: List<Pool>,
   pub readonly daily_km: List<List<F64>>,
@@ -25,15 +26,17 @@ pub fn Workload.new(fleet: Fleet, duties: [Duty]) -> Workload {
 
   var groups: List<List<Bool>> = [in_service]
   for duty in duties { groups.push_unique(common(duty.suits, in_service)) }
+
+  // The duties with the least choice of trains are served first, and then the longest.
   var workload = Workload {
+    duties: duties.sorted_by(duty => (count_of(duty.suits), -duty.km)),
     pools: groups.map(members => Pool { members, spare: List.filled(7, count_of(members)) }),
     shares: List.filled(7, List.filled(fleet.trains.size, Share {})),
     daily_km: [],
     in_service,
   }
 
-  // The duties with the least choice of trains are served first.
-  for duty in duties.sorted_by(duty => count_of(duty.suits)) { workload.add(fleet, duty) }
+  for duty in copy workload.duties { workload.add(fleet, duty) }
   workload.daily_km = List.filled_by(fleet.trains.size, train => workload.km_of(fleet, train))
   workload
 }
@@ -43,7 +46,7 @@ fn Workload.add(edit self, fleet: Fleet, duty: Duty) {
   suited = common(duty.suits, @in_service)
   holders = @pools.map(pool => common(suited, pool.members) == suited)
   for day in 0..7 {
-    if not duty.weekdays.has(Weekday.on(fleet.days[day].date)) { continue }
+    if not duty.weekdays.has(fleet.weekday(day)) { continue }
     if any id, pool in @pools { holders[id] and pool.spare[day] == 0 } { continue }
     for id, edit pool in @pools {
       if holders[id] { pool.spare[day] -= 1 }
@@ -85,6 +88,15 @@ fn Workload.km_of(self, fleet: Fleet, train: Size) -> List<F64> {
     share = @shares[day % 7][train]
     if share.busy > 0.0 { share.km * min(stretches[day], 1.0 / share.busy) } else { 0.0 }
   })
+}
+
+// Whether the duties ever leave a train over for so many days in a row.
+pub fn Workload.can_spare(self, train: Size, length: Size) -> Bool {
+  any start in 0..7 {
+    every day in start..start + min(length, 7) {
+      @pools.all(pool => not pool.members[train] or pool.spare[day % 7] > 0)
+    }
+  }
 }
 
 // How many days a train works between two visits, which is infinite if it never falls due.

@@ -178,5 +178,30 @@ test "a workshop that's always busy, but has no queue, sends no train in early" 
   heavy = Check { km: none, days: 730, length: 6 }
   units = List.filled_by(20, train => unit_for(heavy, due: 50 + 12 * train))
   world = with_light_check(depot([heavy], units, loops(18), [(0, 2)]), 14)
-  expect Outlook(world.sample().fleet()).bookings.all(bookings => bookings.is_empty())
+  expect Outlook(world.sample().fleet()).bookings
+    .all(bookings => not bookings.any(booking => booking.is_firm()))
+}
+
+test "trains that can wait their turn at no cost don't go in early" {
+  overhaul = Check { km: 600_000, days: none, length: 15 }
+  world = depot([overhaul], List.filled(5, unit_for(overhaul, km: 20_000)), loops(2), [(0, 1)])
+  for outcome in outcomes(world, 4, 2000) {
+    expect not outcome.has_shortfall()
+    expect outcome.visits.all(visit => visit.counter.km == 600_000)
+  }
+}
+
+test "trains are steered to last through a closure, where that saves a visit before it" {
+  overhaul = Check { km: 600_000, days: none, length: 2 }
+  units = [40_000, 100_000, 120_000].map(km => unit_for(overhaul, km: km))
+  year = outcomes(depot([overhaul], units, loops(2), spring_closure), 5, 2000)
+  expect year[0].visits.is_empty() and year.all(outcome => not outcome.has_shortfall())
+}
+
+test "if only some visits fit before a closure, they're the most urgent, and as late as can be" {
+  heavy = Check { km: none, days: 730, length: 9 }
+  units = [90, 60, 80, 50, 70].map(due => unit_for(heavy, due: due))
+  visits = first_visits(depot([heavy], units, [], spring_closure))
+  expect visits.map(((train, _)) => train).sorted() == [1, 3, 4]
+  expect visits.map(((_, day)) => day).sorted() == [1, 10, 19]
 }

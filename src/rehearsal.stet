@@ -1,0 +1,169 @@
+// Runs through the year with a timetable of visits, to see whether the trains can be steered so as
+// to last until their turns. It knows their classes and their km, but not where they are.
+import ./capacity { Chore }
+import ./fleet { Fleet }
+import ./forecast { Forecast, Visit }
+import ./workload { Workload }
+
+// A real plan can't steer as freely, so each run counts for this share more than it is. A train
+// with chores is less free again, and adds twice their share.
+const extra_wear = 0.03
+
+// A train that owes a day of chores is the first to rest, and one that owes this much has to.
+const most_chores_owed = 1.5
+
+// `month_km` has how far each train ran in the month.
+pub data Rehearsal { overdue_days: Int, uncovered: Int, month_km: List<Int> }
+
+// The days from `from` until a visit starts, and what the train has left for them.
+data Leg { from: Size, visit: Size, end: Size, km: F64, last_day: Int }
+
+// `chores` is the share of its days that they take, and `owed` is how many it's behind.
+data Runner { train: Size, legs: List<Leg> = [], chores: F64 = 0.0, owed: F64 = 0.0, km: Int = 0 }
+
+// Puts the visits off for as long as steering keeps that from costing a limit or a duty.
+pub fn latest_timetable(fleet: Fleet, workload: Workload, forecast: Forecast) -> List<Size> {
+  var starts = forecast.just_in_time()
+  if forecast.all_fit() and not forecast.visits.any(visit => visit.is_due_by_km()) { return starts }
+  if every at, visit in forecast.visits { starts[at] >= min(visit.due, fleet.days.size) } {
+    return starts
+  }
+
+  // If there's a way to do the year's work with no loss, no other will do.
+  standard = if forecast.all_fit() {
+    Rehearsal(fleet, workload, [], [], [])
+  } else {
+    Rehearsal(fleet, workload, forecast.chores, forecast.visits, starts)
+  }
+
+  // A plan that has to steer for chores as well can't be relied on to shorten a queue.
+  if forecast.all_fit() and forecast.chores.any(chore => chore.is_frequent()) {
+    lazy = forecast.held_until(fleet.year_days())
+    return if standard.is_met_by(fleet, workload, forecast, lazy) { lazy } else { starts }
+  }
+
+  var safe = 0, unsafe = fleet.days.size + 1, hold = fleet.days.size
+  while hold > safe {
+    held = forecast.held_until(hold, hurry_from: fleet.days.size)
+    if standard.is_met_by(fleet, workload, forecast, held) {
+      (starts, safe) = (held, hold)
+    } else {
+      unsafe = hold
+    }
+
+    hold = (safe + unsafe) / 2
+  }
+
+  starts
+}
+
+fn Rehearsal.is_met_by(
+  self,
+  fleet: Fleet,
+  workload: Workload,
+  forecast: Forecast,
+  starts: [Size],
+) -> Bool {
+  trial = Rehearsal(fleet, workload, forecast.chores, forecast.visits, starts)
+  trial.overdue_days <= @overdue_days and trial.uncovered <= @uncovered
+}
+
+pub fn Rehearsal.new(
+  fleet: Fleet,
+  workload: Workload,
+  chores: [Chore],
+  visits: [Visit],
+  starts: [Size],
+) -> Rehearsal {
+  var runners = List.filled_by(fleet.trains.size, train => Runner { train })
+  for chore in chores {
+    if chore.is_frequent() { runners[chore.train].chores += chore.share }
+  }
+
+  for at, visit in visits {
+    runners[visit.train].legs.push(Leg {
+      from: visit.earliest,
+      visit: starts[at],
+      end: starts[at] + visit.length,
+      km: F64(visit.limits.km),
+      last_day: visit.limits.day,
+    })
+  }
+
+  var rehearsal = Rehearsal { overdue_days: 0, uncovered: 0, month_km: [] }
+  for day in 0..fleet.year_days() {
+    if day == fleet.month_days { rehearsal.month_km = runners.map(runner => runner.km) }
+    rehearsal.overdue_days += runners.count(runner => runner.is_overdue(day))
+    rehearsal.uncovered += run_day(fleet, workload, edit runners, day)
+  }
+
+  rehearsal
+}
+
+// The trains with the most km for each day of their wait get the longest duties. Returns how many
+// duties are left uncovered.
+fn run_day(fleet: Fleet, workload: Workload, edit runners: [Runner], day: Size) -> Int {
+  var ready = List<(Bool, F64, Size)>(), uncovered = 0
+  for runner in runners {
+    if workload.in_service[runner.train] and runner.is_free(fleet, day) {
+      ready.push((runner.owed >= 1.0, -runner.pace(day), runner.train))
+    }
+  }
+
+  var idle = ready.sorted_by(key => key).map(((_, _, train)) => train)
+  var has_run = List.filled(runners.size, false)
+  for duty in workload.duties {
+    if not duty.weekdays.has(fleet.weekday(day)) { continue }
+    if idle.find_where(train => duty.suits[train] and runners[train].can_run(day, duty.km))
+        is some(at) {
+      train = idle.remove(at)
+      runners[train].run(day, duty.km)
+      has_run[train] = true
+    } else {
+      uncovered += 1
+    }
+  }
+
+  for edit runner in runners {
+    runner.owed += runner.chores
+    if not has_run[runner.train] { runner.owed = max(runner.owed - 1.0, 0.0) }
+  }
+
+  uncovered
+}
+
+fn Leg.has(self, day: Size) -> Bool { @from <= day < @visit }
+
+fn Runner.is_overdue(self, day: Size) -> Bool {
+  @legs.any(leg => leg.has(day) and (day > leg.last_day or leg.km < 0.0))
+}
+
+fn Runner.is_free(self, fleet: Fleet, day: Size) -> Bool {
+  if fleet.trains[@train].last_task is :visit(_, days_left) and day < days_left { return false }
+  @owed < most_chores_owed
+    and not @is_overdue(day)
+    and not @legs.any(leg => leg.visit <= day < leg.end)
+}
+
+fn Runner.pace(self, day: Size) -> F64 {
+  var pace = F64.infinity()
+  for leg in @legs {
+    if leg.has(day) { pace = min(pace, leg.km / F64(leg.visit - day)) }
+  }
+
+  pace
+}
+
+fn Runner.can_run(self, day: Size, km: Int) -> Bool {
+  @legs.all(leg => not leg.has(day) or @wear(km) <= leg.km)
+}
+
+fn Runner.run(edit self, day: Size, km: Int) {
+  @km += km
+  wear = @wear(km)
+  for edit leg in @legs {
+    if leg.has(day) { leg.km -= wear }
+  }
+}
+
+fn Runner.wear(self, km: Int) -> F64 { F64(km) * (1.0 + extra_wear + 2.0 * @chores) }
