@@ -71,6 +71,9 @@ pub data Fleet {
   year_bays: List<BayCount>,
 }
 
+// Without a look past the month's end, the plan could leave every train due on the 1st.
+pub const lookahead_days = 14
+
 // A year, and the morning after, when a train whose limit ran out on its last day goes in.
 pub const days_foreseen = 367
 

@@ -64,19 +64,26 @@ pub fn Visit.fits(
       or capacity.can_spare(@train, start, @length, toward))
 }
 
-// `visits` is in the order in which they'd end if none were moved. The other lists have the last
+// `visits` is in the order in which they'd end if none were moved. They have to fit around the
+// `settled` visits, which have their first days already. The other lists have the last
 // day on which each can start if none is to be late: with a bay alone, and with a train to stand in
 // as well.
 pub type Forecast {
   pub readonly visits: List<Visit>,
   pub readonly chores: List<Chore>,
+  settled: List<(Visit, Size)>,
   year_days: Size,
   capacity: Capacity,
   last_bays: List<Size?>,
   last_chances: List<Size?>,
 }
 
-pub fn Forecast.new(fleet: Fleet, workload: Workload, inspections: [InspectionId]) -> Forecast {
+pub fn Forecast.new(
+  fleet: Fleet,
+  workload: Workload,
+  inspections: [InspectionId],
+  settled: [(Visit, Size)],
+) -> Forecast {
   var visits = List<Visit>()
   for train, is_in_service in workload.in_service {
     if not is_in_service { continue }
@@ -84,11 +91,11 @@ pub fn Forecast.new(fleet: Fleet, workload: Workload, inspections: [InspectionId
   }
 
   visits.sort_by(visit => (visit.due + visit.length, visit.earliest, visit.limits.km))
-  bare = Forecast.with_margin(fleet, workload, visits, 0)
+  bare = Forecast.with_margin(fleet, workload, visits, settled, 0)
   least_lead = bare.lead() else return bare
   for steps in reverse 1..=widest_margin / margin_step {
     percent = steps * margin_step
-    safer = Forecast.with_margin(fleet, workload, visits, percent)
+    safer = Forecast.with_margin(fleet, workload, visits, settled, percent)
     extra = if percent <= usual_margin { least_lead } else { least_lead / 4 }
     if safer.lead() is some(lead) and lead <= least_lead + extra { return safer }
   }
@@ -100,16 +107,22 @@ fn Forecast.with_margin(
   fleet: Fleet,
   workload: Workload,
   visits: [Visit],
+  settled: [(Visit, Size)],
   percent: Int,
 ) -> Forecast {
-  chores = chores_of(fleet, workload, visits, percent)
-  capacity = Capacity(fleet, workload, chores)
+  chores = chores_of(fleet, workload, settled.map(((visit, _)) => visit) + visits, percent)
+  var capacity = Capacity(fleet, workload, chores)
+  for (visit, start) in settled {
+    if start < fleet.year_days() { capacity.book(visit.train, start, visit.length, :start) }
+  }
+
   Forecast {
     visits,
     year_days: fleet.year_days(),
     last_bays: latest_starts(visits, capacity, fleet.year_days(), needs_stand_in: false),
     last_chances: latest_starts(visits, capacity, fleet.year_days(), needs_stand_in: true),
     chores,
+    settled,
     capacity,
   }
 }
@@ -188,6 +201,11 @@ pub fn latest_starts(
   }
 
   starts.reversed()
+}
+
+// Each visit with its first day, after those that were settled.
+pub fn Forecast.with_starts(self, starts: [Size]) -> List<(Visit, Size)> {
+  @settled + List.filled_by(@visits.size, at => (@visits[at], starts[at]))
 }
 
 pub fn Forecast.all_fit(self) -> Bool { @lead() is not none }

@@ -4,13 +4,10 @@ import time
 import unicode
 import ./fleet {
   BayCount, Counter, Day, Duty, DutyId, Fleet, Inspection, InspectionId, Interval, Train, Weekday,
-  WorkshopDays, days_foreseen, still_inside,
+  WorkshopDays, days_foreseen, lookahead_days, still_inside,
 }
 import ./network { Km, Length, Line, Network, Station, workshop }
 import ./sheets { Invalid, Place, Sheets }
-
-// Without a look past the month's end, the plan could leave every train due on the 1st.
-const lookahead_days = 14
 
 data WorkshopRow { station: Name, from: time.Date, bays: BayCount }
 data LineRow { from: Name, to: Name, km: Length }

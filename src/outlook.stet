@@ -1,7 +1,7 @@
 // What the year ahead asks of the plan. The plan's own days show what falls due in them, so this
 // only adds the visits that have to be brought forward for the sake of later days.
-import ./fleet { Fleet, InspectionId, Task }
-import ./forecast { Forecast }
+import ./fleet { Fleet, InspectionId, Task, lookahead_days }
+import ./forecast { Forecast, Visit }
 import ./rehearsal { Rehearsal }
 import ./score { Score }
 import ./workload { Workload }
@@ -49,21 +49,53 @@ pub fn Outlook.new(fleet: Fleet) -> Outlook {
   outlook
 }
 
+// The rare inspections get their dates together. Each of the others is then fitted around those
+// that come round less often.
 fn Outlook.allow_for(edit self, fleet: Fleet, workload: Workload, stake: Stake) {
-  var rare = List<InspectionId>()
-  for id, inspection in fleet.inspections {
-    if every train in 0..fleet.trains.size { workload.cycle(train, inspection) > rare_cycle } {
-      rare.push(id)
-    }
-  }
+  cycles = fleet.inspections.map(inspection => workload.shortest_cycle(inspection))
+  ids = List.filled_by(cycles.size, id => InspectionId(id)).sorted_by(id => -cycles[id])
+  var settled = List<(Visit, Size)>()
+  for group in ids.chunks_by(id => if cycles[id] > rare_cycle { -1 } else { id }) {
+    cycle = cycles[group[0]]
+    if cycle <= F64(lookahead_days) { break }  // The plan's own days show it in full.
+    forecast = Forecast(fleet, workload, group, settled)
+    starts = rehearsal.latest_timetable(fleet, workload, forecast)
+    bookings = bookings_for(fleet, forecast, starts, stake)
+    hidden = bookings.filter(((visit, booking)) => is_hidden(fleet, visit, booking))
 
-  forecast = Forecast(fleet, workload, rare)
-  starts = rehearsal.latest_timetable(fleet, workload, forecast)
-  @book(fleet, forecast, starts, stake)
-  @ration(fleet, workload, forecast, starts)
+    // The search steers for km better than the estimate does, where it can see what's due.
+    is_by_date = bookings.all(((visit, _)) => not visit.is_due_by_km())
+    if cycle > rare_cycle
+        or (cycle > F64(fleet.days.size) and (is_by_date or not hidden.is_empty())) {
+      for (visit, booking) in bookings { @bookings[visit.train].push(booking) }
+      @ration(fleet, workload, forecast, starts)
+    } else {
+      for (visit, booking) in hidden { @bookings[visit.train].push(booking) }
+    }
+
+    settled = forecast.with_starts(starts)
+  }
 }
 
-fn Outlook.book(edit self, fleet: Fleet, forecast: Forecast, starts: [Size], stake: Stake) {
+// Whether a visit is brought forward for a reason that the plan's own days don't show: it isn't yet
+// due when they end, or it falls due after the workshop has lost bays. A small overlap at the
+// plan's end can be left to next month's.
+fn is_hidden(fleet: Fleet, visit: Visit, booking: Booking) -> Bool {
+  booking.day < booking.fallback
+    and booking.fallback + visit.length > fleet.days.size
+    and ((visit.is_first
+        and visit.due >= fleet.days.size
+        and visit.due - booking.day > lookahead_days / 2)
+      or fleet.year_bays[visit.due] < fleet.year_bays[booking.day])
+}
+
+// A booking for each visit that starts in the plan's days.
+fn bookings_for(
+  fleet: Fleet,
+  forecast: Forecast,
+  starts: [Size],
+  stake: Stake,
+) -> List<(Visit, Booking)> {
   fallbacks = forecast.held_until(fleet.year_days())
 
   // The plan can't see a queue that reaches from its own days to later ones.
@@ -72,30 +104,37 @@ fn Outlook.book(edit self, fleet: Fleet, forecast: Forecast, starts: [Size], sta
     first < min(fallbacks[at], fleet.days.size) and fallbacks[at] + visit.length > fleet.days.size
   }
 
-  deadlines = if is_unseen {
-    starts.map(start => some(start))
-  } else {
-    forecast.leeway(starts, fleet.days.size)
-  }
-
+  leeway = forecast.leeway(starts, fleet.days.size)
+  var found = List<(Visit, Booking)>()
   for at, visit in forecast.visits {
     day = starts[at]
     if day >= fleet.days.size { continue }
-    @bookings[visit.train].push(Booking {
-      inspection: visit.inspection,
-      // A visit that's much sooner would stand for the one before.
-      from: if visit.is_first { 0 } else { (visit.earliest + day) / 2 },
-      day,
-      deadline: deadlines[at],
-      fallback: fallbacks[at],
-      stake,
-    })
+    found.push(
+      (
+        visit,
+        Booking {
+          inspection: visit.inspection,
+          // A visit that's much sooner would stand for the one before.
+          from: if visit.is_first { 0 } else { (visit.earliest + day) / 2 },
+          day,
+          deadline: if is_unseen and (day < fallbacks[at] or not visit.is_due_by_km()) {
+            day
+          } else {
+            leeway[at]
+          },
+          fallback: fallbacks[at],
+          stake,
+        },
+      )
+    )
   }
+
+  found
 }
 
 // Holds the trains whose visits are put off to the km that they ran in the rehearsal.
 fn Outlook.ration(edit self, fleet: Fleet, workload: Workload, forecast: Forecast, starts: [Size]) {
-  month_km = Rehearsal(fleet, workload, forecast.chores, forecast.visits, starts).month_km
+  month_km = Rehearsal(fleet, workload, forecast.chores, forecast.with_starts(starts)).month_km
   for at, visit in forecast.visits {
     if visit.is_due_by_km() and starts[at] > max(visit.due, fleet.month_days) {
       @most_km[visit.train] = month_km[visit.train]

@@ -31,9 +31,9 @@ pub fn latest_timetable(fleet: Fleet, workload: Workload, forecast: Forecast) ->
 
   // If there's a way to do the year's work with no loss, no other will do.
   standard = if forecast.all_fit() {
-    Rehearsal(fleet, workload, [], [], [])
+    Rehearsal(fleet, workload, [], [])
   } else {
-    Rehearsal(fleet, workload, forecast.chores, forecast.visits, starts)
+    Rehearsal(fleet, workload, forecast.chores, forecast.with_starts(starts))
   }
 
   // A plan that has to steer for chores as well can't be relied on to shorten a queue.
@@ -64,7 +64,7 @@ fn Rehearsal.is_met_by(
   forecast: Forecast,
   starts: [Size],
 ) -> Bool {
-  trial = Rehearsal(fleet, workload, forecast.chores, forecast.visits, starts)
+  trial = Rehearsal(fleet, workload, forecast.chores, forecast.with_starts(starts))
   trial.overdue_days <= @overdue_days and trial.uncovered <= @uncovered
 }
 
@@ -72,19 +72,18 @@ pub fn Rehearsal.new(
   fleet: Fleet,
   workload: Workload,
   chores: [Chore],
-  visits: [Visit],
-  starts: [Size],
+  timetable: [(Visit, Size)],
 ) -> Rehearsal {
   var runners = List.filled_by(fleet.trains.size, train => Runner { train })
   for chore in chores {
     if chore.is_frequent() { runners[chore.train].chores += chore.share }
   }
 
-  for at, visit in visits {
+  for (visit, start) in timetable {
     runners[visit.train].legs.push(Leg {
       from: visit.earliest,
-      visit: starts[at],
-      end: starts[at] + visit.length,
+      visit: start,
+      end: start + visit.length,
       km: F64(visit.limits.km),
       last_day: visit.limits.day,
     })

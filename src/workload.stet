@@ -106,6 +106,12 @@ pub fn Workload.cycle(self, train: Size, inspection: Inspection) -> F64 {
   min(by_km, inspection.limit_days.map(days => F64(days)) else F64.infinity())
 }
 
+pub fn Workload.shortest_cycle(self, inspection: Inspection) -> F64 {
+  var shortest = F64.infinity()
+  for train in 0..@in_service.size { shortest = min(shortest, @cycle(train, inspection)) }
+  shortest
+}
+
 fn common(these: [Bool], those: [Bool]) -> List<Bool> {
   List.filled_by(these.size, train => these[train] and those[train])
 }

@@ -205,3 +205,16 @@ test "if only some visits fit before a closure, they're the most urgent, and as 
   expect visits.map(((train, _)) => train).sorted() == [1, 3, 4]
   expect visits.map(((_, day)) => day).sorted() == [1, 10, 19]
 }
+
+test "a queue for an inspection that comes round every few weeks begins in time" {
+  bogie = Check { km: none, days: each(50, 100), length: 6 }
+  world = depot([bogie], List.filled(6, unit_for(bogie, due: 50)), loops(5), [(0, 1)])
+  expect outcomes(world, 4).all(outcome => not outcome.has_shortfall())
+}
+
+test "a train goes in twice in the month, if that's what gets it through a closure" {
+  light = Check { km: none, days: 30, length: 1 }
+  world = depot([light], [unit_for(light, due: 15)], [], [(0, 1), (28, 0), (55, 1)])
+  year = outcomes(world, 2, 2000)
+  expect year[0].visits.size == 2 and year.all(outcome => not outcome.has_shortfall())
+}
