@@ -3,7 +3,7 @@
 import ./capacity { Chore }
 import ./fleet { Fleet }
 import ./forecast { Forecast, Visit }
-import ./workload { Workload }
+import ./workload { Run, Workload }
 
 // A real plan can't steer as freely, so each run counts for this share more than it is. A train
 // with chores is less free again, and adds twice their share.
@@ -12,7 +12,7 @@ const extra_wear = 0.03
 // A train that owes a day of chores is the first to rest, and one that owes this much has to.
 const most_chores_owed = 1.5
 
-// `month_km` has how far each train ran in the month.
+// `month_km` has the km of each train's duties in the month.
 pub data Rehearsal { overdue_days: Int, uncovered: Int, month_km: List<Int> }
 
 // The days from `from` until a visit starts, and what the train has left for them.
@@ -116,7 +116,7 @@ fn run_day(fleet: Fleet, workload: Workload, edit runners: [Runner], day: Size) 
     if idle.find_where(train => duty.suits[train] and runners[train].can_run(day, duty.km))
         is some(at) {
       train = idle.remove(at)
-      runners[train].run(day, duty.km)
+      runners[train].run(day, duty)
       has_run[train] = true
     } else {
       uncovered += 1
@@ -157,9 +157,9 @@ fn Runner.can_run(self, day: Size, km: Int) -> Bool {
   @legs.all(leg => not leg.has(day) or @wear(km) <= leg.km)
 }
 
-fn Runner.run(edit self, day: Size, km: Int) {
-  @km += km
-  wear = @wear(km)
+fn Runner.run(edit self, day: Size, duty: Run) {
+  @km += duty.duty_km
+  wear = @wear(duty.km)
   for edit leg in @legs {
     if leg.has(day) { leg.km -= wear }
   }

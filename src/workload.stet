@@ -1,10 +1,13 @@
 // What the duties ask of the trains in the long run: how many have to stay out, and how far each
 // will go. Duties repeat every week, so lists of seven are indexed by the day modulo 7.
-import ./fleet { Duty, Fleet, Inspection }
+import ./fleet { Duty, Fleet, Inspection, Weekday }
 import ./tracker { Tracker }
 
 // Trains that can stand in for each other, and how many of them the duties leave over.
 pub data Pool { members: List<Bool>, spare: List<Int> }
+
+// A duty, whose `km` include its part of the empty running.
+pub data Run { suits: List<Bool>, weekdays: List<Weekday>, duty_km: Int, km: Int }
 
 // A train's part of one day's duties: the chance that it runs one, and its km on average.
 data Share { busy: F64 = 0.0, km: F64 = 0.0 }
@@ -12,7 +15,7 @@ data Share { busy: F64 = 0.0, km: F64 = 0.0 }
 // A train isn't `in_service` if it can never get to the workshop. There's a pool for the whole
 // fleet, and one for each set of trains that suits a duty. `daily_km` has a list for each train.
 pub type Workload {
-  pub readonly duties: List<Duty>,
+  pub readonly duties: List<Run>,
   pub readonly in_service: List<Bool>,
   pub readonly pools: List<Pool>,
   pub readonly daily_km: List<List<F64>>,
@@ -29,7 +32,7 @@ pub fn Workload.new(fleet: Fleet, duties: [Duty]) -> Workload {
 
   // The duties with the least choice of trains are served first, and then the longest.
   var workload = Workload {
-    duties: duties.sorted_by(duty => (count_of(duty.suits), -duty.km)),
+    duties: with_empty_runs(fleet, duties).sorted_by(duty => (count_of(duty.suits), -duty.km)),
     pools: groups.map(members => Pool { members, spare: List.filled(7, count_of(members)) }),
     shares: List.filled(7, List.filled(fleet.trains.size, Share {})),
     daily_km: [],
@@ -41,8 +44,41 @@ pub fn Workload.new(fleet: Fleet, duties: [Duty]) -> Workload {
   workload
 }
 
+// Over a week, a station may get more trains than its duties take away. The duties that bring them
+// are lengthened by the run to the nearest station that's short of trains.
+fn with_empty_runs(fleet: Fleet, duties: [Duty]) -> List<Run> {
+  var wanted = fleet.network.names.map(_ => 0)
+  for duty in duties {
+    wanted[duty.from] += runs_a_week(duty)
+    wanted[duty.to] -= runs_a_week(duty)
+  }
+
+  duties.map(duty => {
+    var empty_km = 0
+    for _ in 0..runs_a_week(duty) {
+      if wanted[duty.to] >= 0 { break }
+      nearest = List
+        .filled_by(wanted.size, station => station)
+        .filter(station => wanted[station] > 0)
+        .sorted_by(station => fleet.network.distance(duty.to, station))[0]
+      empty_km += fleet.network.distance(duty.to, nearest)
+      wanted[duty.to] += 1
+      wanted[nearest] -= 1
+    }
+
+    Run {
+      suits: duty.suits,
+      weekdays: duty.weekdays,
+      duty_km: duty.km,
+      km: duty.km + empty_km / runs_a_week(duty),
+    }
+  })
+}
+
+fn runs_a_week(duty: Duty) -> Int { Weekday.all.count(weekday => duty.weekdays.has(weekday)) }
+
 // A duty that no train is left for adds nothing.
-fn Workload.add(edit self, fleet: Fleet, duty: Duty) {
+fn Workload.add(edit self, fleet: Fleet, duty: Run) {
   suited = common(duty.suits, @in_service)
   holders = @pools.map(pool => common(suited, pool.members) == suited)
   for day in 0..7 {

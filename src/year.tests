@@ -218,3 +218,10 @@ test "a train goes in twice in the month, if that's what gets it through a closu
   year = outcomes(world, 2, 2000)
   expect year[0].visits.size == 2 and year.all(outcome => not outcome.has_shortfall())
 }
+
+test "the empty runs back from one-way duties bring a queue nearer" {
+  overhaul = Check { km: 600_000, days: none, length: 15 }
+  jobs = List.filled(3, Job { from: "W", to: "V", km: 400 })
+  world = depot([overhaul], List.filled(4, unit_for(overhaul, km: 48_000)), jobs, [(0, 1)])
+  expect outcomes(world, 4, 2000).all(outcome => not outcome.has_shortfall())
+}
