@@ -21,7 +21,7 @@ pub fn for_day(
   trackers: [Tracker],
   day: Size,
 ) -> List<Call> {
-  if outlook.bookings.all(bookings => bookings.is_empty()) { return [] }
+  if not outlook.has_bookings() { return [] }
   var morning = Morning {
     day,
     capacity: Capacity(fleet, outlook.workload, []),
@@ -63,7 +63,11 @@ fn Morning.add(
   for id in 0..fleet.inspections.size {
     if tasks[@day] is :visit(inside, _) and inside == id { continue }
     visit = Visit(fleet, outlook.workload, train, id, tracker.left(id), earliest)
-    if outlook.next_booking(fleet, train, id, tasks) is some(booking) {
+    open = outlook.bookings[train].filter(booking => {
+      booking.visit.inspection == id and booking.start_in(fleet, tasks) is none
+    })
+
+    if open.min_by(booking => booking.day) is some(booking) {
       // Unless the day is firm, it goes by the km that the train has really run.
       @booked.push((if booking.is_firm() { booking.day } else { visit.due }, visit))
     } else if visit.due < fleet.days.size {

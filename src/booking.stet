@@ -1,0 +1,59 @@
+// The visits of the year's timetable that start in the plan's own days.
+import ./fleet { Fleet, Task, lookahead_days }
+import ./forecast { Forecast, Visit }
+
+// What's lost after the plan if a booking is late.
+pub type Stake = limits | cover
+
+// The timetable has the visit on `day`, and left to itself it would wait until `fallback`. With no
+// `deadline`, the plan can see all that depends on it, and the search may find it a better day.
+pub data Booking { visit: Visit, day: Size, fallback: Size, deadline: Size?, stake: Stake }
+
+pub fn all_in(fleet: Fleet, forecast: Forecast, starts: [Size], stake: Stake) -> List<Booking> {
+  end = fleet.days.size
+  fallbacks = forecast.held_until(fleet.year_days())
+  leeway = forecast.leeway(starts, end)
+
+  // The plan can't see a queue that reaches from its own days to later ones.
+  is_unseen = any at, visit in forecast.visits {
+    min(starts[at], visit.due) < min(fallbacks[at], end) and fallbacks[at] + visit.length > end
+  }
+
+  var bookings = List<Booking>()
+  for at, visit in forecast.visits {
+    (day, fallback) = (starts[at], fallbacks[at])
+    if day >= end { continue }
+    is_fixed = is_unseen and (day < fallback or not visit.is_due_by_km())
+    deadline = if is_fixed { day } else { leeway[at] }
+    bookings.push(Booking { visit, day, fallback, deadline, stake })
+  }
+
+  bookings
+}
+
+// Whether the train has to go in on its day, even if it isn't due.
+pub fn Booking.is_firm(self) -> Bool { @day < @fallback or @deadline == @day }
+
+// Whether it's brought forward for a reason that the plan's own days don't show: it isn't yet due
+// when they end, or it falls due after the workshop has lost bays. A small overlap at the plan's
+// end can be left to next month's.
+pub fn Booking.is_hidden(self, fleet: Fleet) -> Bool {
+  Visit { due, length, is_first, .. } = @visit
+  if @day >= @fallback or @fallback + length <= fleet.days.size { return false }
+  (is_first and due >= fleet.days.size and due - @day > lookahead_days / 2)
+    or fleet.year_bays[due] < fleet.year_bays[@day]
+}
+
+// The day on which a train's tasks begin the visit, if they do. One that's much sooner than its
+// booking stands for the visit before.
+pub fn Booking.start_in(self, fleet: Fleet, tasks: [Task]) -> Size? {
+  from = if @visit.is_first { 0 } else { (@visit.earliest + @day) / 2 }
+  from + (try tasks[from..].find(fleet.visit_task(@visit.inspection, 0)))
+}
+
+// A visit that the tasks leave out is taken to wait until its fallback.
+pub fn Booking.days_late(self, fleet: Fleet, tasks: [Task]) -> Int {
+  deadline = @deadline else return 0
+  start = @start_in(fleet, tasks) else max(@fallback, tasks.size)
+  max(start - deadline, 0)
+}
