@@ -23,7 +23,10 @@ pub fn all_in(fleet: Fleet, forecast: Forecast, starts: [Size], stake: Stake) ->
   for at, visit in forecast.visits {
     (day, fallback) = (starts[at], fallbacks[at])
     if day >= end { continue }
-    is_fixed = is_unseen and (day < fallback or not visit.is_due_by_km())
+
+    // A train that's stood down would stay so after the plan, if its visit were put off.
+    is_stood_down = day - 1 > visit.limits.day
+    is_fixed = is_stood_down or (is_unseen and (day < fallback or not visit.is_due_by_km()))
     deadline = if is_fixed { day } else { leeway[at] }
     bookings.push(Booking { visit, day, fallback, deadline, stake })
   }

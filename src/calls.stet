@@ -7,6 +7,9 @@ import ./forecast { Visit }
 import ./outlook { Outlook }
 import ./tracker { Tracker }
 
+// A visit gains too little to be called while more than this share of its cycle is left.
+const most_left = 0.8
+
 pub data Call { train: Size, inspection: InspectionId }
 
 // Each train's next visits, as of one morning. Those that are `booked` come with their day, and
@@ -70,7 +73,7 @@ fn Morning.add(
     if open.min_by(booking => booking.day) is some(booking) {
       // Unless the day is firm, it goes by the km that the train has really run.
       @booked.push((if booking.is_firm() { booking.day } else { visit.due }, visit))
-    } else if visit.due < fleet.days.size {
+    } else if visit.due < fleet.days.size and F64(visit.due - @day) <= most_left * visit.cycle {
       @others.push(visit)
     }
   }
@@ -97,8 +100,17 @@ fn Morning.call_booked(edit self, fleet: Fleet) -> List<Call> {
 fn Morning.is_in_the_way(self, fleet: Fleet, visit: Visit) -> Bool {
   var after = copy @capacity
   after.book(visit.train, @day, visit.length, :end)
-  @latest_starts(fleet, after).count(start => start is none)
-    > @latest_starts(fleet, @capacity).count(start => start is none)
+  (starts, starts_after) = (@latest_starts(fleet, @capacity), @latest_starts(fleet, after))
+
+  // Waiting can't help an inspection that would run out during the visit even if it were just done.
+  var lost = 0
+  for at, other in @others {
+    if other.cycle <= F64(visit.length) { continue }
+    if starts_after[at] is none { lost += 1 }
+    if starts[at] is none { lost -= 1 }
+  }
+
+  lost > 0
 }
 
 fn Morning.call_others(edit self, fleet: Fleet) -> List<Call> {

@@ -3,8 +3,9 @@
 import ./fleet { Fleet }
 import ./workload { Workload }
 
-// From the day `from`, a train spends this `share` of its days on visits that have no dates.
-pub data Chore { train: Size, from: Size, share: F64 }
+// From the day `from`, a train has visits with no dates, of `length` days in every `period`.
+// They're given this `share` of its days, which has a margin.
+pub data Chore { train: Size, from: Size, length: F64, period: F64, share: F64 }
 
 // Other chores only stand for the repeats of a visit that has a date.
 pub fn Chore.is_frequent(self) -> Bool { @from == 0 }
@@ -18,9 +19,17 @@ const weeks_of_chores_put_forward = 2.0
 // Less time than this is a rounding error.
 const no_time = 0.000001
 
-// How many more of the `members` can be in the workshop on each day, and how much of that `time`
-// the chores leave.
-data Room { members: List<Bool>, places: List<Int>, time: List<F64> }
+// How many of the `members` can be in the workshop on each day, how many of those places are
+// `free`, and how much `time` the chores leave in them. The frequent chores need `round` places in
+// any `period` days.
+data Room {
+  members: List<Bool>,
+  places: List<Int>,
+  free: List<Int>,
+  time: List<F64>,
+  period: Size,
+  round: F64,
+}
 
 pub type Capacity { bays: Room, pools: List<Room> }
 
@@ -73,7 +82,7 @@ fn Room.new(members: [Bool], places: [Int], chores: [Chore]) -> Room {
   for week in reverse 0..places.size.ceil_div(7) {
     (start, end) = (7 * week, min(7 * week + 7, places.size))
     var work = 0.0
-    for Chore { train, from, share } in chores {
+    for Chore { train, from, share, .. } in chores {
       if members[train] and from < end { work += share * F64(end - max(from, start)) }
     }
 
@@ -85,13 +94,41 @@ fn Room.new(members: [Bool], places: [Int], chores: [Chore]) -> Room {
     }
   }
 
-  Room { members, places, time }
+  frequent = chores.filter(chore => members[chore.train] and chore.is_frequent())
+  period = frequent.min_by(chore => chore.period)?.period.floor() else 0.0
+  round = frequent.sum(chore => chore.length * period / chore.period)
+  Room { members, places, free: places, time, period: period.to_int_clamped(0, places.size), round }
 }
 
 // A visit has to wait until the chores that its neighbor displaced have been done.
 fn Room.fits(self, start: Size, length: Size, toward: Toward) -> Bool {
   @time[edge(start, length, toward)] > no_time
-    and @places[start..start + length].all(places => places > 0)
+    and @free[start..start + length].all(free => free > 0)
+    and not @starves_chores(start, start + length)
+}
+
+// Whether a visit and the others near it would keep some train from its chore for a whole period.
+// A visit that does that by itself can't be helped.
+fn Room.starves_chores(self, start: Size, end: Size) -> Bool {
+  if @period == 0 { return false }
+  first = max(start - @period + 1, 0)
+  var left = 0, booked = 0
+  for day in first..min(end + @period - 1, @free.size) {
+    (left, booked) = (left + @left_on(day, start, end), booked + @places[day] - @free[day])
+    gone = day - @period
+    if gone >= first {
+      (left, booked) = (left - @left_on(gone, start, end), booked - @places[gone] + @free[gone])
+    }
+
+    if gone >= first - 1 and booked > 0 and F64(left) + no_time < @round { return true }
+  }
+
+  false
+}
+
+// The places that would be free on `day`, with one more visit on the days `start..end`.
+fn Room.left_on(self, day: Size, start: Size, end: Size) -> Int {
+  max(@free[day] - if start <= day < end { 1 } else { 0 }, 0)
 }
 
 // The chores that a visit displaces take the time that's free just beyond it.
@@ -99,8 +136,8 @@ fn Room.book(edit self, start: Size, length: Size, toward: Toward) {
   var owed = 0.0, day = edge(start, length, toward)
   while start <= day < start + length or (owed > no_time and 0 <= day < @time.size) {
     if start <= day < start + length {
-      if @places[day] > 0 { owed += 1.0 }
-      @places[day] -= 1
+      if @free[day] > 0 { owed += 1.0 }
+      @free[day] -= 1
     }
 
     taken = min(owed, @time[day])

@@ -25,6 +25,7 @@ pub data Visit {
   earliest: Size,
   due: Size,
   limits: Due,
+  cycle: F64,
   can_be_spared: Bool,
   is_first: Bool = true,
 }
@@ -45,8 +46,9 @@ pub fn Visit.new(
   }
 
   length = fleet.inspections[inspection].workshop_days
+  cycle = workload.cycle(train, fleet.inspections[inspection])
   can_be_spared = workload.can_spare(train, length)
-  Visit { train, inspection, length, earliest, due, limits, can_be_spared }
+  Visit { train, inspection, length, earliest, due, limits, cycle, can_be_spared }
 }
 
 pub fn Visit.is_due_by_km(self) -> Bool { @due <= @limits.day }
@@ -166,11 +168,9 @@ fn chores_of(
       (from, length) = (dated_until[train][id], F64(inspection.workshop_days))
       cycle = workload.cycle(train, inspection)
       if is_in_service and F64(from) + length + cycle < F64(fleet.year_days()) {
-        chores.push(Chore {
-          train,
-          from,
-          share: length * (1.0 + F64(margin_percent) / 100.0) / (length + cycle),
-        })
+        period = length + cycle
+        share = (1.0 + F64(margin_percent) / 100.0) * length / period
+        chores.push(Chore { train, from, length, period, share })
       }
     }
   }

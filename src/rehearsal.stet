@@ -5,8 +5,7 @@ import ./fleet { Fleet }
 import ./forecast { Forecast, Visit }
 import ./workload { Run, Workload }
 
-// A real plan can't steer as freely, so each run counts for this share more than it is. A train
-// with chores is less free again, and adds twice their share.
+// A real plan can't steer as freely, so each run counts for this share more than it is.
 const extra_wear = 0.03
 
 // A train that owes a day of chores is the first to rest, and one that owes this much has to.
@@ -113,10 +112,9 @@ fn run_day(fleet: Fleet, workload: Workload, edit runners: [Runner], day: Size) 
   var has_run = List.filled(runners.size, false)
   for duty in workload.duties {
     if not duty.weekdays.has(fleet.weekday(day)) { continue }
-    if idle.find_where(train => duty.suits[train] and runners[train].can_run(day, duty.km))
-        is some(at) {
+    if idle.find_where(train => runners[train].can_run(workload, day, duty)) is some(at) {
       train = idle.remove(at)
-      runners[train].run(day, duty)
+      runners[train].run(workload, day, duty)
       has_run[train] = true
     } else {
       uncovered += 1
@@ -153,16 +151,21 @@ fn Runner.pace(self, day: Size) -> F64 {
   pace
 }
 
-fn Runner.can_run(self, day: Size, km: Int) -> Bool {
-  @legs.all(leg => not leg.has(day) or @wear(km) <= leg.km)
+fn Runner.can_run(self, workload: Workload, day: Size, duty: Run) -> Bool {
+  duty.suits[@train] and @legs.all(leg => not leg.has(day) or @wear(workload, day, duty) <= leg.km)
 }
 
-fn Runner.run(edit self, day: Size, duty: Run) {
+fn Runner.run(edit self, workload: Workload, day: Size, duty: Run) {
   @km += duty.duty_km
-  wear = @wear(duty.km)
+  wear = @wear(workload, day, duty)
   for edit leg in @legs {
     if leg.has(day) { leg.km -= wear }
   }
 }
 
-fn Runner.wear(self, km: Int) -> F64 { F64(km) * (1.0 + extra_wear + 2.0 * @chores) }
+// A train with chores has to be steered for those too. So it's less free again, and can't count on
+// getting shorter duties than usual.
+fn Runner.wear(self, workload: Workload, day: Size, duty: Run) -> F64 {
+  km = if @chores > 0.0 { max(F64(duty.km), workload.daily_km[@train][day]) } else { F64(duty.km) }
+  km * (1.0 + extra_wear + 2.0 * @chores)
+}

@@ -225,3 +225,19 @@ test "the empty runs back from one-way duties bring a queue nearer" {
   world = depot([overhaul], List.filled(4, unit_for(overhaul, km: 48_000)), jobs, [(0, 1)])
   expect outcomes(world, 4, 2000).all(outcome => not outcome.has_shortfall())
 }
+
+test "overhauls that outlast a light limit leave a bay open for it" {
+  set_time_limit(120s)
+  heavy = Check { km: none, days: 730, length: 20 }
+  world = depot([heavy], List.filled(5, unit_for(heavy, due: 90)), loops(2), [(0, 2)])
+  expect outcomes(with_light_check(world, 14), 4, 2000).all(outcome => not outcome.has_shortfall())
+}
+
+test "with one bay such overhauls stand other trains down, but are all done in time" {
+  set_time_limit(120s)
+  heavy = Check { km: none, days: 730, length: 20 }
+  world = depot([heavy], List.filled(4, unit_for(heavy, due: 100)), loops(3), [(0, 1)])
+  for outcome in outcomes(with_light_check(world, 14), 5, 2000) {
+    expect outcome.stand_downs.all(spell => spell.inspection == 1)
+  }
+}
