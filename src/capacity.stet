@@ -41,9 +41,10 @@ pub table Toward | step: Int {
 
 // All that's booked at first is the visits that began before the month.
 pub fn Capacity.new(fleet: Fleet, workload: Workload, chores: [Chore]) -> Capacity {
-  bays = fleet.year_bays
+  // Bays beyond one for each train are of no use.
+  bays = fleet.year_bays.map(count => min(Int(count), fleet.trains.size))
   var capacity = Capacity {
-    bays: Room(fleet.trains.map(_ => true), bays.map(count => Int(count)), chores),
+    bays: Room(fleet.trains.map(_ => true), bays, chores),
     pools: workload.pools.map(pool => {
       Room(
         pool.members,

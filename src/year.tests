@@ -241,3 +241,9 @@ test "with one bay such overhauls stand other trains down, but are all done in t
     expect outcome.stand_downs.all(spell => spell.inspection == 1)
   }
 }
+
+test "the workshop may have any number of bays" {
+  heavy = Check { km: none, days: 730, length: 3 }
+  world = depot([heavy], [unit_for(heavy, due: 20)], [], [(0, Int.max_value())])
+  expect not outcomes(with_light_check(world, 14), 1)[0].has_shortfall()
+}
