@@ -11,8 +11,9 @@ pub data Booking { visit: Visit, day: Size, fallback: Size, deadline: Size?, sta
 
 pub fn all_in(fleet: Fleet, forecast: Forecast, starts: [Size], stake: Stake) -> List<Booking> {
   end = fleet.days.size
-  fallbacks = forecast.held_until(fleet.year_days())
+  fallbacks = forecast.when_due()
   leeway = forecast.leeway(starts, end)
+  needs_steering = forecast.needs_steering(starts)
 
   // The plan can't see a queue that reaches from its own days to later ones.
   is_unseen = any at, visit in forecast.visits {
@@ -24,9 +25,14 @@ pub fn all_in(fleet: Fleet, forecast: Forecast, starts: [Size], stake: Stake) ->
     (day, fallback) = (starts[at], fallbacks[at])
     if day >= end { continue }
 
-    // A train that's stood down would stay so after the plan, if its visit were put off.
-    is_stood_down = day - 1 > visit.limits.day
-    is_fixed = is_stood_down or (is_unseen and (day < fallback or not visit.is_due_by_km()))
+    is_fixed = if visit.is_due_by_km() {
+      // A train that's back late isn't there to let the others rest.
+      needs_steering or (is_unseen and day < fallback)
+    } else {
+      // A train that's stood down would stay so after the plan, if its visit were put off.
+      is_unseen or day - 1 > visit.limits.day
+    }
+
     deadline = if is_fixed { day } else { leeway[at] }
     bookings.push(Booking { visit, day, fallback, deadline, stake })
   }

@@ -13,11 +13,13 @@ const usual_margin = 14
 const widest_margin = 40
 const margin_step = 2
 
+// How much sooner than its share of the duties says a train may be taken to run out of km.
 const days_of_hurry = 28
 
 // `due` is the first day on which the train can't work without this visit, and `limits` has the km
 // that it can run until then and its last day in date. The visit can't start before `earliest`,
-// which follows the train's previous one for that inspection unless this `is_first`.
+// which follows the train's previous one for that inspection unless this `is_first`. The train
+// works for `cycle` days between such visits.
 pub data Visit {
   train: Size,
   inspection: InspectionId,
@@ -67,9 +69,8 @@ pub fn Visit.fits(
 }
 
 // `visits` is in the order in which they'd end if none were moved. They have to fit around the
-// `settled` visits, which have their first days already. The other lists have the last
-// day on which each can start if none is to be late: with a bay alone, and with a train to stand in
-// as well.
+// `settled` visits, which have their first days already. `last_bays` has the last day on which each
+// can start if none is to be late, and `last_chances` the same if each needs a stand-in as well.
 pub type Forecast {
   pub readonly visits: List<Visit>,
   pub readonly chores: List<Chore>,
@@ -161,17 +162,22 @@ fn chores_of(
   visits: [Visit],
   margin_percent: Int,
 ) -> List<Chore> {
-  var dated_until = fleet.trains.map(_ => fleet.inspections.map(_ => 0)), chores = List<Chore>()
-  for visit in visits { dated_until[visit.train][visit.inspection] = visit.due + 1 }
+  var firsts = fleet.trains.map(_ => fleet.inspections.map(_ => 0)), chores = List<Chore>()
+  for visit in visits {
+    next_due = F64(visit.due + 1) + visit.cycle
+    firsts[visit.train][visit.inspection] = next_due.to_int_clamped(0, fleet.year_days())
+  }
+
   for train, is_in_service in workload.in_service {
     for id, inspection in fleet.inspections {
-      (from, length) = (dated_until[train][id], F64(inspection.workshop_days))
-      cycle = workload.cycle(train, inspection)
-      if is_in_service and F64(from) + length + cycle < F64(fleet.year_days()) {
-        period = length + cycle
-        share = (1.0 + F64(margin_percent) / 100.0) * length / period
-        chores.push(Chore { train, from, length, period, share })
+      (from, length) = (firsts[train][id], F64(inspection.workshop_days))
+      period = length + workload.cycle(train, inspection)
+      if not is_in_service or from == fleet.year_days() or period > F64(fleet.year_days()) {
+        continue
       }
+
+      share = (1.0 + F64(margin_percent) / 100.0) * length / period
+      chores.push(Chore { train, from, length, period, share })
     }
   }
 
@@ -212,32 +218,52 @@ pub fn Forecast.all_fit(self) -> Bool { @lead() is not none }
 
 // Each visit is as late as it can be with none waiting. If they don't all fit, they begin at once.
 pub fn Forecast.just_in_time(self) -> List<Size> {
-  if @all_fit() { @last_chances.filter_map(start => start) } else { @held_until(0) }
+  if @all_fit() { return @last_chances.filter_map(start => start) }
+  @queue(at => @release(at, 0), at => @last_bay(at, 0))
 }
 
-// No visit is brought forward to before the day `hold`, so the queue may run late. The trains
-// that then do more of the work run out sooner, so from `hurry_from` those visits are offered
-// early.
-pub fn Forecast.held_until(self, hold: Size, hurry_from: Size? = none) -> List<Size> {
+// No visit is brought forward to before the day `hold`, so the queue may run late, and a train
+// that's short of km waits for a stand-in. The others then do more of the work and run out sooner,
+// so from the day `hurry_from` they're offered their visits early.
+pub fn Forecast.held_until(self, hold: Size, hurry_from: Size) -> List<Size> {
   all_fit = @all_fit()
+  @queue(
+    at => {
+      (visit, release) = (@visits[at], @release(at, hold))
+      if not visit.is_due_by_km() or visit.due == @year_days { return release }
+      min(release, max(max(hurry_from, visit.earliest), release - days_of_hurry))
+    },
+    at => {
+      visit = @visits[at]
+      if all_fit or visit.is_due_by_km() {
+        min(visit.limits.day, @year_days) + 1
+      } else {
+        @last_bay(at, hold)
+      }
+    },
+  )
+}
+
+// No visit is brought forward at all.
+pub fn Forecast.when_due(self) -> List<Size> { @held_until(@year_days, hurry_from: @year_days) }
+
+fn Forecast.release(self, at: Size, hold: Size) -> Size {
+  min(max(@last_chances[at] else @visits[at].earliest, hold), @visits[at].due)
+}
+
+fn Forecast.last_bay(self, at: Size, hold: Size) -> Size {
+  min(max(@last_bays[at] else @visits[at].earliest, hold), @visits[at].due)
+}
+
+// Gives each visit in turn the first day that has room, from its `release`. From the day when it
+// `must_go`, it does without a stand-in.
+fn Forecast.queue(self, release: fn(Size) -> Size, must_go: fn(Size) -> Int) -> List<Size> {
   var capacity = copy @capacity, starts = List.filled(@visits.size, @year_days)
   for at in List.filled_by(@visits.size, at => at).sorted_by(at => @last_chances[at] else -1) {
-    Visit { train, length, earliest, due, limits, .. } = @visits[at]
-    var release = min(max(@last_chances[at] else earliest, hold), due)
-    if hurry_from is some(from) and @visits[at].is_due_by_km() and due < @year_days {
-      release = min(release, max(max(from, earliest), release - days_of_hurry))
-    }
-
-    // From this day the train goes in even if that leaves a duty uncovered.
-    must_go = if all_fit {
-      limits.day
-    } else {
-      min(max(@last_bays[at] else earliest, hold), due) - 1
-    }
-
-    for start in release..@year_days {
-      if @visits[at].fits(capacity, start, :end, needs_stand_in: start <= must_go) {
-        capacity.book(train, start, length, :end)
+    visit = @visits[at]
+    for start in release(at)..@year_days {
+      if visit.fits(capacity, start, :end, needs_stand_in: start < must_go(at)) {
+        capacity.book(visit.train, start, visit.length, :end)
         starts[at] = start
         break
       }
@@ -245,6 +271,11 @@ pub fn Forecast.held_until(self, hold: Size, hurry_from: Size? = none) -> List<S
   }
 
   starts
+}
+
+// Whether some train has to last longer than its share of the duties would allow.
+pub fn Forecast.needs_steering(self, starts: [Size]) -> Bool {
+  any at, visit in @visits { visit.is_due_by_km() and starts[at] > visit.due }
 }
 
 // A plan can put a visit off by resting its train. For each that it could, this gives the last day

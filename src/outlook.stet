@@ -11,8 +11,7 @@ import ./workload { Workload }
 // An inspection is rare if trains work for more days than this between visits.
 const rare_cycle = 120.0
 
-// The lists have an entry for each train. One that has to last longer than its share of the duties
-// would allow has `most_km` for the month.
+// The lists have an entry for each train. One that has to save its km has `most_km` for the month.
 pub type Outlook {
   pub readonly workload: Workload,
   pub readonly bookings: List<List<Booking>>,
@@ -67,12 +66,14 @@ fn Outlook.needs_all(self, fleet: Fleet, bookings: [Booking], cycle: F64) -> Boo
   bookings.any(booking => booking.is_hidden(fleet)) or (is_by_date and not @has_bookings())
 }
 
-// Holds the trains whose visits are put off to the km that they ran in the rehearsal.
+// All the trains that are waiting for a visit are held to what the rehearsal allowed them, so that
+// none takes another's rest.
 fn Outlook.ration(edit self, fleet: Fleet, workload: Workload, forecast: Forecast, starts: [Size]) {
-  month_km = Rehearsal(fleet, workload, forecast.chores, forecast.with_starts(starts)).month_km
+  if not forecast.needs_steering(starts) { return }
+  allowed = Rehearsal.of(fleet, workload, forecast, starts).month_km
   for at, visit in forecast.visits {
-    if visit.is_due_by_km() and starts[at] > max(visit.due, fleet.month_days) {
-      @most_km[visit.train] = month_km[visit.train]
+    if visit.is_due_by_km() and visit.due < fleet.year_days() and starts[at] > fleet.month_days {
+      @most_km[visit.train] = allowed[visit.train]
     }
   }
 }

@@ -11,7 +11,11 @@ const extra_wear = 0.03
 // A train that owes a day of chores is the first to rest, and one that owes this much has to.
 const most_chores_owed = 1.5
 
-// `month_km` has the km of each train's duties in the month.
+// Stands for the km that are left where there's no distance limit.
+const longest_limit = 1_000_000_000
+
+// `month_km` has the km of each train's duties in the month, and any more that it could have
+// run and still lasted.
 pub data Rehearsal { overdue_days: Int, uncovered: Int, month_km: List<Int> }
 
 // The days from `from` until a visit starts, and what the train has left for them.
@@ -22,29 +26,29 @@ data Runner { train: Size, legs: List<Leg> = [], chores: F64 = 0.0, owed: F64 = 
 
 // Puts the visits off for as long as steering keeps that from costing a limit or a duty.
 pub fn latest_timetable(fleet: Fleet, workload: Workload, forecast: Forecast) -> List<Size> {
+  end = fleet.days.size
   var starts = forecast.just_in_time()
-  if forecast.all_fit() and not forecast.visits.any(visit => visit.is_due_by_km()) { return starts }
-  if every at, visit in forecast.visits { starts[at] >= min(visit.due, fleet.days.size) } {
-    return starts
-  }
+  is_none_early = every at, visit in forecast.visits { starts[at] >= min(visit.due, end) }
 
   // If there's a way to do the year's work with no loss, no other will do.
-  standard = if forecast.all_fit() {
-    Rehearsal(fleet, workload, [], [])
-  } else {
-    Rehearsal(fleet, workload, forecast.chores, forecast.with_starts(starts))
+  var standard = Rehearsal(fleet, workload, [], [])
+  if not forecast.all_fit() {
+    patient = forecast.held_until(0, hurry_from: end)
+    standard = Rehearsal.of(fleet, workload, forecast, starts)
+    trial = Rehearsal.of(fleet, workload, forecast, patient)
+    if trial.meets(standard) { (starts, standard) = (patient, trial) }
+  } else if is_none_early or not forecast.visits.any(visit => visit.is_due_by_km()) {
+    return starts
+  } else if forecast.chores.any(chore => chore.is_frequent()) {
+    // A plan that has to steer for chores as well can't be relied on to shorten a queue.
+    lazy = forecast.when_due()
+    return if Rehearsal.of(fleet, workload, forecast, lazy).meets(standard) { lazy } else { starts }
   }
 
-  // A plan that has to steer for chores as well can't be relied on to shorten a queue.
-  if forecast.all_fit() and forecast.chores.any(chore => chore.is_frequent()) {
-    lazy = forecast.held_until(fleet.year_days())
-    return if standard.is_met_by(fleet, workload, forecast, lazy) { lazy } else { starts }
-  }
-
-  var safe = 0, unsafe = fleet.days.size + 1, hold = fleet.days.size
+  var safe = 0, unsafe = end + 1, hold = end
   while hold > safe {
-    held = forecast.held_until(hold, hurry_from: fleet.days.size)
-    if standard.is_met_by(fleet, workload, forecast, held) {
+    held = forecast.held_until(hold, hurry_from: end)
+    if Rehearsal.of(fleet, workload, forecast, held).meets(standard) {
       (starts, safe) = (held, hold)
     } else {
       unsafe = hold
@@ -56,18 +60,20 @@ pub fn latest_timetable(fleet: Fleet, workload: Workload, forecast: Forecast) ->
   starts
 }
 
-fn Rehearsal.is_met_by(
-  self,
+fn Rehearsal.meets(self, standard: Rehearsal) -> Bool {
+  @overdue_days <= standard.overdue_days and @uncovered <= standard.uncovered
+}
+
+pub fn Rehearsal.of(
   fleet: Fleet,
   workload: Workload,
   forecast: Forecast,
   starts: [Size],
-) -> Bool {
-  trial = Rehearsal(fleet, workload, forecast.chores, forecast.with_starts(starts))
-  trial.overdue_days <= @overdue_days and trial.uncovered <= @uncovered
+) -> Rehearsal {
+  Rehearsal(fleet, workload, forecast.chores, forecast.with_starts(starts))
 }
 
-pub fn Rehearsal.new(
+fn Rehearsal.new(
   fleet: Fleet,
   workload: Workload,
   chores: [Chore],
@@ -93,6 +99,11 @@ pub fn Rehearsal.new(
     if day == fleet.month_days { rehearsal.month_km = runners.map(runner => runner.km) }
     rehearsal.overdue_days += runners.count(runner => runner.is_overdue(day))
     rehearsal.uncovered += run_day(fleet, workload, edit runners, day)
+  }
+
+  for runner in runners {
+    spare_km = runner.legs.min_by(leg => leg.km)?.km else 0.0
+    rehearsal.month_km[runner.train] += spare_km.to_int_clamped(0, longest_limit)
   }
 
   rehearsal

@@ -116,7 +116,11 @@ test "if some timetable gets a fleet through the year with no shortfall, its pla
   set_time_limit(120s)
   var rng = random.new(seed)
   (world, months) = feasible_world(edit rng)
-  expect outcomes(world, months, 100).all(outcome => not outcome.has_shortfall())
+
+  // This is only promised at the default effort, but nearly every fleet needs far less.
+  expect [2000, 50_000].any(tries => {
+    outcomes(world, months, tries).all(outcome => not outcome.has_shortfall())
+  })
 }
 
 test "with a bay and a stand-in whenever it's due, no train goes in early" (seed: u32) {
@@ -246,4 +250,34 @@ test "the workshop may have any number of bays" {
   heavy = Check { km: none, days: 730, length: 3 }
   world = depot([heavy], [unit_for(heavy, due: 20)], [], [(0, Int.max_value())])
   expect not outcomes(with_light_check(world, 14), 1)[0].has_shortfall()
+}
+
+test "a train waits for a stand-in after a closure, where it can be rested until then" {
+  set_time_limit(120s)
+  overhaul = Check { km: 900_000, days: none, length: 12 }
+  units = [83, 78, 78, 90, 79].map(days => unit_for(overhaul, km: 1000 * days))
+  world = depot([overhaul], units, loops(4), [(0, 2), (87, 0), (120, 2)])
+  expect outcomes(world, 6, 5000).all(outcome => not outcome.has_shortfall())
+}
+
+test "a train goes without its visit before a closure, where the others can cover for it" {
+  set_time_limit(120s)
+  overhaul = Check { km: 900_000, days: none, length: 14 }
+  units = [122, 84, 99, 101, 98, 106].map(days => unit_for(overhaul, km: 1000 * days))
+  world = depot([overhaul], units, loops(5), [(0, 3), (112, 0), (161, 3)])
+  expect outcomes(world, 7, 5000).all(outcome => not outcome.has_shortfall())
+}
+
+test "a visit isn't moved for next year's, which are far behind it" {
+  rule = Check { km: none, days: 281, length: 10 }
+  world = depot([rule], [10, 20, 30].map(due => unit_for(rule, due: due)), loops(2), [(0, 1)])
+  expect Outlook(world.sample().fleet()).bookings.all(own => own[0].day == own[0].visit.due)
+}
+
+test "no train takes the rest that another needs to last until its turn" {
+  set_time_limit(120s)
+  overhaul = Check { km: 900_000, days: none, length: 14 }
+  units = [68, 44, 52].map(days => unit_for(overhaul, km: 1000 * days))
+  world = depot([overhaul], units, loops(2), [(0, 1), (68, 0), (83, 1)])
+  expect outcomes(world, 4, 5000).all(outcome => not outcome.has_shortfall())
 }
