@@ -1,5 +1,6 @@
 #!/bin/sh
-# Runs the built program, $PROGRAM, on a national fleet, and then on the largest numbers it accepts.
+# Runs the built program, $PROGRAM, on a national fleet, with and without a queue ahead,
+# and then on the largest numbers it accepts.
 set -eu
 
 # 400 trains share 350 duties, which go in pairs between the workshop and six cities.
@@ -28,6 +29,13 @@ awk 'BEGIN {
 }'
 "$PROGRAM" . 2027-02 --effort 10 > plan || { head -20 plan; exit 1; }
 grep -q '^Plan for 2027-02: 9800 of 9800 duties covered' plan
+
+# The whole fleet falls due for an overhaul in the autumn, so its queue has to begin now.
+echo 'C,900000,,5' >> inspections.csv
+awk 'BEGIN { for (i = 0; i < 400; i++) printf "T%d,C,660000,2026-01-01\n", i }' >> counters.csv
+printf 'station,from,bays\nW,2027-01-01,50\n' > workshop.csv
+"$PROGRAM" . 2027-02 --effort 25 > plan || { head -20 plan; exit 1; }
+grep -q '^C  *[1-9]' plan
 
 # One duty uses up the whole limit, and a visit takes a year.
 most=1000000000
