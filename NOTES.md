@@ -1,10 +1,7 @@
 # Notes
 
 ## Open questions
-- **How far past the month should the plan look?** It sees 14 days, or the longest visit if that's
-  more, so a longer queue can swamp the next month with no warning. If ten trains fall due on
-  16 March for five days each in one bay, February's plan leaves the bay empty, and March's stands six
-  down. It could look as far as the whole fleet takes to get through the workshop, but would be slower.
+None.
 
 ## Rules that must always hold
 1. Each duty gets one train of a class that suits it, or is reported as uncovered.
@@ -33,9 +30,14 @@
   While it waits for a long inspection, it isn't given others just to keep it in a bay. So those may
   fall overdue too, and wait their turn.
 - A late visit shows negative unused km or days, and adds nothing to the total of unused mileage.
-- The plan looks at least 14 days past the month, with the same duties, to leave room for what falls
-  due then. Those days aren't printed, but they can cause a visit, an empty run or an uncovered duty.
+- The plan allows for whatever falls due in the 366 days after the month, with the same duties and the
+  bays that workshop.csv gives. Those days aren't printed and don't affect the exit code, but they can
+  cause a visit, an empty run or an uncovered duty in the month.
+- A visit is brought forward only for a queue or a loss of bays, and only as far as the estimate needs.
+  A train that's short of km may instead be rested, or wait for a bay while others cover its duties.
+- If the year's visits can't all fit, the queue begins at once, with those that are due first.
 - A duty that's too long for any train is reported as uncovered, and sends no train to the workshop.
+- A warning about a class is printed once the whole input has been accepted, and before the plan.
 - Spaces and tabs around a cell are ignored. Any white space separates the words of a list, but a name
   that begins or ends with another kind, such as a line break or a no-break space, is refused.
 - The same files, month and effort always give the same plan.

@@ -29,6 +29,29 @@ down, try more effort.
 The exit code is 0 for a full plan, 1 if the plan has an uncovered duty or a train stood down, 2 for
 bad input, and 3 if the output couldn't be written.
 
+## How far it sees
+
+The plan sees a year past the end of the month, and brings visits forward if a queue or a closure in
+that year would otherwise stand trains down or leave duties uncovered.
+
+**Planned in full,** train by train, are the month and the 14 days after it, or as many as the longest
+visit lasts. The report and the exit code concern only the month.
+
+**The rest of the year is only estimated,** afresh for each month:
+- Dates of calendar limits, and each day's bays, are exact. The duties are taken to stay the same.
+- When a train runs out of km is estimated from its share of the duties that suit it, and of the empty
+  runs that one-way duties need. A rough rehearsal, which ignores where trains are, then finds how
+  long steering can put a queue off.
+- Each train's next visit gets a date, with a bay and a train of a suitable class to stand in.
+  Shorter inspections and later repeats only get a share of the bays and the spare trains.
+- The estimate keeps a margin, so a queue may begin sooner than the best plan would. Where it shares
+  the workshop with shorter inspections, visits may come about a quarter earlier than they have to,
+  and up to twice as early if the workshop is nearly full. A fleet with almost no slack can still
+  lose a few duties.
+
+Twenty trains with 18 daily duties and two bays, all 180,000 km from a ten-day overhaul, get through
+with every duty covered and about 450,000 km unused. [slow/queues.sh](slow/queues.sh) plans them.
+
 ## The input
 
 The folder holds six CSV files, as [example/](example) does.
@@ -90,6 +113,10 @@ The finished plan also still goes through the check of the rules.
   needless visits or let every train stand idle past its date would satisfy the proofs.
 - That the planner works to avoid every day of a stand-down, and gains nothing by a visit that's
   months early.
+- All that it does for the year ahead. No rule rests on that estimate, so a wrong one can only make
+  the plan worse, or stop the program at one of the checks above. The tests plan month after month
+  for generated fleets that are known to have a timetable with no shortfall.
+- The warnings about classes, and the refusal of a duty's name that would print as something else.
 
 The tests replay the printed plans of generated fleets against the spec, without using the program's
 own counting. The fleets have railways with a choice of routes, and any month. The replay checks
