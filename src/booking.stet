@@ -35,6 +35,19 @@ pub fn all_in(fleet: Fleet, forecast: Forecast, starts: [Size], stake: Stake) ->
 
     deadline = if is_fixed { day } else { leeway[at] }
     bookings.push(Booking { visit, day, fallback, deadline, stake })
+
+    var later = visit.length
+    for follower in reverse visit.followers {
+      later -= follower.length
+      if day + later >= end { continue }
+      bookings.push(Booking {
+        visit: follower,
+        day: day + later,
+        fallback: fallback + later,
+        deadline: deadline.map(last => last + later),
+        stake,
+      })
+    }
   }
 
   bookings

@@ -72,7 +72,9 @@ fn Morning.add(
 
     if open.min_by(booking => booking.day) is some(booking) {
       // Unless the day is firm, it goes by the km that the train has really run.
-      @booked.push((if booking.is_firm() { booking.day } else { visit.due }, visit))
+      @booked.push(
+        (if booking.is_firm() or not visit.is_due_by_km() { booking.day } else { visit.due }, visit)
+      )
     } else if visit.due < fleet.days.size and F64(visit.due - @day) <= most_left * visit.cycle {
       @others.push(visit)
     }

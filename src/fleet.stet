@@ -60,7 +60,7 @@ pub data Duty {
 pub data Day { date: time.Date, bays: BayCount, duties: List<DutyId> }
 
 // `days` goes on past the month's `month_days`, so that the plan looks ahead. `year_bays` has the
-// bays for each of `year_days`, and for as long after them as a visit can last.
+// bays for each of `year_days`, and for as long after them as one visit of each kind takes.
 pub data Fleet {
   network: Network,
   inspections: List<Inspection>,

@@ -19,7 +19,8 @@ const days_of_hurry = 28
 // `due` is the first day on which the train can't work without this visit, and `limits` has the km
 // that it can run until then and its last day in date. The visit can't start before `earliest`,
 // which follows the train's previous one for that inspection unless this `is_first`. The train
-// works for `cycle` days between such visits.
+// works for `cycle` days between such visits. It stays in its bay for any `followers`, whose days
+// are part of `length`.
 pub data Visit {
   train: Size,
   inspection: InspectionId,
@@ -30,6 +31,7 @@ pub data Visit {
   cycle: F64,
   can_be_spared: Bool,
   is_first: Bool = true,
+  followers: List<Visit> = [],
 }
 
 pub fn Visit.new(
@@ -90,7 +92,7 @@ pub fn Forecast.new(
   var visits = List<Visit>()
   for train, is_in_service in workload.in_service {
     if not is_in_service { continue }
-    for id in inspections { visits.append(visits_of(fleet, workload, train, id)) }
+    visits.append(joined(inspections.flat_map(id => visits_of(fleet, workload, train, id))))
   }
 
   visits.sort_by(visit => (visit.due + visit.length, visit.earliest, visit.limits.km))
@@ -154,6 +156,25 @@ fn visits_of(fleet: Fleet, workload: Workload, train: Size, id: InspectionId) ->
   visits
 }
 
+// A date may pass while the train is in a bay for something else, so visits that would overlap are
+// made back to back, and neither is brought forward for the other.
+fn joined(own: [Visit]) -> List<Visit> {
+  var visits = List<Visit>()
+  for visit in own.sorted_by(visit => (visit.due, -visit.length)) {
+    if edit visits.last_where(other => not other.is_due_by_km()) is some(last)
+        and not visit.is_due_by_km()
+        and visit.is_first
+        and visit.due < last.due + last.length {
+      last.length += visit.length
+      last.followers.push(visit)
+    } else {
+      visits.push(visit)
+    }
+  }
+
+  visits
+}
+
 // The workshop time that's needed apart from `visits`: for the other inspections, and for any that
 // comes round again within the year.
 fn chores_of(
@@ -163,7 +184,7 @@ fn chores_of(
   margin_percent: Int,
 ) -> List<Chore> {
   var firsts = fleet.trains.map(_ => fleet.inspections.map(_ => 0)), chores = List<Chore>()
-  for visit in visits {
+  for visit in visits + visits.flat_map(visit => visit.followers) {
     next_due = F64(visit.due + 1) + visit.cycle
     firsts[visit.train][visit.inspection] = next_due.to_int_clamped(0, fleet.year_days())
   }

@@ -49,9 +49,13 @@ pub fn read_fleet(source: Sheets, month: time.YearMonth) -> Fleet {
 
   // Every visit that begins in the month has to end within the plan.
   month_days = month.last_day().day
-  var longest_visit = 0
-  for inspection in inspections { longest_visit = max(longest_visit, inspection.workshop_days) }
-  year_bays = List.filled_by(month_days + days_foreseen + longest_visit, day => {
+  var longest_visit = 0, all_visits = 0
+  for inspection in inspections {
+    longest_visit = max(longest_visit, inspection.workshop_days)
+    all_visits += inspection.workshop_days
+  }
+
+  year_bays = List.filled_by(month_days + days_foreseen + all_visits, day => {
     bays_on(day, first_day, bay_changes)
   })
 

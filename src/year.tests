@@ -281,3 +281,10 @@ test "no train takes the rest that another needs to last until its turn" {
   world = depot([overhaul], units, loops(2), [(0, 1), (68, 0), (83, 1)])
   expect outcomes(world, 4, 5000).all(outcome => not outcome.has_shortfall())
 }
+
+test "two inspections that fall due together are made back to back, from their day or a closure" {
+  checks: List<Check> = [365, 730].map(days => Check { km: none, days, length: 10 })
+  unit = Unit { class: "a", at: "W", km: [0, 0], done: [34 - 365, 34 - 730] }
+  expect first_visits(depot(checks, [unit], [], [(0, each(1, 2))])).is_empty()
+  expect first_visits(depot(checks, [unit], [], spring_closure)) == [(0, 8), (0, 18)]
+}
