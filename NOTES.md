@@ -7,22 +7,34 @@ None.
 1. Each duty gets one train of a class that suits it, or is reported as uncovered.
 2. A train starts its day's work where it spent the night.
 3. No train runs past a distance limit or a calendar limit, even empty.
-4. A counter is reset only when its own inspection has been done in full, at the workshop.
-5. The workshop never holds more trains than it has bays that day.
+4. A counter is reset only when its own inspection, or one that includes it, has been done in full,
+   at the workshop.
+5. The workshop never holds more trains than it has bays that day. On no night do checks and the
+   visits that go on into tomorrow together outnumber the bays of the date on which it begins.
 6. No duty or empty run leaves a train with too few kilometres to reach the workshop.
+7. A train is checked only on a night that it spends at the workshop, once at most, and not while
+   its visit goes on into tomorrow.
 
 ## Other rules
 - The plan first keeps trains within their limits, then covers duties, and then saves mileage. So it
   leaves a duty uncovered rather than let a train go overdue. All duties count the same.
 - An empty km counts for more than the unused mileage that it burns, so no train runs just to use it up.
-- Every train needs every inspection, with the same limits whatever its class. An inspection resets
-  only its own counter, so a heavy one doesn't count as a light one too.
+- Every train needs every inspection, with the same limits whatever its class.
+- When an inspection ends, those that it includes, directly or through others, get 0 km and the same
+  date. Until then they keep their values. They get no row as visits, and add no unused mileage.
+- The opening counters are taken as given, even if one is older than an inspection that includes it.
+- A check comes after the day's work and any empty run, which have to be within the old limits. Its
+  `done` is the date on which the night begins. The night before the month is already over.
+- A train that's checked starts the next day at the workshop, since it can't run empty again that night.
+- No check is made that the plan could drop with no loss, in the month or in the days that it allows for.
+- An overdue train is still stood down on the day of its check. It isn't given a visit early just to
+  spend that day in a bay.
 - A train that can't meet a calendar limit is stood down: it doesn't move until it's inspected, the
   plan names it, and the exit code is 1. But the limit may run out while it's in a bay for something else.
 - Empty runs are made in the evening, after the day's work, and one of any length fits.
 - A train may run right up to a distance limit, and all through the day `done` + `limit_days`.
 - A visit takes one bay for whole days, and is for one inspection. A train may leave empty on the
-  evening of its last day.
+  evening of its last day, or stay for a check.
 - A train that begins the month past a limit, or too far from the workshop, isn't bad input. If it's
   at the workshop it waits for a bay, and otherwise it's stood down all month, since nothing is towed.
   One that's only too far has first call on a duty that's a shorter way there than the lines are.
