@@ -16,7 +16,9 @@ const classes: List<Text> = ["a", "b"]
 const weekdays: List<Text> = ["Mon", "Tue", "Wed", "Thu", "Fri", "Sat", "Sun"]
 
 pub data Track { from: Text, to: Text, km: Int }
-pub data Check { km: Int?, days: Int?, length: Int }
+
+// Any inspection. `includes` has just those that its row names.
+pub data Check { km: Int?, days: Int?, length: Int, includes: List<Size> = [] }
 
 // A blank `class` or `weekday` stands for all of them.
 pub data Job { from: Text, to: Text, km: Int, class: Text = "", weekday: Text = "" }
@@ -40,7 +42,7 @@ pub fn World.new(seed: u32) -> World {
   month = time.YearMonth { year: rng.between(2027, 2032), month: rng.between(1, 12) }
   places = stations[..rng.between(2, stations.size)]
   tracks = random_tracks(edit rng, places)
-  checks = List.filled_by(rng.below(4), _ => {
+  var checks = List.filled_by(rng.below(4), _ => {
     limits = rng.below(4)
     Check {
       km: if limits == 0 { none } else { 100 * rng.between(1, 40) },
@@ -65,7 +67,18 @@ pub fn World.new(seed: u32) -> World {
     (first.km[0], first.done[0]) = (0, rng.below(checks[0].length - 1))
   }
 
+  if rng.chance(0.5) { add_includes(edit rng, edit checks) }
   World { month, tracks, checks, jobs, units, bays }
+}
+
+// Each may include those before it in some order of length, which isn't the order of the rows.
+fn add_includes(edit rng: Rng, edit checks: [Check]) {
+  var order = List.filled_by(checks.size, c => Size(c))
+  rng.shuffle(edit order)
+  order.sort_by(c => checks[c].length)
+  for at, c in order {
+    checks[c].includes = order[..at].filter(_ => rng.chance(0.6))
+  }
 }
 
 // A tree joins all the places. The other tracks make shortcuts, detours, twins and loops.
@@ -123,7 +136,12 @@ pub fn World.sample(self) -> Sample {
 
   for (day, bays) in @bays { sample.workshop += "W,{@date(day)},{bays};" }
   for c, rule in @checks {
-    sample.inspections += "{c},{cell(rule.km)},{cell(rule.days)},{rule.length};"
+    sample.inspections += "{c},{cell(rule.km)},{cell(rule.days)},{rule.length}"
+    if @checks.any(other => not other.includes.is_empty()) {
+      sample.inspections += ",{rule.includes.map(other => "{other}").join(" ")}"
+    }
+
+    sample.inspections += ";"
   }
 
   for j, job in @jobs {
@@ -164,6 +182,11 @@ fn World.travel(self, edit unit: Unit, day: Int, km: Int, to: Str) {
     if rule.km is some(limit) { expect unit.km[c] + @km_between(to, "W") <= limit }
     if rule.days is some(limit) { expect day - unit.done[c] <= limit }
   }
+}
+
+fn World.finish(self, edit unit: Unit, c: Size, day: Int) {
+  (unit.km[c], unit.done[c]) = (0, day)
+  for other in @checks[c].includes { @finish(edit unit, other, day) }
 }
 
 fn World.km_between(self, from: Str, to: Str) -> Int {
@@ -232,7 +255,11 @@ fn World.replay(self, printed: Str, u: Size, edit expected: Expected) -> Unit {
       unit.km[c] = 0
     }
 
-    if unit.inside is some(c) and unit.done[c] == day { unit.inside = none }
+    if unit.inside is some(c) and unit.done[c] == day {
+      unit.inside = none
+      @finish(edit unit, c, day)
+    }
+
     runs = empty_runs.filter(run => run.starts_with("{@date(day)} T{u} "))
     expect runs.size == if marked.ends_with(">") { 1 } else { 0 }
     for run in runs {

@@ -11,12 +11,14 @@ pub type Interval = Int where 1 <= it <= 1_000_000_000
 pub type WorkshopDays = Int where 1 <= it <= 366
 pub type BayCount = Int where it >= 0
 
-// At least one of the two limits is given.
+// At least one of the two limits is given. `includes` has the other inspections that this one takes
+// in, directly or through others.
 pub data Inspection {
   name: Text,
   limit_km: Length?,
   limit_days: Interval?,
   workshop_days: WorkshopDays,
+  includes: List<InspectionId>,
 }
 
 // How far a train has run since one inspection, and the day on which that ended.
@@ -116,6 +118,11 @@ pub fn Fleet.possible_duties(self) -> List<Duty> {
     duty.suits.has(true)
       and @inspections.all(inspection => inspection.limit_km is not some(km) or needed <= km)
   })
+}
+
+// Whether finishing the inspection `done` resets the counter of `id`.
+pub fn Fleet.resets(self, done: InspectionId, id: InspectionId) -> Bool {
+  done == id or @inspections[done].includes.has(id)
 }
 
 // The task that has to follow this one, if it's a visit that isn't over.

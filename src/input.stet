@@ -17,6 +17,7 @@ data InspectionRow {
   limit_km: Length?,
   limit_days: Interval?,
   workshop_days: WorkshopDays,
+  includes: Text = "",
 }
 
 data TrainRow { train: Name, class: Name, station: Name }
@@ -138,20 +139,56 @@ fn read_network(source: Sheets, workshop_name: Str) -> Network {
 }
 
 fn read_inspections(source: Sheets) -> List<Inspection> {
+  rows = source.rows<InspectionRow>(:inspections, optional: ["includes"])
   var names = Set<Text>()
-  source.rows<InspectionRow>(:inspections).map(((place, row)) => {
+  for (place, row) in rows {
     declare(edit names, row.inspection, place)
     if row.limit_km is none and row.limit_days is none {
       fail place.invalid("give limit_km, limit_days or both")
     }
+  }
 
+  direct = rows.map(((place, row)) => read_includes(rows, row, place))
+  List.filled_by(rows.size, id => {
+    (place, row) = rows[id]
+    includes = all_included(direct, id)
+    if includes.has(id) { fail place.invalid("{row.inspection} includes itself") }
     Inspection {
       name: row.inspection,
       limit_km: row.limit_km,
       limit_days: row.limit_days,
       workshop_days: row.workshop_days,
+      includes,
     }
   })
+}
+
+fn read_includes(
+  rows: [(Place, InspectionRow)],
+  row: InspectionRow,
+  place: Place,
+) -> List<InspectionId> {
+  unicode.words(row.includes).map(name => {
+    id = rows.find_where(((_, known)) => known.inspection == name)
+      else fail place.invalid("inspection {name} isn't in inspections.csv")
+    if rows[id].1.workshop_days > row.workshop_days {
+      fail place.invalid("{row.inspection} can't include {name}, which has more workshop_days")
+    }
+
+    id
+  })
+}
+
+// Follows each inspection's `direct` list as far as it leads.
+fn all_included(direct: [List<InspectionId>], from: InspectionId) -> List<InspectionId> {
+  var found = Set<InspectionId>(), waiting = copy direct[from]
+  while waiting.pop() is some(id) {
+    if found.has(id) { continue }
+    found.add(id)
+    waiting.extend(direct[id])
+  }
+
+  found.keys().sorted()
 }
 
 // The trains have no counters until `read_counters` adds them.

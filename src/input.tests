@@ -57,6 +57,33 @@ test "mistakes in the inspections and the trains" {
     == "trains.csv: class: can't begin or end with a line break or a special space, on line 2"
 }
 
+test "an inspection includes those that it names, and all that they include" {
+  space = each(" ", "\t", "\u{a0}")
+  read = Sample {
+    inspections: "a,1,,1,; b,1,,3,c{space}d c; c,1,,3,a; d,1,,1,a",
+    trains: "",
+    counters: "",
+  }.fleet()
+
+  expect read.inspections.map(inspection => inspection.includes) == [[], [0, 2, 3], [0], [0]]
+}
+
+test "the column of includes may have spaces around its name, like the others" {
+  text = "inspection,limit_km,limit_days,workshop_days, includes \na,1,,1,\nb,1,,1,a\n"
+  expect read_inspections(Sheets(_ => text))[1].includes == [0]
+}
+
+test "an inspection can't include an unknown one, a longer one or itself" {
+  (inspections, message) = each(
+    ("a,1,,1,; b,1,,1,a A", "line 3: inspection A isn't in inspections.csv"),
+    ("a,1,,1,b; b,1,,2,", "line 2: a can't include b, which has more workshop_days"),
+    ("a,1,,1,; b,1,,1,b", "line 3: b includes itself"),
+    ("a,1,,1,b; b,1,,1,c; c,1,,1,d; d,1,,1,b", "line 3: b includes itself"),
+  )
+
+  expect refusal(Sample { inspections }) == "inspections.csv: {message}"
+}
+
 test "every train needs exactly one counter for each inspection" {
   expect refusal(Sample { counters: "T1,light,0,2027-01-01" })
     == "counters.csv: T1 has no counter for heavy"

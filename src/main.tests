@@ -147,3 +147,79 @@ test "each unknown class is warned of, and changes neither the plan nor the exit
 
   expect results[0] == results[1]
 }
+
+fn paris() -> Sample {
+  Sample { workshop: "Paris,2027-01-01,1", lines: "Paris,Lyon,400" }
+}
+
+fn expect_report(sample: Sample, exit_code: Int, stdout: Str) {
+  with_sheets(sample, () => {
+    expect run_command("in 2027-02") == CommandResult { exit_code, stdout }
+  })
+}
+
+test "an included inspection keeps its counter while the visit is under way" with scenarios {
+  sample = Sample {
+    ..paris(),
+    inspections: "light,500000,,1,; heavy,,365,3,light",
+    trains: "T1,duplex,Paris",
+    counters: "T1,light,40000,2026-11-20; T1,heavy,190000,2026-02-27",
+    duties: "A,Paris,Paris,1000,,Wed Thu Fri Sat",
+  }
+
+  expect_report(sample, 0, """
+    Plan for 2027-02: 16 of 16 duties covered, 1 workshop visit, 0 km run empty
+
+    Uncovered duties: none
+
+    Trains stood down: none
+
+    Assignments ([name] is an inspection, . is spare, > is an empty run that evening)
+    Train  Mon 1  Tue 2  Wed 3  Thu 4  Fri 5  Sat 6  Sun 7
+    T1     .      .      A      A      A      A      .
+    Bays   0/1    0/1    0/1    0/1    0/1    0/1    0/1
+
+    Train  Mon 8  Tue 9  Wed 10  Thu 11  Fri 12  Sat 13  Sun 14
+    T1     .      .      A       A       A       A       .
+    Bays   0/1    0/1    0/1     0/1     0/1     0/1     0/1
+
+    Train  Mon 15  Tue 16  Wed 17  Thu 18  Fri 19  Sat 20  Sun 21
+    T1     .       .       A       A       A       A       .
+    Bays   0/1     0/1     0/1     0/1     0/1     0/1     0/1
+
+    Train  Mon 22  Tue 23  Wed 24  Thu 25  Fri 26  Sat 27  Sun 28
+    T1     .       .       A       A       A       A       [heavy]
+    Bays   0/1     0/1     0/1     0/1     0/1     0/1     1/1
+
+    Empty runs: none
+
+    Workshop visits
+    From        To          Train  Inspection  Run km  Unused km  Unused days
+    2027-02-28  2027-03-02  T1     heavy       206000          -            0
+
+    Mileage left unused: none
+
+    At the month's end
+    Train  Station  Inspection  Done           km
+    T1     Paris    light       2026-11-20  56000
+    T1     Paris    heavy       2027-03-02      0
+
+    """)
+}
+
+test "inspections that include each other are bad input" with scenarios {
+  sample = Sample {
+    ..paris(),
+    inspections: "light,6000,,1,medium; medium,12000,,1,light",
+    trains: "T1,duplex,Paris",
+    counters: "T1,light,0,2027-01-31; T1,medium,0,2027-01-31",
+    duties: "A,Paris,Paris,1000,,",
+  }
+
+  with_sheets(sample, () => {
+    expect run_command("in 2027-02") == CommandResult {
+      exit_code: 2,
+      stderr: "trainsets: inspections.csv: line 2: light includes itself\n",
+    }
+  })
+}

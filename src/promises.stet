@@ -63,7 +63,7 @@ pub spec fn stays_in_limits(roster: Roster, day: Int) -> Bool {
   }
 }
 
-// Rule 4. A counter is reset on a visit's last day. The train was in the workshop for that
+// Rule 4. Counters are reset on a visit's last day. The train was in the workshop for that
 // inspection on each of its days, as far back as the eve of the month.
 pub spec fn earns_its_reset(roster: Roster, day: Int) -> Bool {
   :visit(id, 0) = roster.task_on(day) else return true

@@ -42,13 +42,17 @@ pub fn Roster.km(self, day: Size) -> Int {
 
 // One of the train's counters on the morning of `day`.
 pub fn Roster.counter(self, inspection: InspectionId, day: Size) -> Counter {
-  // A counter holds all that the train has run since this inspection was last finished.
+  // A counter holds all that the train has run since this inspection, or one that includes it, was
+  // last finished.
   claim @is_counter(inspection, day, result)
   claim result.km == @km_since(inspection, day) and result.done_on == @last_done(inspection, day)
 
   var counter = @train().counters[inspection]
   for past in 0..day {
-    if @turns[past].task == :visit(inspection, 0) { counter = Counter { km: 0, done_on: past } }
+    if @turns[past].task is :visit(done, 0) and @fleet.resets(done, inspection) {
+      counter = Counter { km: 0, done_on: past }
+    }
+
     counter.km += @km(past)
   }
 
@@ -69,7 +73,8 @@ pub fn Roster.is_stood_down(self, inspection: InspectionId, day: Size) -> Bool {
 
 spec fn Roster.is_counter(self, inspection: InspectionId, day: Size, counter: Counter) -> Bool {
   opening = @train().counters[inspection]
-  if @turns[..day].find_last_where(turn => turn.task == :visit(inspection, 0)) is some(finished) {
+  if @turns[..day].find_last_where(turn => visit_resets(@fleet, turn.task, inspection))
+      is some(finished) {
     counter.done_on == finished and counter.km == @km_between(finished, day)
   } else {
     counter.done_on == opening.done_on and counter.km == opening.km + @km_between(0, day)
@@ -100,17 +105,31 @@ pub spec fn Roster.ends_at(self, day: Int) -> Station {
   if @task_on(day) is :duty(id) { @fleet.duties.get(id)?.to else 0 } else { @slept_at(day) }
 }
 
+// Whether `id` has been done once `done` has.
+pub spec fn takes_in(fleet: Fleet, done: InspectionId, id: InspectionId) -> Bool {
+  done == id or (fleet.inspections.get(done) is some(inspection) and inspection.includes.has(id))
+}
+
+// The task is the last day of a visit that takes in `id`.
+pub spec fn visit_resets(fleet: Fleet, task: Task, id: InspectionId) -> Bool {
+  task is :visit(done, 0) and takes_in(fleet, done, id)
+}
+
 // The km that count toward an inspection on the morning of `day`.
 pub spec fn Roster.km_since(self, inspection: InspectionId, day: Int) -> Int {
   if day <= 0 { return @opening(inspection).km }
-  if @task_on(day - 1) == :visit(inspection, 0) { return @km_run(day - 1) }
+  if visit_resets(@fleet, @task_on(day - 1), inspection) { return @km_run(day - 1) }
   @km_since(inspection, day - 1) + @km_run(day - 1)
 }
 
 // The day on which an inspection was last finished, as of the morning of `day`.
 pub spec fn Roster.last_done(self, inspection: InspectionId, day: Int) -> Int {
   if day <= 0 { return @opening(inspection).done_on }
-  if @task_on(day - 1) == :visit(inspection, 0) { day - 1 } else { @last_done(inspection, day - 1) }
+  if visit_resets(@fleet, @task_on(day - 1), inspection) {
+    day - 1
+  } else {
+    @last_done(inspection, day - 1)
+  }
 }
 
 // The train doesn't move on `day`, and is out of date or hasn't the km to get to the workshop.

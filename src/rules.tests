@@ -92,3 +92,16 @@ test "a finished visit resets its own counter, before that evening's empty run" 
   expect plan.roster(0).counter(1, 2) == Counter { km: 100, done_on: 1 }
   expect plan.roster(0).counter(0, 2) == Counter { km: 1100, done_on: -1 }
 }
+
+test "a visit resets the counters that it includes when it ends, and not the other way round" {
+  fleet = Sample { inspections: "light,5000,30,1,; heavy,100000,,2,light" }.fleet()
+  var turns = idle_turns(fleet)
+  set_turn(edit turns[0], 0, heavy_begins, depot)
+  set_turn(edit turns[0], 1, heavy_ends, city)
+  set_turn(edit turns[0], 2, :spare, depot)
+  set_turn(edit turns[0], 3, light, depot)
+  plan = Plan(fleet, turns)
+  expect plan.roster(0).counter(0, 1) == Counter { km: 1000, done_on: -1 }
+  expect plan.roster(0).counter(0, 2) == Counter { km: 100, done_on: 1 }
+  expect plan.roster(0).counter(1, 4) == Counter { km: 200, done_on: 1 }
+}

@@ -15,7 +15,7 @@ table header(sheet: Sheet) -> Str {
   :duties      => "duty,from,to,km,classes,days"
 }
 
-// The rows of each sheet, with semicolons between them.
+// The rows of each sheet, with semicolons between them. Inspections may have a fifth cell.
 pub data Sample {
   workshop: Text = "Depot,2027-01-01,1",
   lines: Text = "Depot,City,100",
@@ -36,7 +36,8 @@ pub fn Sample.text(self, sheet: Sheet) -> Text {
     :duties => @duties
   }
 
-  "{header(sheet)};{rows};".replace(";", "\n")
+  has_includes = sheet is :inspections and rows.cut(';').0.count(",") == 4
+  "{header(sheet)}{if has_includes { ",includes" } else { "" }};{rows};".replace(";", "\n")
 }
 
 pub const february = time.YearMonth { year: 2027, month: 2 }

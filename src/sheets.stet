@@ -25,25 +25,34 @@ pub fn Sheets.new<E>(read: fn(Sheet) -> Text fails E) -> Sheets {
   Sheets { texts: Sheet.all.map(sheet => read(sheet)) }
 }
 
-pub fn Sheets.rows<T: csv.Csv + Owned>(self, sheet: Sheet) -> List<(Place, T)> {
+// The sheet may leave out the `optional` columns.
+pub fn Sheets.rows<T: csv.Csv + Owned>(
+  self,
+  sheet: Sheet,
+  optional: [Str] = [],
+) -> List<(Place, T)> {
   var reader = csv.named_reader(@texts[Int(sheet)], ',') catch e {
     fail Invalid { sheet, message: "{e}" }
   }
 
   // Otherwise an empty file, or one row with no header, would pass for a sheet with no rows.
   for column in csv.column_names<T>() {
-    if not reader.names.any(name => name.trim() == column) {
+    if not optional.has(column) and not reader.names.any(name => name.trim() == column) {
       fail Invalid { sheet, message: "the header has no column named {column}" }
     }
   }
 
-  decode_rows<T>(edit reader, sheet) catch e { fail Invalid { sheet, message: "{e}" } }
+  decode_rows<T>(edit reader, sheet, optional) catch e { fail Invalid { sheet, message: "{e}" } }
 }
 
-fn decode_rows<T: csv.Csv + Owned>(edit reader: csv.Reader, sheet: Sheet) -> List<(Place, T)> {
+fn decode_rows<T: csv.Csv + Owned>(
+  edit reader: csv.Reader,
+  sheet: Sheet,
+  optional: [Str],
+) -> List<(Place, T)> {
   var rows = List<(Place, T)>()
   while reader.next() {
-    row = reader.decode<T>(csv.RecordOptions { trim_cells: true })
+    row = reader.decode<T>(csv.RecordOptions { trim_cells: true, allow_missing: optional })
     rows.push((Place { sheet, line: reader.line }, row))
   }
 

@@ -7,7 +7,7 @@ import ./network { Km, Station, workshop }
 import ./promises {
   is_suited, keeps_own_rules, may_follow, starts_in_place, stays_in_limits, stays_in_reach,
 }
-import ./roster { Roster, Turn }
+import ./roster { Roster, Turn, takes_in, visit_resets }
 
 part proofs/tracker
 
@@ -87,9 +87,9 @@ pub fn Tracker.perform(edit self, fleet: Fleet, day: Size, task: Task) -> Bool {
   // The train never moves past a distance limit.
   claim @odometer == old @odometer or every due in old @dues { @odometer <= due.km }
 
-  // Nothing but the end of its own visit changes when an inspection is due.
+  // Nothing but the end of a visit that takes it in changes when an inspection is due.
   claim @dues.size == old @dues.size
-  claim every id, due in @dues { due == (old @dues)[id] or task == :visit(id, 0) }
+  claim every id, due in @dues { due == (old @dues)[id] or visit_resets(fleet, task, id) }
   claim if result { (old self).leads_to(fleet, day, task, self) }
 
   if not @allows(fleet, day, task) { return false }
@@ -102,14 +102,21 @@ pub fn Tracker.perform(edit self, fleet: Fleet, day: Size, task: Task) -> Bool {
     }
     :visit(id, days_left) => {
       @station = workshop
-      if days_left == 0 {
-        @dues[id] = due_after(fleet.inspections[id], Counter { km: 0, done_on: day }, @odometer)
-        @nearest = nearest_of(@dues)
-      }
+      if days_left == 0 { @renew(fleet, day, id) }
     }
   }
 
   true
+}
+
+fn Tracker.renew(edit self, fleet: Fleet, day: Size, done: InspectionId) {
+  for id, edit due in @dues {
+    if fleet.resets(done, id) {
+      due = due_after(fleet.inspections[id], Counter { km: 0, done_on: day }, @odometer)
+    }
+  }
+
+  @nearest = nearest_of(@dues)
 }
 
 // Adds the empty runs to a train's tasks. It stands spare in place of any that it may not do.
@@ -251,7 +258,7 @@ spec fn Tracker.leads_to(self, fleet: Fleet, day: Size, task: Task, next: Tracke
     and next.train == @train
     and next.dues.size == @dues.size
     and every id, due in next.dues {
-      if task == :visit(id, 0) {
+      if visit_resets(fleet, task, id) {
         fleet.inspections.get(id) is some(inspection)
           and is_due(due, inspection, next.odometer, day)
       } else {
