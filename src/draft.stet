@@ -54,7 +54,7 @@ fn book_visits(fleet: Fleet, outlook: Outlook, edit board: Board, trackers: [Tra
 }
 
 // A train asks for a bay on its last day, or when it has too few km left for the longest duty that
-// can be run.
+// can be run. It doesn't ask for an inspection that another of its requests includes.
 fn requests(fleet: Fleet, trackers: [Tracker], day: Size) -> List<Call> {
   var longest_day = 1, found = List<Request>()
   for duty in fleet.possible_duties() {
@@ -62,9 +62,9 @@ fn requests(fleet: Fleet, trackers: [Tracker], day: Size) -> List<Call> {
   }
 
   for train, tracker in trackers {
-    for inspection, due in tracker.dues {
-      days_of_work = min((due.km - tracker.odometer) / longest_day, due.day - day)
-      if days_of_work <= 0 {
+    left = tracker.dues.map(due => min((due.km - tracker.odometer) / longest_day, due.day - day))
+    for inspection, days_of_work in left {
+      if days_of_work <= 0 and not fleet.includers(inspection).any(other => left[other] <= 0) {
         found.push(Request { days_of_work, call: Call { train, inspection } })
       }
     }

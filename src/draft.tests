@@ -41,3 +41,13 @@ test "a duty that no train can run sends none to the workshop" {
 
   expect draft_for(fleet).tasks[0].all(task => task == :duty(0))
 }
+
+test "of two inspections that are due, the draft books the one that includes the other" {
+  fleet = Sample {
+    inspections: "light,5000,,1,; heavy,50000,,2,light",
+    trains: "T1,a,Depot",
+    counters: "T1,light,5000,2027-01-31; T1,heavy,50000,2027-01-01",
+  }.fleet()
+
+  expect draft_for(fleet).tasks[0][..3] == [:visit(1, 1), :visit(1, 0), :duty(0)]
+}

@@ -125,6 +125,13 @@ pub fn Fleet.resets(self, done: InspectionId, id: InspectionId) -> Bool {
   done == id or @inspections[done].includes.has(id)
 }
 
+// The other inspections that reset this one's counter.
+pub fn Fleet.includers(self, id: InspectionId) -> List<InspectionId> {
+  List
+    .filled_by(@inspections.size, other => InspectionId(other))
+    .filter(other => @inspections[other].includes.has(id))
+}
+
 // The task that has to follow this one, if it's a visit that isn't over.
 pub fn Task.sequel(self) -> Task? {
   if self is :visit(inspection, days_left) and days_left > 0 {

@@ -80,7 +80,7 @@ fn is_excused(fleet: Fleet, tracker: Tracker, day: Size, task: Task) -> Bool {
 }
 
 // A visit could be there just to fill a wait if it's far too early, or if it's too short for the
-// train's other overdue inspections to have had its days.
+// train's other overdue inspections to have had its days. Those that it includes are being done.
 fn could_be_filler(
   fleet: Fleet,
   tracker: Tracker,
@@ -90,15 +90,15 @@ fn could_be_filler(
 ) -> Bool {
   inspection = fleet.inspections[begun]
   start = day + days_left + 1 - inspection.workshop_days
-  var days_owed = 0
+  var days_owed = 0, is_owing = false
   for id, due in tracker.dues {
-    if id != begun and tracker.is_past(fleet, due, day) {
-      days_owed += fleet.inspections[id].workshop_days
-    }
+    if not tracker.is_past(fleet, due, day) or inspection.includes.has(id) { continue }
+    is_owing = true
+    if id != begun { days_owed += fleet.inspections[id].workshop_days }
   }
 
   days_owed > inspection.workshop_days
-    or not is_half_used(inspection, tracker.dues[begun], tracker.odometer, start)
+    or (is_owing and not is_half_used(inspection, tracker.dues[begun], tracker.odometer, start))
 }
 
 fn is_half_used(inspection: Inspection, due: Due, odometer: Int, day: Int) -> Bool {

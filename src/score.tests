@@ -51,6 +51,11 @@ test "a short limit may run out during a long visit, unless that visit is far to
   expect score(sample, tasks).overdue_days == overdue_days
 }
 
+test "an included inspection wastes nothing, and isn't overdue while it's being done" {
+  sample = Sample { inspections: "light,5000,1,1,; heavy,100000,,3,light" }
+  expect score(sample, [:visit(1, 2), :visit(1, 1), :visit(1, 0)]) == Score { waste: 2 * 98_000 }
+}
+
 test "a visit that the train can't get to has no score" {
   expect score_of(Sample {}.fleet(), 1, [light]) is none
 }

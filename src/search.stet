@@ -78,6 +78,7 @@ fn Search.run(edit self, fleet: Fleet, outlook: Outlook, tries: Size) {
   @anneal(fleet, outlook, explore, tries - tries / 4)
   @current = @best
   @anneal(fleet, outlook, polish, tries / 4)
+  while @best.drop_needless(fleet, outlook) {}
 }
 
 fn Search.anneal(edit self, fleet: Fleet, outlook: Outlook, phase: Phase, tries: Size) {
@@ -127,6 +128,28 @@ fn State.new(fleet: Fleet, outlook: Outlook, take board: Board) -> State {
   }
 
   State { board, scores, total }
+}
+
+// A visit that's made at its very limit wastes no mileage, so the score doesn't mind it even if one
+// that includes it comes next. This drops any such visits, and returns whether there were some.
+fn State.drop_needless(edit self, fleet: Fleet, outlook: Outlook) -> Bool {
+  claim if fleet.is_sound() and (old @board).is_sound(fleet) { @board.is_sound(fleet) }
+
+  var trade = Trade(), has_dropped = false
+  for train in 0..fleet.trains.size {
+    for day in 0..fleet.days.size {
+      :visit(inspection, _) = @board.tasks[train][day] else continue
+      if fleet.includers(inspection).is_empty() { continue }
+      trade.begin(@board, train, train)
+      if not trade.clear(fleet, day) { continue }
+      @try_trade(fleet, outlook, trade, change => {
+        has_dropped = has_dropped or change <= Score {}
+        change <= Score {}
+      })
+    }
+  }
+
+  has_dropped
 }
 
 // Makes the trade if it's possible, and `is_wanted` accepts its change to the total.

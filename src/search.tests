@@ -149,6 +149,21 @@ test "a train that waits for a long inspection is stood down, and isn't given sh
   expect steered.stand_downs.map(spell => (spell.first_day, spell.last_day)) == [(0, 6)]
 }
 
+test "no light inspection is made just before a heavy one that includes it" {
+  // The light limit is used up on Monday, so its visit would waste nothing.
+  steered = outcome_of(
+    Sample {
+      inspections: "light,6000,,1,; heavy,,365,1,light",
+      trains: "T1,a,Depot",
+      counters: "T1,light,5000,2027-01-31; T1,heavy,0,2026-02-05",
+      duties: "a,Depot,Depot,1000,,Mon",
+    },
+    tries_per_train: each(0, 5000),
+  )
+
+  expect not steered.has_shortfall() and steered.visits.map(visit => visit.inspection) == [1]
+}
+
 test "the search's running scores stay true, and it's never worse than the draft" (seed: u32) {
   world = World(seed)
   fleet = world.sample().fleet(world.month)
