@@ -63,7 +63,8 @@ fn Morning.add(
     }
   }
 
-  for id in 0..fleet.inspections.size {
+  for id, inspection in fleet.inspections {
+    if inspection.is_check() { continue }
     if tasks[@day] is :visit(inside, _) and inside == id { continue }
     visit = Visit(fleet, outlook.workload, train, id, tracker.left(id), earliest)
     open = outlook.bookings[train].filter(booking => {

@@ -64,6 +64,7 @@ fn requests(fleet: Fleet, trackers: [Tracker], day: Size) -> List<Call> {
   for train, tracker in trackers {
     left = tracker.dues.map(due => min((due.km - tracker.odometer) / longest_day, due.day - day))
     for inspection, days_of_work in left {
+      if fleet.inspections[inspection].is_check() { continue }
       if days_of_work <= 0 and not fleet.includers(inspection).any(other => left[other] <= 0) {
         found.push(Request { days_of_work, call: Call { train, inspection } })
       }

@@ -8,7 +8,7 @@ pub type DutyId = Size
 pub type InspectionId = Size
 
 pub type Interval = Int where 1 <= it <= 1_000_000_000
-pub type WorkshopDays = Int where 1 <= it <= 366
+pub type WorkshopDays = Int where 0 <= it <= 366
 pub type BayCount = Int where it >= 0
 
 // At least one of the two limits is given. `includes` has the other inspections that this one takes
@@ -20,6 +20,9 @@ pub data Inspection {
   workshop_days: WorkshopDays,
   includes: List<InspectionId>,
 }
+
+// A check is done at night, so it's never a task.
+pub fn Inspection.is_check(self) -> Bool { @workshop_days == 0 }
 
 // How far a train has run since one inspection, and the day on which that ended.
 pub data Counter { km: Int, done_on: Int }
@@ -120,6 +123,8 @@ pub fn Fleet.possible_duties(self) -> List<Duty> {
   })
 }
 
+pub fn Fleet.has_checks(self) -> Bool { @inspections.any(inspection => inspection.is_check()) }
+
 // Whether finishing the inspection `done` resets the counter of `id`.
 pub fn Fleet.resets(self, done: InspectionId, id: InspectionId) -> Bool {
   done == id or @inspections[done].includes.has(id)
@@ -140,6 +145,9 @@ pub fn Task.sequel(self) -> Task? {
 
   none
 }
+
+// Whether it's a visit that goes on into tomorrow, and so keeps its bay for the night.
+pub fn Task.goes_on(self) -> Bool { self is :visit(_, days_left) and days_left > 0 }
 
 // Where a task starts and ends. A train can stand spare anywhere.
 pub fn Fleet.start_of(self, task: Task) -> Station? {

@@ -101,6 +101,13 @@ test "an inspection can't be dated in the future" {
   }) == "counters.csv: line 2: that inspection wouldn't have begun before 2027-02-01"
 }
 
+test "the night before the month is over, so no check can be under way" {
+  sample = Sample { inspections: "check,5000,,0", trains: "T1,a,Depot" }
+  expect refusal(Sample { ..sample, counters: "T1,check,0,2027-01-31" }) == "accepted"
+  expect refusal(Sample { ..sample, counters: "T1,check,0,2027-02-01" })
+    == "counters.csv: line 2: that inspection wouldn't have begun before 2027-02-01"
+}
+
 test "a visit that's under way has to be possible" {
   expect refusal(Sample { counters: "T1,heavy,5,2027-02-01" })
     == "counters.csv: line 2: T1 is being inspected, so it must be at the workshop with 0 km"

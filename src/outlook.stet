@@ -38,7 +38,10 @@ pub fn Outlook.has_bookings(self) -> Bool { @bookings.any(bookings => not bookin
 // that come round less often.
 fn Outlook.allow_for(edit self, fleet: Fleet, workload: Workload, stake: Stake) {
   cycles = fleet.inspections.map(inspection => workload.shortest_cycle(inspection))
-  ids = List.filled_by(cycles.size, id => InspectionId(id)).sorted_by(id => -cycles[id])
+  ids = List
+    .filled_by(cycles.size, id => InspectionId(id))
+    .filter(id => not fleet.inspections[id].is_check())
+    .sorted_by(id => -cycles[id])
   var settled = List<(Visit, Size)>()
   for group in ids.chunks_by(id => if cycles[id] > rare_cycle { -1 } else { id }) {
     cycle = cycles[group[0]]

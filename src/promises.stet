@@ -1,5 +1,5 @@
-// The six rules of NOTES.md, in their own words. Only claims use this module, and it calls none of
-// the program's code, so a slip in the check or in the planner can't change what a rule means.
+// The seven rules of NOTES.md, in their own words. Only claims use this module, and it calls none
+// of the program's code, so a slip in the check or in the planner can't change what a rule means.
 import ./fleet { Fleet, InspectionId, Task }
 import ./network { workshop }
 import ./roster { Roster, Turn }
@@ -8,6 +8,7 @@ pub spec fn keeps_every_rule(fleet: Fleet, turns: [List<Turn>]) -> Bool {
   has_every_turn(fleet, turns)
     and shares_out_duties(fleet, turns)
     and fits_the_bays(fleet, turns)
+    and fits_the_nights(fleet, turns)
     and every id, row in turns { keeps_own_rules(Roster { fleet, id, turns: row }) }
 }
 
@@ -21,6 +22,7 @@ pub spec fn keeps_own_rules(roster: Roster) -> Bool {
       and stays_in_limits(roster, day)
       and may_follow(roster.fleet, roster.task_on(day - 1), roster.task_on(day))
       and stays_in_reach(roster, day)
+      and is_checked_in_place(roster, day)
   }
 }
 
@@ -55,11 +57,12 @@ pub spec fn starts_in_place(roster: Roster, day: Int) -> Bool {
   }
 }
 
-// Rule 3. If the train moves, it's within every limit when it stops for the night.
+// Rule 3. If the train moves, it's within every limit when it stops for the night, before any
+// check.
 pub spec fn stays_in_limits(roster: Roster, day: Int) -> Bool {
   roster.km_run(day) == 0 or every id, inspection in roster.fleet.inspections {
-    (if inspection.limit_km is some(limit) { roster.km_since(id, day + 1) <= limit })
-      and (if inspection.limit_days is some(limit) { day <= roster.last_done(id, day + 1) + limit })
+    (if inspection.limit_km is some(limit) { roster.km_by_night(id, day) <= limit })
+      and (if inspection.limit_days is some(limit) { day <= roster.done_by_night(id, day) + limit })
   }
 }
 
@@ -93,12 +96,34 @@ pub spec fn fits_the_bays(fleet: Fleet, turns: [List<Turn>]) -> Bool {
   }
 }
 
+// Rule 5, at night.
+pub spec fn fits_the_nights(fleet: Fleet, turns: [List<Turn>]) -> Bool {
+  opaque
+
+  every day, today in fleet.days {
+    turns.count(row => day < row.size and row[day].check is not none)
+        + turns.count(row => day < row.size and stays_overnight(row[day].task))
+      <= today.bays
+  }
+}
+
+pub spec fn stays_overnight(task: Task) -> Bool { task is :visit(_, left) and left > 0 }
+
 // Rule 6. If the train moves, it still has the km to get from its night's stop to the workshop.
 pub spec fn stays_in_reach(roster: Roster, day: Int) -> Bool {
   way_back = roster.fleet.network.route_km(roster.slept_at(day + 1), workshop)
   roster.km_run(day) == 0 or every id, inspection in roster.fleet.inspections {
-    if inspection.limit_km is some(limit) { roster.km_since(id, day + 1) + way_back <= limit }
+    if inspection.limit_km is some(limit) { roster.km_by_night(id, day) + way_back <= limit }
   }
+}
+
+// Rules 4 and 7. Only an inspection that takes no days is done in a night, and the train is at the
+// workshop for it, with no visit under way. A turn has room for just one.
+pub spec fn is_checked_in_place(roster: Roster, day: Int) -> Bool {
+  id = roster.check_on(day) else return true
+  roster.fleet.inspections.get(id)?.workshop_days == 0
+    and roster.slept_at(day + 1) == workshop
+    and not stays_overnight(roster.task_on(day))
 }
 
 // The days that an inspection takes. One that doesn't exist takes none, so it can't be begun.

@@ -38,6 +38,7 @@ pub fn propose(fleet: Fleet, board: Board, edit rng: Rng, edit trade: Trade) -> 
     :add_visit => {
       if fleet.inspections.is_empty() { return false }
       inspection = rng.below(fleet.inspections.size)
+      if fleet.inspections[inspection].is_check() { return false }
       trade.begin(board, train, stand_in(fleet, board, edit rng, train, day))
       make_visit(fleet, edit rng, edit trade, inspection, day)
     }

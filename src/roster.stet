@@ -4,8 +4,8 @@ import ./fleet { Counter, Fleet, InspectionId, Task, Train }
 import ./network { Km, Station, workshop }
 
 // One day of one train. If the task doesn't end at `night`, the train runs there empty that
-// evening.
-pub data Turn { task: Task, night: Station }
+// evening. Any `check` comes after that.
+pub data Turn { task: Task, night: Station, check: InspectionId? = none }
 
 // `id` is the train's position in the fleet.
 pub data Roster { fleet: read Fleet, id: Size, turns: [Turn] }
@@ -49,14 +49,29 @@ pub fn Roster.counter(self, inspection: InspectionId, day: Size) -> Counter {
 
   var counter = @train().counters[inspection]
   for past in 0..day {
-    if @turns[past].task is :visit(done, 0) and @fleet.resets(done, inspection) {
+    counter = @after_day(inspection, past, counter)
+    if @turns[past].check is some(done) and @fleet.resets(done, inspection) {
       counter = Counter { km: 0, done_on: past }
     }
-
-    counter.km += @km(past)
   }
 
   counter
+}
+
+// The same when the train stops for the night of `day`, before any check.
+pub fn Roster.night_counter(self, inspection: InspectionId, day: Size) -> Counter {
+  claim result.km == @km_by_night(inspection, day)
+    and result.done_on == @done_by_night(inspection, day)
+
+  @after_day(inspection, day, @counter(inspection, day))
+}
+
+fn Roster.after_day(self, inspection: InspectionId, day: Size, morning: Counter) -> Counter {
+  if @turns[day].task is :visit(done, 0) and @fleet.resets(done, inspection) {
+    return Counter { km: @km(day), done_on: day }
+  }
+
+  Counter { ..morning, km: morning.km + @km(day) }
 }
 
 // Whether the train stands idle on `day` because of this inspection: it's past one of its limits,
@@ -73,12 +88,23 @@ pub fn Roster.is_stood_down(self, inspection: InspectionId, day: Size) -> Bool {
 
 spec fn Roster.is_counter(self, inspection: InspectionId, day: Size, counter: Counter) -> Bool {
   opening = @train().counters[inspection]
-  if @turns[..day].find_last_where(turn => visit_resets(@fleet, turn.task, inspection))
+  if @turns[..day].find_last_where(turn => turn_resets(@fleet, turn, inspection))
       is some(finished) {
-    counter.done_on == finished and counter.km == @km_between(finished, day)
+    // A check comes after that evening's empty run, and the end of a visit before it.
+    from = if check_resets(@fleet, @check_on(finished), inspection) {
+      finished + 1
+    } else {
+      finished
+    }
+
+    counter.done_on == finished and counter.km == @km_between(from, day)
   } else {
     counter.done_on == opening.done_on and counter.km == opening.km + @km_between(0, day)
   }
+}
+
+spec fn turn_resets(fleet: Fleet, turn: Turn, id: InspectionId) -> Bool {
+  visit_resets(fleet, turn.task, id) or check_resets(fleet, turn.check, id)
 }
 
 spec fn Roster.km_between(self, from: Size, to: Size) -> Int {
@@ -93,6 +119,12 @@ pub spec fn Roster.task_on(self, day: Int) -> Task {
   } else {
     @turns.get(day)?.task else :spare
   }
+}
+
+// The check on the night after `day`. The night before the month is already over.
+pub spec fn Roster.check_on(self, day: Int) -> InspectionId? {
+  turn = @turns.get(day) else return none
+  turn.check
 }
 
 // Where the train spent the night before `day`.
@@ -115,9 +147,14 @@ pub spec fn visit_resets(fleet: Fleet, task: Task, id: InspectionId) -> Bool {
   task is :visit(done, 0) and takes_in(fleet, done, id)
 }
 
+pub spec fn check_resets(fleet: Fleet, check: InspectionId?, id: InspectionId) -> Bool {
+  check is some(done) and takes_in(fleet, done, id)
+}
+
 // The km that count toward an inspection on the morning of `day`.
 pub spec fn Roster.km_since(self, inspection: InspectionId, day: Int) -> Int {
   if day <= 0 { return @opening(inspection).km }
+  if check_resets(@fleet, @check_on(day - 1), inspection) { return 0 }
   if visit_resets(@fleet, @task_on(day - 1), inspection) { return @km_run(day - 1) }
   @km_since(inspection, day - 1) + @km_run(day - 1)
 }
@@ -125,11 +162,27 @@ pub spec fn Roster.km_since(self, inspection: InspectionId, day: Int) -> Int {
 // The day on which an inspection was last finished, as of the morning of `day`.
 pub spec fn Roster.last_done(self, inspection: InspectionId, day: Int) -> Int {
   if day <= 0 { return @opening(inspection).done_on }
+  if check_resets(@fleet, @check_on(day - 1), inspection) { return day - 1 }
   if visit_resets(@fleet, @task_on(day - 1), inspection) {
     day - 1
   } else {
     @last_done(inspection, day - 1)
   }
+}
+
+// The same two when the train stops for the night of `day`. That night's check doesn't count yet.
+pub spec fn Roster.km_by_night(self, inspection: InspectionId, day: Int) -> Int {
+  before = if visit_resets(@fleet, @task_on(day), inspection) {
+    0
+  } else {
+    @km_since(inspection, day)
+  }
+
+  before + @km_run(day)
+}
+
+pub spec fn Roster.done_by_night(self, inspection: InspectionId, day: Int) -> Int {
+  if visit_resets(@fleet, @task_on(day), inspection) { day } else { @last_done(inspection, day) }
 }
 
 // The train doesn't move on `day`, and is out of date or hasn't the km to get to the workshop.

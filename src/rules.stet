@@ -2,8 +2,9 @@
 import ./fleet { Fleet }
 import ./network { workshop }
 import ./promises {
-  earns_its_reset, fits_the_bays, has_every_turn, is_suited, keeps_every_rule, keeps_own_rules,
-  length_of, may_follow, shares_out_duties, starts_in_place, stays_in_limits, stays_in_reach,
+  earns_its_reset, fits_the_bays, fits_the_nights, has_every_turn, is_checked_in_place, is_suited,
+  keeps_every_rule, keeps_own_rules, length_of, may_follow, shares_out_duties, starts_in_place,
+  stays_in_limits, stays_in_reach,
 }
 import ./roster { Roster, Turn }
 
@@ -16,6 +17,8 @@ pub type Rule =
   | within_limits
   | can_reach_workshop
   | enough_bays
+  | enough_bays_at_night
+  | checked_in_place
 
 // `turns` has a list for each train, with a turn for each of the fleet's days.
 pub type Plan { pub readonly fleet: Fleet, pub readonly turns: List<List<Turn>> }
@@ -44,6 +47,7 @@ fn broken_rule(fleet: Fleet, turns: [List<Turn>]) -> Rule? {
   if not is_complete(fleet, turns) { return :complete }
   if not has_one_train_per_duty(fleet, turns) { return :one_train_per_duty }
   if not has_enough_bays(fleet, turns) { return :enough_bays }
+  if not has_enough_bays_at_night(fleet, turns) { return :enough_bays_at_night }
   for id in 0..turns.size {
     invariant every other in 0..id {
       keeps_own_rules(Roster { fleet, id: other, turns: turns[other] })
@@ -55,6 +59,7 @@ fn broken_rule(fleet: Fleet, turns: [List<Turn>]) -> Rule? {
     if not has_whole_visits(roster) { return :whole_visits }
     if not runs_within_limits(roster) { return :within_limits }
     if not can_reach_workshop(roster) { return :can_reach_workshop }
+    if not has_checks_in_place(roster) { return :checked_in_place }
   }
 
   none
@@ -82,6 +87,17 @@ fn has_enough_bays(fleet: Fleet, turns: [List<Turn>]) -> Bool {
   every day, today in fleet.days {
     turns.count(row => row[day].task is :visit(_, _)) <= today.bays
   }
+}
+
+fn has_enough_bays_at_night(fleet: Fleet, turns: [List<Turn>]) -> Bool {
+  proved require has_every_turn(fleet, turns)
+  claim result == fits_the_nights(fleet, turns)
+
+  every day, today in fleet.days { bays_at_night(turns, day) <= today.bays }
+}
+
+pub fn bays_at_night(turns: [List<Turn>], day: Size) -> Int {
+  turns.count(row => row[day].check is not none) + turns.count(row => row[day].task.goes_on())
 }
 
 fn suits_its_duties(roster: Roster) -> Bool {
@@ -131,7 +147,7 @@ fn runs_within_limits(roster: Roster) -> Bool {
 
   every day in 0..roster.turns.size {
     every id, inspection in roster.fleet.inspections {
-      roster.km(day) == 0 or not inspection.is_passed(roster.counter(id, day + 1), day)
+      roster.km(day) == 0 or not inspection.is_passed(roster.night_counter(id, day), day)
     }
   }
 }
@@ -142,14 +158,26 @@ fn can_reach_workshop(roster: Roster) -> Bool {
 
   every day, turn in roster.turns {
     roster.km(day) == 0
-      or has_km_left(roster, day + 1, roster.fleet.network.distance(turn.night, workshop))
+      or has_km_left(roster, day, roster.fleet.network.distance(turn.night, workshop))
   }
 }
 
 fn has_km_left(roster: Roster, day: Size, needed: Int) -> Bool {
   every id, inspection in roster.fleet.inspections {
-    inspection.limit_km is not some(limit) or roster.counter(id, day).km + needed <= limit
+    inspection.limit_km is not some(limit) or roster.night_counter(id, day).km + needed <= limit
   }
+}
+
+fn has_checks_in_place(roster: Roster) -> Bool {
+  proved require roster.id < roster.fleet.trains.size
+  claim result == every day in 0..roster.turns.size { is_checked_in_place(roster, day) }
+
+  roster.turns.all(turn => {
+    turn.check is not some(id)
+      or (roster.fleet.inspections[id].is_check()
+        and turn.night == workshop
+        and not turn.task.goes_on())
+  })
 }
 
 // Rule 4 follows from the check, though that only ever looks at two days together.
