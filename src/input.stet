@@ -46,7 +46,7 @@ pub fn read_fleet(source: Sheets, month: time.YearMonth) -> Fleet {
   inspections = read_inspections(source)
   var trains = read_trains(source, network)
   read_counters(source, edit trains, inspections, first_day)
-  duties = read_duties(source, network, trains)
+  duties = read_duties(source, network, trains, inspections)
 
   // Every visit that begins in the month has to end within the plan.
   month_days = month.last_day().day
@@ -274,12 +274,23 @@ fn check_bays_for_resumed_visits(trains: [Train], days: [Day]) {
   }
 }
 
-fn read_duties(source: Sheets, network: Network, trains: [Train]) -> List<Duty> {
+fn read_duties(
+  source: Sheets,
+  network: Network,
+  trains: [Train],
+  inspections: [Inspection],
+) -> List<Duty> {
   var names = Set<Text>()
   source.rows<DutyRow>(:duties).map(((place, row)) => {
     declare(edit names, row.duty, place)
     if has_report_mark(row.duty) {
       fail place.invalid("a duty's name can't be ., begin with [ or end with >")
+    }
+
+    for inspection in inspections {
+      if inspection.is_check() and row.duty.ends_with("+{inspection.name}") {
+        fail place.invalid("a duty's name can't end with +{inspection.name}, which marks a check")
+      }
     }
 
     classes = unicode.words(row.classes)

@@ -135,6 +135,16 @@ test "mistakes in the duties" {
     == "duties.csv: km: must be 1 to 1000000000, on line 2"
 }
 
+test "a duty's name can't end with the mark of a check, but may with another inspection's name" {
+  sample = Sample { inspections: "light,5000,,0; heavy,100000,,2" }
+  expect refusal(Sample { ..sample, duties: "{each("", "a", ".", "a>")}+light,City,City,5,," })
+    == "duties.csv: line 2: a duty's name can't end with +light, which marks a check"
+  expect refusal(Sample {
+    ..sample,
+    duties: "{each("light", "a+heavy", "a+lights", "a+")},City,City,5,,",
+  }) == "accepted"
+}
+
 test "a list that has only a line break is blank, and so means all" {
   read = Sample { duties: "out,Depot,City,500,\"\n\",\"\n\"" }.fleet()
   expect read.days.all(day => day.duties == [0])

@@ -223,3 +223,20 @@ test "inspections that include each other are bad input" with scenarios {
     }
   })
 }
+
+test "a duty that's named like a check is bad input" with scenarios {
+  sample = Sample {
+    ..paris(),
+    inspections: "check,4000,,0",
+    trains: "T1,duplex,Paris",
+    counters: "T1,check,0,2027-01-31",
+    duties: "A+check,Paris,Paris,1000,,",
+  }
+
+  with_sheets(sample, () => {
+    expect run_command("in 2027-02") == CommandResult {
+      exit_code: 2,
+      stderr: "trainsets: duties.csv: line 2: a duty's name can't end with +check, which marks a check\n",
+    }
+  })
+}

@@ -7,7 +7,7 @@ import ./rules { Plan }
 pub data Uncovered { day: Size, duty: DutyId }
 pub data EmptyRun { day: Size, train: Size, from: Station, to: Station, km: Km }
 
-// `counter` is what the train arrives with.
+// `counter` is what the train arrives with. For a check, that's on the night after `day`.
 pub data Visit { day: Size, train: Size, inspection: InspectionId, counter: Counter }
 pub data StandDown { train: Size, inspection: InspectionId, first_day: Size, last_day: Size }
 
@@ -19,6 +19,7 @@ pub data Outcome {
   uncovered: List<Uncovered>,
   empty_runs: List<EmptyRun>,
   visits: List<Visit>,
+  checks: List<Visit>,
   stand_downs: List<StandDown>,
   closing: List<Closing>,
 }
@@ -28,6 +29,7 @@ pub fn Outcome.new(plan: Plan) -> Outcome {
     uncovered: uncovered(plan),
     empty_runs: empty_runs(plan),
     visits: visits(plan),
+    checks: checks(plan),
     stand_downs: stand_downs(plan),
     closing: closing(plan),
   }
@@ -166,6 +168,50 @@ spec fn is_visit(plan: Plan, visit: Visit) -> Bool {
 spec fn begins_visit(roster: Roster, day: Int) -> Bool {
   roster.task_on(day) is :visit(_, _)
     and not (roster.task_on(day - 1) is :visit(_, left) and left > 0)
+}
+
+fn checks(plan: Plan) -> List<Visit> {
+  // Each check of the month is listed once, with the counter that the train brings to it, and no
+  // other is.
+  claim lists_checks(plan, result, plan.fleet.month_days, 0)
+
+  var found = List<Visit>()
+  for day in 0..plan.fleet.month_days {
+    for train, turns in plan.turns {
+      invariant lists_checks(plan, found, day, train)
+
+      if turns[day].check is some(inspection) {
+        counter = plan.roster(train).night_counter(inspection, day)
+        found.push(Visit { day, train, inspection, counter })
+      }
+    }
+  }
+
+  found
+}
+
+spec fn lists_checks(plan: Plan, found: [Visit], end: Int, trains: Int) -> Bool {
+  (every check in found {
+    (check.day, check.train) < (end, trains) and is_check(plan, check)
+  })
+    and (every i in 1..found.size {
+      (found[i - 1].day, found[i - 1].train) < (found[i].day, found[i].train)
+    })
+    and every day in 0..end + 1 {
+      every train in 0..plan.turns.size {
+        if (day, train) < (end, trains) and plan.roster(train).check_on(day) is not none {
+          any check in found { check.day == day and check.train == train }
+        }
+      }
+    }
+}
+
+spec fn is_check(plan: Plan, check: Visit) -> Bool {
+  if check.train >= plan.turns.size { return false }
+  roster = plan.roster(check.train)
+  roster.check_on(check.day) == check.inspection
+    and check.counter.km == roster.km_by_night(check.inspection, check.day)
+    and check.counter.done_on == roster.done_by_night(check.inspection, check.day)
 }
 
 fn stand_downs(plan: Plan) -> List<StandDown> {

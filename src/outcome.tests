@@ -13,6 +13,7 @@ test "an outcome lists what happens in the month, and nothing after it" {
     visits: [
       Visit { day: 8, train: 0, inspection: 1, counter: Counter { km: 2600, done_on: -31 } },
     ],
+    checks: [],
     stand_downs: [StandDown { train: 1, inspection: 0, first_day: 19, last_day: 27 }],
     closing: [
       Closing {

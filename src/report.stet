@@ -1,8 +1,8 @@
 // Writes a plan for people to read.
 import unicode { Align }
 import ./fleet { Fleet, Task, Weekday }
-import ./outcome { Outcome }
-import ./rules { Plan }
+import ./outcome { Outcome, Visit }
+import ./rules { Plan, bays_at_night }
 
 const days_per_grid = 7
 
@@ -27,8 +27,13 @@ fn summary(fleet: Fleet, outcome: Outcome) -> Text {
   empty_km = outcome.empty_runs.sum(run => run.km)
   "Plan for {fleet.days[0].date.year_month()}: "
     + "{duties - outcome.uncovered.size} of {duties} duties covered, "
-    + "{outcome.visits.size.with_noun("workshop visit", "workshop visits")}, "
+    + "{all_visits(outcome).size.with_noun("workshop visit", "workshop visits")}, "
     + "{empty_km} km run empty\n"
+}
+
+// A date's checks follow its other visits.
+fn all_visits(outcome: Outcome) -> List<Visit> {
+  (outcome.visits + outcome.checks).sorted_by(visit => visit.day)
 }
 
 fn uncovered_duties(fleet: Fleet, outcome: Outcome) -> Text {
@@ -54,7 +59,8 @@ fn assignments(plan: Plan) -> Text {
     grids.push(grid(plan, start, min(start + days_per_grid, plan.fleet.month_days)))
   }
 
-  "Assignments ([name] is an inspection, . is spare, > is an empty run that evening)\n"
+  checks = if plan.fleet.has_checks() { ", +name is a check that night" } else { "" }
+  "Assignments ([name] is an inspection, . is spare, > is an empty run that evening{checks})\n"
     + grids.join("\n")
 }
 
@@ -69,14 +75,28 @@ fn grid(plan: Plan, start: Size, end: Size) -> Text {
 
   for id, train in fleet.trains {
     rows.push(grid_row(train.name, start, end, day => {
-      label = task_label(fleet, plan.turns[id][day].task)
-      if plan.roster(id).empty_km(day) > 0 { "{label}>" } else { label }
+      turn = plan.turns[id][day]
+      var label = task_label(fleet, turn.task)
+      if plan.roster(id).empty_km(day) > 0 { label += ">" }
+      if turn.check is some(check) { label += "+{fleet.inspections[check].name}" }
+      label
     }))
   }
 
   rows.push(grid_row("Bays", start, end, day => {
     "{plan.turns.count(turns => turns[day].task is :visit(_, _))}/{fleet.days[day].bays}"
   }))
+
+  if fleet.has_checks() {
+    rows.push(
+      grid_row(
+        "Night",
+        start,
+        end,
+        day => "{bays_at_night(plan.turns, day)}/{fleet.days[day].bays}",
+      )
+    )
+  }
 
   unicode.format_table(rows, [])
 }
@@ -111,18 +131,20 @@ fn visits(fleet: Fleet, outcome: Outcome) -> Text {
     "Workshop visits",
     labels,
     ["Run km", "Unused km", "Unused days"],
-    outcome.visits,
+    all_visits(outcome),
     visit => {
       inspection = fleet.inspections[visit.inspection]
+
+      // The train's last chance to run was the day of a check, or the day before it went in.
+      last_chance = if inspection.is_check() { Int(visit.day) } else { visit.day - 1 }
       [
         fleet.date_text(visit.day),
-        fleet.date_text(visit.day + inspection.workshop_days - 1),
+        fleet.date_text(last_chance + inspection.workshop_days),
         fleet.trains[visit.train].name,
         inspection.name,
         "{visit.counter.km}",
         number_or_dash(inspection.km_left(visit.counter)),
-        // The train's last chance to run was the day before it went in.
-        number_or_dash(inspection.days_left(visit.counter, visit.day - 1)),
+        number_or_dash(inspection.days_left(visit.counter, last_chance)),
       ]
     },
   )
@@ -132,7 +154,7 @@ fn unused_mileage(fleet: Fleet, outcome: Outcome) -> Text {
   var rows = List<List<Text>>()
   for id, inspection in fleet.inspections {
     limit = inspection.limit_km else continue
-    made = outcome.visits.filter(visit => visit.inspection == id)
+    made = all_visits(outcome).filter(visit => visit.inspection == id)
     if made.is_empty() { continue }
 
     // A train that began the month past the limit left nothing unused.

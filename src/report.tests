@@ -59,6 +59,43 @@ test "a report ends with the empty runs, the mileage left unused and the counter
     """)
 }
 
+test "checks are marked in the assignments, and follow their date's other visits" {
+  fleet = Sample {
+    workshop: "Depot,2027-01-01,2",
+    inspections: "light,5000,30,0; heavy,100000,,2",
+    duties: "out,Depot,City,500,,Tue",
+  }.fleet()
+
+  var turns = idle_turns(fleet)
+  set_turn(edit turns[0], 1, :duty(0), depot)
+  set_turn(edit turns[1], 0, :spare, depot)
+  set_turn(edit turns[1], 1, :visit(1, 1), depot)
+  set_turn(edit turns[1], 2, :visit(1, 0), depot)
+  (turns[0][1].check, turns[1][2].check) = (0, 0)
+  plan = Plan(fleet, turns)
+  printed = text(plan, Outcome(plan))
+  expect printed.starts_with("Plan for 2027-02: 1 of 4 duties covered, 3 workshop visits, ")
+  expect printed.contains("""
+     is an empty run that evening, +name is a check that night)
+    Train  Mon 1  Tue 2       Wed 3          Thu 4  Fri 5  Sat 6  Sun 7
+    T1     .      out>+light  .              .      .      .      .
+    T2     .>     [heavy]     [heavy]+light  .      .      .      .
+    Bays   0/2    1/2         1/2            0/2    0/2    0/2    0/2
+    Night  0/2    2/2         1/2            0/2    0/2    0/2    0/2
+    """)
+
+  expect printed.contains("""
+    From        To          Train  Inspection  Run km  Unused km  Unused days
+    2027-02-02  2027-02-03  T2     heavy          100      99900            -
+    2027-02-02  2027-02-02  T1     light         1600       3400           28
+    2027-02-03  2027-02-03  T2     light          100       4900           16
+
+    Mileage left unused
+    Inspection  Visits     km  Of the limit
+    light            2   8300         83.0%
+    """)
+}
+
 // What the key above the assignments says that a cell means.
 fn reads_as_plain_duty(cell: Str) -> Bool {
   cell != "." and cell.strip_prefix("[") is none and cell.strip_suffix(">") is none
