@@ -17,7 +17,8 @@ const weekdays: List<Text> = ["Mon", "Tue", "Wed", "Thu", "Fri", "Sat", "Sun"]
 
 pub data Track { from: Text, to: Text, km: Int }
 
-// Any inspection. `includes` has just those that its row names.
+// Any inspection. It's done overnight if its `length` is 0, and `includes` has just those that its
+// row names.
 pub data Check { km: Int?, days: Int?, length: Int, includes: List<Size> = [] }
 
 // A blank `class` or `weekday` stands for all of them.
@@ -65,6 +66,12 @@ pub fn World.new(seed: u32) -> World {
     edit first = units[0]
     (first.at, first.inside) = ("W", 0)
     (first.km[0], first.done[0]) = (0, rng.below(checks[0].length - 1))
+  }
+
+  if rng.chance(0.5) {
+    for c, edit rule in checks {
+      if rng.chance(0.6) and not units.any(unit => unit.inside == c) { rule.length = 0 }
+    }
   }
 
   if rng.chance(0.5) { add_includes(edit rng, edit checks) }
@@ -216,14 +223,17 @@ fn World.shortest(self, from: Str, to: Str, passed: [Text]) -> Int? {
   lengths.min()
 }
 
-// What the replay expects the report to list. `unused_km` has a check and its km for each visit.
+// What the replay expects the report to list. `unused_km` has a check and its km for each visit,
+// and `nights` a day for each night that a train spends in a bay.
+// Each row of `visits` follows what it's sorted by: its day, whether it's overnight, and its train.
 data Expected {
   uncovered: List<Text> = [],
   stand_downs: List<Text> = [],
   empty_runs: List<Text> = [],
-  visits: List<Text> = [],
+  visits: List<(Int, Bool, Int, Text)> = [],
   closing: List<Text> = [],
   unused_km: List<(Size, Int)> = [],
+  nights: List<Int> = [],
   duty_count: Int = 0,
   empty_km: Int = 0,
 }
@@ -233,7 +243,8 @@ fn World.replay(self, printed: Str, u: Size, edit expected: Expected) -> Unit {
   var unit = copy @units[u], stuck_days = @checks.map(_ => List<Int>())
   expect cells_of(printed, "T{u}").size == @month_days()
   empty_runs = rows_under(printed, "Empty runs")
-  for day, marked in cells_of(printed, "T{u}") {
+  for day, whole_cell in cells_of(printed, "T{u}") {
+    (marked, overnight) = whole_cell.cut('+')
     task = marked.trim_suffix(">")
     if unit.inside is some(c) {
       expect task == "[{c}]" and unit.at == "W"
@@ -243,16 +254,9 @@ fn World.replay(self, printed: Str, u: Size, edit expected: Expected) -> Unit {
       @travel(edit unit, day, job.km, job.to)
     } else if task != "." {
       c = task.trim_prefix("[").trim_suffix("]").to_int() else panic("it's an inspection")
-      rule = @checks[c]
-      expect unit.at == "W"
-      unused_km = cell(rule.km.map(limit => limit - unit.km[c]), "-")
-      unused_days = cell(rule.days.map(limit => unit.done[c] + limit + 1 - day), "-")
-      (unit.inside, unit.done[c]) = (c, day + rule.length - 1)
-      if rule.km is some(limit) { expected.unused_km.push((c, max(limit - unit.km[c], 0))) }
-      expected.visits.push(
-        "{@date(day)} {@date(unit.done[c])} T{u} {c} {unit.km[c]} {unused_km} {unused_days}"
-      )
-      unit.km[c] = 0
+      expect @checks[c].length > 0
+      @list_visit(unit, u, c, day, edit expected)
+      (unit.inside, unit.km[c], unit.done[c]) = (c, 0, day + @checks[c].length - 1)
     }
 
     if unit.inside is some(c) and unit.done[c] == day {
@@ -271,14 +275,22 @@ fn World.replay(self, printed: Str, u: Size, edit expected: Expected) -> Unit {
       @travel(edit unit, day, km, to)
     }
 
-    if task != "." or not runs.is_empty() { continue }
     for c in 0..@checks.size {
-      if not @is_stuck(unit, c, day) { continue }
+      if task != "." or not runs.is_empty() or not @is_stuck(unit, c, day) { continue }
       stuck_days[c].push(day)
 
       // A train is only stuck outside the depot if it began that way.
       expect unit.at == "W" or any other in 0..@checks.size { @is_stuck(@units[u], other, 0) }
     }
+
+    if overnight is some(name) {
+      c = name.to_int() else panic("it's one inspection")
+      expect @checks[c].length == 0 and unit.inside is none
+      @list_visit(unit, u, c, day, edit expected)
+      @finish(edit unit, c, day)
+    }
+
+    if overnight is not none or unit.inside is not none { expected.nights.push(day) }
   }
 
   for c, days in stuck_days {
@@ -289,6 +301,22 @@ fn World.replay(self, printed: Str, u: Size, edit expected: Expected) -> Unit {
   }
 
   unit
+}
+
+fn World.list_visit(self, unit: Unit, u: Size, c: Size, day: Int, edit expected: Expected) {
+  expect unit.at == "W"
+  rule = @checks[c]
+  (last_day, first_unused) = if rule.length == 0 {
+    (day, day + 1)
+  } else {
+    (day + rule.length - 1, day)
+  }
+
+  unused_km = cell(rule.km.map(limit => limit - unit.km[c]), "-")
+  unused_days = cell(rule.days.map(limit => unit.done[c] + limit + 1 - first_unused), "-")
+  if rule.km is some(limit) { expected.unused_km.push((c, max(limit - unit.km[c], 0))) }
+  row = "{@date(day)} {@date(last_day)} T{u} {c} {unit.km[c]} {unused_km} {unused_days}"
+  expected.visits.push((day, rule.length == 0, u, row))
 }
 
 // The first and last of each run of consecutive days.
@@ -306,15 +334,18 @@ fn World.is_stuck(self, unit: Unit, c: Size, day: Int) -> Bool {
 // Goes down each day's column of the assignments.
 fn World.check_days(self, printed: Str, edit expected: Expected) {
   grid = List.filled_by(@units.size, u => cells_of(printed, "T{u}"))
-  var headings = List<Text>(), bays = List<Text>()
+  var headings = List<Text>(), bays = List<Text>(), nights = List<Text>()
   for day in 0..@month_days() {
     headings.push("{@weekday(day)} {day + 1}")
     inside = grid.count(cells => cells[day].starts_with("["))
     expect inside <= @bays_on(day)
     bays.push("{inside}/{@bays_on(day)}")
+    overnight = expected.nights.count(night => night == day)
+    expect overnight <= @bays_on(day)
+    if @checks.any(rule => rule.length == 0) { nights.push("{overnight}/{@bays_on(day)}") }
     for j, job in @jobs {
       wanted = if job.weekday == "" or job.weekday == @weekday(day) { 1 } else { 0 }
-      given = grid.count(cells => cells[day].trim_suffix(">") == "{j}")
+      given = grid.count(cells => cells[day].cut('+').0.trim_suffix(">") == "{j}")
       expect given <= wanted
       expected.duty_count += wanted
       if given < wanted {
@@ -324,7 +355,8 @@ fn World.check_days(self, printed: Str, edit expected: Expected) {
   }
 
   expect cells_of(printed, "Train").join(" ") == headings.join(" ")
-  expect cells_of(printed, "Bays") == bays
+  expect cells_of(printed, "Bays") == bays and cells_of(printed, "Night") == nights
+  expect printed.contains(", +name is a check that night)\n") == not nights.is_empty()
 }
 
 fn World.check_totals(self, printed: Str, expected: Expected) {
@@ -355,7 +387,7 @@ pub fn World.audit(self, printed: Str, has_shortfall: Bool) -> World {
   expect rows_under(printed, "Uncovered duties") == expected.uncovered
   expect rows_under(printed, "Trains stood down") == expected.stand_downs
   expect rows_under(printed, "Empty runs") == expected.empty_runs.sorted()
-  expect rows_under(printed, "Workshop visits").sorted() == expected.visits.sorted()
+  expect rows_under(printed, "Workshop visits") == expected.visits.sorted().map(visit => visit.3)
   expect rows_under(printed, "At the month's end") == expected.closing
   expect has_shortfall == (expected.uncovered.size + expected.stand_downs.size > 0)
   World {

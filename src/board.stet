@@ -1,25 +1,35 @@
-// The planner's working copy: each train's task on each day, and the duties and bays that are left.
+// The planner's working copy: each train's task on each day and check on each night, and the duties
+// and bays that are left.
 import ./fleet { Day, DutyId, Fleet, InspectionId, Task, still_inside }
 import ./network { workshop }
 import ./promises {
-  length_of, may_follow, fits_the_bays, keeps_every_rule, keeps_own_rules, shares_out_duties,
+  length_of, may_follow, fits_the_bays, fits_the_nights, stays_overnight, keeps_every_rule,
+  keeps_own_rules, shares_out_duties,
 }
 import ./roster { Roster, Turn }
 import ./tracker { eve_of, is_workable }
 
 part proofs/board
 
-// `tasks` has a list for each train. The others have an entry for each day.
+// `tasks` and `checks` have a list for each train. The others have an entry for each day.
+// `free_nights` has the bays that are free on the night after it.
 pub type Board {
   pub readonly tasks: List<List<Task>>,
+  pub readonly checks: List<List<InspectionId?>>,
   pub readonly open_duties: List<List<DutyId>>,
   pub readonly free_bays: List<Int>,
+  pub readonly free_nights: List<Int>,
   pub readonly days: ProofOnly<List<Day>>,
 }
   claim @open_duties.size == @days.size and @free_bays.size == @days.size
   claim every row in @tasks { row.size == @days.size }
+  claim @free_nights.size == @days.size and @checks.size == @tasks.size
+  claim every row in @checks { row.size == @days.size }
   // Each bay is free or holds a train, and each duty is open or has one.
   claim every day, today in @days { @free_bays[day] + trains_inside(@tasks, day) == today.bays }
+  claim every day, today in @days {
+    @free_nights[day] + trains_staying(@tasks, day) + trains_checked(@checks, day) == today.bays
+  }
   claim every day, today in @days {
     every duty: DutyId {
       @open_duties[day].count_of(duty) + trains_on(@tasks, day, duty) == today.duties.count_of(duty)
@@ -34,6 +44,19 @@ spec fn trains_inside(tasks: [List<Task>], day: Size) -> Int {
   tasks.count(row => day < row.size and row[day] is :visit(_, _))
 }
 
+spec fn trains_staying(tasks: [List<Task>], day: Size) -> Int {
+  tasks.count(row => day < row.size and stays_overnight(row[day]))
+}
+
+spec fn trains_checked(checks: [List<InspectionId?>], day: Size) -> Int {
+  checks.count(row => day < row.size and row[day] is not none)
+}
+
+// The bays that a train takes on the night after a task.
+pub fn night_bays(task: Task, check: InspectionId?) -> Int {
+  (if task.goes_on() { 1 } else { 0 }) + if check is none { 0 } else { 1 }
+}
+
 spec fn trains_on(tasks: [List<Task>], day: Size, duty: DutyId) -> Int {
   tasks.count(row => day < row.size and row[day] == :duty(duty))
 }
@@ -43,6 +66,7 @@ pub spec fn Board.is_sound(self, fleet: Fleet) -> Bool {
   @days == fleet.days
     and @tasks.size == fleet.trains.size
     and (every free in @free_bays { free >= 0 })
+    and (every free in @free_nights { free >= 0 })
     and every train, row in @tasks { is_workable(fleet, train, row) }
 }
 
@@ -63,8 +87,10 @@ pub fn Board.new(fleet: Fleet) -> Board {
 
   var board = Board {
     tasks: fleet.trains.map(_ => List.filled(fleet.days.size, Task.spare)),
+    checks: fleet.trains.map(_ => List<InspectionId?>.filled(fleet.days.size, none)),
     open_duties: fleet.days.map(day => day.duties),
     free_bays: fleet.days.map(day => day.bays),
+    free_nights: fleet.days.map(day => day.bays),
     days: proof_only(fleet.days),
   }
 
@@ -91,7 +117,13 @@ pub fn Board.assign(edit self, train: Size, day: Size, task: Task) {
     day,
     (old @free_bays)[day] + bays_used((old @tasks)[train][day]) - bays_used(task),
   )
+  claim @checks == old @checks
+    and @free_nights == (old @free_nights).with_item_at(
+      day,
+      (old @free_nights)[day] + night_bays((old @tasks)[train][day], none) - night_bays(task, none),
+    )
 
+  @free_nights[day] += night_bays(@tasks[train][day], none) - night_bays(task, none)
   match replace(edit @tasks[train][day], task) {
     :spare => {}
     :duty(duty) => @open_duties[day].push(duty)
@@ -108,7 +140,22 @@ pub fn Board.assign(edit self, train: Size, day: Size, task: Task) {
   }
 }
 
-// Books every day of a visit, or returns false if a bay is lacking on any of them.
+// Replaces a train's check on the night after `day`. A new one needs a free bay.
+pub fn Board.set_check(edit self, train: Size, day: Size, check: InspectionId?) {
+  claim @days == old @days and @tasks == old @tasks and @free_bays == old @free_bays
+  claim @checks == (old @checks).with_item_at(train, (old @checks)[train].with_item_at(day, check))
+  claim @free_nights == (old @free_nights).with_item_at(
+    day,
+    (old @free_nights)[day]
+      + night_bays(:spare, (old @checks)[train][day])
+      - night_bays(:spare, check),
+  )
+
+  @free_nights[day] += night_bays(:spare, @checks[train][day]) - night_bays(:spare, check)
+  @checks[train][day] = check
+}
+
+// Books every day of a visit, or returns false if a bay is lacking on any of its days or nights.
 pub fn Board.book_visit(
   edit self,
   fleet: Fleet,
@@ -123,6 +170,12 @@ pub fn Board.book_visit(
   spec before = self
   end = fleet.end_of_visit(inspection, start)
   if @free_bays[start..end].any(free => free <= 0) { return false }
+  if any day in start..end {
+    fleet.visit_task(inspection, day - start).goes_on() and @free_nights[day] <= 0
+  } {
+    return false
+  }
+
   for day in start..end {
     // The visit's days so far are booked, and nothing else has changed.
     invariant has_booked(before, self, fleet, train, inspection, start, day)
@@ -145,7 +198,10 @@ spec fn Board.can_book(self, fleet: Fleet, train: Size, start: Size) -> Bool {
 pub fn Board.turns(self, fleet: Fleet) -> List<List<Turn>> {
   claim if fleet.is_sound() and @is_sound(fleet) { keeps_every_rule(fleet, result) }
 
-  turns = List.filled_by(@tasks.size, train => tracker.turns_for(fleet, train, @tasks[train]))
+  turns = List.filled_by(
+    @tasks.size,
+    train => tracker.turns_for(fleet, train, @tasks[train], @checks[train]),
+  )
   proof dropping_keeps_shared_rules(self, fleet, turns)
   turns
 }

@@ -1,5 +1,6 @@
 // A first plan, made a day at a time. Trains go to the workshop when they're booked or nearly
-// due, and the others share the duties with the least empty running.
+// due, and the others share the duties with the least empty running. Each night ends with its
+// checks.
 import graph
 import ./board { Board }
 import ./calls { Call }
@@ -26,6 +27,8 @@ pub fn first_draft(fleet: Fleet, outlook: Outlook) -> Board {
     for train, edit tracker in trackers {
       if not tracker.perform(fleet, day, board.tasks[train][day]) { panic("the task was allowed") }
     }
+
+    if fleet.has_checks() { book_checks(fleet, edit board, edit trackers, day) }
   }
 
   board
@@ -56,13 +59,8 @@ fn book_visits(fleet: Fleet, outlook: Outlook, edit board: Board, trackers: [Tra
 // A train asks for a bay on its last day, or when it has too few km left for the longest duty that
 // can be run. It doesn't ask for an inspection that another of its requests includes.
 fn requests(fleet: Fleet, trackers: [Tracker], day: Size) -> List<Call> {
-  var longest_day = 1, found = List<Request>()
-  for duty in fleet.possible_duties() {
-    longest_day = max(longest_day, duty.km + fleet.network.distance(duty.to, workshop))
-  }
-
-  for train, tracker in trackers {
-    left = tracker.dues.map(due => min((due.km - tracker.odometer) / longest_day, due.day - day))
+  var found = List<Request>()
+  for train, left in days_left(fleet, trackers, day) {
     for inspection, days_of_work in left {
       if fleet.inspections[inspection].is_check() { continue }
       if days_of_work <= 0 and not fleet.includers(inspection).any(other => left[other] <= 0) {
@@ -72,6 +70,72 @@ fn requests(fleet: Fleet, trackers: [Tracker], day: Size) -> List<Call> {
   }
 
   found.sorted_by(request => request.days_of_work).map(request => request.call)
+}
+
+// For each train and inspection, the days after `day` that it has left, if it ran the longest duty.
+fn days_left(fleet: Fleet, trackers: [Tracker], day: Size) -> List<List<Int>> {
+  var longest_day = 1
+  for duty in fleet.possible_duties() {
+    longest_day = max(longest_day, duty.km + fleet.network.distance(duty.to, workshop))
+  }
+
+  trackers.map(tracker => {
+    tracker.dues.map(due => min((due.km - tracker.odometer) / longest_day, due.day - day))
+  })
+}
+
+fn book_checks(fleet: Fleet, edit board: Board, edit trackers: [Tracker], day: Size) {
+  claim if is_drafting(old board, fleet, day + 1) { is_drafting(board, fleet, day + 1) }
+
+  for Call { train, inspection } in checks_for(
+    board,
+    check_requests(fleet, board, trackers, day),
+    day,
+  ) {
+    if board.free_nights[day] > 0
+        and board.checks[train][day] is none
+        and trackers[train].check(fleet, day, board.tasks[train][day], inspection) {
+      board.set_check(train, day, inspection)
+    }
+  }
+}
+
+// Each train's next checks, with the most urgent first. One that's due no sooner than an inspection
+// that includes it is left out, unless the train would be out of date while it waited for a visit.
+fn check_requests(fleet: Fleet, board: Board, trackers: [Tracker], day: Size) -> List<Request> {
+  var found = List<Request>()
+  for train, left in days_left(fleet, trackers, day) {
+    for inspection, days_of_work in left {
+      if not trackers[train].allows_check(fleet, board.tasks[train][day], inspection) { continue }
+      is_in_date = trackers[train].dues[inspection].day > day
+      is_taken_in = fleet.includers(inspection).any(other => {
+        left[other] <= max(days_of_work, 0) and (is_in_date or fleet.inspections[other].is_check())
+      })
+
+      if not is_taken_in and days_of_work < fleet.days.size - 1 - day {
+        found.push(Request { days_of_work, call: Call { train, inspection } })
+      }
+    }
+  }
+
+  found.sorted_by(request => request.days_of_work)
+}
+
+// Gives each request the last night with a bay, and returns those that can't wait beyond tonight.
+fn checks_for(board: Board, waiting: [Request], day: Size) -> List<Call> {
+  var free = copy board.free_nights, taken = Set<(Size, Int)>(), tonight = List<Call>()
+  for Request { days_of_work, call } in reverse waiting {
+    var night = day + days_of_work
+    while night > day and (free[night] <= 0 or taken.has((call.train, night))) { night -= 1 }
+    if night > day {
+      free[night] -= 1
+      taken.add((call.train, night))
+    } else {
+      tonight.push(call)
+    }
+  }
+
+  tonight.reversed()
 }
 
 fn assign_duties(fleet: Fleet, edit board: Board, trackers: [Tracker], day: Size) {

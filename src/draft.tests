@@ -51,3 +51,17 @@ test "of two inspections that are due, the draft books the one that includes the
 
   expect draft_for(fleet).tasks[0][..3] == [:visit(1, 1), :visit(1, 0), :duty(0)]
 }
+
+test "trains that need a check on the same night take turns in one bay, and lose no duty" {
+  fleet = Sample {
+    inspections: "check,{each("3000,", ",3")},0",
+    trains: "T1,a,Depot; T2,a,Depot; T3,a,Depot",
+    counters: [1, 2, 3].map(number => "T{number},check,0,2027-01-31").join(";"),
+    duties: ["a", "b", "c"].map(name => "{name},Depot,Depot,1000,,").join(";"),
+  }.fleet()
+
+  board = draft_for(fleet)
+  expect board.open_duties.all(duties => duties.is_empty())
+  expect board.checks.map(row => row.find(0) else 99).sorted() == [0, 1, 2]
+  _ = Plan(fleet, board.turns(fleet))
+}

@@ -1,5 +1,7 @@
-// How good one train's tasks are. A plan's score is the sum over its trains, and lower is better.
+// How good one train's tasks and checks are. A plan's score is the sum over its trains, and lower
+// is better.
 import ./fleet { Fleet, Inspection, InspectionId, Task }
+import ./network { workshop }
 import ./tracker { Due, Tracker, can_begin }
 
 // Each field matters more than any amount of those after it. `uncovered` is minus the duties that
@@ -30,9 +32,9 @@ pub fn Score.minus(self, other: Score) -> Score {
   }
 }
 
-// Returns none if the train can't make one of its visits. A duty that it can't run is only left
-// uncovered, so that a later change, such as an earlier visit, can bring it back.
-pub fn score_of(fleet: Fleet, train: Size, tasks: [Task]) -> Score? {
+// Returns none if the train can't make one of its visits or checks. A duty that it can't run is
+// only left uncovered, so that a later change, such as an earlier visit, can bring it back.
+pub fn score_of(fleet: Fleet, train: Size, tasks: [Task], checks: [InspectionId?]) -> Score? {
   claim if result is not none { can_begin(fleet, train, tasks) }
 
   // An empty km uses up a km of every inspection, so it must cost more than that seems to save.
@@ -55,13 +57,19 @@ pub fn score_of(fleet: Fleet, train: Size, tasks: [Task]) -> Score? {
       score.overdue_days += weight
     }
 
-    if task is :spare { continue }
-    if tracker.perform(fleet, day, task) {
+    if task is not :spare and tracker.perform(fleet, day, task) {
       score.waste += weight_of_last_task * empty_weight * empty_km
       if task is :duty(_) { score.uncovered -= weight }
       weight_of_last_task = weight
     } else if task is :visit(_, _) {
       return none
+    }
+
+    if checks[day] is some(check) {
+      way_in = fleet.network.distance(tracker.station, workshop)
+      score.waste += weight * unused(fleet, tracker, check, day + 1, way_in)
+      score.waste += weight_of_last_task * empty_weight * way_in
+      if not tracker.check(fleet, day, task, check) { return none }
     }
   }
 
@@ -112,7 +120,8 @@ pub fn most_unused(inspection: Inspection) -> Int {
   month_weight * (inspection.limit_km else (days * km_per_unused_day))
 }
 
-// What's thrown away by a visit that starts on `day`, after an empty run of `empty_km`.
+// What's thrown away by a visit that starts on `day`, after an empty run of `empty_km`, or by a
+// check on the night before.
 fn unused(
   fleet: Fleet,
   tracker: Tracker,

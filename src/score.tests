@@ -12,7 +12,7 @@ const light: Task = :visit(0, 0)
 fn score(sample: Sample, tasks: [Task]) -> Score { score_in(sample.fleet(), tasks) }
 
 fn score_in(fleet: Fleet, tasks: [Task]) -> Score {
-  score_of(fleet, 0, tasks) else panic("the visits can be made")
+  score_of(fleet, 0, tasks, tasks.map(_ => none)) else panic("the visits can be made")
 }
 
 test "staying in date comes before cover, and cover before waste" {
@@ -57,7 +57,7 @@ test "an included inspection wastes nothing, and isn't overdue while it's being 
 }
 
 test "a visit that the train can't get to has no score" {
-  expect score_of(Sample {}.fleet(), 1, [light]) is none
+  expect score_of(Sample {}.fleet(), 1, [light], [none]) is none
 }
 
 // One train at the workshop, with no duties. It was last inspected on the days in `done`.
@@ -132,9 +132,11 @@ test "outside the bays, the score counts just the days that are reported as stoo
 ) {
   world = World(seed)
   fleet = world.sample().fleet(world.month)
-  for id, drafted in draft.first_draft(fleet, Outlook(fleet)).tasks {
+  board = draft.first_draft(fleet, Outlook(fleet))
+  for id, drafted in board.tasks {
+    checks = board.checks[id]
     for tasks in [drafted, drafted.map(task => if task is :duty(_) { task } else { Task.spare })] {
-      turns = tracker.turns_for(fleet, id, tasks)
+      turns = tracker.turns_for(fleet, id, tasks, checks)
       roster = Roster { fleet, id, turns }
       var reported = 0
       for day in 0..tasks.size {
@@ -143,7 +145,8 @@ test "outside the bays, the score counts just the days that are reported as stoo
         }
       }
 
-      counted = (score_of(fleet, id, tasks) else panic("the visits can be made")).overdue_days
+      counted =
+        (score_of(fleet, id, tasks, checks) else panic("the visits can be made")).overdue_days
       bay_days = tasks.count(task => task is :visit(_, _))
       expect reported <= counted <= reported + month_weight * bay_days
     }

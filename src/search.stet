@@ -2,7 +2,7 @@
 // and keeps fewer and fewer of those that don't. The same input always gives the same plan.
 import random { Rng }
 import ./board { Board }
-import ./fleet { Fleet, Task }
+import ./fleet { Fleet, InspectionId, Task }
 import ./outlook { Outlook }
 import ./proposals
 import ./score { Score, score_of }
@@ -113,16 +113,23 @@ fn Phase.cost_of(self, change: Score, unit_km: Int) -> F64 {
 }
 
 // A train's score for the plan's own days, and for the year after them.
-fn score_with(fleet: Fleet, outlook: Outlook, train: Size, tasks: [Task]) -> Score? {
+fn score_with(
+  fleet: Fleet,
+  outlook: Outlook,
+  train: Size,
+  tasks: [Task],
+  checks: [InspectionId?],
+) -> Score? {
   claim if result is not none { can_begin(fleet, train, tasks) }
 
-  (try score_of(fleet, train, tasks)).plus(outlook.score_of(fleet, train, tasks))
+  (try score_of(fleet, train, tasks, checks)).plus(outlook.score_of(fleet, train, tasks))
 }
 
 fn State.new(fleet: Fleet, outlook: Outlook, take board: Board) -> State {
   var scores = List<Score>(), total = Score {}
   for train, tasks in board.tasks {
-    score = score_with(fleet, outlook, train, tasks) else panic("a draft's visits can be made")
+    score = score_with(fleet, outlook, train, tasks, board.checks[train])
+      else panic("a draft's visits can be made")
     scores.push(score)
     total = total.plus(score)
   }
@@ -165,10 +172,12 @@ fn State.try_trade(
   }
 
   if not trade.fits_bays(@board) { return }
-  own = score_with(fleet, outlook, trade.own.train, trade.own.tasks) else return
+  own = score_with(fleet, outlook, trade.own.train, trade.own.tasks, trade.own.checks) else return
   var partner = own, change = own.minus(@scores[trade.own.train])
   if trade.has_partner() {
-    partner = score_with(fleet, outlook, trade.partner.train, trade.partner.tasks) else return
+    partner = score_with(
+      fleet, outlook, trade.partner.train, trade.partner.tasks, trade.partner.checks,
+    ) else return
     change = change.plus(partner.minus(@scores[trade.partner.train]))
   }
 

@@ -1,13 +1,15 @@
 // Follows one train through the days for the planner, and says what it may do next.
 //
 // A train that has to start its next task elsewhere runs there empty at the first chance: on the
-// evening of its previous task, or of the first day if it has had none.
+// evening of its previous task, or of the first day if it has had none. It runs to a check in the
+// same way, and can't leave again until the next evening.
 import ./fleet { Counter, Fleet, Inspection, InspectionId, Task }
 import ./network { Km, Station, workshop }
 import ./promises {
-  is_suited, keeps_own_rules, may_follow, starts_in_place, stays_in_limits, stays_in_reach,
+  is_checked_in_place, is_suited, keeps_own_rules, may_follow, starts_in_place, stays_in_limits,
+  stays_in_reach, stays_overnight,
 }
-import ./roster { Roster, Turn, takes_in, visit_resets }
+import ./roster { Roster, Turn, check_resets, visit_resets }
 
 part proofs/tracker
 
@@ -18,9 +20,11 @@ const unlimited = Int.max_value()
 
 // `odometer` starts at 0 with the month. `dues` has an entry for each inspection, and `nearest`
 // caches their minimum, since the search asks for it on every day of every roster that it tries.
+// The train has to stay at `station` until the morning of `held_until`.
 pub type Tracker {
   train: Size,
   pub readonly station: Station,
+  held_until: Int,
   pub readonly odometer: Int,
   pub readonly dues: List<Due>,
   nearest: Due,
@@ -36,7 +40,7 @@ pub fn Tracker.new(fleet: Fleet, train: Size) -> Tracker {
   })
 
   nearest = nearest_of(dues)
-  Tracker { train, station: opening.station, odometer: 0, dues, nearest }
+  Tracker { train, station: opening.station, held_until: 0, odometer: 0, dues, nearest }
 }
 
 pub fn Tracker.is_overdue(self, fleet: Fleet, day: Size) -> Bool { @is_past(fleet, @nearest, day) }
@@ -67,7 +71,7 @@ pub fn Tracker.allows(self, fleet: Fleet, day: Size, task: Task) -> Bool {
       if not duty.suits[@train] or day > @nearest.day { return false }
       var needed = duty.km + fleet.network.distance(duty.to, workshop)
       if @station != duty.from {
-        if day == 0 { return false }
+        if day <= @held_until { return false }
 
         // A duty may be a shorter way to the workshop than any that's open to empty trains.
         needed =
@@ -109,6 +113,28 @@ pub fn Tracker.perform(edit self, fleet: Fleet, day: Size, task: Task) -> Bool {
   true
 }
 
+// Whether the train can have this check tonight, having done today's `task`.
+pub fn Tracker.allows_check(self, fleet: Fleet, task: Task, check: InspectionId) -> Bool {
+  claim result == @may_check(fleet, task, check)
+
+  fleet.inspections[check].is_check()
+    and not task.goes_on()
+    and (@station == workshop or @can_run_to_workshop(fleet))
+}
+
+// Has the check on the night after `day` if it's allowed, and returns whether it was.
+pub fn Tracker.check(edit self, fleet: Fleet, day: Size, task: Task, check: InspectionId) -> Bool {
+  claim result == (old self).may_check(fleet, task, check)
+  claim (old self).wakes_as(fleet, day, if result { check } else { none }, self)
+
+  if not @allows_check(fleet, task, check) { return false }
+  @odometer += fleet.network.distance(@station, workshop)
+  @station = workshop
+  @held_until = day + 1
+  @renew(fleet, day, check)
+  true
+}
+
 fn Tracker.renew(edit self, fleet: Fleet, day: Size, done: InspectionId) {
   for id, edit due in @dues {
     if fleet.resets(done, id) {
@@ -119,17 +145,19 @@ fn Tracker.renew(edit self, fleet: Fleet, day: Size, done: InspectionId) {
   @nearest = nearest_of(@dues)
 }
 
-// Adds the empty runs to a train's tasks. It stands spare in place of any that it may not do.
-pub fn turns_for(fleet: Fleet, train: Size, tasks: [Task]) -> List<Turn> {
+// Adds the empty runs to a train's tasks. It stands spare in place of any that it may not do,
+// and goes without any check that it may not have.
+pub fn turns_for(fleet: Fleet, train: Size, tasks: [Task], checks: [InspectionId?]) -> List<Turn> {
   claim result.size == tasks.size
   claim every day, turn in result { turn.task == tasks[day] or turn.task is :spare }
+  claim every day, turn in result { turn.check == checks[day] or turn.check is none }
 
-  // Whatever duties it's offered, the train keeps every rule that's about it alone.
+  // Whatever duties and checks it's offered, the train keeps every rule that's about it alone.
   claim if is_workable(fleet, train, tasks) {
     keeps_own_rules(Roster { fleet, id: train, turns: result })
   }
 
-  var tracker = Tracker(fleet, train), done = List<Task>()
+  var tracker = Tracker(fleet, train), done = List<Task>(), checked = List<InspectionId?>()
   spec var mornings: List<Tracker> = [tracker]
   for day, task in tasks {
     invariant done.size == day and mornings.size == day + 1 and identical(mornings[day], tracker)
@@ -139,6 +167,13 @@ pub fn turns_for(fleet: Fleet, train: Size, tasks: [Task]) -> List<Turn> {
     }
 
     done.push(if tracker.perform(fleet, day, task) { task } else { :spare })
+    checked.push(
+      if checks[day] is some(check) and tracker.check(fleet, day, done[day], check) {
+        check
+      } else {
+        none
+      }
+    )
     spec mornings = mornings + [tracker]
   }
 
@@ -154,7 +189,8 @@ pub fn turns_for(fleet: Fleet, train: Size, tasks: [Task]) -> List<Turn> {
       done.size,
     )
 
-    turns.push(Turn { task, night })
+    if checked[day] is not none { night = workshop }
+    turns.push(Turn { task, night, check: checked[day] })
     night = fleet.start_of(task) else night
   }
 
@@ -206,6 +242,7 @@ spec fn Tracker.opens_month(self, fleet: Fleet, train: Size) -> Bool {
   opening = fleet.trains.get(train) else return false
   @train == train
     and @station == opening.station
+    and @held_until == 0
     and @odometer == 0
     and @dues.size == fleet.inspections.size
     and every id, due in @dues {
@@ -227,13 +264,20 @@ spec fn Tracker.may_do(self, fleet: Fleet, day: Size, task: Task) -> Bool {
       duty = fleet.duties.get(id) else return false
       is_there = @station == duty.from
       at_start = @odometer + fleet.network.route_km(@station, duty.from)
-      duty.suits.get(@train) == true and (day > 0 or is_there) and every due in @dues {
+      duty.suits.get(@train) == true and (day > @held_until or is_there) and every due in @dues {
         day <= due.day
           and at_start + duty.km + fleet.network.route_km(duty.to, workshop) <= due.km
           and (is_there or at_start + fleet.network.route_km(duty.from, workshop) <= due.km)
       }
     }
   }
+}
+
+// A check needs the train at the workshop tonight, however overdue, and free of any visit.
+spec fn Tracker.may_check(self, fleet: Fleet, task: Task, check: InspectionId) -> Bool {
+  fleet.inspections.get(check)?.workshop_days == 0
+    and not stays_overnight(task)
+    and (@station == workshop or @has_way_to_workshop(fleet))
 }
 
 spec fn Tracker.has_way_to_workshop(self, fleet: Fleet) -> Bool {
@@ -256,9 +300,34 @@ spec fn Tracker.leads_to(self, fleet: Fleet, day: Size, task: Task, next: Tracke
 
   has_moved
     and next.train == @train
+    and next.held_until == @held_until
     and next.dues.size == @dues.size
     and every id, due in next.dues {
       if visit_resets(fleet, task, id) {
+        fleet.inspections.get(id) is some(inspection)
+          and is_due(due, inspection, next.odometer, day)
+      } else {
+        due == @dues[id]
+      }
+    }
+}
+
+// Only a check changes anything overnight. It's next due a whole limit after the run to it.
+spec fn Tracker.wakes_as(
+  self,
+  fleet: Fleet,
+  day: Size,
+  check: InspectionId?,
+  next: Tracker,
+) -> Bool {
+  if check is none { return next == self }
+  next.station == workshop
+    and next.held_until == day + 1
+    and next.odometer == @odometer + fleet.network.route_km(@station, workshop)
+    and next.train == @train
+    and next.dues.size == @dues.size
+    and every id, due in next.dues {
+      if check_resets(fleet, check, id) {
         fleet.inspections.get(id) is some(inspection)
           and is_due(due, inspection, next.odometer, day)
       } else {

@@ -1,5 +1,5 @@
-// A proposed change to two trains' tasks. Each edit keeps visits whole.
-import ./board { Board, bays_used }
+// A proposed change to two trains' tasks and checks. Each edit keeps visits whole.
+import ./board { Board, bays_used, night_bays }
 import ./fleet { DutyId, Fleet, InspectionId, Task }
 import ./network { Station }
 import ./promises { length_of, may_follow }
@@ -7,7 +7,7 @@ import ./tracker { can_begin, eve_of, has_whole_visits }
 
 part proofs/trade
 
-pub data Side { train: Size = 0, tasks: List<Task> = [] }
+pub data Side { train: Size = 0, tasks: List<Task> = [], checks: List<InspectionId?> = [] }
 
 // Edits that concern one train are made to `own`.
 pub type Trade { pub readonly own: Side, pub readonly partner: Side }
@@ -49,6 +49,8 @@ fn Side.load(edit self, board: Board, train: Size) {
   @train = train
   @tasks.clear()
   @tasks.extend(board.tasks[train])
+  @checks.clear()
+  @checks.extend(board.checks[train])
 }
 
 // A train may be its own partner, and then only `own` counts.
@@ -150,6 +152,8 @@ pub fn Trade.fits_bays(self, board: Board) -> Bool {
 
   every day, free in board.free_bays {
     @own.extra_bays(board, day) + @partner.extra_bays(board, day) <= free
+      and @own.extra_night_bays(board, day) + @partner.extra_night_bays(board, day)
+        <= board.free_nights[day]
   }
 }
 
@@ -215,6 +219,11 @@ fn Side.is_mid_visit(self, fleet: Fleet, day: Size) -> Bool {
 
 fn Side.extra_bays(self, board: Board, day: Size) -> Int {
   bays_for(@tasks[day]) - bays_for(board.tasks[@train][day])
+}
+
+fn Side.extra_night_bays(self, board: Board, day: Size) -> Int {
+  night_bays(@tasks[day], @checks[day])
+    - night_bays(board.tasks[@train][day], board.checks[@train][day])
 }
 
 fn bays_for(task: Task) -> Int {
