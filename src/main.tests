@@ -240,3 +240,356 @@ test "a duty that's named like a check is bad input" with scenarios {
     }
   })
 }
+
+test "a train that's checked at night works on both days" with scenarios {
+  sample = Sample {
+    ..paris(),
+    inspections: "check,4000,,0",
+    trains: "T1,duplex,Paris",
+    counters: "T1,check,0,2027-01-31",
+    duties: "A,Paris,Paris,1000,,",
+  }
+
+  expect_report(sample, 0, """
+    Plan for 2027-02: 28 of 28 duties covered, 7 workshop visits, 0 km run empty
+
+    Uncovered duties: none
+
+    Trains stood down: none
+
+    Assignments ([name] is an inspection, . is spare, > is an empty run that evening, +name is a check that night)
+    Train  Mon 1  Tue 2  Wed 3  Thu 4    Fri 5  Sat 6  Sun 7
+    T1     A      A      A      A+check  A      A      A
+    Bays   0/1    0/1    0/1    0/1      0/1    0/1    0/1
+    Night  0/1    0/1    0/1    1/1      0/1    0/1    0/1
+
+    Train  Mon 8    Tue 9  Wed 10  Thu 11  Fri 12   Sat 13  Sun 14
+    T1     A+check  A      A       A       A+check  A       A
+    Bays   0/1      0/1    0/1     0/1     0/1      0/1     0/1
+    Night  1/1      0/1    0/1     0/1     1/1      0/1     0/1
+
+    Train  Mon 15  Tue 16   Wed 17  Thu 18  Fri 19  Sat 20   Sun 21
+    T1     A       A+check  A       A       A       A+check  A
+    Bays   0/1     0/1      0/1     0/1     0/1     0/1      0/1
+    Night  0/1     1/1      0/1     0/1     0/1     1/1      0/1
+
+    Train  Mon 22  Tue 23  Wed 24   Thu 25  Fri 26  Sat 27  Sun 28
+    T1     A       A       A+check  A       A       A       A+check
+    Bays   0/1     0/1     0/1      0/1     0/1     0/1     0/1
+    Night  0/1     0/1     1/1      0/1     0/1     0/1     1/1
+
+    Empty runs: none
+
+    Workshop visits
+    From        To          Train  Inspection  Run km  Unused km  Unused days
+    2027-02-04  2027-02-04  T1     check         4000          0            -
+    2027-02-08  2027-02-08  T1     check         4000          0            -
+    2027-02-12  2027-02-12  T1     check         4000          0            -
+    2027-02-16  2027-02-16  T1     check         4000          0            -
+    2027-02-20  2027-02-20  T1     check         4000          0            -
+    2027-02-24  2027-02-24  T1     check         4000          0            -
+    2027-02-28  2027-02-28  T1     check         4000          0            -
+
+    Mileage left unused
+    Inspection  Visits  km  Of the limit
+    check            7   0          0.0%
+
+    At the month's end
+    Train  Station  Inspection  Done        km
+    T1     Paris    check       2027-02-28   0
+
+    """)
+}
+
+test "an overdue train is stood down until it's checked" with scenarios {
+  sample = Sample {
+    ..paris(),
+    inspections: "check,,3,0",
+    trains: "T1,duplex,Paris",
+    counters: "T1,check,2000,2027-01-28",
+    duties: "A,Paris,Paris,1000,,",
+  }
+
+  expect_report(sample, 1, """
+    Plan for 2027-02: 27 of 28 duties covered, 10 workshop visits, 0 km run empty
+
+    Uncovered duties
+    Date        Duty  From   To       km
+    2027-02-01  A     Paris  Paris  1000
+
+    Trains stood down
+    Train  Needs  From        To
+    T1     check  2027-02-01  2027-02-01
+
+    Assignments ([name] is an inspection, . is spare, > is an empty run that evening, +name is a check that night)
+    Train  Mon 1    Tue 2  Wed 3  Thu 4    Fri 5  Sat 6  Sun 7
+    T1     .+check  A      A      A+check  A      A      A+check
+    Bays   0/1      0/1    0/1    0/1      0/1    0/1    0/1
+    Night  1/1      0/1    0/1    1/1      0/1    0/1    1/1
+
+    Train  Mon 8  Tue 9  Wed 10   Thu 11  Fri 12  Sat 13   Sun 14
+    T1     A      A      A+check  A       A       A+check  A
+    Bays   0/1    0/1    0/1      0/1     0/1     0/1      0/1
+    Night  0/1    0/1    1/1      0/1     0/1     1/1      0/1
+
+    Train  Mon 15  Tue 16   Wed 17  Thu 18  Fri 19   Sat 20  Sun 21
+    T1     A       A+check  A       A       A+check  A       A
+    Bays   0/1     0/1      0/1     0/1     0/1      0/1     0/1
+    Night  0/1     1/1      0/1     0/1     1/1      0/1     0/1
+
+    Train  Mon 22   Tue 23  Wed 24  Thu 25   Fri 26  Sat 27  Sun 28
+    T1     A+check  A       A       A+check  A       A       A+check
+    Bays   0/1      0/1     0/1     0/1      0/1     0/1     0/1
+    Night  1/1      0/1     0/1     1/1      0/1     0/1     1/1
+
+    Empty runs: none
+
+    Workshop visits
+    From        To          Train  Inspection  Run km  Unused km  Unused days
+    2027-02-01  2027-02-01  T1     check         2000          -           -1
+    2027-02-04  2027-02-04  T1     check         3000          -            0
+    2027-02-07  2027-02-07  T1     check         3000          -            0
+    2027-02-10  2027-02-10  T1     check         3000          -            0
+    2027-02-13  2027-02-13  T1     check         3000          -            0
+    2027-02-16  2027-02-16  T1     check         3000          -            0
+    2027-02-19  2027-02-19  T1     check         3000          -            0
+    2027-02-22  2027-02-22  T1     check         3000          -            0
+    2027-02-25  2027-02-25  T1     check         3000          -            0
+    2027-02-28  2027-02-28  T1     check         3000          -            0
+
+    Mileage left unused: none
+
+    At the month's end
+    Train  Station  Inspection  Done        km
+    T1     Paris    check       2027-02-28   0
+
+    """)
+}
+
+test "a check comes after the evening's empty run" with scenarios {
+  sample = Sample {
+    ..paris(),
+    inspections: "check,3000,,0",
+    trains: "T1,duplex,Paris",
+    counters: "T1,check,0,2027-01-31",
+    duties: "A,Paris,Lyon,600,,",
+  }
+
+  expect_report(sample, 0, """
+    Plan for 2027-02: 28 of 28 duties covered, 9 workshop visits, 11200 km run empty
+
+    Uncovered duties: none
+
+    Trains stood down: none
+
+    Assignments ([name] is an inspection, . is spare, > is an empty run that evening, +name is a check that night)
+    Train  Mon 1  Tue 2  Wed 3     Thu 4  Fri 5  Sat 6     Sun 7
+    T1     A>     A>     A>+check  A>     A>     A>+check  A>
+    Bays   0/1    0/1    0/1       0/1    0/1    0/1       0/1
+    Night  0/1    0/1    1/1       0/1    0/1    1/1       0/1
+
+    Train  Mon 8  Tue 9     Wed 10  Thu 11  Fri 12    Sat 13  Sun 14
+    T1     A>     A>+check  A>      A>      A>+check  A>      A>
+    Bays   0/1    0/1       0/1     0/1     0/1       0/1     0/1
+    Night  0/1    1/1       0/1     0/1     1/1       0/1     0/1
+
+    Train  Mon 15    Tue 16  Wed 17  Thu 18    Fri 19  Sat 20  Sun 21
+    T1     A>+check  A>      A>      A>+check  A>      A>      A>+check
+    Bays   0/1       0/1     0/1     0/1       0/1     0/1     0/1
+    Night  1/1       0/1     0/1     1/1       0/1     0/1     1/1
+
+    Train  Mon 22  Tue 23  Wed 24    Thu 25  Fri 26  Sat 27    Sun 28
+    T1     A>      A>      A>+check  A>      A>      A>+check  A>
+    Bays   0/1     0/1     0/1       0/1     0/1     0/1       0/1
+    Night  0/1     0/1     1/1       0/1     0/1     1/1       0/1
+
+    Empty runs
+    Evening of  Train  From  To      km
+    2027-02-01  T1     Lyon  Paris  400
+    2027-02-02  T1     Lyon  Paris  400
+    2027-02-03  T1     Lyon  Paris  400
+    2027-02-04  T1     Lyon  Paris  400
+    2027-02-05  T1     Lyon  Paris  400
+    2027-02-06  T1     Lyon  Paris  400
+    2027-02-07  T1     Lyon  Paris  400
+    2027-02-08  T1     Lyon  Paris  400
+    2027-02-09  T1     Lyon  Paris  400
+    2027-02-10  T1     Lyon  Paris  400
+    2027-02-11  T1     Lyon  Paris  400
+    2027-02-12  T1     Lyon  Paris  400
+    2027-02-13  T1     Lyon  Paris  400
+    2027-02-14  T1     Lyon  Paris  400
+    2027-02-15  T1     Lyon  Paris  400
+    2027-02-16  T1     Lyon  Paris  400
+    2027-02-17  T1     Lyon  Paris  400
+    2027-02-18  T1     Lyon  Paris  400
+    2027-02-19  T1     Lyon  Paris  400
+    2027-02-20  T1     Lyon  Paris  400
+    2027-02-21  T1     Lyon  Paris  400
+    2027-02-22  T1     Lyon  Paris  400
+    2027-02-23  T1     Lyon  Paris  400
+    2027-02-24  T1     Lyon  Paris  400
+    2027-02-25  T1     Lyon  Paris  400
+    2027-02-26  T1     Lyon  Paris  400
+    2027-02-27  T1     Lyon  Paris  400
+    2027-02-28  T1     Lyon  Paris  400
+
+    Workshop visits
+    From        To          Train  Inspection  Run km  Unused km  Unused days
+    2027-02-03  2027-02-03  T1     check         3000          0            -
+    2027-02-06  2027-02-06  T1     check         3000          0            -
+    2027-02-09  2027-02-09  T1     check         3000          0            -
+    2027-02-12  2027-02-12  T1     check         3000          0            -
+    2027-02-15  2027-02-15  T1     check         3000          0            -
+    2027-02-18  2027-02-18  T1     check         3000          0            -
+    2027-02-21  2027-02-21  T1     check         3000          0            -
+    2027-02-24  2027-02-24  T1     check         3000          0            -
+    2027-02-27  2027-02-27  T1     check         3000          0            -
+
+    Mileage left unused
+    Inspection  Visits  km  Of the limit
+    check            9   0          0.0%
+
+    At the month's end
+    Train  Station  Inspection  Done          km
+    T1     Paris    check       2027-02-27  1000
+
+    """)
+}
+
+test "a check waits for the bay that a visit keeps overnight" with scenarios {
+  set_time_limit(120s)
+  sample = Sample {
+    ..paris(),
+    inspections: "check,5000,,0,; heavy,900000,,6,check",
+    trains: "T1,duplex,Paris; T2,single,Paris",
+    counters: "T1,check,5000,2027-01-26; T1,heavy,5000,2027-01-26;"
+      + "T2,check,3000,2027-01-25; T2,heavy,0,2027-02-03",
+    duties: "A,Paris,Paris,1000,duplex,",
+  }
+
+  expect_report(sample, 1, """
+    Plan for 2027-02: 25 of 28 duties covered, 6 workshop visits, 0 km run empty
+
+    Uncovered duties
+    Date        Duty  From   To       km
+    2027-02-01  A     Paris  Paris  1000
+    2027-02-02  A     Paris  Paris  1000
+    2027-02-03  A     Paris  Paris  1000
+
+    Trains stood down: none
+
+    Assignments ([name] is an inspection, . is spare, > is an empty run that evening, +name is a check that night)
+    Train  Mon 1    Tue 2    Wed 3    Thu 4  Fri 5  Sat 6  Sun 7
+    T1     .        .        .+check  A      A      A      A
+    T2     [heavy]  [heavy]  [heavy]  .      .      .      .
+    Bays   1/1      1/1      1/1      0/1    0/1    0/1    0/1
+    Night  1/1      1/1      1/1      0/1    0/1    0/1    0/1
+
+    Train  Mon 8    Tue 9  Wed 10  Thu 11  Fri 12  Sat 13   Sun 14
+    T1     A+check  A      A       A       A       A+check  A
+    T2     .        .      .       .       .       .        .
+    Bays   0/1      0/1    0/1     0/1     0/1     0/1      0/1
+    Night  1/1      0/1    0/1     0/1     0/1     1/1      0/1
+
+    Train  Mon 15  Tue 16  Wed 17  Thu 18   Fri 19  Sat 20  Sun 21
+    T1     A       A       A       A+check  A       A       A
+    T2     .       .       .       .        .       .       .
+    Bays   0/1     0/1     0/1     0/1      0/1     0/1     0/1
+    Night  0/1     0/1     0/1     1/1      0/1     0/1     0/1
+
+    Train  Mon 22  Tue 23   Wed 24  Thu 25  Fri 26  Sat 27  Sun 28
+    T1     A       A+check  A       A       A       A       A+check
+    T2     .       .        .       .       .       .       .
+    Bays   0/1     0/1      0/1     0/1     0/1     0/1     0/1
+    Night  0/1     1/1      0/1     0/1     0/1     0/1     1/1
+
+    Empty runs: none
+
+    Workshop visits
+    From        To          Train  Inspection  Run km  Unused km  Unused days
+    2027-02-03  2027-02-03  T1     check         5000          0            -
+    2027-02-08  2027-02-08  T1     check         5000          0            -
+    2027-02-13  2027-02-13  T1     check         5000          0            -
+    2027-02-18  2027-02-18  T1     check         5000          0            -
+    2027-02-23  2027-02-23  T1     check         5000          0            -
+    2027-02-28  2027-02-28  T1     check         5000          0            -
+
+    Mileage left unused
+    Inspection  Visits  km  Of the limit
+    check            6   0          0.0%
+
+    At the month's end
+    Train  Station  Inspection  Done           km
+    T1     Paris    check       2027-02-28      0
+    T1     Paris    heavy       2027-01-26  30000
+    T2     Paris    check       2027-02-03      0
+    T2     Paris    heavy       2027-02-03      0
+
+    """)
+}
+
+test "a heavy inspection includes a check through a light one" with scenarios {
+  sample = Sample {
+    ..paris(),
+    inspections: "heavy,12000,,1,light; light,6000,,1,check; check,3000,,0,",
+    trains: "T1,duplex,Paris",
+    counters: "T1,heavy,0,2027-01-31; T1,light,0,2027-01-31; T1,check,0,2027-01-31",
+    duties: "A,Paris,Paris,1000,,Mon Tue Wed Thu Fri Sat",
+  }
+
+  expect_report(sample, 0, """
+    Plan for 2027-02: 24 of 24 duties covered, 8 workshop visits, 0 km run empty
+
+    Uncovered duties: none
+
+    Trains stood down: none
+
+    Assignments ([name] is an inspection, . is spare, > is an empty run that evening, +name is a check that night)
+    Train  Mon 1  Tue 2  Wed 3    Thu 4  Fri 5  Sat 6  Sun 7
+    T1     A      A      A+check  A      A      A      [light]
+    Bays   0/1    0/1    0/1      0/1    0/1    0/1    1/1
+    Night  0/1    0/1    1/1      0/1    0/1    0/1    0/1
+
+    Train  Mon 8  Tue 9  Wed 10   Thu 11  Fri 12  Sat 13  Sun 14
+    T1     A      A      A+check  A       A       A       [heavy]
+    Bays   0/1    0/1    0/1      0/1     0/1     0/1     1/1
+    Night  0/1    0/1    1/1      0/1     0/1     0/1     0/1
+
+    Train  Mon 15  Tue 16  Wed 17   Thu 18  Fri 19  Sat 20  Sun 21
+    T1     A       A       A+check  A       A       A       [light]
+    Bays   0/1     0/1     0/1      0/1     0/1     0/1     1/1
+    Night  0/1     0/1     1/1      0/1     0/1     0/1     0/1
+
+    Train  Mon 22  Tue 23  Wed 24   Thu 25  Fri 26  Sat 27  Sun 28
+    T1     A       A       A+check  A       A       A       [heavy]
+    Bays   0/1     0/1     0/1      0/1     0/1     0/1     1/1
+    Night  0/1     0/1     1/1      0/1     0/1     0/1     0/1
+
+    Empty runs: none
+
+    Workshop visits
+    From        To          Train  Inspection  Run km  Unused km  Unused days
+    2027-02-03  2027-02-03  T1     check         3000          0            -
+    2027-02-07  2027-02-07  T1     light         6000          0            -
+    2027-02-10  2027-02-10  T1     check         3000          0            -
+    2027-02-14  2027-02-14  T1     heavy        12000          0            -
+    2027-02-17  2027-02-17  T1     check         3000          0            -
+    2027-02-21  2027-02-21  T1     light         6000          0            -
+    2027-02-24  2027-02-24  T1     check         3000          0            -
+    2027-02-28  2027-02-28  T1     heavy        12000          0            -
+
+    Mileage left unused
+    Inspection  Visits  km  Of the limit
+    heavy            2   0          0.0%
+    light            2   0          0.0%
+    check            4   0          0.0%
+
+    At the month's end
+    Train  Station  Inspection  Done        km
+    T1     Paris    heavy       2027-02-28   0
+    T1     Paris    light       2027-02-28   0
+    T1     Paris    check       2027-02-28   0
+
+    """)
+}

@@ -2,6 +2,7 @@
 import random { Rng }
 import ./board { Board }
 import ./fleet { Fleet, InspectionId }
+import ./nights { Scheduler }
 import ./trade { Seam, Trade }
 
 type Idea = swap_days | move_visit | add_visit | drop_visit | cover_duty
@@ -17,11 +18,63 @@ table idea_for(roll: Int) -> Idea {
 // How many trains are tried in search of a good partner, before any will do.
 const partner_tries = 20
 
-// How many days a visit usually moves, at most.
+// How many days a visit or a check usually moves, at most.
 const visit_reach = 3
 
+// Where there are checks, this share of the trades changes nothing else.
+const for_checks_alone = 0.15
+
+// The share of other trades that keep their checks, since the scheduler's aren't always the best.
+const keeping_checks = 0.1
+
 // Writes a proposal into `trade`, or returns false if the idea came to nothing.
-pub fn propose(fleet: Fleet, board: Board, edit rng: Rng, edit trade: Trade) -> Bool {
+pub fn propose(
+  fleet: Fleet,
+  scheduler: Scheduler?,
+  board: Board,
+  edit rng: Rng,
+  edit trade: Trade,
+) -> Bool {
+  claim if result and fleet.is_sound() and board.is_sound(fleet) { trade.is_sound(fleet, board) }
+
+  nights = scheduler else return change_tasks(fleet, board, edit rng, edit trade)
+  if rng.chance(for_checks_alone) {
+    return change_checks(fleet, nights, board, edit rng, edit trade)
+  }
+
+  if not change_tasks(fleet, board, edit rng, edit trade) { return false }
+  if not rng.chance(keeping_checks) { trade.redo_checks(fleet, nights, board, shunned: none) }
+  true
+}
+
+// A train that has a check gives up its bay, or moves or drops the check. Another may get one.
+fn change_checks(
+  fleet: Fleet,
+  scheduler: Scheduler,
+  board: Board,
+  edit rng: Rng,
+  edit trade: Trade,
+) -> Bool {
+  claim if result and fleet.is_sound() and board.is_sound(fleet) { trade.is_sound(fleet, board) }
+
+  (day, other) = (rng.below(fleet.days.size), rng.below(fleet.trains.size))
+  train = pick_train(fleet, edit rng, one => board.checks[one][day] is not none)
+  if rng.chance(0.5) {
+    trade.begin(board, train, other)
+    trade.redo_checks(fleet, scheduler, board, shunned: day)
+  } else if board.checks[train][day] is some(check) and rng.chance(0.7) {
+    trade.begin(board, train, train)
+    trade.put_check(day, none)
+    if rng.chance(0.8) { trade.put_check(day_near(fleet, edit rng, day), check) }
+  } else {
+    trade.begin(board, other, other)
+    trade.put_check(day, scheduler.checks[rng.below(scheduler.checks.size)])
+  }
+
+  true
+}
+
+fn change_tasks(fleet: Fleet, board: Board, edit rng: Rng, edit trade: Trade) -> Bool {
   claim if result and fleet.is_sound() and board.is_sound(fleet) { trade.is_sound(fleet, board) }
 
   train = rng.below(fleet.trains.size)
@@ -30,8 +83,7 @@ pub fn propose(fleet: Fleet, board: Board, edit rng: Rng, edit trade: Trade) -> 
     :swap_days => swap_days(fleet, board, edit rng, edit trade, train, day)
     :move_visit => {
       (old_start, inspection) = next_visit(fleet, board, train, day) else return false
-      reach = if rng.chance(0.9) { visit_reach } else { fleet.days.size }
-      start = rng.between(max(old_start - reach, 0), min(old_start + reach, fleet.days.size - 1))
+      start = day_near(fleet, edit rng, old_start)
       trade.begin(board, train, stand_in(fleet, board, edit rng, train, start))
       trade.clear(fleet, old_start) and make_visit(fleet, edit rng, edit trade, inspection, start)
     }
@@ -57,6 +109,11 @@ pub fn propose(fleet: Fleet, board: Board, edit rng: Rng, edit trade: Trade) -> 
       trade.put_duty(fleet, duty, day)
     }
   }
+}
+
+fn day_near(fleet: Fleet, edit rng: Rng, day: Size) -> Size {
+  reach = if rng.chance(0.9) { visit_reach } else { fleet.days.size }
+  rng.between(max(day - reach, 0), min(day + reach, fleet.days.size - 1))
 }
 
 // This is what steers mileage: one train gets the other's longer duties for a few days.

@@ -37,8 +37,6 @@ pub fn Score.minus(self, other: Score) -> Score {
 pub fn score_of(fleet: Fleet, train: Size, tasks: [Task], checks: [InspectionId?]) -> Score? {
   claim if result is not none { can_begin(fleet, train, tasks) }
 
-  // An empty km uses up a km of every inspection, so it must cost more than that seems to save.
-  empty_weight = fleet.inspections.size + 2
   var tracker = Tracker(fleet, train), score = Score {}, weight_of_last_task = month_weight
   for day, task in tasks {
     invariant if day == 0 {
@@ -50,7 +48,9 @@ pub fn score_of(fleet: Fleet, train: Size, tasks: [Task], checks: [InspectionId?
     weight = if day < fleet.month_days { month_weight } else { 1 }
     empty_km = tracker.empty_km_to(fleet, task)
     if task is :visit(inspection, _) and task == fleet.visit_task(inspection, 0) {
-      score.waste += weight * unused(fleet, tracker, inspection, day, empty_km)
+      arrival = tracker.odometer + empty_km
+      score.waste += weight
+        * unused(fleet.inspections[inspection], tracker.dues[inspection], arrival, day)
     }
 
     if tracker.is_overdue(fleet, day) and not is_excused(fleet, tracker, day, task) {
@@ -58,7 +58,7 @@ pub fn score_of(fleet: Fleet, train: Size, tasks: [Task], checks: [InspectionId?
     }
 
     if task is not :spare and tracker.perform(fleet, day, task) {
-      score.waste += weight_of_last_task * empty_weight * empty_km
+      score.waste += weight_of_last_task * empty_weight(fleet) * empty_km
       if task is :duty(_) { score.uncovered -= weight }
       weight_of_last_task = weight
     } else if task is :visit(_, _) {
@@ -67,14 +67,16 @@ pub fn score_of(fleet: Fleet, train: Size, tasks: [Task], checks: [InspectionId?
 
     if checks[day] is some(check) {
       way_in = fleet.network.distance(tracker.station, workshop)
-      score.waste += weight * unused(fleet, tracker, check, day + 1, way_in)
-      score.waste += weight_of_last_task * empty_weight * way_in
+      arrival = tracker.odometer + way_in
+      score.waste += weight
+        * unused(fleet.inspections[check], tracker.dues[check], arrival, day + 1)
+      score.waste += weight_of_last_task * empty_weight(fleet) * way_in
       if not tracker.check(fleet, day, task, check) { return none }
     }
   }
 
   last_run = fleet.network.distance(tracker.station, tracker.resting_place(fleet))
-  score.waste += weight_of_last_task * empty_weight * last_run
+  score.waste += weight_of_last_task * empty_weight(fleet) * last_run
   score
 }
 
@@ -120,21 +122,17 @@ pub fn most_unused(inspection: Inspection) -> Int {
   month_weight * (inspection.limit_km else (days * km_per_unused_day))
 }
 
-// What's thrown away by a visit that starts on `day`, after an empty run of `empty_km`, or by a
-// check on the night before.
-fn unused(
-  fleet: Fleet,
-  tracker: Tracker,
-  inspection: InspectionId,
-  day: Size,
-  empty_km: Int,
-) -> Int {
-  due = tracker.dues[inspection]
-  left = if fleet.inspections[inspection].limit_km is none {
+// What's thrown away by a visit that starts on `day` at this reading, or by a check on the
+// night before.
+pub fn unused(inspection: Inspection, due: Due, odometer: Int, day: Size) -> Int {
+  left = if inspection.limit_km is none {
     (due.day + 1 - day) * km_per_unused_day
   } else {
-    due.km - tracker.odometer - empty_km
+    due.km - odometer
   }
 
   max(left, 0)  // Being late earns nothing.
 }
+
+// An empty km uses up a km of every inspection, so it must cost more than that seems to save.
+pub fn empty_weight(fleet: Fleet) -> Int { fleet.inspections.size + 2 }

@@ -3,6 +3,7 @@
 import random { Rng }
 import ./board { Board }
 import ./fleet { Fleet, InspectionId, Task }
+import ./nights { Scheduler }
 import ./outlook { Outlook }
 import ./proposals
 import ./score { Score, score_of }
@@ -87,12 +88,13 @@ fn Search.anneal(edit self, fleet: Fleet, outlook: Outlook, phase: Phase, tries:
   var longest_duty = 1
   for duty in fleet.possible_duties() { longest_duty = max(longest_duty, duty.km) }
 
+  scheduler = Scheduler.of(fleet, outlook)
   var trade = Trade(), temperature = phase.hottest
   cooling = (phase.coldest / phase.hottest).pow(1.0 / F64(tries))
   for _ in 0..tries {
     temperature *= cooling
-    if not proposals.propose(fleet, @current.board, edit @rng, edit trade) { continue }
-    @current.try_trade(fleet, outlook, trade, change => {
+    if not proposals.propose(fleet, scheduler, @current.board, edit @rng, edit trade) { continue }
+    _ = @current.try_trade(fleet, outlook, trade, change => {
       cost = phase.cost_of(change, longest_duty)
       cost <= 0.0 or @rng.chance((-cost / temperature).exp())
     })
@@ -137,53 +139,62 @@ fn State.new(fleet: Fleet, outlook: Outlook, take board: Board) -> State {
   State { board, scores, total }
 }
 
-// A visit that's made at its very limit wastes no mileage, so the score doesn't mind it even if one
-// that includes it comes next. This drops any such visits, and returns whether there were some.
+// An inspection at its very limit wastes no mileage, so the score doesn't mind it even if one that
+// includes it comes next. This drops each check or included visit that the plan is no worse
+// without, and returns whether there were any.
 fn State.drop_needless(edit self, fleet: Fleet, outlook: Outlook) -> Bool {
   claim if fleet.is_sound() and (old @board).is_sound(fleet) { @board.is_sound(fleet) }
 
   var trade = Trade(), has_dropped = false
   for train in 0..fleet.trains.size {
     for day in 0..fleet.days.size {
+      if @board.checks[train][day] is not none {
+        trade.begin(@board, train, train)
+        trade.put_check(day, none)
+        if @try_trade(fleet, outlook, trade, change => change <= Score {}) { has_dropped = true }
+      }
+
       :visit(inspection, _) = @board.tasks[train][day] else continue
       if fleet.includers(inspection).is_empty() { continue }
       trade.begin(@board, train, train)
-      if not trade.clear(fleet, day) { continue }
-      @try_trade(fleet, outlook, trade, change => {
-        has_dropped = has_dropped or change <= Score {}
-        change <= Score {}
-      })
+      if trade.clear(fleet, day)
+          and @try_trade(fleet, outlook, trade, change => change <= Score {}) {
+        has_dropped = true
+      }
     }
   }
 
   has_dropped
 }
 
-// Makes the trade if it's possible, and `is_wanted` accepts its change to the total.
+// Makes the trade if it's possible, and `is_wanted` accepts its change to the total. Returns
+// whether it did.
 fn State.try_trade(
   edit self,
   fleet: Fleet,
   outlook: Outlook,
   trade: Trade,
   is_wanted: fn(Score) -> Bool,
-) {
+) -> Bool {
   claim if (old @board).is_sound(fleet) and trade.is_sound(fleet, old @board) {
     @board.is_sound(fleet)
   }
 
-  if not trade.fits_bays(@board) { return }
-  own = score_with(fleet, outlook, trade.own.train, trade.own.tasks, trade.own.checks) else return
+  if not trade.fits_bays(@board) { return false }
+  own = score_with(fleet, outlook, trade.own.train, trade.own.tasks, trade.own.checks)
+    else return false
   var partner = own, change = own.minus(@scores[trade.own.train])
   if trade.has_partner() {
     partner = score_with(
       fleet, outlook, trade.partner.train, trade.partner.tasks, trade.partner.checks,
-    ) else return
+    ) else return false
     change = change.plus(partner.minus(@scores[trade.partner.train]))
   }
 
-  if not is_wanted(change) { return }
+  if not is_wanted(change) { return false }
   trade.apply(edit @board)
   @scores[trade.own.train] = own
   @scores[trade.partner.train] = partner
   @total = @total.plus(change)
+  true
 }

@@ -2,6 +2,7 @@
 import ./board { Board, bays_used, night_bays }
 import ./fleet { DutyId, Fleet, InspectionId, Task }
 import ./network { Station }
+import ./nights { Scheduler }
 import ./promises { length_of, may_follow }
 import ./tracker { can_begin, eve_of, has_whole_visits }
 
@@ -147,6 +148,46 @@ pub fn Trade.clear(edit self, fleet: Fleet, day: Size) -> Bool {
   true
 }
 
+pub fn Trade.put_check(edit self, day: Size, check: InspectionId?) {
+  claim every fleet: Fleet { @is_edit_of(old self, fleet) }
+
+  @own.checks[day] = check
+}
+
+// Places both trains' checks afresh, in the bays that their visits and the other trains leave.
+// `own` has first choice, but has to keep off any night that's `shunned`.
+pub fn Trade.redo_checks(
+  edit self,
+  fleet: Fleet,
+  scheduler: Scheduler,
+  board: Board,
+  shunned: Size?,
+) {
+  claim @is_edit_of(old self, fleet)
+
+  var free = copy board.free_nights
+  @own.release_checks(scheduler, board, edit free)
+  if @has_partner() { @partner.release_checks(scheduler, board, edit free) }
+
+  var hidden = 0
+  if shunned is some(night) { hidden = replace(edit free[night], 0) }
+  scheduler.fill(fleet, @own.train, @own.tasks, edit @own.checks, edit free)
+  if shunned is some(night) { free[night] = hidden }
+  if @has_partner() {
+    scheduler.fill(fleet, @partner.train, @partner.tasks, edit @partner.checks, edit free)
+  }
+}
+
+fn Side.release_checks(edit self, scheduler: Scheduler, board: Board, edit free: [Int]) {
+  for day in 0..free.size {
+    if @checks[day] is some(check) and not scheduler.is_booked(@train, check) {
+      @checks[day] = none
+    }
+
+    free[day] -= @extra_night_bays(board, day)
+  }
+}
+
 pub fn Trade.fits_bays(self, board: Board) -> Bool {
   claim if result { @has_bays(board) }
 
@@ -191,6 +232,8 @@ pub fn Trade.apply(self, edit board: Board) {
     }
 
     if changes { board.assign(@own.train, day, task) }
+    board.set_check(@own.train, day, @own.checks[day])
+    if @has_partner() { board.set_check(@partner.train, day, @partner.checks[day]) }
   }
 }
 
