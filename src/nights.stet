@@ -76,8 +76,10 @@ fn Scheduler.stops(self, train: Size, tasks: [Task]) -> List<Stop> {
   for day, offered in tasks {
     task = if tracker.perform(@unchecked, day, offered) { offered } else { Task.spare }
 
-    // A limit may run out in a bay, and a train that's stood down anyway can wait.
-    has_to_be_fit = task is not :visit(_, _) and not tracker.is_overdue(@unchecked, day)
+    // A limit may run out in a bay, but the score doesn't count on next month's first visits. A
+    // train that's stood down anyway can wait.
+    is_in_bay = task is :visit(_, _) and (day != @unchecked.month_days or tasks[day - 1].goes_on())
+    has_to_be_fit = not is_in_bay and not tracker.is_overdue(@unchecked, day)
     way_in = tracker.odometer + network.distance(tracker.station, workshop)
     stops.push(Stop { task, has_to_be_fit, station: tracker.station, way_in })
   }

@@ -53,7 +53,7 @@ pub fn score_of(fleet: Fleet, train: Size, tasks: [Task], checks: [InspectionId?
         * unused(fleet.inspections[inspection], tracker.dues[inspection], arrival, day)
     }
 
-    if tracker.is_overdue(fleet, day) and not is_excused(fleet, tracker, day, task) {
+    if tracker.is_overdue(fleet, day) and not is_excused(fleet, tracker, tasks, day) {
       score.overdue_days += weight
     }
 
@@ -81,16 +81,45 @@ pub fn score_of(fleet: Fleet, train: Size, tasks: [Task], checks: [InspectionId?
 }
 
 // Whether the day's task keeps an overdue train from counting as stood down.
-fn is_excused(fleet: Fleet, tracker: Tracker, day: Size, task: Task) -> Bool {
+fn is_excused(fleet: Fleet, tracker: Tracker, tasks: [Task], day: Size) -> Bool {
+  task = tasks[day]
   match task {
     :spare => false
     :duty(_) => tracker.allows(fleet, day, task)
-    :visit(begun, days_left) => not could_be_filler(fleet, tracker, day, begun, days_left)
+    :visit(begun, days_left) => {
+      is_first_day = task == fleet.visit_task(begun, 0)
+      not could_be_filler(fleet, tracker, day, begun, days_left)
+        and not (is_first_day
+          and awaits_check(fleet, tracker, tasks, day)
+          and not is_due(fleet, tracker, begun, day))
+    }
   }
+}
+
+// Whether the train has to stand idle today for a check that night. A visit would hide that, so
+// only one that's due is excused. Next month's plan won't be able to use the night before it
+// either.
+fn awaits_check(fleet: Fleet, tracker: Tracker, tasks: [Task], day: Size) -> Bool {
+  begins_month = day == 0 or day == fleet.month_days
+  any id, due in tracker.dues {
+    fleet.inspections[id].is_check()
+      and if begins_month {
+        tracker.is_past(fleet, due, day)
+      } else {
+        tasks[day - 1] is :spare and tracker.is_past(fleet, due, day - 1)
+      }
+  }
+}
+
+// It's the inspection's last day, or some duty is too long for what it has left.
+fn is_due(fleet: Fleet, tracker: Tracker, inspection: InspectionId, day: Size) -> Bool {
+  left = tracker.left(inspection)
+  left.day <= day or left.km <= 0 or fleet.possible_duties().any(duty => duty.km > left.km)
 }
 
 // A visit could be there just to fill a wait if it's far too early, or if it's too short for the
 // train's other overdue inspections to have had its days. Those that it includes are being done.
+// After its first day it can't be waiting for a check, which could have had its bay overnight.
 fn could_be_filler(
   fleet: Fleet,
   tracker: Tracker,
@@ -103,6 +132,7 @@ fn could_be_filler(
   var days_owed = 0, is_owing = false
   for id, due in tracker.dues {
     if not tracker.is_past(fleet, due, day) or inspection.includes.has(id) { continue }
+    if fleet.inspections[id].is_check() and day > start { continue }
     is_owing = true
     if id != begun { days_owed += fleet.inspections[id].workshop_days }
   }

@@ -56,6 +56,11 @@ test "an included inspection wastes nothing, and isn't overdue while it's being 
   expect score(sample, [:visit(1, 2), :visit(1, 1), :visit(1, 0)]) == Score { waste: 2 * 98_000 }
 }
 
+test "a check may run out during a visit, however early that is" {
+  sample = Sample { inspections: "light,,1,0; heavy,100000,,3" }
+  expect score(sample, [:visit(1, 2), :visit(1, 1), :visit(1, 0)]).overdue_days == 0
+}
+
 test "a visit that the train can't get to has no score" {
   expect score_of(Sample {}.fleet(), 1, [light], [none]) is none
 }

@@ -164,6 +164,107 @@ test "no light inspection is made just before a heavy one that includes it" {
   expect not steered.has_shortfall() and steered.visits.map(visit => visit.inspection) == [1]
 }
 
+test "a train that's overdue for a check is stood down, unless a visit is due anyway" {
+  km = each(30_000, 50_000)
+  steered = outcome_of(
+    Sample {
+      inspections: "check,,3,0,; heavy,50000,,{each(1, 3)},{each("", "check")}",
+      trains: "T1,a,Depot",
+      counters: "T1,check,0,2027-01-28; T1,heavy,{km},2027-01-01",
+      duties: "a,Depot,Depot,100,,",
+    },
+    tries_per_train: 3000,
+  )
+
+  expect steered.visits.map(visit => visit.day) == if km == 50_000 { [0] } else { [] }
+  expect steered.stand_downs.map(spell => spell.last_day) == if km == 50_000 { [] } else { [0] }
+}
+
+test "a train that's waiting for a long inspection isn't checked until it can work" {
+  steered = outcome_of(
+    Sample {
+      workshop: "Depot,2027-01-01,1; Depot,2027-02-06,0; Depot,2027-02-08,1",
+      inspections: "check,,2,0; heavy,,365,6",
+      trains: "T1,a,Depot",
+      counters: "T1,check,0,2027-01-31; T1,heavy,0,2026-01-31",
+      duties: "",
+    },
+    tries_per_train: 3000,
+  )
+
+  expect steered.checks[0].day == 12
+}
+
+test "two checks that fall due together are made on different nights, unless one includes the other" {
+  includes = each("", "brakes")
+  steered = outcome_of(
+    Sample {
+      workshop: "Depot,2027-01-01,2",
+      inspections: "brakes,4000,,0,; wheels,4000,,0,{includes}",
+      trains: "T1,a,Depot",
+      counters: "T1,brakes,0,2027-01-31; T1,wheels,0,2027-01-31",
+      duties: "a,Depot,Depot,1000,,",
+    },
+    tries_per_train: 3000,
+  )
+
+  expect not steered.has_shortfall() and steered.checks.size == if includes == "" { 14 } else { 7 }
+}
+
+test "trains take turns on the duties that bring them home for their checks" {
+  steered = outcome_of(
+    Sample {
+      inspections: "check,,2,0",
+      trains: "T1,a,Depot; T2,a,City",
+      counters: "T1,check,0,2027-01-31; T2,check,0,2027-01-30",
+      duties: "out,Depot,City,500,,; back,City,Depot,500,,",
+    },
+    tries_per_train: 3000,
+  )
+
+  expect not steered.has_shortfall() and steered.empty_runs.is_empty() and steered.checks.size == 28
+}
+
+// The days on which a train is stood down, or begins a visit with a check overdue.
+fn days_lost(plan: Plan, train: Size) -> Int {
+  (fleet, roster) = (plan.fleet, plan.roster(train))
+  var lost = 0
+  for day, turn in plan.turns[train] {
+    is_lost = any id, inspection in fleet.inspections {
+      roster.is_stood_down(id, day)
+        or (turn.task is :visit(begun, _)
+          and turn.task == fleet.visit_task(begun, 0)
+          and inspection.is_check()
+          and inspection.is_passed(roster.counter(id, day), day))
+    }
+
+    if is_lost { lost += 1 }
+  }
+
+  lost
+}
+
+test "without any one check, a plan would break a rule or leave its train overdue" (
+  seed: u32,
+  tries: u8,
+) {
+  world = World(seed)
+  fleet = world.sample().fleet(world.month)
+  outlook = Outlook(fleet)
+  plan = Plan(fleet, improve(fleet, outlook, draft.first_draft(fleet, outlook), tries).turns(fleet))
+  for train, turns in plan.turns {
+    // What the year ahead asks for is needed after the plan's own days.
+    if not outlook.bookings[train].is_empty() { continue }
+    for day in 0..fleet.month_days {
+      if turns[day].check is none { continue }
+      var fewer = copy plan.turns
+      fewer[train][day].check = none
+      without = Plan(fleet, fewer) catch _ { continue }
+      expect days_lost(without, train) > days_lost(plan, train)
+    }
+  }
+}
+
 test "the search's running scores stay true, and it's never worse than the draft" (seed: u32) {
   world = World(seed)
   fleet = world.sample().fleet(world.month)
