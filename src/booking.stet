@@ -1,5 +1,5 @@
 // The visits of the year's timetable that start in the plan's own days.
-import ./fleet { Fleet, Task, lookahead_days }
+import ./fleet { Fleet, InspectionId, Task, lookahead_days }
 import ./forecast { Forecast, Visit }
 
 // What's lost after the plan if a booking is late.
@@ -62,20 +62,34 @@ pub fn Booking.is_firm(self) -> Bool { @day < @fallback or @deadline == @day }
 pub fn Booking.is_hidden(self, fleet: Fleet) -> Bool {
   Visit { due, length, is_first, .. } = @visit
   if @day >= @fallback or @fallback + length <= fleet.days.size { return false }
+  eve = if length == 0 { 1 } else { 0 }  // A check has the bays of the date before its start.
   (is_first and due >= fleet.days.size and due - @day > lookahead_days / 2)
-    or fleet.year_bays[due] < fleet.year_bays[@day]
+    or fleet.year_bays[due - eve] < fleet.year_bays[@day - eve]
 }
 
-// The day on which a train's tasks begin the visit, if they do. One that's much sooner than its
-// booking stands for the visit before.
-pub fn Booking.start_in(self, fleet: Fleet, tasks: [Task]) -> Size? {
+// The day on which a train begins the visit or one that includes it, if it does. One that's much
+// sooner than its booking stands for the visit before.
+pub fn Booking.start_in(self, fleet: Fleet, tasks: [Task], checks: [InspectionId?]) -> Size? {
   from = if @visit.is_first { 0 } else { (@visit.earliest + @day) / 2 }
-  from + (try tasks[from..].find(fleet.visit_task(@visit.inspection, 0)))
+  id = @visit.inspection
+  is_check = fleet.inspections[id].is_check()
+  for day in from..tasks.size {
+    task = tasks[day]
+    if task is :visit(begun, _) and task == fleet.visit_task(begun, 0) and fleet.resets(begun, id) {
+      return day
+    }
+
+    if is_check and day > 0 and checks[day - 1] is some(done) and fleet.resets(done, id) {
+      return day
+    }
+  }
+
+  none
 }
 
 // A visit that the tasks leave out is taken to wait until its fallback.
-pub fn Booking.days_late(self, fleet: Fleet, tasks: [Task]) -> Int {
+pub fn Booking.days_late(self, fleet: Fleet, tasks: [Task], checks: [InspectionId?]) -> Int {
   deadline = @deadline else return 0
-  start = @start_in(fleet, tasks) else max(@fallback, tasks.size)
+  start = @start_in(fleet, tasks, checks) else max(@fallback, tasks.size)
   max(start - deadline, 0)
 }

@@ -2,7 +2,7 @@
 // for weeks, so other visits can't wait until they're due.
 import ./board { Board }
 import ./capacity { Capacity }
-import ./fleet { Fleet, InspectionId, Task }
+import ./fleet { Fleet, InspectionId }
 import ./forecast { Visit }
 import ./outlook { Outlook }
 import ./tracker { Tracker }
@@ -27,14 +27,12 @@ pub fn for_day(
   if not outlook.has_bookings() { return [] }
   var morning = Morning {
     day,
-    capacity: Capacity(fleet, outlook.workload, []),
+    capacity: Capacity(fleet, outlook.workload, [], []),
     booked: [],
     others: [],
   }
 
-  for train, tracker in trackers {
-    morning.add(fleet, outlook, train, tracker, board.tasks[train])
-  }
+  for train, tracker in trackers { morning.add(fleet, outlook, train, tracker, board) }
 
   morning.booked.sort_by(((booked_day, _)) => booked_day)
 
@@ -50,8 +48,9 @@ fn Morning.add(
   outlook: Outlook,
   train: Size,
   tracker: Tracker,
-  tasks: [Task],
+  board: Board,
 ) {
+  tasks = board.tasks[train]
   if not outlook.workload.in_service[train] { return }
   var earliest = @day
   if tasks[@day] is :visit(inside, days_left) {
@@ -67,11 +66,7 @@ fn Morning.add(
     if inspection.is_check() { continue }
     if tasks[@day] is :visit(inside, _) and inside == id { continue }
     visit = Visit(fleet, outlook.workload, train, id, tracker.left(id), earliest)
-    open = outlook.bookings[train].filter(booking => {
-      booking.visit.inspection == id and booking.start_in(fleet, tasks) is none
-    })
-
-    if open.min_by(booking => booking.day) is some(booking) {
+    if outlook.next_booking(fleet, board, train, id) is some(booking) {
       // Unless the day is firm, it goes by the km that the train has really run.
       @booked.push(
         (if booking.is_firm() or not visit.is_due_by_km() { booking.day } else { visit.due }, visit)

@@ -1,10 +1,11 @@
-// The room that's left for visits on each day of the year: the bays, and the trains that the duties
-// can spare. Visits that come round often get no dates, but take a share of both.
+// The room that's left for visits on each day of the year: the bays by day and by night, and the
+// trains that the duties can spare. Visits that come round often get no dates, but take a share of
+// each. A check is a visit of length 0, which starts and ends on the morning after its night.
 import ./fleet { Fleet }
 import ./workload { Workload }
 
-// From the day `from`, a train has visits with no dates, of `length` days in every `period`.
-// They're given this `share` of its days, which has a margin.
+// From the day `from`, a train has visits with no dates, of `length` days or nights in every
+// `period`. They're given this `share` of its days, which has a margin.
 pub data Chore { train: Size, from: Size, length: F64, period: F64, share: F64 }
 
 // Other chores only stand for the repeats of a visit that has a date.
@@ -31,7 +32,8 @@ data Room {
   round: F64,
 }
 
-pub type Capacity { bays: Room, pools: List<Room> }
+// Without checks, a visit that has a bay by day has one by night too, so there are no `nights`.
+pub type Capacity { bays: Room, nights: Room?, pools: List<Room> }
 
 // The direction in which a timetable is being filled.
 pub table Toward | step: Int {
@@ -40,11 +42,21 @@ pub table Toward | step: Int {
 }
 
 // All that's booked at first is the visits that began before the month.
-pub fn Capacity.new(fleet: Fleet, workload: Workload, chores: [Chore]) -> Capacity {
+pub fn Capacity.new(
+  fleet: Fleet,
+  workload: Workload,
+  chores: [Chore],
+  night_chores: [Chore],
+) -> Capacity {
   // Bays beyond one for each train are of no use.
   bays = fleet.year_bays.map(count => min(Int(count), fleet.trains.size))
   var capacity = Capacity {
     bays: Room(fleet.trains.map(_ => true), bays, chores),
+    nights: if fleet.has_checks() {
+      Room(fleet.trains.map(_ => true), bays, night_chores)
+    } else {
+      none
+    },
     pools: workload.pools.map(pool => {
       Room(
         pool.members,
@@ -62,7 +74,9 @@ pub fn Capacity.new(fleet: Fleet, workload: Workload, chores: [Chore]) -> Capaci
 }
 
 pub fn Capacity.has_bay(self, start: Size, length: Size, toward: Toward) -> Bool {
+  (first_night, nights) = nights_of(start, length)
   @bays.fits(start, length, toward)
+    and (@nights is not some(room) or room.fits(first_night, nights, toward))
 }
 
 // Whether the duties can all be covered without the train.
@@ -72,9 +86,20 @@ pub fn Capacity.can_spare(self, train: Size, start: Size, length: Size, toward: 
 
 pub fn Capacity.book(edit self, train: Size, start: Size, length: Size, toward: Toward) {
   @bays.book(start, length, toward)
+  (first_night, nights) = nights_of(start, length)
+  if edit @nights is some(room) { room.book(first_night, nights, toward) }
   for edit room in @pools {
     if room.members[train] { room.book(start, length, toward) }
   }
+}
+
+// The first night for which a visit keeps a bay, and how many there are.
+fn nights_of(start: Size, length: Size) -> (Size, Size) {
+  (if length == 0 { start - 1 } else { start }, night_count(length))
+}
+
+pub fn night_count(length: Size) -> Size {
+  if length == 0 { 1 } else { length - 1 }
 }
 
 // Each week's chores are spread over its places.
@@ -103,6 +128,7 @@ fn Room.new(members: [Bool], places: [Int], chores: [Chore]) -> Room {
 
 // A visit has to wait until the chores that its neighbor displaced have been done.
 fn Room.fits(self, start: Size, length: Size, toward: Toward) -> Bool {
+  if length == 0 { return true }
   @time[edge(start, length, toward)] > no_time
     and @free[start..start + length].all(free => free > 0)
     and not @starves_chores(start, start + length)

@@ -28,7 +28,7 @@ pub fn first_draft(fleet: Fleet, outlook: Outlook) -> Board {
       if not tracker.perform(fleet, day, board.tasks[train][day]) { panic("the task was allowed") }
     }
 
-    if fleet.has_checks() { book_checks(fleet, edit board, edit trackers, day) }
+    if fleet.has_checks() { book_checks(fleet, outlook, edit board, edit trackers, day) }
   }
 
   board
@@ -84,12 +84,18 @@ fn days_left(fleet: Fleet, trackers: [Tracker], day: Size) -> List<List<Int>> {
   })
 }
 
-fn book_checks(fleet: Fleet, edit board: Board, edit trackers: [Tracker], day: Size) {
+fn book_checks(
+  fleet: Fleet,
+  outlook: Outlook,
+  edit board: Board,
+  edit trackers: [Tracker],
+  day: Size,
+) {
   claim if is_drafting(old board, fleet, day + 1) { is_drafting(board, fleet, day + 1) }
 
   for Call { train, inspection } in checks_for(
     board,
-    check_requests(fleet, board, trackers, day),
+    check_requests(fleet, outlook, board, trackers, day),
     day,
   ) {
     if board.free_nights[day] > 0
@@ -102,11 +108,23 @@ fn book_checks(fleet: Fleet, edit board: Board, edit trackers: [Tracker], day: S
 
 // Each train's next checks, with the most urgent first. One that's due no sooner than an inspection
 // that includes it is left out, unless the train would be out of date while it waited for a visit.
-fn check_requests(fleet: Fleet, board: Board, trackers: [Tracker], day: Size) -> List<Request> {
+fn check_requests(
+  fleet: Fleet,
+  outlook: Outlook,
+  board: Board,
+  trackers: [Tracker],
+  day: Size,
+) -> List<Request> {
   var found = List<Request>()
   for train, left in days_left(fleet, trackers, day) {
-    for inspection, days_of_work in left {
+    for inspection in 0..left.size {
       if not trackers[train].allows_check(fleet, board.tasks[train][day], inspection) { continue }
+      var days_of_work = left[inspection]
+      if outlook.next_booking(fleet, board, train, inspection) is some(booking)
+          and booking.is_firm() {
+        days_of_work = min(days_of_work, booking.day - 1 - day)
+      }
+
       is_in_date = trackers[train].dues[inspection].day > day
       is_taken_in = fleet.includers(inspection).any(other => {
         left[other] <= max(days_of_work, 0) and (is_in_date or fleet.inspections[other].is_check())

@@ -1,6 +1,6 @@
 // Estimates when each train falls due in the year ahead, and draws up timetables for those visits.
 // A timetable has a first day for each visit, which is `year_days` if it has none within the year.
-import ./capacity { Capacity, Chore, Toward }
+import ./capacity { Capacity, Chore, Toward, night_count }
 import ./fleet { Counter, Fleet, InspectionId }
 import ./network { workshop }
 import ./tracker { Due, Tracker }
@@ -20,7 +20,7 @@ const days_of_hurry = 28
 // that it can run until then and its last day in date. The visit can't start before `earliest`,
 // which follows the train's previous one for that inspection unless this `is_first`. The train
 // works for `cycle` days between such visits. It stays in its bay for any `followers`, whose days
-// are part of `length`.
+// are part of `length`. A check starts on the morning after its night.
 pub data Visit {
   train: Size,
   inspection: InspectionId,
@@ -76,6 +76,7 @@ pub fn Visit.fits(
 pub type Forecast {
   pub readonly visits: List<Visit>,
   pub readonly chores: List<Chore>,
+  night_chores: List<Chore>,
   settled: List<(Visit, Size)>,
   year_days: Size,
   capacity: Capacity,
@@ -115,8 +116,15 @@ fn Forecast.with_margin(
   settled: [(Visit, Size)],
   percent: Int,
 ) -> Forecast {
-  chores = chores_of(fleet, workload, settled.map(((visit, _)) => visit) + visits, percent)
-  var capacity = Capacity(fleet, workload, chores)
+  dated = settled.map(((visit, _)) => visit) + visits
+  chores = chores_of(fleet, workload, dated, percent, days => days)
+  night_chores = if fleet.has_checks() {
+    chores_of(fleet, workload, dated, percent, night_count)
+  } else {
+    []
+  }
+
+  var capacity = Capacity(fleet, workload, chores, night_chores)
   for (visit, start) in settled {
     if start < fleet.year_days() { capacity.book(visit.train, start, visit.length, :start) }
   }
@@ -127,9 +135,14 @@ fn Forecast.with_margin(
     last_bays: latest_starts(visits, capacity, fleet.year_days(), needs_stand_in: false),
     last_chances: latest_starts(visits, capacity, fleet.year_days(), needs_stand_in: true),
     chores,
+    night_chores,
     settled,
     capacity,
   }
+}
+
+pub fn Forecast.has_frequent_chores(self) -> Bool {
+  (@chores + @night_chores).any(chore => chore.is_frequent())
 }
 
 // The days by which the visits are brought forward in all, or none if they don't all fit.
@@ -144,12 +157,15 @@ fn visits_of(fleet: Fleet, workload: Workload, train: Size, id: InspectionId) ->
   opening = fleet.trains[train]
   var earliest = if opening.station == workshop { 0 } else { 1 }
   if opening.last_task is :visit(_, days_left) { earliest = days_left }
-  var visit = Visit(fleet, workload, train, id, Tracker(fleet, train).left(id), earliest)
+
+  // The night before the month is over, and a train has one check a night.
+  wait = if fleet.inspections[id].is_check() { 1 } else { 0 }
+  var visit = Visit(fleet, workload, train, id, Tracker(fleet, train).left(id), max(earliest, wait))
   var visits: List<Visit> = [visit]
   while visit.due < fleet.month_days {
     end = visit.due + visit.length
     limits = tracker.due_after(fleet.inspections[id], Counter { km: 0, done_on: end - 1 }, 0)
-    visit = Visit { ..Visit(fleet, workload, train, id, limits, end), is_first: false }
+    visit = Visit { ..Visit(fleet, workload, train, id, limits, end + wait), is_first: false }
     visits.push(visit)
   }
 
@@ -176,12 +192,13 @@ fn joined(own: [Visit]) -> List<Visit> {
 }
 
 // The workshop time that's needed apart from `visits`: for the other inspections, and for any that
-// comes round again within the year.
+// comes round again within the year. `time_for` says how much a visit of so many days takes.
 fn chores_of(
   fleet: Fleet,
   workload: Workload,
   visits: [Visit],
   margin_percent: Int,
+  time_for: fn(Size) -> Size,
 ) -> List<Chore> {
   var firsts = fleet.trains.map(_ => fleet.inspections.map(_ => 0)), chores = List<Chore>()
   for visit in visits + visits.flat_map(visit => visit.followers) {
@@ -191,8 +208,9 @@ fn chores_of(
 
   for train, is_in_service in workload.in_service {
     for id, inspection in fleet.inspections {
-      (from, length) = (firsts[train][id], F64(inspection.workshop_days))
-      period = length + workload.cycle(train, inspection)
+      (from, length) = (firsts[train][id], F64(time_for(inspection.workshop_days)))
+      if length == 0.0 { continue }
+      period = F64(inspection.workshop_days) + workload.cycle(train, inspection)
       if not is_in_service or from == fleet.year_days() or period > F64(fleet.year_days()) {
         continue
       }

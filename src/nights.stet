@@ -30,7 +30,10 @@ pub fn Scheduler.of(fleet: Fleet, outlook: Outlook) -> Scheduler? {
 
   if checks.is_empty() { return none }
   checks.sort_by(id => -fleet.inspections[id].includes.size)
-  booked = outlook.bookings.map(own => own.map(booking => booking.visit.inspection))
+  booked = outlook.bookings.map(own => {
+    own.filter(booking => booking.deadline is not none).map(booking => booking.visit.inspection)
+  })
+
   Scheduler { unchecked, checks, booked }
 }
 

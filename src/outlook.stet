@@ -1,6 +1,7 @@
 // What the year ahead asks of the plan: visits that have to start by some day for the sake of later
 // ones, and trains that have to save their km. It's all estimated, so it only steers the planner,
 // and no rule rests on it.
+import ./board { Board }
 import ./booking { Booking, Stake }
 import ./fleet { Fleet, InspectionId, Task, lookahead_days }
 import ./forecast { Forecast, Visit }
@@ -34,14 +35,27 @@ pub fn Outlook.new(fleet: Fleet) -> Outlook {
 
 pub fn Outlook.has_bookings(self) -> Bool { @bookings.any(bookings => not bookings.is_empty()) }
 
+// The train's first booking for this inspection that the board hasn't met.
+pub fn Outlook.next_booking(
+  self,
+  fleet: Fleet,
+  board: Board,
+  train: Size,
+  id: InspectionId,
+) -> Booking? {
+  open = @bookings[train].filter(booking => {
+    booking.visit.inspection == id
+      and booking.start_in(fleet, board.tasks[train], board.checks[train]) is none
+  })
+
+  open.min_by(booking => booking.day)
+}
+
 // The rare inspections get their dates together. Each of the others is then fitted around those
 // that come round less often.
 fn Outlook.allow_for(edit self, fleet: Fleet, workload: Workload, stake: Stake) {
   cycles = fleet.inspections.map(inspection => workload.shortest_cycle(inspection))
-  ids = List
-    .filled_by(cycles.size, id => InspectionId(id))
-    .filter(id => not fleet.inspections[id].is_check())
-    .sorted_by(id => -cycles[id])
+  ids = List.filled_by(cycles.size, id => InspectionId(id)).sorted_by(id => -cycles[id])
   var settled = List<(Visit, Size)>()
   for group in ids.chunks_by(id => if cycles[id] > rare_cycle { -1 } else { id }) {
     cycle = cycles[group[0]]
@@ -83,14 +97,20 @@ fn Outlook.ration(edit self, fleet: Fleet, workload: Workload, forecast: Forecas
 
 // What a train's tasks cost after the plan. Each day that a booking is late makes some train wait
 // a day, out of date or with its duty uncovered.
-pub fn Outlook.score_of(self, fleet: Fleet, train: Size, tasks: [Task]) -> Score {
+pub fn Outlook.score_of(
+  self,
+  fleet: Fleet,
+  train: Size,
+  tasks: [Task],
+  checks: [InspectionId?],
+) -> Score {
   var total = Score {}
   if @most_km[train] is some(most) {
     total.waste += max(duty_km(fleet, tasks[..fleet.month_days]) - most, 0)
   }
 
   for booking in @bookings[train] {
-    days_late = booking.days_late(fleet, tasks)
+    days_late = booking.days_late(fleet, tasks, checks)
     if days_late == 0 { continue }
     match booking.stake {
       :limits => total.overdue_days += days_late

@@ -39,7 +39,7 @@ pub fn latest_timetable(fleet: Fleet, workload: Workload, forecast: Forecast) ->
     if trial.meets(standard) { (starts, standard) = (patient, trial) }
   } else if is_none_early or not forecast.visits.any(visit => visit.is_due_by_km()) {
     return starts
-  } else if forecast.chores.any(chore => chore.is_frequent()) {
+  } else if forecast.has_frequent_chores() {
     // A plan that has to steer for chores as well can't be relied on to shorten a queue.
     lazy = forecast.when_due()
     return if Rehearsal.of(fleet, workload, forecast, lazy).meets(standard) { lazy } else { starts }

@@ -124,7 +124,7 @@ fn score_with(
 ) -> Score? {
   claim if result is not none { can_begin(fleet, train, tasks) }
 
-  (try score_of(fleet, train, tasks, checks)).plus(outlook.score_of(fleet, train, tasks))
+  (try score_of(fleet, train, tasks, checks)).plus(outlook.score_of(fleet, train, tasks, checks))
 }
 
 fn State.new(fleet: Fleet, outlook: Outlook, take board: Board) -> State {

@@ -3,6 +3,8 @@
 import ./fleet { Duty, Fleet, Inspection, Weekday }
 import ./tracker { Tracker }
 
+const rounding_error = 0.000001
+
 // Trains that can stand in for each other, and how many of them the duties leave over.
 pub data Pool { members: List<Bool>, spare: List<Int> }
 
@@ -138,7 +140,14 @@ pub fn Workload.can_spare(self, train: Size, length: Size) -> Bool {
 // How many days a train works between two visits, which is infinite if it never falls due.
 pub fn Workload.cycle(self, train: Size, inspection: Inspection) -> F64 {
   weekly_km = @shares.sum(shares => shares[train].km)
-  by_km = inspection.limit_km.map(km => 7.0 * F64(km) / weekly_km) else F64.infinity()
+  var by_km = inspection.limit_km.map(km => 7.0 * F64(km) / weekly_km) else F64.infinity()
+
+  // A check lasts for only a few duties, and the km for part of another are of no use.
+  if inspection.is_check() and weekly_km > 0.0 {
+    duties_a_day = @shares.sum(shares => shares[train].busy) / 7.0
+    by_km = max((by_km * duties_a_day + rounding_error).floor(), 1.0) / duties_a_day
+  }
+
   min(by_km, inspection.limit_days.map(days => F64(days)) else F64.infinity())
 }
 

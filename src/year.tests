@@ -288,3 +288,43 @@ test "two inspections that fall due together are made back to back, from their d
   expect first_visits(depot(checks, [unit], [], [(0, each(1, 2))])).is_empty()
   expect first_visits(depot(checks, [unit], [], spring_closure)) == [(0, 8), (0, 18)]
 }
+
+// The units get an overnight check, which every other inspection may include.
+fn with_overnight_check(world: World, check: Check, is_included: Bool) -> World {
+  var changed = copy world
+  if is_included {
+    for edit rule in changed.checks { rule.includes.push(world.checks.size) }
+  }
+
+  changed.checks.push(check)
+  for edit unit in changed.units {
+    unit.km.push(0)
+    unit.done.push(-1)
+  }
+
+  changed
+}
+
+test "trains whose checks fall due during a long closure have them on its last nights before" {
+  check = Check { km: none, days: each(110, 730), length: 0 }
+  world = depot([check], [70, 80].map(due => unit_for(check, due: due)), loops(2), spring_closure)
+  expect outcomes(world, 1, each(0, 2000))[0].checks.map(visit => visit.day) == [26, 27]
+}
+
+test "a train that would run out of km is checked on the last night, but only if there's a closure" {
+  check = Check { km: 100_000, days: none, length: 0 }
+  world = depot([check], [unit_for(check, km: 60_000)], loops(1), spring_closure)
+  expect outcomes(world, 1, 2000)[0].checks.map(visit => visit.day) == [27]
+  expect outcomes(World { ..world, bays: [(0, 1)] }, 1, 2000)[0].checks.is_empty()
+}
+
+test "a queue of long visits leaves bays for the checks" {
+  set_time_limit(120s)
+
+  // By day, there are bays and trains for three at a time.
+  heavy = Check { km: none, days: 730, length: 10 }
+  queue = depot([heavy], List.filled(9, unit_for(heavy, due: 80)), loops(6), [(0, 3)])
+  check = each(Check { km: 4000, days: none, length: 0 }, Check { km: none, days: 5, length: 0 })
+  world = with_overnight_check(queue, check, is_included: each(true, false))
+  expect outcomes(world, 4, 2000).all(outcome => not outcome.has_shortfall())
+}
