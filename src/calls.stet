@@ -64,7 +64,7 @@ fn Morning.add(
 
   for id, inspection in fleet.inspections {
     if inspection.is_check() { continue }
-    if tasks[@day] is :visit(inside, _) and inside == id { continue }
+    if tasks[@day] is :visit(inside, _) and fleet.resets(inside, id) { continue }
     visit = Visit(fleet, outlook.workload, train, id, tracker.left(id), earliest)
     if outlook.next_booking(fleet, board, train, id) is some(booking) {
       // Unless the day is firm, it goes by the km that the train has really run.
@@ -72,7 +72,12 @@ fn Morning.add(
         (if booking.is_firm() or not visit.is_due_by_km() { booking.day } else { visit.due }, visit)
       )
     } else if visit.due < fleet.days.size and F64(visit.due - @day) <= most_left * visit.cycle {
-      @others.push(visit)
+      is_taken_in = fleet.includers(id).any(other => {
+        outlook.next_booking(fleet, board, train, other) is some(heavier)
+          and heavier.day <= visit.due
+      })
+
+      if not is_taken_in { @others.push(visit) }
     }
   }
 }

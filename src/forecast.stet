@@ -57,6 +57,10 @@ pub fn Visit.new(
 
 pub fn Visit.is_due_by_km(self) -> Bool { @due <= @limits.day }
 
+fn Visit.is_for(self, is_wanted: fn(InspectionId) -> Bool) -> Bool {
+  is_wanted(@inspection) or @followers.any(follower => is_wanted(follower.inspection))
+}
+
 // It's no use waiting for a stand-in if there never is one.
 pub fn Visit.fits(
   self,
@@ -76,7 +80,7 @@ pub fn Visit.fits(
 pub type Forecast {
   pub readonly visits: List<Visit>,
   pub readonly chores: List<Chore>,
-  night_chores: List<Chore>,
+  pub readonly night_chores: List<Chore>,
   settled: List<(Visit, Size)>,
   year_days: Size,
   capacity: Capacity,
@@ -90,13 +94,19 @@ pub fn Forecast.new(
   inspections: [InspectionId],
   settled: [(Visit, Size)],
 ) -> Forecast {
-  var visits = List<Visit>()
-  for train, is_in_service in workload.in_service {
-    if not is_in_service { continue }
-    visits.append(joined(inspections.flat_map(id => visits_of(fleet, workload, train, id))))
+  var visits = visits_for(fleet, workload, inspections, settled, Map())
+  heaviest = inspections.filter(id => not fleet.includers(id).any(other => inspections.has(other)))
+  if heaviest.size < inspections.size {
+    alone = Forecast.with_margin(
+      fleet,
+      workload,
+      visits.filter(visit => visit.is_for(id => heaviest.has(id))),
+      settled,
+      0,
+    )
+    visits = visits_for(fleet, workload, inspections, settled, alone.queues())
   }
 
-  visits.sort_by(visit => (visit.due + visit.length, visit.earliest, visit.limits.km))
   bare = Forecast.with_margin(fleet, workload, visits, settled, 0)
   least_lead = bare.lead() else return bare
   for steps in reverse 1..=widest_margin / margin_step {
@@ -152,24 +162,133 @@ fn Forecast.lead(self) -> Int? {
   days
 }
 
-// A train's visits for one inspection, as far as the first that's due after the month.
-fn visits_of(fleet: Fleet, workload: Workload, train: Size, id: InspectionId) -> List<Visit> {
-  opening = fleet.trains[train]
-  var earliest = if opening.station == workshop { 0 } else { 1 }
-  if opening.last_task is :visit(_, days_left) { earliest = days_left }
+// The visits for these inspections, in the order in which they'd end. `queues` has the day on which
+// the queue begins, for each train and inspection whose first visit is in one.
+fn visits_for(
+  fleet: Fleet,
+  workload: Workload,
+  inspections: [InspectionId],
+  settled: [(Visit, Size)],
+  queues: Map<(Size, InspectionId), Size>,
+) -> List<Visit> {
+  // Each comes after all that include it.
+  order = Set.of(inspections + inspections.flat_map(id => fleet.includers(id)))
+    .keys()
+    .sorted_by(id => -fleet.inspections[id].includes.size)
+  var visits = List<Visit>()
+  for train, is_in_service in workload.in_service {
+    if not is_in_service { continue }
+    var own = settled.filter(((visit, _)) => visit.train == train)
+    for id in order {
+      if own.any(((visit, _)) => visit.is_for(other => other == id)) { continue }
+      var first = first_visit(fleet, workload, train, id)
+      if queues.get((train, id)) is some(queue) {
+        first = hastened(fleet, workload, first, inspections, queue)
+      }
 
-  // The night before the month is over, and a train has one check a night.
-  wait = if fleet.inspections[id].is_check() { 1 } else { 0 }
-  var visit = Visit(fleet, workload, train, id, Tracker(fleet, train).left(id), max(earliest, wait))
-  var visits: List<Visit> = [visit]
-  while visit.due < fleet.month_days {
-    end = visit.due + visit.length
-    limits = tracker.due_after(fleet.inspections[id], Counter { km: 0, done_on: end - 1 }, 0)
-    visit = Visit { ..Visit(fleet, workload, train, id, limits, end + wait), is_first: false }
-    visits.push(visit)
+      own.append(visits_from(fleet, workload, first, own).map(visit => (visit, visit.due)))
+    }
+
+    wanted = own.map(((visit, _)) => visit).filter(visit => inspections.has(visit.inspection))
+    visits.append(joined(wanted))
   }
 
-  visits
+  visits.sorted_by(visit => (visit.due + visit.length, visit.earliest, visit.limits.km))
+}
+
+fn first_visit(fleet: Fleet, workload: Workload, train: Size, id: InspectionId) -> Visit {
+  opening = fleet.trains[train]
+  var earliest = if opening.station == workshop and not fleet.inspections[id].is_check() {
+    0
+  } else {
+    1
+  }
+
+  var limits = Tracker(fleet, train).left(id)
+  if opening.last_task is :visit(begun, days_left) {
+    earliest = days_left
+    if fleet.resets(begun, id) { limits = limits_from(fleet, id, days_left) }
+  }
+
+  Visit(fleet, workload, train, id, limits, earliest)
+}
+
+fn limits_from(fleet: Fleet, id: InspectionId, morning: Size) -> Due {
+  tracker.due_after(fleet.inspections[id], Counter { km: 0, done_on: morning - 1 }, 0)
+}
+
+// A train's visits for one inspection, as far as the first that's due after the month. None is
+// needed where one of the `others`, which come with their first days, takes it in.
+fn visits_from(
+  fleet: Fleet,
+  workload: Workload,
+  first: Visit,
+  others: [(Visit, Size)],
+) -> List<Visit> {
+  (train, id) = (first.train, first.inspection)
+  covers = others.filter(
+    ((other, start)) => start < fleet.year_days() and other.is_for(done => fleet.resets(done, id))
+  )
+  var visit = copy first, visits = List<Visit>(), end = -1
+  loop {
+    if covers.first_where(((cover, start)) => start <= visit.due and start + cover.length > end)
+        is some((cover, start)) {
+      if workload.own_share(fleet, train, id) == 0.0 { return visits }
+      end = start + cover.length
+    } else {
+      visits.push(visit)
+      if visit.due >= fleet.month_days { return visits }
+      end = visit.due + visit.length
+    }
+
+    // A train has one check a night.
+    earliest = if fleet.inspections[id].is_check() { end + 1 } else { end }
+    visit = Visit {
+      ..Visit(fleet, workload, train, id, limits_from(fleet, id, end), earliest),
+      is_first: false,
+    }
+  }
+}
+
+// If one of the `inspections` that a visit includes falls due while it's queuing, the train takes
+// an earlier place in the queue, and needs no second visit.
+fn hastened(
+  fleet: Fleet,
+  workload: Workload,
+  visit: Visit,
+  inspections: [InspectionId],
+  queue: Size,
+) -> Visit {
+  var limits = visit.limits
+  for id in fleet.inspections[visit.inspection].includes {
+    lighter = first_visit(fleet, workload, visit.train, id)
+    if inspections.has(id) and lighter.length > 0 and queue <= lighter.due < visit.due {
+      limits = Due {
+        km: min(limits.km, lighter.limits.km),
+        day: min(limits.day, lighter.limits.day),
+      }
+    }
+  }
+
+  Visit(fleet, workload, visit.train, visit.inspection, limits, visit.earliest)
+}
+
+// The day on which each first visit's queue begins, leaving out those that make no queue.
+fn Forecast.queues(self) -> Map<(Size, InspectionId), Size> {
+  waits = List
+    .filled_by(@visits.size, at => (@last_chances[at] else @visits[at].earliest, @visits[at].due))
+    .sorted()
+  var queues = Map<(Size, InspectionId), Size>()
+  for visit in @visits {
+    var first = visit.due
+    for (start, due) in reverse waits {
+      if start < first <= due { first = start }
+    }
+
+    if visit.is_first and first < visit.due { queues[(visit.train, visit.inspection)] = first }
+  }
+
+  queues
 }
 
 // A date may pass while the train is in a bay for something else, so visits that would overlap are
@@ -208,7 +327,8 @@ fn chores_of(
 
   for train, is_in_service in workload.in_service {
     for id, inspection in fleet.inspections {
-      (from, length) = (firsts[train][id], F64(time_for(inspection.workshop_days)))
+      from = firsts[train][id]
+      length = F64(time_for(inspection.workshop_days)) * workload.own_share(fleet, train, id)
       if length == 0.0 { continue }
       period = F64(inspection.workshop_days) + workload.cycle(train, inspection)
       if not is_in_service or from == fleet.year_days() or period > F64(fleet.year_days()) {

@@ -21,8 +21,16 @@ pub data Rehearsal { overdue_days: Int, uncovered: Int, month_km: List<Int> }
 // The days from `from` until a visit starts, and what the train has left for them.
 data Leg { from: Size, visit: Size, end: Size, km: F64, last_day: Int }
 
-// `chores` is the share of its days that they take, and `owed` is how many it's behind.
-data Runner { train: Size, legs: List<Leg> = [], chores: F64 = 0.0, owed: F64 = 0.0, km: Int = 0 }
+// `chores` is the share of its days that they take, and `owed` is how many it's behind. `nights` is
+// the share of its nights that it needs in a bay, where there are checks.
+data Runner {
+  train: Size,
+  legs: List<Leg> = [],
+  chores: F64 = 0.0,
+  nights: F64 = 0.0,
+  owed: F64 = 0.0,
+  km: Int = 0,
+}
 
 // Puts the visits off for as long as steering keeps that from costing a limit or a duty.
 pub fn latest_timetable(fleet: Fleet, workload: Workload, forecast: Forecast) -> List<Size> {
@@ -31,7 +39,7 @@ pub fn latest_timetable(fleet: Fleet, workload: Workload, forecast: Forecast) ->
   is_none_early = every at, visit in forecast.visits { starts[at] >= min(visit.due, end) }
 
   // If there's a way to do the year's work with no loss, no other will do.
-  var standard = Rehearsal(fleet, workload, [], [])
+  var standard = Rehearsal(fleet, workload, [], [], [])
   if not forecast.all_fit() {
     patient = forecast.held_until(0, hurry_from: end)
     standard = Rehearsal.of(fleet, workload, forecast, starts)
@@ -70,18 +78,23 @@ pub fn Rehearsal.of(
   forecast: Forecast,
   starts: [Size],
 ) -> Rehearsal {
-  Rehearsal(fleet, workload, forecast.chores, forecast.with_starts(starts))
+  Rehearsal(fleet, workload, forecast.chores, forecast.night_chores, forecast.with_starts(starts))
 }
 
 fn Rehearsal.new(
   fleet: Fleet,
   workload: Workload,
   chores: [Chore],
+  night_chores: [Chore],
   timetable: [(Visit, Size)],
 ) -> Rehearsal {
   var runners = List.filled_by(fleet.trains.size, train => Runner { train })
   for chore in chores {
     if chore.is_frequent() { runners[chore.train].chores += chore.share }
+  }
+
+  for chore in night_chores {
+    if chore.is_frequent() { runners[chore.train].nights += chore.share }
   }
 
   for (visit, start) in timetable {
@@ -174,9 +187,14 @@ fn Runner.run(edit self, workload: Workload, day: Size, duty: Run) {
   }
 }
 
-// A train with chores has to be steered for those too. So it's less free again, and can't count on
-// getting shorter duties than usual.
+// A train with chores or checks has to be steered for those too. So it's less free again, and can't
+// count on getting shorter duties than usual.
 fn Runner.wear(self, workload: Workload, day: Size, duty: Run) -> F64 {
-  km = if @chores > 0.0 { max(F64(duty.km), workload.daily_km[@train][day]) } else { F64(duty.km) }
-  km * (1.0 + extra_wear + 2.0 * @chores)
+  km = if @chores + @nights > 0.0 {
+    max(F64(duty.km), workload.daily_km[@train][day])
+  } else {
+    F64(duty.km)
+  }
+
+  km * (1.0 + extra_wear + 2.0 * (@chores + @nights))
 }

@@ -1,6 +1,6 @@
 // What the duties ask of the trains in the long run: how many have to stay out, and how far each
 // will go. Duties repeat every week, so lists of seven are indexed by the day modulo 7.
-import ./fleet { Duty, Fleet, Inspection, Weekday }
+import ./fleet { Duty, Fleet, Inspection, InspectionId, Weekday }
 import ./tracker { Tracker }
 
 const rounding_error = 0.000001
@@ -149,6 +149,19 @@ pub fn Workload.cycle(self, train: Size, inspection: Inspection) -> F64 {
   }
 
   min(by_km, inspection.limit_days.map(days => F64(days)) else F64.infinity())
+}
+
+// The share of an inspection's cycles that end in a visit of its own, and not one that includes it.
+pub fn Workload.own_share(self, fleet: Fleet, train: Size, id: InspectionId) -> F64 {
+  var share = 1.0
+  for other in fleet.inspections {
+    if not other.includes.has(id) or @cycle(train, other) == F64.infinity() { continue }
+    cycles = @cycle(train, other) / @cycle(train, fleet.inspections[id])
+    if cycles <= 1.0 + rounding_error { return 0.0 }
+    share = min(share, (cycles - rounding_error).floor() / cycles)
+  }
+
+  share
 }
 
 pub fn Workload.shortest_cycle(self, inspection: Inspection) -> F64 {

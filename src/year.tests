@@ -328,3 +328,57 @@ test "a queue of long visits leaves bays for the checks" {
   world = with_overnight_check(queue, check, is_included: each(true, false))
   expect outcomes(world, 4, 2000).all(outcome => not outcome.has_shortfall())
 }
+
+// Each train has a medium inspection, and a heavy one that includes it, due on these days.
+fn medium_and_heavy(dues: [(Int, Int)], jobs: [Job], bays: [(Int, Int)]) -> World {
+  checks: List<Check> = [
+    Check { km: none, days: 365, length: 6 },
+    Check { km: none, days: 730, length: 10, includes: [0] },
+  ]
+
+  units = dues.map(((medium, heavy)) => Unit {
+    class: "a",
+    at: "W",
+    km: [0, 0],
+    done: [medium - 366, heavy - 731],
+  })
+
+  depot(checks, units, jobs, bays)
+}
+
+test "one visit before a closure does for two inspections that fall due in it" {
+  dues = each((50, 70), (70, 50), (50, 50))
+  expect first_visits(medium_and_heavy([dues], [], spring_closure)) == [(0, 18)]
+}
+
+test "an inspection isn't booked if the visit that's under way includes it" {
+  var world = medium_and_heavy([(50, 0)], [], spring_closure)
+  (world.units[0].inside, world.units[0].done[1]) = (1, 3)
+  expect first_visits(world).is_empty()
+}
+
+test "a queue has no second visit for an included inspection that falls due during it" {
+  set_time_limit(120s)
+
+  // The six heavy visits need the days from 40 to 100, so February can be left free.
+  dues = [85, 45, 75, 55, 65, 95].map(medium => (medium, 90))
+  year = outcomes(medium_and_heavy(dues, loops(5), [(0, 1)]), 4, 2000)
+  expect year[0].visits.is_empty() and year.all(outcome => not outcome.has_shortfall())
+  expect year.flat_map(outcome => outcome.visits.map(visit => visit.inspection))
+    == List.filled(6, 1)
+}
+
+test "22 trains with checks, light inspections and a queue of overhauls cover every duty" {
+  set_time_limit(240s)
+  checks: List<Check> = [
+    Check { km: 5000, days: none, length: 0 },
+    Check { km: 24_000, days: none, length: 1, includes: [0] },
+    Check { km: 600_000, days: none, length: 10, includes: [1] },
+  ]
+
+  units = List.filled(22, Unit { class: "a", at: "W", km: [0, 0, 420_000], done: [-1, -1, -1] })
+  year = outcomes(depot(checks, units, loops(18, 1200), [(0, 7)]), 8, 3000)
+  expect year.all(outcome => not outcome.has_shortfall())
+  unused = year.flat_map(outcome => outcome.checks.map(check => 5000 - check.counter.km))
+  expect unused.sum() < unused.size * 5000 * 15 / 100
+}
