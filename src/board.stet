@@ -12,7 +12,8 @@ import ./tracker { eve_of, is_workable }
 part proofs/board
 
 // `tasks` and `checks` have a list for each train. The others have an entry for each day.
-// `free_nights` has the bays that are free on the night after it.
+// `free_nights` has the bays that are free on the night after it. To save the search time, it and
+// the lists in `checks` are empty if the fleet has no checks.
 pub type Board {
   pub readonly tasks: List<List<Task>>,
   pub readonly checks: List<List<InspectionId?>>,
@@ -23,12 +24,12 @@ pub type Board {
 }
   claim @open_duties.size == @days.size and @free_bays.size == @days.size
   claim every row in @tasks { row.size == @days.size }
-  claim @free_nights.size == @days.size and @checks.size == @tasks.size
-  claim every row in @checks { row.size == @days.size }
+  claim (@free_nights.size == @days.size or @free_nights.size == 0) and @checks.size == @tasks.size
+  claim every row in @checks { row.size == @free_nights.size }
   // Each bay is free or holds a train, and each duty is open or has one.
   claim every day, today in @days { @free_bays[day] + trains_inside(@tasks, day) == today.bays }
-  claim every day, today in @days {
-    @free_nights[day] + trains_staying(@tasks, day) + trains_checked(@checks, day) == today.bays
+  claim every day, free in @free_nights {
+    free + trains_staying(@tasks, day) + trains_checked(@checks, day) == @days[day].bays
   }
   claim every day, today in @days {
     every duty: DutyId {
@@ -85,12 +86,13 @@ pub spec fn Board.is_blank_from(self, fleet: Fleet, day: Int) -> Bool {
 pub fn Board.new(fleet: Fleet) -> Board {
   claim if fleet.is_sound() { result.is_sound(fleet) and result.is_blank_from(fleet, 0) }
 
+  nights = fleet.days[..if fleet.has_checks() { fleet.days.size } else { 0 }]
   var board = Board {
     tasks: fleet.trains.map(_ => List.filled(fleet.days.size, Task.spare)),
-    checks: fleet.trains.map(_ => List<InspectionId?>.filled(fleet.days.size, none)),
+    checks: fleet.trains.map(_ => List<InspectionId?>.filled(nights.size, none)),
     open_duties: fleet.days.map(day => day.duties),
     free_bays: fleet.days.map(day => day.bays),
-    free_nights: fleet.days.map(day => day.bays),
+    free_nights: nights.map(day => day.bays),
     days: proof_only(fleet.days),
   }
 
@@ -117,13 +119,22 @@ pub fn Board.assign(edit self, train: Size, day: Size, task: Task) {
     day,
     (old @free_bays)[day] + bays_used((old @tasks)[train][day]) - bays_used(task),
   )
-  claim @checks == old @checks
-    and @free_nights == (old @free_nights).with_item_at(
-      day,
-      (old @free_nights)[day] + night_bays((old @tasks)[train][day], none) - night_bays(task, none),
-    )
+  claim @checks == old @checks and every night, free in @free_nights {
+    change = if night == day {
+      night_bays((old @tasks)[train][day], none) - night_bays(task, none)
+    } else {
+      0
+    }
 
-  @free_nights[day] += night_bays(@tasks[train][day], none) - night_bays(task, none)
+    free == (old @free_nights)[night] + change
+  }
+
+  claim @free_nights.size == old @free_nights.size
+
+  if day < @free_nights.size {
+    @free_nights[day] += night_bays(@tasks[train][day], none) - night_bays(task, none)
+  }
+
   match replace(edit @tasks[train][day], task) {
     :spare => {}
     :duty(duty) => @open_duties[day].push(duty)
@@ -170,7 +181,7 @@ pub fn Board.book_visit(
   spec before = self
   end = fleet.end_of_visit(inspection, start)
   if @free_bays[start..end].any(free => free <= 0) { return false }
-  if any day in start..end {
+  if any day in start..min(end, @free_nights.size) {
     fleet.visit_task(inspection, day - start).goes_on() and @free_nights[day] <= 0
   } {
     return false

@@ -149,6 +149,11 @@ pub fn Task.sequel(self) -> Task? {
 // Whether it's a visit that goes on into tomorrow, and so keeps its bay for the night.
 pub fn Task.goes_on(self) -> Bool { self is :visit(_, days_left) and days_left > 0 }
 
+// The planner's lists of a train's checks are empty if the fleet has none.
+pub fn check_in(checks: [InspectionId?], night: Size) -> InspectionId? {
+  if night < checks.size { checks[night] } else { none }
+}
+
 // Where a task starts and ends. A train can stand spare anywhere.
 pub fn Fleet.start_of(self, task: Task) -> Station? {
   match task {

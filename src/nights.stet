@@ -118,7 +118,7 @@ fn best_night(
     if stops[day].is_past(stop.due_after_check(inspection, night), day) { continue }
     loses_duty = (fleet.start_of(stops[night + 1].task) else workshop) != workshop
     waste = score.unused(inspection, due, stop.way_in, night + 1)
-      + score.empty_weight(fleet) * stop.detour
+      + score.empty_km_weight(fleet) * stop.detour
     if (loses_duty, waste) <= least { (best, least) = (night, (loses_duty, waste)) }
   }
 

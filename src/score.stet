@@ -1,6 +1,6 @@
 // How good one train's tasks and checks are. A plan's score is the sum over its trains, and lower
 // is better.
-import ./fleet { Fleet, Inspection, InspectionId, Task }
+import ./fleet { Fleet, Inspection, InspectionId, Task, check_in }
 import ./network { workshop }
 import ./tracker { Due, Tracker, can_begin }
 
@@ -37,6 +37,7 @@ pub fn Score.minus(self, other: Score) -> Score {
 pub fn score_of(fleet: Fleet, train: Size, tasks: [Task], checks: [InspectionId?]) -> Score? {
   claim if result is not none { can_begin(fleet, train, tasks) }
 
+  empty_weight = empty_km_weight(fleet)
   var tracker = Tracker(fleet, train), score = Score {}, weight_of_last_task = month_weight
   for day, task in tasks {
     invariant if day == 0 {
@@ -58,25 +59,25 @@ pub fn score_of(fleet: Fleet, train: Size, tasks: [Task], checks: [InspectionId?
     }
 
     if task is not :spare and tracker.perform(fleet, day, task) {
-      score.waste += weight_of_last_task * empty_weight(fleet) * empty_km
+      score.waste += weight_of_last_task * empty_weight * empty_km
       if task is :duty(_) { score.uncovered -= weight }
       weight_of_last_task = weight
     } else if task is :visit(_, _) {
       return none
     }
 
-    if checks[day] is some(check) {
+    if check_in(checks, day) is some(check) {
       way_in = fleet.network.distance(tracker.station, workshop)
       arrival = tracker.odometer + way_in
       score.waste += weight
         * unused(fleet.inspections[check], tracker.dues[check], arrival, day + 1)
-      score.waste += weight_of_last_task * empty_weight(fleet) * way_in
+      score.waste += weight_of_last_task * empty_weight * way_in
       if not tracker.check(fleet, day, task, check) { return none }
     }
   }
 
   last_run = fleet.network.distance(tracker.station, tracker.resting_place(fleet))
-  score.waste += weight_of_last_task * empty_weight(fleet) * last_run
+  score.waste += weight_of_last_task * empty_weight * last_run
   score
 }
 
@@ -165,4 +166,4 @@ pub fn unused(inspection: Inspection, due: Due, odometer: Int, day: Size) -> Int
 }
 
 // An empty km uses up a km of every inspection, so it must cost more than that seems to save.
-pub fn empty_weight(fleet: Fleet) -> Int { fleet.inspections.size + 2 }
+pub fn empty_km_weight(fleet: Fleet) -> Int { fleet.inspections.size + 2 }

@@ -12,7 +12,7 @@ const light: Task = :visit(0, 0)
 fn score(sample: Sample, tasks: [Task]) -> Score { score_in(sample.fleet(), tasks) }
 
 fn score_in(fleet: Fleet, tasks: [Task]) -> Score {
-  score_of(fleet, 0, tasks, tasks.map(_ => none)) else panic("the visits can be made")
+  score_of(fleet, 0, tasks, []) else panic("the visits can be made")
 }
 
 test "staying in date comes before cover, and cover before waste" {
@@ -62,7 +62,7 @@ test "a check may run out during a visit, however early that is" {
 }
 
 test "a visit that the train can't get to has no score" {
-  expect score_of(Sample {}.fleet(), 1, [light], [none]) is none
+  expect score_of(Sample {}.fleet(), 1, [light], []) is none
 }
 
 // One train at the workshop, with no duties. It was last inspected on the days in `done`.

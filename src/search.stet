@@ -2,7 +2,7 @@
 // and keeps fewer and fewer of those that don't. The same input always gives the same plan.
 import random { Rng }
 import ./board { Board }
-import ./fleet { Fleet, InspectionId, Task }
+import ./fleet { Fleet, InspectionId, Task, check_in }
 import ./nights { Scheduler }
 import ./outlook { Outlook }
 import ./proposals
@@ -148,7 +148,7 @@ fn State.drop_needless(edit self, fleet: Fleet, outlook: Outlook) -> Bool {
   var trade = Trade(), has_dropped = false
   for train in 0..fleet.trains.size {
     for day in 0..fleet.days.size {
-      if @board.checks[train][day] is not none {
+      if check_in(@board.checks[train], day) is not none {
         trade.begin(@board, train, train)
         trade.put_check(day, none)
         if @try_trade(fleet, outlook, trade, change => change <= Score {}) { has_dropped = true }

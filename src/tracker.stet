@@ -3,7 +3,7 @@
 // A train that has to start its next task elsewhere runs there empty at the first chance: on the
 // evening of its previous task, or of the first day if it has had none. It runs to a check in the
 // same way, and can't leave again until the next evening.
-import ./fleet { Counter, Fleet, Inspection, InspectionId, Task }
+import ./fleet { Counter, Fleet, Inspection, InspectionId, Task, check_in }
 import ./network { Km, Station, workshop }
 import ./promises {
   is_checked_in_place, is_suited, keeps_own_rules, may_follow, starts_in_place, stays_in_limits,
@@ -84,7 +84,7 @@ pub fn Tracker.allows(self, fleet: Fleet, day: Size, task: Task) -> Bool {
 }
 
 // Does the task if it's allowed, and returns whether it was.
-pub fn Tracker.perform(edit self, fleet: Fleet, day: Size, task: Task) -> Bool {
+pub inline fn Tracker.perform(edit self, fleet: Fleet, day: Size, task: Task) -> Bool {
   claim result == (old self).allows(fleet, day, task)
   claim if not result { self == old self }
 
@@ -150,7 +150,7 @@ fn Tracker.renew(edit self, fleet: Fleet, day: Size, done: InspectionId) {
 pub fn turns_for(fleet: Fleet, train: Size, tasks: [Task], checks: [InspectionId?]) -> List<Turn> {
   claim result.size == tasks.size
   claim every day, turn in result { turn.task == tasks[day] or turn.task is :spare }
-  claim every day, turn in result { turn.check == checks[day] or turn.check is none }
+  claim every day, turn in result { turn.check == check_in(checks, day) or turn.check is none }
 
   // Whatever duties and checks it's offered, the train keeps every rule that's about it alone.
   claim if is_workable(fleet, train, tasks) {
@@ -168,7 +168,7 @@ pub fn turns_for(fleet: Fleet, train: Size, tasks: [Task], checks: [InspectionId
 
     done.push(if tracker.perform(fleet, day, task) { task } else { :spare })
     checked.push(
-      if checks[day] is some(check) and tracker.check(fleet, day, done[day], check) {
+      if check_in(checks, day) is some(check) and tracker.check(fleet, day, done[day], check) {
         check
       } else {
         none

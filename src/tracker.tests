@@ -24,7 +24,7 @@ test "there's no evening for an empty run before the first day" {
 }
 
 test "an empty run is made at the first chance, and a refused task is dropped" {
-  turns = turns_for(Sample {}.fleet(), 1, [out, :spare, out], [none, none, none])
+  turns = turns_for(Sample {}.fleet(), 1, [out, :spare, out], [])
   expect turns.map(turn => turn.task) == [:spare, :spare, out]
   expect turns[0].night == depot
 }
@@ -33,7 +33,7 @@ test "a train goes to the workshop's station before it runs out of days, and not
   // T2 was last inspected 12 days before the month.
   (limit, night) = each((11, city), (12, depot), (53, depot), (54, city))
   fleet = Sample { inspections: "light,,{limit},1; heavy,100000,,2" }.fleet()
-  expect turns_for(fleet, 1, [:spare], [none]) == [Turn { task: :spare, night }]
+  expect turns_for(fleet, 1, [:spare], []) == [Turn { task: :spare, night }]
 }
 
 test "a train that's checked can't be anywhere but the workshop next morning" {

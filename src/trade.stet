@@ -191,11 +191,12 @@ fn Side.release_checks(edit self, scheduler: Scheduler, board: Board, edit free:
 pub fn Trade.fits_bays(self, board: Board) -> Bool {
   claim if result { @has_bays(board) }
 
-  every day, free in board.free_bays {
+  (every day, free in board.free_bays {
     @own.extra_bays(board, day) + @partner.extra_bays(board, day) <= free
-      and @own.extra_night_bays(board, day) + @partner.extra_night_bays(board, day)
-        <= board.free_nights[day]
-  }
+  })
+    and every day, free in board.free_nights {
+      @own.extra_night_bays(board, day) + @partner.extra_night_bays(board, day) <= free
+    }
 }
 
 pub spec fn Trade.can_be_made(self, fleet: Fleet, board: Board) -> Bool {
@@ -232,7 +233,10 @@ pub fn Trade.apply(self, edit board: Board) {
     }
 
     if changes { board.assign(@own.train, day, task) }
-    board.set_check(@own.train, day, @own.checks[day])
+  }
+
+  for day, check in @own.checks {
+    board.set_check(@own.train, day, check)
     if @has_partner() { board.set_check(@partner.train, day, @partner.checks[day]) }
   }
 }
