@@ -6,7 +6,7 @@ import ./promises {
   keeps_every_rule, keeps_own_rules, length_of, may_follow, shares_out_duties, starts_in_place,
   stays_in_limits, stays_in_reach,
 }
-import ./roster { Roster, Turn }
+import ./roster { Roster, Turn, check_resets, visit_resets }
 
 pub type Rule =
   | complete
@@ -196,6 +196,22 @@ pub proof fn resets_are_earned(plan: Plan, id: Size, day: Size) {
       visit_goes_back(roster, inspection, day, past)
     }
   }
+}
+
+// A counter keeps its date and every km, unless an inspection that takes it in has just been done
+// in full at the workshop.
+pub proof fn nothing_else_resets(plan: Plan, id: Size, inspection: Size, day: Size) {
+  require id < plan.turns.size, day < plan.fleet.days.size
+
+  spec roster = plan.roster(id)
+  claim (roster.last_done(inspection, day + 1) == roster.last_done(inspection, day)
+      and roster.km_since(inspection, day + 1)
+        == roster.km_since(inspection, day) + roster.km_run(day))
+    or (visit_resets(plan.fleet, roster.task_on(day), inspection) and earns_its_reset(roster, day))
+    or (check_resets(plan.fleet, roster.check_on(day), inspection)
+      and is_checked_in_place(roster, day))
+
+  resets_are_earned(plan, id, day)
 }
 
 proof fn visit_goes_back(roster: Roster, inspection: Size, day: Size, past: Int) {

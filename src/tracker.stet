@@ -159,14 +159,21 @@ pub fn turns_for(fleet: Fleet, train: Size, tasks: [Task], checks: [InspectionId
 
   var tracker = Tracker(fleet, train), done = List<Task>(), checked = List<InspectionId?>()
   spec var mornings: List<Tracker> = [tracker]
+  spec var evenings: List<Tracker> = []
   for day, task in tasks {
     invariant done.size == day and mornings.size == day + 1 and identical(mornings[day], tracker)
+    invariant checked.size == day and evenings.size == day
     invariant mornings[0].opens_month(fleet, train)
     invariant every past in 0..day {
-      mornings[past].takes(fleet, past, tasks[past], done[past], mornings[past + 1])
+      mornings[past].takes(fleet, past, tasks[past], done[past], evenings[past])
+        and evenings[past].sleeps(fleet, past, done[past], checked[past], mornings[past + 1])
     }
 
+    invariant every past, check in checked { check == check_in(checks, past) or check is none }
+    invariant if day > 0 and checked[day - 1] is not none { tracker.station == workshop }
+
     done.push(if tracker.perform(fleet, day, task) { task } else { :spare })
+    spec evenings = evenings + [tracker]
     checked.push(
       if check_in(checks, day) is some(check) and tracker.check(fleet, day, done[day], check) {
         check
@@ -181,7 +188,9 @@ pub fn turns_for(fleet: Fleet, train: Size, tasks: [Task], checks: [InspectionId
   for day, task in reverse done {
     invariant turns.size == done.size - day
     invariant every back, turn in turns { turn.task == done[done.size - 1 - back] }
-    invariant every back in 1..turns.size { turns[back].night == start_for(fleet, turns[back - 1]) }
+    invariant every back, turn in turns { turn.check == checked[done.size - 1 - back] }
+    invariant every back in 1..turns.size { sleeps_for(fleet, turns[back], turns[back - 1]) }
+    invariant if turns.size > 0 and turns[0].check is not none { turns[0].night == workshop }
     invariant if turns.size > 0 { night == start_for(fleet, turns[turns.size - 1]) }
     invariant tracker.can_be_at(
       fleet,
@@ -195,7 +204,7 @@ pub fn turns_for(fleet: Fleet, train: Size, tasks: [Task], checks: [InspectionId
   }
 
   turns.reverse()
-  proof tracked_train_keeps_rules(Roster { fleet, id: train, turns }, tasks, mornings)
+  proof tracked_train_keeps_rules(Roster { fleet, id: train, turns }, tasks, mornings, evenings)
   turns
 }
 

@@ -19,7 +19,12 @@ pub fn Trade.new() -> Trade { Trade { own: Side {}, partner: Side {} } }
 pub spec fn Trade.is_sound(self, fleet: Fleet, board: Board) -> Bool {
   @is_whole(fleet)
     and (@own.train != @partner.train
-      or (board.tasks.get(@partner.train) is some(row) and row == @partner.tasks))
+      or (board.tasks.get(@partner.train) is some(row)
+        and row == @partner.tasks
+        and board.checks.get(@partner.train) is some(nights)
+        and nights == @partner.checks))
+    and @own.checks.size == board.free_nights.size
+    and @partner.checks.size == board.free_nights.size
 }
 
 spec fn Trade.is_whole(self, fleet: Fleet) -> Bool {
@@ -36,7 +41,9 @@ spec fn Side.is_whole(self, fleet: Fleet) -> Bool {
 spec fn Trade.is_edit_of(self, before: Trade, fleet: Fleet) -> Bool {
   @own.train == before.own.train
     and @partner.train == before.partner.train
-    and (@own.train != @partner.train or @partner.tasks == before.partner.tasks)
+    and (@own.train != @partner.train or @partner == before.partner)
+    and @own.checks.size == before.own.checks.size
+    and @partner.checks.size == before.partner.checks.size
     and if before.is_whole(fleet) { @is_whole(fleet) } else { true }
 }
 
@@ -207,9 +214,26 @@ pub spec fn Trade.can_be_made(self, fleet: Fleet, board: Board) -> Bool {
 }
 
 spec fn Trade.has_bays(self, board: Board) -> Bool {
-  every day, free in board.free_bays {
+  (every day, free in board.free_bays {
     @own.bays_added(board, day) + @partner.bays_added(board, day) <= free
-  }
+  })
+    and every day, free in board.free_nights {
+      @own.stays_added(board, day)
+          + @partner.stays_added(board, day)
+          + @own.checks_added(board, day)
+          + @partner.checks_added(board, day)
+        <= free
+    }
+}
+
+spec fn Side.stays_added(self, board: Board, day: Size) -> Int {
+  row = board.tasks.get(@train) else return 0
+  night_bays(@tasks.get(day) else :spare, none) - night_bays(row.get(day) else :spare, none)
+}
+
+spec fn Side.checks_added(self, board: Board, day: Size) -> Int {
+  row = board.checks.get(@train) else return 0
+  night_bays(:spare, @checks.get(day) else none) - night_bays(:spare, row.get(day) else none)
 }
 
 spec fn Side.bays_added(self, board: Board, day: Size) -> Int {
@@ -225,6 +249,7 @@ pub fn Trade.apply(self, edit board: Board) {
 
   for day, task in @own.tasks {
     invariant @is_applied(old board, board, day)
+    invariant @has_applied_nights(old board, board, day, 0)
 
     changes = board.tasks[@own.train][day] != task
     if changes { board.assign(@own.train, day, :spare) }
@@ -236,6 +261,9 @@ pub fn Trade.apply(self, edit board: Board) {
   }
 
   for day, check in @own.checks {
+    invariant @is_applied(old board, board, @own.tasks.size)
+    invariant @has_applied_nights(old board, board, @own.tasks.size, day)
+
     board.set_check(@own.train, day, check)
     if @has_partner() { board.set_check(@partner.train, day, @partner.checks[day]) }
   }

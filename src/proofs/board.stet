@@ -1,5 +1,5 @@
-// Why the trains of a sound board keep the rules that they share: a task can be dropped on the way
-// to the plan, but none is added.
+// Why the trains of a sound board keep the rules that they share: a task or a check can be dropped
+// on the way to the plan, but none is added.
 part of board
 
 spec fn only_drops(tasks: [List<Task>], turns: [List<Turn>]) -> Bool {
@@ -9,10 +9,20 @@ spec fn only_drops(tasks: [List<Task>], turns: [List<Turn>]) -> Bool {
   }
 }
 
+spec fn only_drops_checks(checks: [List<InspectionId?>], turns: [List<Turn>]) -> Bool {
+  turns.size == checks.size and every train, row in turns {
+    every day, turn in row {
+      turn.check is none or (day < checks[train].size and checks[train][day] is not none)
+    }
+  }
+}
+
 proof fn dropping_keeps_shared_rules(board: Board, fleet: Fleet, turns: [List<Turn>]) {
-  require only_drops(board.tasks, turns)
+  require only_drops(board.tasks, turns), only_drops_checks(board.checks, turns)
   claim if fleet.is_sound() and board.is_sound(fleet) {
-    shares_out_duties(fleet, turns) and fits_the_bays(fleet, turns)
+    shares_out_duties(fleet, turns)
+      and fits_the_bays(fleet, turns)
+      and fits_the_nights(fleet, turns)
   }
 
   prove every day in 0..board.days.size {
@@ -21,12 +31,24 @@ proof fn dropping_keeps_shared_rules(board: Board, fleet: Fleet, turns: [List<Tu
         <= trains_on(board.tasks, day, duty)
     }
   }
+
+  prove every day in 0..board.days.size {
+    turns.count(row => day < row.size and row[day].check is not none)
+        <= trains_checked(board.checks, day)
+      and turns.count(row => day < row.size and stays_overnight(row[day].task))
+        <= trains_staying(board.tasks, day)
+      and trains_staying(board.tasks, day) <= trains_inside(board.tasks, day)
+      and (day < board.free_nights.size or trains_checked(board.checks, day) == 0)
+  }
 }
 
 // How far `Board.new` has got: through the trains before `next`, and that one's first `days`.
 spec fn has_resumed(board: Board, fleet: Fleet, next: Size, days: Size) -> Bool {
   board.days == fleet.days
     and board.tasks.size == fleet.trains.size
+    and (every row in board.checks {
+      every check in row { check is none }
+    })
     and every train, row in board.tasks {
       every day, task in row {
         if (train, day) < (next, days)
@@ -43,6 +65,11 @@ spec fn has_resumed(board: Board, fleet: Fleet, next: Size, days: Size) -> Bool 
 proof fn resumed_board_is_sound(board: Board, fleet: Fleet) {
   require has_resumed(board, fleet, fleet.trains.size, 0)
   claim if fleet.is_sound() { board.is_sound(fleet) and board.is_blank_from(fleet, 0) }
+
+  prove every day in 0..board.free_nights.size {
+    trains_checked(board.checks, day) == 0
+      and trains_staying(board.tasks, day) <= trains_inside(board.tasks, day)
+  }
 }
 
 // `after` is `before` with the days `start..end` of a visit.
@@ -59,6 +86,14 @@ spec fn has_booked(
     and after.tasks.size == before.tasks.size
     and (every day, free in after.free_bays {
       if start <= day < end { free >= 0 } else { free == before.free_bays[day] }
+    })
+    and after.free_nights.size == before.free_nights.size
+    and (every day, free in after.free_nights {
+      if start <= day < end {
+        free >= min(before.free_nights[day], 0)
+      } else {
+        free == before.free_nights[day]
+      }
     })
     and every other, row in after.tasks {
       if other != train {

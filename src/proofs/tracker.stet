@@ -18,6 +18,25 @@ spec fn Tracker.takes(
     and @leads_to(fleet, day, done, next)
 }
 
+// The night that follows, with the check that's made, if any.
+spec fn Tracker.sleeps(
+  self,
+  fleet: Fleet,
+  day: Size,
+  done: Task,
+  check: InspectionId?,
+  next: Tracker,
+) -> Bool {
+  opaque
+
+  (check is not some(id) or @may_check(fleet, done, id)) and @wakes_as(fleet, day, check, next)
+}
+
+// A train spends the night at its check, or else where its next turn starts.
+spec fn sleeps_for(fleet: Fleet, turn: Turn, next: Turn) -> Bool {
+  turn.night == if turn.check is none { start_for(fleet, next) } else { workshop }
+}
+
 // Where a train has to be on the morning of a turn.
 spec fn start_for(fleet: Fleet, turn: Turn) -> Station {
   match turn.task {
@@ -35,16 +54,25 @@ spec fn Tracker.can_be_at(self, fleet: Fleet, place: Station, day: Int) -> Bool 
   }
 }
 
-// `mornings` has the tracker as it was before each day, and after the last.
-spec fn is_tracked(roster: Roster, tasks: [Task], mornings: [Tracker]) -> Bool {
+// `mornings` has the tracker as it was before each day and after the last, and `evenings` before
+// each night.
+spec fn is_tracked(
+  roster: Roster,
+  tasks: [Task],
+  mornings: [Tracker],
+  evenings: [Tracker],
+) -> Bool {
   Roster { fleet, id, turns } = roster
   turns.size == tasks.size
     and mornings.size == turns.size + 1
+    and evenings.size == turns.size
     and mornings[0].opens_month(fleet, id)
     and (every day, turn in turns {
-      mornings[day].takes(fleet, day, tasks[day], turn.task, mornings[day + 1])
+      mornings[day].takes(fleet, day, tasks[day], turn.task, evenings[day])
+        and evenings[day].sleeps(fleet, day, turn.task, turn.check, mornings[day + 1])
+        and (turn.check is none or turn.night == workshop)
     })
-    and (every day in 1..turns.size { turns[day - 1].night == start_for(fleet, turns[day]) })
+    and (every day in 1..turns.size { sleeps_for(fleet, turns[day - 1], turns[day]) })
     and (turns.size == 0
       or mornings[turns.size].can_be_at(fleet, turns[turns.size - 1].night, turns.size))
 }
@@ -61,63 +89,148 @@ spec fn Tracker.agrees_with(self, roster: Roster, day: Int) -> Bool {
   }
 }
 
-proof fn counters_agree(roster: Roster, tasks: [Task], mornings: [Tracker], day: Size) {
-  require is_tracked(roster, tasks, mornings), day <= tasks.size
-  decreases day
-  claim mornings[day].agrees_with(roster, day)
+proof fn day_is_tracked(
+  roster: Roster,
+  tasks: [Task],
+  mornings: [Tracker],
+  evenings: [Tracker],
+  day: Size,
+) {
+  require is_tracked(roster, tasks, mornings, evenings), day < tasks.size
+  claim roster.task_on(day)
+    == if mornings[day].may_do(roster.fleet, day, tasks[day]) { tasks[day] } else { Task.spare }
+  claim mornings[day].leads_to(roster.fleet, day, roster.task_on(day), evenings[day])
+  claim roster.check_on(day) is not some(id)
+    or evenings[day].may_check(roster.fleet, roster.task_on(day), id)
+  claim evenings[day].wakes_as(roster.fleet, day, roster.check_on(day), mornings[day + 1])
 
-  if day > 0 { counters_agree(roster, tasks, mornings, day - 1) }
+  turn = roster.turns[day]
+  prove mornings[day].takes(roster.fleet, day, tasks[day], turn.task, evenings[day])
+  prove evenings[day].sleeps(roster.fleet, day, turn.task, turn.check, mornings[day + 1])
 }
 
-// An empty run is made for the next task, which was allowed with that run in mind.
-proof fn night_is_in_reach(roster: Roster, tasks: [Task], mornings: [Tracker], day: Size) {
-  require is_tracked(roster, tasks, mornings), 0 < day <= tasks.size
-  decreases tasks.size - day
-  claim mornings[day].can_be_at(roster.fleet, roster.slept_at(day), day)
+// A train wakes where its turn starts, unless it's still where the month or a check left it.
+proof fn morning_is_in_place(
+  roster: Roster,
+  tasks: [Task],
+  mornings: [Tracker],
+  evenings: [Tracker],
+  day: Size,
+) {
+  require is_tracked(roster, tasks, mornings, evenings), day < tasks.size
+  claim roster.slept_at(day) == start_for(roster.fleet, roster.turns[day])
+    or (roster.slept_at(day) == mornings[day].station and mornings[day].held_until == day)
 
-  if day < tasks.size { night_is_in_reach(roster, tasks, mornings, day + 1) }
+  if day > 0 { day_is_tracked(roster, tasks, mornings, evenings, day - 1) }
 }
 
-proof fn day_keeps_limits(roster: Roster, tasks: [Task], mornings: [Tracker], day: Size) {
-  require is_tracked(roster, tasks, mornings), day < tasks.size
-  claim is_suited(roster, day) and stays_in_limits(roster, day) and stays_in_reach(roster, day)
-
-  // The tracker's counts are the train's own, both before the day and after it.
-  counters_agree(roster, tasks, mornings, day)
-  counters_agree(roster, tasks, mornings, day + 1)
-  night_is_in_reach(roster, tasks, mornings, day + 1)
-  next = mornings[day + 1]
-  prove mornings[day].takes(roster.fleet, day, tasks[day], roster.turns[day].task, next)
-}
-
-// A visit is made on all of its days, or on none.
-proof fn visit_stays_whole(roster: Roster, tasks: [Task], mornings: [Tracker], day: Size) {
-  require is_tracked(roster, tasks, mornings),
-    is_workable(roster.fleet, roster.id, tasks),
-    day < tasks.size
-  claim may_follow(roster.fleet, roster.task_on(day - 1), roster.task_on(day))
-
-  prove mornings[day].takes(
-    roster.fleet,
-    day,
-    tasks[day],
-    roster.turns[day].task,
-    mornings[day + 1],
-  )
-
-  if day > 0 {
-    prove mornings[day - 1].takes(
-      roster.fleet,
-      day - 1,
-      tasks[day - 1],
-      roster.turns[day - 1].task,
-      mornings[day],
+// The tracker's counts are the train's own when it stops for the night, too.
+spec fn Tracker.agrees_by_night(self, roster: Roster, day: Int) -> Bool {
+  reading = @odometer + roster.fleet.network.route_km(@station, roster.slept_at(day + 1))
+  @train == roster.id and @dues.size == roster.fleet.inspections.size and every id, due in @dues {
+    is_due(
+      due,
+      roster.fleet.inspections[id],
+      reading - roster.km_by_night(id, day),
+      roster.done_by_night(id, day),
     )
   }
 }
 
-proof fn tracked_train_keeps_rules(roster: Roster, tasks: [Task], mornings: [Tracker]) {
-  require is_tracked(roster, tasks, mornings)
+proof fn evening_agrees(
+  roster: Roster,
+  tasks: [Task],
+  mornings: [Tracker],
+  evenings: [Tracker],
+  day: Size,
+) {
+  require is_tracked(roster, tasks, mornings, evenings),
+    day < tasks.size,
+    mornings[day].agrees_with(roster, day)
+  claim evenings[day].agrees_by_night(roster, day)
+
+  day_is_tracked(roster, tasks, mornings, evenings, day)
+  morning_is_in_place(roster, tasks, mornings, evenings, day)
+}
+
+proof fn counters_agree(
+  roster: Roster,
+  tasks: [Task],
+  mornings: [Tracker],
+  evenings: [Tracker],
+  day: Size,
+) {
+  require is_tracked(roster, tasks, mornings, evenings), day <= tasks.size
+  decreases day
+  claim mornings[day].agrees_with(roster, day)
+
+  if day == 0 { return }
+  counters_agree(roster, tasks, mornings, evenings, day - 1)
+  evening_agrees(roster, tasks, mornings, evenings, day - 1)
+  day_is_tracked(roster, tasks, mornings, evenings, day - 1)
+}
+
+// An empty run is made for the next task, which was allowed with that run in mind.
+proof fn night_is_in_reach(
+  roster: Roster,
+  tasks: [Task],
+  mornings: [Tracker],
+  evenings: [Tracker],
+  day: Size,
+) {
+  require is_tracked(roster, tasks, mornings, evenings), 0 < day <= tasks.size
+  decreases tasks.size - day
+  claim mornings[day].can_be_at(roster.fleet, roster.slept_at(day), day)
+
+  if day == tasks.size { return }
+  night_is_in_reach(roster, tasks, mornings, evenings, day + 1)
+  day_is_tracked(roster, tasks, mornings, evenings, day)
+  morning_is_in_place(roster, tasks, mornings, evenings, day)
+}
+
+proof fn day_keeps_limits(
+  roster: Roster,
+  tasks: [Task],
+  mornings: [Tracker],
+  evenings: [Tracker],
+  day: Size,
+) {
+  require is_tracked(roster, tasks, mornings, evenings), day < tasks.size
+  claim is_suited(roster, day) and stays_in_limits(roster, day) and stays_in_reach(roster, day)
+
+  // The tracker's counts are the train's own, both before the day and after it.
+  counters_agree(roster, tasks, mornings, evenings, day)
+  evening_agrees(roster, tasks, mornings, evenings, day)
+  night_is_in_reach(roster, tasks, mornings, evenings, day + 1)
+  day_is_tracked(roster, tasks, mornings, evenings, day)
+  morning_is_in_place(roster, tasks, mornings, evenings, day)
+  prove evenings[day].can_be_at(roster.fleet, roster.slept_at(day + 1), day + 1)
+}
+
+// A visit is made on all of its days, or on none.
+proof fn visit_stays_whole(
+  roster: Roster,
+  tasks: [Task],
+  mornings: [Tracker],
+  evenings: [Tracker],
+  day: Size,
+) {
+  require is_tracked(roster, tasks, mornings, evenings),
+    is_workable(roster.fleet, roster.id, tasks),
+    day < tasks.size
+  claim may_follow(roster.fleet, roster.task_on(day - 1), roster.task_on(day))
+
+  day_is_tracked(roster, tasks, mornings, evenings, day)
+  if day > 0 { day_is_tracked(roster, tasks, mornings, evenings, day - 1) }
+}
+
+proof fn tracked_train_keeps_rules(
+  roster: Roster,
+  tasks: [Task],
+  mornings: [Tracker],
+  evenings: [Tracker],
+) {
+  require is_tracked(roster, tasks, mornings, evenings)
   claim every day, turn in roster.turns { turn.task == tasks[day] or turn.task is :spare }
   claim if is_workable(roster.fleet, roster.id, tasks) { keeps_own_rules(roster) }
 
@@ -128,8 +241,11 @@ proof fn tracked_train_keeps_rules(roster: Roster, tasks: [Task], mornings: [Tra
       and stays_in_limits(roster, day)
       and may_follow(roster.fleet, roster.task_on(day - 1), roster.task_on(day))
       and stays_in_reach(roster, day)
+      and is_checked_in_place(roster, day)
   } by {
-    day_keeps_limits(roster, tasks, mornings, day)
-    visit_stays_whole(roster, tasks, mornings, day)
+    day_is_tracked(roster, tasks, mornings, evenings, day)
+    morning_is_in_place(roster, tasks, mornings, evenings, day)
+    day_keeps_limits(roster, tasks, mornings, evenings, day)
+    visit_stays_whole(roster, tasks, mornings, evenings, day)
   }
 }

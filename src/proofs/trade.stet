@@ -3,9 +3,12 @@ part of trade
 
 // This side is `base`, with `other`'s tasks on the days `from..to`.
 spec fn Side.is_spliced(self, base: Side, other: Side, from: Int, to: Int) -> Bool {
-  @train == base.train and @tasks.size == base.tasks.size and every day, task in @tasks {
-    if from <= day < to { other.tasks.get(day) == task } else { task == base.tasks[day] }
-  }
+  @train == base.train
+    and @checks == base.checks
+    and @tasks.size == base.tasks.size
+    and every day, task in @tasks {
+      if from <= day < to { other.tasks.get(day) == task } else { task == base.tasks[day] }
+    }
 }
 
 spec fn Side.is_between_visits(self, fleet: Fleet, day: Int) -> Bool {
@@ -90,5 +93,31 @@ spec fn Trade.is_applied(self, before: Board, after: Board, days: Size) -> Bool 
       free
         == before.free_bays[day]
           - if day < days { @own.bays_added(before, day) + partner } else { 0 }
+    }
+}
+
+// The same for the nights, with the trade's first `days` of tasks and its first `nights` of checks.
+spec fn Trade.has_applied_nights(
+  self,
+  before: Board,
+  after: Board,
+  days: Size,
+  nights: Size,
+) -> Bool {
+  is_alone = @own.train == @partner.train
+  after.free_nights.size == before.free_nights.size
+    and after.checks.size == before.checks.size
+    and (every train, row in after.checks {
+      every day, check in row { day < nights or check == before.checks[train][day] }
+    })
+    and every day, free in after.free_nights {
+      stays = @own.stays_added(before, day)
+        + if is_alone { 0 } else { @partner.stays_added(before, day) }
+      checks = @own.checks_added(before, day)
+        + if is_alone { 0 } else { @partner.checks_added(before, day) }
+      free
+        == before.free_nights[day]
+          - (if day < days { stays } else { 0 })
+          - if day < nights { checks } else { 0 }
     }
 }
