@@ -150,8 +150,6 @@ fn State.drop_needless(edit self, fleet: Fleet, outlook: Outlook) -> Bool {
     invariant if fleet.is_sound() and (old @board).is_sound(fleet) { @board.is_sound(fleet) }
 
     for day in 0..fleet.days.size {
-      invariant if fleet.is_sound() and (old @board).is_sound(fleet) { @board.is_sound(fleet) }
-
       if check_in(@board.checks[train], day) is not none {
         trade.begin(@board, train, train)
         trade.put_check(day, none)

@@ -65,11 +65,6 @@ spec fn has_resumed(board: Board, fleet: Fleet, next: Size, days: Size) -> Bool 
 proof fn resumed_board_is_sound(board: Board, fleet: Fleet) {
   require has_resumed(board, fleet, fleet.trains.size, 0)
   claim if fleet.is_sound() { board.is_sound(fleet) and board.is_blank_from(fleet, 0) }
-
-  prove every day in 0..board.free_nights.size {
-    trains_checked(board.checks, day) == 0
-      and trains_staying(board.tasks, day) <= trains_inside(board.tasks, day)
-  }
 }
 
 // `after` is `before` with the days `start..end` of a visit.

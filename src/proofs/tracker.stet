@@ -103,25 +103,6 @@ proof fn day_is_tracked(
   claim roster.check_on(day) is not some(id)
     or evenings[day].may_check(roster.fleet, roster.task_on(day), id)
   claim evenings[day].wakes_as(roster.fleet, day, roster.check_on(day), mornings[day + 1])
-
-  turn = roster.turns[day]
-  prove mornings[day].takes(roster.fleet, day, tasks[day], turn.task, evenings[day])
-  prove evenings[day].sleeps(roster.fleet, day, turn.task, turn.check, mornings[day + 1])
-}
-
-// A train wakes where its turn starts, unless it's still where the month or a check left it.
-proof fn morning_is_in_place(
-  roster: Roster,
-  tasks: [Task],
-  mornings: [Tracker],
-  evenings: [Tracker],
-  day: Size,
-) {
-  require is_tracked(roster, tasks, mornings, evenings), day < tasks.size
-  claim roster.slept_at(day) == start_for(roster.fleet, roster.turns[day])
-    or (roster.slept_at(day) == mornings[day].station and mornings[day].held_until == day)
-
-  if day > 0 { day_is_tracked(roster, tasks, mornings, evenings, day - 1) }
 }
 
 // The tracker's counts are the train's own when it stops for the night, too.
@@ -148,9 +129,6 @@ proof fn evening_agrees(
     day < tasks.size,
     mornings[day].agrees_with(roster, day)
   claim evenings[day].agrees_by_night(roster, day)
-
-  day_is_tracked(roster, tasks, mornings, evenings, day)
-  morning_is_in_place(roster, tasks, mornings, evenings, day)
 }
 
 proof fn counters_agree(
@@ -166,8 +144,6 @@ proof fn counters_agree(
 
   if day == 0 { return }
   counters_agree(roster, tasks, mornings, evenings, day - 1)
-  evening_agrees(roster, tasks, mornings, evenings, day - 1)
-  day_is_tracked(roster, tasks, mornings, evenings, day - 1)
 }
 
 // An empty run is made for the next task, which was allowed with that run in mind.
@@ -185,7 +161,6 @@ proof fn night_is_in_reach(
   if day == tasks.size { return }
   night_is_in_reach(roster, tasks, mornings, evenings, day + 1)
   day_is_tracked(roster, tasks, mornings, evenings, day)
-  morning_is_in_place(roster, tasks, mornings, evenings, day)
 }
 
 proof fn day_keeps_limits(
@@ -203,8 +178,6 @@ proof fn day_keeps_limits(
   evening_agrees(roster, tasks, mornings, evenings, day)
   night_is_in_reach(roster, tasks, mornings, evenings, day + 1)
   day_is_tracked(roster, tasks, mornings, evenings, day)
-  morning_is_in_place(roster, tasks, mornings, evenings, day)
-  prove evenings[day].can_be_at(roster.fleet, roster.slept_at(day + 1), day + 1)
 }
 
 // A visit is made on all of its days, or on none.
@@ -243,8 +216,6 @@ proof fn tracked_train_keeps_rules(
       and stays_in_reach(roster, day)
       and is_checked_in_place(roster, day)
   } by {
-    day_is_tracked(roster, tasks, mornings, evenings, day)
-    morning_is_in_place(roster, tasks, mornings, evenings, day)
     day_keeps_limits(roster, tasks, mornings, evenings, day)
     visit_stays_whole(roster, tasks, mornings, evenings, day)
   }
