@@ -129,7 +129,9 @@ fn Forecast.with_margin(
   dated = settled.map(((visit, _)) => visit) + visits
   chores = chores_of(fleet, workload, dated, percent, days => days)
   night_chores = if fleet.has_checks() {
+    // A few full nights in a row are enough to lose a duty, so each round of checks has the margin.
     chores_of(fleet, workload, dated, percent, night_count)
+      .map(chore => Chore { ..chore, length: chore.share * chore.period })
   } else {
     []
   }

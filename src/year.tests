@@ -368,17 +368,24 @@ test "a queue has no second visit for an included inspection that falls due duri
     == List.filled(6, 1)
 }
 
+const three_tiers: List<Check> = [
+  Check { km: 5000, days: none, length: 0 },
+  Check { km: 24_000, days: none, length: 1, includes: [0] },
+  Check { km: 600_000, days: none, length: 10, includes: [1] },
+]
+
 test "22 trains with checks, light inspections and a queue of overhauls cover every duty" {
   set_time_limit(240s)
-  checks: List<Check> = [
-    Check { km: 5000, days: none, length: 0 },
-    Check { km: 24_000, days: none, length: 1, includes: [0] },
-    Check { km: 600_000, days: none, length: 10, includes: [1] },
-  ]
-
   units = List.filled(22, Unit { class: "a", at: "W", km: [0, 0, 420_000], done: [-1, -1, -1] })
-  year = outcomes(depot(checks, units, loops(18, 1200), [(0, 7)]), 8, 3000)
+  year = outcomes(depot(three_tiers, units, loops(18, 1200), [(0, 7)]), 8, 3000)
   expect year.all(outcome => not outcome.has_shortfall())
   unused = year.flat_map(outcome => outcome.checks.map(check => 5000 - check.counter.km))
   expect unused.sum() < unused.size * 5000 * 15 / 100
+}
+
+test "long visits don't overlap so far as to leave too few bays for a round of checks" {
+  set_time_limit(120s)
+  units = List.filled(11, Unit { class: "a", at: "W", km: [0, 0, 510_000], done: [-1, -1, -1] })
+  year = outcomes(depot(three_tiers, units, loops(9, 1200), [(0, 4)]), 4, 5000)
+  expect year.all(outcome => not outcome.has_shortfall())
 }
