@@ -79,6 +79,10 @@ fn Outlook.allow_for(edit self, fleet: Fleet, workload: Workload, stake: Stake) 
 fn Outlook.needs_all(self, fleet: Fleet, bookings: [Booking], cycle: F64) -> Bool {
   if cycle > rare_cycle { return true }
   if cycle <= F64(fleet.days.size) { return false }
+
+  // Checks fill the nights that the search would have to move a queue of long visits into.
+  is_queue = bookings.any(booking => booking.visit.length > 1 and booking.is_firm())
+  if is_queue and fleet.has_checks() { return true }
   is_by_date = bookings.all(booking => booking.stake is :cover and not booking.visit.is_due_by_km())
   bookings.any(booking => booking.is_hidden(fleet)) or (is_by_date and not @has_bookings())
 }

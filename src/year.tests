@@ -389,3 +389,12 @@ test "long visits don't overlap so far as to leave too few bays for a round of c
   year = outcomes(depot(three_tiers, units, loops(9, 1200), [(0, 4)]), 4, 5000)
   expect year.all(outcome => not outcome.has_shortfall())
 }
+
+test "a queue that comes round every few months leaves bays for the checks too" {
+  set_time_limit(120s)
+  var checks = copy three_tiers
+  checks[2] = Check { ..checks[2], km: 90_000, length: 5 }
+  units = List.filled(12, Unit { class: "a", at: "W", km: [0, 0, 50_000], done: [-1, -1, -1] })
+  year = outcomes(depot(checks, units, loops(8, 1200), [(0, 3)]), 3, 5000)
+  expect year.all(outcome => not outcome.has_shortfall())
+}
