@@ -29,6 +29,15 @@ pub fn Scheduler.of(fleet: Fleet, outlook: Outlook) -> Scheduler? {
   }
 
   if checks.is_empty() { return none }
+
+  // A duty that's too long for a check mustn't seem to be run.
+  possible = fleet.possible_duties()
+  for edit duty in unchecked.duties {
+    if not possible.any(other => other.name == duty.name) {
+      duty.suits = duty.suits.map(_ => false)
+    }
+  }
+
   checks.sort_by(id => -fleet.inspections[id].includes.size)
   booked = outlook.bookings.map(own => {
     own.filter(booking => booking.deadline is not none).map(booking => booking.visit.inspection)

@@ -299,3 +299,17 @@ test "the length of a duty that no train can run makes no difference to the plan
     expect tasks_with(world, job) == tasks_with(world, longer)
   }
 }
+
+test "no check is placed for a duty that's too long to be run" {
+  fleet = Sample {
+    inspections: "check,3000,,0",
+    trains: "T1,a,Depot",
+    counters: "T1,check,0,2027-01-31",
+    duties: "day,Depot,Depot,1000,,; odd,Depot,Depot,3001,,",
+  }.fleet()
+
+  scheduler = Scheduler.of(fleet, Outlook(fleet)) else panic("there's a check")
+  var checks = List<InspectionId?>.filled(3, none), free: List<Int> = [1, 1, 1]
+  scheduler.fill(fleet, 0, [:duty(1), :spare, :duty(0)], edit checks, edit free)
+  expect checks == [none, none, none]
+}
