@@ -22,13 +22,15 @@ None.
 - Every train needs every inspection, with the same limits whatever its class.
 - When an inspection ends, those that it includes, directly or through others, get 0 km and the same
   date. Until then they keep their values. They get no row as visits, and add no unused mileage.
+- `includes` is split at white space, so an inspection whose name has a space can't be included.
 - The opening counters are taken as given, even if one is older than an inspection that includes it.
 - A check comes after the day's work and any empty run, which have to be within the old limits. Its
   `done` is the date on which the night begins. The night before the month is already over.
 - A train that's checked starts the next day at the workshop, since it can't run empty again that night.
 - No check is made that the plan could drop with no loss, in the month or in the days that it allows for.
 - An overdue train is still stood down on the day of its check. It isn't given a visit early just to
-  spend that day in a bay.
+  spend that day in a bay. So a check that runs out with the month is made on its last night, unless
+  a visit is due on the 1st.
 - A train that can't meet a calendar limit is stood down: it doesn't move until it's inspected, the
   plan names it, and the exit code is 1. But the limit may run out while it's in a bay for something else.
 - Empty runs are made in the evening, after the day's work, and one of any length fits.
@@ -47,6 +49,8 @@ None.
   cause a visit, an empty run or an uncovered duty in the month.
 - A visit is brought forward only for a queue or a loss of bays, and only as far as the estimate needs.
   A train that's short of km may instead be rested, or wait for a bay while others cover its duties.
+- If an included inspection falls due during the queue for a heavier one, the train takes an earlier
+  place in that queue, and makes one visit for both.
 - If the year's visits can't all fit, the queue begins at once, with those that are due first.
 - A duty that's too long for any train is reported as uncovered, and sends no train to the workshop.
 - A warning about a class is printed once the whole input has been accepted, and before the plan.

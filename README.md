@@ -29,6 +29,44 @@ down, try more effort.
 The exit code is 0 for a full plan, 1 if the plan has an uncovered duty or a train stood down, 2 for
 bad input, and 3 if the output couldn't be written.
 
+## Overnight checks and included inspections
+
+An inspection whose `workshop_days` is 0 is a check. The train spends the night at the workshop, in a
+bay, and may work on both days. An inspection may also list others in a column `includes`. When it
+ends, their counters are reset too, and so are those of all that they include.
+
+[example-overnight/](example-overnight) has the same trains with three bays, and these inspections:
+
+| inspection | limit_km | limit_days | workshop_days | includes |
+|-|-|-|-|-|
+| check | 6000 | 5 | 0 | |
+| light | 12000 | 14 | 1 | check |
+| bogie | 60000 | 90 | 2 | light |
+
+    tmp/main example-overnight 2027-02
+
+`+check` marks a check that night. `Night` counts the bays that are taken by checks, and by visits
+that go on into tomorrow:
+
+    Plan for 2027-02: 264 of 264 duties covered, 69 workshop visits, 0 km run empty
+    ...
+    Train  Mon 1  Tue 2       Wed 3       Thu 4       Fri 5       Sat 6    Sun 7
+    D1     MRS3   .           .           MRS1        MRS2+check  LYO1     LYO2
+    D2     MRS2   MRS1        MRS2        [light]     MRS1        MRS2     MRS1
+    D3     LYO3   .           STR1+check  MRS3        [light]     MRS1     MRS2
+    ...
+    Bays   0/3    0/3         0/3         2/3         2/3         1/3      3/3
+    Night  0/3    1/3         3/3         3/3         2/3         0/3      0/3
+    ...
+    Inspection  Visits     km  Of the limit
+    check           37  15850          7.1%
+    light           27  18420          5.7%
+    bogie            5  10550          3.5%
+
+D2 needs no check that week, since its light inspection includes one. Checks count as workshop visits,
+but an inspection that's done as part of another doesn't. A fleet with checks takes three or four
+times as long to plan.
+
 ## How far it sees
 
 The plan sees a year past the end of the month, and brings visits forward if a queue or a closure in
@@ -43,7 +81,9 @@ visit lasts. The report and the exit code concern only the month.
   runs that one-way duties need. A rough rehearsal, which ignores where trains are, then finds how
   long steering can put a queue off.
 - Each train's next visit gets a date, with a bay and a train of a suitable class to stand in.
-  Shorter inspections and later repeats only get a share of the bays and the spare trains.
+  Shorter inspections and later repeats only get a share of the bays and the spare trains. Frequent
+  checks get a share of the bays at night, which a queue of long visits has to leave them.
+- An inspection gets no visit of its own where one that includes it comes first.
 - The estimate keeps a margin, so a queue may begin sooner than the best plan would. Where it shares
   the workshop with shorter inspections, visits may come about a quarter earlier than they have to,
   and up to twice as early if the workshop is nearly full. A fleet with almost no slack can still
@@ -51,6 +91,8 @@ visit lasts. The report and the exit code concern only the month.
 
 Twenty trains with 18 daily duties and two bays, all 180,000 km from a ten-day overhaul, get through
 with every duty covered and about 450,000 km unused. [slow/queues.sh](slow/queues.sh) plans them.
+So do 22 trains with seven bays, which also need a check every 5,000 km and a light inspection every
+24,000. Their checks leave about 4% of the limit unused ([slow/overnight.sh](slow/overnight.sh)).
 
 ## The input
 
@@ -58,10 +100,10 @@ The folder holds six CSV files, as [example/](example) does.
 
 | File | Columns | |
 |-|-|-|
-| duties.csv | duty, from, to, km, classes, days | One train's work for a day. `classes` and `days` are lists such as `Mon Tue`, and blank means all. A duty's name can't be `.`, begin with `[` or end with `>`, which are the marks of the assignments. |
+| duties.csv | duty, from, to, km, classes, days | One train's work for a day. `classes` and `days` are lists such as `Mon Tue`, and blank means all. A duty's name can't be `.`, begin with `[` or end with `>` or with `+` and a check's name, which are the marks of the assignments. |
 | trains.csv | train, class, station | `station` is where it spends the night before the month. |
-| inspections.csv | inspection, limit_km, limit_days, workshop_days | One of the limits may be blank. |
-| counters.csv | train, inspection, km, done | For each train and inspection, the km since it was done, and the date on which it ended. For a visit that's under way, give 0 and the date on which it will end. |
+| inspections.csv | inspection, limit_km, limit_days, workshop_days, includes | One of the limits may be blank. `includes` is a list of other inspections, with no more `workshop_days` than this one, and can't lead back to it. Blank means none, and the column may be left out. |
+| counters.csv | train, inspection, km, done | For each train and inspection, the km since it was done, and the date on which it ended. For a visit that's under way, give 0 and the date on which it will end, and leave those that it includes as they were. |
 | workshop.csv | station, from, bays | The bays from each date on. There's one workshop. |
 | lines.csv | from, to, km | Two-way track for empty runs. It has to join every station to the workshop. |
 
@@ -73,28 +115,31 @@ each such word gets a line on standard error, which changes neither the plan nor
 ## How far to trust it
 
 **Proved,** of the fleet as it was read and the plan before it's turned into text:
-- Every plan keeps the six rules of [NOTES.md](NOTES.md). [src/promises.stet](src/promises.stet)
+- Every plan keeps the seven rules of [NOTES.md](NOTES.md). [src/promises.stet](src/promises.stet)
   states them apart from the code, and the check in [src/rules.stet](src/rules.stet) accepts exactly
   the plans that keep them.
   - No duty has two trains or an unsuitable one, and work starts where the train spent the night.
   - No train moves past a distance or calendar limit, or out of reach of the workshop. One that
     begins within a distance limit is never found past it.
-  - A counter holds every km since its own inspection was last finished, in full and at the
-    workshop. The days of a visit that came before the month are taken on trust.
-  - Visits never outnumber the bays.
+  - A counter holds every km since its own inspection, or one that includes it, was last finished, in
+    full and at the workshop. The days of a visit that came before the month are taken on trust.
+  - Visits never outnumber the bays. Nor do a night's checks and continuing visits together.
+  - A train is checked only at the workshop, once a night at most, and not while its visit goes on.
+    That day's running is within the limits as they stood before the check.
 - For any input that's accepted, and any effort, the plan that the planner comes up with passes that
   check. That it does come up with one is only tested (see below).
 - The km of an empty run, and of the way back to the workshop, are those of a real route along the
   lines, and no route is shorter. This relies on the claims of Stet's graph library.
-- The lists of uncovered duties, empty runs, visits and trains stood down hold all of the month's,
-  and no others. Each empty run is listed once with its km, and each visit once with the counter
-  that the train brought. Each stand-down has its first and last day in the month.
+- The lists of uncovered duties, empty runs, visits, checks and trains stood down hold all of the
+  month's, and no others. Each empty run is listed once with its km, and each visit or check once with
+  the counter that the train brought. Each stand-down has its first and last day in the month.
 - The closing table has each train's last station and its counters. A visit that's under way has
   0 km and the day on which it will end.
 - The planner's own count of a train begins with its counters, grows by each km run, and makes an
-  inspection due a whole limit after its visit ends. It allows a duty exactly when it suits the train,
+  inspection due a whole limit after it, or one that includes it, ends. It allows a duty exactly when it suits the train,
   can be reached, is in date and leaves enough km to get to the workshop. It allows a visit exactly
-  when the train is there, or can get there within its limits.
+  when the train is there, or can get there within its limits, and a check when that's so and its
+  visit isn't going on.
 
 **Checked on every run.** The program stops with no plan if one of these fails, and nothing proves
 that they can't:
@@ -106,11 +151,13 @@ that they can't:
 The finished plan also still goes through the check of the rules.
 
 **Only tested.**
-- Reading the files, which includes which trains suit a duty, and each day's duties and bays.
-- The printed text, with its totals, unused km and days, and the exit code. So is that no uncovered
+- Reading the files, which includes which trains suit a duty, each day's duties and bays, and which
+  inspections each one includes through others.
+- The printed text, with its totals, unused km and days, the order of its visits, and the exit code. So is that no uncovered
   duty or stand-down is listed twice.
 - That the program ends with a plan, and how good that is. A planner that covered no duty, made
   needless visits or let every train stand idle past its date would satisfy the proofs.
+- That no check is needless. The planner ends by dropping each one that its plan is no worse without.
 - That the planner works to avoid every day of a stand-down, and gains nothing by a visit that's
   months early.
 - All that it does for the year ahead. No rule rests on that estimate, so a wrong one can only make
@@ -119,5 +166,6 @@ The finished plan also still goes through the check of the rules.
 - The warnings about classes, and the refusal of a duty's name that would print as something else.
 
 The tests replay the printed plans of generated fleets against the spec, without using the program's
-own counting. The fleets have railways with a choice of routes, and any month. The replay checks
+own counting. The fleets have railways with a choice of routes, any month, and often checks
+and included inspections. The replay checks
 every row of the report and the exit code, and goes on into the next month.

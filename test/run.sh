@@ -1,5 +1,6 @@
 #!/bin/sh
 # Runs the built program, $PROGRAM, on the example, and then carries its plan on for three months.
+# It ends with the example that has overnight checks.
 set -eu
 
 cp -R "$(dirname "$0")/../example" fleet
@@ -34,3 +35,11 @@ for month in 2027-03 2027-04 2027-05; do
     closing > fleet/trains.csv
   "$PROGRAM" fleet "$month" > plan || { head -20 plan; exit 1; }
 done
+
+# The second example prints the lines that README.md shows for it.
+top=$(dirname "$0")/..
+"$PROGRAM" "$top/example-overnight" 2027-02 > plan
+sed -n '/^    tmp.main example-overnight/,/^## /s/^    //p' "$top/README.md" |
+  grep -v -e '^tmp/main' -e '^\.\.\.$' > shown
+test -s shown
+if grep -vxFf plan shown; then echo "those lines of README.md aren't in: $(cat plan)"; exit 1; fi

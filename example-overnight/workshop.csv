@@ -1,0 +1,2 @@
+station,from,bays
+Paris,2027-01-01,3
