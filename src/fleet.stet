@@ -113,14 +113,13 @@ pub fn Fleet.date_text(self, day: Int) -> Text {
   "{date}"
 }
 
-// Leaves out any duty that suits no train, or that's too long even for one just out of the
-// workshop.
-pub fn Fleet.possible_duties(self) -> List<Duty> {
-  @duties.filter(duty => {
-    needed = duty.km + @network.distance(duty.to, workshop)
-    duty.suits.has(true)
-      and @inspections.all(inspection => inspection.limit_km is not some(km) or needed <= km)
-  })
+pub fn Fleet.possible_duties(self) -> List<Duty> { @duties.filter(duty => @is_possible(duty)) }
+
+// A duty isn't if it suits no train, or is too long even for one just out of the workshop.
+pub fn Fleet.is_possible(self, duty: Duty) -> Bool {
+  needed = duty.km + @network.distance(duty.to, workshop)
+  duty.suits.has(true)
+    and @inspections.all(inspection => inspection.limit_km is not some(km) or needed <= km)
 }
 
 pub fn Fleet.has_checks(self) -> Bool { @inspections.any(inspection => inspection.is_check()) }

@@ -31,11 +31,8 @@ pub fn Scheduler.of(fleet: Fleet, outlook: Outlook) -> Scheduler? {
   if checks.is_empty() { return none }
 
   // A duty that's too long for a check mustn't seem to be run.
-  possible = fleet.possible_duties()
   for edit duty in unchecked.duties {
-    if not possible.any(other => other.name == duty.name) {
-      duty.suits = duty.suits.map(_ => false)
-    }
+    if not fleet.is_possible(duty) { duty.suits = duty.suits.map(_ => false) }
   }
 
   checks.sort_by(id => -fleet.inspections[id].includes.size)

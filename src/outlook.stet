@@ -12,11 +12,13 @@ import ./workload { Workload }
 // An inspection is rare if trains work for more days than this between visits.
 const rare_cycle = 120.0
 
-// The lists have an entry for each train. One that has to save its km has `most_km` for the month.
+// The lists have an entry for each train. One that has to save its km has `most_km` for the month,
+// toward which each duty counts its `duty_km`.
 pub type Outlook {
   pub readonly workload: Workload,
   pub readonly bookings: List<List<Booking>>,
   most_km: List<Int?>,
+  duty_km: List<Int>,
 }
 
 pub fn Outlook.new(fleet: Fleet) -> Outlook {
@@ -25,6 +27,7 @@ pub fn Outlook.new(fleet: Fleet) -> Outlook {
     workload,
     bookings: fleet.trains.map(_ => List<Booking>()),
     most_km: List.filled(fleet.trains.size, none),
+    duty_km: rationed_km(fleet),
   }
 
   // What has to be done even with no duties to run is needed to keep within the limits.
@@ -110,7 +113,8 @@ pub fn Outlook.score_of(
 ) -> Score {
   var total = Score {}
   if @most_km[train] is some(most) {
-    total.waste += max(duty_km(fleet, tasks[..fleet.month_days]) - most, 0)
+    km = tasks[..fleet.month_days].sum(task => if task is :duty(id) { @duty_km[id] } else { 0 })
+    total.waste += max(km - most, 0)
   }
 
   for booking in @bookings[train] {
@@ -128,6 +132,9 @@ pub fn Outlook.score_of(
   total
 }
 
-fn duty_km(fleet: Fleet, tasks: [Task]) -> Int {
-  tasks.sum(task => if task is :duty(id) { fleet.duties[id].km } else { 0 })
+// A duty that no train can run takes no km. But a fleet with no checks and no included inspections
+// has to keep the plans that it had before those, which counted it (see NOTES.md).
+fn rationed_km(fleet: Fleet) -> List<Int> {
+  is_plain = fleet.inspections.all(one => not one.is_check() and one.includes.is_empty())
+  fleet.duties.map(duty => if is_plain or fleet.is_possible(duty) { Int(duty.km) } else { 0 })
 }

@@ -115,7 +115,9 @@ fn awaits_check(fleet: Fleet, tracker: Tracker, tasks: [Task], day: Size) -> Boo
 // It's the inspection's last day, or some duty is too long for what it has left.
 fn is_due(fleet: Fleet, tracker: Tracker, inspection: InspectionId, day: Size) -> Bool {
   left = tracker.left(inspection)
-  left.day <= day or left.km <= 0 or fleet.possible_duties().any(duty => duty.km > left.km)
+  left.day <= day
+    or left.km <= 0
+    or fleet.duties.any(duty => duty.km > left.km and fleet.is_possible(duty))
 }
 
 // A visit could be there just to fill a wait if it's far too early, or if it's too short for the

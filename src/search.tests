@@ -300,6 +300,12 @@ test "the length of a duty that no train can run makes no difference to the plan
   }
 }
 
+test "nor does it where a train has to save its km for a check after a closure" {
+  world = World(25_650)
+  sleeper = Job { from: "W", to: "W", km: 1, class: "sleeper" }
+  expect tasks_with(world, sleeper) == tasks_with(world, Job { ..sleeper, km: 10_001 })
+}
+
 test "no check is placed for a duty that's too long to be run" {
   fleet = Sample {
     inspections: "check,3000,,0",
