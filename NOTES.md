@@ -4,6 +4,8 @@
 - May plans change for input with no checks and no included inspections? There, a duty that no train
   can run may count toward the km that a resting train has to save, so its length can change which
   of two legal plans is printed. That's left as it is, since such input has to get the same report.
+  The test of such a duty's length finds it with seed 2085379288, and a long `--for` finds others.
+  The cure is to drop `is_plain` from `rationed_km` in src/outlook.stet.
 
 ## Rules that must always hold
 1. Each duty gets one train of a class that suits it, or is reported as uncovered.
