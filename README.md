@@ -64,7 +64,7 @@ that go on into tomorrow:
     bogie            5  10550          3.5%
 
 D2 needs no check that week, since its light inspection includes one. Checks count as workshop visits,
-but an inspection that's done as part of another doesn't. A fleet with checks takes three or four
+but an inspection that's done as part of another doesn't. A fleet with checks takes three to five
 times as long to plan.
 
 ## How far it sees
@@ -136,10 +136,10 @@ each such word gets a line on standard error, which changes neither the plan nor
 - The closing table has each train's last station and its counters. A visit that's under way has
   0 km and the day on which it will end.
 - The planner's own count of a train begins with its counters, grows by each km run, and makes an
-  inspection due a whole limit after it, or one that includes it, ends. It allows a duty exactly when it suits the train,
-  can be reached, is in date and leaves enough km to get to the workshop. It allows a visit exactly
-  when the train is there, or can get there within its limits, and a check when that's so and its
-  visit isn't going on.
+  inspection due a whole limit after it, or one that includes it, ends. It allows a duty exactly
+  when it suits the train, can be reached, is in date and leaves enough km to get to the workshop. It
+  allows a visit exactly when the train is there, or can get there within its limits, and a check
+  when that's so and its visit isn't going on.
 
 **Checked on every run.** The program stops with no plan if one of these fails, and nothing proves
 that they can't:
@@ -153,8 +153,8 @@ The finished plan also still goes through the check of the rules.
 **Only tested.**
 - Reading the files, which includes which trains suit a duty, each day's duties and bays, and which
   inspections each one includes through others.
-- The printed text, with its totals, unused km and days, the order of its visits, and the exit code. So is that no uncovered
-  duty or stand-down is listed twice.
+- The printed text, with its totals, unused km and days, the order of its visits, and the exit code.
+  So is that no uncovered duty or stand-down is listed twice.
 - That the program ends with a plan, and how good that is. A planner that covered no duty, made
   needless visits or let every train stand idle past its date would satisfy the proofs.
 - That no check is needless. The planner ends by dropping each one that its plan is no worse without.
