@@ -1,11 +1,11 @@
 # Notes
 
 ## Open questions
-- May plans change for input with no checks and no included inspections? There, a duty that no train
-  can run may count toward the km that a resting train has to save, so its length can change which
-  of two legal plans is printed. That's left as it is, since such input has to get the same report.
-  The test of such a duty's length finds it with seed 2085379288, and a long `--for` finds others.
-  The cure is to drop `is_plain` from `rationed_km` in src/outlook.stet.
+- Should a pin be kept even if a train then has to be stood down? The ticket lets a pin cost empty
+  runs, mileage and other duties, but doesn't name stand-downs, and SPEC.md says that no train passes
+  a limit. So the inspection comes first, and the pinned duty is reported as uncovered.
+- Should a pin to a train of the wrong class be refused? It isn't among the ticket's refusals, so it's
+  accepted. Rule 1 still holds, so that duty is reported as uncovered.
 
 ## Rules that must always hold
 1. Each duty gets one train of a class that suits it, or is reported as uncovered.
@@ -18,10 +18,16 @@
 6. No duty or empty run leaves a train with too few kilometres to reach the workshop.
 7. A train is checked only on a night that it spends at the workshop, once at most, and not while
    its visit goes on into tomorrow.
+8. On its date, a pinned duty is never given to another train.
 
 ## Other rules
-- The plan first keeps trains within their limits, then covers duties, and then saves mileage. So it
-  leaves a duty uncovered rather than let a train go overdue. All duties count the same.
+- The plan first keeps trains within their limits, then keeps pins, then covers other duties, and then
+  saves mileage. So it leaves a duty uncovered rather than let a train go overdue, and any number
+  rather than miss a pin. All duties that aren't pinned count the same.
+- A pin breaks none of the rules above. If its train can't run it, the duty is uncovered, and the train
+  is free for other work that day.
+- Where pins can't all be kept, the plan keeps as many as it can. One in the month counts for two in
+  the days after it.
 - An empty km counts for more than the unused mileage that it burns, so no train runs just to use it up.
 - Every train needs every inspection, with the same limits whatever its class.
 - When an inspection ends, those that it includes, directly or through others, get 0 km and the same
@@ -56,7 +62,8 @@
 - If an included inspection falls due during the queue for a heavier one, the train takes an earlier
   place in that queue, and makes one visit for both.
 - If the year's visits can't all fit, the queue begins at once, with those that are due first.
-- A duty that's too long for any train is reported as uncovered, and sends no train to the workshop.
+- A duty that no train can run is reported as uncovered, and sends no train to the workshop. Its
+  length has no effect on which plan is chosen.
 - A warning about a class is printed once the whole input has been accepted, and before the plan.
 - Spaces and tabs around a cell are ignored. Any white space separates the words of a list, but a name
   that begins or ends with another kind, such as a line break or a no-break space, is refused.
