@@ -132,9 +132,7 @@ pub fn Outlook.score_of(
   total
 }
 
-// A duty that no train can run takes no km. But a fleet with no checks and no included inspections
-// has to keep the plans that it had before those, which counted it (see NOTES.md).
+// A duty that no train can run takes no km.
 fn rationed_km(fleet: Fleet) -> List<Int> {
-  is_plain = fleet.inspections.all(one => not one.is_check() and one.includes.is_empty())
-  fleet.duties.map(duty => if is_plain or fleet.is_possible(duty) { Int(duty.km) } else { 0 })
+  fleet.duties.map(duty => if fleet.is_possible(duty) { Int(duty.km) } else { 0 })
 }

@@ -286,8 +286,7 @@ fn tasks_with(world: World, extra: Job) -> List<List<Task>> {
   improve(fleet, outlook, draft.first_draft(fleet, outlook), 50).tasks
 }
 
-test "the length of a duty that no train can run makes no difference to the plan" (seed: u32) {
-  world = World(seed)
+fn expect_length_ignored(world: World) {
   var impossible: List<Job> = [Job { from: "W", to: "W", km: 1, class: "sleeper" }]
   if world.checks.filter_map(check => check.km).min() is some(limit) {
     // This one is within the limit, but the way back isn't.
@@ -298,6 +297,14 @@ test "the length of a duty that no train can run makes no difference to the plan
     longer = Job { ..job, km: job.km + 10_000 }
     expect tasks_with(world, job) == tasks_with(world, longer)
   }
+}
+
+test "the length of a duty that no train can run makes no difference to the plan" (seed: u32) {
+  expect_length_ignored(World(seed))
+}
+
+test "nor does it where a train has to save its km, in a fleet with no checks" {
+  expect_length_ignored(World(2_085_379_288))
 }
 
 test "nor does it where a train has to save its km for a check after a closure" {
