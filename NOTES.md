@@ -63,7 +63,8 @@
   place in that queue, and makes one visit for both.
 - If the year's visits can't all fit, the queue begins at once, with those that are due first.
 - A duty that no train can run is reported as uncovered, and sends no train to the workshop. Its
-  length has no effect on which plan is chosen.
+  length has no effect on which plan is chosen. That's judged by class, by the km out, on the duty and
+  back, and by whether a train can get an inspection at all, and not by how busy the trains or bays are.
 - A warning about a class is printed once the whole input has been accepted, and before the plan.
 - Spaces and tabs around a cell are ignored. Any white space separates the words of a list, but a name
   that begins or ends with another kind, such as a line break or a no-break space, is refused.

@@ -52,7 +52,7 @@ pub table Weekday | label: Str {
 
 pub fn Weekday.on(date: time.Date) -> Weekday { Weekday.all[date.weekday() - 1] }
 
-// `suits` has an entry for each of the fleet's trains.
+// `suits` has an entry for each of the fleet's trains. A duty that no train can run isn't possible.
 pub data Duty {
   name: Text,
   from: Station,
@@ -60,6 +60,7 @@ pub data Duty {
   km: Length,
   suits: List<Bool>,
   weekdays: List<Weekday>,
+  is_possible: Bool = true,
 }
 
 pub data Day { date: time.Date, bays: BayCount, duties: List<DutyId> }
@@ -113,14 +114,7 @@ pub fn Fleet.date_text(self, day: Int) -> Text {
   "{date}"
 }
 
-pub fn Fleet.possible_duties(self) -> List<Duty> { @duties.filter(duty => @is_possible(duty)) }
-
-// A duty isn't if it suits no train, or is too long even for one just out of the workshop.
-pub fn Fleet.is_possible(self, duty: Duty) -> Bool {
-  needed = duty.km + @network.distance(duty.to, workshop)
-  duty.suits.has(true)
-    and @inspections.all(inspection => inspection.limit_km is not some(km) or needed <= km)
-}
+pub fn Fleet.possible_duties(self) -> List<Duty> { @duties.filter(duty => duty.is_possible) }
 
 pub fn Fleet.has_checks(self) -> Bool { @inspections.any(inspection => inspection.is_check()) }
 

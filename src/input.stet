@@ -7,6 +7,7 @@ import ./fleet {
   WorkshopDays, days_foreseen, lookahead_days, still_inside,
 }
 import ./network { Km, Length, Line, Network, Station, workshop }
+import ./reach
 import ./sheets { Invalid, Place, Sheets }
 
 data WorkshopRow { station: Name, from: time.Date, bays: BayCount }
@@ -66,7 +67,9 @@ pub fn read_fleet(source: Sheets, month: time.YearMonth) -> Fleet {
   })
 
   check_bays_for_resumed_visits(trains, days)
-  Fleet { network, inspections, trains, duties, days, month_days, year_bays }
+  var fleet = Fleet { network, inspections, trains, duties, days, month_days, year_bays }
+  for id, is_possible in reach.possible_duties(fleet) { fleet.duties[id].is_possible = is_possible }
+  fleet
 }
 
 // A class that no train has may be misspelt, or only away for the month, so it isn't refused.

@@ -32,7 +32,7 @@ pub fn Scheduler.of(fleet: Fleet, outlook: Outlook) -> Scheduler? {
 
   // A duty that's too long for a check mustn't seem to be run.
   for edit duty in unchecked.duties {
-    if not fleet.is_possible(duty) { duty.suits = duty.suits.map(_ => false) }
+    if not duty.is_possible { duty.suits = duty.suits.map(_ => false) }
   }
 
   checks.sort_by(id => -fleet.inspections[id].includes.size)

@@ -134,5 +134,5 @@ pub fn Outlook.score_of(
 
 // A duty that no train can run takes no km.
 fn rationed_km(fleet: Fleet) -> List<Int> {
-  fleet.duties.map(duty => if fleet.is_possible(duty) { Int(duty.km) } else { 0 })
+  fleet.duties.map(duty => if duty.is_possible { Int(duty.km) } else { 0 })
 }

@@ -117,7 +117,7 @@ fn is_due(fleet: Fleet, tracker: Tracker, inspection: InspectionId, day: Size) -
   left = tracker.left(inspection)
   left.day <= day
     or left.km <= 0
-    or fleet.duties.any(duty => duty.km > left.km and fleet.is_possible(duty))
+    or fleet.duties.any(duty => duty.km > left.km and duty.is_possible)
 }
 
 // A visit could be there just to fill a wait if it's far too early, or if it's too short for the

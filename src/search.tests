@@ -291,6 +291,11 @@ fn expect_length_ignored(world: World) {
   if world.checks.filter_map(check => check.km).min() is some(limit) {
     // This one is within the limit, but the way back isn't.
     impossible.push(Job { from: "W", to: "V", km: limit })
+
+    // Nor is the way out to this one.
+    if not world.units.any(unit => unit.at == "V") {
+      impossible.push(Job { from: "V", to: "W", km: limit })
+    }
   }
 
   for job in impossible {
