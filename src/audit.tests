@@ -27,6 +27,8 @@ pub data Job { from: Text, to: Text, km: Int, class: Text = "", weekday: Text = 
 // `km` and `done` have an entry for each check. A train is in a bay for `inside` until its `done`.
 pub data Unit { class: Text, at: Text, km: List<Int>, done: List<Int>, inside: Size? = none }
 
+pub data Promise { day: Int, job: Size, unit: Size }
+
 // `bays` gives the day of each change, and the bays from then on. Day 0 is the first of `month`.
 pub data World {
   month: time.YearMonth,
@@ -35,6 +37,7 @@ pub data World {
   jobs: List<Job>,
   units: List<Unit>,
   bays: List<(Int, Int)>,
+  pins: List<Promise> = [],
 }
 
 // Distances are in round hundreds, so that trains often land exactly on a limit.
@@ -78,6 +81,21 @@ pub fn World.new(seed: u32) -> World {
   World { month, tracks, checks, jobs, units, bays }
 }
 
+// Adds pins at random, for the month and the days around it. Many of them can't be kept.
+pub fn World.with_pins(self, seed: u32) -> World {
+  var rng = random.new(seed), pins = List<Promise>()
+  if @jobs.is_empty() or @units.is_empty() { return self }
+  for _ in 0..rng.below(60) {
+    (day, job, unit) = (rng.between(-5, 70), rng.below(@jobs.size), rng.below(@units.size))
+    if @runs_on(@jobs[job], day)
+        and not pins.any(pin => pin.day == day and (pin.job == job or pin.unit == unit)) {
+      pins.push(Promise { day, job, unit })
+    }
+  }
+
+  World { ..self, pins }
+}
+
 // Each may include those before it in some order of length, which isn't the order of the rows.
 fn add_includes(edit rng: Rng, edit checks: [Check]) {
   var order = List.filled_by(checks.size, c => Size(c))
@@ -118,9 +136,13 @@ fn World.date(self, day: Int) -> Text {
 }
 
 // 1 January 2024 was a Monday.
-fn World.weekday(self, day: Size) -> Text {
+fn World.weekday(self, day: Int) -> Text {
   monday = time.Date { year: 2024, month: 1, day: 1 }
   weekdays[(time.days_between(monday, @month.first_day()) + day) % 7]
+}
+
+fn World.runs_on(self, job: Job, day: Int) -> Bool {
+  job.weekday == "" or job.weekday == @weekday(day)
 }
 
 fn World.bays_on(self, day: Size) -> Int {
@@ -139,6 +161,7 @@ pub fn World.sample(self) -> Sample {
     trains: "",
     counters: "",
     duties: "",
+    pins: @pins.map(pin => "{@date(pin.day)},{pin.job},T{pin.unit}").join(";"),
   }
 
   for (day, bays) in @bays { sample.workshop += "W,{@date(day)},{bays};" }
@@ -251,6 +274,7 @@ fn World.replay(self, printed: Str, u: Size, edit expected: Expected) -> Unit {
     } else if task.to_int() is some(j) {
       job = @jobs[j]
       expect unit.at == job.from and (job.class == "" or job.class == unit.class)
+      expect not @pins.any(pin => pin.day == day and pin.job == j and pin.unit != u)
       @travel(edit unit, day, job.km, job.to)
     } else if task != "." {
       c = task.trim_prefix("[").trim_suffix("]").to_int() else panic("it's an inspection")
@@ -344,7 +368,7 @@ fn World.check_days(self, printed: Str, edit expected: Expected) {
     expect overnight <= @bays_on(day)
     if @checks.any(rule => rule.length == 0) { nights.push("{overnight}/{@bays_on(day)}") }
     for j, job in @jobs {
-      wanted = if job.weekday == "" or job.weekday == @weekday(day) { 1 } else { 0 }
+      wanted = if @runs_on(job, day) { 1 } else { 0 }
       given = grid.count(cells => cells[day].cut('+').0.trim_suffix(">") == "{j}")
       expect given <= wanted
       expected.duty_count += wanted
@@ -395,6 +419,7 @@ pub fn World.audit(self, printed: Str, has_shortfall: Bool) -> World {
     month: @month.plus_months(1) else panic("it's near"),
     units: units.map(unit => Unit { ..unit, done: unit.done.map(day => day - @month_days()) }),
     bays: @bays.map(((day, bays)) => (day - @month_days(), bays)),
+    pins: @pins.map(pin => Promise { ..pin, day: pin.day - @month_days() }),
   }
 }
 
@@ -413,6 +438,10 @@ test "the printed plan keeps every rule, however long the search" (seed: u32, tr
 
 test "the next month can be planned from the closing counters" (seed: u32, tries: u8) {
   _ = World(seed).plan_and_audit(tries / 8).plan_and_audit(tries / 8)
+}
+
+test "plans with pins keep every rule, month after month from one file" (seed: u32, tries: u8) {
+  _ = World(seed).with_pins(seed).plan_and_audit(tries / 2).plan_and_audit(tries / 8)
 }
 
 test "a month may have any length, and end its year" {

@@ -53,6 +53,7 @@ pub table Weekday | label: Str {
 pub fn Weekday.on(date: time.Date) -> Weekday { Weekday.all[date.weekday() - 1] }
 
 // `suits` has an entry for each of the fleet's trains. A duty that no train can run isn't possible.
+// `pins` has the train that it's pinned to on each of the fleet's days, or is empty if it has none.
 pub data Duty {
   name: Text,
   from: Station,
@@ -61,6 +62,15 @@ pub data Duty {
   suits: List<Bool>,
   weekdays: List<Weekday>,
   is_possible: Bool = true,
+  pins: List<Size?> = [],
+}
+
+pub fn Duty.pinned_train(self, day: Size) -> Size? {
+  if day < @pins.size { @pins[day] } else { none }
+}
+
+pub fn Duty.is_pinned_to_other(self, day: Size, train: Size) -> Bool {
+  @pinned_train(day) is some(pinned) and pinned != train
 }
 
 pub data Day { date: time.Date, bays: BayCount, duties: List<DutyId> }

@@ -24,6 +24,7 @@ data InspectionRow {
 data TrainRow { train: Name, class: Name, station: Name }
 data CounterRow { train: Name, inspection: Name, km: Km, done: time.Date }
 data DutyRow { duty: Name, from: Name, to: Name, km: Length, classes: Text, days: Text }
+data PinRow { date: time.Date, duty: Name, train: Name }
 
 // Spaces and tabs are trimmed as a row is read. Other white space would make a second name that
 // looks the same as the first.
@@ -37,6 +38,10 @@ InspectionRow is csv.Csv
 TrainRow is csv.Csv
 CounterRow is csv.Csv
 DutyRow is csv.Csv
+PinRow is csv.Csv
+
+// What stands for pins.csv in a folder that has none.
+pub const no_pins = "date,duty,train\n"
 
 pub fn read_fleet(source: Sheets, month: time.YearMonth) -> Fleet {
   claim if succeeds { result.is_sound() }
@@ -47,7 +52,7 @@ pub fn read_fleet(source: Sheets, month: time.YearMonth) -> Fleet {
   inspections = read_inspections(source)
   var trains = read_trains(source, network)
   read_counters(source, edit trains, inspections, first_day)
-  duties = read_duties(source, network, trains, inspections)
+  var duties = read_duties(source, network, trains, inspections)
 
   // Every visit that begins in the month has to end within the plan.
   month_days = month.last_day().day
@@ -66,6 +71,7 @@ pub fn read_fleet(source: Sheets, month: time.YearMonth) -> Fleet {
     day_of(date, year_bays[day], duties)
   })
 
+  read_pins(source, edit duties, trains, days)
   check_bays_for_resumed_visits(trains, days)
   var fleet = Fleet { network, inspections, trains, duties, days, month_days, year_bays }
   for id, is_possible in reach.possible_duties(fleet) { fleet.duties[id].is_possible = is_possible }
@@ -320,6 +326,38 @@ fn read_weekdays(cell: Str, place: Place) -> List<Weekday> {
     Weekday.from_name(word.lower_ascii())
       else fail place.invalid("{word} isn't one of Mon Tue Wed Thu Fri Sat Sun")
   })
+}
+
+// Every row is checked, but only those for one of the `days` are kept.
+fn read_pins(source: Sheets, edit duties: [Duty], trains: [Train], days: [Day]) {
+  var pinned_duties = Set<(Int, Size)>(), pinned_trains = Set<(Int, Size)>()
+  for (place, row) in source.rows<PinRow>(:pins) {
+    id = duties.find_where(known => known.name == row.duty)
+      else fail place.invalid("duty {row.duty} isn't in duties.csv")
+    train = trains.find_where(known => known.name == row.train)
+      else fail place.invalid("train {row.train} isn't in trains.csv")
+    edit duty = duties[id]
+    weekday = Weekday.on(row.date)
+    if not duty.weekdays.has(weekday) {
+      fail place.invalid("duty {row.duty} doesn't run on {weekday.label} {row.date}")
+    }
+
+    day = time.days_between(days[0].date, row.date)
+    if pinned_duties.has((day, id)) {
+      fail place.invalid("duty {row.duty} is already pinned on {row.date}")
+    }
+
+    if pinned_trains.has((day, train)) {
+      fail place.invalid("train {row.train} is already pinned on {row.date}")
+    }
+
+    pinned_duties.add((day, id))
+    pinned_trains.add((day, train))
+    if 0 <= day < days.size {
+      duty.pins.grow_to(days.size, none)
+      duty.pins[day] = train
+    }
+  }
 }
 
 fn station_named(network: Network, name: Str, place: Place) -> Station {

@@ -145,11 +145,44 @@ test "a duty's name can't end with the mark of a check, but may with another ins
   }) == "accepted"
 }
 
+test "pins count in the month and the days after it that are planned in full" {
+  (visit_days, last_day, last, too_late) =
+    each((2, 41, "2027-03-14", "2027-03-15"), (20, 47, "2027-03-20", "2027-03-21"))
+  read = Sample {
+    inspections: "light,5000,30,1; heavy,100000,,{visit_days}",
+    pins: "{too_late},out,T1; {last},out,T2; 2027-02-01,out,T1; 2027-01-31,out,T2;"
+      + "0000-01-01,out,T1; 9999-12-31,out,T1; 2027-01-25,back,T2",
+  }.fleet()
+
+  var expected = List<Size?>.filled(last_day + 1, none)
+  (expected[0], expected[last_day]) = (0, 1)
+  expect read.duties[0].pins == expected and read.duties[1].pins.is_empty()
+}
+
+test "mistakes in the pins, whatever their date" {
+  (monday, wednesday) =
+    each(("2027-02-01", "2027-02-03"), ("2026-01-05", "2026-01-07"), ("2027-12-06", "2027-12-08"))
+  (row, message) = each(
+    ("{monday},Out,T2", "duty Out isn't in duties.csv"),
+    ("{monday},back,T9", "train T9 isn't in trains.csv"),
+    ("{wednesday},back,T2", "duty back doesn't run on Wed {wednesday}"),
+    ("{monday},out,T2", "duty out is already pinned on {monday}"),
+    ("{monday},out,T1", "duty out is already pinned on {monday}"),
+    ("{monday},back,T1", "train T1 is already pinned on {monday}"),
+  )
+
+  above = "{monday},out,T1; {wednesday},out,T1"
+  expect refusal(Sample { pins: "{above}; {row}" }) == "pins.csv: line 4: {message}"
+  expect refusal(Sample { pins: "{above}; {monday},back,T2" }) == "accepted"
+}
+
 test "a list that has only a line break is blank, and so means all" {
   read = Sample { duties: "out,Depot,City,500,\"\n\",\"\n\"" }.fleet()
   expect read.days.all(day => day.duties == [0])
   expect read.duties[0].suits == [true, true]
 }
+
+fn with_pin() -> Sample { Sample { pins: "2027-02-09,back,T2" } }
 
 // Pads one cell of each row. A column that the sheet doesn't have leaves it as it was.
 fn padded(text: Str, column: Size, before: Str, after: Str) -> Text {
@@ -171,7 +204,7 @@ test "white space around a cell is ignored or refused, and never changes the fle
   space = each(" ", "\t", "\n", "\r\n", "\u{a0}", "\u{2009}", "\u{3000}")
   (before, after) = each((space, ""), ("", space))
   source = Sheets(sheet => {
-    text = Sample {}.text(sheet)
+    text = with_pin().text(sheet)
     if sheet == changed { padded(text, column, before, after) } else { text }
   })
 
@@ -180,7 +213,7 @@ test "white space around a cell is ignored or refused, and never changes the fle
     return
   }
 
-  plain = Sample {}.fleet()
+  plain = with_pin().fleet()
   expect read.duties == plain.duties
   expect read.trains == plain.trains and read.inspections == plain.inspections
   expect read.days == plain.days and read.network.names == plain.network.names
@@ -201,7 +234,7 @@ test "a damaged sheet is refused, or else can be planned" (
 ) {
   fleet = read_fleet(
     Sheets(sheet => {
-      text = Sample {}.text(sheet)
+      text = with_pin().text(sheet)
       if sheet != damaged { return text }
       at = Int(position) % text.size
       pieces: [Str] = ["", "0", "9", "99999999999999999999", "-", ",", "\"", "\n", " ", "é"]

@@ -13,7 +13,7 @@ import ./outlook { Outlook }
 import ./report
 import ./rules { Plan }
 import ./search
-import ./sheets { Sheets }
+import ./sheets { Sheet, Sheets }
 
 const exit_shortfall: u8 = 1
 const exit_bad_input: u8 = 2
@@ -23,9 +23,9 @@ type Effort = Int where 0 <= it <= 1_000_000
 
 // Assigns trainsets to a month's duties, so that they reach the workshop in turn.
 data Options {
-  folder: cli.File,       // has workshop, lines, inspections, trains, counters and duties.csv
+  folder: cli.File,  // CSVs of workshop, lines, inspections, trains, counters, duties, any pins
   month: time.YearMonth,  // the month to plan, such as 2027-02
-  effort: Effort = 200,   // thousands of changes to try for each train
+  effort: Effort = 200,  // thousands of changes to try for each train
 } where month.year < 9998, "MONTH must be before 9998, since the plan looks past its end"
 
 Options is cli.Cli { folder as "FOLDER", month as "MONTH" }
@@ -54,13 +54,19 @@ fn main() -> u8 {
 fn read_input(folder: Path, month: time.YearMonth) -> Fleet {
   claim if succeeds { result.is_sound() }
 
-  source = Sheets(sheet => io.read_text("{folder}/{sheet.file_name()}"))
+  source = Sheets(sheet => read_sheet(folder, sheet))
   fleet = input.read_fleet(source, month)
   for warning in input.warnings(source, fleet.trains) {
     Log.line("trainsets: warning: {system.unquoted_line(warning)}")
   }
 
   fleet
+}
+
+fn read_sheet(folder: Path, sheet: Sheet) -> Text {
+  io.read_text("{folder}/{sheet.file_name()}") catch e {
+    if sheet is :pins and e.reason is :missing { input.no_pins } else { fail e }
+  }
 }
 
 fn complain(exit_code: u8, message: Str) -> u8 {

@@ -1,13 +1,15 @@
 // These tests run the real main on a simulated machine.
 import random
-import server/scenarios { CommandResult, run_command }
+import server/scenarios { CommandResult, run_command, write_file }
 import ./audit { World }
 import ./samples { Sample }
 import ./sheets { Sheet }
 
-// Runs a test's commands on a machine that has the sample in the folder "in".
+// Runs a test's commands on a machine that has the sample in the folder "in". If it has no pins,
+// there's no file for them.
 fn with_sheets(sample: Sample, scene: fn()) {
-  texts = Sheet.all.map(sheet => ("in/{sheet.file_name()}", sample.text(sheet)))
+  present = Sheet.all.filter(sheet => sheet is not :pins or sample.pins != "")
+  texts = present.map(sheet => ("in/{sheet.file_name()}", sample.text(sheet)))
   var files = List<(Str, [u8])>()
   for (path, text) in texts { files.push((path, text.bytes)) }
   scenarios.run(main, autostart: false, files: files, scene)
@@ -592,4 +594,40 @@ test "a heavy inspection includes a check through a light one" with scenarios {
     T1     Paris    check       2027-02-28   0
 
     """)
+}
+
+// The fleet of the cases for pins. Only the first train is sure to be a duplex in Paris.
+fn pinned(second_train: Str, duties: Str, pins: Str) -> Sample {
+  Sample {
+    ..paris(),
+    lines: "Paris,Lyon,430",
+    inspections: "heavy,,1000,1",
+    trains: "T1,duplex,Paris; T2,{second_train}",
+    counters: "T1,heavy,0,2027-01-31; T2,heavy,0,2027-01-31",
+    duties,
+    pins,
+  }
+}
+
+test "a wrong pin is bad input" with scenarios {
+  (pins, message) = each(
+    ("2027-02-01,A,T1; 2027-02-08,A,T9", "line 3: train T9 isn't in trains.csv"),
+    ("2027-02-02,A,T1", "line 2: duty A doesn't run on Tue 2027-02-02"),
+    ("2027-02-08,A,T1; 2027-02-08,B,T1", "line 3: train T1 is already pinned on 2027-02-08"),
+  )
+
+  duties = "A,Paris,Paris,1000,,Mon; B,Paris,Paris,1500,,Mon"
+  with_sheets(pinned("duplex,Paris", duties, pins), () => {
+    expect run_command("in 2027-02")
+      == CommandResult { exit_code: 2, stderr: "trainsets: pins.csv: {message}\n" }
+  })
+}
+
+test "a file of pins that can't be read isn't taken for a missing one" with scenarios {
+  contents: List<u8> = each([], [0xff])
+  with_sheets(one_train(""), () => {
+    write_file("in/pins.csv", contents)
+    ran = run_command("in 2027-02")
+    expect ran.exit_code == 2 and ran.stdout == "" and ran.stderr.contains("pins.csv")
+  })
 }

@@ -1,6 +1,6 @@
-// The seven rules of NOTES.md, in their own words. Only claims use this module, and it calls none
+// The eight rules of NOTES.md, in their own words. Only claims use this module, and it calls none
 // of the program's code, so a slip in the check or in the planner can't change what a rule means.
-import ./fleet { Fleet, InspectionId, Task }
+import ./fleet { Duty, Fleet, InspectionId, Task }
 import ./network { workshop }
 import ./roster { Roster, Turn }
 
@@ -23,6 +23,7 @@ pub spec fn keeps_own_rules(roster: Roster) -> Bool {
       and may_follow(roster.fleet, roster.task_on(day - 1), roster.task_on(day))
       and stays_in_reach(roster, day)
       and is_checked_in_place(roster, day)
+      and takes_no_pin(roster, day)
   }
 }
 
@@ -124,6 +125,17 @@ pub spec fn is_checked_in_place(roster: Roster, day: Int) -> Bool {
   roster.fleet.inspections.get(id)?.workshop_days == 0
     and roster.slept_at(day + 1) == workshop
     and not stays_overnight(roster.task_on(day))
+}
+
+// Rule 8. If the train's duty is pinned that day, it's pinned to this train.
+pub spec fn takes_no_pin(roster: Roster, day: Int) -> Bool {
+  :duty(id) = roster.task_on(day) else return true
+  roster.fleet.duties.get(id) is some(duty) and is_open_to(duty, day, roster.id)
+}
+
+pub spec fn is_open_to(duty: Duty, day: Int, train: Size) -> Bool {
+  pin = duty.pins.get(day) else return true
+  pin is none or pin == train
 }
 
 // The days that an inspection takes. One that doesn't exist takes none, so it can't be begun.

@@ -4,7 +4,7 @@ import ./network { workshop }
 import ./promises {
   earns_its_reset, fits_the_bays, fits_the_nights, has_every_turn, is_checked_in_place, is_suited,
   keeps_every_rule, keeps_own_rules, length_of, may_follow, shares_out_duties, starts_in_place,
-  stays_in_limits, stays_in_reach,
+  stays_in_limits, stays_in_reach, takes_no_pin,
 }
 import ./roster { Roster, Turn, check_resets, visit_resets }
 
@@ -19,6 +19,7 @@ pub type Rule =
   | enough_bays
   | enough_bays_at_night
   | checked_in_place
+  | pinned_trains
 
 // `turns` has a list for each train, with a turn for each of the fleet's days.
 pub type Plan { pub readonly fleet: Fleet, pub readonly turns: List<List<Turn>> }
@@ -60,6 +61,7 @@ fn broken_rule(fleet: Fleet, turns: [List<Turn>]) -> Rule? {
     if not runs_within_limits(roster) { return :within_limits }
     if not can_reach_workshop(roster) { return :can_reach_workshop }
     if not has_checks_in_place(roster) { return :checked_in_place }
+    if not leaves_others_pins(roster) { return :pinned_trains }
   }
 
   none
@@ -178,6 +180,15 @@ fn has_checks_in_place(roster: Roster) -> Bool {
         and turn.night == workshop
         and not turn.task.goes_on())
   })
+}
+
+fn leaves_others_pins(roster: Roster) -> Bool {
+  proved require roster.id < roster.fleet.trains.size
+  claim result == every day in 0..roster.turns.size { takes_no_pin(roster, day) }
+
+  every day, turn in roster.turns {
+    turn.task is not :duty(duty) or not roster.fleet.duties[duty].is_pinned_to_other(day, roster.id)
+  }
 }
 
 // Rule 4 follows from the check, though that only ever looks at two days together.

@@ -36,6 +36,13 @@ test "a duty takes one suitable train, on the days that it runs" {
   expect verdict(Sample {}, [(0, 0, out, city), (0, 1, back, depot)]) == :suitable_trains
 }
 
+test "a pinned duty goes to no other train, on that date alone" {
+  sample = Sample { pins: "2027-02-02,out,T2" }
+  expect verdict(sample, [(0, 1, out, city)]) == :pinned_trains
+  expect verdict(sample, [(0, each(0, 2, 8), out, city)]) is none
+  expect verdict(sample, [(1, 0, :spare, depot), (1, 1, out, city)]) is none
+}
+
 test "work starts where the train spent the night" {
   task = each(out, light)
   expect verdict(Sample {}, [(1, each(0, 1), task, city)]) == :starts_where_it_slept

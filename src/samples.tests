@@ -13,6 +13,7 @@ table header(sheet: Sheet) -> Str {
   :trains      => "train,class,station"
   :counters    => "train,inspection,km,done"
   :duties      => "duty,from,to,km,classes,days"
+  :pins        => "date,duty,train"
 }
 
 // The rows of each sheet, with semicolons between them. Inspections may have a fifth cell.
@@ -24,6 +25,7 @@ pub data Sample {
   counters: Text = "T1,light,1000,2027-01-31; T1,heavy,2000,2027-01-01;"
     + "T2,light,0,2027-01-20; T2,heavy,0,2027-01-01",
   duties: Text = "out,Depot,City,500,,; back,City,Depot,700,duplex,Mon Tue",
+  pins: Text = "",
 }
 
 pub fn Sample.text(self, sheet: Sheet) -> Text {
@@ -34,6 +36,7 @@ pub fn Sample.text(self, sheet: Sheet) -> Text {
     :trains => @trains
     :counters => @counters
     :duties => @duties
+    :pins => @pins
   }
 
   has_includes = sheet is :inspections and rows.cut(';').0.count(",") == 4

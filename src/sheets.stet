@@ -1,7 +1,7 @@
 // Reads the rows of the input's CSV files, and says where one is wrong.
 import csv
 
-pub type Sheet = workshop | lines | inspections | trains | counters | duties
+pub type Sheet = workshop | lines | inspections | trains | counters | duties | pins
 
 pub fn Sheet.file_name(self) -> Text { "{@name}.csv" }
 

@@ -6,8 +6,8 @@
 import ./fleet { Counter, Fleet, Inspection, InspectionId, Task, check_in }
 import ./network { Km, Station, workshop }
 import ./promises {
-  is_checked_in_place, is_suited, keeps_own_rules, may_follow, starts_in_place, stays_in_limits,
-  stays_in_reach, stays_overnight,
+  is_checked_in_place, is_open_to, is_suited, keeps_own_rules, may_follow, starts_in_place,
+  stays_in_limits, stays_in_reach, stays_overnight, takes_no_pin,
 }
 import ./roster { Roster, Turn, check_resets, visit_resets }
 
@@ -69,6 +69,7 @@ pub fn Tracker.allows(self, fleet: Fleet, day: Size, task: Task) -> Bool {
     :duty(id) => {
       duty = fleet.duties[id]
       if not duty.suits[@train] or day > @nearest.day { return false }
+      if duty.is_pinned_to_other(day, @train) { return false }
       var needed = duty.km + fleet.network.distance(duty.to, workshop)
       if @station != duty.from {
         if day <= @held_until { return false }
@@ -267,10 +268,12 @@ spec fn Tracker.may_do(self, fleet: Fleet, day: Size, task: Task) -> Bool {
     // A train at the workshop may go in, however overdue. Another needs an evening to get there.
     :visit(_, _) => @station == workshop or (day > 0 and @has_way_to_workshop(fleet))
 
-    // A duty is allowed exactly when it suits the train, the train can be there in the morning, and
-    // every inspection has room to reach the workshop, both after the duty and after any empty run.
+    // A duty is allowed exactly when it suits the train and isn't pinned to another, the train can
+    // be there in the morning, and every inspection has room to reach the workshop, both after the
+    // duty and after any empty run.
     :duty(id) => {
       duty = fleet.duties.get(id) else return false
+      if not is_open_to(duty, day, @train) { return false }
       is_there = @station == duty.from
       at_start = @odometer + fleet.network.route_km(@station, duty.from)
       duty.suits.get(@train) == true and (day > @held_until or is_there) and every due in @dues {

@@ -172,6 +172,7 @@ proof fn day_keeps_limits(
 ) {
   require is_tracked(roster, tasks, mornings, evenings), day < tasks.size
   claim is_suited(roster, day) and stays_in_limits(roster, day) and stays_in_reach(roster, day)
+  claim takes_no_pin(roster, day)
 
   // The tracker's counts are the train's own, both before the day and after it.
   counters_agree(roster, tasks, mornings, evenings, day)
@@ -215,6 +216,7 @@ proof fn tracked_train_keeps_rules(
       and may_follow(roster.fleet, roster.task_on(day - 1), roster.task_on(day))
       and stays_in_reach(roster, day)
       and is_checked_in_place(roster, day)
+      and takes_no_pin(roster, day)
   } by {
     day_keeps_limits(roster, tasks, mornings, evenings, day)
     visit_stays_whole(roster, tasks, mornings, evenings, day)
