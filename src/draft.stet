@@ -1,6 +1,6 @@
 // A first plan, made a day at a time. Trains go to the workshop when they're booked or nearly
-// due, and the others share the duties with the least empty running. Each night ends with its
-// checks.
+// due. The others run their pins, and share the rest of the duties with the least empty running.
+// Each night ends with its checks.
 import graph
 import ./board { Board }
 import ./calls { Call }
@@ -23,6 +23,7 @@ pub fn first_draft(fleet: Fleet, outlook: Outlook) -> Board {
     invariant if fleet.is_sound() { is_drafting(board, fleet, day) }
 
     book_visits(fleet, outlook, edit board, trackers, day)
+    assign_pins(fleet, edit board, trackers, day)
     assign_duties(fleet, edit board, trackers, day)
     for train, edit tracker in trackers {
       if not tracker.perform(fleet, day, board.tasks[train][day]) { panic("the task was allowed") }
@@ -154,6 +155,17 @@ fn checks_for(board: Board, waiting: [Request], day: Size) -> List<Call> {
   }
 
   tonight.reversed()
+}
+
+fn assign_pins(fleet: Fleet, edit board: Board, trackers: [Tracker], day: Size) {
+  claim if is_drafting(old board, fleet, day + 1) { is_drafting(board, fleet, day + 1) }
+
+  for duty in fleet.days[day].duties {
+    train = fleet.duties[duty].pinned_train(day) else continue
+    if board.tasks[train][day] is :spare and trackers[train].allows(fleet, day, :duty(duty)) {
+      board.assign(train, day, :duty(duty))
+    }
+  }
 }
 
 fn assign_duties(fleet: Fleet, edit board: Board, trackers: [Tracker], day: Size) {

@@ -9,6 +9,11 @@ test "each duty goes to a train that's already there" {
   expect board.open_duties[0].is_empty()
 }
 
+test "a train gets its pin, though it's the only one that suits another duty" {
+  board = draft_for(Sample { pins: "2027-02-02,out,T2" }.fleet())
+  expect board.tasks[1][1] == :duty(0) and board.open_duties[1] == [1]
+}
+
 test "a duty that no train suits stays open" {
   board = draft_for(Sample { duties: "night,Depot,City,500,sleeper," }.fleet())
   expect board.open_duties.all(duties => duties == [0])

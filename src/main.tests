@@ -631,3 +631,242 @@ test "a file of pins that can't be read isn't taken for a missing one" with scen
     expect ran.exit_code == 2 and ran.stdout == "" and ran.stderr.contains("pins.csv")
   })
 }
+
+test "pins may come in any order, and print like any other duty" with scenarios {
+  sample = pinned(
+    "duplex,Paris",
+    "A,Paris,Paris,1000,,Mon",
+    "2027-02-22,A,T2; 2027-02-01,A,T2; 2027-02-08,A,T1; 2027-02-15,A,T2",
+  )
+  expect_report(sample, 0, """
+    Plan for 2027-02: 4 of 4 duties covered, 0 workshop visits, 0 km run empty
+
+    Uncovered duties: none
+
+    Trains stood down: none
+
+    Assignments ([name] is an inspection, . is spare, > is an empty run that evening)
+    Train  Mon 1  Tue 2  Wed 3  Thu 4  Fri 5  Sat 6  Sun 7
+    T1     .      .      .      .      .      .      .
+    T2     A      .      .      .      .      .      .
+    Bays   0/1    0/1    0/1    0/1    0/1    0/1    0/1
+
+    Train  Mon 8  Tue 9  Wed 10  Thu 11  Fri 12  Sat 13  Sun 14
+    T1     A      .      .       .       .       .       .
+    T2     .      .      .       .       .       .       .
+    Bays   0/1    0/1    0/1     0/1     0/1     0/1     0/1
+
+    Train  Mon 15  Tue 16  Wed 17  Thu 18  Fri 19  Sat 20  Sun 21
+    T1     .       .       .       .       .       .       .
+    T2     A       .       .       .       .       .       .
+    Bays   0/1     0/1     0/1     0/1     0/1     0/1     0/1
+
+    Train  Mon 22  Tue 23  Wed 24  Thu 25  Fri 26  Sat 27  Sun 28
+    T1     .       .       .       .       .       .       .
+    T2     A       .       .       .       .       .       .
+    Bays   0/1     0/1     0/1     0/1     0/1     0/1     0/1
+
+    Empty runs: none
+
+    Workshop visits: none
+
+    Mileage left unused: none
+
+    At the month's end
+    Train  Station  Inspection  Done          km
+    T1     Paris    heavy       2027-01-31  1000
+    T2     Paris    heavy       2027-01-31  3000
+
+    """)
+}
+
+test "a train runs empty to its pin" with scenarios {
+  sample = pinned(
+    "single,Lyon",
+    "A,Paris,Paris,1000,,Tue",
+    "2027-02-02,A,T2; 2027-02-09,A,T1; 2027-02-16,A,T1; 2027-02-23,A,T1",
+  )
+  expect_report(sample, 0, """
+    Plan for 2027-02: 4 of 4 duties covered, 0 workshop visits, 430 km run empty
+
+    Uncovered duties: none
+
+    Trains stood down: none
+
+    Assignments ([name] is an inspection, . is spare, > is an empty run that evening)
+    Train  Mon 1  Tue 2  Wed 3  Thu 4  Fri 5  Sat 6  Sun 7
+    T1     .      .      .      .      .      .      .
+    T2     .>     A      .      .      .      .      .
+    Bays   0/1    0/1    0/1    0/1    0/1    0/1    0/1
+
+    Train  Mon 8  Tue 9  Wed 10  Thu 11  Fri 12  Sat 13  Sun 14
+    T1     .      A      .       .       .       .       .
+    T2     .      .      .       .       .       .       .
+    Bays   0/1    0/1    0/1     0/1     0/1     0/1     0/1
+
+    Train  Mon 15  Tue 16  Wed 17  Thu 18  Fri 19  Sat 20  Sun 21
+    T1     .       A       .       .       .       .       .
+    T2     .       .       .       .       .       .       .
+    Bays   0/1     0/1     0/1     0/1     0/1     0/1     0/1
+
+    Train  Mon 22  Tue 23  Wed 24  Thu 25  Fri 26  Sat 27  Sun 28
+    T1     .       A       .       .       .       .       .
+    T2     .       .       .       .       .       .       .
+    Bays   0/1     0/1     0/1     0/1     0/1     0/1     0/1
+
+    Empty runs
+    Evening of  Train  From  To      km
+    2027-02-01  T2     Lyon  Paris  430
+
+    Workshop visits: none
+
+    Mileage left unused: none
+
+    At the month's end
+    Train  Station  Inspection  Done          km
+    T1     Paris    heavy       2027-01-31  3000
+    T2     Paris    heavy       2027-01-31  1430
+
+    """)
+}
+
+test "a pin is kept though that leaves another duty uncovered" with scenarios {
+  sample = pinned(
+    "single,Paris",
+    "A,Paris,Paris,1000,,Mon; B,Paris,Paris,1500,duplex,Mon",
+    "2027-02-08,A,T1",
+  )
+  expect_report(sample, 1, """
+    Plan for 2027-02: 7 of 8 duties covered, 0 workshop visits, 0 km run empty
+
+    Uncovered duties
+    Date        Duty  From   To       km
+    2027-02-08  B     Paris  Paris  1500
+
+    Trains stood down: none
+
+    Assignments ([name] is an inspection, . is spare, > is an empty run that evening)
+    Train  Mon 1  Tue 2  Wed 3  Thu 4  Fri 5  Sat 6  Sun 7
+    T1     B      .      .      .      .      .      .
+    T2     A      .      .      .      .      .      .
+    Bays   0/1    0/1    0/1    0/1    0/1    0/1    0/1
+
+    Train  Mon 8  Tue 9  Wed 10  Thu 11  Fri 12  Sat 13  Sun 14
+    T1     A      .      .       .       .       .       .
+    T2     .      .      .       .       .       .       .
+    Bays   0/1    0/1    0/1     0/1     0/1     0/1     0/1
+
+    Train  Mon 15  Tue 16  Wed 17  Thu 18  Fri 19  Sat 20  Sun 21
+    T1     B       .       .       .       .       .       .
+    T2     A       .       .       .       .       .       .
+    Bays   0/1     0/1     0/1     0/1     0/1     0/1     0/1
+
+    Train  Mon 22  Tue 23  Wed 24  Thu 25  Fri 26  Sat 27  Sun 28
+    T1     B       .       .       .       .       .       .
+    T2     A       .       .       .       .       .       .
+    Bays   0/1     0/1     0/1     0/1     0/1     0/1     0/1
+
+    Empty runs: none
+
+    Workshop visits: none
+
+    Mileage left unused: none
+
+    At the month's end
+    Train  Station  Inspection  Done          km
+    T1     Paris    heavy       2027-01-31  5500
+    T2     Paris    heavy       2027-01-31  3000
+
+    """)
+}
+
+test "pins before the month or long after it change nothing" with scenarios {
+  sample = pinned("single,Lyon", "A,Paris,Paris,1000,,Mon", "2027-01-25,A,T2; 2027-12-06,A,T2")
+  expect_report(sample, 0, """
+    Plan for 2027-02: 4 of 4 duties covered, 0 workshop visits, 0 km run empty
+
+    Uncovered duties: none
+
+    Trains stood down: none
+
+    Assignments ([name] is an inspection, . is spare, > is an empty run that evening)
+    Train  Mon 1  Tue 2  Wed 3  Thu 4  Fri 5  Sat 6  Sun 7
+    T1     A      .      .      .      .      .      .
+    T2     .      .      .      .      .      .      .
+    Bays   0/1    0/1    0/1    0/1    0/1    0/1    0/1
+
+    Train  Mon 8  Tue 9  Wed 10  Thu 11  Fri 12  Sat 13  Sun 14
+    T1     A      .      .       .       .       .       .
+    T2     .      .      .       .       .       .       .
+    Bays   0/1    0/1    0/1     0/1     0/1     0/1     0/1
+
+    Train  Mon 15  Tue 16  Wed 17  Thu 18  Fri 19  Sat 20  Sun 21
+    T1     A       .       .       .       .       .       .
+    T2     .       .       .       .       .       .       .
+    Bays   0/1     0/1     0/1     0/1     0/1     0/1     0/1
+
+    Train  Mon 22  Tue 23  Wed 24  Thu 25  Fri 26  Sat 27  Sun 28
+    T1     A       .       .       .       .       .       .
+    T2     .       .       .       .       .       .       .
+    Bays   0/1     0/1     0/1     0/1     0/1     0/1     0/1
+
+    Empty runs: none
+
+    Workshop visits: none
+
+    Mileage left unused: none
+
+    At the month's end
+    Train  Station  Inspection  Done          km
+    T1     Paris    heavy       2027-01-31  4000
+    T2     Lyon     heavy       2027-01-31     0
+
+    """)
+}
+
+test "a train ends the month in place for a pin on the 1st" with scenarios {
+  sample =
+    pinned("single,Lyon", "A,Paris,Paris,1000,,Mon; B,Lyon,Lyon,640,single,Sun", "2027-03-01,A,T2")
+  expect_report(sample, 0, """
+    Plan for 2027-02: 8 of 8 duties covered, 0 workshop visits, 430 km run empty
+
+    Uncovered duties: none
+
+    Trains stood down: none
+
+    Assignments ([name] is an inspection, . is spare, > is an empty run that evening)
+    Train  Mon 1  Tue 2  Wed 3  Thu 4  Fri 5  Sat 6  Sun 7
+    T1     A      .      .      .      .      .      .
+    T2     .      .      .      .      .      .      B
+    Bays   0/1    0/1    0/1    0/1    0/1    0/1    0/1
+
+    Train  Mon 8  Tue 9  Wed 10  Thu 11  Fri 12  Sat 13  Sun 14
+    T1     A      .      .       .       .       .       .
+    T2     .      .      .       .       .       .       B
+    Bays   0/1    0/1    0/1     0/1     0/1     0/1     0/1
+
+    Train  Mon 15  Tue 16  Wed 17  Thu 18  Fri 19  Sat 20  Sun 21
+    T1     A       .       .       .       .       .       .
+    T2     .       .       .       .       .       .       B
+    Bays   0/1     0/1     0/1     0/1     0/1     0/1     0/1
+
+    Train  Mon 22  Tue 23  Wed 24  Thu 25  Fri 26  Sat 27  Sun 28
+    T1     A       .       .       .       .       .       .
+    T2     .       .       .       .       .       .       B>
+    Bays   0/1     0/1     0/1     0/1     0/1     0/1     0/1
+
+    Empty runs
+    Evening of  Train  From  To      km
+    2027-02-28  T2     Lyon  Paris  430
+
+    Workshop visits: none
+
+    Mileage left unused: none
+
+    At the month's end
+    Train  Station  Inspection  Done          km
+    T1     Paris    heavy       2027-01-31  4000
+    T2     Paris    heavy       2027-01-31  2990
+
+    """)
+}

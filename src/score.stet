@@ -4,9 +4,9 @@ import ./fleet { Fleet, Inspection, InspectionId, Task, check_in }
 import ./network { workshop }
 import ./tracker { Due, Tracker, can_begin }
 
-// Each field matters more than any amount of those after it. `uncovered` is minus the duties that
-// are run, since trains can only add those up. `waste` is in km.
-pub data Score { overdue_days: Int = 0, uncovered: Int = 0, waste: Int = 0 }
+// Each field matters more than any amount of those after it. `missed_pins` and `uncovered` are
+// minus the pins and the duties that are run, since trains can only add those up. `waste` is in km.
+pub data Score { overdue_days: Int = 0, missed_pins: Int = 0, uncovered: Int = 0, waste: Int = 0 }
 
 Score is Ordered
 
@@ -19,6 +19,7 @@ const km_per_unused_day = 500
 pub fn Score.plus(self, other: Score) -> Score {
   Score {
     overdue_days: @overdue_days + other.overdue_days,
+    missed_pins: @missed_pins + other.missed_pins,
     uncovered: @uncovered + other.uncovered,
     waste: @waste + other.waste,
   }
@@ -27,13 +28,15 @@ pub fn Score.plus(self, other: Score) -> Score {
 pub fn Score.minus(self, other: Score) -> Score {
   Score {
     overdue_days: @overdue_days - other.overdue_days,
+    missed_pins: @missed_pins - other.missed_pins,
     uncovered: @uncovered - other.uncovered,
     waste: @waste - other.waste,
   }
 }
 
-// Returns none if the train can't make one of its visits or checks. A duty that it can't run is
-// only left uncovered, so that a later change, such as an earlier visit, can bring it back.
+// Returns none if the train can't make one of its visits or checks, or has another's pinned duty.
+// Any other duty that it can't run is only left uncovered, so that a later change, such as an
+// earlier visit, can bring it back.
 pub fn score_of(fleet: Fleet, train: Size, tasks: [Task], checks: [InspectionId?]) -> Score? {
   claim if result is not none { can_begin(fleet, train, tasks) }
 
@@ -60,9 +63,14 @@ pub fn score_of(fleet: Fleet, train: Size, tasks: [Task], checks: [InspectionId?
 
     if task is not :spare and tracker.perform(fleet, day, task) {
       score.waste += weight_of_last_task * empty_weight * empty_km
-      if task is :duty(_) { score.uncovered -= weight }
+      if task is :duty(id) {
+        score.uncovered -= weight
+        if fleet.duties[id].pinned_train(day) is not none { score.missed_pins -= weight }
+      }
+
       weight_of_last_task = weight
-    } else if task is :visit(_, _) {
+    } else if task is :visit(_, _)
+        or (task is :duty(id) and fleet.duties[id].is_pinned_to_other(day, train)) {
       return none
     }
 

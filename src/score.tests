@@ -20,6 +20,17 @@ test "staying in date comes before cover, and cover before waste" {
   expect Score { waste: 1_000_000 } < Score { uncovered: 1 }
 }
 
+test "a pin comes after staying in date, and before any other cover" {
+  expect Score { missed_pins: 1000 } < Score { overdue_days: 1 }
+  expect Score { uncovered: 1000, waste: 1000 } < Score { missed_pins: 1 }
+}
+
+test "a pin counts once it's run, and another train that holds it has no score" {
+  fleet = Sample { pins: "2027-02-01,out,T1; 2027-02-02,back,T1; 2027-02-03,out,T2" }.fleet()
+  expect score_in(fleet, [out, :duty(1)]) == Score { ..score(Sample {}, [out]), missed_pins: -2 }
+  expect score_of(fleet, 0, [:spare, :spare, out], []) is none
+}
+
 test "waste is the unused km and the empty km" {
   expect score(Sample {}, [out, light]) == Score { uncovered: -2, waste: 2 * (3400 + 4 * 100) }
 }

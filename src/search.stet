@@ -25,8 +25,9 @@ table Strategy | hottest: F64 | uncovered_cost: F64 {
 const settled_temperature = 0.25
 const last_temperature = 0.02
 
-// An overdue day costs as much as this many uncovered duties.
+// An overdue day and a missed pin cost as much as so many uncovered duties.
 const duties_per_overdue_day = 3.0
+const duties_per_missed_pin = 3.0
 
 // `scores` has each train's score on `board`, and `total` is their sum.
 type State { board: Board, scores: List<Score>, total: Score }
@@ -104,14 +105,19 @@ fn Search.anneal(edit self, fleet: Fleet, outlook: Outlook, phase: Phase, tries:
 }
 
 // A strict phase ranks changes just as scores are ranked. In another, saved mileage may make up for
-// lost cover, which gets rid of needless visits. Nothing ever makes up for overdue days.
+// lost cover, which gets rid of needless visits. Nothing ever makes up for overdue days or missed
+// pins.
 fn Phase.cost_of(self, change: Score, unit_km: Int) -> F64 {
   cover = F64(change.uncovered) * @uncovered_cost
   waste = F64(change.waste) / F64(unit_km)
-  if not @is_strict and change.overdue_days == 0 { return cover + waste }
+  if not @is_strict and change.overdue_days == 0 and change.missed_pins == 0 {
+    return cover + waste
+  }
+
   if change <= Score {} { return 0.0 }
   overdue = F64(change.overdue_days) * duties_per_overdue_day * @uncovered_cost
-  overdue + max(cover, 0.0) + max(waste, 0.0)
+  missed = F64(change.missed_pins) * duties_per_missed_pin * @uncovered_cost
+  overdue + max(missed, 0.0) + max(cover, 0.0) + max(waste, 0.0)
 }
 
 // A train's score for the plan's own days, and for the year after them.
