@@ -126,6 +126,21 @@ pub fn Fleet.date_text(self, day: Int) -> Text {
 
 pub fn Fleet.possible_duties(self) -> List<Duty> { @duties.filter(duty => duty.is_possible) }
 
+pub data Pin { day: Size, duty: DutyId }
+
+// Each train's pins, apart from any that it plainly can't run.
+pub fn Fleet.pins_by_train(self) -> List<List<Pin>> {
+  var found = @trains.map(_ => List<Pin>())
+  for id, duty in @duties {
+    for day, pinned in duty.pins {
+      train = pinned else continue
+      if duty.is_possible and duty.suits[train] { found[train].push(Pin { day, duty: id }) }
+    }
+  }
+
+  found
+}
+
 pub fn Fleet.has_checks(self) -> Bool { @inspections.any(inspection => inspection.is_check()) }
 
 // Whether finishing the inspection `done` resets the counter of `id`.

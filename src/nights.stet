@@ -117,15 +117,19 @@ fn best_night(
   free: [Int],
 ) -> Size? {
   (inspection, day) = (fleet.inspections[check], stops.size - 1)
-  var best: Size? = none, least = (true, Int.max_value())
+  var best: Size? = none, least = (true, true, Int.max_value())
   for night in first..day {
     stop = stops[night]
     if free[night] <= 0 or checks[night] is not none or stop.task.goes_on() { continue }
     if stops[day].is_past(stop.due_after_check(inspection, night), day) { continue }
     loses_duty = (fleet.start_of(stops[night + 1].task) else workshop) != workshop
+    loses_pin = loses_duty
+      and stops[night + 1].task is :duty(id)
+      and fleet.duties[id].pinned_train(night + 1) is not none
     waste = score.unused(inspection, due, stop.way_in, night + 1)
       + score.empty_km_weight(fleet) * stop.detour
-    if (loses_duty, waste) <= least { (best, least) = (night, (loses_duty, waste)) }
+    loss = (loses_pin, loses_duty, waste)
+    if loss <= least { (best, least) = (night, loss) }
   }
 
   best

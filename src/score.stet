@@ -49,7 +49,7 @@ pub fn score_of(fleet: Fleet, train: Size, tasks: [Task], checks: [InspectionId?
       can_begin(fleet, train, tasks)
     }
 
-    weight = if day < fleet.month_days { month_weight } else { 1 }
+    weight = weight_of(fleet, day)
     empty_km = tracker.empty_km_to(fleet, task)
     if task is :visit(inspection, _) and task == fleet.visit_task(inspection, 0) {
       arrival = tracker.odometer + empty_km
@@ -87,6 +87,10 @@ pub fn score_of(fleet: Fleet, train: Size, tasks: [Task], checks: [InspectionId?
   last_run = fleet.network.distance(tracker.station, tracker.resting_place(fleet))
   score.waste += weight_of_last_task * empty_weight * last_run
   score
+}
+
+pub fn weight_of(fleet: Fleet, day: Size) -> Int {
+  if day < fleet.month_days { month_weight } else { 1 }
 }
 
 // Whether the day's task keeps an overdue train from counting as stood down.

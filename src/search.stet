@@ -2,9 +2,10 @@
 // and keeps fewer and fewer of those that don't. The same input always gives the same plan.
 import random { Rng }
 import ./board { Board }
-import ./fleet { Fleet, InspectionId, Task, check_in }
+import ./fleet { Fleet, InspectionId, Pin, Task, check_in }
 import ./nights { Scheduler }
 import ./outlook { Outlook }
+import ./pins { Keeper }
 import ./proposals
 import ./score { Score, score_of }
 import ./tracker { can_begin }
@@ -28,6 +29,11 @@ const last_temperature = 0.02
 // An overdue day and a missed pin cost as much as so many uncovered duties.
 const duties_per_overdue_day = 3.0
 const duties_per_missed_pin = 3.0
+
+// Pins are tried for at any effort: so many times a train at first, and then along with this share
+// of the other tries.
+const first_tries_for_pins = 200
+const share_for_pins = 0.1
 
 // `scores` has each train's score on `board`, and `total` is their sum.
 type State { board: Board, scores: List<Score>, total: Score }
@@ -77,10 +83,38 @@ fn Search.run(edit self, fleet: Fleet, outlook: Outlook, tries: Size) {
     is_strict: true,
   }
 
+  @keep_pins(fleet, outlook)
   @anneal(fleet, outlook, explore, tries - tries / 4)
   @current = @best
   @anneal(fleet, outlook, polish, tries / 4)
   while @best.drop_needless(fleet, outlook) {}
+}
+
+fn Search.keep_pins(edit self, fleet: Fleet, outlook: Outlook) {
+  claim if (old self).is_sound(fleet) { @is_sound(fleet) }
+
+  pins = fleet.pins_by_train()
+  if pins.all(own => own.is_empty()) { return }
+  scheduler = Scheduler.of(fleet, outlook)
+  for _ in 0..first_tries_for_pins * fleet.trains.size {
+    @try_for_pin(fleet, outlook, scheduler, pins)
+  }
+}
+
+fn Search.try_for_pin(
+  edit self,
+  fleet: Fleet,
+  outlook: Outlook,
+  scheduler: Scheduler?,
+  pins: [List<Pin>],
+) {
+  claim if (old self).is_sound(fleet) { @is_sound(fleet) }
+
+  var trade = Trade()
+  keeper = Keeper { fleet, outlook, scheduler, board: @current.board, pins }
+  if not keeper.propose(@current.scores, edit @rng, edit trade) { return }
+  _ = @current.try_trade(fleet, outlook, trade, change => change <= Score {})
+  if @current.total < @best.total { @best = @current }
 }
 
 fn Search.anneal(edit self, fleet: Fleet, outlook: Outlook, phase: Phase, tries: Size) {
@@ -90,10 +124,13 @@ fn Search.anneal(edit self, fleet: Fleet, outlook: Outlook, phase: Phase, tries:
   for duty in fleet.possible_duties() { longest_duty = max(longest_duty, duty.km) }
 
   scheduler = Scheduler.of(fleet, outlook)
+  pins = fleet.pins_by_train()
+  has_pins = pins.any(own => not own.is_empty())
   var trade = Trade(), temperature = phase.hottest
   cooling = (phase.coldest / phase.hottest).pow(1.0 / F64(tries))
   for _ in 0..tries {
     temperature *= cooling
+    if has_pins and @rng.chance(share_for_pins) { @try_for_pin(fleet, outlook, scheduler, pins) }
     if not proposals.propose(fleet, scheduler, @current.board, edit @rng, edit trade) { continue }
     _ = @current.try_trade(fleet, outlook, trade, change => {
       cost = phase.cost_of(change, longest_duty)
@@ -121,7 +158,7 @@ fn Phase.cost_of(self, change: Score, unit_km: Int) -> F64 {
 }
 
 // A train's score for the plan's own days, and for the year after them.
-fn score_with(
+pub fn score_with(
   fleet: Fleet,
   outlook: Outlook,
   train: Size,

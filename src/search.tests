@@ -265,8 +265,11 @@ test "without any one check, a plan would break a rule or leave its train overdu
   }
 }
 
-test "the search's running scores stay true, and it's never worse than the draft" (seed: u32) {
-  world = World(seed)
+test "the search's running scores stay true, and it's never worse than the draft" (
+  seed: u32,
+  has_pins: Bool,
+) {
+  world = if has_pins { World(seed).with_pins(seed) } else { World(seed) }
   fleet = world.sample().fleet(world.month)
   outlook = Outlook(fleet)
   start = State(fleet, outlook, draft.first_draft(fleet, outlook))

@@ -38,7 +38,7 @@ spec fn Side.is_whole(self, fleet: Fleet) -> Bool {
 }
 
 // What each edit promises.
-spec fn Trade.is_edit_of(self, before: Trade, fleet: Fleet) -> Bool {
+pub spec fn Trade.is_edit_of(self, before: Trade, fleet: Fleet) -> Bool {
   @own.train == before.own.train
     and @partner.train == before.partner.train
     and (@own.train != @partner.train or @partner == before.partner)
@@ -63,6 +63,11 @@ fn Side.load(edit self, board: Board, train: Size) {
 
 // A train may be its own partner, and then only `own` counts.
 pub fn Trade.has_partner(self) -> Bool { @own.train != @partner.train }
+
+// Lets the edits that concern one train be made to the other.
+pub fn Trade.change_sides(edit self) {
+  if @has_partner() { swap(edit @own, edit @partner) }
+}
 
 // Swaps the tasks of the days `start..end`, and of more on either side so as not to split a visit.
 // If `is_seamless`, it goes on to mornings when the trains can swap with no more empty running.
@@ -193,6 +198,10 @@ fn Side.release_checks(edit self, scheduler: Scheduler, board: Board, edit free:
 
     free[day] -= @extra_night_bays(board, day)
   }
+}
+
+pub fn Trade.bays_left(self, board: Board, day: Size) -> Int {
+  board.free_bays[day] - @own.extra_bays(board, day) - @partner.extra_bays(board, day)
 }
 
 pub fn Trade.fits_bays(self, board: Board) -> Bool {

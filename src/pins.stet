@@ -1,0 +1,202 @@
+// Rearranges a train's work around a pin that it misses. That can take several changes at once, of
+// which none helps alone, so the search's other trades seldom find it. This only proposes.
+import random { Rng }
+import ./board { Board }
+import ./fleet { Fleet, InspectionId, Pin, Task, check_in }
+import ./network { workshop }
+import ./nights { Scheduler }
+import ./outlook { Outlook }
+import ./score { Score }
+import ./search { score_with }
+import ./tracker { Tracker }
+import ./trade { Side, Trade }
+
+// All that a proposal is made from. `pins` has a list for each train.
+pub data Keeper {
+  fleet: read Fleet,
+  outlook: read Outlook,
+  scheduler: read Scheduler?,
+  board: read Board,
+  pins: [List<Pin>],
+}
+
+// A visit that has been cleared away, and one of the days that it had.
+data Displaced { day: Size, inspection: InspectionId }
+
+// Takes away the train's other duties, gives it the visits that its pins then need, and puts back
+// each duty that does no harm. Another train may have to give up a bay, and is then treated alike.
+// `scores` has each train's on the board. Returns false if nothing is gained.
+pub fn Keeper.propose(self, scores: [Score], edit rng: Rng, edit trade: Trade) -> Bool {
+  claim if result and @fleet.is_sound() and @board.is_sound(@fleet) {
+    trade.is_sound(@fleet, @board)
+  }
+
+  train = rng.below(scores.size)
+  if scores[train].missed_pins == -@pins[train].sum(pin => score.weight_of(@fleet, pin.day)) {
+    return false
+  }
+
+  day = rng.below(@fleet.days.size)
+  other = @bay_holder(day, edit rng) else train
+  var before = scores[train], evicted = List<Displaced>()
+  trade.begin(@board, other, train)
+  if trade.has_partner() {
+    before = before.plus(scores[other])
+    if trade.own.tasks[day] is :visit(inspection, _) {
+      if not trade.clear(@fleet, day) { return false }
+      evicted.push(Displaced { day, inspection })
+    }
+
+    trade.change_sides()
+    @strip_to_pins([], edit rng, edit trade)
+    trade.change_sides()
+  }
+
+  @strip_to_pins(evicted, edit rng, edit trade)
+  if trade.has_partner() {
+    trade.change_sides()
+    @redo_checks(edit trade)
+  }
+
+  after = @standing(trade) else return false
+  if after >= (before.overdue_days, before.missed_pins) { return false }
+  @put_back_duties(after, edit trade)
+  if trade.has_partner() {
+    trade.change_sides()
+    @put_back_duties(after, edit trade)
+  }
+
+  true
+}
+
+// Now and then, a train that has a bay on this day or the night after it.
+fn Keeper.bay_holder(self, day: Size, edit rng: Rng) -> Size? {
+  if rng.chance(0.4) { return none }
+  holders = List.filled_by(@board.tasks.size, train => Size(train)).filter(train => {
+    @board.tasks[train][day] is :visit(_, _) or check_in(@board.checks[train], day) is not none
+  })
+
+  rng.choice(holders)
+}
+
+// Leaves the trade's own train with its pins and its visits, and adds any that it needs.
+fn Keeper.strip_to_pins(self, take displaced: List<Displaced>, edit rng: Rng, edit trade: Trade) {
+  claim trade.is_edit_of(old trade, @fleet)
+
+  // Now and then it keeps some duties, which may be shortcuts, or loses visits, or a pin.
+  (days, pins) = (@fleet.days.size, @pins[trade.own.train])
+  from = if rng.chance(0.7) { 0 } else { rng.below(days) }
+  drops_visits = rng.chance(0.3)
+  skipped = if rng.chance(0.2) { rng.choice(pins) } else { none }
+  for day in from..days {
+    if trade.own.tasks[day] is :duty(_) or (drops_visits and rng.chance(0.5)) {
+      _ = trade.clear(@fleet, day)
+    }
+  }
+
+  for pin in pins {
+    if pin == skipped { continue }
+    if trade.own.tasks[pin.day] is :visit(inspection, _) {
+      if rng.chance(0.5) or not trade.clear(@fleet, pin.day) { continue }
+      displaced.push(Displaced { day: pin.day, inspection })
+    }
+
+    _ = trade.put_duty(@fleet, pin.duty, pin.day)
+  }
+
+  for Displaced { day, inspection } in displaced {
+    if rng.chance(0.7) {
+      _ = @fit_visit(inspection, day, days - 1, edit rng, edit trade)
+    }
+  }
+
+  // This ends, since each turn uses up a spare day or moves on.
+  var next: Size = 0
+  loop {
+    @redo_checks(edit trade)
+    (day, inspection) = first_need(@fleet, trade.own, next) else return
+    next = if @fit_visit(inspection, day, day, edit rng, edit trade) { day } else { day + 1 }
+  }
+}
+
+// The first day from `from` on when the train is overdue, or misses a duty, for want of a visit.
+fn first_need(fleet: Fleet, side: Side, from: Size) -> (Size, InspectionId)? {
+  var tracker = Tracker(fleet, side.train)
+  for day, task in side.tasks {
+    is_idle = task is :spare or not tracker.perform(fleet, day, task)
+    if is_idle and day >= from {
+      var km = 0
+      if task is :duty(id) {
+        duty = fleet.duties[id]
+        km = tracker.empty_km_to(fleet, task) + duty.km + fleet.network.distance(duty.to, workshop)
+      }
+
+      for id, inspection in fleet.inspections {
+        left = tracker.left(id)
+        if not inspection.is_check() and (left.day < day or left.km < km) { return (day, id) }
+      }
+    }
+
+    if check_in(side.checks, day) is some(check) { _ = tracker.check(fleet, day, task, check) }
+  }
+
+  none
+}
+
+// Puts a visit on spare days that have a bay. It starts by `last`, and most often close to `near`.
+fn Keeper.fit_visit(
+  self,
+  inspection: InspectionId,
+  near: Size,
+  last: Size,
+  edit rng: Rng,
+  edit trade: Trade,
+) -> Bool {
+  claim trade.is_edit_of(old trade, @fleet)
+
+  starts = List.filled_by(last + 1, start => Size(start)).filter(start => {
+    every day in start..@fleet.end_of_visit(inspection, start) {
+      trade.own.tasks[day] is :spare and trade.bays_left(@board, day) > 0
+    }
+  })
+
+  start = if rng.chance(0.6) {
+    starts.min_by(day => (day - near).abs())
+  } else {
+    rng.choice(starts)
+  }
+
+  trade.put_visit(@fleet, inspection, start else return false)
+}
+
+// Gives the trade's own train each duty that it had, unless that would lower the `standard`.
+fn Keeper.put_back_duties(self, standard: (Int, Int), edit trade: Trade) {
+  claim trade.is_edit_of(old trade, @fleet)
+
+  for day, task in @board.tasks[trade.own.train] {
+    :duty(duty) = task else continue
+    if trade.own.tasks[day] is not :spare { continue }
+    var trial = copy trade
+    _ = trial.put_duty(@fleet, duty, day)
+    @redo_checks(edit trial)
+    if @standing(trial) is some(standing) and standing <= standard { trade = trial }
+  }
+}
+
+fn Keeper.redo_checks(self, edit trade: Trade) {
+  claim trade.is_edit_of(old trade, @fleet)
+
+  if @scheduler is some(nights) { trade.redo_checks(@fleet, nights, @board, shunned: none) }
+}
+
+// The overdue days and the missed pins of the trade's trains, or none if it can't be made.
+fn Keeper.standing(self, trade: Trade) -> (Int, Int)? {
+  if not trade.fits_bays(@board) { return none }
+  var total = try @score_of(trade.own)
+  if trade.has_partner() { total = total.plus(try @score_of(trade.partner)) }
+  (total.overdue_days, total.missed_pins)
+}
+
+fn Keeper.score_of(self, side: Side) -> Score? {
+  score_with(@fleet, @outlook, side.train, side.tasks, side.checks)
+}
