@@ -1,7 +1,7 @@
 // Estimates when each train falls due in the year ahead, and draws up timetables for those visits.
 // A timetable has a first day for each visit, which is `year_days` if it has none within the year.
 import ./capacity { Capacity, Chore, Toward, night_count }
-import ./fleet { Counter, Fleet, InspectionId }
+import ./fleet { Counter, Fleet, InspectionId, Pin }
 import ./network { workshop }
 import ./tracker { Due, Tracker }
 import ./workload { Workload }
@@ -432,6 +432,40 @@ fn Forecast.queue(self, release: fn(Size) -> Size, must_go: fn(Size) -> Int) -> 
   }
 
   starts
+}
+
+// A visit that would fall on one of its train's pins changes places with another that's as long, so
+// the bays are taken just as they were. The nearest is chosen, and of the same class if possible.
+pub fn Forecast.around_pins(self, fleet: Fleet, take starts: List<Size>) -> List<Size> {
+  pins = fleet.pins_by_train()
+  for at, visit in @visits {
+    if not visit.is_on_pin(starts[at], pins) { continue }
+    others = List.filled_by(@visits.size, other => other).filter(other => {
+      @visits[other].length == visit.length
+        and visit.can_move(starts[at], starts[other], pins)
+        and @visits[other].can_move(starts[other], starts[at], pins)
+    })
+
+    nearest = others.min_by(
+      other => (
+        fleet.trains[@visits[other].train].class != fleet.trains[visit.train].class,
+        (starts[other] - starts[at]).abs(),
+      )
+    )
+
+    starts.swap(at, nearest else continue)
+  }
+
+  starts
+}
+
+fn Visit.is_on_pin(self, start: Size, pins: [List<Pin>]) -> Bool {
+  pins[@train].any(pin => start <= pin.day < start + @length)
+}
+
+// It mustn't become late, or later than it was.
+fn Visit.can_move(self, from: Size, to: Size, pins: [List<Pin>]) -> Bool {
+  @earliest <= to <= max(@due, from) and not @is_on_pin(to, pins)
 }
 
 // Whether some train has to last longer than its share of the duties would allow.

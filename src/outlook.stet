@@ -64,7 +64,7 @@ fn Outlook.allow_for(edit self, fleet: Fleet, workload: Workload, stake: Stake) 
     cycle = cycles[group[0]]
     if cycle <= F64(lookahead_days) { break }  // The plan's own days show it in full.
     forecast = Forecast(fleet, workload, group, settled)
-    starts = rehearsal.latest_timetable(fleet, workload, forecast)
+    starts = forecast.around_pins(fleet, rehearsal.latest_timetable(fleet, workload, forecast))
     var bookings = booking.all_in(fleet, forecast, starts, stake)
     if @needs_all(fleet, bookings, cycle) {
       @ration(fleet, workload, forecast, starts)

@@ -1,7 +1,7 @@
 // What the year after the month does to a plan. These tests only look at what's planned, month by
 // month, and know nothing of how the year is estimated.
 import random { Rng }
-import ./audit { Check, Job, Track, Unit, World }
+import ./audit { Check, Job, Promise, Track, Unit, World }
 import ./draft
 import ./outcome { Outcome }
 import ./outlook { Outlook }
@@ -85,6 +85,17 @@ test "twenty trains that fall due together all get through two bays" {
   if rule.km is some(limit) {
     expect year.sum(outcome => outcome.visits.sum(visit => limit - visit.counter.km)) < 1_400_000
   }
+}
+
+test "a pinned train takes another place in a queue that has no day to spare" {
+  heavy = Check { km: none, days: 730, length: 15 }
+  pins = [Promise { day: each(0, 14, 15, 40), job: 0, unit: each(0..5) }]
+  world = World {
+    ..depot([heavy], List.filled(5, unit_for(heavy, due: 60)), loops(4), [(0, 1)]),
+    pins,
+  }
+
+  expect outcomes(world, 3).all(outcome => not outcome.has_shortfall())
 }
 
 // Makes up a timetable that gets every train through the workshop, with no duty uncovered. Each
