@@ -96,9 +96,12 @@ fn Scheduler.stops(self, train: Size, tasks: [Task]) -> List<Stop> {
   var next = workshop
   for day in reverse 0..stops.size {
     edit stop = stops[day]
-    stop.detour = network.distance(stop.station, workshop)
-      + network.distance(workshop, next)
-      - network.distance(stop.station, next)
+    if stop.station != workshop {
+      stop.detour = network.distance(stop.station, workshop)
+        + network.distance(workshop, next)
+        - network.distance(stop.station, next)
+    }
+
     next = @unchecked.start_of(stop.task) else next
   }
 

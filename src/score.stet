@@ -50,9 +50,8 @@ pub fn score_of(fleet: Fleet, train: Size, tasks: [Task], checks: [InspectionId?
     }
 
     weight = weight_of(fleet, day)
-    empty_km = tracker.empty_km_to(fleet, task)
     if task is :visit(inspection, _) and task == fleet.visit_task(inspection, 0) {
-      arrival = tracker.odometer + empty_km
+      arrival = tracker.odometer + tracker.empty_km_to(fleet, task)
       score.waste += weight
         * unused(fleet.inspections[inspection], tracker.dues[inspection], arrival, day)
     }
@@ -61,13 +60,16 @@ pub fn score_of(fleet: Fleet, train: Size, tasks: [Task], checks: [InspectionId?
       score.overdue_days += weight
     }
 
+    reading = tracker.odometer
     if task is not :spare and tracker.perform(fleet, day, task) {
-      score.waste += weight_of_last_task * empty_weight * empty_km
+      var empty_km = tracker.odometer - reading
       if task is :duty(id) {
+        empty_km -= fleet.duties[id].km
         score.uncovered -= weight
         if fleet.duties[id].pinned_train(day) is not none { score.missed_pins -= weight }
       }
 
+      if empty_km > 0 { score.waste += weight_of_last_task * empty_weight * empty_km }
       weight_of_last_task = weight
     } else if task is :visit(_, _)
         or (task is :duty(id) and fleet.duties[id].is_pinned_to_other(day, train)) {
