@@ -61,6 +61,8 @@
   A train that's short of km may instead be rested, or wait for a bay while others cover its duties.
 - If an included inspection falls due during the queue for a heavier one, the train takes an earlier
   place in that queue, and makes one visit for both.
+- A train whose place in a queue falls on one of its pins changes places with another, if neither is
+  then late. A stand-down that's foreseen in the year ahead outranks a pin, like one in the month.
 - If the year's visits can't all fit, the queue begins at once, with those that are due first.
 - A duty that no train can run is reported as uncovered, and sends no train to the workshop. Its
   length has no effect on which plan is chosen. That's judged by class, by the km out, on the duty and

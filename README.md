@@ -67,6 +67,38 @@ D2 needs no check that week, since its light inspection includes one. Checks cou
 but an inspection that's done as part of another doesn't. A fleet with checks takes three to five
 times as long to plan.
 
+## Pinning a train to a duty
+
+The folder may hold a file pins.csv. Each row says that this train runs this duty on this date, and no
+other train does. Add this one to a copy of [example/](example):
+
+    date,duty,train
+    2027-02-03,MRS2,D1
+    2027-02-06,MRS1,D1
+    2027-02-04,STR1,D3
+    2027-03-01,LYO2,S2
+
+Pinned duties print like any other. D1 now reaches Marseille on Tuesday, and has its inspection first.
+S2 ends the month in Lyon, ready for 1 March:
+
+    Plan for 2027-02: 264 of 264 duties covered, 36 workshop visits, 0 km run empty
+    ...
+    Train  Mon 1    Tue 2    Wed 3    Thu 4    Fri 5    Sat 6    Sun 7
+    D1     [light]  MRS1     MRS2     MRS1     MRS2     MRS1     MRS2
+    D2     MRS2     LIL1     MRS3     LIL1     LYO1     LYO2     [light]
+    D3     LYO1     LYO2     LYO3     STR1     [light]  .        .
+    ...
+    S2     Lyon       light       2027-02-18  10670
+
+- The rest of the plan is arranged around the pins, even if that takes an empty run, wastes mileage or
+  leaves other duties uncovered. That's tried at any effort, but a tight workshop may need more.
+- **A pin that isn't kept is reported as an uncovered duty.** That happens if its train is of the wrong
+  class, can't get there, would pass a limit, or has to be inspected then so that none is stood down.
+- One file serves all year, with its rows in any order. Pins count in the month and in the days after
+  it that are planned in full (see below). Earlier and later ones change nothing.
+- Whatever its date, a row is refused if its duty or train is unknown, if the duty doesn't run on that
+  weekday, or if a row above has the same duty or the same train on that date.
+
 ## How far it sees
 
 The plan sees a year past the end of the month, and brings visits forward if a queue or a closure in
@@ -96,7 +128,7 @@ So do 22 trains with seven bays, which also need a check every 5,000 km and a li
 
 ## The input
 
-The folder holds six CSV files, as [example/](example) does.
+The folder holds six CSV files, as [example/](example) does, and may hold a seventh for pins.
 
 | File | Columns | |
 |-|-|-|
@@ -106,6 +138,7 @@ The folder holds six CSV files, as [example/](example) does.
 | counters.csv | train, inspection, km, done | For each train and inspection, the km since it was done, and the date on which it ended. For a visit that's under way, give 0 and the date on which it will end, and leave those that it includes as they were. |
 | workshop.csv | station, from, bays | The bays from each date on. There's one workshop. |
 | lines.csv | from, to, km | Two-way track for empty runs. It has to join every station to the workshop. |
+| pins.csv | date, duty, train | This train runs this duty on this date. The file may be left out. |
 
 A duty may name a class that no train has, since that class may be away. It may also be misspelt, so
 each such word gets a line on standard error, which changes neither the plan nor the exit code:
@@ -115,10 +148,11 @@ each such word gets a line on standard error, which changes neither the plan nor
 ## How far to trust it
 
 **Proved,** of the fleet as it was read and the plan before it's turned into text:
-- Every plan keeps the seven rules of [NOTES.md](NOTES.md). [src/promises.stet](src/promises.stet)
+- Every plan keeps the eight rules of [NOTES.md](NOTES.md). [src/promises.stet](src/promises.stet)
   states them apart from the code, and the check in [src/rules.stet](src/rules.stet) accepts exactly
   the plans that keep them.
   - No duty has two trains or an unsuitable one, and work starts where the train spent the night.
+  - On its date, a pinned duty is never given to another train.
   - No train moves past a distance or calendar limit, or out of reach of the workshop. One that
     begins within a distance limit is never found past it.
   - A counter holds every km since its own inspection, or one that includes it, was last finished, in
@@ -137,9 +171,9 @@ each such word gets a line on standard error, which changes neither the plan nor
   0 km and the day on which it will end.
 - The planner's own count of a train begins with its counters, grows by each km run, and makes an
   inspection due a whole limit after it, or one that includes it, ends. It allows a duty exactly
-  when it suits the train, can be reached, is in date and leaves enough km to get to the workshop. It
-  allows a visit exactly when the train is there, or can get there within its limits, and a check
-  when that's so and its visit isn't going on.
+  when it suits the train, isn't pinned to another, can be reached, is in date and leaves enough km to
+  get to the workshop. It allows a visit exactly when the train is there, or can get there within its
+  limits, and a check when that's so and its visit isn't going on.
 
 **Checked on every run.** The program stops with no plan if one of these fails, and nothing proves
 that they can't:
@@ -151,12 +185,14 @@ that they can't:
 The finished plan also still goes through the check of the rules.
 
 **Only tested.**
-- Reading the files, which includes which trains suit a duty, each day's duties and bays, and which
-  inspections each one includes through others.
+- Reading the files, which includes which trains suit a duty, each day's duties, bays and pins, and
+  which inspections each one includes through others.
 - The printed text, with its totals, unused km and days, the order of its visits, and the exit code.
   So is that no uncovered duty or stand-down is listed twice.
 - That the program ends with a plan, and how good that is. A planner that covered no duty, made
   needless visits or let every train stand idle past its date would satisfy the proofs.
+- That a pinned duty does get its train. A planner that left them all uncovered would satisfy the proofs.
+- Which duties no train can run, and that their lengths don't change the plan.
 - That no check is needless. The planner ends by dropping each one that its plan is no worse without.
 - That the planner works to avoid every day of a stand-down, and gains nothing by a visit that's
   months early.
@@ -166,6 +202,6 @@ The finished plan also still goes through the check of the rules.
 - The warnings about classes, and the refusal of a duty's name that would print as something else.
 
 The tests replay the printed plans of generated fleets against the spec, without using the program's
-own counting. The fleets have railways with a choice of routes, any month, and often checks
-and included inspections. The replay checks
-every row of the report and the exit code, and goes on into the next month.
+own counting. The fleets have railways with a choice of routes, any month, and often checks,
+included inspections and pins. The replay checks every row of the report and the exit code, and
+goes on into the next month.

@@ -1,6 +1,6 @@
 #!/bin/sh
 # Runs the built program, $PROGRAM, on the example, and then carries its plan on for three months.
-# It ends with the example that has overnight checks.
+# It ends with the examples that have overnight checks and pins.
 set -eu
 
 cp -R "$(dirname "$0")/../example" fleet
@@ -42,4 +42,12 @@ top=$(dirname "$0")/..
 sed -n '/^    tmp.main example-overnight/,/^## /s/^    //p' "$top/README.md" |
   grep -v -e '^tmp/main' -e '^\.\.\.$' > shown
 test -s shown
+if grep -vxFf plan shown; then echo "those lines of README.md aren't in: $(cat plan)"; exit 1; fi
+
+# So does the first, with README.md's pins.
+cp -R "$top/example" pinned
+sed -n '/^## Pinning/,/^- /s/^    //p' "$top/README.md" > section
+grep '^[^ ]*,' section > pinned/pins.csv
+"$PROGRAM" pinned 2027-02 > plan
+grep ' ' section > shown
 if grep -vxFf plan shown; then echo "those lines of README.md aren't in: $(cat plan)"; exit 1; fi
