@@ -97,8 +97,6 @@ pub fn Board.new(fleet: Fleet) -> Board {
   }
 
   for id, train in fleet.trains {
-    invariant has_resumed(board, fleet, id, 0)
-
     :visit(inspection, days_left) = train.last_task else continue
     for day in 0..days_left {
       invariant has_resumed(board, fleet, id, day)

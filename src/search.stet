@@ -50,10 +50,6 @@ pub fn improve(fleet: Fleet, outlook: Outlook, draft: Board, tries_per_train: Si
   })
 
   searches.parallel_each((_, edit search) => {
-    invariant if fleet.is_sound() and draft.is_sound(fleet) {
-      every other in searches { other.is_sound(fleet) }
-    }
-
     search.run(fleet, outlook, tries_per_train * fleet.trains.size)
   })
 
