@@ -1,0 +1,81 @@
+# Reviews
+
+## 2027-01-09, at commit 4d19940
+
+**Tried.** About 3,000 odd fleets for two months each, with every printed plan replayed by a separate
+checker: none broke one of the eight rules, misreported a duty, visit or counter, or panicked. About
+2,000 single trains against an exact search. Some thousands of small fleets known to have a plan with
+no stand-down or missed pin, many of them month after month. Fleets with and without their pins or
+duties, and with an impossible duty at three lengths. Damaged, oddly written and linked CSV files.
+400 trains with a year's pins, which took under 2 minutes at the default effort.
+
+The inputs below are for 2027-02. Each gives a file's rows without its header, with `;` between rows.
+
+### Bugs, worst first
+
+**1. A train is stood down for five days, where taking two visits in the other order avoids it.**
+
+    workshop.csv     W,2027-01-01,1
+    lines.csv        W,A,430
+    inspections.csv  heavy,200000,180,10,
+    trains.csv       T1,a,W; T2,a,A
+    counters.csv     T1,heavy,198000,2026-08-22; T2,heavy,100000,2026-08-09
+    duties.csv       d1,W,W,1000,,; d2,W,W,1000,,
+
+- Right: no stand-down. T2's last day is 5 February and T1's is the 18th, so T2 goes in on the 2nd to
+  the 11th, and T1 on the 12th to the 21st. That covers fewer duties, but SPEC.md says that no train
+  passes a calendar limit, and NOTES.md that the plan "leaves a duty uncovered rather than let a train
+  go overdue". The program prints that very plan if you add the pin `2027-02-01,d1,T1`.
+- Seen: T1 has the bay from the 1st to the 10th, and T2 is stood down from the 6th to the 10th. It's
+  the same at `--effort 10000`, so README.md's advice to try more effort doesn't help.
+- It isn't a lone case. Of about 2,000 generated fleets with one bay and two to four trains, 21 had a
+  stand-down at `--effort 2000` that going in by order of date would have avoided.
+
+**2. A pin gets its train stood down, though both the pin and the limit can be kept.**
+
+    workshop.csv     W,2027-01-01,2; W,2027-02-20,0; W,2027-02-22,2
+    lines.csv        W,B,300
+    inspections.csv  heavy,200000,180,10,
+    trains.csv       T0,a,W; T1,a,W; T2,a,W; T3,a,W
+    counters.csv     T0,heavy,192500,2026-09-27; T1,heavy,187400,2026-09-03;
+                     T2,heavy,191100,2026-09-13; T3,heavy,177500,2026-08-21
+    duties.csv       d0,W,W,2000,,; d1,B,B,1000,,
+    pins.csv         2027-02-07,d1,T3
+
+- Right: no stand-down, since NOTES.md puts limits before pins and cover. T3, whose last day is the
+  17th, can run its pin on the 7th and be in a bay from the 10th to the 19th. The program does just
+  that if d0 is removed. Without the pin, it also stands no train down.
+- Seen: both bays go to T0 and T2, which are in date until March. T3 is stood down from the 18th to
+  the 21st. It's the same at `--effort 10000`.
+
+**3. With pins, the length of a duty that no train can run still changes the plan.** Copy example/,
+add the duty `X,Paris,Paris,500,away,`, and add the pin `2027-02-01,MRS2,D1`. Plan it, change 500 to
+50000, and plan it again.
+
+- Right: the same plan both times, since no train has the class `away`. The ticket says that "in every
+  fleet" such a duty's length must have no effect, and NOTES.md says so too.
+- Seen: different assignments from the first week on, with 36 workshop visits and then 34. Without the
+  pin, the two plans are the same. In small generated fleets with pins, at `--effort 2`, it also
+  changed how many duties were covered, in one from 63 to 72.
+
+### For the owner to decide
+
+- **A pin that's further off than the days planned in full can be lost for good.** That's as the ticket
+  asks, but the file already holds the pin. Take one bay, `heavy,,365,20,`, three trains at the
+  workshop that were last done on 2026-05-05, 2026-04-14 and 2026-04-23, and one daily duty, which is
+  pinned to the third on 2027-04-26. March's plan starts the queue too late to keep the pin, and April's
+  has that train in a bay. Sending it in on 15 March would have kept everything. Should the year ahead
+  allow for pins?
+- **A pin in the days after the month is missed without a word,** even if its train is of the wrong
+  class. With such a pin on 1 March, February's plan has no warning and exits with 0. You find out in
+  March's plan, when it's too late to put a train in place. Should it warn?
+- **A misspelt optional name is ignored without a word.** With the file named `Pins.csv`, where names
+  are case-sensitive, a pinned duty goes to another train and the exit code is 0. A column headed
+  `Includes` is ignored too. Should the report say how many pins it read?
+- **A duty that no train can run, but only because of the calendar, still sways the plan.** NOTES.md
+  leaves that case out, but the ticket says "in every fleet". Three trains that need a check every
+  night can never start a duty away from the workshop. Changing that duty from 500 to 4,000 km changed
+  their unused mileage from 500 to 600 km. Is that close enough?
+- **Pins can cost far more cover than they need to, at the default effort.** One train, 6,100 km from a
+  five-day inspection, has a daily duty of 1,000 km that's pinned to it on 9 and 12 February. The plan
+  covers 17 of 28 duties, and `--effort 1000` covers 23. Should small fleets get more effort?
