@@ -147,21 +147,20 @@ each such word gets a line on standard error, which changes neither the plan nor
 
 ## How far to trust it
 
-**Proved,** of the fleet as it was read and the plan before it's turned into text:
-- Every plan keeps the eight rules of [NOTES.md](NOTES.md). [src/promises.stet](src/promises.stet)
-  states them apart from the code, and the check in [src/rules.stet](src/rules.stet) accepts exactly
-  the plans that keep them.
+**Proved.** The proofs begin once the files have been read, and end before the report is put together.
+- Every plan keeps the eight rules of [NOTES.md](NOTES.md), which
+  [src/promises.stet](src/promises.stet) states apart from the code.
   - No duty has two trains or an unsuitable one, and work starts where the train spent the night.
   - On its date, a pinned duty is never given to another train.
-  - No train moves past a distance or calendar limit, or out of reach of the workshop. One that
-    begins within a distance limit is never found past it.
+  - No train runs past a distance limit, or moves while it's out of date. No run leaves it with too
+    few km to reach the workshop.
   - A counter holds every km since its own inspection, or one that includes it, was last finished, in
     full and at the workshop. The days of a visit that came before the month are taken on trust.
   - Visits never outnumber the bays. Nor do a night's checks and continuing visits together.
   - A train is checked only at the workshop, once a night at most, and not while its visit goes on.
     That day's running is within the limits as they stood before the check.
-- For any input that's accepted, and any effort, the plan that the planner comes up with passes that
-  check. That it does come up with one is only tested (see below).
+- The finished plan is also tested against those rules, by [src/rules.stet](src/rules.stet). That test
+  accepts exactly the plans that keep them, and the planner's plan never fails it.
 - The km of an empty run, and of the way back to the workshop, are those of a real route along the
   lines, and no route is shorter. This relies on the claims of Stet's graph library.
 - The lists of uncovered duties, empty runs, visits, checks and trains stood down hold all of the
@@ -169,11 +168,9 @@ each such word gets a line on standard error, which changes neither the plan nor
   the counter that the train brought. Each stand-down has its first and last day in the month.
 - The closing table has each train's last station and its counters. A visit that's under way has
   0 km and the day on which it will end.
-- The planner's own count of a train begins with its counters, grows by each km run, and makes an
-  inspection due a whole limit after it, or one that includes it, ends. It allows a duty exactly
-  when it suits the train, isn't pinned to another, can be reached, is in date and leaves enough km to
-  get to the workshop. It allows a visit exactly when the train is there, or can get there within its
-  limits, and a check when that's so and its visit isn't going on.
+- The planner counts each train's km and dates correctly as it works. When it asks whether a train may
+  take a duty, a visit or a check, the answer is no only if a rule or a limit forbids it, or the train
+  can't get there in time.
 
 **Checked on every run.** The program stops with no plan if one of these fails, and nothing proves
 that they can't:
@@ -182,20 +179,20 @@ that they can't:
 - Each task of the first draft is one that its train is allowed.
 - No index is out of range, and no sum overflows.
 
-The finished plan also still goes through the check of the rules.
-
-**Only tested.**
+**Only tested.** [REVIEWS.md](REVIEWS.md) has the known faults.
+- **That a train is inspected before its date runs out.** It's only proved that an overdue train doesn't
+  move, and is listed for the days on which it stands idle. Some fleets get a stand-down that could
+  have been avoided, even with much more effort.
+- **That a pinned duty does get its train.** It's only proved that no other train gets it, and that in
+  the month it's otherwise listed as uncovered.
+- That the program ends with a plan, and how good that is. A planner that covered no duty, or made
+  needless visits, would satisfy the proofs.
 - Reading the files, which includes which trains suit a duty, each day's duties, bays and pins, and
   which inspections each one includes through others.
-- The printed text, with its totals, unused km and days, the order of its visits, and the exit code.
-  So is that no uncovered duty or stand-down is listed twice.
-- That the program ends with a plan, and how good that is. A planner that covered no duty, made
-  needless visits or let every train stand idle past its date would satisfy the proofs.
-- That a pinned duty does get its train. A planner that left them all uncovered would satisfy the proofs.
-- Which duties no train can run, and that their lengths don't change the plan.
-- That no check is needless. The planner ends by dropping each one that its plan is no worse without.
-- That the planner works to avoid every day of a stand-down, and gains nothing by a visit that's
-  months early.
+- Putting the report together, with its totals, unused km and days, the order of its visits, and the
+  exit code. So is that no uncovered duty or stand-down is listed twice.
+- Which duties no train can run, and that their lengths don't change the plan. With pins, they still can.
+- That no overnight check is needless, and that the planner gains nothing by a visit that's months early.
 - All that it does for the year ahead. No rule rests on that estimate, so a wrong one can only make
   the plan worse, or stop the program at one of the checks above. The tests plan month after month
   for generated fleets that are known to have a timetable with no shortfall.
