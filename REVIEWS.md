@@ -79,3 +79,96 @@ add the duty `X,Paris,Paris,500,away,`, and add the pin `2027-02-01,MRS2,D1`. Pl
 - **Pins can cost far more cover than they need to, at the default effort.** One train, 6,100 km from a
   five-day inspection, has a daily duty of 1,000 km that's pinned to it on 9 and 12 February. The plan
   covers 17 of 28 duties, and `--effort 1000` covers 23. Should small fleets get more effort?
+
+## 2027-01-09, second review, at commit 406a430
+
+The code is as it was for the review above, so that one's bugs still stand. This one looked at the year
+ahead, at checks, and at how early trains go in.
+
+**Tried.** About 50 fleets made by hand, most of them for several months, with queues, closures, lost
+bays, several checks or few spare trains. Both examples for a year. About 800 generated fleets for two
+to five months: none panicked, or had its closing table refused the next month. In 400 of those, no
+check or one-day visit could be dropped and leave the month's closing counters the same. Each example
+with from 10 to all of its own assignments as pins: every pin was kept, and every duty covered. 120
+fleets and both examples with no pins, against the program from before the ticket: the same reports,
+and no slower. Odd CSV files, and up to 1,500 trains (at effort 0), 3,000 stations and 20 inspections.
+The slowest was 40 trains with three checks and nine inspections, one of 60 days, which I stopped after
+130 seconds at the default effort.
+
+The inputs are written as above. They begin at 2027-02, and each later month is planned from the last
+one's closing table. The effort is the default unless it's given.
+
+### Bugs, worst first
+
+**1. A long visit is left until the workshop has lost a bay, and then stands the other trains down.**
+
+    workshop.csv     W,2027-01-01,2; W,2027-03-01,1; W,2027-05-01,2
+    lines.csv        W,A,430
+    inspections.csv  check,,3,0,; heavy,,365,10,check
+    trains.csv       T1,a,W; T2,a,W; T3,a,W
+    counters.csv     T1,check,0,2027-01-31; T2,check,0,2027-01-31; T3,check,0,2027-01-31;
+                     T1,heavy,0,2026-03-20; T2,heavy,0,2026-11-01; T3,heavy,0,2026-12-01
+    duties.csv       d1,W,W,1000,,; d2,W,W,1000,,
+
+- Right: T1 has its heavy inspection in February, while the second bay can take the checks. README.md
+  says that the plan "brings visits forward if a queue or a closure in that year would otherwise stand
+  trains down", and that long visits have to leave bays for checks. If T1's heavy is dated 2026-02-15,
+  which is only stricter, it goes in on 16 February, and 13 months have no shortfall at all.
+- Seen: February has no heavy visit, and exits with 0. In March, T1 has the only bay from the 21st to
+  the 30th. T2 is stood down from the 24th to the 30th and T3 from the 23rd to the 31st, and 15 of 62
+  duties are uncovered. It's the same at `--effort 5000`.
+- It also happens with four months' notice, with a one-day inspection every 14 days and a 20-day visit,
+  and to 12 trains whose five bays drop to four.
+
+**2. Trains are overhauled at half their limit, which wastes two million km and covers fewer duties.**
+
+    workshop.csv     W,2027-01-01,5
+    lines.csv        W,A,430
+    inspections.csv  heavy,600000,,10,; light,12000,,1,
+    trains.csv       T0,a,W; and so on to T9
+    counters.csv     for each i from 0 to 9, Ti,heavy,300000,2026-05-02 and Ti,light,K,2027-01-31,
+                     where K is 1200 times i
+    duties.csv       d0,W,W,1200,,; and so on to d8
+
+- Right: no overhaul before the summer. No train is due until about November, and each overhaul costs
+  about nine duties whenever it's made, so going early saves none. SPEC.md asks for "little mileage
+  wasted", and NOTES.md puts cover before mileage. This plan is worse by both.
+- Seen: T0 goes in on 1 February with 300,000 km unused, and nine duties are uncovered that month. It's
+  the same at `--effort 3000`. Another train follows every month, and in December the second round
+  begins, at 337,200 km.
+- To see a better plan, give heavy a limit of a billion until July, and the real one from August. No
+  train passes 600,000 km, and none is stood down in either plan. From 2027-02 to 2028-02:
+
+  | | Uncovered duties | Overhauls | Their unused km | km left at the end |
+  |-|-|-|-|-|
+  | As given | 114 | 13 | 2,314,800 | 4,366,800 |
+  | With the limit hidden until August | 88 | 10 | 258,000 | 4,592,400 |
+
+- NOTES.md does say that "if the year's visits can't all fit, the queue begins at once". I count it all
+  the same, since the ticket for the year ahead said to "do the best by those priorities" in that case.
+
+**3. An idle train goes in weeks early, with no queue and no loss of bays.** This one is small.
+
+    workshop.csv     W,2027-01-01,3
+    lines.csv        W,A,430
+    inspections.csv  heavy,200000,180,3,; light,12000,,1,
+    trains.csv       T1,a,W; T2,a,W; R,b,W
+    counters.csv     T1,heavy,0,2027-01-20; T2,heavy,0,2026-12-20; R,heavy,50000,2026-08-31;
+                     T1,light,0,2027-01-20; T2,light,4000,2027-01-20; R,light,0,2027-01-20
+    duties.csv       d1,W,W,1300,a,
+
+- Right: R, a reserve whose last day is the 27th, goes in on the 28th. Every train has a bay, and
+  NOTES.md says that "a visit is brought forward only for a queue or a loss of bays". The program does
+  that if heavy's `limit_km` is blank.
+- Seen: R goes in on the 9th, with 19 days unused, so its next visit is due that much sooner. It's the
+  same at `--effort 10000`. In a similar fleet of four, it went in on the 1st, 27 days early.
+
+### For the owner to decide
+
+- **February's plan gives no sign of a stand-down that's coming in March.** That's as README.md says,
+  but in bug 1 it's too late to mend by the time that you see it. Should the plan warn of a shortfall
+  that it foresees? The review above asks the same about pins.
+- **Two checks that both run out during one long visit cost a stand-down,** since a train has one check
+  a night. I saw it with checks every 3 and every 9 days, and a ten-day visit that includes neither.
+  Where a one-day inspection includes one of them, the plan makes that instead, in one fleet at 3,900
+  of its 24,000 km. Should a train in a long visit be allowed both checks on its last night?
