@@ -1,4 +1,5 @@
 // These tests run the real main on a simulated machine.
+import file_details
 import random
 import server/scenarios { CommandResult, run_command, write_file }
 import ./audit { World }
@@ -629,6 +630,18 @@ test "a file of pins that can't be read isn't taken for a missing one" with scen
     write_file("in/pins.csv", contents)
     ran = run_command("in 2027-02")
     expect ran.exit_code == 2 and ran.stdout == "" and ran.stderr.contains("pins.csv")
+  })
+}
+
+test "a link to a missing file is bad input, for pins.csv as for the others" with scenarios {
+  name = each(Sheet.all).file_name()
+  with_sheets(one_train(""), () => {
+    io.remove("in/{name}")
+    file_details.make_symlink("gone.csv", "in/{name}")
+    expect run_command("in 2027-02 --effort 0") == CommandResult {
+      exit_code: 2,
+      stderr: "trainsets: \"in/{name}\": no such file or folder\n",
+    }
   })
 }
 
