@@ -138,7 +138,7 @@ The folder holds six CSV files, as [example/](example) does, and may hold a seve
 | counters.csv | train, inspection, km, done | For each train and inspection, the km since it was done, and the date on which it ended. For a visit that's under way, give 0 and the date on which it will end, and leave those that it includes as they were. |
 | workshop.csv | station, from, bays | The bays from each date on. There's one workshop. |
 | lines.csv | from, to, km | Two-way track for empty runs. It has to join every station to the workshop. |
-| pins.csv | date, duty, train | This train runs this duty on this date. The file may be left out. |
+| pins.csv | date, duty, train | This train runs this duty on this date. The file may be left out, but a link to a missing file is refused. |
 
 A duty may name a class that no train has, since that class may be away. It may also be misspelt, so
 each such word gets a line on standard error, which changes neither the plan nor the exit code:

@@ -63,10 +63,11 @@ fn read_input(folder: Path, month: time.YearMonth) -> Fleet {
   fleet
 }
 
+// A link exists even if its target is missing, so it's read, and refused.
 fn read_sheet(folder: Path, sheet: Sheet) -> Text {
-  io.read_text("{folder}/{sheet.file_name()}") catch e {
-    if sheet is :pins and e.reason is :missing { input.no_pins } else { fail e }
-  }
+  path: Path = "{folder}/{sheet.file_name()}"
+  if sheet is :pins and not io.exists(path) { return input.no_pins }
+  io.read_text(path)
 }
 
 fn complain(exit_code: u8, message: Str) -> u8 {
