@@ -56,6 +56,56 @@ test "trains that fall due on the same date go in early, even if that costs duti
   expect steered.visits.size == 3 and steered.uncovered.size == 9
 }
 
+// The train and the first day of each visit.
+fn turns_in(outcome: Outcome) -> List<(Size, Size)> {
+  outcome.visits.map(visit => (visit.train, visit.day))
+}
+
+test "a train that's out of km leaves the only bay to one whose date comes first" {
+  (km, first, second) = each((198_000, "", ""), (199_500, "a", "b"))
+  steered = outcome_of(Sample {
+    lines: "Depot,City,430",
+    inspections: "heavy,200000,180,10",
+    trains: "T1,a,Depot; T2,b,City",
+    counters: "T1,heavy,{km},2026-08-22; T2,heavy,100000,2026-08-09",
+    duties: "d1,Depot,Depot,1000,{first},; d2,Depot,Depot,1000,{second},",
+  })
+
+  expect steered.stand_downs.is_empty() and turns_in(steered) == [(1, 1), (0, 11)]
+  expect steered.uncovered.size == if km == 198_000 { 30 } else { 32 }
+}
+
+test "a pinned train gets a bay before a closure, ahead of trains that are in date for longer" {
+  steered = outcome_of(Sample {
+    workshop: "Depot,2027-01-01,2; Depot,2027-02-20,0; Depot,2027-02-22,2",
+    lines: "Depot,City,300",
+    inspections: "heavy,200000,180,10",
+    trains: "T0,a,Depot; T1,a,Depot; T2,a,Depot; T3,a,Depot",
+    counters: "T0,heavy,192500,2026-09-27; T1,heavy,187400,2026-09-03;"
+      + "T2,heavy,191100,2026-09-13; T3,heavy,177500,2026-08-21",
+    duties: "d0,Depot,Depot,2000,,; d1,City,City,1000,,",
+    pins: "2027-02-07,d1,T3",
+  })
+
+  expect steered.stand_downs.is_empty()
+  expect not steered.uncovered.any(gap => gap.day == 6 and gap.duty == 1)
+  expect steered.visits.any(visit => visit.train == 3 and 7 <= visit.day <= 9)
+}
+
+test "the only bay stands empty, if that's what a pinned train needs to stay in date" {
+  steered = outcome_of(Sample {
+    workshop: "Depot,2027-01-01,1; Depot,2027-02-20,0; Depot,2027-02-22,1",
+    inspections: "heavy,200000,730,10",
+    trains: "T1,a,Depot; T2,b,Depot",
+    counters: "T1,heavy,199500,2026-09-27; T2,heavy,100000,2025-02-17",
+    duties: "d1,Depot,Depot,1000,a,; d2,Depot,Depot,1000,b,",
+    pins: "2027-02-07,d2,T2",
+  })
+
+  expect steered.stand_downs.is_empty() and turns_in(steered) == [(1, 9), (0, 21)]
+  expect steered.uncovered.size == 38
+}
+
 test "a train is inspected before a closure, though that's after the month" {
   steered = outcome_of(Sample {
     workshop: "Depot,2027-01-01,1; Depot,2027-03-01,0",
