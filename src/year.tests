@@ -134,6 +134,45 @@ test "if some timetable gets a fleet through the year with no shortfall, its pla
   })
 }
 
+// Makes up a timetable that keeps every train in date, with a closure at some point in it. Duties,
+// pins and km then compete for the bays, but a train that gives up its work needs no other visit.
+fn datable_world(edit rng: Rng) -> World {
+  checks = List.filled_by(rng.between(1, 2), _ => {
+    Check { km: 200_000, days: 365, length: rng.between(2, 12) }
+  })
+
+  (bays, shut) = (rng.between(1, 2), rng.between(5, 40))
+  reopening = shut + rng.between(1, 6)
+  var next_free = List.filled(bays, 1), units = List<Unit>()
+  for train in 0..rng.between(2, 3 + bays) {
+    c = rng.below(checks.size)
+    var start = next_free[train % bays] + rng.below(2)
+    if start < reopening and start + checks[c].length > shut { start = reopening }
+    next_free[train % bays] = start + checks[c].length
+    var unit = Unit {
+      class: "a",
+      at: if rng.chance(0.3) { "V" } else { "W" },
+      km: checks.map(_ => 200_000 - 500 * if rng.chance(0.5) { rng.between(1, 20) } else { 200 }),
+      done: checks.map(_ => -1),
+    }
+
+    unit.done[c] = start + rng.below(5) - 366
+    units.push(unit)
+  }
+
+  rng.shuffle(edit units)
+  depot(checks, units, loops(rng.between(1, units.size)), [(0, bays), (shut, 0), (reopening, bays)])
+}
+
+test "if some timetable keeps every train in date, no duty or pin stands one down" {
+  set_time_limit(120s)
+  seed = u32(each(0..60))
+  var rng = random.new(seed)
+  plain = datable_world(edit rng)
+  world = if seed % 2 == 0 { plain } else { plain.with_pins(seed) }
+  expect outcomes(world, 3).flat_map(outcome => outcome.stand_downs) == []
+}
+
 test "with a bay and a stand-in whenever it's due, no train goes in early" (seed: u32) {
   set_time_limit(120s)
   var rng = random.new(seed)
