@@ -24,6 +24,7 @@
 - The plan first keeps trains within their limits, then keeps pins, then covers other duties, and then
   saves mileage. So it leaves a duty uncovered rather than let a train go overdue, and any number
   rather than miss a pin. All duties that aren't pinned count the same.
+- A train that's short of km waits, and a bay may stand empty, if that keeps another train in date.
 - A pin breaks none of the rules above. If its train can't run it, the duty is uncovered, and the train
   is free for other work that day.
 - Where pins can't all be kept, the plan keeps as many as it can. One in the month counts for two in

@@ -67,6 +67,16 @@ pub fn Booking.is_hidden(self, fleet: Fleet) -> Bool {
     or fleet.year_bays[due - eve] < fleet.year_bays[@day - eve]
 }
 
+// Whether a long visit has to keep its place in a queue that runs on past the plan's own days, or a
+// train would be stood down. Next month may be too late to begin that queue.
+pub fn Booking.guards_dates(self, fleet: Fleet) -> Bool {
+  @stake is :limits
+    and @visit.is_first
+    and @visit.length > 1
+    and @day < @fallback
+    and @fallback + @visit.length > fleet.days.size
+}
+
 // The day on which a train begins the visit or one that includes it, if it does. One that's much
 // sooner than its booking stands for the visit before.
 pub fn Booking.start_in(self, fleet: Fleet, tasks: [Task], checks: [InspectionId?]) -> Size? {

@@ -1,9 +1,10 @@
 // A first plan, made a day at a time. Trains go to the workshop when they're booked or nearly
 // due. The others run their pins, and share the rest of the duties with the least empty running.
-// Each night ends with its checks.
+// Each night ends with its checks. What's in the diary comes before all of that.
 import graph
 import ./board { Board }
 import ./calls { Call }
+import ./diary { Diary }
 import ./fleet { Fleet }
 import ./network { workshop }
 import ./outlook { Outlook }
@@ -14,22 +15,24 @@ const refused = u32.max_value()
 
 data Request { days_of_work: Int, call: Call }
 
-pub fn first_draft(fleet: Fleet, outlook: Outlook) -> Board {
+pub fn first_draft(fleet: Fleet, outlook: Outlook, take kept: Diary = Diary.empty()) -> Board {
   claim if fleet.is_sound() { result.is_sound(fleet) }
 
-  var board = Board(fleet)
+  var board = Board(fleet), diary = kept
   var trackers = List.filled_by(fleet.trains.size, train => Tracker(fleet, train))
   for day in 0..fleet.days.size {
     invariant if fleet.is_sound() { is_drafting(board, fleet, day) }
 
-    book_visits(fleet, outlook, edit board, trackers, day)
+    book_visits(fleet, outlook, edit diary, edit board, trackers, day)
     assign_pins(fleet, edit board, trackers, day)
     assign_duties(fleet, edit board, trackers, day)
     for train, edit tracker in trackers {
       if not tracker.perform(fleet, day, board.tasks[train][day]) { panic("the task was allowed") }
     }
 
-    if fleet.has_checks() { book_checks(fleet, outlook, edit board, edit trackers, day) }
+    if fleet.has_checks() {
+      book_checks(fleet, outlook, edit diary, edit board, edit trackers, day)
+    }
   }
 
   board
@@ -43,15 +46,25 @@ spec fn have_not_moved(trackers: [Tracker], fleet: Fleet) -> Bool {
   every train, tracker in trackers { fleet.trains.get(train)?.station == tracker.station }
 }
 
-// The outlook's calls, and then the most urgent requests, get the bays.
-fn book_visits(fleet: Fleet, outlook: Outlook, edit board: Board, trackers: [Tracker], day: Size) {
+// The diary's visits, the outlook's calls, and then the most urgent requests, get the bays.
+fn book_visits(
+  fleet: Fleet,
+  outlook: Outlook,
+  edit diary: Diary,
+  edit board: Board,
+  trackers: [Tracker],
+  day: Size,
+) {
   proved require day > 0 or have_not_moved(trackers, fleet)
   claim if is_drafting(old board, fleet, day + 1) { is_drafting(board, fleet, day + 1) }
 
-  waiting = calls.for_day(fleet, outlook, board, trackers, day) + requests(fleet, trackers, day)
+  waiting = diary.visits_on(fleet, day)
+    + calls.for_day(fleet, outlook, board, trackers, day)
+    + requests(fleet, trackers, day)
   for Call { train, inspection } in waiting {
     if board.tasks[train][day] is :spare
-        and trackers[train].allows(fleet, day, fleet.visit_task(inspection, 0)) {
+        and trackers[train].allows(fleet, day, fleet.visit_task(inspection, 0))
+        and diary.admit_visit(fleet, train, inspection, day) {
       _ = board.book_visit(fleet, train, inspection, day)
     }
   }
@@ -88,19 +101,19 @@ fn days_left(fleet: Fleet, trackers: [Tracker], day: Size) -> List<List<Int>> {
 fn book_checks(
   fleet: Fleet,
   outlook: Outlook,
+  edit diary: Diary,
   edit board: Board,
   edit trackers: [Tracker],
   day: Size,
 ) {
   claim if is_drafting(old board, fleet, day + 1) { is_drafting(board, fleet, day + 1) }
 
-  for Call { train, inspection } in checks_for(
-    board,
-    check_requests(fleet, outlook, board, trackers, day),
-    day,
-  ) {
+  requested = checks_for(board, check_requests(fleet, outlook, board, trackers, day), day)
+  waiting = diary.checks_on(day) + requested
+  for Call { train, inspection } in waiting {
     if board.free_nights[day] > 0
         and board.checks[train][day] is none
+        and diary.admit_check(train, inspection, day)
         and trackers[train].check(fleet, day, board.tasks[train][day], inspection) {
       board.set_check(train, day, inspection)
     }

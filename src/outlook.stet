@@ -36,6 +36,16 @@ pub fn Outlook.new(fleet: Fleet) -> Outlook {
   outlook
 }
 
+// What's left of it for the same fleet with no duties.
+pub fn Outlook.for_limits(self, idle: Fleet) -> Outlook {
+  Outlook {
+    workload: Workload(idle, []),
+    bookings: @bookings.map(own => own.filter(booking => booking.stake is :limits)),
+    most_km: List.filled(idle.trains.size, none),
+    duty_km: [],
+  }
+}
+
 pub fn Outlook.has_bookings(self) -> Bool { @bookings.any(bookings => not bookings.is_empty()) }
 
 // The train's first booking for this inspection that the board hasn't met.
@@ -69,7 +79,7 @@ fn Outlook.allow_for(edit self, fleet: Fleet, workload: Workload, stake: Stake) 
     if @needs_all(fleet, bookings, cycle) {
       @ration(fleet, workload, forecast, starts)
     } else {
-      bookings.retain(booking => booking.is_hidden(fleet))
+      bookings.retain(booking => booking.is_hidden(fleet) or booking.guards_dates(fleet))
     }
 
     for booking in bookings { @bookings[booking.visit.train].push(booking) }

@@ -1,5 +1,5 @@
-// Rearranges a train's work around a pin that it misses. That can take several changes at once, of
-// which none helps alone, so the search's other trades seldom find it. This only proposes.
+// Rearranges a train's work around a pin or a date that it misses. That can take several changes at
+// once, of which none helps alone, so the search's other trades seldom find it. This only proposes.
 import random { Rng }
 import ./board { Board }
 import ./fleet { Fleet, InspectionId, Pin, Task, check_in }
@@ -11,13 +11,15 @@ import ./search { score_with }
 import ./tracker { Tracker }
 import ./trade { Side, Trade }
 
-// All that a proposal is made from. `pins` has a list for each train.
+// All that a proposal is made from. `pins` has a list for each train. A train that's only
+// overdue is left alone unless the search `keeps_dates`.
 pub data Keeper {
   fleet: read Fleet,
   outlook: read Outlook,
   scheduler: read Scheduler?,
   board: read Board,
   pins: [List<Pin>],
+  keeps_dates: Bool,
 }
 
 // A visit that has been cleared away, and one of the days that it had.
@@ -32,9 +34,9 @@ pub fn Keeper.propose(self, scores: [Score], edit rng: Rng, edit trade: Trade) -
   }
 
   train = rng.below(scores.size)
-  if scores[train].missed_pins == -@pins[train].sum(pin => score.weight_of(@fleet, pin.day)) {
-    return false
-  }
+  all_pins = score.weight_of_pins(@fleet, @pins[train])
+  is_overdue = @keeps_dates and scores[train].overdue_days > 0
+  if scores[train].missed_pins == -all_pins and not is_overdue { return false }
 
   day = rng.below(@fleet.days.size)
   other = @bay_holder(day, edit rng) else train

@@ -47,6 +47,35 @@ pub fn propose(
   true
 }
 
+// Moves a visit, and gives its train open duties on the days that it no longer takes. That costs
+// no cover even if there's no stand-in, and makes room for the next in a queue.
+pub fn slide_visit(
+  fleet: Fleet,
+  scheduler: Scheduler?,
+  board: Board,
+  edit rng: Rng,
+  edit trade: Trade,
+) -> Bool {
+  claim if result and fleet.is_sound() and board.is_sound(fleet) { trade.is_sound(fleet, board) }
+
+  (train, from) = (rng.below(fleet.trains.size), rng.below(fleet.days.size))
+  (old_start, inspection) = next_visit(fleet, board, train, from) else return false
+  trade.begin(board, train, train)
+  start = day_near(fleet, edit rng, old_start)
+  if not (trade.clear(fleet, old_start) and trade.put_visit(fleet, inspection, start)) {
+    return false
+  }
+
+  for day in old_start..fleet.end_of_visit(inspection, old_start) {
+    duty =
+      rng.choice(board.open_duties[day].filter(id => fleet.duties[id].suits[train])) else continue
+    if trade.own.tasks[day] is :spare { _ = trade.put_duty(fleet, duty, day) }
+  }
+
+  if scheduler is some(nights) { trade.redo_checks(fleet, nights, board, shunned: none) }
+  true
+}
+
 // A train that has a check gives up its bay, or moves or drops the check. Another may get one.
 fn change_checks(
   fleet: Fleet,

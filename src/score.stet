@@ -1,6 +1,6 @@
 // How good one train's tasks and checks are. A plan's score is the sum over its trains, and lower
 // is better.
-import ./fleet { Fleet, Inspection, InspectionId, Task, check_in }
+import ./fleet { Fleet, Inspection, InspectionId, Pin, Task, check_in }
 import ./network { workshop }
 import ./tracker { Due, Tracker, can_begin }
 
@@ -93,6 +93,10 @@ pub fn score_of(fleet: Fleet, train: Size, tasks: [Task], checks: [InspectionId?
 
 pub fn weight_of(fleet: Fleet, day: Size) -> Int {
   if day < fleet.month_days { month_weight } else { 1 }
+}
+
+pub fn weight_of_pins(fleet: Fleet, pins: [Pin]) -> Int {
+  pins.sum(pin => weight_of(fleet, pin.day))
 }
 
 // Whether the day's task keeps an overdue train from counting as stood down.

@@ -2,7 +2,9 @@
 // and keeps fewer and fewer of those that don't. The same input always gives the same plan.
 import random { Rng }
 import ./board { Board }
-import ./fleet { Fleet, InspectionId, Pin, Task, check_in }
+import ./diary { Diary }
+import ./draft { first_draft }
+import ./fleet { Day, Fleet, InspectionId, Pin, Task, check_in }
 import ./nights { Scheduler }
 import ./outlook { Outlook }
 import ./pins { Keeper }
@@ -30,23 +32,64 @@ const last_temperature = 0.02
 const duties_per_overdue_day = 3.0
 const duties_per_missed_pin = 3.0
 
-// Pins are tried for at any effort: so many times a train at first, and then along with this share
+// The keeper is tried at any effort: so many times a train at first, and then along with this share
 // of the other tries.
-const first_tries_for_pins = 200
-const share_for_pins = 0.1
+const first_keeper_tries = 200
+const keeper_share = 0.1
+
+// An idle fleet's visits are all as late as can be, so a whole queue may have to slide forward.
+const slide_share = 0.1
+
+// A fleet with no duties is much easier to plan, so it gets one try for this many.
+const tries_per_idle_try = 10
 
 // `scores` has each train's score on `board`, and `total` is their sum.
 type State { board: Board, scores: List<Score>, total: Score }
 
-type Search { strategy: Strategy, rng: Rng, current: State, best: State }
+// One that `keeps_dates` never adds an overdue day, even on the way to something better.
+type Search { strategy: Strategy, rng: Rng, current: State, best: State, keeps_dates: Bool = false }
 
 // Returns the best board that any strategy met, which is never worse than the draft.
-pub fn improve(fleet: Fleet, outlook: Outlook, draft: Board, tries_per_train: Size) -> Board {
-  claim if fleet.is_sound() and draft.is_sound(fleet) { result.is_sound(fleet) }
+pub fn improve(fleet: Fleet, outlook: Outlook, drafted: Board, tries_per_train: Size) -> Board {
+  claim if fleet.is_sound() and drafted.is_sound(fleet) { result.is_sound(fleet) }
 
-  start = State(fleet, outlook, draft)
+  best = best_from(fleet, outlook, State(fleet, outlook, drafted), tries_per_train)
+  if best.total.overdue_days == 0 { return best.board }
+
+  // Trades between two trains can't reorder a whole queue, so a fresh start may meet more dates,
+  // or as many with more pins.
+  dates = idle_plan(fleet, outlook, tries_per_train / tries_per_idle_try)
+  safer = State(fleet, outlook, first_draft(fleet, outlook, Diary.of(dates)))
+  all_pins = fleet.pins_by_train().sum(own => score.weight_of_pins(fleet, own))
+  if (safer.total.overdue_days, -all_pins) >= (best.total.overdue_days, best.total.missed_pins) {
+    return best.board
+  }
+
+  again = best_from(fleet, outlook, safer, tries_per_train, keeps_dates: true)
+  if again.total < best.total { again.board } else { best.board }
+}
+
+// The visits and checks that the fleet would need if it ran no duties. A train that's short of km
+// can always wait, so these are all that it takes to avoid a stand-down.
+fn idle_plan(fleet: Fleet, outlook: Outlook, tries_per_train: Size) -> Board {
+  idle = Fleet { ..fleet, duties: [], days: fleet.days.map(day => Day { ..day, duties: [] }) }
+  limits = outlook.for_limits(idle)
+  start = State(idle, limits, first_draft(idle, limits))
+  if start.total.overdue_days == 0 { return start.board }
+  best_from(idle, limits, start, tries_per_train, keeps_dates: true).board
+}
+
+fn best_from(
+  fleet: Fleet,
+  outlook: Outlook,
+  start: State,
+  tries_per_train: Size,
+  keeps_dates: Bool = false,
+) -> State {
+  claim if fleet.is_sound() and start.board.is_sound(fleet) { result.board.is_sound(fleet) }
+
   var searches = Strategy.all.map(strategy => {
-    Search { strategy, rng: random.new(Int(strategy)), current: start, best: start }
+    Search { strategy, rng: random.new(Int(strategy)), current: start, best: start, keeps_dates }
   })
 
   searches.parallel_each((_, edit search) => {
@@ -54,7 +97,7 @@ pub fn improve(fleet: Fleet, outlook: Outlook, draft: Board, tries_per_train: Si
   })
 
   winner = searches.min_by(search => search.best.total) else panic("there's a strategy")
-  winner.best.board
+  winner.best
 }
 
 spec fn Search.is_sound(self, fleet: Fleet) -> Bool {
@@ -79,25 +122,29 @@ fn Search.run(edit self, fleet: Fleet, outlook: Outlook, tries: Size) {
     is_strict: true,
   }
 
-  @keep_pins(fleet, outlook)
+  @begin_keeping(fleet, outlook)
   @anneal(fleet, outlook, explore, tries - tries / 4)
   @current = @best
   @anneal(fleet, outlook, polish, tries / 4)
   while @best.drop_needless(fleet, outlook) {}
 }
 
-fn Search.keep_pins(edit self, fleet: Fleet, outlook: Outlook) {
+fn Search.begin_keeping(edit self, fleet: Fleet, outlook: Outlook) {
   claim if (old self).is_sound(fleet) { @is_sound(fleet) }
 
   pins = fleet.pins_by_train()
-  if pins.all(own => own.is_empty()) { return }
+  if not @needs_keeper(pins) { return }
   scheduler = Scheduler.of(fleet, outlook)
-  for _ in 0..first_tries_for_pins * fleet.trains.size {
-    @try_for_pin(fleet, outlook, scheduler, pins)
+  for _ in 0..first_keeper_tries * fleet.trains.size {
+    @try_keeper(fleet, outlook, scheduler, pins)
   }
 }
 
-fn Search.try_for_pin(
+fn Search.needs_keeper(self, pins: [List<Pin>]) -> Bool {
+  pins.any(own => not own.is_empty()) or (@keeps_dates and @current.total.overdue_days > 0)
+}
+
+fn Search.try_keeper(
   edit self,
   fleet: Fleet,
   outlook: Outlook,
@@ -107,7 +154,15 @@ fn Search.try_for_pin(
   claim if (old self).is_sound(fleet) { @is_sound(fleet) }
 
   var trade = Trade()
-  keeper = Keeper { fleet, outlook, scheduler, board: @current.board, pins }
+  keeper = Keeper {
+    fleet,
+    outlook,
+    scheduler,
+    board: @current.board,
+    pins,
+    keeps_dates: @keeps_dates,
+  }
+
   if not keeper.propose(@current.scores, edit @rng, edit trade) { return }
   _ = @current.try_trade(fleet, outlook, trade, change => change <= Score {})
   if @current.total < @best.total { @best = @current }
@@ -121,14 +176,21 @@ fn Search.anneal(edit self, fleet: Fleet, outlook: Outlook, phase: Phase, tries:
 
   scheduler = Scheduler.of(fleet, outlook)
   pins = fleet.pins_by_train()
-  has_pins = pins.any(own => not own.is_empty())
+  needs_keeper = @needs_keeper(pins)
   var trade = Trade(), temperature = phase.hottest
   cooling = (phase.coldest / phase.hottest).pow(1.0 / F64(tries))
   for _ in 0..tries {
     temperature *= cooling
-    if has_pins and @rng.chance(share_for_pins) { @try_for_pin(fleet, outlook, scheduler, pins) }
-    if not proposals.propose(fleet, scheduler, @current.board, edit @rng, edit trade) { continue }
+    if needs_keeper and @rng.chance(keeper_share) { @try_keeper(fleet, outlook, scheduler, pins) }
+    is_proposed = if @keeps_dates and @rng.chance(slide_share) {
+      proposals.slide_visit(fleet, scheduler, @current.board, edit @rng, edit trade)
+    } else {
+      proposals.propose(fleet, scheduler, @current.board, edit @rng, edit trade)
+    }
+
+    if not is_proposed { continue }
     _ = @current.try_trade(fleet, outlook, trade, change => {
+      if @keeps_dates and change.overdue_days > 0 { return false }
       cost = phase.cost_of(change, longest_duty)
       cost <= 0.0 or @rng.chance((-cost / temperature).exp())
     })
