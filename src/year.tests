@@ -379,6 +379,31 @@ test "a queue of long visits leaves bays for the checks" {
   expect outcomes(world, 4, 2000).all(outcome => not outcome.has_shortfall())
 }
 
+test "a long visit is made while there's a second bay for the checks" {
+  heavy = Check { km: none, days: 365, length: 10 }
+  units = [48, 274, 304].map(due => unit_for(heavy, due: due))
+  fleet = depot([heavy], units, loops(2), [(0, 2), (28, 1), (89, 2)])
+  world = with_overnight_check(fleet, Check { km: none, days: 3, length: 0 }, is_included: true)
+  year = outcomes(world, 4, 2000)
+  expect year.all(outcome => not outcome.has_shortfall())
+  expect year.map(outcome => outcome.visits.map(visit => visit.train)) == [[0], [], [], []]
+}
+
+test "a long visit costs its own train's duty, where it would later cost another its checks" {
+  heavy = Check { km: none, days: 730, length: 10 }
+  units: List<Unit> = [unit_for(heavy, due: 48), Unit { ..unit_for(heavy, due: 719), class: "b" }]
+  jobs = [Job { from: "W", to: "W", km: 100, class: "a", weekday: "Sat" }] + loops(1, class: "b")
+  fleet = depot([heavy], units, jobs, [(0, 1), (9, 2), (19, 1), (59, 2)])
+  world = with_overnight_check(fleet, Check { km: 1000, days: none, length: 0 }, is_included: true)
+  february = outcomes(world, 1, 20_000)[0]
+  expect february.visits.map(visit => (visit.train, visit.day)) == [(0, 9)]
+  expect february.uncovered.map(gap => (gap.day, gap.duty)) == [(12, 0)]
+  expect february.checks.size == 28 and february.stand_downs.is_empty()
+
+  roomy = outcomes(World { ..world, bays: [(0, 2)] }, 1, 20_000)[0]
+  expect roomy.visits.is_empty() and roomy.checks.size == 28 and not roomy.has_shortfall()
+}
+
 // Each train has a medium inspection, and a heavy one that includes it, due on these days.
 fn medium_and_heavy(dues: [(Int, Int)], jobs: [Job], bays: [(Int, Int)]) -> World {
   checks: List<Check> = [
