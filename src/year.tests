@@ -404,6 +404,33 @@ test "a long visit costs its own train's duty, where it would later cost another
   expect roomy.visits.is_empty() and roomy.checks.size == 28 and not roomy.has_shortfall()
 }
 
+// The workshop has one bay more than its frequent inspections need, and then loses it for months.
+// A train or two fall due for a long visit in that time, but there's room for them before it.
+fn shrinking_world(edit rng: Rng) -> (World, Size) {
+  (is_overnight, count) = (rng.chance(0.7), rng.between(3, 8))
+  period = if is_overnight { rng.between(2, 5) } else { rng.between(8, 16) }
+  heavy = Check { km: none, days: 730, length: period + rng.between(3, 6) }
+  long = rng.between(1, 2)
+  loss = long * (heavy.length + period) + rng.between(10, 60)
+  units = List.filled_by(count, train => {
+    unit_for(heavy, due: if train < long { loss + rng.between(5, 30) } else { 700 })
+  })
+
+  bays = count.ceil_div(period)
+  world = depot([heavy], units, loops(1), [(0, bays + 1), (loss, bays), (loss + 90, bays + 1)])
+  months = (loss + 30 + heavy.length) / 30 + 1
+  if not is_overnight { return (with_light_check(world, period), months) }
+  check = Check { km: none, days: period, length: 0 }
+  (with_overnight_check(world, check, is_included: true), months)
+}
+
+test "no train is stood down for a long visit that could have had a spare bay" {
+  set_time_limit(120s)
+  var rng = random.new(each(0..16))
+  (world, months) = shrinking_world(edit rng)
+  expect outcomes(world, months).flat_map(outcome => outcome.stand_downs) == []
+}
+
 // Each train has a medium inspection, and a heavy one that includes it, due on these days.
 fn medium_and_heavy(dues: [(Int, Int)], jobs: [Job], bays: [(Int, Int)]) -> World {
   checks: List<Check> = [
