@@ -59,6 +59,7 @@
   bays that workshop.csv gives. Those days aren't printed and don't affect the exit code, but they can
   cause a visit, an empty run or an uncovered duty in the month.
 - A visit is brought forward only for a queue or a loss of bays, and only as far as the estimate needs.
+  That includes a loss that leaves it a bay, if it would then shut out other trains' checks.
   A train that's short of km may instead be rested, or wait for a bay while others cover its duties.
 - If an included inspection falls due during the queue for a heavier one, the train takes an earlier
   place in that queue, and makes one visit for both.

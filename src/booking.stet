@@ -11,7 +11,11 @@ pub data Booking { visit: Visit, day: Size, fallback: Size, deadline: Size?, sta
 
 pub fn all_in(fleet: Fleet, forecast: Forecast, starts: [Size], stake: Stake) -> List<Booking> {
   end = fleet.days.size
-  fallbacks = forecast.when_due()
+  var fallbacks = forecast.when_due()
+  for at, visit in forecast.visits {
+    if visit.slot is not none { fallbacks[at] = max(visit.due, starts[at]) }
+  }
+
   leeway = forecast.leeway(starts, end)
   needs_steering = forecast.needs_steering(starts)
 

@@ -5,8 +5,16 @@ import ./fleet { Fleet }
 import ./workload { Workload }
 
 // From the day `from`, a train has visits with no dates, of `length` days or nights in every
-// `period`. They're given this `share` of its days, which has a margin.
-pub data Chore { train: Size, from: Size, length: F64, period: F64, share: F64 }
+// `period`. They're given this `share` of its days, which has a margin. If they're for km, a
+// stand-in needs as many, and so the chore `is_taken_over`.
+pub data Chore {
+  train: Size,
+  from: Size,
+  length: F64,
+  period: F64,
+  share: F64,
+  is_taken_over: Bool,
+}
 
 // Other chores only stand for the repeats of a visit that has a date.
 pub fn Chore.is_frequent(self) -> Bool { @from == 0 }
@@ -48,8 +56,7 @@ pub fn Capacity.new(
   chores: [Chore],
   night_chores: [Chore],
 ) -> Capacity {
-  // Bays beyond one for each train are of no use.
-  bays = fleet.year_bays.map(count => min(Int(count), fleet.trains.size))
+  bays = useful_bays(fleet)
   var capacity = Capacity {
     bays: Room(fleet.trains.map(_ => true), bays, chores),
     nights: if fleet.has_checks() {
@@ -71,6 +78,11 @@ pub fn Capacity.new(
   }
 
   capacity
+}
+
+// Bays beyond one for each train are of no use.
+pub fn useful_bays(fleet: Fleet) -> List<Int> {
+  fleet.year_bays.map(count => min(Int(count), fleet.trains.size))
 }
 
 pub fn Capacity.has_bay(self, start: Size, length: Size, toward: Toward) -> Bool {

@@ -20,7 +20,8 @@ const days_of_hurry = 28
 // that it can run until then and its last day in date. The visit can't start before `earliest`,
 // which follows the train's previous one for that inspection unless this `is_first`. The train
 // works for `cycle` days between such visits. It stays in its bay for any `followers`, whose days
-// are part of `length`. A check starts on the morning after its night.
+// are part of `length`. A check starts on the morning after its night. One that has a `slot` starts
+// on that day, and takes no place in a queue.
 pub data Visit {
   train: Size,
   inspection: InspectionId,
@@ -32,6 +33,7 @@ pub data Visit {
   can_be_spared: Bool,
   is_first: Bool = true,
   followers: List<Visit> = [],
+  slot: Size? = none,
 }
 
 pub fn Visit.new(
@@ -56,6 +58,14 @@ pub fn Visit.new(
 }
 
 pub fn Visit.is_due_by_km(self) -> Bool { @due <= @limits.day }
+
+// The day on which it would be due if its train ran no km.
+pub fn Visit.due_by_date(self, fleet: Fleet) -> Size {
+  max(@due, min(@limits.day, fleet.year_days() - 1) + 1)
+}
+
+// How long its train would be out of date, if it started on this day.
+pub fn Visit.days_overdue(self, start: Size) -> Int { max(start - 1, @limits.day) - @limits.day }
 
 fn Visit.is_for(self, is_wanted: fn(InspectionId) -> Bool) -> Bool {
   is_wanted(@inspection) or @followers.any(follower => is_wanted(follower.inspection))
@@ -107,6 +117,26 @@ pub fn Forecast.new(
     visits = visits_for(fleet, workload, inspections, settled, alone.queues())
   }
 
+  Forecast.with_best_margin(fleet, workload, visits, settled)
+}
+
+// The same forecast, once some of its visits have been given slots.
+pub fn Forecast.with_visits(self, fleet: Fleet, workload: Workload, visits: [Visit]) -> Forecast {
+  Forecast.with_best_margin(fleet, workload, visits, @settled)
+}
+
+pub fn Forecast.bare_capacity(self, fleet: Fleet, workload: Workload) -> Capacity {
+  Forecast.with_margin(fleet, workload, @visits, @settled, 0).capacity
+}
+
+pub fn Forecast.dated_visits(self) -> List<Visit> { @settled.map(((visit, _)) => visit) + @visits }
+
+fn Forecast.with_best_margin(
+  fleet: Fleet,
+  workload: Workload,
+  visits: [Visit],
+  settled: [(Visit, Size)],
+) -> Forecast {
   bare = Forecast.with_margin(fleet, workload, visits, settled, 0)
   least_lead = bare.lead() else return bare
   for steps in reverse 1..=widest_margin / margin_step {
@@ -157,10 +187,13 @@ pub fn Forecast.has_frequent_chores(self) -> Bool {
   (@chores + @night_chores).any(chore => chore.is_frequent())
 }
 
-// The days by which the visits are brought forward in all, or none if they don't all fit.
+// The days by which the queues bring visits forward in all, or none if they don't all fit.
 fn Forecast.lead(self) -> Int? {
   var days = 0
-  for at, visit in @visits { days += visit.due - (try @last_chances[at]) }
+  for at, visit in @visits {
+    if visit.slot is none { days += visit.due - (try @last_chances[at]) }
+  }
+
   days
 }
 
@@ -314,7 +347,7 @@ fn joined(own: [Visit]) -> List<Visit> {
 
 // The workshop time that's needed apart from `visits`: for the other inspections, and for any that
 // comes round again within the year. `time_for` says how much a visit of so many days takes.
-fn chores_of(
+pub fn chores_of(
   fleet: Fleet,
   workload: Workload,
   visits: [Visit],
@@ -338,7 +371,8 @@ fn chores_of(
       }
 
       share = (1.0 + F64(margin_percent) / 100.0) * length / period
-      chores.push(Chore { train, from, length, period, share })
+      is_taken_over = workload.wears_out(train, inspection) and workload.can_spare(train, 7)
+      chores.push(Chore { train, from, length, period, share, is_taken_over })
     }
   }
 
@@ -352,10 +386,11 @@ pub fn latest_starts(
   year_days: Size,
   needs_stand_in: Bool,
 ) -> List<Size?> {
+  book_slots(visits, edit capacity, year_days)
   var starts = List<Size?>()
   for visit in reverse visits {
     Visit { train, length, earliest, due, .. } = visit
-    var found: Size? = if due == year_days { due } else { none }
+    var found: Size? = visit.slot else if due == year_days { due } else { none }
     for start in reverse earliest..=due {
       if found is not none { break }
       if visit.fits(capacity, start, :start, needs_stand_in) {
@@ -368,6 +403,12 @@ pub fn latest_starts(
   }
 
   starts.reversed()
+}
+
+fn book_slots(visits: [Visit], edit capacity: Capacity, year_days: Size) {
+  for Visit { train, length, slot, .. } in visits {
+    if slot is some(start) and start < year_days { capacity.book(train, start, length, :start) }
+  }
 }
 
 // Each visit with its first day, after those that were settled.
@@ -405,7 +446,7 @@ pub fn Forecast.held_until(self, hold: Size, hurry_from: Size) -> List<Size> {
   )
 }
 
-// No visit is brought forward at all.
+// No visit is brought forward, except to a slot.
 pub fn Forecast.when_due(self) -> List<Size> { @held_until(@year_days, hurry_from: @year_days) }
 
 fn Forecast.release(self, at: Size, hold: Size) -> Size {
@@ -419,9 +460,11 @@ fn Forecast.last_bay(self, at: Size, hold: Size) -> Size {
 // Gives each visit in turn the first day that has room, from its `release`. From the day when it
 // `must_go`, it does without a stand-in.
 fn Forecast.queue(self, release: fn(Size) -> Size, must_go: fn(Size) -> Int) -> List<Size> {
-  var capacity = copy @capacity, starts = List.filled(@visits.size, @year_days)
+  var capacity = copy @capacity, starts = @visits.map(visit => visit.slot else @year_days)
+  book_slots(@visits, edit capacity, @year_days)
   for at in List.filled_by(@visits.size, at => at).sorted_by(at => @last_chances[at] else -1) {
     visit = @visits[at]
+    if visit.slot is not none { continue }
     for start in release(at)..@year_days {
       if visit.fits(capacity, start, :end, needs_stand_in: start < must_go(at)) {
         capacity.book(visit.train, start, visit.length, :end)
@@ -463,9 +506,9 @@ fn Visit.is_on_pin(self, start: Size, pins: [List<Pin>]) -> Bool {
   pins[@train].any(pin => start <= pin.day < start + @length)
 }
 
-// It mustn't become late, or later than it was.
+// It mustn't leave a slot, become late, or be later than it was.
 fn Visit.can_move(self, from: Size, to: Size, pins: [List<Pin>]) -> Bool {
-  @earliest <= to <= max(@due, from) and not @is_on_pin(to, pins)
+  @slot is none and @earliest <= to <= max(@due, from) and not @is_on_pin(to, pins)
 }
 
 // Whether some train has to last longer than its share of the duties would allow.

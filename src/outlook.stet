@@ -7,6 +7,7 @@ import ./fleet { Fleet, InspectionId, Task, lookahead_days }
 import ./forecast { Forecast, Visit }
 import ./rehearsal { Rehearsal }
 import ./score { Score }
+import ./timetable { Timetable }
 import ./workload { Workload }
 
 // An inspection is rare if trains work for more days than this between visits.
@@ -73,8 +74,8 @@ fn Outlook.allow_for(edit self, fleet: Fleet, workload: Workload, stake: Stake) 
   for group in ids.chunks_by(id => if cycles[id] > rare_cycle { -1 } else { id }) {
     cycle = cycles[group[0]]
     if cycle <= F64(lookahead_days) { break }  // The plan's own days show it in full.
-    forecast = Forecast(fleet, workload, group, settled)
-    starts = forecast.around_pins(fleet, rehearsal.latest_timetable(fleet, workload, forecast))
+    Timetable { forecast, starts } =
+      Timetable(fleet, workload, Forecast(fleet, workload, group, settled))
     var bookings = booking.all_in(fleet, forecast, starts, stake)
     if @needs_all(fleet, bookings, cycle) {
       @ration(fleet, workload, forecast, starts)

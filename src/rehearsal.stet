@@ -68,7 +68,7 @@ pub fn latest_timetable(fleet: Fleet, workload: Workload, forecast: Forecast) ->
   starts
 }
 
-fn Rehearsal.meets(self, standard: Rehearsal) -> Bool {
+pub fn Rehearsal.meets(self, standard: Rehearsal) -> Bool {
   @overdue_days <= standard.overdue_days and @uncovered <= standard.uncovered
 }
 

@@ -151,6 +151,11 @@ pub fn Workload.cycle(self, train: Size, inspection: Inspection) -> F64 {
   min(by_km, inspection.limit_days.map(days => F64(days)) else F64.infinity())
 }
 
+// Whether the train's km bring the inspection round sooner than its date does.
+pub fn Workload.wears_out(self, train: Size, inspection: Inspection) -> Bool {
+  inspection.limit_days is not some(days) or @cycle(train, inspection) < F64(days)
+}
+
 // The share of an inspection's cycles that end in a visit of its own, and not one that includes it.
 pub fn Workload.own_share(self, fleet: Fleet, train: Size, id: InspectionId) -> F64 {
   var share = 1.0

@@ -1,0 +1,69 @@
+// What a visit would cost in the year ahead, on each day that it might start, even with a bay.
+import ./capacity { night_count }
+import ./crowd { Crowd }
+import ./fleet { Fleet }
+import ./forecast { Visit, chores_of }
+import ./score { Score }
+import ./workload { Workload }
+
+// The chores in the bays by day, and by night.
+data Crowds { days: Crowd, nights: Crowd }
+
+// A chore that's shut out stands its train down if it's `for_dates`, and otherwise loses a duty.
+pub type Harms { for_dates: Crowds, for_duties: Crowds, year_days: Size }
+
+// The `dated` visits aren't chores.
+pub fn Harms.new(fleet: Fleet, workload: Workload, dated: [Visit]) -> Harms {
+  Harms {
+    for_dates: Crowds(fleet, Workload(fleet, []), dated),
+    for_duties: Crowds(fleet, workload, dated),
+    year_days: fleet.year_days(),
+  }
+}
+
+pub fn Harms.of(self, visit: Visit, start: Size) -> Score {
+  if start == @year_days { return Score {} }
+  Score {
+    overdue_days: @for_dates.shut_out(visit, start),
+    uncovered: @for_duties.shut_out(visit, start),
+  }
+}
+
+// The harm for each start in the year, and for none, along with the least for the visit's next
+// repeat. So there's no gain in leaving the day `queued` early, only to meet the same harm next
+// time.
+pub fn Harms.with_repeat(self, visit: Visit, queued: Size) -> List<Score> {
+  alone = List.filled_by(@year_days + 1, start => @of(visit, start))
+  var least_by = copy alone
+  for day in queued + 1..=@year_days { least_by[day] = min(least_by[day - 1], alone[day]) }
+  List.filled_by(alone.size, start => {
+    next_due = (F64(start + visit.length) + visit.cycle).to_int_clamped(queued, @year_days)
+    if next_due == @year_days { alone[start] } else { alone[start].plus(least_by[next_due]) }
+  })
+}
+
+// The days or nights of a visit that leave chores to be done sooner or later. A plan can't be
+// relied on to make the most of that.
+pub fn Harms.tight_days(self, visit: Visit, start: Size) -> Int {
+  max(
+    @for_duties.days.tight_days(visit.train, start, visit.length),
+    @for_duties.nights.tight_days(visit.train, start, night_count(visit.length)),
+  )
+}
+
+fn Crowds.new(fleet: Fleet, workload: Workload, dated: [Visit]) -> Crowds {
+  bays = capacity.useful_bays(fleet)
+  Crowds {
+    days: Crowd(fleet.trains.size, bays, chores_of(fleet, workload, dated, 0, days => days)),
+    nights: Crowd(fleet.trains.size, bays, chores_of(fleet, workload, dated, 0, night_count)),
+  }
+}
+
+// A visit of a day or less is no more in the way than a chore is.
+fn Crowds.shut_out(self, visit: Visit, start: Size) -> Int {
+  if visit.length <= 1 { return 0 }
+  max(
+    @days.shut_out(visit.train, start, visit.length),
+    @nights.shut_out(visit.train, start, night_count(visit.length)),
+  )
+}
