@@ -500,3 +500,30 @@ test "a queue that comes round every few months leaves bays for the checks too" 
   year = outcomes(depot(checks, units, loops(8, 1200), [(0, 3)]), 3, 5000)
   expect year.all(outcome => not outcome.has_shortfall())
 }
+
+// Each train has run half of its overhaul's limit. Its light inspections, one every `period`
+// duties, are spread evenly, and there's one spare train for each round of them.
+fn fleet_without_slack(period: Size, spare: Size, overhaul: Check) -> World {
+  light = Check { km: 1200 * period, days: none, length: 1 }
+  units = List.filled_by(period * spare, train => Unit {
+    class: "a",
+    at: "W",
+    km: [(overhaul.km else 0) / 2, 1200 * (train % period)],
+    done: [-1 - (overhaul.days else 0) / 2, -1],
+  })
+
+  depot([overhaul, light], units, loops(units.size - spare, 1200), [(0, 5)])
+}
+
+fn overhauls(year: [Outcome]) -> List<outcome.Visit> {
+  year.flat_map(outcome => outcome.visits.filter(visit => visit.inspection == 0))
+}
+
+test "overhauls that lose duties whenever they're made wait until they're nearly due" {
+  set_time_limit(120s)
+  overhaul = Check { km: 600_000, days: none, length: 10 }
+  year = outcomes(fleet_without_slack(10, 1, overhaul), 13, 2000)
+  expect overhauls(year).sum(visit => 600_000 - visit.counter.km) < 800_000
+  expect year.sum(outcome => outcome.uncovered.size) <= 100
+  expect year.all(outcome => outcome.stand_downs.is_empty())
+}
