@@ -527,3 +527,21 @@ test "overhauls that lose duties whenever they're made wait until they're nearly
   expect year.sum(outcome => outcome.uncovered.size) <= 100
   expect year.all(outcome => outcome.stand_downs.is_empty())
 }
+
+test "no visit is made a quarter early, if it has no stand-in whenever it's made" {
+  set_time_limit(120s)
+  (period, spare) = each((10, 1), (8, 1), (6, 2))
+  (km, days) = each((400_000, none), (none, 360))
+  overhaul = Check { km, days, length: each(period, 2 * period) }
+
+  // After three months, each train has a quarter of its limit left.
+  expect overhauls(outcomes(fleet_without_slack(period, spare, overhaul), 3)).is_empty()
+}
+
+test "nor is one that shuts out the checks whenever it's made" {
+  heavy = Check { km: none, days: 730, length: each(10, 20) }
+  count = each(2, 3, 4)
+  queue = depot([heavy], List.filled(count, unit_for(heavy, due: 150)), loops(1), [(0, 1)])
+  world = with_overnight_check(queue, Check { km: none, days: count, length: 0 }, is_included: true)
+  expect overhauls(outcomes(world, 2)).is_empty()
+}
