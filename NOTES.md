@@ -65,7 +65,9 @@
   place in that queue, and makes one visit for both.
 - A train whose place in a queue falls on one of its pins changes places with another, if neither is
   then late. A stand-down that's foreseen in the year ahead outranks a pin, like one in the month.
-- If the year's visits can't all fit, the queue begins at once, with those that are due first.
+- If the year's visits can't all fit, the queue begins at once, with those that are due first. But a
+  visit that loses duties whenever it's made goes early only for those that it saves. Saving a tenth of
+  its loss is worth a tenth of its limit, since the next visit comes that much sooner.
 - A duty that no train can run is reported as uncovered, and sends no train to the workshop. Its
   length has no effect on which plan is chosen. That's judged by class, by the km out, on the duty and
   back, and by whether a train can get an inspection at all, and not by how busy the trains or bays are.

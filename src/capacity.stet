@@ -5,13 +5,14 @@ import ./fleet { Fleet }
 import ./workload { Workload }
 
 // From the day `from`, a train has visits with no dates, of `length` days or nights in every
-// `period`. They're given this `share` of its days, which has a margin. If they're for km, a
-// stand-in needs as many, and so the chore `is_taken_over`.
+// `period`, and works for `cycle` days between them. They're given this `share` of its days, which
+// has a margin. If they're for km, a stand-in needs as many, and so the chore `is_taken_over`.
 pub data Chore {
   train: Size,
   from: Size,
   length: F64,
   period: F64,
+  cycle: F64,
   share: F64,
   is_taken_over: Bool,
 }
@@ -170,12 +171,15 @@ fn Room.left_on(self, day: Size, start: Size, end: Size) -> Int {
   max(@free[day] - if start <= day < end { 1 } else { 0 }, 0)
 }
 
-// The chores that a visit displaces take the time that's free just beyond it.
+// The chores that a visit displaces take the time that's free just beyond it. Those that it keeps
+// waiting for longer than their period are lost, and take none.
 fn Room.book(edit self, start: Size, length: Size, toward: Toward) {
+  if length == 0 { return }
+  each_day = 1.0 - @shut_out(start, length) / F64(length)
   var owed = 0.0, day = edge(start, length, toward)
   while start <= day < start + length or (owed > no_time and 0 <= day < @time.size) {
     if start <= day < start + length {
-      if @free[day] > 0 { owed += 1.0 }
+      if @free[day] > 0 { owed += each_day }
       @free[day] -= 1
     }
 
@@ -184,6 +188,14 @@ fn Room.book(edit self, start: Size, length: Size, toward: Toward) {
     owed -= taken
     day += toward.step
   }
+}
+
+// How many of the frequent chores a visit would shut out, even with no other near it.
+fn Room.shut_out(self, start: Size, length: Size) -> F64 {
+  if @period == 0 { return 0.0 }
+  span = max(@period, length)
+  left = @places[start] * span - length
+  (@round * F64(span) / F64(@period) - F64(left)).clamp(0.0, F64(length))
 }
 
 // The day of a visit that's met first, going in this direction.

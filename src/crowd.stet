@@ -15,10 +15,10 @@ pub fn Crowd.new(trains: Size, places: [Int], chores: [Chore]) -> Crowd {
   for day, count in places { places_before.push(places_before[day] + count) }
 
   var demands = List<Demand>(), total = 0.0, own = List.filled(trains, 0.0)
-  frequent = chores.filter(chore => chore.is_frequent()).sorted_by(chore => chore.period)
+  frequent = chores.filter(chore => chore.is_frequent()).sorted_by(period_of)
   for alike in frequent.chunks_by(chore => whole_days(chore, places.size)) {
     for chore in alike {
-      total += chore.length / chore.period
+      total += chore.length / period_of(chore)
       if not chore.is_taken_over { own[chore.train] += chore.length / chore.period }
     }
 
@@ -30,7 +30,12 @@ pub fn Crowd.new(trains: Size, places: [Int], chores: [Chore]) -> Crowd {
   Crowd { places_before, demands: demands.filter(demand => demand.total > F64(fewest - 1)) }
 }
 
-fn whole_days(chore: Chore, most: Size) -> Size { chore.period.ceil().to_int_clamped(1, most) }
+// The duties wear trains out just as fast while one of them is in for its chore.
+fn period_of(chore: Chore) -> F64 {
+  if chore.is_taken_over { chore.cycle } else { chore.period }
+}
+
+fn whole_days(chore: Chore, most: Size) -> Size { period_of(chore).ceil().to_int_clamped(1, most) }
 
 // The places that other trains' chores lack because this train takes one for `length` days. They
 // can be done a little sooner or later, so this looks at a whole period at each end of the visit,

@@ -1,6 +1,7 @@
 // Estimates when each train falls due in the year ahead, and draws up timetables for those visits.
 // A timetable has a first day for each visit, which is `year_days` if it has none within the year.
 import ./capacity { Capacity, Chore, Toward, night_count }
+import ./crowd { Crowd }
 import ./fleet { Counter, Fleet, InspectionId, Pin }
 import ./network { workshop }
 import ./tracker { Due, Tracker }
@@ -21,7 +22,8 @@ const days_of_hurry = 28
 // which follows the train's previous one for that inspection unless this `is_first`. The train
 // works for `cycle` days between such visits. It stays in its bay for any `followers`, whose days
 // are part of `length`. A check starts on the morning after its night. One that has a `slot` starts
-// on that day, and takes no place in a queue.
+// on that day, and takes no place in a queue. A stand-in isn't worth going in for before the day
+// `worth_from`.
 pub data Visit {
   train: Size,
   inspection: InspectionId,
@@ -34,6 +36,7 @@ pub data Visit {
   is_first: Bool = true,
   followers: List<Visit> = [],
   slot: Size? = none,
+  worth_from: Size = 0,
 }
 
 pub fn Visit.new(
@@ -228,7 +231,35 @@ fn visits_for(
     visits.append(joined(wanted))
   }
 
+  weigh_stand_ins(fleet, workload, settled, edit visits)
   visits.sorted_by(visit => (visit.due + visit.length, visit.earliest, visit.limits.km))
+}
+
+// Where the chores need the spare trains, a long visit loses duties even with one to itself. Going
+// in early for that saves the rest, but throws away part of a cycle, and so brings the next visit's
+// loss nearer. It's only worth as much of a cycle as it saves of that loss.
+fn weigh_stand_ins(
+  fleet: Fleet,
+  workload: Workload,
+  settled: [(Visit, Size)],
+  edit visits: [Visit],
+) {
+  chores = chores_of(fleet, workload, settled.map(((visit, _)) => visit) + visits, 0, days => days)
+  for pool in workload.pools {
+    places = List.filled_by(fleet.year_bays.size, day => pool.spare[day % 7])
+    crowd = Crowd(fleet.trains.size, places, chores.filter(chore => pool.members[chore.train]))
+    for edit visit in visits {
+      if not pool.members[visit.train] or visit.length <= 1 { continue }
+      lost = crowd.shut_out(visit.train, visit.due, visit.length)
+      if lost == 0 { continue }
+
+      // A duty that's lost brings no chore nearer.
+      own_chores = chores.filter(chore => chore.train == visit.train and chore.is_frequent())
+      with_none = F64(visit.length) * (1.0 - own_chores.sum(chore => chore.share))
+      lead = visit.cycle * (with_none - F64(lost)) / F64(lost)
+      visit.worth_from = max(visit.worth_from, visit.due - lead.to_int_clamped(0, visit.due))
+    }
+  }
 }
 
 fn first_visit(fleet: Fleet, workload: Workload, train: Size, id: InspectionId) -> Visit {
@@ -365,14 +396,15 @@ pub fn chores_of(
       from = firsts[train][id]
       length = F64(time_for(inspection.workshop_days)) * workload.own_share(fleet, train, id)
       if length == 0.0 { continue }
-      period = F64(inspection.workshop_days) + workload.cycle(train, inspection)
+      cycle = workload.cycle(train, inspection)
+      period = F64(inspection.workshop_days) + cycle
       if not is_in_service or from == fleet.year_days() or period > F64(fleet.year_days()) {
         continue
       }
 
       share = (1.0 + F64(margin_percent) / 100.0) * length / period
       is_taken_over = workload.wears_out(train, inspection) and workload.can_spare(train, 7)
-      chores.push(Chore { train, from, length, period, share, is_taken_over })
+      chores.push(Chore { train, from, length, period, cycle, share, is_taken_over })
     }
   }
 
@@ -389,20 +421,30 @@ pub fn latest_starts(
   book_slots(visits, edit capacity, year_days)
   var starts = List<Size?>()
   for visit in reverse visits {
-    Visit { train, length, earliest, due, .. } = visit
-    var found: Size? = visit.slot else if due == year_days { due } else { none }
-    for start in reverse earliest..=due {
-      if found is not none { break }
-      if visit.fits(capacity, start, :start, needs_stand_in) {
-        capacity.book(train, start, length, :start)
-        found = start
-      }
+    if visit.slot is not none or visit.due == year_days {
+      starts.push(visit.slot else year_days)
+      continue
     }
 
+    found = visit.latest_start(capacity, needs_stand_in)
+    if found is some(start) { capacity.book(visit.train, start, visit.length, :start) }
     starts.push(found)
   }
 
   starts.reversed()
+}
+
+// If a stand-in would be had too soon to be worth it, the visit does without.
+fn Visit.latest_start(self, capacity: Capacity, needs_stand_in: Bool) -> Size? {
+  for start in reverse @earliest..=@due {
+    if needs_stand_in and start < @worth_from {
+      return @latest_start(capacity, needs_stand_in: false)
+    }
+
+    if @fits(capacity, start, :start, needs_stand_in) { return start }
+  }
+
+  none
 }
 
 fn book_slots(visits: [Visit], edit capacity: Capacity, year_days: Size) {

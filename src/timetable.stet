@@ -94,11 +94,18 @@ fn Planner.with_slots(self, plain: Timetable, leaning: Leaning) -> Timetable {
 
 // The starts that would do less harm than `queued`. A visit that's already late is left to queue.
 fn Planner.options_for(self, visit: Visit, queued: Size, leaning: Leaning) -> List<Option> {
-  if @harms.of(visit, queued) == Score {} or visit.days_overdue(queued) > 0 { return [] }
-  harms = @harms.with_repeat(visit, queued)
+  now = @harms.of(visit, queued)
+  if now == Score {} or visit.days_overdue(queued) > 0 { return [] }
+  in_all = @harms.with_repeat(visit, queued)
   var options = List<Option>()
   for start in visit.earliest..=visit.due_by_date(@fleet) {
-    if harms[start] < harms[queued] { options.push(Option { start, harm: harms[start] }) }
+    harm = @harms.of(visit, start)
+
+    // Resting a train may lose more duties than it saves, which only a rehearsal can tell.
+    is_gamble = start > visit.due and leaning is :early and harm.overdue_days == now.overdue_days
+    if harm < now and in_all[start] < in_all[queued] and not is_gamble {
+      options.push(Option { start, harm })
+    }
   }
 
   options.sorted_by(option => {

@@ -512,7 +512,7 @@ fn fleet_without_slack(period: Size, spare: Size, overhaul: Check) -> World {
     done: [-1 - (overhaul.days else 0) / 2, -1],
   })
 
-  depot([overhaul, light], units, loops(units.size - spare, 1200), [(0, 5)])
+  depot([overhaul, light], units, loops(units.size - spare, 1200), [(0, 5 * spare)])
 }
 
 fn overhauls(year: [Outcome]) -> List<outcome.Visit> {
@@ -522,7 +522,7 @@ fn overhauls(year: [Outcome]) -> List<outcome.Visit> {
 test "overhauls that lose duties whenever they're made wait until they're nearly due" {
   set_time_limit(120s)
   overhaul = Check { km: 600_000, days: none, length: 10 }
-  year = outcomes(fleet_without_slack(10, 1, overhaul), 13, 2000)
+  year = outcomes(fleet_without_slack(10, 1, overhaul), 13, 10_000)
   expect overhauls(year).sum(visit => 600_000 - visit.counter.km) < 800_000
   expect year.sum(outcome => outcome.uncovered.size) <= 100
   expect year.all(outcome => outcome.stand_downs.is_empty())
@@ -530,7 +530,7 @@ test "overhauls that lose duties whenever they're made wait until they're nearly
 
 test "no visit is made a quarter early, if it has no stand-in whenever it's made" {
   set_time_limit(120s)
-  (period, spare) = each((10, 1), (8, 1), (6, 2))
+  (period, spare) = each((10, 1), (8, 1), (10, 2))
   (km, days) = each((400_000, none), (none, 360))
   overhaul = Check { km, days, length: each(period, 2 * period) }
 
