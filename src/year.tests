@@ -98,6 +98,32 @@ test "a pinned train takes another place in a queue that has no day to spare" {
   expect outcomes(world, 3).all(outcome => not outcome.has_shortfall())
 }
 
+fn pins_on(days: [Int], unit: Size = 0) -> List<Promise> {
+  days.map(day => Promise { day, job: unit, unit })
+}
+
+test "a queue is arranged around the only gap in a train's weekly pins" {
+  set_time_limit(120s)
+  overhaul = Check { km: 600_000, days: none, length: 10 }
+  queue =
+    depot([overhaul], List.filled(20, unit_for(overhaul, km: 180_000)), loops(18, 1200), [(0, 2)])
+  saturdays = List.filled_by(52, week => 5 + 7 * week).filter(day => day != 124)
+  year = outcomes(World { ..queue, pins: pins_on(saturdays) }, 8)
+  expect year.map(outcome => outcome.uncovered.size) == List.filled(8, 0)
+  expect year.all(outcome => outcome.stand_downs.is_empty())
+}
+
+test "a train goes in months early, but only if its pins leave no later gap" {
+  heavy = Check { km: none, days: 730, length: 10 }
+  lone = depot([heavy], [unit_for(heavy, due: 79)], loops(1), [(0, 1)])
+  days = [7] + List.filled_by(11, week => 18 + 7 * week)
+  february = outcomes(World { ..lone, pins: pins_on(days) }, 1, 20_000)[0]
+  expect february.visits.map(visit => visit.day) == [8] and february.uncovered.size == 10
+
+  with_gap = World { ..lone, pins: pins_on(days.filter(day => day != 74)) }
+  expect first_visits(with_gap).is_empty() and not outcomes(with_gap, 1)[0].has_shortfall()
+}
+
 // Makes up a timetable that gets every train through the workshop, with no duty uncovered. Each
 // train then falls due at some time after its turn, and the workshop may shut after the last.
 fn feasible_world(edit rng: Rng) -> (World, Size) {
