@@ -160,6 +160,42 @@ test "if some timetable gets a fleet through the year with no shortfall, its pla
   })
 }
 
+// Makes up a timetable with no shortfall, and pins some of the trains so often that they have no
+// other gap for their visits.
+fn pinned_world(edit rng: Rng) -> (World, Size) {
+  length = rng.between(4, 12)
+  rule = if rng.chance(0.5) {
+    Check { km: 900_000, days: none, length }
+  } else {
+    Check { km: none, days: 730, length }
+  }
+
+  (count, first) = (rng.between(2, 5), rng.between(5, 60))
+  end = first + count * (length + 2)
+  var units = List<Unit>(), pins = List<Promise>(), turns = List.filled_by(count, turn => turn)
+  rng.shuffle(edit turns)
+  for unit, turn in turns {
+    start = first + turn * (length + 2) + rng.below(3)
+    due = rng.between(start, end + 30)
+    units.push(unit_for(rule, km: 1000 * due, due: due))
+    if unit == count - 1 or rng.chance(0.3) { continue }
+    often = rng.between(2, length)
+    days = List.filled_by(365 / often, nth => often * nth)
+    pins.append(pins_on(days.filter(day => day < start or day >= start + length), unit))
+  }
+
+  (World { ..depot([rule], units, loops(count - 1), [(0, 1)]), pins }, (end + 30) / 30 + 2)
+}
+
+test "if some timetable keeps the year's pins with no shortfall, the plans do" {
+  set_time_limit(120s)
+  var rng = random.new(each(0..24))
+  (world, months) = pinned_world(edit rng)
+  year = outcomes(world, months, 1000)
+  expect year.flat_map(outcome => outcome.uncovered) == []
+  expect year.flat_map(outcome => outcome.stand_downs) == []
+}
+
 // Makes up a timetable that keeps every train in date, with a closure at some point in it. Duties,
 // pins and km then compete for the bays, but a train that gives up its work needs no other visit.
 fn datable_world(edit rng: Rng) -> World {
