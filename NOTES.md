@@ -63,8 +63,12 @@
   A train that's short of km may instead be rested, or wait for a bay while others cover its duties.
 - If an included inspection falls due during the queue for a heavier one, the train takes an earlier
   place in that queue, and makes one visit for both.
-- A train whose place in a queue falls on one of its pins changes places with another, if neither is
-  then late. A stand-down that's foreseen in the year ahead outranks a pin, like one in the month.
+- Pins in the 366 days after the month count when visits are placed, by the same priorities. A visit
+  takes a gap in its train's pins, however early, and the others queue around it. A stand-down that's
+  foreseen in the year ahead outranks a pin, like one in the month.
+- A train that's due by km may be rested until a later gap, or until its pins end, and keeps the km for
+  them. That's done if it saves a pin, or if it saves mileage and is foreseen to cost no duty.
+- A visit that loses a pin whenever it's made isn't put off just to lose one after the month.
 - If the year's visits can't all fit, the queue begins at once, with those that are due first. But a
   visit that loses duties whenever it's made goes early only for those that it saves. Saving a tenth of
   its loss is worth a tenth of its limit, since the next visit comes that much sooner.

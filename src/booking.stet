@@ -1,9 +1,10 @@
 // The visits of the year's timetable that start in the plan's own days.
+import ./commitments { Commitments }
 import ./fleet { Fleet, InspectionId, Task, lookahead_days }
 import ./forecast { Forecast, Visit }
 
 // What's lost after the plan if a booking is late.
-pub type Stake = limits | cover
+pub type Stake = limits | pins | cover
 
 // The timetable has the visit on `day`, and left to itself it would wait until `fallback`. With no
 // `deadline`, the plan can see all that depends on it, and the search may find it a better day.
@@ -51,6 +52,29 @@ pub fn all_in(fleet: Fleet, forecast: Forecast, starts: [Size], stake: Stake) ->
         deadline: deadline.map(last => last + later),
         stake,
       })
+    }
+  }
+
+  bookings
+}
+
+// A visit can't be left until after the plan, if its train's pins there leave no room for it. One
+// that loses a pin whenever it's made gains nothing by waiting at all.
+pub fn for_pins(
+  fleet: Fleet,
+  commitments: [Commitments],
+  forecast: Forecast,
+  starts: [Size],
+) -> List<Booking> {
+  end = fleet.days.size
+  var bookings = List<Booking>()
+  for at, visit in forecast.visits {
+    (own, day) = (commitments[visit.train], starts[at])
+    if day >= end or not own.outlast_plan(fleet) { continue }
+    if own.under(visit, day) > 0 {
+      bookings.push(Booking { visit, day, fallback: end, deadline: day, stake: :pins })
+    } else if own.under(visit, end) + own.out_of_reach(fleet, visit, end) > 0 {
+      bookings.push(Booking { visit, day, fallback: end, deadline: end - 1, stake: :pins })
     }
   }
 

@@ -53,7 +53,8 @@ pub table Weekday | label: Str {
 pub fn Weekday.on(date: time.Date) -> Weekday { Weekday.all[date.weekday() - 1] }
 
 // `suits` has an entry for each of the fleet's trains. A duty that no train can run isn't possible.
-// `pins` has the train that it's pinned to on each of the fleet's days, or is empty if it has none.
+// `pins` has the train that it's pinned to on each day of the month and the year after it, or is
+// empty if it has none.
 pub data Duty {
   name: Text,
   from: Station,
@@ -128,11 +129,11 @@ pub fn Fleet.possible_duties(self) -> List<Duty> { @duties.filter(duty => duty.i
 
 pub data Pin { day: Size, duty: DutyId }
 
-// Each train's pins, apart from any that it plainly can't run.
-pub fn Fleet.pins_by_train(self) -> List<List<Pin>> {
+// Each train's pins before the day `end`, apart from any that it plainly can't run.
+pub fn Fleet.pins_by_train(self, end: Size) -> List<List<Pin>> {
   var found = @trains.map(_ => List<Pin>())
   for id, duty in @duties {
-    for day, pinned in duty.pins {
+    for day, pinned in duty.pins.first_items(end) {
       train = pinned else continue
       if duty.is_possible and duty.suits[train] { found[train].push(Pin { day, duty: id }) }
     }

@@ -96,7 +96,7 @@ pub type Forecast {
   pub readonly night_chores: List<Chore>,
   settled: List<(Visit, Size)>,
   year_days: Size,
-  capacity: Capacity,
+  pub readonly capacity: Capacity,
   last_bays: List<Size?>,
   last_chances: List<Size?>,
 }
@@ -522,7 +522,7 @@ fn Forecast.queue(self, release: fn(Size) -> Size, must_go: fn(Size) -> Int) -> 
 // A visit that would fall on one of its train's pins changes places with another that's as long, so
 // the bays are taken just as they were. The nearest is chosen, and of the same class if possible.
 pub fn Forecast.around_pins(self, fleet: Fleet, take starts: List<Size>) -> List<Size> {
-  pins = fleet.pins_by_train()
+  pins = fleet.pins_by_train(@year_days)
   for at, visit in @visits {
     if not visit.is_on_pin(starts[at], pins) { continue }
     others = List.filled_by(@visits.size, other => other).filter(other => {

@@ -1,5 +1,6 @@
 // What a visit would cost in the year ahead, on each day that it might start, even with a bay.
 import ./capacity { night_count }
+import ./commitments { Commitments }
 import ./crowd { Crowd }
 import ./fleet { Fleet }
 import ./forecast { Visit, chores_of }
@@ -10,21 +11,39 @@ import ./workload { Workload }
 data Crowds { days: Crowd, nights: Crowd }
 
 // A chore that's shut out stands its train down if it's `for_dates`, and otherwise loses a duty.
-pub type Harms { for_dates: Crowds, for_duties: Crowds, year_days: Size }
+pub type Harms {
+  fleet: read Fleet,
+  for_dates: Crowds,
+  for_duties: Crowds,
+  commitments: [Commitments],
+}
 
 // The `dated` visits aren't chores.
-pub fn Harms.new(fleet: Fleet, workload: Workload, dated: [Visit]) -> Harms {
+pub fn Harms.new(
+  fleet: Fleet,
+  workload: Workload,
+  commitments: [Commitments],
+  dated: [Visit],
+) -> Harms {
   Harms {
+    fleet,
+    commitments,
     for_dates: Crowds(fleet, Workload(fleet, []), dated),
     for_duties: Crowds(fleet, workload, dated),
-    year_days: fleet.year_days(),
   }
 }
 
 pub fn Harms.of(self, visit: Visit, start: Size) -> Score {
-  if start == @year_days { return Score {} }
+  missed_pins = @commitments[visit.train].out_of_reach(@fleet, visit, start)
+  @of_days(visit, start).plus(Score { missed_pins })
+}
+
+// Leaves out the harm of waiting until then.
+fn Harms.of_days(self, visit: Visit, start: Size) -> Score {
+  if start == @fleet.year_days() { return Score {} }
   Score {
     overdue_days: @for_dates.shut_out(visit, start),
+    missed_pins: @commitments[visit.train].under(visit, start),
     uncovered: @for_duties.shut_out(visit, start),
   }
 }
@@ -33,12 +52,13 @@ pub fn Harms.of(self, visit: Visit, start: Size) -> Score {
 // repeat. So there's no gain in leaving the day `queued` early, only to meet the same harm next
 // time.
 pub fn Harms.with_repeat(self, visit: Visit, queued: Size) -> List<Score> {
-  alone = List.filled_by(@year_days + 1, start => @of(visit, start))
-  var least_by = copy alone
-  for day in queued + 1..=@year_days { least_by[day] = min(least_by[day - 1], alone[day]) }
-  List.filled_by(alone.size, start => {
-    next_due = (F64(start + visit.length) + visit.cycle).to_int_clamped(queued, @year_days)
-    if next_due == @year_days { alone[start] } else { alone[start].plus(least_by[next_due]) }
+  year_days = @fleet.year_days()
+  var least_by = List.filled_by(year_days + 1, start => @of_days(visit, start))
+  for day in queued + 1..=year_days { least_by[day] = min(least_by[day - 1], least_by[day]) }
+  List.filled_by(least_by.size, start => {
+    alone = @of(visit, start)
+    next_due = (F64(start + visit.length) + visit.cycle).to_int_clamped(queued, year_days)
+    if next_due == year_days { alone } else { alone.plus(least_by[next_due]) }
   })
 }
 

@@ -71,7 +71,7 @@ pub fn read_fleet(source: Sheets, month: time.YearMonth) -> Fleet {
     day_of(date, year_bays[day], duties)
   })
 
-  read_pins(source, edit duties, trains, days)
+  read_pins(source, edit duties, trains, first_day, month_days + days_foreseen - 1)
   check_bays_for_resumed_visits(trains, days)
   var fleet = Fleet { network, inspections, trains, duties, days, month_days, year_bays }
   for id, is_possible in reach.possible_duties(fleet) { fleet.duties[id].is_possible = is_possible }
@@ -328,8 +328,14 @@ fn read_weekdays(cell: Str, place: Place) -> List<Weekday> {
   })
 }
 
-// Every row is checked, but only those for one of the `days` are kept.
-fn read_pins(source: Sheets, edit duties: [Duty], trains: [Train], days: [Day]) {
+// Every row is checked, but only those for the days `0..end` are kept.
+fn read_pins(
+  source: Sheets,
+  edit duties: [Duty],
+  trains: [Train],
+  first_day: time.Date,
+  end: Size,
+) {
   var pinned_duties = Set<(Int, Size)>(), pinned_trains = Set<(Int, Size)>()
   for (place, row) in source.rows<PinRow>(:pins) {
     id = duties.find_where(known => known.name == row.duty)
@@ -342,7 +348,7 @@ fn read_pins(source: Sheets, edit duties: [Duty], trains: [Train], days: [Day]) 
       fail place.invalid("duty {row.duty} doesn't run on {weekday.label} {row.date}")
     }
 
-    day = time.days_between(days[0].date, row.date)
+    day = time.days_between(first_day, row.date)
     if pinned_duties.has((day, id)) {
       fail place.invalid("duty {row.duty} is already pinned on {row.date}")
     }
@@ -353,8 +359,8 @@ fn read_pins(source: Sheets, edit duties: [Duty], trains: [Train], days: [Day]) 
 
     pinned_duties.add((day, id))
     pinned_trains.add((day, train))
-    if 0 <= day < days.size {
-      duty.pins.grow_to(days.size, none)
+    if 0 <= day < end {
+      duty.pins.grow_to(end, none)
       duty.pins[day] = train
     }
   }

@@ -145,9 +145,8 @@ test "a duty's name can't end with the mark of a check, but may with another ins
   }) == "accepted"
 }
 
-test "pins count in the month and the days after it that are planned in full" {
-  (visit_days, last_day, last, too_late) =
-    each((2, 41, "2027-03-14", "2027-03-15"), (20, 47, "2027-03-20", "2027-03-21"))
+test "pins count in the month and the 366 days after it" {
+  (visit_days, last_day, last, too_late) = (each(2, 366), 28 + 365, "2028-02-29", "2028-03-01")
   read = Sample {
     inspections: "light,5000,30,1; heavy,100000,,{visit_days}",
     pins: "{too_late},out,T1; {last},out,T2; 2027-02-01,out,T1; 2027-01-31,out,T2;"

@@ -3,6 +3,7 @@
 // and no rule rests on it.
 import ./board { Board }
 import ./booking { Booking, Stake }
+import ./commitments { Commitments }
 import ./fleet { Fleet, InspectionId, Task, lookahead_days }
 import ./forecast { Forecast, Visit }
 import ./rehearsal { Rehearsal }
@@ -20,6 +21,7 @@ pub type Outlook {
   pub readonly bookings: List<List<Booking>>,
   most_km: List<Int?>,
   duty_km: List<Int>,
+  commitments: List<Commitments>,
 }
 
 pub fn Outlook.new(fleet: Fleet) -> Outlook {
@@ -29,6 +31,7 @@ pub fn Outlook.new(fleet: Fleet) -> Outlook {
     bookings: fleet.trains.map(_ => List<Booking>()),
     most_km: List.filled(fleet.trains.size, none),
     duty_km: rationed_km(fleet),
+    commitments: commitments.all_in(fleet),
   }
 
   // What has to be done even with no duties to run is needed to keep within the limits.
@@ -44,8 +47,11 @@ pub fn Outlook.for_limits(self, idle: Fleet) -> Outlook {
     bookings: @bookings.map(own => own.filter(booking => booking.stake is :limits)),
     most_km: List.filled(idle.trains.size, none),
     duty_km: [],
+    commitments: commitments.all_in(idle),
   }
 }
+
+pub fn Outlook.has_reserves(self) -> Bool { @commitments.any(own => own.has_reserves()) }
 
 pub fn Outlook.has_bookings(self) -> Bool { @bookings.any(bookings => not bookings.is_empty()) }
 
@@ -74,18 +80,41 @@ fn Outlook.allow_for(edit self, fleet: Fleet, workload: Workload, stake: Stake) 
   for group in ids.chunks_by(id => if cycles[id] > rare_cycle { -1 } else { id }) {
     cycle = cycles[group[0]]
     if cycle <= F64(lookahead_days) { break }  // The plan's own days show it in full.
-    Timetable { forecast, starts } =
-      Timetable(fleet, workload, Forecast(fleet, workload, group, settled))
+    var timetable =
+      Timetable(fleet, workload, @commitments, Forecast(fleet, workload, group, settled))
+    if stake is :limits { timetable.ignore_pins(fleet, workload, @commitments) }
+
+    Timetable { forecast, starts } = timetable
     var bookings = booking.all_in(fleet, forecast, starts, stake)
-    if @needs_all(fleet, bookings, cycle) {
+    needs_all = @needs_all(fleet, bookings, cycle)
+    if needs_all {
       @ration(fleet, workload, forecast, starts)
     } else {
       bookings.retain(booking => booking.is_hidden(fleet) or booking.guards_dates(fleet))
     }
 
+    if stake is :cover {
+      bookings.append(@allow_for_pins(fleet, timetable, needs_all))
+    }
+
     for booking in bookings { @bookings[booking.visit.train].push(booking) }
     settled = forecast.with_starts(starts)
   }
+}
+
+// Returns the bookings that pins after the plan need. Unless it `needs_all`, that's only for a
+// visit that has to come into the month from beyond the plan's end.
+fn Outlook.allow_for_pins(
+  edit self,
+  fleet: Fleet,
+  timetable: Timetable,
+  needs_all: Bool,
+) -> List<Booking> {
+  Timetable { forecast, starts } = timetable
+  for at, visit in forecast.visits { @commitments[visit.train].save_for(fleet, visit, starts[at]) }
+  booking.for_pins(fleet, @commitments, forecast, starts).filter(booking => {
+    needs_all or (booking.day < fleet.month_days and booking.visit.due >= fleet.days.size)
+  })
 }
 
 // The search times frequent visits better than the estimate does, so it's left to wherever it can
@@ -122,7 +151,7 @@ pub fn Outlook.score_of(
   tasks: [Task],
   checks: [InspectionId?],
 ) -> Score {
-  var total = Score {}
+  var total = Score { missed_pins: @commitments[train].missed_after(fleet, tasks, checks) }
   if @most_km[train] is some(most) {
     km = tasks[..fleet.month_days].sum(task => if task is :duty(id) { @duty_km[id] } else { 0 })
     total.waste += max(km - most, 0)
@@ -133,6 +162,7 @@ pub fn Outlook.score_of(
     if days_late == 0 { continue }
     match booking.stake {
       :limits => total.overdue_days += days_late
+      :pins => total.missed_pins += days_late
       :cover => total.uncovered += days_late
     }
 

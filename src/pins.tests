@@ -148,11 +148,17 @@ test "pins that some plan keeps are kept" {
   expect pins.filter(pin => plan.turns[pin.unit][pin.day].task != :duty(pin.job)) == []
 }
 
-test "pins before or after the days that are planned in full change nothing" (seed: u32) {
+test "pins before the month, or beyond the year after it, change nothing" (seed: u32) {
   plain = World(seed)
   fleet = plain.sample().fleet(plain.month)
   var world = plain.with_pins(seed)
-  world.pins.retain(pin => pin.day < 0 or pin.day >= fleet.days.size)
+
+  // Whole weeks keep each pin on its weekday.
+  for edit pin in world.pins {
+    if pin.day >= 0 { pin.day += 7 * 56 }
+  }
+
+  world.pins.retain(pin => pin.day < 0 or pin.day >= fleet.month_days + 366)
   expect plan_for(world.sample().fleet(world.month), 20).turns == plan_for(fleet, 20).turns
 }
 

@@ -18,8 +18,9 @@ const longest_limit = 1_000_000_000
 // run and still lasted.
 pub data Rehearsal { overdue_days: Int, uncovered: Int, month_km: List<Int> }
 
-// The days from `from` until a visit starts, and what the train has left for them.
-data Leg { from: Size, visit: Size, end: Size, km: F64, last_day: Int }
+// The days from `from` until a visit starts, and what the train has left for them. Of those `km`,
+// it keeps `for_pins`.
+data Leg { from: Size, visit: Size, end: Size, km: F64, last_day: Int, for_pins: F64 = 0.0 }
 
 // `chores` is the share of its days that they take, and `owed` is how many it's behind. `nights` is
 // the share of its nights that it needs in a bay, where there are checks.
@@ -68,7 +69,7 @@ pub fn latest_timetable(fleet: Fleet, workload: Workload, forecast: Forecast) ->
   starts
 }
 
-pub fn Rehearsal.meets(self, standard: Rehearsal) -> Bool {
+fn Rehearsal.meets(self, standard: Rehearsal) -> Bool {
   @overdue_days <= standard.overdue_days and @uncovered <= standard.uncovered
 }
 
@@ -107,6 +108,12 @@ fn Rehearsal.new(
     })
   }
 
+  for duty in workload.duties {
+    for day, pinned in duty.pins {
+      if pinned is some(train) and duty.suits[train] { runners[train].promise(day, duty) }
+    }
+  }
+
   var rehearsal = Rehearsal { overdue_days: 0, uncovered: 0, month_km: [] }
   for day in 0..fleet.year_days() {
     if day == fleet.month_days { rehearsal.month_km = runners.map(runner => runner.km) }
@@ -122,20 +129,29 @@ fn Rehearsal.new(
   rehearsal
 }
 
-// The trains with the most km for each day of their wait get the longest duties. Returns how many
-// duties are left uncovered.
+// Pins come first. Then the trains with the most km for each day of their wait get the longest
+// duties. Returns how many of those are left uncovered, since a timetable is mended for its pins.
 fn run_day(fleet: Fleet, workload: Workload, edit runners: [Runner], day: Size) -> Int {
+  var has_run = List.filled(runners.size, false)
+  for duty in workload.duties {
+    if duty.pinned_train(day) is some(train) and duty.suits[train] {
+      has_run[train] = runners[train].run_pin(fleet, day, duty)
+    }
+  }
+
   var ready = List<(Bool, F64, Size)>(), uncovered = 0
   for runner in runners {
-    if workload.in_service[runner.train] and runner.is_free(fleet, day) {
+    if workload.in_service[runner.train]
+        and not has_run[runner.train]
+        and runner.owed < most_chores_owed
+        and runner.is_free(fleet, day) {
       ready.push((runner.owed >= 1.0, -runner.pace(day), runner.train))
     }
   }
 
   var idle = ready.sorted_by(key => key).map(((_, _, train)) => train)
-  var has_run = List.filled(runners.size, false)
   for duty in workload.duties {
-    if not duty.weekdays.has(fleet.weekday(day)) { continue }
+    if not duty.weekdays.has(fleet.weekday(day)) or duty.pinned_train(day) is not none { continue }
     if idle.find_where(train => runners[train].can_run(workload, day, duty)) is some(at) {
       train = idle.remove(at)
       runners[train].run(workload, day, duty)
@@ -161,22 +177,23 @@ fn Runner.is_overdue(self, day: Size) -> Bool {
 
 fn Runner.is_free(self, fleet: Fleet, day: Size) -> Bool {
   if fleet.trains[@train].last_task is :visit(_, days_left) and day < days_left { return false }
-  @owed < most_chores_owed
-    and not @is_overdue(day)
-    and not @legs.any(leg => leg.visit <= day < leg.end)
+  not @is_overdue(day) and not @legs.any(leg => leg.visit <= day < leg.end)
 }
 
 fn Runner.pace(self, day: Size) -> F64 {
   var pace = F64.infinity()
   for leg in @legs {
-    if leg.has(day) { pace = min(pace, leg.km / F64(leg.visit - day)) }
+    if leg.has(day) {
+      pace = min(pace, (leg.km - leg.for_pins) / F64(leg.visit - day))
+    }
   }
 
   pace
 }
 
 fn Runner.can_run(self, workload: Workload, day: Size, duty: Run) -> Bool {
-  duty.suits[@train] and @legs.all(leg => not leg.has(day) or @wear(workload, day, duty) <= leg.km)
+  duty.suits[@train]
+    and @legs.all(leg => not leg.has(day) or @wear(workload, day, duty) <= leg.km - leg.for_pins)
 }
 
 fn Runner.run(edit self, workload: Workload, day: Size, duty: Run) {
@@ -185,6 +202,26 @@ fn Runner.run(edit self, workload: Workload, day: Size, duty: Run) {
   for edit leg in @legs {
     if leg.has(day) { leg.km -= wear }
   }
+}
+
+fn Runner.promise(edit self, day: Size, duty: Run) {
+  for edit leg in @legs {
+    if leg.has(day) { leg.for_pins += F64(duty.km) }
+  }
+}
+
+// Returns whether it could. A pin needs no steering, so it has no extra wear.
+fn Runner.run_pin(edit self, fleet: Fleet, day: Size, duty: Run) -> Bool {
+  km = F64(duty.km)
+  can_run = @is_free(fleet, day) and @legs.all(leg => not leg.has(day) or km <= leg.km)
+  if can_run { @km += duty.duty_km }
+  for edit leg in @legs {
+    if not leg.has(day) { continue }
+    leg.for_pins -= km
+    if can_run { leg.km -= km }
+  }
+
+  can_run
 }
 
 // A train with chores or checks has to be steered for those too. So it's less free again, and can't

@@ -60,7 +60,7 @@ pub fn improve(fleet: Fleet, outlook: Outlook, drafted: Board, tries_per_train: 
   // or as many with more pins.
   dates = idle_plan(fleet, outlook, tries_per_train / tries_per_idle_try)
   safer = State(fleet, outlook, first_draft(fleet, outlook, Diary.of(dates)))
-  all_pins = fleet.pins_by_train().sum(own => score.weight_of_pins(fleet, own))
+  all_pins = fleet.pins_by_train(fleet.days.size).sum(own => score.weight_of_pins(fleet, own))
   if (safer.total.overdue_days, -all_pins) >= (best.total.overdue_days, best.total.missed_pins) {
     return best.board
   }
@@ -132,16 +132,18 @@ fn Search.run(edit self, fleet: Fleet, outlook: Outlook, tries: Size) {
 fn Search.begin_keeping(edit self, fleet: Fleet, outlook: Outlook) {
   claim if (old self).is_sound(fleet) { @is_sound(fleet) }
 
-  pins = fleet.pins_by_train()
-  if not @needs_keeper(pins) { return }
+  pins = fleet.pins_by_train(fleet.days.size)
+  if not @needs_keeper(outlook, pins) { return }
   scheduler = Scheduler.of(fleet, outlook)
   for _ in 0..first_keeper_tries * fleet.trains.size {
     @try_keeper(fleet, outlook, scheduler, pins)
   }
 }
 
-fn Search.needs_keeper(self, pins: [List<Pin>]) -> Bool {
-  pins.any(own => not own.is_empty()) or (@keeps_dates and @current.total.overdue_days > 0)
+fn Search.needs_keeper(self, outlook: Outlook, pins: [List<Pin>]) -> Bool {
+  pins.any(own => not own.is_empty())
+    or outlook.has_reserves()
+    or (@keeps_dates and @current.total.overdue_days > 0)
 }
 
 fn Search.try_keeper(
@@ -175,8 +177,8 @@ fn Search.anneal(edit self, fleet: Fleet, outlook: Outlook, phase: Phase, tries:
   for duty in fleet.possible_duties() { longest_duty = max(longest_duty, duty.km) }
 
   scheduler = Scheduler.of(fleet, outlook)
-  pins = fleet.pins_by_train()
-  needs_keeper = @needs_keeper(pins)
+  pins = fleet.pins_by_train(fleet.days.size)
+  needs_keeper = @needs_keeper(outlook, pins)
   var trade = Trade(), temperature = phase.hottest
   cooling = (phase.coldest / phase.hottest).pow(1.0 / F64(tries))
   for _ in 0..tries {

@@ -1,6 +1,7 @@
 // Settles the days of a forecast's visits. One that would do harm where the queue puts it gets a
 // slot of its own, and the others queue around that.
 import ./capacity { Capacity }
+import ./commitments { Commitments }
 import ./fleet { Fleet }
 import ./forecast { Forecast, Visit, latest_starts }
 import ./harm { Harms }
@@ -15,24 +16,39 @@ const extra_slots_tried = 20
 // A visit that has to move anyway goes this much further to save a day that's tight for the chores.
 const days_per_tight_day = 2
 
+// How often the wishes are granted again in another order, if some were let down.
+const most_retries = 4
+
+// More duties than a year has.
+const any_number = 1_000_000_000_000
+
 pub data Timetable { forecast: Forecast, starts: List<Size> }
 
 // A visit that's due by km can be made before it's due, or its train can be rested until later.
 type Leaning = early | late
 
-data Option { start: Size, harm: Score }
+// An option's `rank` is its harm, as far as that's known.
+data Option { start: Size, rank: Score }
+
+// `loss` is that of all the visits, if this one has the slot.
+data Offer { start: Size, cost: Score, loss: Score }
 
 // The visit `at` this place in the forecast would be better on any of its `options`, best first.
-data Wish { at: Size, options: List<Option> }
+data Wish { at: Size, options: List<Option>, times_let_down: Int = 0 }
 
 // `capacity` has no margin, and none of the forecast's visits.
 data Planner { fleet: read Fleet, workload: read Workload, harms: Harms, capacity: Capacity }
 
-pub fn Timetable.new(fleet: Fleet, workload: Workload, take forecast: Forecast) -> Timetable {
+pub fn Timetable.new(
+  fleet: Fleet,
+  workload: Workload,
+  commitments: [Commitments],
+  take forecast: Forecast,
+) -> Timetable {
   planner = Planner {
     fleet,
     workload,
-    harms: Harms(fleet, workload, forecast.dated_visits()),
+    harms: Harms(fleet, workload, commitments, forecast.dated_visits()),
     capacity: forecast.bare_capacity(fleet, workload),
   }
 
@@ -46,9 +62,37 @@ pub fn Timetable.new(fleet: Fleet, workload: Workload, take forecast: Forecast) 
 
   // Going in early wastes mileage, so it's only done if resting would cost more than that.
   late = planner.with_slots(plain, :late)
-  is_as_good = planner.harm_of(late) <= planner.harm_of(early)
-    and planner.rehearse(late).meets(planner.rehearse(early))
-  if is_as_good { late } else { early }
+  if planner.score_of(late) <= planner.score_of(early) { late } else { early }
+}
+
+// Puts each visit off for as long as the order and the chores allow, even onto a pin. What's left
+// of a move for a pin is then what the dates need.
+pub fn Timetable.ignore_pins(
+  edit self,
+  fleet: Fleet,
+  workload: Workload,
+  commitments: [Commitments],
+) {
+  visits = @forecast.visits
+  if not visits.any(visit => visit.slot is not none) { return }
+  harms = Harms(fleet, workload, commitments, @forecast.dated_visits())
+  var capacity = copy @forecast.capacity
+  order = List.filled_by(visits.size, at => at).sorted_by(at => @starts[at])
+  for at in reverse order {
+    (visit, planned) = (visits[at], @starts[at])
+    for start in reverse planned..=visit.due {
+      if harms.of(visit, start).overdue_days <= harms.of(visit, planned).overdue_days
+          and harms.tight_days(visit, start) <= harms.tight_days(visit, planned)
+          and capacity.has_bay(start, visit.length, :start) {
+        @starts[at] = start
+        break
+      }
+    }
+
+    if @starts[at] < fleet.year_days() {
+      capacity.book(visit.train, @starts[at], visit.length, :start)
+    }
+  }
 }
 
 fn Planner.queued(self, take forecast: Forecast) -> Timetable {
@@ -56,40 +100,49 @@ fn Planner.queued(self, take forecast: Forecast) -> Timetable {
   Timetable { forecast, starts }
 }
 
-fn Planner.rehearse(self, timetable: Timetable) -> Rehearsal {
-  Rehearsal.of(@fleet, @workload, timetable.forecast, timetable.starts)
-}
-
-fn Planner.harm_of(self, timetable: Timetable) -> Score {
-  var total = Score {}
-  for at, visit in timetable.forecast.visits {
-    start = timetable.starts[at]
-    total.overdue_days += visit.days_overdue(start)
-    total = total.plus(@harms.of(visit, start))
-  }
-
+fn Planner.score_of(self, timetable: Timetable) -> Score {
+  Timetable { forecast, starts } = timetable
+  Rehearsal { overdue_days, uncovered, .. } = Rehearsal.of(@fleet, @workload, forecast, starts)
+  var total = Score { overdue_days, uncovered }
+  for at, visit in forecast.visits { total = total.plus(@harms.of(visit, starts[at])) }
   total
 }
 
-// Slots move the other visits, which may then wish for their own. Each turn adds a wish.
+// Slots move the other visits, which may then wish for their own. One slot may also take the days
+// that another needed, so a wish that's let down comes sooner in the next round.
 fn Planner.with_slots(self, plain: Timetable, leaning: Leaning) -> Timetable {
-  var best = copy plain, latest = copy plain, wishes = List<Wish>()
+  var wishes = List<Wish>()
+  if not @add_wishes(edit wishes, plain, leaning) { return plain }
+  var best = (@score_of(plain), copy plain), retries = 0
   loop {
-    known = wishes.size
-    for at, visit in plain.forecast.visits {
-      if wishes.any(wish => wish.at == at) { continue }
-      options = @options_for(visit, latest.starts[at], leaning)
-      if not options.is_empty() { wishes.push(Wish { at, options }) }
-    }
-
-    if wishes.size == known { return best }
-
-    // Those with the least choice go first.
-    wishes.sort_by(wish => wish.options.count(option => option.harm == wish.options[0].harm))
-    visits = @grant(plain.forecast.visits, wishes)
+    // Otherwise the latest come first, as in a queue.
+    wishes.sort_by(wish => (-wish.times_let_down, -wish.options[0].start))
+    (visits, is_content) = @grant(plain.forecast.visits, edit wishes)
     latest = @queued(plain.forecast.with_visits(@fleet, @workload, visits))
-    if @harm_of(latest) <= @harm_of(best) { best = latest }
+    score = @score_of(latest)
+    has_new_wishes = @add_wishes(edit wishes, latest, leaning)
+    if score < best.0 { best = (score, latest) }
+    if has_new_wishes { continue }
+    if is_content or retries == most_retries { return best.1 }
+    retries += 1
   }
+}
+
+// Returns whether there were any new ones.
+fn Planner.add_wishes(
+  self,
+  edit wishes: List<Wish>,
+  timetable: Timetable,
+  leaning: Leaning,
+) -> Bool {
+  known = Set.of(wishes.map(wish => wish.at))
+  for at, visit in timetable.forecast.visits {
+    if known.has(at) { continue }
+    options = @options_for(visit, timetable.starts[at], leaning)
+    if not options.is_empty() { wishes.push(Wish { at, options }) }
+  }
+
+  wishes.size > known.size
 }
 
 // The starts that would do less harm than `queued`. A visit that's already late is left to queue.
@@ -100,55 +153,64 @@ fn Planner.options_for(self, visit: Visit, queued: Size, leaning: Leaning) -> Li
   var options = List<Option>()
   for start in visit.earliest..=visit.due_by_date(@fleet) {
     harm = @harms.of(visit, start)
+    is_late = start > visit.due
 
-    // Resting a train may lose more duties than it saves, which only a rehearsal can tell.
-    is_gamble = start > visit.due and leaning is :early and harm.overdue_days == now.overdue_days
-    if harm < now and in_all[start] < in_all[queued] and not is_gamble {
-      options.push(Option { start, harm })
+    // Resting a train may lose any number of duties, which only a rehearsal can tell.
+    rank = if is_late and leaning is :early {
+      Score { ..harm, uncovered: any_number }
+    } else {
+      harm
     }
+
+    if rank < now and in_all[start] < in_all[queued] { options.push(Option { start, rank }) }
   }
 
   options.sorted_by(option => {
-    is_late = option.start > visit.due
-    (
-      option.harm.overdue_days,
-      is_late and leaning is :early,
-      option.harm.uncovered,
-      not is_late,
-      (option.start - visit.due).abs()
-        + days_per_tight_day * @harms.tight_days(visit, option.start),
-    )
+    tight_days = @harms.tight_days(visit, option.start)
+    days_off = (option.start - visit.due).abs() + days_per_tight_day * tight_days
+    (option.rank, option.start <= visit.due, days_off)
   })
 }
 
-// Gives each wish the slot that does least harm, counting what that does to the visits with none.
-// No slot may make a train wait any longer past its date.
-fn Planner.grant(self, unslotted: [Visit], wishes: [Wish]) -> List<Visit> {
-  var visits = copy unslotted, taken = copy @capacity, loss = @loss_of(visits)
-  for Wish { at, options } in wishes {
-    visit = unslotted[at]
-    open = options.filter(option => {
-      option.start == @fleet.year_days() or taken.has_bay(option.start, visit.length, :start)
+// Gives each wish the slot that does least harm, counting the stand-ins that it leaves any visit
+// without. No slot may make a train wait longer past its date. Also returns whether every wish had
+// the best of its options.
+fn Planner.grant(self, unslotted: [Visit], edit wishes: [Wish]) -> (List<Visit>, Bool) {
+  year_days = @fleet.year_days()
+  var visits = copy unslotted, taken = copy @capacity, loss = @loss_of(visits), is_content = true
+  for edit wish in wishes {
+    visit = unslotted[wish.at]
+    open = wish.options.filter(option => {
+      option.start == year_days or taken.has_bay(option.start, visit.length, :start)
     })
 
-    var best: (Score, Size, Score)? = none
-    for Option { start, harm } in open.first_items(visit.length + extra_slots_tried) {
-      if best is some((least, _, _)) and least <= harm { break }
-      visits[at].slot = start
+    var best: Offer? = none
+    for Option { start, rank } in open.first_items(visit.length + extra_slots_tried) {
+      if best is some(offer) and offer.cost <= rank { break }
+      visits[wish.at].slot = start
       after = @loss_of(visits)
       if after.overdue_days > loss.overdue_days { continue }
-      total = harm.plus(Score { uncovered: max(after.uncovered - loss.uncovered, 0) })
-      if best is not some((least, _, _)) or total < least { best = (total, start, after) }
+      var cost = rank.plus(Score { uncovered: max(after.uncovered - loss.uncovered, 0) })
+      if start < year_days and not visit.fits(taken, start, :start, needs_stand_in: true) {
+        cost.uncovered += visit.length
+      }
+
+      if best is not some(offer) or cost < offer.cost { best = Offer { start, cost, loss: after } }
     }
 
-    visits[at].slot = best.map(((_, start, _)) => start)
-    if best is some((_, start, after)) {
-      if start < @fleet.year_days() { taken.book(visit.train, start, visit.length, :start) }
-      loss = after
+    visits[wish.at].slot = best?.start
+    if best is some(offer) {
+      if offer.start < year_days { taken.book(visit.train, offer.start, visit.length, :start) }
+      loss = offer.loss
+    }
+
+    if best?.cost != wish.options[0].rank {
+      wish.times_let_down += 1
+      is_content = false
     }
   }
 
-  visits
+  (visits, is_content)
 }
 
 // The days that trains would wait past their dates, and those of the visits that find no stand-in.

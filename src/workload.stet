@@ -9,7 +9,17 @@ const rounding_error = 0.000001
 pub data Pool { members: List<Bool>, spare: List<Int> }
 
 // A duty, whose `km` include its part of the empty running.
-pub data Run { suits: List<Bool>, weekdays: List<Weekday>, duty_km: Int, km: Int }
+pub data Run {
+  suits: List<Bool>,
+  weekdays: List<Weekday>,
+  pins: List<Size?>,
+  duty_km: Int,
+  km: Int,
+}
+
+pub fn Run.pinned_train(self, day: Size) -> Size? {
+  if day < @pins.size { @pins[day] } else { none }
+}
 
 // A train's part of one day's duties: the chance that it runs one, and its km on average.
 data Share { busy: F64 = 0.0, km: F64 = 0.0 }
@@ -43,6 +53,16 @@ pub fn Workload.new(fleet: Fleet, duties: [Duty]) -> Workload {
 
   for duty in copy workload.duties { workload.add(fleet, duty) }
   workload.daily_km = List.filled_by(fleet.trains.size, train => workload.km_of(fleet, train))
+
+  // A train that has a pin runs that, in place of its share.
+  for duty in copy workload.duties {
+    for day, pinned in duty.pins {
+      if pinned is some(train) and duty.suits[train] {
+        workload.daily_km[train][day] = F64(duty.km)
+      }
+    }
+  }
+
   workload
 }
 
@@ -71,6 +91,7 @@ fn with_empty_runs(fleet: Fleet, duties: [Duty]) -> List<Run> {
     Run {
       suits: duty.suits,
       weekdays: duty.weekdays,
+      pins: duty.pins,
       duty_km: duty.km,
       km: duty.km + empty_km / runs_a_week(duty),
     }

@@ -124,6 +124,39 @@ test "a train goes in months early, but only if its pins leave no later gap" {
   expect first_visits(with_gap).is_empty() and not outcomes(with_gap, 1)[0].has_shortfall()
 }
 
+test "a train is rested until a later gap in its pins, and doesn't go in months early" {
+  overhaul = Check { km: 600_000, days: none, length: 10 }
+  units = [60_000, 600_000, 600_000].map(km => unit_for(overhaul, km: km))
+  saturdays = List.filled_by(48, week => 33 + 7 * week).filter(day => day != 131)
+  world = World { ..depot([overhaul], units, loops(2), [(0, 1)]), pins: pins_on(saturdays) }
+  year = outcomes(world, 6, 2000)
+  expect year[0].visits.is_empty() and year.all(outcome => not outcome.has_shortfall())
+}
+
+test "a train isn't rested for a pin that it loses whenever it goes in" {
+  overhaul = Check { km: 600_000, days: none, length: 10 }
+  lone = depot([overhaul], [unit_for(overhaul, km: 20_000)], loops(1), [(0, 1)])
+  world = World { ..lone, pins: pins_on(List.filled_by(52, week => 5 + 7 * week)) }
+  year = outcomes(world, 3, 20_000)
+  expect year.flat_map(outcome => outcome.uncovered).size == 10
+}
+
+test "a short inspection is made again in the month, to last through next month's pins" {
+  light = Check { km: none, days: 30, length: 3 }
+  pair = depot([light], [14, 24].map(due => unit_for(light, due: due)), loops(1), [(0, 1)])
+  world = World { ..pair, pins: pins_on(List.filled_by(28, day => 28 + day)) }
+  expect outcomes(world, 2, 2000).all(outcome => not outcome.has_shortfall())
+}
+
+test "a gap in one train's pins isn't used if another train's date needs the bay" {
+  heavy = Check { km: none, days: 730, length: 10 }
+  pair =
+    depot([heavy], [100, 45].map(due => unit_for(heavy, due: due)), loops(1), [(0, 0), (40, 1)])
+  days = List.filled_by(60, nth => 5 * nth).filter(day => day != 45 and day != 50)
+  expect outcomes(World { ..pair, pins: pins_on(days) }, 4, 2000)
+    .all(outcome => outcome.stand_downs.is_empty())
+}
+
 // Makes up a timetable that gets every train through the workshop, with no duty uncovered. Each
 // train then falls due at some time after its turn, and the workshop may shut after the last.
 fn feasible_world(edit rng: Rng) -> (World, Size) {
@@ -191,7 +224,7 @@ test "if some timetable keeps the year's pins with no shortfall, the plans do" {
   set_time_limit(120s)
   var rng = random.new(each(0..24))
   (world, months) = pinned_world(edit rng)
-  year = outcomes(world, months, 1000)
+  year = outcomes(world, months, 5000)
   expect year.flat_map(outcome => outcome.uncovered) == []
   expect year.flat_map(outcome => outcome.stand_downs) == []
 }
