@@ -20,12 +20,10 @@ pub fn all_in(fleet: Fleet) -> List<Commitments> {
   })
 }
 
+// The pins on the days `from..to`.
 fn Commitments.between(self, from: Int, to: Int) -> [Pin] {
-  @pins[
-    @pins.partition_point(pin => pin.day < from)..@pins.partition_point(
-      pin => pin.day < max(from, to)
-    )
-  ]
+  later = @pins[@pins.partition_point(pin => pin.day < from)..]
+  later[..later.partition_point(pin => pin.day < to)]
 }
 
 pub fn Commitments.outlast_plan(self, fleet: Fleet) -> Bool {

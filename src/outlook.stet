@@ -1,6 +1,6 @@
 // What the year ahead asks of the plan: visits that have to start by some day for the sake of later
-// ones, and trains that have to save their km. It's all estimated, so it only steers the planner,
-// and no rule rests on it.
+// ones or of pins, and trains that have to save their km. It's all estimated, so it only steers the
+// planner, and no rule rests on it.
 import ./board { Board }
 import ./booking { Booking, Stake }
 import ./commitments { Commitments }
@@ -83,7 +83,6 @@ fn Outlook.allow_for(edit self, fleet: Fleet, workload: Workload, stake: Stake) 
     var timetable =
       Timetable(fleet, workload, @commitments, Forecast(fleet, workload, group, settled))
     if stake is :limits { timetable.ignore_pins(fleet, workload, @commitments) }
-
     Timetable { forecast, starts } = timetable
     var bookings = booking.all_in(fleet, forecast, starts, stake)
     needs_all = @needs_all(fleet, bookings, cycle)
@@ -143,7 +142,7 @@ fn Outlook.ration(edit self, fleet: Fleet, workload: Workload, forecast: Forecas
 }
 
 // What a train's tasks cost after the plan. Each day that a booking is late makes some train wait
-// a day, out of date or with its duty uncovered.
+// a day, out of date or with a pin or another duty uncovered.
 pub fn Outlook.score_of(
   self,
   fleet: Fleet,

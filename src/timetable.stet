@@ -109,13 +109,13 @@ fn Planner.score_of(self, timetable: Timetable) -> Score {
 }
 
 // Slots move the other visits, which may then wish for their own. One slot may also take the days
-// that another needed, so a wish that's let down comes sooner in the next round.
+// that another needed, so a wish that's let down comes sooner in the next round. Otherwise the
+// latest come first, as in a queue.
 fn Planner.with_slots(self, plain: Timetable, leaning: Leaning) -> Timetable {
   var wishes = List<Wish>()
   if not @add_wishes(edit wishes, plain, leaning) { return plain }
   var best = (@score_of(plain), copy plain), retries = 0
   loop {
-    // Otherwise the latest come first, as in a queue.
     wishes.sort_by(wish => (-wish.times_let_down, -wish.options[0].start))
     (visits, is_content) = @grant(plain.forecast.visits, edit wishes)
     latest = @queued(plain.forecast.with_visits(@fleet, @workload, visits))
