@@ -12,14 +12,14 @@ import ./tracker { Tracker }
 import ./trade { Side, Trade }
 
 // All that a proposal is made from. `pins` has a list for each train. A train that's only
-// overdue is left alone unless the search `keeps_dates`.
+// overdue is left alone unless it `mends_dates`.
 pub data Keeper {
   fleet: read Fleet,
   outlook: read Outlook,
   scheduler: read Scheduler?,
   board: read Board,
   pins: [List<Pin>],
-  keeps_dates: Bool,
+  mends_dates: Bool,
 }
 
 // A visit that has been cleared away, and one of the days that it had.
@@ -35,7 +35,7 @@ pub fn Keeper.propose(self, scores: [Score], edit rng: Rng, edit trade: Trade) -
 
   train = rng.below(scores.size)
   all_pins = score.weight_of_pins(@fleet, @pins[train])
-  is_overdue = @keeps_dates and scores[train].overdue_days > 0
+  is_overdue = @mends_dates and scores[train].overdue_days > 0
   if scores[train].missed_pins == -all_pins and not is_overdue { return false }
 
   day = rng.below(@fleet.days.size)

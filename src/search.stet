@@ -46,14 +46,17 @@ const tries_per_idle_try = 10
 // `scores` has each train's score on `board`, and `total` is their sum.
 type State { board: Board, scores: List<Score>, total: Score }
 
-// One that `keeps_dates` never adds an overdue day, even on the way to something better.
-type Search { strategy: Strategy, rng: Rng, current: State, best: State, keeps_dates: Bool = false }
+// After the `first` search, others may follow for the fleet when it's `idle`, and then `again` with
+// its duties. Those never add an overdue day, even on the way to something better.
+type Pass = first | idle | again
+
+type Search { strategy: Strategy, rng: Rng, current: State, best: State, pass: Pass = :first }
 
 // Returns the best board that any strategy met, which is never worse than the draft.
 pub fn improve(fleet: Fleet, outlook: Outlook, drafted: Board, tries_per_train: Size) -> Board {
   claim if fleet.is_sound() and drafted.is_sound(fleet) { result.is_sound(fleet) }
 
-  best = best_from(fleet, outlook, State(fleet, outlook, drafted), tries_per_train)
+  best = best_from(fleet, outlook, State(fleet, outlook, drafted), tries_per_train, :first)
   if best.total.overdue_days == 0 { return best.board }
 
   // Trades between two trains can't reorder a whole queue, so a fresh start may meet more dates,
@@ -65,7 +68,7 @@ pub fn improve(fleet: Fleet, outlook: Outlook, drafted: Board, tries_per_train: 
     return best.board
   }
 
-  again = best_from(fleet, outlook, safer, tries_per_train, keeps_dates: true)
+  again = best_from(fleet, outlook, safer, tries_per_train, :again)
   if again.total < best.total { again.board } else { best.board }
 }
 
@@ -76,7 +79,7 @@ fn idle_plan(fleet: Fleet, outlook: Outlook, tries_per_train: Size) -> Board {
   limits = outlook.for_limits(idle)
   start = State(idle, limits, first_draft(idle, limits))
   if start.total.overdue_days == 0 { return start.board }
-  best_from(idle, limits, start, tries_per_train, keeps_dates: true).board
+  best_from(idle, limits, start, tries_per_train, :idle).board
 }
 
 fn best_from(
@@ -84,12 +87,12 @@ fn best_from(
   outlook: Outlook,
   start: State,
   tries_per_train: Size,
-  keeps_dates: Bool = false,
+  pass: Pass,
 ) -> State {
   claim if fleet.is_sound() and start.board.is_sound(fleet) { result.board.is_sound(fleet) }
 
   var searches = Strategy.all.map(strategy => {
-    Search { strategy, rng: random.new(Int(strategy)), current: start, best: start, keeps_dates }
+    Search { strategy, rng: random.new(Int(strategy)), current: start, best: start, pass }
   })
 
   searches.parallel_each((_, edit search) => {
@@ -143,7 +146,7 @@ fn Search.begin_keeping(edit self, fleet: Fleet, outlook: Outlook) {
 fn Search.needs_keeper(self, outlook: Outlook, pins: [List<Pin>]) -> Bool {
   pins.any(own => not own.is_empty())
     or outlook.has_reserves()
-    or (@keeps_dates and @current.total.overdue_days > 0)
+    or (@pass is :idle and @current.total.overdue_days > 0)
 }
 
 fn Search.try_keeper(
@@ -162,7 +165,7 @@ fn Search.try_keeper(
     scheduler,
     board: @current.board,
     pins,
-    keeps_dates: @keeps_dates,
+    mends_dates: @pass is :idle,
   }
 
   if not keeper.propose(@current.scores, edit @rng, edit trade) { return }
@@ -184,7 +187,7 @@ fn Search.anneal(edit self, fleet: Fleet, outlook: Outlook, phase: Phase, tries:
   for _ in 0..tries {
     temperature *= cooling
     if needs_keeper and @rng.chance(keeper_share) { @try_keeper(fleet, outlook, scheduler, pins) }
-    is_proposed = if @keeps_dates and @rng.chance(slide_share) {
+    is_proposed = if @pass is :again and @rng.chance(slide_share) {
       proposals.slide_visit(fleet, scheduler, @current.board, edit @rng, edit trade)
     } else {
       proposals.propose(fleet, scheduler, @current.board, edit @rng, edit trade)
@@ -192,7 +195,7 @@ fn Search.anneal(edit self, fleet: Fleet, outlook: Outlook, phase: Phase, tries:
 
     if not is_proposed { continue }
     _ = @current.try_trade(fleet, outlook, trade, change => {
-      if @keeps_dates and change.overdue_days > 0 { return false }
+      if @pass is not :first and change.overdue_days > 0 { return false }
       cost = phase.cost_of(change, longest_duty)
       cost <= 0.0 or @rng.chance((-cost / temperature).exp())
     })
