@@ -1,11 +1,11 @@
 # Notes
 
 ## Open questions
-- Should a pin be kept even if a train then has to be stood down? The ticket lets a pin cost empty
-  runs, mileage and other duties, but doesn't name stand-downs, and SPEC.md says that no train passes
-  a limit. So the inspection comes first, and the pinned duty is reported as uncovered.
-- Should a pin to a train of the wrong class be refused? It isn't among the ticket's refusals, so it's
-  accepted. Rule 1 still holds, so that duty is reported as uncovered.
+- Should a pin months ahead outrank any number of other duties? The ticket says "by the usual
+  priorities", so it does. If a train that's due by km has no gap in its pins, but has the km for all
+  of them, it runs nothing else once it's down to those km. With one such train in twenty, that costs
+  no duty. With 18 of the 20, it keeps every pin and leaves about 3,700 duties uncovered in 13 months,
+  where each train could have missed one pin instead.
 
 ## Rules that must always hold
 1. Each duty gets one train of a class that suits it, or is reported as uncovered.
@@ -26,7 +26,8 @@
   rather than miss a pin. All duties that aren't pinned count the same.
 - A train that's short of km waits, and a bay may stand empty, if that keeps another train in date.
 - A pin breaks none of the rules above. If its train can't run it, the duty is uncovered, and the train
-  is free for other work that day.
+  is free for other work that day. So a pin to a train of the wrong class is accepted, and not kept.
+- A pin gives way to an inspection, if a train would otherwise be stood down.
 - Where pins can't all be kept, the plan keeps as many as it can. One in the month counts for two in
   the days after it.
 - An empty km counts for more than the unused mileage that it burns, so no train runs just to use it up.
@@ -58,8 +59,8 @@
 - The plan allows for whatever falls due in the 366 days after the month, with the same duties and the
   bays that workshop.csv gives. Those days aren't printed and don't affect the exit code, but they can
   cause a visit, an empty run or an uncovered duty in the month.
-- A visit is brought forward only for a queue or a loss of bays, and only as far as the estimate needs.
-  That includes a loss that leaves it a bay, if it would then shut out other trains' checks.
+- A visit is brought forward only for a queue, a loss of bays or a pin, and only as far as the estimate
+  needs. That includes a loss that leaves it a bay, if it would then shut out other trains' checks.
   A train that's short of km may instead be rested, or wait for a bay while others cover its duties.
 - If an included inspection falls due during the queue for a heavier one, the train takes an earlier
   place in that queue, and makes one visit for both.

@@ -94,15 +94,19 @@ S2 ends the month in Lyon, ready for 1 March:
   leaves other duties uncovered. That's tried at any effort, but a tight workshop may need more.
 - **A pin that isn't kept is reported as an uncovered duty.** That happens if its train is of the wrong
   class, can't get there, would pass a limit, or has to be inspected then so that none is stood down.
-- One file serves all year, with its rows in any order. Pins count in the month and in the days after
-  it that are planned in full (see below). Earlier and later ones change nothing.
+- One file serves all year, with its rows in any order. Pins count in the month and in the 366 days
+  after it. Earlier and later ones change nothing.
+- A long visit takes a gap in its train's pins, even months early, or the train is rested until a later
+  gap. A pin outranks any number of other duties, so **leave a gap** as long as the longest visit.
+  With none, a train that's due by km may run nothing but its pins until they end.
 - Whatever its date, a row is refused if its duty or train is unknown, if the duty doesn't run on that
   weekday, or if a row above has the same duty or the same train on that date.
 
 ## How far it sees
 
-The plan sees a year past the end of the month, and brings visits forward if a queue or a closure in
-that year would otherwise stand trains down or leave duties uncovered.
+The plan sees a year past the end of the month, and moves visits if a queue, a loss of bays or a pin in
+that year would otherwise stand trains down, miss pins or leave duties uncovered. A visit that loses
+duties whenever it's made goes early only as far as that saves some.
 
 **Planned in full,** train by train, are the month and the 14 days after it, or as many as the longest
 visit lasts. The report and the exit code concern only the month.
@@ -115,6 +119,13 @@ visit lasts. The report and the exit code concern only the month.
 - Each train's next visit gets a date, with a bay and a train of a suitable class to stand in.
   Shorter inspections and later repeats only get a share of the bays and the spare trains. Frequent
   checks get a share of the bays at night, which a queue of long visits has to leave them.
+- A long visit is moved if it would shut out other trains' checks or short inspections. That's judged
+  by how many of them fall due in its days, and not train by train.
+- Pins have their exact dates and km. Whether the train can get to each one isn't looked at, and the
+  others' share of the duties is taken to stay the same. Only the next visit for each inspection is
+  fitted into a gap, and only so many orders of the queue are tried.
+- What a visit saves by going in early is estimated from the spare trains that the short inspections
+  leave. It's set against the part of the limit that it throws away.
 - An inspection gets no visit of its own where one that includes it comes first.
 - The estimate keeps a margin, so a queue may begin sooner than the best plan would. Where it shares
   the workshop with shorter inspections, visits may come about a quarter earlier than they have to,
@@ -125,6 +136,23 @@ Twenty trains with 18 daily duties and two bays, all 180,000 km from a ten-day o
 with every duty covered and about 450,000 km unused. [slow/queues.sh](slow/queues.sh) plans them.
 So do 22 trains with seven bays, which also need a check every 5,000 km and a light inspection every
 24,000. Their checks leave about 4% of the limit unused ([slow/overnight.sh](slow/overnight.sh)).
+
+The twenty also cover every duty if one is pinned on every Saturday but one. Ten trains with nine
+duties and a light inspection every 12,000 km have no stand-in for an overhaul. They wait until they're
+nearly due, which loses about 90 duties and 100,000 km. [slow/years.sh](slow/years.sh) plans both.
+
+## Limits
+
+- An idle train may go in weeks early with every bay free, if its inspection has both kinds of limit
+  and the fleet has a shorter one too.
+- With pins, the length of a duty that no train can run may still change the plan. So may that of a
+  duty that only the calendar rules out, with or without pins.
+- There's no warning of a stand-down, a missed pin or an uncovered duty that's foreseen after the month.
+- A misspelt optional name, such as `Pins.csv` or a column `Includes`, is ignored without a word.
+- A train has one check a night, so two that run out during one long visit can cost a stand-down.
+- Effort doesn't grow for a small fleet. If pins seem to cost it too many duties, try more.
+
+[REVIEWS.md](REVIEWS.md) has inputs that show most of these.
 
 ## The input
 
@@ -176,13 +204,14 @@ each such word gets a line on standard error, which changes neither the plan nor
 that they can't:
 - The planner only gives a train a duty that's still open. The proof that no duty has two trains
   rests on this check.
-- Each task of the first draft is one that its train is allowed.
+- Each task of a draft is one that its train is allowed.
 - No index is out of range, and no sum overflows.
 
-**Only tested.** [REVIEWS.md](REVIEWS.md) has the known faults.
+**Only tested.**
 - **That a train is inspected before its date runs out.** It's only proved that an overdue train doesn't
-  move, and is listed for the days on which it stands idle. Some fleets get a stand-down that could
-  have been avoided, even with much more effort.
+  move, and is listed for the days on which it stands idle. If a plan has a stand-down, it's tried
+  again from just the visits that the dates need. A workshop that's nearly full, with visits of different
+  lengths, can still get one that could have been avoided, even with much more effort.
 - **That a pinned duty does get its train.** It's only proved that no other train gets it, and that in
   the month it's otherwise listed as uncovered.
 - That the program ends with a plan, and how good that is. A planner that covered no duty, or made
@@ -195,7 +224,8 @@ that they can't:
 - That no overnight check is needless, and that the planner gains nothing by a visit that's months early.
 - All that it does for the year ahead. No rule rests on that estimate, so a wrong one can only make
   the plan worse, or stop the program at one of the checks above. The tests plan month after month
-  for generated fleets that are known to have a timetable with no shortfall.
+  for generated fleets that are known to have a timetable with no shortfall, among them some that
+  lose a bay, and some whose pins leave each train one gap.
 - The warnings about classes, and the refusal of a duty's name that would print as something else.
 
 The tests replay the printed plans of generated fleets against the spec, without using the program's

@@ -1,5 +1,8 @@
 # Reviews
 
+Bugs 1 and 2 of both reviews have since been fixed, and the year ahead now allows for pins. The owner
+settled the other questions as the program behaves, and README.md gives them, and both bugs 3, as limits.
+
 ## 2027-01-09, at commit 4d19940
 
 **Tried.** About 3,000 odd fleets for two months each, with every printed plan replayed by a separate
