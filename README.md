@@ -24,7 +24,10 @@ The example's twelve trains all come due in the same week, and the workshop has 
 `--effort N` sets how long it searches. On four cores, the default of 200 takes about 2 seconds for
 12 trains, and 2 minutes for 400. `--effort 0` does no steering, and leaves 16 of the example's
 duties uncovered. The plan may not be the best possible, so if a duty is uncovered or a train is stood
-down, try more effort.
+down, try more effort. The same files, month and effort always give the same plan.
+
+A train that can't meet a limit is stood down: it doesn't move until it's inspected, and the plan
+names it.
 
 The exit code is 0 for a full plan, 1 if the plan has an uncovered duty or a train stood down, 2 for
 bad input, and 3 if the output couldn't be written.
