@@ -155,9 +155,9 @@ fn paris() -> Sample {
   Sample { workshop: "Paris,2027-01-01,1", lines: "Paris,Lyon,400" }
 }
 
-fn expect_report(sample: Sample, exit_code: Int, stdout: Str) {
+fn expect_report(sample: Sample, exit_code: Int, stdout: Str, month: Str = "2027-02") {
   with_sheets(sample, () => {
-    expect run_command("in 2027-02") == CommandResult { exit_code, stdout }
+    expect run_command("in {month}") == CommandResult { exit_code, stdout }
   })
 }
 
@@ -882,4 +882,417 @@ test "a train ends the month in place for a pin on the 1st" with scenarios {
     T2     Paris    heavy       2027-01-31  2990
 
     """)
+}
+
+test "a leap day is planned, and a visit may fall on it" with scenarios {
+  sample = Sample {
+    workshop: "Paris,2027-01-01,1",
+    lines: "Paris,Lyon,430",
+    inspections: "light,,365,1",
+    trains: "T1,duplex,Paris",
+    counters: "T1,light,50000,2027-02-28",
+    duties: "A,Paris,Paris,1000,,Mon",
+  }
+
+  expect_report(
+    sample,
+    0,
+    """
+      Plan for 2028-02: 4 of 4 duties covered, 1 workshop visit, 0 km run empty
+
+      Uncovered duties: none
+
+      Trains stood down: none
+
+      Assignments ([name] is an inspection, . is spare, > is an empty run that evening)
+      Train  Tue 1  Wed 2  Thu 3  Fri 4  Sat 5  Sun 6  Mon 7
+      T1     .      .      .      .      .      .      A
+      Bays   0/1    0/1    0/1    0/1    0/1    0/1    0/1
+
+      Train  Tue 8  Wed 9  Thu 10  Fri 11  Sat 12  Sun 13  Mon 14
+      T1     .      .      .       .       .       .       A
+      Bays   0/1    0/1    0/1     0/1     0/1     0/1     0/1
+
+      Train  Tue 15  Wed 16  Thu 17  Fri 18  Sat 19  Sun 20  Mon 21
+      T1     .       .       .       .       .       .       A
+      Bays   0/1     0/1     0/1     0/1     0/1     0/1     0/1
+
+      Train  Tue 22  Wed 23  Thu 24  Fri 25  Sat 26  Sun 27  Mon 28
+      T1     .       .       .       .       .       .       A
+      Bays   0/1     0/1     0/1     0/1     0/1     0/1     0/1
+
+      Train  Tue 29
+      T1     [light]
+      Bays   1/1
+
+      Empty runs: none
+
+      Workshop visits
+      From        To          Train  Inspection  Run km  Unused km  Unused days
+      2028-02-29  2028-02-29  T1     light        54000          -            0
+
+      Mileage left unused: none
+
+      At the month's end
+      Train  Station  Inspection  Done        km
+      T1     Paris    light       2028-02-29   0
+
+      """,
+    month: "2028-02",
+  )
+}
+
+test "an empty run takes the shortest route, even on the year's last evening" with scenarios {
+  sample = Sample {
+    workshop: "Paris,2027-01-01,1",
+    lines: "Paris,Marseille,800; Lyon,Paris,430; Marseille,Lyon,320",
+    inspections: "heavy,,1000,1",
+    trains: "T1,duplex,Paris",
+    counters: "T1,heavy,0,2027-11-30",
+    duties: "A,Paris,Marseille,800,,Fri",
+  }
+
+  expect_report(
+    sample,
+    0,
+    """
+      Plan for 2027-12: 5 of 5 duties covered, 0 workshop visits, 3750 km run empty
+
+      Uncovered duties: none
+
+      Trains stood down: none
+
+      Assignments ([name] is an inspection, . is spare, > is an empty run that evening)
+      Train  Wed 1  Thu 2  Fri 3  Sat 4  Sun 5  Mon 6  Tue 7
+      T1     .      .      A>     .      .      .      .
+      Bays   0/1    0/1    0/1    0/1    0/1    0/1    0/1
+
+      Train  Wed 8  Thu 9  Fri 10  Sat 11  Sun 12  Mon 13  Tue 14
+      T1     .      .      A>      .       .       .       .
+      Bays   0/1    0/1    0/1     0/1     0/1     0/1     0/1
+
+      Train  Wed 15  Thu 16  Fri 17  Sat 18  Sun 19  Mon 20  Tue 21
+      T1     .       .       A>      .       .       .       .
+      Bays   0/1     0/1     0/1     0/1     0/1     0/1     0/1
+
+      Train  Wed 22  Thu 23  Fri 24  Sat 25  Sun 26  Mon 27  Tue 28
+      T1     .       .       A>      .       .       .       .
+      Bays   0/1     0/1     0/1     0/1     0/1     0/1     0/1
+
+      Train  Wed 29  Thu 30  Fri 31
+      T1     .       .       A>
+      Bays   0/1     0/1     0/1
+
+      Empty runs
+      Evening of  Train  From       To      km
+      2027-12-03  T1     Marseille  Paris  750
+      2027-12-10  T1     Marseille  Paris  750
+      2027-12-17  T1     Marseille  Paris  750
+      2027-12-24  T1     Marseille  Paris  750
+      2027-12-31  T1     Marseille  Paris  750
+
+      Workshop visits: none
+
+      Mileage left unused: none
+
+      At the month's end
+      Train  Station  Inspection  Done          km
+      T1     Paris    heavy       2027-11-30  7750
+
+      """,
+    month: "2027-12",
+  )
+}
+
+test "a train that's a km short of reaching the workshop is stood down all month" with scenarios {
+  sample = Sample {
+    workshop: "Paris,2027-01-01,1",
+    lines: "Paris,Lyon,430",
+    inspections: "heavy,100000,,2",
+    trains: "T1,duplex,Lyon",
+    counters: "T1,heavy,99571,2026-11-01",
+    duties: "A,Lyon,Lyon,100,,Sun",
+  }
+
+  expect_report(sample, 1, """
+    Plan for 2027-02: 0 of 4 duties covered, 0 workshop visits, 0 km run empty
+
+    Uncovered duties
+    Date        Duty  From  To     km
+    2027-02-07  A     Lyon  Lyon  100
+    2027-02-14  A     Lyon  Lyon  100
+    2027-02-21  A     Lyon  Lyon  100
+    2027-02-28  A     Lyon  Lyon  100
+
+    Trains stood down
+    Train  Needs  From        To
+    T1     heavy  2027-02-01  2027-02-28
+
+    Assignments ([name] is an inspection, . is spare, > is an empty run that evening)
+    Train  Mon 1  Tue 2  Wed 3  Thu 4  Fri 5  Sat 6  Sun 7
+    T1     .      .      .      .      .      .      .
+    Bays   0/1    0/1    0/1    0/1    0/1    0/1    0/1
+
+    Train  Mon 8  Tue 9  Wed 10  Thu 11  Fri 12  Sat 13  Sun 14
+    T1     .      .      .       .       .       .       .
+    Bays   0/1    0/1    0/1     0/1     0/1     0/1     0/1
+
+    Train  Mon 15  Tue 16  Wed 17  Thu 18  Fri 19  Sat 20  Sun 21
+    T1     .       .       .       .       .       .       .
+    Bays   0/1     0/1     0/1     0/1     0/1     0/1     0/1
+
+    Train  Mon 22  Tue 23  Wed 24  Thu 25  Fri 26  Sat 27  Sun 28
+    T1     .       .       .       .       .       .       .
+    Bays   0/1     0/1     0/1     0/1     0/1     0/1     0/1
+
+    Empty runs: none
+
+    Workshop visits: none
+
+    Mileage left unused: none
+
+    At the month's end
+    Train  Station  Inspection  Done           km
+    T1     Lyon     heavy       2026-11-01  99571
+
+    """)
+}
+
+test "a train that begins past its limit waits for a bay, and its visit shows negative km"
+    with scenarios {
+  sample = Sample {
+    workshop: "Paris,2027-01-01,0; Paris,2027-02-03,1",
+    lines: "Paris,Lyon,430",
+    inspections: "heavy,100000,,2",
+    trains: "T1,duplex,Paris",
+    counters: "T1,heavy,100200,2026-11-01",
+    duties: "A,Paris,Paris,1000,,",
+  }
+
+  expect_report(sample, 1, """
+    Plan for 2027-02: 24 of 28 duties covered, 1 workshop visit, 0 km run empty
+
+    Uncovered duties
+    Date        Duty  From   To       km
+    2027-02-01  A     Paris  Paris  1000
+    2027-02-02  A     Paris  Paris  1000
+    2027-02-03  A     Paris  Paris  1000
+    2027-02-04  A     Paris  Paris  1000
+
+    Trains stood down
+    Train  Needs  From        To
+    T1     heavy  2027-02-01  2027-02-02
+
+    Assignments ([name] is an inspection, . is spare, > is an empty run that evening)
+    Train  Mon 1  Tue 2  Wed 3    Thu 4    Fri 5  Sat 6  Sun 7
+    T1     .      .      [heavy]  [heavy]  A      A      A
+    Bays   0/0    0/0    1/1      1/1      0/1    0/1    0/1
+
+    Train  Mon 8  Tue 9  Wed 10  Thu 11  Fri 12  Sat 13  Sun 14
+    T1     A      A      A       A       A       A       A
+    Bays   0/1    0/1    0/1     0/1     0/1     0/1     0/1
+
+    Train  Mon 15  Tue 16  Wed 17  Thu 18  Fri 19  Sat 20  Sun 21
+    T1     A       A       A       A       A       A       A
+    Bays   0/1     0/1     0/1     0/1     0/1     0/1     0/1
+
+    Train  Mon 22  Tue 23  Wed 24  Thu 25  Fri 26  Sat 27  Sun 28
+    T1     A       A       A       A       A       A       A
+    Bays   0/1     0/1     0/1     0/1     0/1     0/1     0/1
+
+    Empty runs: none
+
+    Workshop visits
+    From        To          Train  Inspection  Run km  Unused km  Unused days
+    2027-02-03  2027-02-04  T1     heavy       100200       -200            -
+
+    Mileage left unused
+    Inspection  Visits  km  Of the limit
+    heavy            1   0          0.0%
+
+    At the month's end
+    Train  Station  Inspection  Done           km
+    T1     Paris    heavy       2027-02-04  24000
+
+    """)
+}
+
+test "a pin to a train of the wrong class leaves the duty uncovered, and the train free"
+    with scenarios {
+  sample = Sample {
+    workshop: "Paris,2027-01-01,1",
+    lines: "Paris,Lyon,430",
+    inspections: "heavy,,1000,1",
+    trains: "T1,duplex,Paris; T2,single,Paris",
+    counters: "T1,heavy,0,2027-01-31; T2,heavy,0,2027-01-31",
+    duties: "A,Paris,Paris,1000,duplex,Mon; B,Paris,Paris,600,single,Mon",
+    pins: "2027-02-08,A,T2",
+  }
+
+  expect_report(sample, 1, """
+    Plan for 2027-02: 7 of 8 duties covered, 0 workshop visits, 0 km run empty
+
+    Uncovered duties
+    Date        Duty  From   To       km
+    2027-02-08  A     Paris  Paris  1000
+
+    Trains stood down: none
+
+    Assignments ([name] is an inspection, . is spare, > is an empty run that evening)
+    Train  Mon 1  Tue 2  Wed 3  Thu 4  Fri 5  Sat 6  Sun 7
+    T1     A      .      .      .      .      .      .
+    T2     B      .      .      .      .      .      .
+    Bays   0/1    0/1    0/1    0/1    0/1    0/1    0/1
+
+    Train  Mon 8  Tue 9  Wed 10  Thu 11  Fri 12  Sat 13  Sun 14
+    T1     .      .      .       .       .       .       .
+    T2     B      .      .       .       .       .       .
+    Bays   0/1    0/1    0/1     0/1     0/1     0/1     0/1
+
+    Train  Mon 15  Tue 16  Wed 17  Thu 18  Fri 19  Sat 20  Sun 21
+    T1     A       .       .       .       .       .       .
+    T2     B       .       .       .       .       .       .
+    Bays   0/1     0/1     0/1     0/1     0/1     0/1     0/1
+
+    Train  Mon 22  Tue 23  Wed 24  Thu 25  Fri 26  Sat 27  Sun 28
+    T1     A       .       .       .       .       .       .
+    T2     B       .       .       .       .       .       .
+    Bays   0/1     0/1     0/1     0/1     0/1     0/1     0/1
+
+    Empty runs: none
+
+    Workshop visits: none
+
+    Mileage left unused: none
+
+    At the month's end
+    Train  Station  Inspection  Done          km
+    T1     Paris    heavy       2027-01-31  3000
+    T2     Paris    heavy       2027-01-31  2400
+
+    """)
+}
+
+test "a pin gives way to the only bay that keeps its train in date" with scenarios {
+  sample = Sample {
+    workshop: "Paris,2027-01-01,0; Paris,2027-02-08,1; Paris,2027-02-09,0; Paris,2027-02-20,1",
+    lines: "Paris,Lyon,430",
+    inspections: "heavy,,730,1",
+    trains: "T1,duplex,Paris",
+    counters: "T1,heavy,0,2025-02-13",
+    duties: "A,Paris,Paris,1000,,Mon",
+    pins: "2027-02-08,A,T1",
+  }
+
+  expect_report(sample, 1, """
+    Plan for 2027-02: 3 of 4 duties covered, 1 workshop visit, 0 km run empty
+
+    Uncovered duties
+    Date        Duty  From   To       km
+    2027-02-08  A     Paris  Paris  1000
+
+    Trains stood down: none
+
+    Assignments ([name] is an inspection, . is spare, > is an empty run that evening)
+    Train  Mon 1  Tue 2  Wed 3  Thu 4  Fri 5  Sat 6  Sun 7
+    T1     A      .      .      .      .      .      .
+    Bays   0/0    0/0    0/0    0/0    0/0    0/0    0/0
+
+    Train  Mon 8    Tue 9  Wed 10  Thu 11  Fri 12  Sat 13  Sun 14
+    T1     [heavy]  .      .       .       .       .       .
+    Bays   1/1      0/0    0/0     0/0     0/0     0/0     0/0
+
+    Train  Mon 15  Tue 16  Wed 17  Thu 18  Fri 19  Sat 20  Sun 21
+    T1     A       .       .       .       .       .       .
+    Bays   0/0     0/0     0/0     0/0     0/0     0/1     0/1
+
+    Train  Mon 22  Tue 23  Wed 24  Thu 25  Fri 26  Sat 27  Sun 28
+    T1     A       .       .       .       .       .       .
+    Bays   0/1     0/1     0/1     0/1     0/1     0/1     0/1
+
+    Empty runs: none
+
+    Workshop visits
+    From        To          Train  Inspection  Run km  Unused km  Unused days
+    2027-02-08  2027-02-08  T1     heavy         1000          -            6
+
+    Mileage left unused: none
+
+    At the month's end
+    Train  Station  Inspection  Done          km
+    T1     Paris    heavy       2027-02-08  2000
+
+    """)
+}
+
+test "a train keeps its last km for a pin months ahead, whatever duties that costs" with scenarios {
+  sample = Sample {
+    workshop: "Paris,2027-01-01,0; Paris,2027-07-01,1",
+    lines: "Paris,Lyon,430",
+    inspections: "heavy,600000,,10",
+    trains: "T1,duplex,Paris",
+    counters: "T1,heavy,599000,2026-01-01",
+    duties: "A,Paris,Paris,1000,,Mon",
+    pins: "2027-06-07,A,T1",
+  }
+
+  expect_report(sample, 1, """
+    Plan for 2027-02: 0 of 4 duties covered, 0 workshop visits, 0 km run empty
+
+    Uncovered duties
+    Date        Duty  From   To       km
+    2027-02-01  A     Paris  Paris  1000
+    2027-02-08  A     Paris  Paris  1000
+    2027-02-15  A     Paris  Paris  1000
+    2027-02-22  A     Paris  Paris  1000
+
+    Trains stood down: none
+
+    Assignments ([name] is an inspection, . is spare, > is an empty run that evening)
+    Train  Mon 1  Tue 2  Wed 3  Thu 4  Fri 5  Sat 6  Sun 7
+    T1     .      .      .      .      .      .      .
+    Bays   0/0    0/0    0/0    0/0    0/0    0/0    0/0
+
+    Train  Mon 8  Tue 9  Wed 10  Thu 11  Fri 12  Sat 13  Sun 14
+    T1     .      .      .       .       .       .       .
+    Bays   0/0    0/0    0/0     0/0     0/0     0/0     0/0
+
+    Train  Mon 15  Tue 16  Wed 17  Thu 18  Fri 19  Sat 20  Sun 21
+    T1     .       .       .       .       .       .       .
+    Bays   0/0     0/0     0/0     0/0     0/0     0/0     0/0
+
+    Train  Mon 22  Tue 23  Wed 24  Thu 25  Fri 26  Sat 27  Sun 28
+    T1     .       .       .       .       .       .       .
+    Bays   0/0     0/0     0/0     0/0     0/0     0/0     0/0
+
+    Empty runs: none
+
+    Workshop visits: none
+
+    Mileage left unused: none
+
+    At the month's end
+    Train  Station  Inspection  Done            km
+    T1     Paris    heavy       2026-01-01  599000
+
+    """)
+}
+
+test "a visit that's under way is bad input if the workshop has no bay for the rest of it"
+    with scenarios {
+  sample = Sample {
+    workshop: "Paris,2027-01-01,1; Paris,2027-02-03,0",
+    lines: "Paris,Lyon,430",
+    inspections: "heavy,100000,,5",
+    trains: "T1,duplex,Paris",
+    counters: "T1,heavy,0,2027-02-03",
+    duties: "A,Paris,Paris,1000,,",
+  }
+
+  with_sheets(sample, () => {
+    expect run_command("in 2027-02") == CommandResult {
+      exit_code: 2,
+      stderr: "trainsets: workshop.csv: there are too few bays on 2027-02-03 for the trains that are already inside\n",
+    }
+  })
 }
