@@ -2,13 +2,11 @@
 // knows only the generated values and the report's text, and calls nothing of the program's.
 import random { Rng }
 import time
-import ./draft
+import ./fleet { Fleet }
 import ./outcome { Outcome }
-import ./outlook { Outlook }
+import ./planner
 import ./report
-import ./rules { Plan }
 import ./samples { Sample }
-import ./search
 
 // The workshop is at the first station.
 const stations: List<Text> = ["W", "V", "X", "Y", "Z"]
@@ -185,6 +183,8 @@ pub fn World.sample(self) -> Sample {
 
   sample
 }
+
+pub fn World.fleet(self) -> Fleet { @sample().fleet(@month) }
 
 // The rows of one of the report's tables, with single spaces between their cells.
 fn rows_under(printed: Str, title: Str) -> List<Text> {
@@ -423,34 +423,41 @@ pub fn World.audit(self, printed: Str, has_shortfall: Bool) -> World {
   }
 }
 
-fn World.plan_and_audit(self, tries: u8) -> World {
-  fleet = @sample().fleet(@month)
-  outlook = Outlook(fleet)
-  board = search.improve(fleet, outlook, draft.first_draft(fleet, outlook), 4 * Int(tries))
-  plan = Plan(fleet, board.turns(fleet))
+// Plans so many months, each from the last one's closing table, and replays each report.
+pub fn outcomes(first: World, months: Size, tries_per_train: Size = 300) -> List<Outcome> {
+  var world = copy first
+  List.filled_by(months, _ => world.plan_month(tries_per_train))
+}
+
+// Plans the month and replays its report, which leaves the world as the next month finds it.
+fn World.plan_month(edit self, tries_per_train: Size) -> Outcome {
+  plan = planner.plan_for(@fleet(), tries_per_train)
   outcome = Outcome(plan)
-  @audit(report.text(plan, outcome), outcome.has_shortfall())
+  self = @audit(report.text(plan, outcome), outcome.has_shortfall())
+  outcome
 }
 
 test "the printed plan keeps every rule, however long the search" (seed: u32, tries: u8) {
-  _ = World(seed).plan_and_audit(tries)
+  _ = outcomes(World(seed), 1, 4 * Int(tries))
 }
 
 test "the next month can be planned from the closing counters" (seed: u32, tries: u8) {
-  _ = World(seed).plan_and_audit(tries / 8).plan_and_audit(tries / 8)
+  _ = outcomes(World(seed), 2, 4 * Int(tries / 8))
 }
 
 test "plans with pins keep every rule, month after month from one file" (seed: u32, tries: u8) {
-  _ = World(seed).with_pins(seed).plan_and_audit(tries / 2).plan_and_audit(tries / 8)
+  var world = World(seed).with_pins(seed)
+  _ = world.plan_month(4 * Int(tries / 2))
+  _ = world.plan_month(4 * Int(tries / 8))
 }
 
 test "a month may have any length, and end its year" {
   (year, month) = each((2027, 2), (2028, 2), (2027, 4), (2027, 12), (2100, 2))
-  _ = World { ..World(each(1, 2, 3)), month: time.YearMonth { year, month } }.plan_and_audit(4)
+  _ = outcomes(World { ..World(each(1, 2, 3)), month: time.YearMonth { year, month } }, 1, 16)
 }
 
 test "a fleet in which a train was once left out of the workshop's reach" {
-  _ = World {
+  world = World {
     month: samples.february,
     tracks: [Track { from: "W", to: "X", km: 100 }, Track { from: "X", to: "Y", km: 100 }],
     checks: [Check { km: 2900, days: 27, length: 1 }, Check { km: 1200, days: none, length: 2 }],
@@ -466,5 +473,7 @@ test "a fleet in which a train was once left out of the workshop's reach" {
       Unit { class: "a", at: "Y", km: [0, 100], done: [-14, -4] },
     ],
     bays: [(0, 0), (7, 1), (14, 2), (21, 0), (28, 1), (35, 2)],
-  }.plan_and_audit(16)
+  }
+
+  _ = outcomes(world, 1, 64)
 }

@@ -5,14 +5,12 @@ import cli
 import io
 import system
 import time
-import ./draft
 import ./fleet { Fleet }
 import ./input
 import ./outcome { Outcome }
-import ./outlook { Outlook }
+import ./planner
 import ./report
 import ./rules { Plan }
-import ./search
 import ./sheets { Sheet, Sheets }
 
 const exit_shortfall: u8 = 1
@@ -39,9 +37,7 @@ fn main() -> u8 {
     return complain(exit_bad_input, "{e}")
   }
 
-  outlook = Outlook(fleet)
-  board = search.improve(fleet, outlook, draft.first_draft(fleet, outlook), options.effort * 1000)
-  plan = Plan(fleet, board.turns(fleet)) catch rule { panic("the planner broke the rule {rule}") }
+  plan = planner.plan_for(fleet, options.effort * 1000)
   outcome = Outcome(plan)
   io.with_stdout(print => print(report.text(plan, outcome))) catch e {
     return complain(exit_lost_output, "the output is incomplete: {e}")

@@ -1,17 +1,9 @@
 // What pins do to a plan. These tests only look at what's planned.
 import random
 import ./audit { Job, Promise, World }
-import ./draft
 import ./outcome { Outcome }
-import ./rules { Plan }
+import ./planner { plan_for }
 import ./samples { Sample }
-import ./search
-
-fn plan_for(fleet: Fleet, tries_per_train: Size) -> Plan {
-  outlook = Outlook(fleet)
-  board = search.improve(fleet, outlook, draft.first_draft(fleet, outlook), tries_per_train)
-  Plan(fleet, board.turns(fleet))
-}
 
 // Pins don't wait for effort.
 fn outcome_of(sample: Sample) -> Outcome { Outcome(plan_for(sample.fleet(), each(0, 2000))) }
@@ -136,7 +128,7 @@ test "pins that some plan keeps are kept" {
   seed = u32(each(0..40))
   world = World(seed)
   quiet = World { ..world, jobs: world.jobs[..world.jobs.size.ceil_div(2)] }
-  known = plan_for(quiet.sample().fleet(world.month), 300)
+  known = plan_for(quiet.fleet(), 300)
   var rng = random.new(seed), pins = List<Promise>()
   for unit, turns in known.turns {
     for day, turn in turns {
@@ -144,13 +136,13 @@ test "pins that some plan keeps are kept" {
     }
   }
 
-  plan = plan_for(World { ..world, pins }.sample().fleet(world.month), 300)
+  plan = plan_for(World { ..world, pins }.fleet(), 300)
   expect pins.filter(pin => plan.turns[pin.unit][pin.day].task != :duty(pin.job)) == []
 }
 
 test "pins before the month, or beyond the year after it, change nothing" (seed: u32) {
   plain = World(seed)
-  fleet = plain.sample().fleet(plain.month)
+  fleet = plain.fleet()
   var world = plain.with_pins(seed)
 
   // Whole weeks keep each pin on its weekday.
@@ -159,7 +151,7 @@ test "pins before the month, or beyond the year after it, change nothing" (seed:
   }
 
   world.pins.retain(pin => pin.day < 0 or pin.day >= fleet.month_days + 366)
-  expect plan_for(world.sample().fleet(world.month), 20).turns == plan_for(fleet, 20).turns
+  expect plan_for(world.fleet(), 20).turns == plan_for(fleet, 20).turns
 }
 
 test "the length of a duty that no train can run makes no difference, even if it's pinned" (
@@ -169,7 +161,7 @@ test "the length of a duty that no train can run makes no difference, even if it
   limit = world.checks.filter_map(check => check.km).min() else return
   world.jobs.push(Job { from: "W", to: "V", km: limit })
   world = world.with_pins(seed)
-  shorter = plan_for(world.sample().fleet(world.month), 20)
+  shorter = plan_for(world.fleet(), 20)
   world.jobs[world.jobs.size - 1].km += 10_000
-  expect plan_for(world.sample().fleet(world.month), 20).turns == shorter.turns
+  expect plan_for(world.fleet(), 20).turns == shorter.turns
 }

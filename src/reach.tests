@@ -39,8 +39,7 @@ test "a train that needs an inspection first has to be able to get one" {
 }
 
 test "no train is ever allowed a duty that was ruled out" (seed: u32) {
-  world = World(seed)
-  fleet = world.sample().fleet(world.month)
+  fleet = World(seed).fleet()
   possible = possible_duties(fleet)
   var rng = random.new(seed)
   for train in 0..fleet.trains.size {

@@ -86,7 +86,7 @@ fn lone_train(checks: [Check], done: [Int]) -> Fleet {
     jobs: [],
     units: [unit],
     bays: [(0, 1)],
-  }.sample().fleet()
+  }.fleet()
 }
 
 // Idle days, mixed with visits for the first `kinds` inspections.
@@ -146,8 +146,7 @@ test "no other visits make up for an overdue inspection that's longer than they 
 test "outside the bays, the score counts just the days that are reported as stood down" (
   seed: u32,
 ) {
-  world = World(seed)
-  fleet = world.sample().fleet(world.month)
+  fleet = World(seed).fleet()
   board = draft.first_draft(fleet, Outlook(fleet))
   for id, drafted in board.tasks {
     checks = board.checks[id]

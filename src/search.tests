@@ -1,14 +1,12 @@
 import ./audit { Job, World }
 import ./draft
 import ./outcome { Outcome }
+import ./planner
 import ./rules { Plan }
 import ./samples { Sample }
 
 fn outcome_of(sample: Sample, tries_per_train: Size = 30_000) -> Outcome {
-  fleet = sample.fleet()
-  outlook = Outlook(fleet)
-  board = improve(fleet, outlook, draft.first_draft(fleet, outlook), tries_per_train)
-  Outcome(Plan(fleet, board.turns(fleet)))
+  Outcome(planner.plan_for(sample.fleet(), tries_per_train))
 }
 
 test "trains with equal counters are steered so that they reach one bay in turn" {
@@ -298,10 +296,9 @@ test "without any one check, a plan would break a rule or leave its train overdu
   seed: u32,
   tries: u8,
 ) {
-  world = World(seed)
-  fleet = world.sample().fleet(world.month)
+  fleet = World(seed).fleet()
   outlook = Outlook(fleet)
-  plan = Plan(fleet, improve(fleet, outlook, draft.first_draft(fleet, outlook), tries).turns(fleet))
+  plan = planner.plan_for(fleet, tries)
   for train, turns in plan.turns {
     // What the year ahead asks for is needed after the plan's own days.
     if not outlook.bookings[train].is_empty() { continue }
@@ -320,7 +317,7 @@ test "the search's running scores stay true, and it's never worse than the draft
   has_pins: Bool,
 ) {
   world = if has_pins { World(seed).with_pins(seed) } else { World(seed) }
-  fleet = world.sample().fleet(world.month)
+  fleet = world.fleet()
   outlook = Outlook(fleet)
   start = State(fleet, outlook, draft.first_draft(fleet, outlook))
   var search = Search { strategy: :hot, rng: random.new(seed), current: start, best: start }
@@ -334,9 +331,7 @@ test "the search's running scores stay true, and it's never worse than the draft
 }
 
 fn tasks_with(world: World, extra: Job) -> List<List<Task>> {
-  fleet = World { ..world, jobs: world.jobs + [extra] }.sample().fleet(world.month)
-  outlook = Outlook(fleet)
-  improve(fleet, outlook, draft.first_draft(fleet, outlook), 50).tasks
+  planner.board_for(World { ..world, jobs: world.jobs + [extra] }.fleet(), 50).tasks
 }
 
 fn expect_length_ignored(world: World) {

@@ -1,14 +1,10 @@
 // What the year after the month does to a plan. These tests only look at what's planned, month by
 // month, and know nothing of how the year is estimated.
 import random { Rng }
-import ./audit { Check, Job, Promise, Track, Unit, World }
-import ./draft
+import ./audit { Check, Job, Promise, Track, Unit, World, outcomes }
 import ./outcome { Outcome }
 import ./outlook { Outlook }
-import ./report
-import ./rules { Plan }
 import ./samples
-import ./search
 
 const weekdays: List<Text> = ["Mon", "Tue", "Wed", "Thu", "Fri"]
 
@@ -32,22 +28,6 @@ fn unit_for(rule: Check, km: Int = 0, due: Int = 0) -> Unit {
     km: [if rule.km is some(limit) { limit - km } else { 0 }],
     done: [if rule.days is some(limit) { due - 1 - limit } else { -1 }],
   }
-}
-
-// Plans each month from the last one's closing table, and replays its report.
-fn outcomes(first: World, months: Size, tries_per_train: Size = 300) -> List<Outcome> {
-  var world = copy first, found = List<Outcome>()
-  for _ in 0..months {
-    fleet = world.sample().fleet(world.month)
-    outlook = Outlook(fleet)
-    board = search.improve(fleet, outlook, draft.first_draft(fleet, outlook), tries_per_train)
-    plan = Plan(fleet, board.turns(fleet))
-    outcome = Outcome(plan)
-    world = world.audit(report.text(plan, outcome), outcome.has_shortfall())
-    found.push(outcome)
-  }
-
-  found
 }
 
 // The train and the first day of each of February's visits.
@@ -327,7 +307,7 @@ test "a workshop that's always busy, but has no queue, sends no train in early" 
   heavy = Check { km: none, days: 730, length: 6 }
   units = List.filled_by(20, train => unit_for(heavy, due: 50 + 12 * train))
   world = with_light_check(depot([heavy], units, loops(18), [(0, 2)]), 14)
-  expect Outlook(world.sample().fleet()).bookings
+  expect Outlook(world.fleet()).bookings
     .all(bookings => not bookings.any(booking => booking.is_firm()))
 }
 
@@ -416,7 +396,7 @@ test "a train goes without its visit before a closure, where the others can cove
 test "a visit isn't moved for next year's, which are far behind it" {
   rule = Check { km: none, days: 281, length: 10 }
   world = depot([rule], [10, 20, 30].map(due => unit_for(rule, due: due)), loops(2), [(0, 1)])
-  expect Outlook(world.sample().fleet()).bookings.all(own => own[0].day == own[0].visit.due)
+  expect Outlook(world.fleet()).bookings.all(own => own[0].day == own[0].visit.due)
 }
 
 test "no train takes the rest that another needs to last until its turn" {
