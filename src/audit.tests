@@ -15,27 +15,27 @@ const weekdays: List<Text> = ["Mon", "Tue", "Wed", "Thu", "Fri", "Sat", "Sun"]
 
 pub data Track { from: Text, to: Text, km: Int }
 
-// Any inspection. It's done overnight if its `length` is 0, and `includes` has just those that its
-// row names.
-pub data Check { km: Int?, days: Int?, length: Int, includes: List<Size> = [] }
+// It's an overnight check if its `length` is 0. `includes` has just those that its row names.
+pub data TestInspection { km: Int?, days: Int?, length: Int, includes: List<Size> = [] }
 
 // A blank `class` or `weekday` stands for all of them.
-pub data Job { from: Text, to: Text, km: Int, class: Text = "", weekday: Text = "" }
+pub data TestDuty { from: Text, to: Text, km: Int, class: Text = "", weekday: Text = "" }
 
-// `km` and `done` have an entry for each check. A train is in a bay for `inside` until its `done`.
-pub data Unit { class: Text, at: Text, km: List<Int>, done: List<Int>, inside: Size? = none }
+// `km` and `done` have an entry for each inspection. A train is in a bay for `inside` until its
+// `done`.
+pub data TestTrain { class: Text, at: Text, km: List<Int>, done: List<Int>, inside: Size? = none }
 
-pub data Promise { day: Int, job: Size, unit: Size }
+pub data TestPin { day: Int, duty: Size, train: Size }
 
 // `bays` gives the day of each change, and the bays from then on. Day 0 is the first of `month`.
 pub data World {
   month: time.YearMonth,
   tracks: List<Track>,
-  checks: List<Check>,
-  jobs: List<Job>,
-  units: List<Unit>,
+  inspections: List<TestInspection>,
+  duties: List<TestDuty>,
+  trains: List<TestTrain>,
   bays: List<(Int, Int)>,
-  pins: List<Promise> = [],
+  pins: List<TestPin> = [],
 }
 
 // Distances are in round hundreds, so that trains often land exactly on a limit.
@@ -44,16 +44,16 @@ pub fn World.new(seed: u32) -> World {
   month = time.YearMonth { year: rng.between(2027, 2032), month: rng.between(1, 12) }
   places = stations[..rng.between(2, stations.size)]
   tracks = random_tracks(edit rng, places)
-  var checks = List.filled_by(rng.below(4), _ => {
+  var inspections = List.filled_by(rng.below(4), _ => {
     limits = rng.below(4)
-    Check {
+    TestInspection {
       km: if limits == 0 { none } else { 100 * rng.between(1, 40) },
       days: if limits == 1 { none } else { rng.between(1, 40) },
       length: rng.between(1, 4),
     }
   })
 
-  jobs = List.filled_by(rng.below(6), _ => Job {
+  duties = List.filled_by(rng.below(6), _ => TestDuty {
     from: places[rng.below(places.size)],
     to: places[rng.below(places.size)],
     km: 100 * rng.between(1, 6),
@@ -62,32 +62,32 @@ pub fn World.new(seed: u32) -> World {
   })
 
   bays = List.filled_by(11, week => (7 * week, rng.below(3)))
-  var units = List.filled_by(rng.below(7), _ => random_unit(edit rng, places, checks))
-  if units.size > 0 and checks.size > 0 and checks[0].length > 1 and bays[0].1 > 0 {
-    edit first = units[0]
+  var trains = List.filled_by(rng.below(7), _ => random_train(edit rng, places, inspections))
+  if trains.size > 0 and inspections.size > 0 and inspections[0].length > 1 and bays[0].1 > 0 {
+    edit first = trains[0]
     (first.at, first.inside) = ("W", 0)
-    (first.km[0], first.done[0]) = (0, rng.below(checks[0].length - 1))
+    (first.km[0], first.done[0]) = (0, rng.below(inspections[0].length - 1))
   }
 
   if rng.chance(0.5) {
-    for c, edit rule in checks {
-      if rng.chance(0.6) and not units.any(unit => unit.inside == c) { rule.length = 0 }
+    for i, edit inspection in inspections {
+      if rng.chance(0.6) and not trains.any(train => train.inside == i) { inspection.length = 0 }
     }
   }
 
-  if rng.chance(0.5) { add_includes(edit rng, edit checks) }
-  World { month, tracks, checks, jobs, units, bays }
+  if rng.chance(0.5) { add_includes(edit rng, edit inspections) }
+  World { month, tracks, inspections, duties, trains, bays }
 }
 
 // Adds pins at random, for the month and the days around it. Many of them can't be kept.
 pub fn World.with_pins(self, seed: u32) -> World {
-  var rng = random.new(seed), pins = List<Promise>()
-  if @jobs.is_empty() or @units.is_empty() { return self }
+  var rng = random.new(seed), pins = List<TestPin>()
+  if @duties.is_empty() or @trains.is_empty() { return self }
   for _ in 0..rng.below(60) {
-    (day, job, unit) = (rng.between(-5, 70), rng.below(@jobs.size), rng.below(@units.size))
-    if @runs_on(@jobs[job], day)
-        and not pins.any(pin => pin.day == day and (pin.job == job or pin.unit == unit)) {
-      pins.push(Promise { day, job, unit })
+    (day, duty, train) = (rng.between(-5, 70), rng.below(@duties.size), rng.below(@trains.size))
+    if @runs_on(@duties[duty], day)
+        and not pins.any(pin => pin.day == day and (pin.duty == duty or pin.train == train)) {
+      pins.push(TestPin { day, duty, train })
     }
   }
 
@@ -95,12 +95,12 @@ pub fn World.with_pins(self, seed: u32) -> World {
 }
 
 // Each may include those before it in some order of length, which isn't the order of the rows.
-fn add_includes(edit rng: Rng, edit checks: [Check]) {
-  var order = List.filled_by(checks.size, c => Size(c))
+fn add_includes(edit rng: Rng, edit inspections: [TestInspection]) {
+  var order = List.filled_by(inspections.size, i => Size(i))
   rng.shuffle(edit order)
-  order.sort_by(c => checks[c].length)
-  for at, c in order {
-    checks[c].includes = order[..at].filter(_ => rng.chance(0.6))
+  order.sort_by(i => inspections[i].length)
+  for at, i in order {
+    inspections[i].includes = order[..at].filter(_ => rng.chance(0.6))
   }
 }
 
@@ -118,12 +118,12 @@ fn random_tracks(edit rng: Rng, places: [Text]) -> List<Track> {
 }
 
 // Some trains begin past a limit.
-fn random_unit(edit rng: Rng, places: [Text], checks: [Check]) -> Unit {
-  Unit {
+fn random_train(edit rng: Rng, places: [Text], inspections: [TestInspection]) -> TestTrain {
+  TestTrain {
     class: classes[rng.below(2)],
     at: places[rng.below(places.size)],
-    km: checks.map(rule => 100 * rng.below((rule.km else 1000) / 100 + 2)),
-    done: checks.map(rule => -rng.between(1, (rule.days else 10) + 1)),
+    km: inspections.map(inspection => 100 * rng.below((inspection.km else 1000) / 100 + 2)),
+    done: inspections.map(inspection => -rng.between(1, (inspection.days else 10) + 1)),
   }
 }
 
@@ -139,8 +139,8 @@ fn World.weekday(self, day: Int) -> Text {
   weekdays[(time.days_between(monday, @month.first_day()) + day) % 7]
 }
 
-fn World.runs_on(self, job: Job, day: Int) -> Bool {
-  job.weekday == "" or job.weekday == @weekday(day)
+fn World.runs_on(self, duty: TestDuty, day: Int) -> Bool {
+  duty.weekday == "" or duty.weekday == @weekday(day)
 }
 
 fn World.bays_on(self, day: Size) -> Int {
@@ -159,26 +159,26 @@ pub fn World.sample(self) -> Sample {
     trains: "",
     counters: "",
     duties: "",
-    pins: @pins.map(pin => "{@date(pin.day)},{pin.job},T{pin.unit}").join(";"),
+    pins: @pins.map(pin => "{@date(pin.day)},{pin.duty},T{pin.train}").join(";"),
   }
 
   for (day, bays) in @bays { sample.workshop += "W,{@date(day)},{bays};" }
-  for c, rule in @checks {
-    sample.inspections += "{c},{cell(rule.km)},{cell(rule.days)},{rule.length}"
-    if @checks.any(other => not other.includes.is_empty()) {
-      sample.inspections += ",{rule.includes.map(other => "{other}").join(" ")}"
+  for i, inspection in @inspections {
+    sample.inspections += "{i},{cell(inspection.km)},{cell(inspection.days)},{inspection.length}"
+    if @inspections.any(other => not other.includes.is_empty()) {
+      sample.inspections += ",{inspection.includes.map(other => "{other}").join(" ")}"
     }
 
     sample.inspections += ";"
   }
 
-  for j, job in @jobs {
-    sample.duties += "{j},{job.from},{job.to},{job.km},{job.class},{job.weekday};"
+  for d, duty in @duties {
+    sample.duties += "{d},{duty.from},{duty.to},{duty.km},{duty.class},{duty.weekday};"
   }
 
-  for u, unit in @units {
-    sample.trains += "T{u},{unit.class},{unit.at};"
-    for c, km in unit.km { sample.counters += "T{u},{c},{km},{@date(unit.done[c])};" }
+  for t, train in @trains {
+    sample.trains += "T{t},{train.class},{train.at};"
+    for i, km in train.km { sample.counters += "T{t},{i},{km},{@date(train.done[i])};" }
   }
 
   sample
@@ -205,18 +205,18 @@ fn cells_of(printed: Str, heading: Str) -> List<Text> {
 }
 
 // Any run has to stay within the limits, and leave enough to get to the workshop.
-fn World.travel(self, edit unit: Unit, day: Int, km: Int, to: Str) {
-  unit.at = to
-  for c, rule in @checks {
-    unit.km[c] += km
-    if rule.km is some(limit) { expect unit.km[c] + @km_between(to, "W") <= limit }
-    if rule.days is some(limit) { expect day - unit.done[c] <= limit }
+fn World.travel(self, edit train: TestTrain, day: Int, km: Int, to: Str) {
+  train.at = to
+  for i, inspection in @inspections {
+    train.km[i] += km
+    if inspection.km is some(limit) { expect train.km[i] + @km_between(to, "W") <= limit }
+    if inspection.days is some(limit) { expect day - train.done[i] <= limit }
   }
 }
 
-fn World.finish(self, edit unit: Unit, c: Size, day: Int) {
-  (unit.km[c], unit.done[c]) = (0, day)
-  for other in @checks[c].includes { @finish(edit unit, other, day) }
+fn World.finish(self, edit train: TestTrain, i: Size, day: Int) {
+  (train.km[i], train.done[i]) = (0, day)
+  for other in @inspections[i].includes { @finish(edit train, other, day) }
 }
 
 fn World.km_between(self, from: Str, to: Str) -> Int {
@@ -246,8 +246,8 @@ fn World.shortest(self, from: Str, to: Str, passed: [Text]) -> Int? {
   lengths.min()
 }
 
-// What the replay expects the report to list. `unused_km` has a check and its km for each visit,
-// and `nights` a day for each night that a train spends in a bay.
+// What the replay expects the report to list. `unused_km` has an inspection and its km for each
+// visit, and `nights` a day for each night that a train spends in a bay.
 // Each row of `visits` follows what it's sorted by: its day, whether it's overnight, and its train.
 data Expected {
   uncovered: List<Text> = [],
@@ -262,85 +262,86 @@ data Expected {
 }
 
 // Follows one train through the month, and returns it as it ends up.
-fn World.replay(self, printed: Str, u: Size, edit expected: Expected) -> Unit {
-  var unit = copy @units[u], stuck_days = @checks.map(_ => List<Int>())
-  expect cells_of(printed, "T{u}").size == @month_days()
+fn World.replay(self, printed: Str, t: Size, edit expected: Expected) -> TestTrain {
+  var train = copy @trains[t], stuck_days = @inspections.map(_ => List<Int>())
+  expect cells_of(printed, "T{t}").size == @month_days()
   empty_runs = rows_under(printed, "Empty runs")
-  for day, whole_cell in cells_of(printed, "T{u}") {
+  for day, whole_cell in cells_of(printed, "T{t}") {
     (marked, overnight) = whole_cell.cut('+')
     task = marked.trim_suffix(">")
-    if unit.inside is some(c) {
-      expect task == "[{c}]" and unit.at == "W"
-    } else if task.to_int() is some(j) {
-      job = @jobs[j]
-      expect unit.at == job.from and (job.class == "" or job.class == unit.class)
-      expect not @pins.any(pin => pin.day == day and pin.job == j and pin.unit != u)
-      @travel(edit unit, day, job.km, job.to)
+    if train.inside is some(i) {
+      expect task == "[{i}]" and train.at == "W"
+    } else if task.to_int() is some(d) {
+      duty = @duties[d]
+      expect train.at == duty.from and (duty.class == "" or duty.class == train.class)
+      expect not @pins.any(pin => pin.day == day and pin.duty == d and pin.train != t)
+      @travel(edit train, day, duty.km, duty.to)
     } else if task != "." {
-      c = task.trim_prefix("[").trim_suffix("]").to_int() else panic("it's an inspection")
-      expect @checks[c].length > 0
-      @list_visit(unit, u, c, day, edit expected)
-      (unit.inside, unit.km[c], unit.done[c]) = (c, 0, day + @checks[c].length - 1)
+      i = task.trim_prefix("[").trim_suffix("]").to_int() else panic("it's an inspection")
+      expect @inspections[i].length > 0
+      @list_visit(train, t, i, day, edit expected)
+      (train.inside, train.km[i], train.done[i]) = (i, 0, day + @inspections[i].length - 1)
     }
 
-    if unit.inside is some(c) and unit.done[c] == day {
-      unit.inside = none
-      @finish(edit unit, c, day)
+    if train.inside is some(i) and train.done[i] == day {
+      train.inside = none
+      @finish(edit train, i, day)
     }
 
-    runs = empty_runs.filter(run => run.starts_with("{@date(day)} T{u} "))
+    runs = empty_runs.filter(run => run.starts_with("{@date(day)} T{t} "))
     expect runs.size == if marked.ends_with(">") { 1 } else { 0 }
     for run in runs {
       to = run.words().list()[3]
-      km = @km_between(unit.at, to)
+      km = @km_between(train.at, to)
       expect km > 0
-      expected.empty_runs.push("{@date(day)} T{u} {unit.at} {to} {km}")
+      expected.empty_runs.push("{@date(day)} T{t} {train.at} {to} {km}")
       expected.empty_km += km
-      @travel(edit unit, day, km, to)
+      @travel(edit train, day, km, to)
     }
 
-    for c in 0..@checks.size {
-      if task != "." or not runs.is_empty() or not @is_stuck(unit, c, day) { continue }
-      stuck_days[c].push(day)
+    for i in 0..@inspections.size {
+      if task != "." or not runs.is_empty() or not @is_stuck(train, i, day) { continue }
+      stuck_days[i].push(day)
 
       // A train is only stuck outside the depot if it began that way.
-      expect unit.at == "W" or any other in 0..@checks.size { @is_stuck(@units[u], other, 0) }
+      expect train.at == "W"
+        or any other in 0..@inspections.size { @is_stuck(@trains[t], other, 0) }
     }
 
     if overnight is some(name) {
-      c = name.to_int() else panic("it's one inspection")
-      expect @checks[c].length == 0 and unit.inside is none
-      @list_visit(unit, u, c, day, edit expected)
-      @finish(edit unit, c, day)
+      i = name.to_int() else panic("it's one inspection")
+      expect @inspections[i].length == 0 and train.inside is none
+      @list_visit(train, t, i, day, edit expected)
+      @finish(edit train, i, day)
     }
 
-    if overnight is not none or unit.inside is not none { expected.nights.push(day) }
+    if overnight is not none or train.inside is not none { expected.nights.push(day) }
   }
 
-  for c, days in stuck_days {
-    expected.closing.push("T{u} {unit.at} {c} {@date(unit.done[c])} {unit.km[c]}")
+  for i, days in stuck_days {
+    expected.closing.push("T{t} {train.at} {i} {@date(train.done[i])} {train.km[i]}")
     for (first, last) in spells(days) {
-      expected.stand_downs.push("T{u} {c} {@date(first)} {@date(last)}")
+      expected.stand_downs.push("T{t} {i} {@date(first)} {@date(last)}")
     }
   }
 
-  unit
+  train
 }
 
-fn World.list_visit(self, unit: Unit, u: Size, c: Size, day: Int, edit expected: Expected) {
-  expect unit.at == "W"
-  rule = @checks[c]
-  (last_day, first_unused) = if rule.length == 0 {
+fn World.list_visit(self, train: TestTrain, t: Size, i: Size, day: Int, edit expected: Expected) {
+  expect train.at == "W"
+  inspection = @inspections[i]
+  (last_day, first_unused) = if inspection.length == 0 {
     (day, day + 1)
   } else {
-    (day + rule.length - 1, day)
+    (day + inspection.length - 1, day)
   }
 
-  unused_km = cell(rule.km.map(limit => limit - unit.km[c]), "-")
-  unused_days = cell(rule.days.map(limit => unit.done[c] + limit + 1 - first_unused), "-")
-  if rule.km is some(limit) { expected.unused_km.push((c, max(limit - unit.km[c], 0))) }
-  row = "{@date(day)} {@date(last_day)} T{u} {c} {unit.km[c]} {unused_km} {unused_days}"
-  expected.visits.push((day, rule.length == 0, u, row))
+  unused_km = cell(inspection.km.map(limit => limit - train.km[i]), "-")
+  unused_days = cell(inspection.days.map(limit => train.done[i] + limit + 1 - first_unused), "-")
+  if inspection.km is some(limit) { expected.unused_km.push((i, max(limit - train.km[i], 0))) }
+  row = "{@date(day)} {@date(last_day)} T{t} {i} {train.km[i]} {unused_km} {unused_days}"
+  expected.visits.push((day, inspection.length == 0, t, row))
 }
 
 // The first and last of each run of consecutive days.
@@ -350,14 +351,14 @@ fn spells(days: [Int]) -> List<(Int, Int)> {
   List.filled_by(firsts.size, at => (firsts[at], lasts[at]))
 }
 
-fn World.is_stuck(self, unit: Unit, c: Size, day: Int) -> Bool {
-  (@checks[c].km is some(km) and unit.km[c] + @km_between(unit.at, "W") > km)
-    or (@checks[c].days is some(days) and day - unit.done[c] > days)
+fn World.is_stuck(self, train: TestTrain, i: Size, day: Int) -> Bool {
+  (@inspections[i].km is some(km) and train.km[i] + @km_between(train.at, "W") > km)
+    or (@inspections[i].days is some(days) and day - train.done[i] > days)
 }
 
 // Goes down each day's column of the assignments.
 fn World.check_days(self, printed: Str, edit expected: Expected) {
-  grid = List.filled_by(@units.size, u => cells_of(printed, "T{u}"))
+  grid = List.filled_by(@trains.size, t => cells_of(printed, "T{t}"))
   var headings = List<Text>(), bays = List<Text>(), nights = List<Text>()
   for day in 0..@month_days() {
     headings.push("{@weekday(day)} {day + 1}")
@@ -366,14 +367,17 @@ fn World.check_days(self, printed: Str, edit expected: Expected) {
     bays.push("{inside}/{@bays_on(day)}")
     overnight = expected.nights.count(night => night == day)
     expect overnight <= @bays_on(day)
-    if @checks.any(rule => rule.length == 0) { nights.push("{overnight}/{@bays_on(day)}") }
-    for j, job in @jobs {
-      wanted = if @runs_on(job, day) { 1 } else { 0 }
-      given = grid.count(cells => cells[day].cut('+').0.trim_suffix(">") == "{j}")
+    if @inspections.any(inspection => inspection.length == 0) {
+      nights.push("{overnight}/{@bays_on(day)}")
+    }
+
+    for d, duty in @duties {
+      wanted = if @runs_on(duty, day) { 1 } else { 0 }
+      given = grid.count(cells => cells[day].cut('+').0.trim_suffix(">") == "{d}")
       expect given <= wanted
       expected.duty_count += wanted
       if given < wanted {
-        expected.uncovered.push("{@date(day)} {j} {job.from} {job.to} {job.km}")
+        expected.uncovered.push("{@date(day)} {d} {duty.from} {duty.to} {duty.km}")
       }
     }
   }
@@ -391,11 +395,11 @@ fn World.check_totals(self, printed: Str, expected: Expected) {
       + "{visits} workshop visit{if visits == 1 { "" } else { "s" }}, {empty_km} km run empty"
 
   var totals = List<Text>()
-  for c, rule in @checks {
-    unused = expected.unused_km.filter(((check, _)) => check == c).map(((_, km)) => km)
-    if rule.km is some(limit) and not unused.is_empty() {
+  for i, inspection in @inspections {
+    unused = expected.unused_km.filter(((done, _)) => done == i).map(((_, km)) => km)
+    if inspection.km is some(limit) and not unused.is_empty() {
       percent = F64(100 * unused.sum()) / F64(limit * unused.size)
-      totals.push("{c} {unused.size} {unused.sum()} {percent.to_fixed(1)}%")
+      totals.push("{i} {unused.size} {unused.sum()} {percent.to_fixed(1)}%")
     }
   }
 
@@ -405,7 +409,7 @@ fn World.check_totals(self, printed: Str, expected: Expected) {
 // Returns the world that the next month begins with.
 pub fn World.audit(self, printed: Str, has_shortfall: Bool) -> World {
   var expected = Expected {}
-  units = List.filled_by(@units.size, u => @replay(printed, u, edit expected))
+  trains = List.filled_by(@trains.size, t => @replay(printed, t, edit expected))
   @check_days(printed, edit expected)
   @check_totals(printed, expected)
   expect rows_under(printed, "Uncovered duties") == expected.uncovered
@@ -417,9 +421,12 @@ pub fn World.audit(self, printed: Str, has_shortfall: Bool) -> World {
   World {
     ..self,
     month: @month.plus_months(1) else panic("it's near"),
-    units: units.map(unit => Unit { ..unit, done: unit.done.map(day => day - @month_days()) }),
+    trains: trains.map(train => TestTrain {
+      ..train,
+      done: train.done.map(day => day - @month_days()),
+    }),
     bays: @bays.map(((day, bays)) => (day - @month_days(), bays)),
-    pins: @pins.map(pin => Promise { ..pin, day: pin.day - @month_days() }),
+    pins: @pins.map(pin => TestPin { ..pin, day: pin.day - @month_days() }),
   }
 }
 
@@ -460,17 +467,20 @@ test "a fleet in which a train was once left out of the workshop's reach" {
   world = World {
     month: samples.february,
     tracks: [Track { from: "W", to: "X", km: 100 }, Track { from: "X", to: "Y", km: 100 }],
-    checks: [Check { km: 2900, days: 27, length: 1 }, Check { km: 1200, days: none, length: 2 }],
-    jobs: [
-      Job { from: "Y", to: "Y", km: 600, class: "b" },
-      Job { from: "Y", to: "W", km: 100 },
-      Job { from: "W", to: "X", km: 300, class: "a" },
-      Job { from: "W", to: "W", km: 200 },
+    inspections: [
+      TestInspection { km: 2900, days: 27, length: 1 },
+      TestInspection { km: 1200, days: none, length: 2 },
     ],
-    units: [
-      Unit { class: "b", at: "X", km: [700, 0], done: [-5, -11] },
-      Unit { class: "b", at: "X", km: [800, 1100], done: [-13, -9] },
-      Unit { class: "a", at: "Y", km: [0, 100], done: [-14, -4] },
+    duties: [
+      TestDuty { from: "Y", to: "Y", km: 600, class: "b" },
+      TestDuty { from: "Y", to: "W", km: 100 },
+      TestDuty { from: "W", to: "X", km: 300, class: "a" },
+      TestDuty { from: "W", to: "W", km: 200 },
+    ],
+    trains: [
+      TestTrain { class: "b", at: "X", km: [700, 0], done: [-5, -11] },
+      TestTrain { class: "b", at: "X", km: [800, 1100], done: [-13, -9] },
+      TestTrain { class: "a", at: "Y", km: [0, 100], done: [-14, -4] },
     ],
     bays: [(0, 0), (7, 1), (14, 2), (21, 0), (28, 1), (35, 2)],
   }

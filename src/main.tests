@@ -54,10 +54,10 @@ test "a train that's stood down makes the exit code 1, though no duty is uncover
 
 fn warnings_for(world: World) -> Text {
   var expected = ""
-  for j, job in world.jobs {
-    for word in Set.of(job.class.words().map(word => "{word}")) {
-      if world.units.any(unit => unit.class == word) { continue }
-      expected += "trainsets: warning: duties.csv: line {j + 2}: no train has the class {word}\n"
+  for row, duty in world.duties {
+    for word in Set.of(duty.class.words().map(word => "{word}")) {
+      if world.trains.any(train => train.class == word) { continue }
+      expected += "trainsets: warning: duties.csv: line {row + 2}: no train has the class {word}\n"
     }
   }
 
@@ -132,10 +132,10 @@ test "each unknown class is warned of, and changes neither the plan nor the exit
   var rng = random.new(seed)
   plain = World(seed)
   var noisy = copy plain
-  for edit job in noisy.jobs {
-    if job.class == "" { continue }
+  for edit duty in noisy.duties {
+    if duty.class == "" { continue }
     for _ in 0..rng.below(4) {
-      job.class += [" A", " ab", " a.", " {job.class}"][rng.below(4)]
+      duty.class += [" A", " ab", " a.", " {duty.class}"][rng.below(4)]
     }
   }
 

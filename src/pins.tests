@@ -1,6 +1,6 @@
 // What pins do to a plan. These tests only look at what's planned.
 import random
-import ./audit { Job, Promise, World }
+import ./audit { TestDuty, TestPin, World }
 import ./outcome { Outcome }
 import ./planner { plan_for }
 import ./samples { Sample }
@@ -127,17 +127,17 @@ test "a pin gives way where its train would otherwise be stood down" {
 test "pins that some plan keeps are kept" {
   seed = u32(each(0..40))
   world = World(seed)
-  quiet = World { ..world, jobs: world.jobs[..world.jobs.size.ceil_div(2)] }
+  quiet = World { ..world, duties: world.duties[..world.duties.size.ceil_div(2)] }
   known = plan_for(quiet.fleet(), 300)
-  var rng = random.new(seed), pins = List<Promise>()
-  for unit, turns in known.turns {
+  var rng = random.new(seed), pins = List<TestPin>()
+  for train, turns in known.turns {
     for day, turn in turns {
-      if turn.task is :duty(job) and rng.chance(0.2) { pins.push(Promise { day, job, unit }) }
+      if turn.task is :duty(duty) and rng.chance(0.2) { pins.push(TestPin { day, duty, train }) }
     }
   }
 
   plan = plan_for(World { ..world, pins }.fleet(), 300)
-  expect pins.filter(pin => plan.turns[pin.unit][pin.day].task != :duty(pin.job)) == []
+  expect pins.filter(pin => plan.turns[pin.train][pin.day].task != :duty(pin.duty)) == []
 }
 
 test "pins before the month, or beyond the year after it, change nothing" (seed: u32) {
@@ -158,10 +158,10 @@ test "the length of a duty that no train can run makes no difference, even if it
   seed: u32,
 ) {
   var world = World(seed)
-  limit = world.checks.filter_map(check => check.km).min() else return
-  world.jobs.push(Job { from: "W", to: "V", km: limit })
+  limit = world.inspections.filter_map(inspection => inspection.km).min() else return
+  world.duties.push(TestDuty { from: "W", to: "V", km: limit })
   world = world.with_pins(seed)
   shorter = plan_for(world.fleet(), 20)
-  world.jobs[world.jobs.size - 1].km += 10_000
+  world.duties[world.duties.size - 1].km += 10_000
   expect plan_for(world.fleet(), 20).turns == shorter.turns
 }

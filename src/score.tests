@@ -1,5 +1,5 @@
 import random { Rng }
-import ./audit { Check, Unit, World }
+import ./audit { TestInspection, TestTrain, World }
 import ./draft
 import ./fleet { Fleet }
 import ./outlook { Outlook }
@@ -77,14 +77,14 @@ test "a visit that the train can't get to has no score" {
 }
 
 // One train at the workshop, with no duties. It was last inspected on the days in `done`.
-fn lone_train(checks: [Check], done: [Int]) -> Fleet {
-  unit = Unit { class: "a", at: "W", km: checks.map(_ => 0), done }
+fn lone_train(inspections: [TestInspection], done: [Int]) -> Fleet {
+  train = TestTrain { class: "a", at: "W", km: inspections.map(_ => 0), done }
   World {
     month: samples.february,
     tracks: [],
-    checks,
-    jobs: [],
-    units: [unit],
+    inspections,
+    duties: [],
+    trains: [train],
     bays: [(0, 1)],
   }.fleet()
 }
@@ -107,19 +107,23 @@ fn random_visits(edit rng: Rng, fleet: Fleet, kinds: Size) -> List<Task> {
 
 test "a plan is always better without a visit that's months early" (seed: u32) {
   var rng = random.new(seed)
-  checks = List.filled_by(rng.between(2, 4), _ => {
-    Check { km: if rng.chance(0.5) { 9000 } else { none }, days: 365, length: rng.between(1, 6) }
+  inspections = List.filled_by(rng.between(2, 4), _ => {
+    TestInspection {
+      km: if rng.chance(0.5) { 9000 } else { none },
+      days: 365,
+      length: rng.between(1, 6),
+    }
   })
 
   // An inspection was either done last month, or falls due around now.
-  var done = checks.map(_ => if rng.chance(0.5) { -1 } else { rng.between(-3, 20) - 365 })
-  fleet = lone_train(checks, done)
-  tasks = random_visits(edit rng, fleet, checks.size)
+  var done = inspections.map(_ => if rng.chance(0.5) { -1 } else { rng.between(-3, 20) - 365 })
+  fleet = lone_train(inspections, done)
+  tasks = random_visits(edit rng, fleet, inspections.size)
   for last_day, task in tasks {
     :visit(id, 0) = task else continue
     if done[id] >= -1 {
       var without = copy tasks
-      for edit dropped in without[last_day + 1 - checks[id].length..last_day + 1] {
+      for edit dropped in without[last_day + 1 - inspections[id].length..last_day + 1] {
         dropped = :spare
       }
 
@@ -133,10 +137,10 @@ test "a plan is always better without a visit that's months early" (seed: u32) {
 test "no other visits make up for an overdue inspection that's longer than they are" (seed: u32) {
   var rng = random.new(seed)
   short = List.filled_by(rng.between(1, 3), _ => {
-    Check { km: none, days: rng.between(1, 40), length: rng.between(1, 5) }
+    TestInspection { km: none, days: rng.between(1, 40), length: rng.between(1, 5) }
   })
 
-  long = Check { km: none, days: 365, length: rng.between(6, 9) }
+  long = TestInspection { km: none, days: 365, length: rng.between(6, 9) }
   fleet = lone_train(short + [long], short.map(_ => -rng.between(1, 40)) + [-366])
   expect score_in(fleet, random_visits(edit rng, fleet, short.size)).overdue_days
     == score_in(fleet, List.filled(fleet.days.size, Task.spare)).overdue_days

@@ -1,4 +1,4 @@
-import ./audit { Job, World }
+import ./audit { TestDuty, World }
 import ./draft
 import ./outcome { Outcome }
 import ./planner
@@ -330,25 +330,25 @@ test "the search's running scores stay true, and it's never worse than the draft
   expect State(fleet, outlook, improve(fleet, outlook, start.board, 50)).total <= start.total
 }
 
-fn tasks_with(world: World, extra: Job) -> List<List<Task>> {
-  planner.board_for(World { ..world, jobs: world.jobs + [extra] }.fleet(), 50).tasks
+fn tasks_with(world: World, extra: TestDuty) -> List<List<Task>> {
+  planner.board_for(World { ..world, duties: world.duties + [extra] }.fleet(), 50).tasks
 }
 
 fn expect_length_ignored(world: World) {
-  var impossible: List<Job> = [Job { from: "W", to: "W", km: 1, class: "sleeper" }]
-  if world.checks.filter_map(check => check.km).min() is some(limit) {
+  var impossible: List<TestDuty> = [TestDuty { from: "W", to: "W", km: 1, class: "sleeper" }]
+  if world.inspections.filter_map(inspection => inspection.km).min() is some(limit) {
     // This one is within the limit, but the way back isn't.
-    impossible.push(Job { from: "W", to: "V", km: limit })
+    impossible.push(TestDuty { from: "W", to: "V", km: limit })
 
     // Nor is the way out to this one.
-    if not world.units.any(unit => unit.at == "V") {
-      impossible.push(Job { from: "V", to: "W", km: limit })
+    if not world.trains.any(train => train.at == "V") {
+      impossible.push(TestDuty { from: "V", to: "W", km: limit })
     }
   }
 
-  for job in impossible {
-    longer = Job { ..job, km: job.km + 10_000 }
-    expect tasks_with(world, job) == tasks_with(world, longer)
+  for duty in impossible {
+    longer = TestDuty { ..duty, km: duty.km + 10_000 }
+    expect tasks_with(world, duty) == tasks_with(world, longer)
   }
 }
 
@@ -362,8 +362,8 @@ test "nor does it where a train has to save its km, in a fleet with no checks" {
 
 test "nor does it where a train has to save its km for a check after a closure" {
   world = World(25_650)
-  sleeper = Job { from: "W", to: "W", km: 1, class: "sleeper" }
-  expect tasks_with(world, sleeper) == tasks_with(world, Job { ..sleeper, km: 10_001 })
+  sleeper = TestDuty { from: "W", to: "W", km: 1, class: "sleeper" }
+  expect tasks_with(world, sleeper) == tasks_with(world, TestDuty { ..sleeper, km: 10_001 })
 }
 
 test "no check is placed for a duty that's too long to be run" {

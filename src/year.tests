@@ -1,7 +1,7 @@
 // What the year after the month does to a plan. These tests only look at what's planned, month by
 // month, and know nothing of how the year is estimated.
 import random { Rng }
-import ./audit { Check, Job, Promise, Track, Unit, World, outcomes }
+import ./audit { TestInspection, TestDuty, TestPin, Track, TestTrain, World, outcomes }
 import ./outcome { Outcome }
 import ./outlook { Outlook }
 import ./samples
@@ -11,22 +11,27 @@ const weekdays: List<Text> = ["Mon", "Tue", "Wed", "Thu", "Fri"]
 // One bay, which is shut from March to May.
 const spring_closure: List<(Int, Int)> = [(0, 1), (28, 0), (120, 1)]
 
-fn depot(checks: [Check], units: [Unit], jobs: [Job], bays: [(Int, Int)]) -> World {
+fn depot(
+  inspections: [TestInspection],
+  trains: [TestTrain],
+  duties: [TestDuty],
+  bays: [(Int, Int)],
+) -> World {
   tracks: List<Track> = [Track { from: "W", to: "V", km: 400 }]
-  World { month: samples.february, tracks, checks, jobs, units, bays }
+  World { month: samples.february, tracks, inspections, duties, trains, bays }
 }
 
-fn loops(count: Size, km: Int = 1000, class: Str = "") -> List<Job> {
-  List.filled(count, Job { from: "W", to: "W", km, class })
+fn loops(count: Size, km: Int = 1000, class: Str = "") -> List<TestDuty> {
+  List.filled(count, TestDuty { from: "W", to: "W", km, class })
 }
 
-// A train that has `km` left of its one check, and has to go in by the day `due`.
-fn unit_for(rule: Check, km: Int = 0, due: Int = 0) -> Unit {
-  Unit {
+// A train that has `km` left of its one inspection, and has to go in by the day `due`.
+fn train_for(inspection: TestInspection, km: Int = 0, due: Int = 0) -> TestTrain {
+  TestTrain {
     class: "a",
     at: "W",
-    km: [if rule.km is some(limit) { limit - km } else { 0 }],
-    done: [if rule.days is some(limit) { due - 1 - limit } else { -1 }],
+    km: [if inspection.km is some(limit) { limit - km } else { 0 }],
+    done: [if inspection.days is some(limit) { due - 1 - limit } else { -1 }],
   }
 }
 
@@ -36,57 +41,59 @@ fn first_visits(world: World) -> List<(Size, Size)> {
 }
 
 test "a queue that's due after the lookahead begins in the month, and no sooner than it must" {
-  heavy = Check { km: none, days: 730, length: 20 }
-  units = [28, 48, 49].map(due => unit_for(heavy, due: due))
-  expect first_visits(depot([heavy], units, [], [(0, 1)])) == [(0, 9)]
+  heavy = TestInspection { km: none, days: 730, length: 20 }
+  trains = [28, 48, 49].map(due => train_for(heavy, due: due))
+  expect first_visits(depot([heavy], trains, [], [(0, 1)])) == [(0, 9)]
 }
 
 test "a train that falls due during a long closure goes in just before it" {
-  heavy = Check { km: none, days: 730, length: 3 }
-  expect first_visits(depot([heavy], [unit_for(heavy, due: 104)], [], spring_closure)) == [(0, 25)]
+  heavy = TestInspection { km: none, days: 730, length: 3 }
+  expect first_visits(depot([heavy], [train_for(heavy, due: 104)], [], spring_closure)) == [(0, 25)]
 }
 
 test "a train that would run out of km goes in on the last weekend, but only if there's a closure" {
-  overhaul = Check { km: 100_000, days: none, length: 2 }
-  jobs = weekdays.map(weekday => Job { from: "W", to: "W", km: 1000, weekday })
-  world = depot([overhaul], [unit_for(overhaul, km: 60_000)], jobs, spring_closure)
+  overhaul = TestInspection { km: 100_000, days: none, length: 2 }
+  duties = weekdays.map(weekday => TestDuty { from: "W", to: "W", km: 1000, weekday })
+  world = depot([overhaul], [train_for(overhaul, km: 60_000)], duties, spring_closure)
   expect first_visits(world) == [(0, 26)]
   expect first_visits(World { ..world, bays: [(0, 1)] }).is_empty()
 }
 
 test "twenty trains that fall due together all get through two bays" {
   set_time_limit(120s)
-  rule =
-    each(Check { km: 600_000, days: none, length: 10 }, Check { km: none, days: 365, length: 6 })
+  inspection = each(
+    TestInspection { km: 600_000, days: none, length: 10 },
+    TestInspection { km: none, days: 365, length: 6 },
+  )
 
-  units = List.filled(20, unit_for(rule, km: 180_000, due: 91))
-  year = outcomes(depot([rule], units, loops(18, 1200), [(0, 2)]), 8)
+  trains = List.filled(20, train_for(inspection, km: 180_000, due: 91))
+  year = outcomes(depot([inspection], trains, loops(18, 1200), [(0, 2)]), 8)
   expect year.all(outcome => not outcome.has_shortfall())
-  if rule.km is some(limit) {
+  if inspection.km is some(limit) {
     expect year.sum(outcome => outcome.visits.sum(visit => limit - visit.counter.km)) < 1_400_000
   }
 }
 
 test "a pinned train takes another place in a queue that has no day to spare" {
-  heavy = Check { km: none, days: 730, length: 15 }
-  pins = [Promise { day: each(0, 14, 15, 40), job: 0, unit: each(0..5) }]
+  heavy = TestInspection { km: none, days: 730, length: 15 }
+  pins = [TestPin { day: each(0, 14, 15, 40), duty: 0, train: each(0..5) }]
   world = World {
-    ..depot([heavy], List.filled(5, unit_for(heavy, due: 60)), loops(4), [(0, 1)]),
+    ..depot([heavy], List.filled(5, train_for(heavy, due: 60)), loops(4), [(0, 1)]),
     pins,
   }
 
   expect outcomes(world, 3).all(outcome => not outcome.has_shortfall())
 }
 
-fn pins_on(days: [Int], unit: Size = 0) -> List<Promise> {
-  days.map(day => Promise { day, job: unit, unit })
+fn pins_on(days: [Int], train: Size = 0) -> List<TestPin> {
+  days.map(day => TestPin { day, duty: train, train })
 }
 
 test "a queue is arranged around the only gap in a train's weekly pins" {
   set_time_limit(120s)
-  overhaul = Check { km: 600_000, days: none, length: 10 }
+  overhaul = TestInspection { km: 600_000, days: none, length: 10 }
   queue =
-    depot([overhaul], List.filled(20, unit_for(overhaul, km: 180_000)), loops(18, 1200), [(0, 2)])
+    depot([overhaul], List.filled(20, train_for(overhaul, km: 180_000)), loops(18, 1200), [(0, 2)])
   saturdays = List.filled_by(52, week => 5 + 7 * week).filter(day => day != 124)
   year = outcomes(World { ..queue, pins: pins_on(saturdays) }, 8)
   expect year.map(outcome => outcome.uncovered.size) == List.filled(8, 0)
@@ -94,8 +101,8 @@ test "a queue is arranged around the only gap in a train's weekly pins" {
 }
 
 test "a train goes in months early, but only if its pins leave no later gap" {
-  heavy = Check { km: none, days: 730, length: 10 }
-  lone = depot([heavy], [unit_for(heavy, due: 79)], loops(1), [(0, 1)])
+  heavy = TestInspection { km: none, days: 730, length: 10 }
+  lone = depot([heavy], [train_for(heavy, due: 79)], loops(1), [(0, 1)])
   days = [7] + List.filled_by(11, week => 18 + 7 * week)
   february = outcomes(World { ..lone, pins: pins_on(days) }, 1, 20_000)[0]
   expect february.visits.map(visit => visit.day) == [8] and february.uncovered.size == 10
@@ -105,33 +112,33 @@ test "a train goes in months early, but only if its pins leave no later gap" {
 }
 
 test "a train is rested until a later gap in its pins, and doesn't go in months early" {
-  overhaul = Check { km: 600_000, days: none, length: 10 }
-  units = [60_000, 600_000, 600_000].map(km => unit_for(overhaul, km: km))
+  overhaul = TestInspection { km: 600_000, days: none, length: 10 }
+  trains = [60_000, 600_000, 600_000].map(km => train_for(overhaul, km: km))
   saturdays = List.filled_by(48, week => 33 + 7 * week).filter(day => day != 131)
-  world = World { ..depot([overhaul], units, loops(2), [(0, 1)]), pins: pins_on(saturdays) }
+  world = World { ..depot([overhaul], trains, loops(2), [(0, 1)]), pins: pins_on(saturdays) }
   year = outcomes(world, 6, 2000)
   expect year[0].visits.is_empty() and year.all(outcome => not outcome.has_shortfall())
 }
 
 test "a train isn't rested for a pin that it loses whenever it goes in" {
-  overhaul = Check { km: 600_000, days: none, length: 10 }
-  lone = depot([overhaul], [unit_for(overhaul, km: 20_000)], loops(1), [(0, 1)])
+  overhaul = TestInspection { km: 600_000, days: none, length: 10 }
+  lone = depot([overhaul], [train_for(overhaul, km: 20_000)], loops(1), [(0, 1)])
   world = World { ..lone, pins: pins_on(List.filled_by(52, week => 5 + 7 * week)) }
   year = outcomes(world, 3, 20_000)
   expect year.flat_map(outcome => outcome.uncovered).size == 10
 }
 
 test "a short inspection is made again in the month, to last through next month's pins" {
-  light = Check { km: none, days: 30, length: 3 }
-  pair = depot([light], [14, 24].map(due => unit_for(light, due: due)), loops(1), [(0, 1)])
+  light = TestInspection { km: none, days: 30, length: 3 }
+  pair = depot([light], [14, 24].map(due => train_for(light, due: due)), loops(1), [(0, 1)])
   world = World { ..pair, pins: pins_on(List.filled_by(28, day => 28 + day)) }
   expect outcomes(world, 2, 2000).all(outcome => not outcome.has_shortfall())
 }
 
 test "a gap in one train's pins isn't used if another train's date needs the bay" {
-  heavy = Check { km: none, days: 730, length: 10 }
+  heavy = TestInspection { km: none, days: 730, length: 10 }
   pair =
-    depot([heavy], [100, 45].map(due => unit_for(heavy, due: due)), loops(1), [(0, 0), (40, 1)])
+    depot([heavy], [100, 45].map(due => train_for(heavy, due: due)), loops(1), [(0, 0), (40, 1)])
   days = List.filled_by(60, nth => 5 * nth).filter(day => day != 45 and day != 50)
   expect outcomes(World { ..pair, pins: pins_on(days) }, 4, 2000)
     .all(outcome => outcome.stand_downs.is_empty())
@@ -141,25 +148,25 @@ test "a gap in one train's pins isn't used if another train's date needs the bay
 // train then falls due at some time after its turn, and the workshop may shut after the last.
 fn feasible_world(edit rng: Rng) -> (World, Size) {
   length = rng.between(1, 15)
-  rule = if rng.chance(0.5) {
-    Check { km: 900_000, days: none, length }
+  inspection = if rng.chance(0.5) {
+    TestInspection { km: 900_000, days: none, length }
   } else {
-    Check { km: none, days: 730, length }
+    TestInspection { km: none, days: 730, length }
   }
 
   (bays, spare, duties) = (rng.between(1, 3), rng.between(1, 3), rng.between(1, 5))
   (first, count, lanes) = (rng.below(40), duties + spare, min(bays, spare))
   end = first + count.ceil_div(lanes) * length
-  var units = List.filled_by(count, train => {
+  var trains = List.filled_by(count, train => {
     due = rng.between(max(first + train / lanes * length, end - 2 * length), end + 10)
-    unit_for(rule, km: 1000 * due, due: due)
+    train_for(inspection, km: 1000 * due, due: due)
   })
 
-  rng.shuffle(edit units)
+  rng.shuffle(edit trains)
   reopening = if rng.chance(0.5) { end + rng.between(1, 60) } else { end }
   changes: List<(Int, Int)> = [(0, bays), (end, 0), (reopening, bays)]
   workshop = if reopening > end { changes } else { changes[..1] }
-  (depot([rule], units, loops(duties), workshop), reopening / 30 + 2)
+  (depot([inspection], trains, loops(duties), workshop), reopening / 30 + 2)
 }
 
 test "if some timetable gets a fleet through the year with no shortfall, its plans do" (seed: u32) {
@@ -177,27 +184,29 @@ test "if some timetable gets a fleet through the year with no shortfall, its pla
 // other gap for their visits.
 fn pinned_world(edit rng: Rng) -> (World, Size) {
   length = rng.between(4, 12)
-  rule = if rng.chance(0.5) {
-    Check { km: 900_000, days: none, length }
+  inspection = if rng.chance(0.5) {
+    TestInspection { km: 900_000, days: none, length }
   } else {
-    Check { km: none, days: 730, length }
+    TestInspection { km: none, days: 730, length }
   }
 
   (count, first) = (rng.between(2, 5), rng.between(5, 60))
   end = first + count * (length + 2)
-  var units = List<Unit>(), pins = List<Promise>(), turns = List.filled_by(count, turn => turn)
+  var trains = List<TestTrain>()
+  var pins = List<TestPin>()
+  var turns = List.filled_by(count, turn => turn)
   rng.shuffle(edit turns)
-  for unit, turn in turns {
+  for train, turn in turns {
     start = first + turn * (length + 2) + rng.below(3)
     due = rng.between(start, end + 30)
-    units.push(unit_for(rule, km: 1000 * due, due: due))
-    if unit == count - 1 or rng.chance(0.3) { continue }
+    trains.push(train_for(inspection, km: 1000 * due, due: due))
+    if train == count - 1 or rng.chance(0.3) { continue }
     often = rng.between(2, length)
     days = List.filled_by(365 / often, nth => often * nth)
-    pins.append(pins_on(days.filter(day => day < start or day >= start + length), unit))
+    pins.append(pins_on(days.filter(day => day < start or day >= start + length), train))
   }
 
-  (World { ..depot([rule], units, loops(count - 1), [(0, 1)]), pins }, (end + 30) / 30 + 2)
+  (World { ..depot([inspection], trains, loops(count - 1), [(0, 1)]), pins }, (end + 30) / 30 + 2)
 }
 
 test "if some timetable keeps the year's pins with no shortfall, the plans do" {
@@ -212,31 +221,37 @@ test "if some timetable keeps the year's pins with no shortfall, the plans do" {
 // Makes up a timetable that keeps every train in date, with a closure at some point in it. Duties,
 // pins and km then compete for the bays, but a train that gives up its work needs no other visit.
 fn datable_world(edit rng: Rng) -> World {
-  checks = List.filled_by(rng.between(1, 2), _ => {
-    Check { km: 200_000, days: 365, length: rng.between(2, 12) }
+  inspections = List.filled_by(rng.between(1, 2), _ => {
+    TestInspection { km: 200_000, days: 365, length: rng.between(2, 12) }
   })
 
   (bays, shut) = (rng.between(1, 2), rng.between(5, 40))
   reopening = shut + rng.between(1, 6)
-  var next_free = List.filled(bays, 1), units = List<Unit>()
-  for train in 0..rng.between(2, 3 + bays) {
-    c = rng.below(checks.size)
-    var start = next_free[train % bays] + rng.below(2)
-    if start < reopening and start + checks[c].length > shut { start = reopening }
-    next_free[train % bays] = start + checks[c].length
-    var unit = Unit {
+  var next_free = List.filled(bays, 1), trains = List<TestTrain>()
+  for number in 0..rng.between(2, 3 + bays) {
+    id = rng.below(inspections.size)
+    var start = next_free[number % bays] + rng.below(2)
+    if start < reopening and start + inspections[id].length > shut { start = reopening }
+    next_free[number % bays] = start + inspections[id].length
+    var train = TestTrain {
       class: "a",
       at: if rng.chance(0.3) { "V" } else { "W" },
-      km: checks.map(_ => 200_000 - 500 * if rng.chance(0.5) { rng.between(1, 20) } else { 200 }),
-      done: checks.map(_ => -1),
+      km: inspections.map(
+        _ => 200_000 - 500 * if rng.chance(0.5) { rng.between(1, 20) } else { 200 }
+      ),
+      done: inspections.map(_ => -1),
     }
 
-    unit.done[c] = start + rng.below(5) - 366
-    units.push(unit)
+    train.done[id] = start + rng.below(5) - 366
+    trains.push(train)
   }
 
-  rng.shuffle(edit units)
-  depot(checks, units, loops(rng.between(1, units.size)), [(0, bays), (shut, 0), (reopening, bays)])
+  rng.shuffle(edit trains)
+  depot(inspections, trains, loops(rng.between(1, trains.size)), [
+    (0, bays),
+    (shut, 0),
+    (reopening, bays),
+  ])
 }
 
 test "if some timetable keeps every train in date, no duty or pin stands one down" {
@@ -253,10 +268,12 @@ test "with a bay and a stand-in whenever it's due, no train goes in early" (seed
   var rng = random.new(seed)
   (length, count) = (rng.between(1, 15), rng.between(2, 5))
   limit = rng.between(120, 400)
-  rule = Check { km: none, days: limit, length }
+  inspection = TestInspection { km: none, days: limit, length }
   var dues = List<Int>()
   for _ in 0..count { dues.push((dues.last() else 0) + length + rng.below(6)) }
-  world = depot([rule], dues.map(due => unit_for(rule, due: due)), loops(count - 1), [(0, 1)])
+  world = depot([inspection], dues.map(due => train_for(inspection, due: due)), loops(count - 1), [
+    (0, 1),
+  ])
   for outcome in outcomes(world, 3, 100) {
     // The first draft sends a train in on its last day, and so short a search may leave it there.
     for visit in outcome.visits { expect visit.day - visit.counter.done_on >= limit }
@@ -264,32 +281,32 @@ test "with a bay and a stand-in whenever it's due, no train goes in early" (seed
 }
 
 test "trains go in one at a time if their class has one to spare, however many bays there are" {
-  heavy = Check { km: none, days: 730, length: 15 }
-  units = ["a", "a", "a", "b", "b"].map(class => Unit { ..unit_for(heavy, due: 50), class })
-  world = depot([heavy], units, loops(2, class: "a"), [(0, 5)])
+  heavy = TestInspection { km: none, days: 730, length: 15 }
+  trains = ["a", "a", "a", "b", "b"].map(class => TestTrain { ..train_for(heavy, due: 50), class })
+  world = depot([heavy], trains, loops(2, class: "a"), [(0, 5)])
   expect first_visits(world) == [(0, 20)]
 }
 
 test "a duty is left uncovered now, to keep a train in date months later" {
-  heavy = Check { km: none, days: 730, length: 3 }
-  world = depot([heavy], [unit_for(heavy, due: 119)], loops(1), spring_closure)
+  heavy = TestInspection { km: none, days: 730, length: 3 }
+  world = depot([heavy], [train_for(heavy, due: 119)], loops(1), spring_closure)
   expect first_visits(world) == [(0, 25)]
 }
 
 test "the plan sees a limit that runs out on the last day of the year after the month" {
-  heavy = Check { km: none, days: 730, length: 1 }
+  heavy = TestInspection { km: none, days: 730, length: 1 }
   (due, visits) = each((28 + 366, 1), (28 + 367, 0))
-  world = depot([heavy], [unit_for(heavy, due: due)], [], [(0, 1), (28, 0)])
+  world = depot([heavy], [train_for(heavy, due: due)], [], [(0, 1), (28, 0)])
   expect first_visits(world).size == visits
 }
 
-// The units get a second check, which they've had in turn over its last `days`.
-fn with_light_check(world: World, days: Int, length: Int = 1) -> World {
+// The trains get a second inspection, which they've had in turn over its last `days`.
+fn with_light_inspection(world: World, days: Int, length: Int = 1) -> World {
   var changed = copy world
-  changed.checks.push(Check { km: none, days, length })
-  for at, edit unit in changed.units {
-    unit.km.push(0)
-    unit.done.push(-1 - at * days / world.units.size)
+  changed.inspections.push(TestInspection { km: none, days, length })
+  for at, edit train in changed.trains {
+    train.km.push(0)
+    train.done.push(-1 - at * days / world.trains.size)
   }
 
   changed
@@ -298,22 +315,23 @@ fn with_light_check(world: World, days: Int, length: Int = 1) -> World {
 test "a queue leaves the bays and the trains that light inspections need" {
   set_time_limit(120s)
   (bays, spare) = each((1, 2), (3, 1))
-  heavy = Check { km: none, days: 730, length: 10 }
-  world = depot([heavy], List.filled(6, unit_for(heavy, due: 100)), loops(6 - spare), [(0, bays)])
-  expect outcomes(with_light_check(world, 20), 4, 2000).all(outcome => not outcome.has_shortfall())
+  heavy = TestInspection { km: none, days: 730, length: 10 }
+  world = depot([heavy], List.filled(6, train_for(heavy, due: 100)), loops(6 - spare), [(0, bays)])
+  expect outcomes(with_light_inspection(world, 20), 4, 2000)
+    .all(outcome => not outcome.has_shortfall())
 }
 
 test "a workshop that's always busy, but has no queue, sends no train in early" {
-  heavy = Check { km: none, days: 730, length: 6 }
-  units = List.filled_by(20, train => unit_for(heavy, due: 50 + 12 * train))
-  world = with_light_check(depot([heavy], units, loops(18), [(0, 2)]), 14)
+  heavy = TestInspection { km: none, days: 730, length: 6 }
+  trains = List.filled_by(20, train => train_for(heavy, due: 50 + 12 * train))
+  world = with_light_inspection(depot([heavy], trains, loops(18), [(0, 2)]), 14)
   expect Outlook(world.fleet()).bookings
     .all(bookings => not bookings.any(booking => booking.is_firm()))
 }
 
 test "trains that can wait their turn at no cost don't go in early" {
-  overhaul = Check { km: 600_000, days: none, length: 15 }
-  world = depot([overhaul], List.filled(5, unit_for(overhaul, km: 20_000)), loops(2), [(0, 1)])
+  overhaul = TestInspection { km: 600_000, days: none, length: 15 }
+  world = depot([overhaul], List.filled(5, train_for(overhaul, km: 20_000)), loops(2), [(0, 1)])
   for outcome in outcomes(world, 4, 2000) {
     expect not outcome.has_shortfall()
     expect outcome.visits.all(visit => visit.counter.km == 600_000)
@@ -321,124 +339,128 @@ test "trains that can wait their turn at no cost don't go in early" {
 }
 
 test "trains are steered to last through a closure, where that saves a visit before it" {
-  overhaul = Check { km: 600_000, days: none, length: 2 }
-  units = [40_000, 100_000, 120_000].map(km => unit_for(overhaul, km: km))
-  year = outcomes(depot([overhaul], units, loops(2), spring_closure), 5, 2000)
+  overhaul = TestInspection { km: 600_000, days: none, length: 2 }
+  trains = [40_000, 100_000, 120_000].map(km => train_for(overhaul, km: km))
+  year = outcomes(depot([overhaul], trains, loops(2), spring_closure), 5, 2000)
   expect year[0].visits.is_empty() and year.all(outcome => not outcome.has_shortfall())
 }
 
 test "if only some visits fit before a closure, they're the most urgent, and as late as can be" {
-  heavy = Check { km: none, days: 730, length: 9 }
-  units = [90, 60, 80, 50, 70].map(due => unit_for(heavy, due: due))
-  visits = first_visits(depot([heavy], units, [], spring_closure))
+  heavy = TestInspection { km: none, days: 730, length: 9 }
+  trains = [90, 60, 80, 50, 70].map(due => train_for(heavy, due: due))
+  visits = first_visits(depot([heavy], trains, [], spring_closure))
   expect visits.map(((train, _)) => train).sorted() == [1, 3, 4]
   expect visits.map(((_, day)) => day).sorted() == [1, 10, 19]
 }
 
 test "a queue for an inspection that comes round every few weeks begins in time" {
-  bogie = Check { km: none, days: each(50, 100), length: 6 }
-  world = depot([bogie], List.filled(6, unit_for(bogie, due: 50)), loops(5), [(0, 1)])
+  bogie = TestInspection { km: none, days: each(50, 100), length: 6 }
+  world = depot([bogie], List.filled(6, train_for(bogie, due: 50)), loops(5), [(0, 1)])
   expect outcomes(world, 4).all(outcome => not outcome.has_shortfall())
 }
 
 test "a train goes in twice in the month, if that's what gets it through a closure" {
-  light = Check { km: none, days: 30, length: 1 }
-  world = depot([light], [unit_for(light, due: 15)], [], [(0, 1), (28, 0), (55, 1)])
+  light = TestInspection { km: none, days: 30, length: 1 }
+  world = depot([light], [train_for(light, due: 15)], [], [(0, 1), (28, 0), (55, 1)])
   year = outcomes(world, 2, 2000)
   expect year[0].visits.size == 2 and year.all(outcome => not outcome.has_shortfall())
 }
 
 test "the empty runs back from one-way duties bring a queue nearer" {
-  overhaul = Check { km: 600_000, days: none, length: 15 }
-  jobs = List.filled(3, Job { from: "W", to: "V", km: 400 })
-  world = depot([overhaul], List.filled(4, unit_for(overhaul, km: 48_000)), jobs, [(0, 1)])
+  overhaul = TestInspection { km: 600_000, days: none, length: 15 }
+  duties = List.filled(3, TestDuty { from: "W", to: "V", km: 400 })
+  world = depot([overhaul], List.filled(4, train_for(overhaul, km: 48_000)), duties, [(0, 1)])
   expect outcomes(world, 4, 2000).all(outcome => not outcome.has_shortfall())
 }
 
 test "overhauls that outlast a light limit leave a bay open for it" {
   set_time_limit(120s)
-  heavy = Check { km: none, days: 730, length: 20 }
-  world = depot([heavy], List.filled(5, unit_for(heavy, due: 90)), loops(2), [(0, 2)])
-  expect outcomes(with_light_check(world, 14), 4, 2000).all(outcome => not outcome.has_shortfall())
+  heavy = TestInspection { km: none, days: 730, length: 20 }
+  world = depot([heavy], List.filled(5, train_for(heavy, due: 90)), loops(2), [(0, 2)])
+  expect outcomes(with_light_inspection(world, 14), 4, 2000)
+    .all(outcome => not outcome.has_shortfall())
 }
 
 test "with one bay such overhauls stand other trains down, but are all done in time" {
   set_time_limit(120s)
-  heavy = Check { km: none, days: 730, length: 20 }
-  world = depot([heavy], List.filled(4, unit_for(heavy, due: 100)), loops(3), [(0, 1)])
-  for outcome in outcomes(with_light_check(world, 14), 5, 2000) {
+  heavy = TestInspection { km: none, days: 730, length: 20 }
+  world = depot([heavy], List.filled(4, train_for(heavy, due: 100)), loops(3), [(0, 1)])
+  for outcome in outcomes(with_light_inspection(world, 14), 5, 2000) {
     expect outcome.stand_downs.all(spell => spell.inspection == 1)
   }
 }
 
 test "the workshop may have any number of bays" {
-  heavy = Check { km: none, days: 730, length: 3 }
-  world = depot([heavy], [unit_for(heavy, due: 20)], [], [(0, Int.max_value())])
-  expect not outcomes(with_light_check(world, 14), 1)[0].has_shortfall()
+  heavy = TestInspection { km: none, days: 730, length: 3 }
+  world = depot([heavy], [train_for(heavy, due: 20)], [], [(0, Int.max_value())])
+  expect not outcomes(with_light_inspection(world, 14), 1)[0].has_shortfall()
 }
 
 test "a train waits for a stand-in after a closure, where it can be rested until then" {
   set_time_limit(120s)
-  overhaul = Check { km: 900_000, days: none, length: 12 }
-  units = [83, 78, 78, 90, 79].map(days => unit_for(overhaul, km: 1000 * days))
-  world = depot([overhaul], units, loops(4), [(0, 2), (87, 0), (120, 2)])
+  overhaul = TestInspection { km: 900_000, days: none, length: 12 }
+  trains = [83, 78, 78, 90, 79].map(days => train_for(overhaul, km: 1000 * days))
+  world = depot([overhaul], trains, loops(4), [(0, 2), (87, 0), (120, 2)])
   expect outcomes(world, 6, 5000).all(outcome => not outcome.has_shortfall())
 }
 
 test "a train goes without its visit before a closure, where the others can cover for it" {
   set_time_limit(120s)
-  overhaul = Check { km: 900_000, days: none, length: 14 }
-  units = [122, 84, 99, 101, 98, 106].map(days => unit_for(overhaul, km: 1000 * days))
-  world = depot([overhaul], units, loops(5), [(0, 3), (112, 0), (161, 3)])
+  overhaul = TestInspection { km: 900_000, days: none, length: 14 }
+  trains = [122, 84, 99, 101, 98, 106].map(days => train_for(overhaul, km: 1000 * days))
+  world = depot([overhaul], trains, loops(5), [(0, 3), (112, 0), (161, 3)])
   expect outcomes(world, 7, 5000).all(outcome => not outcome.has_shortfall())
 }
 
 test "a visit isn't moved for next year's, which are far behind it" {
-  rule = Check { km: none, days: 281, length: 10 }
-  world = depot([rule], [10, 20, 30].map(due => unit_for(rule, due: due)), loops(2), [(0, 1)])
+  inspection = TestInspection { km: none, days: 281, length: 10 }
+  world = depot([inspection], [10, 20, 30].map(due => train_for(inspection, due: due)), loops(2), [
+    (0, 1),
+  ])
   expect Outlook(world.fleet()).bookings.all(own => own[0].day == own[0].visit.due)
 }
 
 test "no train takes the rest that another needs to last until its turn" {
   set_time_limit(120s)
-  overhaul = Check { km: 900_000, days: none, length: 14 }
-  units = [68, 44, 52].map(days => unit_for(overhaul, km: 1000 * days))
-  world = depot([overhaul], units, loops(2), [(0, 1), (68, 0), (83, 1)])
+  overhaul = TestInspection { km: 900_000, days: none, length: 14 }
+  trains = [68, 44, 52].map(days => train_for(overhaul, km: 1000 * days))
+  world = depot([overhaul], trains, loops(2), [(0, 1), (68, 0), (83, 1)])
   expect outcomes(world, 4, 5000).all(outcome => not outcome.has_shortfall())
 }
 
 test "two inspections that fall due together are made back to back, from their day or a closure" {
-  checks: List<Check> = [365, 730].map(days => Check { km: none, days, length: 10 })
-  unit = Unit { class: "a", at: "W", km: [0, 0], done: [34 - 365, 34 - 730] }
-  expect first_visits(depot(checks, [unit], [], [(0, each(1, 2))])).is_empty()
-  expect first_visits(depot(checks, [unit], [], spring_closure)) == [(0, 8), (0, 18)]
+  inspections: List<TestInspection> =
+    [365, 730].map(days => TestInspection { km: none, days, length: 10 })
+  train = TestTrain { class: "a", at: "W", km: [0, 0], done: [34 - 365, 34 - 730] }
+  expect first_visits(depot(inspections, [train], [], [(0, each(1, 2))])).is_empty()
+  expect first_visits(depot(inspections, [train], [], spring_closure)) == [(0, 8), (0, 18)]
 }
 
-// The units get an overnight check, which every other inspection may include.
-fn with_overnight_check(world: World, check: Check, is_included: Bool) -> World {
+// The trains get an overnight check, which every other inspection may include.
+fn with_overnight_check(world: World, check: TestInspection, is_included: Bool) -> World {
   var changed = copy world
   if is_included {
-    for edit rule in changed.checks { rule.includes.push(world.checks.size) }
+    for edit inspection in changed.inspections { inspection.includes.push(world.inspections.size) }
   }
 
-  changed.checks.push(check)
-  for edit unit in changed.units {
-    unit.km.push(0)
-    unit.done.push(-1)
+  changed.inspections.push(check)
+  for edit train in changed.trains {
+    train.km.push(0)
+    train.done.push(-1)
   }
 
   changed
 }
 
 test "trains whose checks fall due during a long closure have them on its last nights before" {
-  check = Check { km: none, days: each(110, 730), length: 0 }
-  world = depot([check], [70, 80].map(due => unit_for(check, due: due)), loops(2), spring_closure)
+  check = TestInspection { km: none, days: each(110, 730), length: 0 }
+  world = depot([check], [70, 80].map(due => train_for(check, due: due)), loops(2), spring_closure)
   expect outcomes(world, 1, each(0, 2000))[0].checks.map(visit => visit.day) == [26, 27]
 }
 
 test "a train that would run out of km is checked on the last night, but only if there's a closure" {
-  check = Check { km: 100_000, days: none, length: 0 }
-  world = depot([check], [unit_for(check, km: 60_000)], loops(1), spring_closure)
+  check = TestInspection { km: 100_000, days: none, length: 0 }
+  world = depot([check], [train_for(check, km: 60_000)], loops(1), spring_closure)
   expect outcomes(world, 1, 2000)[0].checks.map(visit => visit.day) == [27]
   expect outcomes(World { ..world, bays: [(0, 1)] }, 1, 2000)[0].checks.is_empty()
 }
@@ -447,29 +469,41 @@ test "a queue of long visits leaves bays for the checks" {
   set_time_limit(120s)
 
   // By day, there are bays and trains for three at a time.
-  heavy = Check { km: none, days: 730, length: 10 }
-  queue = depot([heavy], List.filled(9, unit_for(heavy, due: 80)), loops(6), [(0, 3)])
-  check = each(Check { km: 4000, days: none, length: 0 }, Check { km: none, days: 5, length: 0 })
+  heavy = TestInspection { km: none, days: 730, length: 10 }
+  queue = depot([heavy], List.filled(9, train_for(heavy, due: 80)), loops(6), [(0, 3)])
+  check = each(
+    TestInspection { km: 4000, days: none, length: 0 },
+    TestInspection { km: none, days: 5, length: 0 },
+  )
   world = with_overnight_check(queue, check, is_included: each(true, false))
   expect outcomes(world, 4, 2000).all(outcome => not outcome.has_shortfall())
 }
 
 test "a long visit is made while there's a second bay for the checks" {
-  heavy = Check { km: none, days: 365, length: 10 }
-  units = [48, 274, 304].map(due => unit_for(heavy, due: due))
-  fleet = depot([heavy], units, loops(2), [(0, 2), (28, 1), (89, 2)])
-  world = with_overnight_check(fleet, Check { km: none, days: 3, length: 0 }, is_included: true)
+  heavy = TestInspection { km: none, days: 365, length: 10 }
+  trains = [48, 274, 304].map(due => train_for(heavy, due: due))
+  fleet = depot([heavy], trains, loops(2), [(0, 2), (28, 1), (89, 2)])
+  world =
+    with_overnight_check(fleet, TestInspection { km: none, days: 3, length: 0 }, is_included: true)
   year = outcomes(world, 4, 2000)
   expect year.all(outcome => not outcome.has_shortfall())
   expect year.map(outcome => outcome.visits.map(visit => visit.train)) == [[0], [], [], []]
 }
 
 test "a long visit costs its own train's duty, where it would later cost another its checks" {
-  heavy = Check { km: none, days: 730, length: 10 }
-  units: List<Unit> = [unit_for(heavy, due: 48), Unit { ..unit_for(heavy, due: 719), class: "b" }]
-  jobs = [Job { from: "W", to: "W", km: 100, class: "a", weekday: "Sat" }] + loops(1, class: "b")
-  fleet = depot([heavy], units, jobs, [(0, 1), (9, 2), (19, 1), (59, 2)])
-  world = with_overnight_check(fleet, Check { km: 1000, days: none, length: 0 }, is_included: true)
+  heavy = TestInspection { km: none, days: 730, length: 10 }
+  trains: List<TestTrain> = [
+    train_for(heavy, due: 48),
+    TestTrain { ..train_for(heavy, due: 719), class: "b" },
+  ]
+  duties =
+    [TestDuty { from: "W", to: "W", km: 100, class: "a", weekday: "Sat" }] + loops(1, class: "b")
+  fleet = depot([heavy], trains, duties, [(0, 1), (9, 2), (19, 1), (59, 2)])
+  world = with_overnight_check(
+    fleet,
+    TestInspection { km: 1000, days: none, length: 0 },
+    is_included: true,
+  )
   february = outcomes(world, 1, 20_000)[0]
   expect february.visits.map(visit => (visit.train, visit.day)) == [(0, 9)]
   expect february.uncovered.map(gap => (gap.day, gap.duty)) == [(12, 0)]
@@ -484,18 +518,18 @@ test "a long visit costs its own train's duty, where it would later cost another
 fn shrinking_world(edit rng: Rng) -> (World, Size) {
   (is_overnight, count) = (rng.chance(0.7), rng.between(3, 8))
   period = if is_overnight { rng.between(2, 5) } else { rng.between(8, 16) }
-  heavy = Check { km: none, days: 730, length: period + rng.between(3, 6) }
+  heavy = TestInspection { km: none, days: 730, length: period + rng.between(3, 6) }
   long = rng.between(1, 2)
   loss = long * (heavy.length + period) + rng.between(10, 60)
-  units = List.filled_by(count, train => {
-    unit_for(heavy, due: if train < long { loss + rng.between(5, 30) } else { 700 })
+  trains = List.filled_by(count, train => {
+    train_for(heavy, due: if train < long { loss + rng.between(5, 30) } else { 700 })
   })
 
   bays = count.ceil_div(period)
-  world = depot([heavy], units, loops(1), [(0, bays + 1), (loss, bays), (loss + 90, bays + 1)])
+  world = depot([heavy], trains, loops(1), [(0, bays + 1), (loss, bays), (loss + 90, bays + 1)])
   months = (loss + 30 + heavy.length) / 30 + 1
-  if not is_overnight { return (with_light_check(world, period), months) }
-  check = Check { km: none, days: period, length: 0 }
+  if not is_overnight { return (with_light_inspection(world, period), months) }
+  check = TestInspection { km: none, days: period, length: 0 }
   (with_overnight_check(world, check, is_included: true), months)
 }
 
@@ -507,20 +541,20 @@ test "no train is stood down for a long visit that could have had a spare bay" {
 }
 
 // Each train has a medium inspection, and a heavy one that includes it, due on these days.
-fn medium_and_heavy(dues: [(Int, Int)], jobs: [Job], bays: [(Int, Int)]) -> World {
-  checks: List<Check> = [
-    Check { km: none, days: 365, length: 6 },
-    Check { km: none, days: 730, length: 10, includes: [0] },
+fn medium_and_heavy(dues: [(Int, Int)], duties: [TestDuty], bays: [(Int, Int)]) -> World {
+  inspections: List<TestInspection> = [
+    TestInspection { km: none, days: 365, length: 6 },
+    TestInspection { km: none, days: 730, length: 10, includes: [0] },
   ]
 
-  units = dues.map(((medium, heavy)) => Unit {
+  trains = dues.map(((medium, heavy)) => TestTrain {
     class: "a",
     at: "W",
     km: [0, 0],
     done: [medium - 366, heavy - 731],
   })
 
-  depot(checks, units, jobs, bays)
+  depot(inspections, trains, duties, bays)
 }
 
 test "one visit before a closure does for two inspections that fall due in it" {
@@ -530,7 +564,7 @@ test "one visit before a closure does for two inspections that fall due in it" {
 
 test "an inspection isn't booked if the visit that's under way includes it" {
   var world = medium_and_heavy([(50, 0)], [], spring_closure)
-  (world.units[0].inside, world.units[0].done[1]) = (1, 3)
+  (world.trains[0].inside, world.trains[0].done[1]) = (1, 3)
   expect first_visits(world).is_empty()
 }
 
@@ -545,16 +579,17 @@ test "a queue has no second visit for an included inspection that falls due duri
     == List.filled(6, 1)
 }
 
-const three_tiers: List<Check> = [
-  Check { km: 5000, days: none, length: 0 },
-  Check { km: 24_000, days: none, length: 1, includes: [0] },
-  Check { km: 600_000, days: none, length: 10, includes: [1] },
+const three_tiers: List<TestInspection> = [
+  TestInspection { km: 5000, days: none, length: 0 },
+  TestInspection { km: 24_000, days: none, length: 1, includes: [0] },
+  TestInspection { km: 600_000, days: none, length: 10, includes: [1] },
 ]
 
 test "22 trains with checks, light inspections and a queue of overhauls cover every duty" {
   set_time_limit(240s)
-  units = List.filled(22, Unit { class: "a", at: "W", km: [0, 0, 420_000], done: [-1, -1, -1] })
-  year = outcomes(depot(three_tiers, units, loops(18, 1200), [(0, 7)]), 8, 3000)
+  trains =
+    List.filled(22, TestTrain { class: "a", at: "W", km: [0, 0, 420_000], done: [-1, -1, -1] })
+  year = outcomes(depot(three_tiers, trains, loops(18, 1200), [(0, 7)]), 8, 3000)
   expect year.all(outcome => not outcome.has_shortfall())
   unused = year.flat_map(outcome => outcome.checks.map(check => 5000 - check.counter.km))
   expect unused.sum() < unused.size * 5000 * 15 / 100
@@ -562,32 +597,34 @@ test "22 trains with checks, light inspections and a queue of overhauls cover ev
 
 test "long visits don't overlap so far as to leave too few bays for a round of checks" {
   set_time_limit(120s)
-  units = List.filled(11, Unit { class: "a", at: "W", km: [0, 0, 510_000], done: [-1, -1, -1] })
-  year = outcomes(depot(three_tiers, units, loops(9, 1200), [(0, 4)]), 4, 5000)
+  trains =
+    List.filled(11, TestTrain { class: "a", at: "W", km: [0, 0, 510_000], done: [-1, -1, -1] })
+  year = outcomes(depot(three_tiers, trains, loops(9, 1200), [(0, 4)]), 4, 5000)
   expect year.all(outcome => not outcome.has_shortfall())
 }
 
 test "a queue that comes round every few months leaves bays for the checks too" {
   set_time_limit(120s)
-  var checks = copy three_tiers
-  checks[2] = Check { ..checks[2], km: 90_000, length: 5 }
-  units = List.filled(12, Unit { class: "a", at: "W", km: [0, 0, 50_000], done: [-1, -1, -1] })
-  year = outcomes(depot(checks, units, loops(8, 1200), [(0, 3)]), 3, 5000)
+  var inspections = copy three_tiers
+  inspections[2] = TestInspection { ..inspections[2], km: 90_000, length: 5 }
+  trains =
+    List.filled(12, TestTrain { class: "a", at: "W", km: [0, 0, 50_000], done: [-1, -1, -1] })
+  year = outcomes(depot(inspections, trains, loops(8, 1200), [(0, 3)]), 3, 5000)
   expect year.all(outcome => not outcome.has_shortfall())
 }
 
 // Each train has run half of its overhaul's limit. Its light inspections, one every `period`
 // duties, are spread evenly, and there's one spare train for each round of them.
-fn fleet_without_slack(period: Size, spare: Size, overhaul: Check) -> World {
-  light = Check { km: 1200 * period, days: none, length: 1 }
-  units = List.filled_by(period * spare, train => Unit {
+fn fleet_without_slack(period: Size, spare: Size, overhaul: TestInspection) -> World {
+  light = TestInspection { km: 1200 * period, days: none, length: 1 }
+  trains = List.filled_by(period * spare, train => TestTrain {
     class: "a",
     at: "W",
     km: [(overhaul.km else 0) / 2, 1200 * (train % period)],
     done: [-1 - (overhaul.days else 0) / 2, -1],
   })
 
-  depot([overhaul, light], units, loops(units.size - spare, 1200), [(0, 5 * spare)])
+  depot([overhaul, light], trains, loops(trains.size - spare, 1200), [(0, 5 * spare)])
 }
 
 fn overhauls(year: [Outcome]) -> List<outcome.Visit> {
@@ -596,7 +633,7 @@ fn overhauls(year: [Outcome]) -> List<outcome.Visit> {
 
 test "overhauls that lose duties whenever they're made wait until they're nearly due" {
   set_time_limit(120s)
-  overhaul = Check { km: 600_000, days: none, length: 10 }
+  overhaul = TestInspection { km: 600_000, days: none, length: 10 }
   year = outcomes(fleet_without_slack(10, 1, overhaul), 13, 10_000)
   expect overhauls(year).sum(visit => 600_000 - visit.counter.km) < 800_000
   expect year.sum(outcome => outcome.uncovered.size) <= 100
@@ -607,16 +644,20 @@ test "no visit is made a quarter early, if it has no stand-in whenever it's made
   set_time_limit(120s)
   (period, spare) = each((10, 1), (8, 1), (10, 2))
   (km, days) = each((400_000, none), (none, 360))
-  overhaul = Check { km, days, length: each(period, 2 * period) }
+  overhaul = TestInspection { km, days, length: each(period, 2 * period) }
 
   // After three months, each train has a quarter of its limit left.
   expect overhauls(outcomes(fleet_without_slack(period, spare, overhaul), 3)).is_empty()
 }
 
 test "nor is one that shuts out the checks whenever it's made" {
-  heavy = Check { km: none, days: 730, length: each(10, 20) }
+  heavy = TestInspection { km: none, days: 730, length: each(10, 20) }
   count = each(2, 3, 4)
-  queue = depot([heavy], List.filled(count, unit_for(heavy, due: 150)), loops(1), [(0, 1)])
-  world = with_overnight_check(queue, Check { km: none, days: count, length: 0 }, is_included: true)
+  queue = depot([heavy], List.filled(count, train_for(heavy, due: 150)), loops(1), [(0, 1)])
+  world = with_overnight_check(
+    queue,
+    TestInspection { km: none, days: count, length: 0 },
+    is_included: true,
+  )
   expect overhauls(outcomes(world, 2)).is_empty()
 }
