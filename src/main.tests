@@ -793,8 +793,10 @@ test "a pin is kept though that leaves another duty uncovered" with scenarios {
     """)
 }
 
-test "pins before the month or long after it change nothing" with scenarios {
-  sample = pinned("single,Lyon", "A,Paris,Paris,1000,,Mon", "2027-01-25,A,T2; 2027-12-06,A,T2")
+// T2 is pinned on 25 January and on this Monday, and February's plan is as it would be with no
+// pins.
+fn expect_pins_change_nothing(monday: Str) {
+  sample = pinned("single,Lyon", "A,Paris,Paris,1000,,Mon", "2027-01-25,A,T2; {monday},A,T2")
   expect_report(sample, 0, """
     Plan for 2027-02: 4 of 4 duties covered, 0 workshop visits, 0 km run empty
 
@@ -835,6 +837,14 @@ test "pins before the month or long after it change nothing" with scenarios {
     T2     Lyon     heavy       2027-01-31     0
 
     """)
+}
+
+test "pins before the month, or beyond the year after it, don't count" with scenarios {
+  expect_pins_change_nothing("2028-03-06")
+}
+
+test "a pin months ahead moves no train now, if it can be kept anyway" with scenarios {
+  expect_pins_change_nothing("2027-12-06")
 }
 
 test "a train ends the month in place for a pin on the 1st" with scenarios {

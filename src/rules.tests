@@ -77,7 +77,7 @@ test "a duty has to leave enough for the way to the workshop" {
     == if limit == 1599 { :can_reach_workshop } else { none }
 }
 
-test "so does an empty run" {
+test "an empty run has to leave enough for the way to the workshop" {
   limit = each(1199, 1200)
   sample = Sample { inspections: "light,{limit},,1; heavy,100000,,2" }
   expect verdict(sample, [(0, 0, :spare, city)])

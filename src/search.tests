@@ -356,11 +356,11 @@ test "the length of a duty that no train can run makes no difference to the plan
   expect_length_ignored(World(seed))
 }
 
-test "nor does it where a train has to save its km, in a fleet with no checks" {
+test "an impossible duty's length is ignored where a train saves its km, in a fleet with no checks" {
   expect_length_ignored(World(2_085_379_288))
 }
 
-test "nor does it where a train has to save its km for a check after a closure" {
+test "an impossible duty's length is ignored where a train saves km for a check after a closure" {
   world = World(25_650)
   sleeper = TestDuty { from: "W", to: "W", km: 1, class: "sleeper" }
   expect tasks_with(world, sleeper) == tasks_with(world, TestDuty { ..sleeper, km: 10_001 })

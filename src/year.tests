@@ -1,39 +1,14 @@
 // What the year after the month does to a plan. These tests only look at what's planned, month by
 // month, and know nothing of how the year is estimated.
 import random { Rng }
-import ./audit { TestInspection, TestDuty, TestPin, Track, TestTrain, World, outcomes }
+import ./audit { TestInspection, TestDuty, TestPin, TestTrain, World, outcomes }
+import ./depots { depot, loops, train_for, with_light_inspection }
 import ./outcome { Outcome }
-import ./outlook { Outlook }
-import ./samples
 
 const weekdays: List<Text> = ["Mon", "Tue", "Wed", "Thu", "Fri"]
 
 // One bay, which is shut from March to May.
 const spring_closure: List<(Int, Int)> = [(0, 1), (28, 0), (120, 1)]
-
-fn depot(
-  inspections: [TestInspection],
-  trains: [TestTrain],
-  duties: [TestDuty],
-  bays: [(Int, Int)],
-) -> World {
-  tracks: List<Track> = [Track { from: "W", to: "V", km: 400 }]
-  World { month: samples.february, tracks, inspections, duties, trains, bays }
-}
-
-fn loops(count: Size, km: Int = 1000, class: Str = "") -> List<TestDuty> {
-  List.filled(count, TestDuty { from: "W", to: "W", km, class })
-}
-
-// A train that has `km` left of its one inspection, and has to go in by the day `due`.
-fn train_for(inspection: TestInspection, km: Int = 0, due: Int = 0) -> TestTrain {
-  TestTrain {
-    class: "a",
-    at: "W",
-    km: [if inspection.km is some(limit) { limit - km } else { 0 }],
-    done: [if inspection.days is some(limit) { due - 1 - limit } else { -1 }],
-  }
-}
 
 // The train and the first day of each of February's visits.
 fn first_visits(world: World) -> List<(Size, Size)> {
@@ -300,18 +275,6 @@ test "the plan sees a limit that runs out on the last day of the year after the 
   expect first_visits(world).size == visits
 }
 
-// The trains get a second inspection, which they've had in turn over its last `days`.
-fn with_light_inspection(world: World, days: Int, length: Int = 1) -> World {
-  var changed = copy world
-  changed.inspections.push(TestInspection { km: none, days, length })
-  for at, edit train in changed.trains {
-    train.km.push(0)
-    train.done.push(-1 - at * days / world.trains.size)
-  }
-
-  changed
-}
-
 test "a queue leaves the bays and the trains that light inspections need" {
   set_time_limit(120s)
   (bays, spare) = each((1, 2), (3, 1))
@@ -319,14 +282,6 @@ test "a queue leaves the bays and the trains that light inspections need" {
   world = depot([heavy], List.filled(6, train_for(heavy, due: 100)), loops(6 - spare), [(0, bays)])
   expect outcomes(with_light_inspection(world, 20), 4, 2000)
     .all(outcome => not outcome.has_shortfall())
-}
-
-test "a workshop that's always busy, but has no queue, sends no train in early" {
-  heavy = TestInspection { km: none, days: 730, length: 6 }
-  trains = List.filled_by(20, train => train_for(heavy, due: 50 + 12 * train))
-  world = with_light_inspection(depot([heavy], trains, loops(18), [(0, 2)]), 14)
-  expect Outlook(world.fleet()).bookings
-    .all(bookings => not bookings.any(booking => booking.is_firm()))
 }
 
 test "trains that can wait their turn at no cost don't go in early" {
@@ -410,14 +365,6 @@ test "a train goes without its visit before a closure, where the others can cove
   trains = [122, 84, 99, 101, 98, 106].map(days => train_for(overhaul, km: 1000 * days))
   world = depot([overhaul], trains, loops(5), [(0, 3), (112, 0), (161, 3)])
   expect outcomes(world, 7, 5000).all(outcome => not outcome.has_shortfall())
-}
-
-test "a visit isn't moved for next year's, which are far behind it" {
-  inspection = TestInspection { km: none, days: 281, length: 10 }
-  world = depot([inspection], [10, 20, 30].map(due => train_for(inspection, due: due)), loops(2), [
-    (0, 1),
-  ])
-  expect Outlook(world.fleet()).bookings.all(own => own[0].day == own[0].visit.due)
 }
 
 test "no train takes the rest that another needs to last until its turn" {
@@ -650,7 +597,7 @@ test "no visit is made a quarter early, if it has no stand-in whenever it's made
   expect overhauls(outcomes(fleet_without_slack(period, spare, overhaul), 3)).is_empty()
 }
 
-test "nor is one that shuts out the checks whenever it's made" {
+test "no visit is made months early, if it shuts out the checks whenever it's made" {
   heavy = TestInspection { km: none, days: 730, length: each(10, 20) }
   count = each(2, 3, 4)
   queue = depot([heavy], List.filled(count, train_for(heavy, due: 150)), loops(1), [(0, 1)])
