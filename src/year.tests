@@ -238,8 +238,8 @@ test "if some timetable keeps every train in date, no duty or pin stands one dow
   expect outcomes(world, 3).flat_map(outcome => outcome.stand_downs) == []
 }
 
-test "with a bay and a stand-in whenever it's due, no train goes in early" (seed: u32) {
-  set_time_limit(120s)
+// The trains fall due one after another, with a bay and a stand-in for each.
+fn expect_none_early(seed: u32, tries_per_train: Size) {
   var rng = random.new(seed)
   (length, count) = (rng.between(1, 15), rng.between(2, 5))
   limit = rng.between(120, 400)
@@ -249,10 +249,21 @@ test "with a bay and a stand-in whenever it's due, no train goes in early" (seed
   world = depot([inspection], dues.map(due => train_for(inspection, due: due)), loops(count - 1), [
     (0, 1),
   ])
-  for outcome in outcomes(world, 3, 100) {
-    // The first draft sends a train in on its last day, and so short a search may leave it there.
+  for outcome in outcomes(world, 3, tries_per_train) {
+    // The first draft sends a train in on its last day, and a short search may leave it there.
     for visit in outcome.visits { expect visit.day - visit.counter.done_on >= limit }
   }
+}
+
+// These are the tries of efforts 0 and 1, the least that a user can ask for. Far fewer than 1,000
+// can end the search while it has one visit early for the sake of others that it has made later.
+test "with a bay and a stand-in whenever it's due, no train goes in early" (seed: u32) {
+  set_time_limit(120s)
+  for tries_per_train in [0, 1000] { expect_none_early(seed, tries_per_train) }
+}
+
+test "no train goes in early in the fleets for which 100 or 300 tries were too few" {
+  expect_none_early(each(28, 148, 574, 747, 1789, 2833, 2837, 2904, 5416), each(0, 1000))
 }
 
 test "trains go in one at a time if their class has one to spare, however many bays there are" {
