@@ -20,8 +20,7 @@ for month in 02 03 04 05 06 07 08 09; do
   # Exit code 0 means that every duty is covered, and no train is stood down.
   "$PROGRAM" . 2027-$month > plan || { head -20 plan; exit 1; }
   grep '^check ' plan >> totals
-  sed "1,/^At the month's end/d" plan | sed 1d |
-    awk 'BEGIN { print "train,inspection,km,done" } { print $1 "," $3 "," $5 "," $4 }' > counters.csv
+  sh "$(dirname "$0")/../test/carry.sh" plan .
 done
 
 awk '{ checks += $2; km += $3 }

@@ -16,8 +16,7 @@ plan_year() {
     # Exit code 0 means that every duty is covered, and no train is stood down.
     "$PROGRAM" . 2027-$month > plan || { head -20 plan; exit 1; }
     unused=$((unused + $(awk '$1 == "heavy" { km = $3 } END { print km + 0 }' plan)))
-    sed "1,/^At the month's end/d" plan | sed 1d |
-      awk 'BEGIN { print "train,inspection,km,done" } { print $1 "," $3 "," $5 "," $4 }' > counters.csv
+    sh "$(dirname "$0")/../test/carry.sh" plan .
   done
 }
 

@@ -12,8 +12,7 @@ plan_months() {
     grep -q '^Trains stood down: none' plan
     uncovered=$((uncovered + $(awk 'NR == 1 { print $6 - $4 }' plan)))
     unused=$((unused + $(awk '$1 == "heavy" { km = $3 } END { print km + 0 }' plan)))
-    sed "1,/^At the month's end/d" plan | sed 1d |
-      awk 'BEGIN { print "train,inspection,km,done" } { print $1 "," $3 "," $5 "," $4 }' > counters.csv
+    sh "$(dirname "$0")/../test/carry.sh" plan .
   done
   echo "$uncovered duties uncovered, and $unused km unused"
 }

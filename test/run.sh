@@ -3,7 +3,8 @@
 # It ends with the examples that have overnight checks and pins.
 set -eu
 
-cp -R "$(dirname "$0")/../example" fleet
+top=$(dirname "$0")/..
+cp -R "$top/example" fleet
 
 expect_line() {
   grep -qE -- "$1" plan || { echo "expected '$1' in: $(cat plan)"; exit 1; }
@@ -27,17 +28,11 @@ fi
 
 # Each month starts from the last one's closing table. Exit code 0 means that all is covered.
 for month in 2027-03 2027-04 2027-05; do
-  sed "1,/^At the month's end/d" plan | sed 1d > closing
-  awk 'BEGIN { print "train,inspection,km,done" } { print $1 "," $3 "," $5 "," $4 }' \
-    closing > fleet/counters.csv
-  awk 'BEGIN { print "train,class,station" }
-    $3 == "light" { print $1 "," ($1 ~ /^D/ ? "duplex" : "single") "," $2 }' \
-    closing > fleet/trains.csv
+  sh "$top/test/carry.sh" plan fleet
   "$PROGRAM" fleet "$month" > plan || { head -20 plan; exit 1; }
 done
 
 # The second example prints the lines that README.md shows for it.
-top=$(dirname "$0")/..
 "$PROGRAM" "$top/example-overnight" 2027-02 > plan
 sed -n '/^    tmp.main example-overnight/,/^## /s/^    //p' "$top/README.md" |
   grep -v -e '^tmp/main' -e '^\.\.\.$' > shown
