@@ -112,11 +112,7 @@ pub fn Booking.start_in(self, fleet: Fleet, tasks: [Task], checks: [InspectionId
   id = @visit.inspection
   is_check = fleet.inspections[id].is_check()
   for day in from..tasks.size {
-    task = tasks[day]
-    if task is :visit(begun, _) and task == fleet.visit_task(begun, 0) and fleet.resets(begun, id) {
-      return day
-    }
-
+    if fleet.visit_begun_by(tasks[day]) is some(begun) and fleet.resets(begun, id) { return day }
     if is_check and day > 0 and checks[day - 1] is some(done) and fleet.resets(done, id) {
       return day
     }

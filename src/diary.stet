@@ -15,7 +15,7 @@ pub fn Diary.visits_on(self, fleet: Fleet, day: Size) -> List<Call> {
   board = @board else return []
   var found = List<Call>()
   for train, tasks in board.tasks {
-    if tasks[day] is :visit(inspection, _) and tasks[day] == fleet.visit_task(inspection, 0) {
+    if fleet.visit_begun_by(tasks[day]) is some(inspection) {
       found.push(Call { train, inspection })
     }
   }
@@ -43,7 +43,7 @@ pub fn Diary.admit_visit(
   start: Size,
 ) -> Bool {
   edit board = @board else return true
-  if board.tasks[train][start] == fleet.visit_task(inspection, 0) { return true }
+  if fleet.visit_begun_by(board.tasks[train][start]) == inspection { return true }
   is_free = every day in start..fleet.end_of_visit(inspection, start) {
     board.tasks[train][day] is :spare
       and (check_in(board.checks[train], day) is none

@@ -191,6 +191,12 @@ pub fn Fleet.visit_task(self, inspection: InspectionId, days_done: Size) -> Task
   :visit(inspection, @inspections[inspection].workshop_days - 1 - days_done)
 }
 
+// The inspection whose visit begins with this task, if one does.
+pub fn Fleet.visit_begun_by(self, task: Task) -> InspectionId? {
+  :visit(inspection, _) = task else return none
+  if task == @visit_task(inspection, 0) { inspection } else { none }
+}
+
 // The day after a visit, or the end of the plan if that's sooner.
 pub fn Fleet.end_of_visit(self, inspection: InspectionId, start: Size) -> Size {
   min(start + @inspections[inspection].workshop_days, @days.size)

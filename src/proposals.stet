@@ -196,8 +196,7 @@ fn pick_train(fleet: Fleet, edit rng: Rng, is_good: fn(Size) -> Bool) -> Size {
 // The first of a train's visits that starts on `day` or later.
 fn next_visit(fleet: Fleet, board: Board, train: Size, day: Size) -> (Size, InspectionId)? {
   for start in day..fleet.days.size {
-    task = board.tasks[train][start]
-    if task is :visit(inspection, _) and task == fleet.visit_task(inspection, 0) {
+    if fleet.visit_begun_by(board.tasks[train][start]) is some(inspection) {
       return (start, inspection)
     }
   }

@@ -50,7 +50,7 @@ pub fn score_of(fleet: Fleet, train: Size, tasks: [Task], checks: [InspectionId?
     }
 
     weight = weight_of(fleet, day)
-    if task is :visit(inspection, _) and task == fleet.visit_task(inspection, 0) {
+    if fleet.visit_begun_by(task) is some(inspection) {
       arrival = tracker.odometer + tracker.empty_km_to(fleet, task)
       score.waste += weight
         * unused(fleet.inspections[inspection], tracker.dues[inspection], arrival, day)
@@ -106,7 +106,7 @@ fn is_excused(fleet: Fleet, tracker: Tracker, tasks: [Task], day: Size) -> Bool 
     :spare => false
     :duty(_) => tracker.allows(fleet, day, task)
     :visit(begun, days_left) => {
-      is_first_day = task == fleet.visit_task(begun, 0)
+      is_first_day = fleet.visit_begun_by(task) is not none
       not could_be_filler(fleet, tracker, day, begun, days_left)
         and not (is_first_day
           and awaits_check(fleet, tracker, tasks, day)
