@@ -74,6 +74,22 @@ pub fn Duty.is_pinned_to_other(self, day: Size, train: Size) -> Bool {
   @pinned_train(day) is some(pinned) and pinned != train
 }
 
+// The train that's pinned to it on this day, unless that train plainly can't run it.
+pub fn Duty.usable_pin(self, day: Size) -> Size? {
+  train = try @pinned_train(day)
+  if @is_possible and @suits[train] { train } else { none }
+}
+
+// The day and the train of each usable pin before the day `end`.
+pub fn Duty.usable_pins(self, end: Size) -> List<(Size, Size)> {
+  var found = List<(Size, Size)>()
+  for day in 0..min(end, @pins.size) {
+    if @usable_pin(day) is some(train) { found.push((day, train)) }
+  }
+
+  found
+}
+
 pub data Day { date: time.Date, bays: BayCount, duties: List<DutyId> }
 
 // `days` goes on past the month's `month_days`, so that the plan looks ahead. `year_bays` has the
@@ -129,14 +145,11 @@ pub fn Fleet.possible_duties(self) -> List<Duty> { @duties.filter(duty => duty.i
 
 pub data Pin { day: Size, duty: DutyId }
 
-// Each train's pins before the day `end`, apart from any that it plainly can't run.
+// Each train's usable pins before the day `end`, duty by duty.
 pub fn Fleet.pins_by_train(self, end: Size) -> List<List<Pin>> {
   var found = @trains.map(_ => List<Pin>())
   for id, duty in @duties {
-    for day, pinned in duty.pins.first_items(end) {
-      train = pinned else continue
-      if duty.is_possible and duty.suits[train] { found[train].push(Pin { day, duty: id }) }
-    }
+    for (day, train) in duty.usable_pins(end) { found[train].push(Pin { day, duty: id }) }
   }
 
   found

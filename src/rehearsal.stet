@@ -3,7 +3,7 @@
 import ./capacity { Chore }
 import ./fleet { Fleet }
 import ./forecast { Forecast, Visit }
-import ./workload { Run, Workload }
+import ./workload { PinnedRun, Run, Workload }
 
 // A real plan can't steer as freely, so each run counts for this share more than it is.
 const extra_wear = 0.03
@@ -108,11 +108,7 @@ fn Rehearsal.new(
     })
   }
 
-  for duty in workload.duties {
-    for day, pinned in duty.pins {
-      if pinned is some(train) and duty.suits[train] { runners[train].promise(day, duty) }
-    }
-  }
+  for pin in workload.pins { runners[pin.train].promise(pin) }
 
   var rehearsal = Rehearsal { overdue_days: 0, uncovered: 0, month_km: [] }
   for day in 0..fleet.year_days() {
@@ -133,9 +129,9 @@ fn Rehearsal.new(
 // duties. Returns how many of those are left uncovered, since a timetable is mended for its pins.
 fn run_day(fleet: Fleet, workload: Workload, edit runners: [Runner], day: Size) -> Int {
   var has_run = List.filled(runners.size, false)
-  for duty in workload.duties {
-    if duty.pinned_train(day) is some(train) and duty.suits[train] {
-      has_run[train] = runners[train].run_pin(fleet, day, duty)
+  for run in workload.runs {
+    if run.duty.usable_pin(day) is some(train) {
+      has_run[train] = runners[train].run_pin(fleet, day, run)
     }
   }
 
@@ -150,11 +146,12 @@ fn run_day(fleet: Fleet, workload: Workload, edit runners: [Runner], day: Size) 
   }
 
   var idle = ready.sorted_by(key => key).map(((_, _, train)) => train)
-  for duty in workload.duties {
-    if not duty.weekdays.has(fleet.weekday(day)) or duty.pinned_train(day) is not none { continue }
-    if idle.find_where(train => runners[train].can_run(workload, day, duty)) is some(at) {
+  for run in workload.runs {
+    if not run.duty.weekdays.has(fleet.weekday(day)) { continue }
+    if run.duty.pinned_train(day) is not none { continue }
+    if idle.find_where(train => runners[train].can_run(workload, day, run)) is some(at) {
       train = idle.remove(at)
-      runners[train].run(workload, day, duty)
+      runners[train].run(workload, day, run)
       has_run[train] = true
     } else {
       uncovered += 1
@@ -191,30 +188,30 @@ fn Runner.pace(self, day: Size) -> F64 {
   pace
 }
 
-fn Runner.can_run(self, workload: Workload, day: Size, duty: Run) -> Bool {
-  duty.suits[@train]
-    and @legs.all(leg => not leg.has(day) or @wear(workload, day, duty) <= leg.km - leg.for_pins)
+fn Runner.can_run(self, workload: Workload, day: Size, run: Run) -> Bool {
+  run.duty.suits[@train]
+    and @legs.all(leg => not leg.has(day) or @wear(workload, day, run) <= leg.km - leg.for_pins)
 }
 
-fn Runner.run(edit self, workload: Workload, day: Size, duty: Run) {
-  @km += duty.duty_km
-  wear = @wear(workload, day, duty)
+fn Runner.run(edit self, workload: Workload, day: Size, run: Run) {
+  @km += run.duty.km
+  wear = @wear(workload, day, run)
   for edit leg in @legs {
     if leg.has(day) { leg.km -= wear }
   }
 }
 
-fn Runner.promise(edit self, day: Size, duty: Run) {
+fn Runner.promise(edit self, pin: PinnedRun) {
   for edit leg in @legs {
-    if leg.has(day) { leg.for_pins += F64(duty.km) }
+    if leg.has(pin.day) { leg.for_pins += F64(pin.km) }
   }
 }
 
 // Returns whether it could. A pin needs no steering, so it has no extra wear.
-fn Runner.run_pin(edit self, fleet: Fleet, day: Size, duty: Run) -> Bool {
-  km = F64(duty.km)
+fn Runner.run_pin(edit self, fleet: Fleet, day: Size, run: Run) -> Bool {
+  km = F64(run.km)
   can_run = @is_free(fleet, day) and @legs.all(leg => not leg.has(day) or km <= leg.km)
-  if can_run { @km += duty.duty_km }
+  if can_run { @km += run.duty.km }
   for edit leg in @legs {
     if not leg.has(day) { continue }
     leg.for_pins -= km
@@ -226,11 +223,11 @@ fn Runner.run_pin(edit self, fleet: Fleet, day: Size, duty: Run) -> Bool {
 
 // A train with chores or checks has to be steered for those too. So it's less free again, and can't
 // count on getting shorter duties than usual.
-fn Runner.wear(self, workload: Workload, day: Size, duty: Run) -> F64 {
+fn Runner.wear(self, workload: Workload, day: Size, run: Run) -> F64 {
   km = if @chores + @nights > 0.0 {
-    max(F64(duty.km), workload.daily_km[@train][day])
+    max(F64(run.km), workload.daily_km[@train][day])
   } else {
-    F64(duty.km)
+    F64(run.km)
   }
 
   km * (1.0 + extra_wear + 2.0 * (@chores + @nights))

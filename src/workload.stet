@@ -8,18 +8,11 @@ const rounding_error = 0.000001
 // Trains that can stand in for each other, and how many of them the duties leave over.
 pub data Pool { members: List<Bool>, spare: List<Int> }
 
-// A duty, whose `km` include its part of the empty running.
-pub data Run {
-  suits: List<Bool>,
-  weekdays: List<Weekday>,
-  pins: List<Size?>,
-  duty_km: Int,
-  km: Int,
-}
+// A duty, and its `km` once it has its part of the empty running.
+pub data Run { duty: Duty, km: Int }
 
-pub fn Run.pinned_train(self, day: Size) -> Size? {
-  if day < @pins.size { @pins[day] } else { none }
-}
+// A usable pin, with the `km` of its run.
+pub data PinnedRun { day: Size, train: Size, km: Int }
 
 // A train's part of one day's duties: the chance that it runs one, and its km on average.
 data Share { busy: F64 = 0.0, km: F64 = 0.0 }
@@ -27,7 +20,8 @@ data Share { busy: F64 = 0.0, km: F64 = 0.0 }
 // A train isn't `in_service` if it can never get to the workshop. There's a pool for the whole
 // fleet, and one for each set of trains that suits a duty. `daily_km` has a list for each train.
 pub type Workload {
-  pub readonly duties: List<Run>,
+  pub readonly runs: List<Run>,
+  pub readonly pins: List<PinnedRun>,
   pub readonly in_service: List<Bool>,
   pub readonly pools: List<Pool>,
   pub readonly daily_km: List<List<F64>>,
@@ -43,26 +37,25 @@ pub fn Workload.new(fleet: Fleet, duties: [Duty]) -> Workload {
   for duty in duties { groups.push_unique(common(duty.suits, in_service)) }
 
   // The duties with the least choice of trains are served first, and then the longest.
+  runs = with_empty_runs(fleet, duties).sorted_by(run => (count_of(run.duty.suits), -run.km))
   var workload = Workload {
-    duties: with_empty_runs(fleet, duties).sorted_by(duty => (count_of(duty.suits), -duty.km)),
+    runs,
+    pins: runs.flat_map(run => {
+      run.duty.usable_pins(fleet.year_days())
+        .map(((day, train)) => PinnedRun { day, train, km: run.km })
+    }),
     pools: groups.map(members => Pool { members, spare: List.filled(7, count_of(members)) }),
     shares: List.filled(7, List.filled(fleet.trains.size, Share {})),
     daily_km: [],
     in_service,
   }
 
-  for duty in copy workload.duties { workload.add(fleet, duty) }
-  workload.daily_km = List.filled_by(fleet.trains.size, train => workload.km_of(fleet, train))
+  for run in runs { workload.add(fleet, run) }
+  var daily_km = List.filled_by(fleet.trains.size, train => workload.km_of(fleet, train))
 
   // A train that has a pin runs that, in place of its share.
-  for duty in copy workload.duties {
-    for day, pinned in duty.pins {
-      if pinned is some(train) and duty.suits[train] {
-        workload.daily_km[train][day] = F64(duty.km)
-      }
-    }
-  }
-
+  for pin in workload.pins { daily_km[pin.train][pin.day] = F64(pin.km) }
+  workload.daily_km = daily_km
   workload
 }
 
@@ -88,30 +81,24 @@ fn with_empty_runs(fleet: Fleet, duties: [Duty]) -> List<Run> {
       wanted[nearest] -= 1
     }
 
-    Run {
-      suits: duty.suits,
-      weekdays: duty.weekdays,
-      pins: duty.pins,
-      duty_km: duty.km,
-      km: duty.km + empty_km / runs_a_week(duty),
-    }
+    Run { duty, km: duty.km + empty_km / runs_a_week(duty) }
   })
 }
 
 fn runs_a_week(duty: Duty) -> Int { Weekday.all.count(weekday => duty.weekdays.has(weekday)) }
 
 // A duty that no train is left for adds nothing.
-fn Workload.add(edit self, fleet: Fleet, duty: Run) {
-  suited = common(duty.suits, @in_service)
+fn Workload.add(edit self, fleet: Fleet, run: Run) {
+  suited = common(run.duty.suits, @in_service)
   holders = @pools.map(pool => common(suited, pool.members) == suited)
   for day in 0..7 {
-    if not duty.weekdays.has(fleet.weekday(day)) { continue }
+    if not run.duty.weekdays.has(fleet.weekday(day)) { continue }
     if any id, pool in @pools { holders[id] and pool.spare[day] == 0 } { continue }
     for id, edit pool in @pools {
       if holders[id] { pool.spare[day] -= 1 }
     }
 
-    share_out(edit @shares[day], suited, duty.km)
+    share_out(edit @shares[day], suited, run.km)
   }
 }
 
