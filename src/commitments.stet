@@ -3,13 +3,20 @@
 import ./fleet { Fleet, InspectionId, Pin, Task, check_in }
 import ./forecast { Visit }
 import ./network { workshop }
+import ./score
 import ./tracker { Tracker }
 
 // The train needs this many km of an inspection for the pins between the plan and its next visit.
 data Reserve { inspection: InspectionId, km: Int }
 
-// `pins` is in order of day.
-pub type Commitments { train: Size, pins: List<Pin>, reserves: List<Reserve> = [] }
+// `pins` is in order of day. Those in the plan's own days add `weight_in_plan` to a score if
+// they're all missed.
+pub type Commitments {
+  train: Size,
+  pins: List<Pin>,
+  pub readonly weight_in_plan: Int,
+  reserves: List<Reserve> = [],
+}
 
 // Has an entry for each train.
 pub fn all_in(fleet: Fleet) -> List<Commitments> {
@@ -17,6 +24,7 @@ pub fn all_in(fleet: Fleet) -> List<Commitments> {
   List.filled_by(pins.size, train => Commitments {
     train,
     pins: pins[train].sorted_by(pin => pin.day),
+    weight_in_plan: score.weight_of_pins(fleet, pins[train]),
   })
 }
 

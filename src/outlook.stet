@@ -7,8 +7,9 @@ import ./commitments { Commitments }
 import ./fleet { Fleet, InspectionId, Task, lookahead_days }
 import ./forecast { Forecast, Visit }
 import ./rehearsal { Rehearsal }
-import ./score { Score }
+import ./score { Score, Tally }
 import ./timetable { Timetable }
+import ./tracker { can_begin }
 import ./workload { Workload }
 
 // An inspection is rare if trains work for more days than this between visits.
@@ -141,9 +142,24 @@ fn Outlook.ration(edit self, fleet: Fleet, workload: Workload, forecast: Forecas
   }
 }
 
+// A train's tally for the plan's own days and the year after them, or none if it can't do its
+// tasks.
+pub fn Outlook.tally_of(
+  self,
+  fleet: Fleet,
+  train: Size,
+  tasks: [Task],
+  checks: [InspectionId?],
+) -> Tally? {
+  claim if result is not none { can_begin(fleet, train, tasks) }
+
+  in_plan = try score.tally_of(fleet, train, tasks, checks, @commitments[train].weight_in_plan)
+  Tally { ..in_plan, score: in_plan.score.plus(@score_after(fleet, train, tasks, checks)) }
+}
+
 // What a train's tasks cost after the plan. Each day that a booking is late makes some train wait
 // a day, out of date or with a pin or another duty uncovered.
-pub fn Outlook.score_of(
+fn Outlook.score_after(
   self,
   fleet: Fleet,
   train: Size,

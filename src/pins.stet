@@ -6,8 +6,7 @@ import ./fleet { Fleet, InspectionId, Pin, Task, check_in }
 import ./network { workshop }
 import ./nights { Scheduler }
 import ./outlook { Outlook }
-import ./score { Score }
-import ./search { score_with }
+import ./score { Breaches, Score, Tally }
 import ./tracker { Tracker }
 import ./trade { Side, Trade }
 
@@ -27,23 +26,22 @@ data Displaced { day: Size, inspection: InspectionId }
 
 // Takes away the train's other duties, gives it the visits that its pins then need, and puts back
 // each duty that does no harm. Another train may have to give up a bay, and is then treated alike.
-// `scores` has each train's on the board. Returns false if nothing is gained.
-pub fn Keeper.propose(self, scores: [Score], edit rng: Rng, edit trade: Trade) -> Bool {
+// `tallies` has each train's on the board. Returns false if nothing is gained.
+pub fn Keeper.propose(self, tallies: [Tally], edit rng: Rng, edit trade: Trade) -> Bool {
   claim if result and @fleet.is_sound() and @board.is_sound(@fleet) {
     trade.is_sound(@fleet, @board)
   }
 
-  train = rng.below(scores.size)
-  all_pins = score.weight_of_pins(@fleet, @pins[train])
-  is_overdue = @mends_dates and scores[train].overdue_days > 0
-  if scores[train].missed_pins == -all_pins and not is_overdue { return false }
+  train = rng.below(tallies.size)
+  own = tallies[train].score
+  if own.missed_pins == 0 and not (@mends_dates and own.overdue_days > 0) { return false }
 
   day = rng.below(@fleet.days.size)
   other = @bay_holder(day, edit rng) else train
-  var before = scores[train], evicted = List<Displaced>()
+  var before = own, evicted = List<Displaced>()
   trade.begin(@board, other, train)
   if trade.has_partner() {
-    before = before.plus(scores[other])
+    before = before.plus(tallies[other].score)
     if trade.own.tasks[day] is :visit(inspection, _) {
       if not trade.clear(@fleet, day) { return false }
       evicted.push(Displaced { day, inspection })
@@ -60,8 +58,8 @@ pub fn Keeper.propose(self, scores: [Score], edit rng: Rng, edit trade: Trade) -
     @redo_checks(edit trade)
   }
 
-  after = @standing(trade) else return false
-  if after >= (before.overdue_days, before.missed_pins) { return false }
+  after = @breaches_after(trade) else return false
+  if after >= before.breaches() { return false }
   @put_back_duties(after, edit trade)
   if trade.has_partner() {
     trade.change_sides()
@@ -171,8 +169,8 @@ fn Keeper.fit_visit(
   trade.put_visit(@fleet, inspection, start else return false)
 }
 
-// Gives the trade's own train each duty that it had, unless that would lower the `standard`.
-fn Keeper.put_back_duties(self, standard: (Int, Int), edit trade: Trade) {
+// Gives the trade's own train each duty that it had, so long as its breaches stay within `most`.
+fn Keeper.put_back_duties(self, most: Breaches, edit trade: Trade) {
   claim trade.is_edit_of(old trade, @fleet)
 
   for day, task in @board.tasks[trade.own.train] {
@@ -181,7 +179,7 @@ fn Keeper.put_back_duties(self, standard: (Int, Int), edit trade: Trade) {
     var trial = copy trade
     _ = trial.put_duty(@fleet, duty, day)
     @redo_checks(edit trial)
-    if @standing(trial) is some(standing) and standing <= standard { trade = trial }
+    if @breaches_after(trial) is some(breaches) and breaches <= most { trade = trial }
   }
 }
 
@@ -191,14 +189,14 @@ fn Keeper.redo_checks(self, edit trade: Trade) {
   if @scheduler is some(nights) { trade.redo_checks(@fleet, nights, @board, shunned: none) }
 }
 
-// The overdue days and the missed pins of the trade's trains, or none if it can't be made.
-fn Keeper.standing(self, trade: Trade) -> (Int, Int)? {
+// The breaches of the trade's trains, or none if it can't be made.
+fn Keeper.breaches_after(self, trade: Trade) -> Breaches? {
   if not trade.fits_bays(@board) { return none }
   var total = try @score_of(trade.own)
   if trade.has_partner() { total = total.plus(try @score_of(trade.partner)) }
-  (total.overdue_days, total.missed_pins)
+  total.breaches()
 }
 
 fn Keeper.score_of(self, side: Side) -> Score? {
-  score_with(@fleet, @outlook, side.train, side.tasks, side.checks)
+  @outlook.tally_of(@fleet, side.train, side.tasks, side.checks)?.score
 }

@@ -1,14 +1,23 @@
-// How good one train's tasks and checks are. A plan's score is the sum over its trains, and lower
-// is better.
+// How good a plan or a timetable is, and what one train's tasks and checks add to that.
 import ./fleet { Fleet, Inspection, InspectionId, Pin, Task, check_in }
 import ./network { workshop }
 import ./tracker { Due, Tracker, can_begin }
 
-// Each field matters more than any amount of those after it. `missed_pins` and `uncovered` are
-// minus the pins and the duties that are run, since trains can only add those up. `waste` is in km.
+// Counts what goes wrong, so lower is better. Each field matters more than any amount of those
+// after it. `waste` is in km. Only the difference between two scores can be negative.
 pub data Score { overdue_days: Int = 0, missed_pins: Int = 0, uncovered: Int = 0, waste: Int = 0 }
 
 Score is Ordered
+
+// The part of a score that no cover or mileage makes up for.
+pub data Breaches { overdue_days: Int = 0, missed_pins: Int = 0 }
+
+Breaches is Ordered
+
+// One train's part in a plan. Its `score` has what goes wrong through that train alone. A duty in
+// the plan's own days is no one train's to leave uncovered, so it counts those that it has
+// `covered`.
+pub data Tally { score: Score = Score {}, covered: Int = 0 }
 
 // The month counts for more than the lookahead, which will be planned again.
 const month_weight = 2
@@ -25,7 +34,7 @@ pub fn Score.plus(self, other: Score) -> Score {
   }
 }
 
-pub fn Score.minus(self, other: Score) -> Score {
+fn Score.minus(self, other: Score) -> Score {
   Score {
     overdue_days: @overdue_days - other.overdue_days,
     missed_pins: @missed_pins - other.missed_pins,
@@ -34,14 +43,39 @@ pub fn Score.minus(self, other: Score) -> Score {
   }
 }
 
+pub fn Score.breaches(self) -> Breaches {
+  Breaches { overdue_days: @overdue_days, missed_pins: @missed_pins }
+}
+
+// A plan's score, from the tallies of all its trains.
+pub fn total_of(fleet: Fleet, tallies: [Tally]) -> Score {
+  var total = Score {}
+  for day, today in fleet.days { total.uncovered += weight_of(fleet, day) * today.duties.size }
+  for tally in tallies { total = total.plus(tally.change_from(Tally {})) }
+  total
+}
+
+// How a plan's score changes, when a train has this tally in place of the one `before`.
+pub fn Tally.change_from(self, before: Tally) -> Score {
+  @score.minus(before.score).plus(Score { uncovered: before.covered - @covered })
+}
+
 // Returns none if the train can't make one of its visits or checks, or has another's pinned duty.
 // Any other duty that it can't run is only left uncovered, so that a later change, such as an
-// earlier visit, can bring it back.
-pub fn score_of(fleet: Fleet, train: Size, tasks: [Task], checks: [InspectionId?]) -> Score? {
+// earlier visit, can bring it back. Each of its pins, which weigh `pins_weight` in all, is missed
+// unless it's run.
+pub fn tally_of(
+  fleet: Fleet,
+  train: Size,
+  tasks: [Task],
+  checks: [InspectionId?],
+  pins_weight: Int,
+) -> Tally? {
   claim if result is not none { can_begin(fleet, train, tasks) }
 
   empty_weight = empty_km_weight(fleet)
-  var tracker = Tracker(fleet, train), score = Score {}, weight_of_last_task = month_weight
+  var tracker = Tracker(fleet, train), weight_of_last_task = month_weight
+  var score = Score { missed_pins: pins_weight }, covered = 0
   for day, task in tasks {
     invariant if day == 0 {
       tracker.station == fleet.trains[train].station
@@ -65,7 +99,7 @@ pub fn score_of(fleet: Fleet, train: Size, tasks: [Task], checks: [InspectionId?
       var empty_km = tracker.odometer - reading
       if task is :duty(id) {
         empty_km -= fleet.duties[id].km
-        score.uncovered -= weight
+        covered += weight
         if fleet.duties[id].pinned_train(day) is not none { score.missed_pins -= weight }
       }
 
@@ -88,15 +122,16 @@ pub fn score_of(fleet: Fleet, train: Size, tasks: [Task], checks: [InspectionId?
 
   last_run = fleet.network.distance(tracker.station, tracker.resting_place(fleet))
   score.waste += weight_of_last_task * empty_weight * last_run
-  score
+  Tally { score, covered }
 }
 
-pub fn weight_of(fleet: Fleet, day: Size) -> Int {
+fn weight_of(fleet: Fleet, day: Size) -> Int {
   if day < fleet.month_days { month_weight } else { 1 }
 }
 
+// What it would cost to miss all of these pins that are in the plan's own days.
 pub fn weight_of_pins(fleet: Fleet, pins: [Pin]) -> Int {
-  pins.sum(pin => weight_of(fleet, pin.day))
+  pins.sum(pin => if pin.day < fleet.days.size { weight_of(fleet, pin.day) } else { 0 })
 }
 
 // Whether the day's task keeps an overdue train from counting as stood down.

@@ -12,7 +12,22 @@ const light: Task = :visit(0, 0)
 fn score(sample: Sample, tasks: [Task]) -> Score { score_in(sample.fleet(), tasks) }
 
 fn score_in(fleet: Fleet, tasks: [Task]) -> Score {
-  score_of(fleet, 0, tasks, []) else panic("the visits can be made")
+  tally(fleet, 0, tasks)?.score else panic("the visits can be made")
+}
+
+// The score of a plan in which no other train has a task.
+fn plan_score(fleet: Fleet, tasks: [Task]) -> Score {
+  total_of(fleet, [tally(fleet, 0, tasks) else panic("the visits can be made")])
+}
+
+fn tally(fleet: Fleet, train: Size, tasks: [Task], checks: [InspectionId?] = []) -> Tally? {
+  tally_of(
+    fleet,
+    train,
+    tasks,
+    checks,
+    weight_of_pins(fleet, fleet.pins_by_train(fleet.days.size)[train]),
+  )
 }
 
 test "staying in date comes before cover, and cover before waste" {
@@ -25,27 +40,40 @@ test "a pin comes after staying in date, and before any other cover" {
   expect Score { uncovered: 1000, waste: 1000 } < Score { missed_pins: 1 }
 }
 
-test "a pin counts once it's run, and another train that holds it has no score" {
+test "a pin is missed unless it's run, and another train that holds it has no tally" {
+  // T1 isn't of the class for its second pin, so that one isn't held against it.
   fleet = Sample { pins: "2027-02-01,out,T1; 2027-02-02,back,T1; 2027-02-03,out,T2" }.fleet()
-  expect score_in(fleet, [out, :duty(1)]) == Score { ..score(Sample {}, [out]), missed_pins: -2 }
-  expect score_of(fleet, 0, [:spare, :spare, out], []) is none
+  expect tally(fleet, 0, [:spare]) == Tally { score: Score { missed_pins: 2 } }
+  expect tally(fleet, 0, [out, :duty(1)]) == tally(Sample {}.fleet(), 0, [out])
+  expect tally(fleet, 0, [:spare, :spare, out]) is none
+}
+
+test "a plan's score counts the duties that no train covers, and the month's count double" {
+  fleet = Sample { duties: "out,Depot,City,500,," }.fleet()
+  expect total_of(fleet, []) == Score { uncovered: 2 * 28 + 14 }
+  expect total_of(fleet, [
+    Tally { covered: 2 * 28 },
+    Tally { score: Score { waste: 5 }, covered: 14 },
+  ]) == Score { waste: 5 }
 }
 
 test "waste is the unused km and the empty km" {
-  expect score(Sample {}, [out, light]) == Score { uncovered: -2, waste: 2 * (3400 + 4 * 100) }
+  expect tally(Sample {}.fleet(), 0, [out, light])
+    == Tally { score: Score { waste: 2 * (3400 + 4 * 100) }, covered: 2 }
 }
 
 test "running empty is no way to use up mileage" {
-  sample = Sample { duties: "out,Depot,City,500,,; loop,Depot,Depot,500,," }
-  expect score(sample, [:duty(1), light, :visit(1, 1), :visit(1, 0)])
-    < score(sample, [out, light, :visit(1, 1), :visit(1, 0)])
+  fleet = Sample { duties: "out,Depot,City,500,,; loop,Depot,Depot,500,," }.fleet()
+  expect plan_score(fleet, [:duty(1), light, :visit(1, 1), :visit(1, 0)])
+    < plan_score(fleet, [out, light, :visit(1, 1), :visit(1, 0)])
 }
 
 test "a visit by the calendar is best on the day after the limit's last" {
   sample = Sample { inspections: "light,,2,1; heavy,100000,,2" }
   expect score(sample, [:spare, light]) == Score { waste: 1000 }
   expect score(sample, [:spare, :spare, light]) == Score {}
-  expect score(sample, [:spare, :spare, out, light]) == Score { overdue_days: 2 }
+  expect tally(sample.fleet(), 0, [:spare, :spare, out, light])
+    == Tally { score: Score { overdue_days: 2 } }
 }
 
 test "a day in a bay is overdue if the train is waiting for a longer inspection" {
@@ -72,8 +100,8 @@ test "a check may run out during a visit, however early that is" {
   expect score(sample, [:visit(1, 2), :visit(1, 1), :visit(1, 0)]).overdue_days == 0
 }
 
-test "a visit that the train can't get to has no score" {
-  expect score_of(Sample {}.fleet(), 1, [light], []) is none
+test "a visit that the train can't get to has no tally" {
+  expect tally(Sample {}.fleet(), 1, [light]) is none
 }
 
 // One train at the workshop, with no duties. It was last inspected on the days in `done`.
@@ -165,7 +193,7 @@ test "outside the bays, the score counts just the days that are reported as stoo
       }
 
       counted =
-        (score_of(fleet, id, tasks, checks) else panic("the visits can be made")).overdue_days
+        (tally(fleet, id, tasks, checks) else panic("the visits can be made")).score.overdue_days
       bay_days = tasks.count(task => task is :visit(_, _))
       expect reported <= counted <= reported + month_weight * bay_days
     }

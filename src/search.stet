@@ -9,8 +9,7 @@ import ./nights { Scheduler }
 import ./outlook { Outlook }
 import ./pins { Keeper }
 import ./proposals
-import ./score { Score, score_of }
-import ./tracker { can_begin }
+import ./score { Breaches, Score, Tally }
 import ./trade { Trade }
 
 // Temperatures and costs are amounts of waste, in units of the longest duty that can be run.
@@ -43,8 +42,8 @@ const slide_share = 0.1
 // A fleet with no duties is much easier to plan, so it gets one try for this many.
 const tries_per_idle_try = 10
 
-// `scores` has each train's score on `board`, and `total` is their sum.
-type State { board: Board, scores: List<Score>, total: Score }
+// `tallies` has each train's on `board`, and `total` is the score that they come to.
+type State { board: Board, tallies: List<Tally>, total: Score }
 
 // After the `first` search, others may follow for the fleet when it's `idle`, and then `again` with
 // its duties. Those never add an overdue day, even on the way to something better.
@@ -63,10 +62,8 @@ pub fn improve(fleet: Fleet, outlook: Outlook, drafted: Board, tries_per_train: 
   // or as many with more pins.
   dates = idle_plan(fleet, outlook, tries_per_train / tries_per_idle_try)
   safer = State(fleet, outlook, first_draft(fleet, outlook, Diary.of(dates)))
-  all_pins = fleet.pins_by_train(fleet.days.size).sum(own => score.weight_of_pins(fleet, own))
-  if (safer.total.overdue_days, -all_pins) >= (best.total.overdue_days, best.total.missed_pins) {
-    return best.board
-  }
+  with_every_pin = Breaches { overdue_days: safer.total.overdue_days, missed_pins: 0 }
+  if with_every_pin >= best.total.breaches() { return best.board }
 
   again = best_from(fleet, outlook, safer, tries_per_train, :again)
   if again.total < best.total { again.board } else { best.board }
@@ -168,7 +165,7 @@ fn Search.try_keeper(
     mends_dates: @pass is :idle,
   }
 
-  if not keeper.propose(@current.scores, edit @rng, edit trade) { return }
+  if not keeper.propose(@current.tallies, edit @rng, edit trade) { return }
   _ = @current.try_trade(fleet, outlook, trade, change => change <= Score {})
   if @current.total < @best.total { @best = @current }
 }
@@ -210,9 +207,7 @@ fn Search.anneal(edit self, fleet: Fleet, outlook: Outlook, phase: Phase, tries:
 fn Phase.cost_of(self, change: Score, unit_km: Int) -> F64 {
   cover = F64(change.uncovered) * @uncovered_cost
   waste = F64(change.waste) / F64(unit_km)
-  if not @is_strict and change.overdue_days == 0 and change.missed_pins == 0 {
-    return cover + waste
-  }
+  if not @is_strict and change.breaches() == Breaches {} { return cover + waste }
 
   if change <= Score {} { return 0.0 }
   overdue = F64(change.overdue_days) * duties_per_overdue_day * @uncovered_cost
@@ -220,29 +215,13 @@ fn Phase.cost_of(self, change: Score, unit_km: Int) -> F64 {
   overdue + max(missed, 0.0) + max(cover, 0.0) + max(waste, 0.0)
 }
 
-// A train's score for the plan's own days, and for the year after them.
-pub fn score_with(
-  fleet: Fleet,
-  outlook: Outlook,
-  train: Size,
-  tasks: [Task],
-  checks: [InspectionId?],
-) -> Score? {
-  claim if result is not none { can_begin(fleet, train, tasks) }
-
-  (try score_of(fleet, train, tasks, checks)).plus(outlook.score_of(fleet, train, tasks, checks))
-}
-
 fn State.new(fleet: Fleet, outlook: Outlook, take board: Board) -> State {
-  var scores = List<Score>(), total = Score {}
-  for train, tasks in board.tasks {
-    score = score_with(fleet, outlook, train, tasks, board.checks[train])
+  tallies = List.filled_by(board.tasks.size, train => {
+    outlook.tally_of(fleet, train, board.tasks[train], board.checks[train])
       else panic("a draft's visits can be made")
-    scores.push(score)
-    total = total.plus(score)
-  }
+  })
 
-  State { board, scores, total }
+  State { board, total: score.total_of(fleet, tallies), tallies }
 }
 
 // An inspection at its very limit wastes no mileage, so the score doesn't mind it even if one that
@@ -289,20 +268,20 @@ fn State.try_trade(
   }
 
   if not trade.fits_bays(@board) { return false }
-  own = score_with(fleet, outlook, trade.own.train, trade.own.tasks, trade.own.checks)
+  own = outlook.tally_of(fleet, trade.own.train, trade.own.tasks, trade.own.checks)
     else return false
-  var partner = own, change = own.minus(@scores[trade.own.train])
+  var partner = own, change = own.change_from(@tallies[trade.own.train])
   if trade.has_partner() {
-    partner = score_with(
-      fleet, outlook, trade.partner.train, trade.partner.tasks, trade.partner.checks,
+    partner = outlook.tally_of(
+      fleet, trade.partner.train, trade.partner.tasks, trade.partner.checks,
     ) else return false
-    change = change.plus(partner.minus(@scores[trade.partner.train]))
+    change = change.plus(partner.change_from(@tallies[trade.partner.train]))
   }
 
   if not is_wanted(change) { return false }
   trade.apply(edit @board)
-  @scores[trade.own.train] = own
-  @scores[trade.partner.train] = partner
+  @tallies[trade.own.train] = own
+  @tallies[trade.partner.train] = partner
   @total = @total.plus(change)
   true
 }

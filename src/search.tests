@@ -324,7 +324,7 @@ test "the search's running scores stay true, and it's never worse than the draft
   search.run(fleet, outlook, 200 * fleet.trains.size)
   for state in [search.current, search.best] {
     afresh = State(fleet, outlook, state.board)
-    expect state.scores == afresh.scores and state.total == afresh.total
+    expect state.tallies == afresh.tallies and state.total == afresh.total
   }
 
   expect State(fleet, outlook, improve(fleet, outlook, start.board, 50)).total <= start.total

@@ -6,7 +6,7 @@ import ./fleet { Fleet }
 import ./forecast { Forecast, Visit, latest_starts }
 import ./harm { Harms }
 import ./rehearsal { Rehearsal }
-import ./score { Score }
+import ./score { Breaches, Score }
 import ./workload { Workload }
 
 // In a full queue, only one start in a visit's length lines up with the others. So that many are
@@ -19,19 +19,26 @@ const days_per_tight_day = 2
 // How often the wishes are granted again in another order, if some were let down.
 const most_retries = 4
 
-// More duties than a year has.
-const any_number = 1_000_000_000_000
-
 pub data Timetable { forecast: Forecast, starts: List<Size> }
 
 // A visit that's due by km can be made before it's due, or its train can be rested until later.
 type Leaning = early | late
 
-// An option's `rank` is its harm, as far as that's known.
-data Option { start: Size, rank: Score }
+// A start's harm, as far as that's known. Only a rehearsal can tell how many duties are lost by
+// resting a train, so a start that `risks_rest` ranks behind any number of those that are
+// `uncovered`.
+data Rank { breaches: Breaches, risks_rest: Bool = false, uncovered: Int = 0 }
+
+Rank is Ordered
+
+fn Rank.of(harm: Score) -> Rank {
+  Rank { breaches: harm.breaches(), uncovered: harm.uncovered }
+}
+
+data Option { start: Size, rank: Rank }
 
 // `loss` is that of all the visits, if this one has the slot.
-data Offer { start: Size, cost: Score, loss: Score }
+data Offer { start: Size, cost: Rank, loss: Score }
 
 // The visit `at` this place in the forecast would be better on any of its `options`, best first.
 data Wish { at: Size, options: List<Option>, times_let_down: Int = 0 }
@@ -153,16 +160,15 @@ fn Planner.options_for(self, visit: Visit, queued: Size, leaning: Leaning) -> Li
   var options = List<Option>()
   for start in visit.earliest..=visit.due_by_date(@fleet) {
     harm = @harms.of(visit, start)
-    is_late = start > visit.due
-
-    // Resting a train may lose any number of duties, which only a rehearsal can tell.
-    rank = if is_late and leaning is :early {
-      Score { ..harm, uncovered: any_number }
+    rank = if start > visit.due and leaning is :early {
+      Rank { breaches: harm.breaches(), risks_rest: true }
     } else {
-      harm
+      Rank.of(harm)
     }
 
-    if rank < now and in_all[start] < in_all[queued] { options.push(Option { start, rank }) }
+    if rank < Rank.of(now) and in_all[start] < in_all[queued] {
+      options.push(Option { start, rank })
+    }
   }
 
   options.sorted_by(option => {
@@ -190,7 +196,8 @@ fn Planner.grant(self, unslotted: [Visit], edit wishes: [Wish]) -> (List<Visit>,
       visits[wish.at].slot = start
       after = @loss_of(visits)
       if after.overdue_days > loss.overdue_days { continue }
-      var cost = rank.plus(Score { uncovered: max(after.uncovered - loss.uncovered, 0) })
+      var cost = rank
+      cost.uncovered += max(after.uncovered - loss.uncovered, 0)
       if start < year_days and not visit.fits(taken, start, :start, needs_stand_in: true) {
         cost.uncovered += visit.length
       }
