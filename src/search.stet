@@ -5,9 +5,9 @@ import ./board { Board }
 import ./diary { Diary }
 import ./draft { first_draft }
 import ./fleet { Day, Fleet, InspectionId, Pin, Task, check_in }
+import ./keeper { Keeper, Remit }
 import ./nights { Scheduler }
 import ./outlook { Outlook }
-import ./pins { Keeper }
 import ./proposals
 import ./score { Breaches, Score, Tally }
 import ./trade { Trade }
@@ -45,11 +45,22 @@ const tries_per_idle_try = 10
 // `tallies` has each train's on `board`, and `total` is the score that they come to.
 type State { board: Board, tallies: List<Tally>, total: Score }
 
-// After the `first` search, others may follow for the fleet when it's `idle`, and then `again` with
-// its duties. Those never add an overdue day, even on the way to something better.
-type Pass = first | idle | again
+// The `first` pass improves the draft. If that leaves a train overdue, the fleet is searched when
+// it's `idle`, for the visits that its dates need, and then `again` with its duties, starting from
+// those.
+// - A pass that `holds_dates` never adds an overdue day, even on the way to something better.
+// - One that `mends_dates` has the keeper work on overdue trains, as well as on missed pins.
+// - One that `slides_visits` spends some of its tries on moving a queue forward.
+table Pass | holds_dates: Bool | mends_dates: Bool | slides_visits: Bool {
+  first    | false             | false             | false
+  idle     | true              | true              | false
+  again    | true              | false             | true
+}
 
-type Search { strategy: Strategy, rng: Rng, current: State, best: State, pass: Pass = :first }
+// What stays the same all through a pass, whatever the strategy.
+data Setup { pass: Pass, scheduler: Scheduler?, remit: Remit, longest_duty: Int }
+
+type Search { strategy: Strategy, rng: Rng, current: State, best: State }
 
 // Returns the best board that any strategy met, which is never worse than the draft.
 pub fn improve(fleet: Fleet, outlook: Outlook, drafted: Board, tries_per_train: Size) -> Board {
@@ -88,12 +99,13 @@ fn best_from(
 ) -> State {
   claim if fleet.is_sound() and start.board.is_sound(fleet) { result.board.is_sound(fleet) }
 
+  setup = Setup(fleet, outlook, pass)
   var searches = Strategy.all.map(strategy => {
-    Search { strategy, rng: random.new(Int(strategy)), current: start, best: start, pass }
+    Search { strategy, rng: random.new(Int(strategy)), current: start, best: start }
   })
 
   searches.parallel_each((_, edit search) => {
-    search.run(fleet, outlook, tries_per_train * fleet.trains.size)
+    search.run(fleet, outlook, setup, tries_per_train * fleet.trains.size)
   })
 
   winner = searches.min_by(search => search.best.total) else panic("there's a strategy")
@@ -105,7 +117,7 @@ spec fn Search.is_sound(self, fleet: Fleet) -> Bool {
 }
 
 // Explores with most of the tries, and then polishes the best that it found.
-fn Search.run(edit self, fleet: Fleet, outlook: Outlook, tries: Size) {
+fn Search.run(edit self, fleet: Fleet, outlook: Outlook, setup: Setup, tries: Size) {
   claim if (old self).is_sound(fleet) { @is_sound(fleet) }
 
   explore = Phase {
@@ -122,47 +134,30 @@ fn Search.run(edit self, fleet: Fleet, outlook: Outlook, tries: Size) {
     is_strict: true,
   }
 
-  @begin_keeping(fleet, outlook)
-  @anneal(fleet, outlook, explore, tries - tries / 4)
+  @begin_keeping(fleet, outlook, setup)
+  @anneal(fleet, outlook, setup, explore, tries - tries / 4)
   @current = @best
-  @anneal(fleet, outlook, polish, tries / 4)
+  @anneal(fleet, outlook, setup, polish, tries / 4)
   while @best.drop_needless(fleet, outlook) {}
 }
 
-fn Search.begin_keeping(edit self, fleet: Fleet, outlook: Outlook) {
+fn Search.begin_keeping(edit self, fleet: Fleet, outlook: Outlook, setup: Setup) {
   claim if (old self).is_sound(fleet) { @is_sound(fleet) }
 
-  pins = fleet.pins_by_train(fleet.days.size)
-  if not @needs_keeper(outlook, pins) { return }
-  scheduler = Scheduler.of(fleet, outlook)
-  for _ in 0..first_keeper_tries * fleet.trains.size {
-    @try_keeper(fleet, outlook, scheduler, pins)
-  }
+  if not setup.remit.needs_keeper(@current.total) { return }
+  for _ in 0..first_keeper_tries * fleet.trains.size { @try_keeper(fleet, outlook, setup) }
 }
 
-fn Search.needs_keeper(self, outlook: Outlook, pins: [List<Pin>]) -> Bool {
-  pins.any(own => not own.is_empty())
-    or outlook.has_reserves()
-    or (@pass is :idle and @current.total.overdue_days > 0)
-}
-
-fn Search.try_keeper(
-  edit self,
-  fleet: Fleet,
-  outlook: Outlook,
-  scheduler: Scheduler?,
-  pins: [List<Pin>],
-) {
+fn Search.try_keeper(edit self, fleet: Fleet, outlook: Outlook, setup: Setup) {
   claim if (old self).is_sound(fleet) { @is_sound(fleet) }
 
   var trade = Trade()
   keeper = Keeper {
     fleet,
     outlook,
-    scheduler,
+    scheduler: setup.scheduler,
+    remit: setup.remit,
     board: @current.board,
-    pins,
-    mends_dates: @pass is :idle,
   }
 
   if not keeper.propose(@current.tallies, edit @rng, edit trade) { return }
@@ -170,35 +165,56 @@ fn Search.try_keeper(
   if @current.total < @best.total { @best = @current }
 }
 
-fn Search.anneal(edit self, fleet: Fleet, outlook: Outlook, phase: Phase, tries: Size) {
+fn Search.anneal(
+  edit self,
+  fleet: Fleet,
+  outlook: Outlook,
+  setup: Setup,
+  phase: Phase,
+  tries: Size,
+) {
   claim if (old self).is_sound(fleet) { @is_sound(fleet) }
 
-  var longest_duty = 1
-  for duty in fleet.possible_duties() { longest_duty = max(longest_duty, duty.km) }
-
-  scheduler = Scheduler.of(fleet, outlook)
-  pins = fleet.pins_by_train(fleet.days.size)
-  needs_keeper = @needs_keeper(outlook, pins)
+  needs_keeper = setup.remit.needs_keeper(@current.total)
   var trade = Trade(), temperature = phase.hottest
   cooling = (phase.coldest / phase.hottest).pow(1.0 / F64(tries))
   for _ in 0..tries {
     temperature *= cooling
-    if needs_keeper and @rng.chance(keeper_share) { @try_keeper(fleet, outlook, scheduler, pins) }
-    is_proposed = if @pass is :again and @rng.chance(slide_share) {
-      proposals.slide_visit(fleet, scheduler, @current.board, edit @rng, edit trade)
-    } else {
-      proposals.propose(fleet, scheduler, @current.board, edit @rng, edit trade)
-    }
-
-    if not is_proposed { continue }
+    if needs_keeper and @rng.chance(keeper_share) { @try_keeper(fleet, outlook, setup) }
+    if not setup.propose(fleet, @current.board, edit @rng, edit trade) { continue }
     _ = @current.try_trade(fleet, outlook, trade, change => {
-      if @pass is not :first and change.overdue_days > 0 { return false }
-      cost = phase.cost_of(change, longest_duty)
-      cost <= 0.0 or @rng.chance((-cost / temperature).exp())
+      setup.accepts(change, phase, temperature, edit @rng)
     })
 
     if @current.total < @best.total { @best = @current }
   }
+}
+
+fn Setup.new(fleet: Fleet, outlook: Outlook, pass: Pass) -> Setup {
+  Setup {
+    pass,
+    scheduler: Scheduler.of(fleet, outlook),
+    remit: Remit(fleet, outlook, pass.mends_dates),
+    longest_duty: fleet.possible_duties().map(duty => Int(duty.km)).max() else 1,
+  }
+}
+
+// Writes a proposal into `trade`, or returns false if the idea came to nothing.
+fn Setup.propose(self, fleet: Fleet, board: Board, edit rng: Rng, edit trade: Trade) -> Bool {
+  claim if result and fleet.is_sound() and board.is_sound(fleet) { trade.is_sound(fleet, board) }
+
+  if @pass.slides_visits and rng.chance(slide_share) {
+    proposals.slide_visit(fleet, @scheduler, board, edit rng, edit trade)
+  } else {
+    proposals.propose(fleet, @scheduler, board, edit rng, edit trade)
+  }
+}
+
+// A change for the worse has less chance the more it costs, and the colder the search is.
+fn Setup.accepts(self, change: Score, phase: Phase, temperature: F64, edit rng: Rng) -> Bool {
+  if @pass.holds_dates and change.overdue_days > 0 { return false }
+  cost = phase.cost_of(change, @longest_duty)
+  cost <= 0.0 or rng.chance((-cost / temperature).exp())
 }
 
 // A strict phase ranks changes just as scores are ranked. In another, saved mileage may make up for

@@ -321,7 +321,7 @@ test "the search's running scores stay true, and it's never worse than the draft
   outlook = Outlook(fleet)
   start = State(fleet, outlook, draft.first_draft(fleet, outlook))
   var search = Search { strategy: :hot, rng: random.new(seed), current: start, best: start }
-  search.run(fleet, outlook, 200 * fleet.trains.size)
+  search.run(fleet, outlook, Setup(fleet, outlook, :first), 200 * fleet.trains.size)
   for state in [search.current, search.best] {
     afresh = State(fleet, outlook, state.board)
     expect state.tallies == afresh.tallies and state.total == afresh.total

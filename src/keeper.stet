@@ -10,15 +10,32 @@ import ./score { Breaches, Score, Tally }
 import ./tracker { Tracker }
 import ./trade { Side, Trade }
 
-// All that a proposal is made from. `pins` has a list for each train. A train that's only
-// overdue is left alone unless it `mends_dates`.
+// What the keeper looks after: each train's `pins` in the plan's own days, the km that are saved
+// for later ones, and the dates if it `mends_dates`.
+pub type Remit { pins: List<List<Pin>>, has_reserves: Bool, mends_dates: Bool }
+
+pub fn Remit.new(fleet: Fleet, outlook: Outlook, mends_dates: Bool) -> Remit {
+  Remit {
+    pins: fleet.pins_by_train(fleet.days.size),
+    has_reserves: outlook.has_reserves(),
+    mends_dates,
+  }
+}
+
+// Whether the keeper is worth its tries, in a search that has come to this score.
+pub fn Remit.needs_keeper(self, total: Score) -> Bool {
+  @pins.any(own => not own.is_empty()) or @has_reserves or @has_dates_to_mend(total)
+}
+
+fn Remit.has_dates_to_mend(self, score: Score) -> Bool { @mends_dates and score.overdue_days > 0 }
+
+// All that a proposal is made from.
 pub data Keeper {
   fleet: read Fleet,
   outlook: read Outlook,
   scheduler: read Scheduler?,
+  remit: read Remit,
   board: read Board,
-  pins: [List<Pin>],
-  mends_dates: Bool,
 }
 
 // A visit that has been cleared away, and one of the days that it had.
@@ -34,7 +51,7 @@ pub fn Keeper.propose(self, tallies: [Tally], edit rng: Rng, edit trade: Trade) 
 
   train = rng.below(tallies.size)
   own = tallies[train].score
-  if own.missed_pins == 0 and not (@mends_dates and own.overdue_days > 0) { return false }
+  if own.missed_pins == 0 and not @remit.has_dates_to_mend(own) { return false }
 
   day = rng.below(@fleet.days.size)
   other = @bay_holder(day, edit rng) else train
@@ -84,7 +101,7 @@ fn Keeper.strip_to_pins(self, take displaced: List<Displaced>, edit rng: Rng, ed
   claim trade.is_edit_of(old trade, @fleet)
 
   // Now and then it keeps some duties, which may be shortcuts, or loses visits, or a pin.
-  (days, pins) = (@fleet.days.size, @pins[trade.own.train])
+  (days, pins) = (@fleet.days.size, @remit.pins[trade.own.train])
   from = if rng.chance(0.7) { 0 } else { rng.below(days) }
   drops_visits = rng.chance(0.3)
   skipped = if rng.chance(0.2) { rng.choice(pins) } else { none }
