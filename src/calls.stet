@@ -1,11 +1,11 @@
 // Calls trains in for the first draft when the outlook has bookings. Those can fill the workshop
 // for weeks, so other visits can't wait until they're due.
 import ./board { Board }
-import ./capacity { Capacity }
 import ./fleet { Fleet, InspectionId }
-import ./forecast { Visit }
-import ./outlook { Outlook }
 import ./tracker { Tracker }
+import ./year/capacity { Capacity }
+import ./year/forecast { DueVisit }
+import ./year/outlook { Outlook }
 
 // A visit gains too little to be called while more than this share of its cycle is left.
 const most_left = 0.8
@@ -14,7 +14,12 @@ pub data Call { train: Size, inspection: InspectionId }
 
 // Each train's next visits, as of one morning. Those that are `booked` come with their day, and
 // take no `capacity` yet.
-type Morning { day: Size, capacity: Capacity, booked: List<(Size, Visit)>, others: List<Visit> }
+type Morning {
+  day: Size,
+  capacity: Capacity,
+  booked: List<(Size, DueVisit)>,
+  others: List<DueVisit>,
+}
 
 // The visits that should start on `day`: those that are booked, and then those that make way.
 pub fn for_day(
@@ -65,7 +70,7 @@ fn Morning.add(
   for id, inspection in fleet.inspections {
     if inspection.is_check() { continue }
     if tasks[@day] is :visit(inside, _) and fleet.resets(inside, id) { continue }
-    visit = Visit(fleet, outlook.workload, train, id, tracker.left(id), earliest)
+    visit = DueVisit(fleet, outlook.workload, train, id, tracker.left(id), earliest)
     if outlook.next_booking(fleet, board, train, id) is some(booking) {
       // Unless the day is firm, it goes by the km that the train has really run.
       @booked.push(
@@ -86,7 +91,7 @@ fn Morning.add(
 fn Morning.call_booked(edit self, fleet: Fleet) -> List<Call> {
   var calls = List<Call>()
   for (booked_day, visit) in @booked {
-    Visit { train, inspection, length, earliest, .. } = visit
+    DueVisit { train, inspection, length, earliest, .. } = visit
     var start = max(booked_day, earliest)
     if start == @day and @day < booked_day + length and @is_in_the_way(fleet, visit) {
       start += @others.map(other => other.length).max() else panic("one is crowded out")
@@ -100,7 +105,7 @@ fn Morning.call_booked(edit self, fleet: Fleet) -> List<Call> {
   calls
 }
 
-fn Morning.is_in_the_way(self, fleet: Fleet, visit: Visit) -> Bool {
+fn Morning.is_in_the_way(self, fleet: Fleet, visit: DueVisit) -> Bool {
   var after = copy @capacity
   after.book(visit.train, @day, visit.length, :end)
   (starts, starts_after) = (@latest_starts(fleet, @capacity), @latest_starts(fleet, after))
@@ -119,7 +124,7 @@ fn Morning.is_in_the_way(self, fleet: Fleet, visit: Visit) -> Bool {
 fn Morning.call_others(edit self, fleet: Fleet) -> List<Call> {
   var calls = List<Call>()
   for at, start in @latest_starts(fleet, @capacity) {
-    Visit { train, inspection, length, earliest, .. } = @others[at]
+    DueVisit { train, inspection, length, earliest, .. } = @others[at]
     if (start else earliest) == @day
         and @others[at].fits(@capacity, @day, :end, needs_stand_in: true) {
       @capacity.book(train, @day, length, :end)

@@ -7,8 +7,8 @@ import ./calls { Call }
 import ./diary { Diary }
 import ./fleet { Fleet }
 import ./network { workshop }
-import ./outlook { Outlook }
 import ./tracker { Tracker }
+import ./year/outlook { Outlook }
 
 // The cost of pairing a train with a duty that it can't do, which is more than any empty run.
 const refused = u32.max_value()

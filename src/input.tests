@@ -1,7 +1,7 @@
 import ./draft
-import ./outlook { Outlook }
 import ./rules { Plan }
 import ./samples { Sample }
+import ./year/outlook { Outlook }
 
 fn refusal(sample: Sample) -> Text {
   _ = sample.fleet() catch e { return "{e}" }

@@ -5,10 +5,10 @@ import ./board { Board }
 import ./fleet { Fleet, InspectionId, Pin, Task, check_in }
 import ./network { workshop }
 import ./nights { Scheduler }
-import ./outlook { Outlook }
 import ./score { Breaches, Score, Tally }
 import ./tracker { Tracker }
 import ./trade { Side, Trade }
+import ./year/outlook { Outlook }
 
 // What the keeper looks after: each train's `pins` in the plan's own days, the km that are saved
 // for later ones, and the dates if it `mends_dates`.

@@ -2,9 +2,9 @@
 // that nearly any trade would upset them, so the search places them afresh. This only proposes.
 import ./fleet { Counter, Fleet, Inspection, InspectionId, Task }
 import ./network { Station, workshop }
-import ./outlook { Outlook }
 import ./score
 import ./tracker { Due, Tracker }
+import ./year/outlook { Outlook }
 
 // `unchecked` is the fleet as if its checks had no limits. `checks` has each before any that it
 // includes. `booked` has those of each train that the year ahead asks for, which are left alone.

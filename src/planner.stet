@@ -3,9 +3,9 @@
 import ./board { Board }
 import ./draft
 import ./fleet { Fleet }
-import ./outlook { Outlook }
 import ./rules { Plan }
 import ./search
+import ./year/outlook { Outlook }
 
 pub fn plan_for(fleet: Fleet, tries_per_train: Size) -> Plan {
   claim if fleet.is_sound() { Plan.new never failed }

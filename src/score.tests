@@ -2,9 +2,9 @@ import random { Rng }
 import ./audit { TestInspection, TestTrain, World }
 import ./draft
 import ./fleet { Fleet }
-import ./outlook { Outlook }
 import ./roster { Roster }
 import ./samples { Sample }
+import ./year/outlook { Outlook }
 
 const out: Task = :duty(0)
 const light: Task = :visit(0, 0)

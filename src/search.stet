@@ -7,10 +7,10 @@ import ./draft { first_draft }
 import ./fleet { Day, Fleet, InspectionId, Pin, Task, check_in }
 import ./keeper { Keeper, Remit }
 import ./nights { Scheduler }
-import ./outlook { Outlook }
 import ./proposals
 import ./score { Breaches, Score, Tally }
 import ./trade { Trade }
+import ./year/outlook { Outlook }
 
 // Temperatures and costs are amounts of waste, in units of the longest duty that can be run.
 data Phase { hottest: F64, coldest: F64, uncovered_cost: F64, is_strict: Bool }

@@ -1,7 +1,7 @@
 // What the year after the month does to a plan. These tests only look at what's planned, month by
 // month, and know nothing of how the year is estimated.
 import random { Rng }
-import ./audit { TestInspection, TestDuty, TestPin, TestTrain, World, outcomes }
+import ./audit { TestDuty, TestInspection, TestPin, TestTrain, World, outcomes }
 import ./depots { depot, loops, train_for, with_light_inspection }
 import ./outcome { Outcome }
 

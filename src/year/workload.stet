@@ -1,7 +1,7 @@
 // What the duties ask of the trains in the long run: how many have to stay out, and how far each
 // will go. Duties repeat every week, so lists of seven are indexed by the day modulo 7.
-import ./fleet { Duty, Fleet, Inspection, InspectionId, Weekday }
-import ./tracker { Tracker }
+import ../fleet { Duty, Fleet, Inspection, InspectionId, Weekday }
+import ../tracker { Tracker }
 
 const rounding_error = 0.000001
 

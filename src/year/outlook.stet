@@ -1,15 +1,15 @@
 // What the year ahead asks of the plan: visits that have to start by some day for the sake of later
 // ones or of pins, and trains that have to save their km. It's all estimated, so it only steers the
 // planner, and no rule rests on it.
-import ./board { Board }
+import ../board { Board }
+import ../fleet { Fleet, InspectionId, Task, lookahead_days }
+import ../score { Score, Tally }
+import ../tracker { can_begin }
 import ./booking { Booking, Stake }
 import ./commitments { Commitments }
-import ./fleet { Fleet, InspectionId, Task, lookahead_days }
-import ./forecast { Forecast, Visit }
+import ./forecast { DueVisit, Forecast }
 import ./rehearsal { Rehearsal }
-import ./score { Score, Tally }
 import ./timetable { Timetable }
-import ./tracker { can_begin }
 import ./workload { Workload }
 
 // An inspection is rare if trains work for more days than this between visits.
@@ -77,7 +77,7 @@ pub fn Outlook.next_booking(
 fn Outlook.allow_for(edit self, fleet: Fleet, workload: Workload, stake: Stake) {
   cycles = fleet.inspections.map(inspection => workload.shortest_cycle(inspection))
   ids = List.filled_by(cycles.size, id => InspectionId(id)).sorted_by(id => -cycles[id])
-  var settled = List<(Visit, Size)>()
+  var settled = List<(DueVisit, Size)>()
   for group in ids.chunks_by(id => if cycles[id] > rare_cycle { -1 } else { id }) {
     cycle = cycles[group[0]]
     if cycle <= F64(lookahead_days) { break }  // The plan's own days show it in full.

@@ -1,10 +1,10 @@
 // What a visit would cost in the year ahead, on each day that it might start, even with a bay.
+import ../fleet { Fleet }
+import ../score { Score }
 import ./capacity { night_count }
 import ./commitments { Commitments }
 import ./crowd { Crowd }
-import ./fleet { Fleet }
-import ./forecast { Visit, chores_of }
-import ./score { Score }
+import ./forecast { DueVisit, chores_of }
 import ./workload { Workload }
 
 // The chores in the bays by day, and by night.
@@ -23,7 +23,7 @@ pub fn Harms.new(
   fleet: Fleet,
   workload: Workload,
   commitments: [Commitments],
-  dated: [Visit],
+  dated: [DueVisit],
 ) -> Harms {
   Harms {
     fleet,
@@ -33,13 +33,13 @@ pub fn Harms.new(
   }
 }
 
-pub fn Harms.of(self, visit: Visit, start: Size) -> Score {
+pub fn Harms.of(self, visit: DueVisit, start: Size) -> Score {
   missed_pins = @commitments[visit.train].out_of_reach(@fleet, visit, start)
   @of_days(visit, start).plus(Score { missed_pins })
 }
 
 // Leaves out the harm of waiting until then.
-fn Harms.of_days(self, visit: Visit, start: Size) -> Score {
+fn Harms.of_days(self, visit: DueVisit, start: Size) -> Score {
   if start == @fleet.year_days() { return Score {} }
   Score {
     overdue_days: @for_dates.shut_out(visit, start),
@@ -51,7 +51,7 @@ fn Harms.of_days(self, visit: Visit, start: Size) -> Score {
 // The harm for each start in the year, and for none, along with the least for the visit's next
 // repeat. So there's no gain in leaving the day `queued` early, only to meet the same harm next
 // time.
-pub fn Harms.with_repeat(self, visit: Visit, queued: Size) -> List<Score> {
+pub fn Harms.with_repeat(self, visit: DueVisit, queued: Size) -> List<Score> {
   year_days = @fleet.year_days()
   var least_by = List.filled_by(year_days + 1, start => @of_days(visit, start))
   for day in queued + 1..=year_days { least_by[day] = min(least_by[day - 1], least_by[day]) }
@@ -64,14 +64,14 @@ pub fn Harms.with_repeat(self, visit: Visit, queued: Size) -> List<Score> {
 
 // The days or nights of a visit that leave chores to be done sooner or later. A plan can't be
 // relied on to make the most of that.
-pub fn Harms.tight_days(self, visit: Visit, start: Size) -> Int {
+pub fn Harms.tight_days(self, visit: DueVisit, start: Size) -> Int {
   max(
     @for_duties.days.tight_days(visit.train, start, visit.length),
     @for_duties.nights.tight_days(visit.train, start, night_count(visit.length)),
   )
 }
 
-fn Crowds.new(fleet: Fleet, workload: Workload, dated: [Visit]) -> Crowds {
+fn Crowds.new(fleet: Fleet, workload: Workload, dated: [DueVisit]) -> Crowds {
   bays = capacity.useful_bays(fleet)
   Crowds {
     days: Crowd(fleet.trains.size, bays, chores_of(fleet, workload, dated, 0, days => days)),
@@ -80,7 +80,7 @@ fn Crowds.new(fleet: Fleet, workload: Workload, dated: [Visit]) -> Crowds {
 }
 
 // A visit of a day or less is no more in the way than a chore is.
-fn Crowds.shut_out(self, visit: Visit, start: Size) -> Int {
+fn Crowds.shut_out(self, visit: DueVisit, start: Size) -> Int {
   if visit.length <= 1 { return 0 }
   max(
     @days.shut_out(visit.train, start, visit.length),

@@ -1,7 +1,7 @@
 // The room that's left for visits on each day of the year: the bays by day and by night, and the
 // trains that the duties can spare. Visits that come round often get no dates, but take a share of
 // each. A check is a visit of length 0, which starts and ends on the morning after its night.
-import ./fleet { Fleet }
+import ../fleet { Fleet }
 import ./workload { Workload }
 
 // From the day `from`, a train has visits with no dates, of `length` days or nights in every
@@ -175,7 +175,7 @@ fn Room.left_on(self, day: Size, start: Size, end: Size) -> Int {
 // waiting for longer than their period are lost, and take none.
 fn Room.book(edit self, start: Size, length: Size, toward: Toward) {
   if length == 0 { return }
-  each_day = 1.0 - @shut_out(start, length) / F64(length)
+  each_day = 1.0 - @chore_time_lost(start, length) / F64(length)
   var owed = 0.0, day = edge(start, length, toward)
   while start <= day < start + length or (owed > no_time and 0 <= day < @time.size) {
     if start <= day < start + length {
@@ -190,8 +190,9 @@ fn Room.book(edit self, start: Size, length: Size, toward: Toward) {
   }
 }
 
-// How many of the frequent chores a visit would shut out, even with no other near it.
-fn Room.shut_out(self, start: Size, length: Size) -> F64 {
+// The time that a visit would take from the frequent chores for good, even with no other near it.
+// This goes by averages, with their margin, and only says how much less time a booking displaces.
+fn Room.chore_time_lost(self, start: Size, length: Size) -> F64 {
   if @period == 0 { return 0.0 }
   span = max(@period, length)
   left = @places[start] * span - length

@@ -1,12 +1,12 @@
 // Settles the days of a forecast's visits. One that would do harm where the queue puts it gets a
 // slot of its own, and the others queue around that.
+import ../fleet { Fleet }
+import ../score { Breaches, Score }
 import ./capacity { Capacity }
 import ./commitments { Commitments }
-import ./fleet { Fleet }
-import ./forecast { Forecast, Visit, latest_starts }
+import ./forecast { DueVisit, Forecast, latest_starts }
 import ./harm { Harms }
 import ./rehearsal { Rehearsal }
-import ./score { Breaches, Score }
 import ./workload { Workload }
 
 // In a full queue, only one start in a visit's length lines up with the others. So that many are
@@ -153,7 +153,7 @@ fn Planner.add_wishes(
 }
 
 // The starts that would do less harm than `queued`. A visit that's already late is left to queue.
-fn Planner.options_for(self, visit: Visit, queued: Size, leaning: Leaning) -> List<Option> {
+fn Planner.options_for(self, visit: DueVisit, queued: Size, leaning: Leaning) -> List<Option> {
   now = @harms.of(visit, queued)
   if now == Score {} or visit.days_overdue(queued) > 0 { return [] }
   in_all = @harms.with_repeat(visit, queued)
@@ -181,7 +181,7 @@ fn Planner.options_for(self, visit: Visit, queued: Size, leaning: Leaning) -> Li
 // Gives each wish the slot that does least harm, counting the stand-ins that it leaves any visit
 // without. No slot may make a train wait longer past its date. Also returns whether every wish had
 // the best of its options.
-fn Planner.grant(self, unslotted: [Visit], edit wishes: [Wish]) -> (List<Visit>, Bool) {
+fn Planner.grant(self, unslotted: [DueVisit], edit wishes: [Wish]) -> (List<DueVisit>, Bool) {
   year_days = @fleet.year_days()
   var visits = copy unslotted, taken = copy @capacity, loss = @loss_of(visits), is_content = true
   for edit wish in wishes {
@@ -221,7 +221,7 @@ fn Planner.grant(self, unslotted: [Visit], edit wishes: [Wish]) -> (List<Visit>,
 }
 
 // The days that trains would wait past their dates, and those of the visits that find no stand-in.
-fn Planner.loss_of(self, visits: [Visit]) -> Score {
+fn Planner.loss_of(self, visits: [DueVisit]) -> Score {
   year_days = @fleet.year_days()
   var loss = Score {}
   for at, start in latest_starts(visits, @capacity, year_days, needs_stand_in: true) {
@@ -231,7 +231,7 @@ fn Planner.loss_of(self, visits: [Visit]) -> Score {
   if loss.uncovered == 0 { return loss }
 
   // A train that's short of km can wait.
-  by_date = visits.map(visit => Visit { ..visit, due: visit.due_by_date(@fleet) })
+  by_date = visits.map(visit => DueVisit { ..visit, due: visit.due_by_date(@fleet) })
   starts = latest_starts(by_date, @capacity, year_days, needs_stand_in: false)
   var left = copy @capacity
   for at, visit in by_date {

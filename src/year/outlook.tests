@@ -1,6 +1,6 @@
 // What the estimate asks of the plan. year.tests has what the plans then do.
-import ./audit { TestInspection }
-import ./depots { depot, loops, train_for, with_light_inspection }
+import ../audit { TestInspection }
+import ../depots { depot, loops, train_for, with_light_inspection }
 
 test "a workshop that's always busy, but has no queue, sends no train in early" {
   heavy = TestInspection { km: none, days: 730, length: 6 }
@@ -12,8 +12,7 @@ test "a workshop that's always busy, but has no queue, sends no train in early" 
 
 test "a visit isn't moved for next year's, which are far behind it" {
   inspection = TestInspection { km: none, days: 281, length: 10 }
-  world = depot([inspection], [10, 20, 30].map(due => train_for(inspection, due: due)), loops(2), [
-    (0, 1),
-  ])
+  trains = [10, 20, 30].map(due => train_for(inspection, due: due))
+  world = depot([inspection], trains, loops(2), [(0, 1)])
   expect Outlook(world.fleet()).bookings.all(own => own[0].day == own[0].visit.due)
 }

@@ -1,8 +1,8 @@
 // Runs through the year with a timetable of visits, to see whether the trains can be steered so as
 // to last until their turns. It knows their classes and their km, but not where they are.
+import ../fleet { Fleet }
 import ./capacity { Chore }
-import ./fleet { Fleet }
-import ./forecast { Forecast, Visit }
+import ./forecast { DueVisit, Forecast }
 import ./workload { PinnedRun, Run, Workload }
 
 // A real plan can't steer as freely, so each run counts for this share more than it is.
@@ -87,7 +87,7 @@ fn Rehearsal.new(
   workload: Workload,
   chores: [Chore],
   night_chores: [Chore],
-  timetable: [(Visit, Size)],
+  timetable: [(DueVisit, Size)],
 ) -> Rehearsal {
   var runners = List.filled_by(fleet.trains.size, train => Runner { train })
   for chore in chores {

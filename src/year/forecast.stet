@@ -1,10 +1,10 @@
 // Estimates when each train falls due in the year ahead, and draws up timetables for those visits.
 // A timetable has a first day for each visit, which is `year_days` if it has none within the year.
+import ../fleet { Counter, Fleet, InspectionId, Pin }
+import ../network { workshop }
+import ../tracker { Due, Tracker }
 import ./capacity { Capacity, Chore, Toward, night_count }
 import ./crowd { Crowd }
-import ./fleet { Counter, Fleet, InspectionId, Pin }
-import ./network { workshop }
-import ./tracker { Due, Tracker }
 import ./workload { Workload }
 
 // Chores can't all be done on their last day, so they're given some percent more time. This mustn't
@@ -24,7 +24,7 @@ const days_of_hurry = 28
 // are part of `length`. A check starts on the morning after its night. One that has a `slot` starts
 // on that day, and takes no place in a queue. A stand-in isn't worth going in for before the day
 // `worth_from`.
-pub data Visit {
+pub data DueVisit {
   train: Size,
   inspection: InspectionId,
   length: Size,
@@ -34,19 +34,19 @@ pub data Visit {
   cycle: F64,
   can_be_spared: Bool,
   is_first: Bool = true,
-  followers: List<Visit> = [],
+  followers: List<DueVisit> = [],
   slot: Size? = none,
   worth_from: Size = 0,
 }
 
-pub fn Visit.new(
+pub fn DueVisit.new(
   fleet: Fleet,
   workload: Workload,
   train: Size,
   inspection: InspectionId,
   limits: Due,
   earliest: Size,
-) -> Visit {
+) -> DueVisit {
   var km = 0.0, due = min(earliest, fleet.year_days())
   while due < fleet.year_days() and due <= limits.day {
     km += workload.daily_km[train][due]
@@ -57,25 +57,25 @@ pub fn Visit.new(
   length = fleet.inspections[inspection].workshop_days
   cycle = workload.cycle(train, fleet.inspections[inspection])
   can_be_spared = workload.can_spare(train, length)
-  Visit { train, inspection, length, earliest, due, limits, cycle, can_be_spared }
+  DueVisit { train, inspection, length, earliest, due, limits, cycle, can_be_spared }
 }
 
-pub fn Visit.is_due_by_km(self) -> Bool { @due <= @limits.day }
+pub fn DueVisit.is_due_by_km(self) -> Bool { @due <= @limits.day }
 
 // The day on which it would be due if its train ran no km.
-pub fn Visit.due_by_date(self, fleet: Fleet) -> Size {
+pub fn DueVisit.due_by_date(self, fleet: Fleet) -> Size {
   max(@due, min(@limits.day, fleet.year_days() - 1) + 1)
 }
 
 // How long its train would be out of date, if it started on this day.
-pub fn Visit.days_overdue(self, start: Size) -> Int { max(start - 1, @limits.day) - @limits.day }
+pub fn DueVisit.days_overdue(self, start: Size) -> Int { max(start - 1, @limits.day) - @limits.day }
 
-fn Visit.is_for(self, is_wanted: fn(InspectionId) -> Bool) -> Bool {
+fn DueVisit.is_for(self, is_wanted: fn(InspectionId) -> Bool) -> Bool {
   is_wanted(@inspection) or @followers.any(follower => is_wanted(follower.inspection))
 }
 
 // It's no use waiting for a stand-in if there never is one.
-pub fn Visit.fits(
+pub fn DueVisit.fits(
   self,
   capacity: Capacity,
   start: Size,
@@ -91,10 +91,10 @@ pub fn Visit.fits(
 // `settled` visits, which have their first days already. `last_bays` has the last day on which each
 // can start if none is to be late, and `last_chances` the same if each needs a stand-in as well.
 pub type Forecast {
-  pub readonly visits: List<Visit>,
+  pub readonly visits: List<DueVisit>,
   pub readonly chores: List<Chore>,
   pub readonly night_chores: List<Chore>,
-  settled: List<(Visit, Size)>,
+  settled: List<(DueVisit, Size)>,
   year_days: Size,
   pub readonly capacity: Capacity,
   last_bays: List<Size?>,
@@ -105,7 +105,7 @@ pub fn Forecast.new(
   fleet: Fleet,
   workload: Workload,
   inspections: [InspectionId],
-  settled: [(Visit, Size)],
+  settled: [(DueVisit, Size)],
 ) -> Forecast {
   var visits = visits_for(fleet, workload, inspections, settled, Map())
   heaviest = inspections.filter(id => not fleet.includers(id).any(other => inspections.has(other)))
@@ -124,7 +124,12 @@ pub fn Forecast.new(
 }
 
 // The same forecast, once some of its visits have been given slots.
-pub fn Forecast.with_visits(self, fleet: Fleet, workload: Workload, visits: [Visit]) -> Forecast {
+pub fn Forecast.with_visits(
+  self,
+  fleet: Fleet,
+  workload: Workload,
+  visits: [DueVisit],
+) -> Forecast {
   Forecast.with_best_margin(fleet, workload, visits, @settled)
 }
 
@@ -132,13 +137,15 @@ pub fn Forecast.bare_capacity(self, fleet: Fleet, workload: Workload) -> Capacit
   Forecast.with_margin(fleet, workload, @visits, @settled, 0).capacity
 }
 
-pub fn Forecast.dated_visits(self) -> List<Visit> { @settled.map(((visit, _)) => visit) + @visits }
+pub fn Forecast.dated_visits(self) -> List<DueVisit> {
+  @settled.map(((visit, _)) => visit) + @visits
+}
 
 fn Forecast.with_best_margin(
   fleet: Fleet,
   workload: Workload,
-  visits: [Visit],
-  settled: [(Visit, Size)],
+  visits: [DueVisit],
+  settled: [(DueVisit, Size)],
 ) -> Forecast {
   bare = Forecast.with_margin(fleet, workload, visits, settled, 0)
   least_lead = bare.lead() else return bare
@@ -155,8 +162,8 @@ fn Forecast.with_best_margin(
 fn Forecast.with_margin(
   fleet: Fleet,
   workload: Workload,
-  visits: [Visit],
-  settled: [(Visit, Size)],
+  visits: [DueVisit],
+  settled: [(DueVisit, Size)],
   percent: Int,
 ) -> Forecast {
   dated = settled.map(((visit, _)) => visit) + visits
@@ -206,14 +213,14 @@ fn visits_for(
   fleet: Fleet,
   workload: Workload,
   inspections: [InspectionId],
-  settled: [(Visit, Size)],
+  settled: [(DueVisit, Size)],
   queues: Map<(Size, InspectionId), Size>,
-) -> List<Visit> {
+) -> List<DueVisit> {
   // Each comes after all that include it.
   order = Set.of(inspections + inspections.flat_map(id => fleet.includers(id)))
     .keys()
     .sorted_by(id => -fleet.inspections[id].includes.size)
-  var visits = List<Visit>()
+  var visits = List<DueVisit>()
   for train, is_in_service in workload.in_service {
     if not is_in_service { continue }
     var own = settled.filter(((visit, _)) => visit.train == train)
@@ -241,8 +248,8 @@ fn visits_for(
 fn weigh_stand_ins(
   fleet: Fleet,
   workload: Workload,
-  settled: [(Visit, Size)],
-  edit visits: [Visit],
+  settled: [(DueVisit, Size)],
+  edit visits: [DueVisit],
 ) {
   chores = chores_of(fleet, workload, settled.map(((visit, _)) => visit) + visits, 0, days => days)
   for pool in workload.pools {
@@ -262,7 +269,7 @@ fn weigh_stand_ins(
   }
 }
 
-fn first_visit(fleet: Fleet, workload: Workload, train: Size, id: InspectionId) -> Visit {
+fn first_visit(fleet: Fleet, workload: Workload, train: Size, id: InspectionId) -> DueVisit {
   opening = fleet.trains[train]
   var earliest = if opening.station == workshop and not fleet.inspections[id].is_check() {
     0
@@ -276,7 +283,7 @@ fn first_visit(fleet: Fleet, workload: Workload, train: Size, id: InspectionId) 
     if fleet.resets(begun, id) { limits = limits_from(fleet, id, days_left) }
   }
 
-  Visit(fleet, workload, train, id, limits, earliest)
+  DueVisit(fleet, workload, train, id, limits, earliest)
 }
 
 fn limits_from(fleet: Fleet, id: InspectionId, morning: Size) -> Due {
@@ -288,14 +295,14 @@ fn limits_from(fleet: Fleet, id: InspectionId, morning: Size) -> Due {
 fn visits_from(
   fleet: Fleet,
   workload: Workload,
-  first: Visit,
-  others: [(Visit, Size)],
-) -> List<Visit> {
+  first: DueVisit,
+  others: [(DueVisit, Size)],
+) -> List<DueVisit> {
   (train, id) = (first.train, first.inspection)
   covers = others.filter(
     ((other, start)) => start < fleet.year_days() and other.is_for(done => fleet.resets(done, id))
   )
-  var visit = copy first, visits = List<Visit>(), end = -1
+  var visit = copy first, visits = List<DueVisit>(), end = -1
   loop {
     if covers.first_where(((cover, start)) => start <= visit.due and start + cover.length > end)
         is some((cover, start)) {
@@ -309,8 +316,8 @@ fn visits_from(
 
     // A train has one check a night.
     earliest = if fleet.inspections[id].is_check() { end + 1 } else { end }
-    visit = Visit {
-      ..Visit(fleet, workload, train, id, limits_from(fleet, id, end), earliest),
+    visit = DueVisit {
+      ..DueVisit(fleet, workload, train, id, limits_from(fleet, id, end), earliest),
       is_first: false,
     }
   }
@@ -321,10 +328,10 @@ fn visits_from(
 fn hastened(
   fleet: Fleet,
   workload: Workload,
-  visit: Visit,
+  visit: DueVisit,
   inspections: [InspectionId],
   queue: Size,
-) -> Visit {
+) -> DueVisit {
   var limits = visit.limits
   for id in fleet.inspections[visit.inspection].includes {
     lighter = first_visit(fleet, workload, visit.train, id)
@@ -336,7 +343,7 @@ fn hastened(
     }
   }
 
-  Visit(fleet, workload, visit.train, visit.inspection, limits, visit.earliest)
+  DueVisit(fleet, workload, visit.train, visit.inspection, limits, visit.earliest)
 }
 
 // The day on which each first visit's queue begins, leaving out those that make no queue.
@@ -359,8 +366,8 @@ fn Forecast.queues(self) -> Map<(Size, InspectionId), Size> {
 
 // A date may pass while the train is in a bay for something else, so visits that would overlap are
 // made back to back, and neither is brought forward for the other.
-fn joined(own: [Visit]) -> List<Visit> {
-  var visits = List<Visit>()
+fn joined(own: [DueVisit]) -> List<DueVisit> {
+  var visits = List<DueVisit>()
   for visit in own.sorted_by(visit => (visit.due, -visit.length)) {
     if edit visits.last_where(other => not other.is_due_by_km()) is some(last)
         and not visit.is_due_by_km()
@@ -381,7 +388,7 @@ fn joined(own: [Visit]) -> List<Visit> {
 pub fn chores_of(
   fleet: Fleet,
   workload: Workload,
-  visits: [Visit],
+  visits: [DueVisit],
   margin_percent: Int,
   time_for: fn(Size) -> Size,
 ) -> List<Chore> {
@@ -413,7 +420,7 @@ pub fn chores_of(
 
 // Works back from the end of the year, so that each visit only makes way for those due after it.
 pub fn latest_starts(
-  visits: [Visit],
+  visits: [DueVisit],
   take capacity: Capacity,
   year_days: Size,
   needs_stand_in: Bool,
@@ -435,7 +442,7 @@ pub fn latest_starts(
 }
 
 // If a stand-in would be had too soon to be worth it, the visit does without.
-fn Visit.latest_start(self, capacity: Capacity, needs_stand_in: Bool) -> Size? {
+fn DueVisit.latest_start(self, capacity: Capacity, needs_stand_in: Bool) -> Size? {
   for start in reverse @earliest..=@due {
     if needs_stand_in and start < @worth_from {
       return @latest_start(capacity, needs_stand_in: false)
@@ -447,14 +454,14 @@ fn Visit.latest_start(self, capacity: Capacity, needs_stand_in: Bool) -> Size? {
   none
 }
 
-fn book_slots(visits: [Visit], edit capacity: Capacity, year_days: Size) {
-  for Visit { train, length, slot, .. } in visits {
+fn book_slots(visits: [DueVisit], edit capacity: Capacity, year_days: Size) {
+  for DueVisit { train, length, slot, .. } in visits {
     if slot is some(start) and start < year_days { capacity.book(train, start, length, :start) }
   }
 }
 
 // Each visit with its first day, after those that were settled.
-pub fn Forecast.with_starts(self, starts: [Size]) -> List<(Visit, Size)> {
+pub fn Forecast.with_starts(self, starts: [Size]) -> List<(DueVisit, Size)> {
   @settled + List.filled_by(@visits.size, at => (@visits[at], starts[at]))
 }
 
@@ -544,12 +551,12 @@ pub fn Forecast.around_pins(self, fleet: Fleet, take starts: List<Size>) -> List
   starts
 }
 
-fn Visit.is_on_pin(self, start: Size, pins: [List<Pin>]) -> Bool {
+fn DueVisit.is_on_pin(self, start: Size, pins: [List<Pin>]) -> Bool {
   pins[@train].any(pin => start <= pin.day < start + @length)
 }
 
 // It mustn't leave a slot, become late, or be later than it was.
-fn Visit.can_move(self, from: Size, to: Size, pins: [List<Pin>]) -> Bool {
+fn DueVisit.can_move(self, from: Size, to: Size, pins: [List<Pin>]) -> Bool {
   @slot is none and @earliest <= to <= max(@due, from) and not @is_on_pin(to, pins)
 }
 

@@ -1,10 +1,10 @@
 // What one train's pins ask of it in the year: the days that it can't spend in a bay, and the km
 // that it has to keep for them.
-import ./fleet { Fleet, InspectionId, Pin, Task, check_in }
-import ./forecast { Visit }
-import ./network { workshop }
-import ./score
-import ./tracker { Tracker }
+import ../fleet { Fleet, InspectionId, Pin, Task, check_in }
+import ../network { workshop }
+import ../score
+import ../tracker { Tracker }
+import ./forecast { DueVisit }
 
 // The train needs this many km of an inspection for the pins between the plan and its next visit.
 data Reserve { inspection: InspectionId, km: Int }
@@ -39,12 +39,12 @@ pub fn Commitments.outlast_plan(self, fleet: Fleet) -> Bool {
 }
 
 // The pins that fall on a visit's days.
-pub fn Commitments.under(self, visit: Visit, start: Size) -> Int {
+pub fn Commitments.under(self, visit: DueVisit, start: Size) -> Int {
   @between(start, start + visit.length).size
 }
 
 // The pins before a visit that the train hasn't the km for, even if it runs nothing else.
-pub fn Commitments.out_of_reach(self, fleet: Fleet, visit: Visit, start: Size) -> Int {
+pub fn Commitments.out_of_reach(self, fleet: Fleet, visit: DueVisit, start: Size) -> Int {
   if start <= visit.due { return 0 }
   kms = km_for(fleet, @between(visit.earliest, start))
   kms.count(km => km > visit.limits.km)
@@ -63,7 +63,7 @@ fn km_for(fleet: Fleet, pins: [Pin]) -> List<Int> {
 
 // Has the train keep the km for its pins until a visit that starts after the plan, if it could
 // otherwise run short. That's no use if it can't keep them all.
-pub fn Commitments.save_for(edit self, fleet: Fleet, visit: Visit, start: Size) {
+pub fn Commitments.save_for(edit self, fleet: Fleet, visit: DueVisit, start: Size) {
   if not visit.is_first or @out_of_reach(fleet, visit, start) > 0 { return }
   km = km_for(fleet, @between(fleet.days.size, start)).last() else return
   longest_duty = fleet.possible_duties().map(duty => duty.km).max() else panic("one is pinned")

@@ -1,14 +1,14 @@
 // The visits of the year's timetable that start in the plan's own days.
+import ../fleet { Fleet, InspectionId, Task, lookahead_days }
 import ./commitments { Commitments }
-import ./fleet { Fleet, InspectionId, Task, lookahead_days }
-import ./forecast { Forecast, Visit }
+import ./forecast { DueVisit, Forecast }
 
 // What's lost after the plan if a booking is late.
 pub type Stake = limits | pins | cover
 
 // The timetable has the visit on `day`, and left to itself it would wait until `fallback`. With no
 // `deadline`, the plan can see all that depends on it, and the search may find it a better day.
-pub data Booking { visit: Visit, day: Size, fallback: Size, deadline: Size?, stake: Stake }
+pub data Booking { visit: DueVisit, day: Size, fallback: Size, deadline: Size?, stake: Stake }
 
 pub fn all_in(fleet: Fleet, forecast: Forecast, starts: [Size], stake: Stake) -> List<Booking> {
   end = fleet.days.size
@@ -88,7 +88,7 @@ pub fn Booking.is_firm(self) -> Bool { @day < @fallback or @deadline == @day }
 // when they end, or it falls due after the workshop has lost bays. A small overlap at the plan's
 // end can be left to next month's.
 pub fn Booking.is_hidden(self, fleet: Fleet) -> Bool {
-  Visit { due, length, is_first, .. } = @visit
+  DueVisit { due, length, is_first, .. } = @visit
   if @day >= @fallback or @fallback + length <= fleet.days.size { return false }
   eve = if length == 0 { 1 } else { 0 }  // A check has the bays of the date before its start.
   (is_first and due >= fleet.days.size and due - @day > lookahead_days / 2)
