@@ -4,7 +4,8 @@ import ./board { Board }
 import ./fleet { Fleet, InspectionId }
 import ./tracker { Tracker }
 import ./year/capacity { Capacity }
-import ./year/forecast { DueVisit }
+import ./year/due_visit { DueVisit }
+import ./year/latest
 import ./year/outlook { Outlook }
 
 // A visit gains too little to be called while more than this share of its cycle is left.
@@ -136,5 +137,5 @@ fn Morning.call_others(edit self, fleet: Fleet) -> List<Call> {
 }
 
 fn Morning.latest_starts(self, fleet: Fleet, capacity: Capacity) -> List<Size?> {
-  forecast.latest_starts(@others, capacity, fleet.year_days(), needs_stand_in: true)
+  latest.latest_starts(@others, capacity, fleet.year_days(), needs_stand_in: true)
 }

@@ -1,7 +1,8 @@
 // The visits of the year's timetable that start in the plan's own days.
 import ../fleet { Fleet, InspectionId, Task, lookahead_days }
 import ./commitments { Commitments }
-import ./forecast { DueVisit, Forecast }
+import ./due_visit { DueVisit }
+import ./forecast { Forecast }
 
 // What's lost after the plan if a booking is late.
 pub type Stake = limits | pins | cover

@@ -2,23 +2,8 @@
 // trains that the duties can spare. Visits that come round often get no dates, but take a share of
 // each. A check is a visit of length 0, which starts and ends on the morning after its night.
 import ../fleet { Fleet }
+import ./chores { Chore, night_count }
 import ./workload { Workload }
-
-// From the day `from`, a train has visits with no dates, of `length` days or nights in every
-// `period`, and works for `cycle` days between them. They're given this `share` of its days, which
-// has a margin. If they're for km, a stand-in needs as many, and so the chore `is_taken_over`.
-pub data Chore {
-  train: Size,
-  from: Size,
-  length: F64,
-  period: F64,
-  cycle: F64,
-  share: F64,
-  is_taken_over: Bool,
-}
-
-// Other chores only stand for the repeats of a visit that has a date.
-pub fn Chore.is_frequent(self) -> Bool { @from == 0 }
 
 // However many chores there are, they're taken to leave some time for other visits.
 const most_for_chores = 0.9
@@ -109,10 +94,6 @@ pub fn Capacity.book(edit self, train: Size, start: Size, length: Size, toward: 
 // The first night for which a visit keeps a bay, and how many there are.
 fn nights_of(start: Size, length: Size) -> (Size, Size) {
   (if length == 0 { start - 1 } else { start }, night_count(length))
-}
-
-pub fn night_count(length: Size) -> Size {
-  if length == 0 { 1 } else { length - 1 }
 }
 
 // Each week's chores are spread over its places.

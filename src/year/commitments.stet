@@ -4,7 +4,7 @@ import ../fleet { Fleet, InspectionId, Pin, Task, check_in }
 import ../network { workshop }
 import ../score
 import ../tracker { Tracker }
-import ./forecast { DueVisit }
+import ./due_visit { DueVisit }
 
 // The train needs this many km of an inspection for the pins between the plan and its next visit.
 data Reserve { inspection: InspectionId, km: Int }

@@ -1,7 +1,7 @@
 // Counts the chores that one long visit shuts out of the workshop, however they're arranged around
 // it. Unlike the rest of the estimate this has no margin, since a visit may move months to avoid
 // it.
-import ./capacity { Chore }
+import ./chores { Chore }
 
 // The places a day that are needed by the chores that come round within `days`, and the part of
 // that which each train takes away with it.

@@ -1,10 +1,11 @@
 // Estimates when each train falls due in the year ahead, and draws up timetables for those visits.
 // A timetable has a first day for each visit, which is `year_days` if it has none within the year.
 import ../fleet { Counter, Fleet, InspectionId, Pin }
-import ../network { workshop }
-import ../tracker { Due, Tracker }
-import ./capacity { Capacity, Chore, Toward, night_count }
-import ./crowd { Crowd }
+import ./capacity { Capacity }
+import ./chores { Chore, chores_of, night_count }
+import ./due_visit { DueVisit }
+import ./dues { visits_for }
+import ./latest { book_slots, latest_starts }
 import ./workload { Workload }
 
 // Chores can't all be done on their last day, so they're given some percent more time. This mustn't
@@ -16,76 +17,6 @@ const margin_step = 2
 
 // How much sooner than its share of the duties says a train may be taken to run out of km.
 const days_of_hurry = 28
-
-// `due` is the first day on which the train can't work without this visit, and `limits` has the km
-// that it can run until then and its last day in date. The visit can't start before `earliest`,
-// which follows the train's previous one for that inspection unless this `is_first`. The train
-// works for `cycle` days between such visits. It stays in its bay for any `followers`, whose days
-// are part of `length`. A check starts on the morning after its night. One that has a `slot` starts
-// on that day, and takes no place in a queue. A stand-in isn't worth going in for before the day
-// `worth_from`.
-pub data DueVisit {
-  train: Size,
-  inspection: InspectionId,
-  length: Size,
-  earliest: Size,
-  due: Size,
-  limits: Due,
-  cycle: F64,
-  can_be_spared: Bool,
-  is_first: Bool = true,
-  followers: List<DueVisit> = [],
-  slot: Size? = none,
-  worth_from: Size = 0,
-}
-
-pub fn DueVisit.new(
-  fleet: Fleet,
-  workload: Workload,
-  train: Size,
-  inspection: InspectionId,
-  limits: Due,
-  earliest: Size,
-) -> DueVisit {
-  var km = 0.0, due = min(earliest, fleet.year_days())
-  while due < fleet.year_days() and due <= limits.day {
-    km += workload.daily_km[train][due]
-    if km.round() > F64(limits.km) { break }
-    due += 1
-  }
-
-  length = fleet.inspections[inspection].workshop_days
-  cycle = workload.cycle(train, fleet.inspections[inspection])
-  can_be_spared = workload.can_spare(train, length)
-  DueVisit { train, inspection, length, earliest, due, limits, cycle, can_be_spared }
-}
-
-pub fn DueVisit.is_due_by_km(self) -> Bool { @due <= @limits.day }
-
-// The day on which it would be due if its train ran no km.
-pub fn DueVisit.due_by_date(self, fleet: Fleet) -> Size {
-  max(@due, min(@limits.day, fleet.year_days() - 1) + 1)
-}
-
-// How long its train would be out of date, if it started on this day.
-pub fn DueVisit.days_overdue(self, start: Size) -> Int { max(start - 1, @limits.day) - @limits.day }
-
-fn DueVisit.is_for(self, is_wanted: fn(InspectionId) -> Bool) -> Bool {
-  is_wanted(@inspection) or @followers.any(follower => is_wanted(follower.inspection))
-}
-
-// It's no use waiting for a stand-in if there never is one.
-pub fn DueVisit.fits(
-  self,
-  capacity: Capacity,
-  start: Size,
-  toward: Toward,
-  needs_stand_in: Bool,
-) -> Bool {
-  capacity.has_bay(start, @length, toward)
-    and (not (needs_stand_in and @can_be_spared)
-      or capacity.can_spare(@train, start, @length, toward))
-}
 
 // `visits` is in the order in which they'd end if none were moved. They have to fit around the
 // `settled` visits, which have their first days already. `last_bays` has the last day on which each
@@ -207,145 +138,6 @@ fn Forecast.lead(self) -> Int? {
   days
 }
 
-// The visits for these inspections, in the order in which they'd end. `queues` has the day on which
-// the queue begins, for each train and inspection whose first visit is in one.
-fn visits_for(
-  fleet: Fleet,
-  workload: Workload,
-  inspections: [InspectionId],
-  settled: [(DueVisit, Size)],
-  queues: Map<(Size, InspectionId), Size>,
-) -> List<DueVisit> {
-  // Each comes after all that include it.
-  order = Set.of(inspections + inspections.flat_map(id => fleet.includers(id)))
-    .keys()
-    .sorted_by(id => -fleet.inspections[id].includes.size)
-  var visits = List<DueVisit>()
-  for train, is_in_service in workload.in_service {
-    if not is_in_service { continue }
-    var own = settled.filter(((visit, _)) => visit.train == train)
-    for id in order {
-      if own.any(((visit, _)) => visit.is_for(other => other == id)) { continue }
-      var first = first_visit(fleet, workload, train, id)
-      if queues.get((train, id)) is some(queue) {
-        first = hastened(fleet, workload, first, inspections, queue)
-      }
-
-      own.append(visits_from(fleet, workload, first, own).map(visit => (visit, visit.due)))
-    }
-
-    wanted = own.map(((visit, _)) => visit).filter(visit => inspections.has(visit.inspection))
-    visits.append(joined(wanted))
-  }
-
-  weigh_stand_ins(fleet, workload, settled, edit visits)
-  visits.sorted_by(visit => (visit.due + visit.length, visit.earliest, visit.limits.km))
-}
-
-// Where the chores need the spare trains, a long visit loses duties even with one to itself. Going
-// in early for that saves the rest, but throws away part of a cycle, and so brings the next visit's
-// loss nearer. It's only worth as much of a cycle as it saves of that loss.
-fn weigh_stand_ins(
-  fleet: Fleet,
-  workload: Workload,
-  settled: [(DueVisit, Size)],
-  edit visits: [DueVisit],
-) {
-  chores = chores_of(fleet, workload, settled.map(((visit, _)) => visit) + visits, 0, days => days)
-  for pool in workload.pools {
-    places = List.filled_by(fleet.year_bays.size, day => pool.spare[day % 7])
-    crowd = Crowd(fleet.trains.size, places, chores.filter(chore => pool.members[chore.train]))
-    for edit visit in visits {
-      if not pool.members[visit.train] or visit.length <= 1 { continue }
-      lost = crowd.shut_out(visit.train, visit.due, visit.length)
-      if lost == 0 { continue }
-
-      // A duty that's lost brings no chore nearer.
-      own_chores = chores.filter(chore => chore.train == visit.train and chore.is_frequent())
-      with_none = F64(visit.length) * (1.0 - own_chores.sum(chore => chore.share))
-      lead = visit.cycle * (with_none - F64(lost)) / F64(lost)
-      visit.worth_from = max(visit.worth_from, visit.due - lead.to_int_clamped(0, visit.due))
-    }
-  }
-}
-
-fn first_visit(fleet: Fleet, workload: Workload, train: Size, id: InspectionId) -> DueVisit {
-  opening = fleet.trains[train]
-  var earliest = if opening.station == workshop and not fleet.inspections[id].is_check() {
-    0
-  } else {
-    1
-  }
-
-  var limits = Tracker(fleet, train).left(id)
-  if opening.last_task is :visit(begun, days_left) {
-    earliest = days_left
-    if fleet.resets(begun, id) { limits = limits_from(fleet, id, days_left) }
-  }
-
-  DueVisit(fleet, workload, train, id, limits, earliest)
-}
-
-fn limits_from(fleet: Fleet, id: InspectionId, morning: Size) -> Due {
-  tracker.due_after(fleet.inspections[id], Counter { km: 0, done_on: morning - 1 }, 0)
-}
-
-// A train's visits for one inspection, as far as the first that's due after the month. None is
-// needed where one of the `others`, which come with their first days, takes it in.
-fn visits_from(
-  fleet: Fleet,
-  workload: Workload,
-  first: DueVisit,
-  others: [(DueVisit, Size)],
-) -> List<DueVisit> {
-  (train, id) = (first.train, first.inspection)
-  covers = others.filter(
-    ((other, start)) => start < fleet.year_days() and other.is_for(done => fleet.resets(done, id))
-  )
-  var visit = copy first, visits = List<DueVisit>(), end = -1
-  loop {
-    if covers.first_where(((cover, start)) => start <= visit.due and start + cover.length > end)
-        is some((cover, start)) {
-      if workload.own_share(fleet, train, id) == 0.0 { return visits }
-      end = start + cover.length
-    } else {
-      visits.push(visit)
-      if visit.due >= fleet.month_days { return visits }
-      end = visit.due + visit.length
-    }
-
-    // A train has one check a night.
-    earliest = if fleet.inspections[id].is_check() { end + 1 } else { end }
-    visit = DueVisit {
-      ..DueVisit(fleet, workload, train, id, limits_from(fleet, id, end), earliest),
-      is_first: false,
-    }
-  }
-}
-
-// If one of the `inspections` that a visit includes falls due while it's queuing, the train takes
-// an earlier place in the queue, and needs no second visit.
-fn hastened(
-  fleet: Fleet,
-  workload: Workload,
-  visit: DueVisit,
-  inspections: [InspectionId],
-  queue: Size,
-) -> DueVisit {
-  var limits = visit.limits
-  for id in fleet.inspections[visit.inspection].includes {
-    lighter = first_visit(fleet, workload, visit.train, id)
-    if inspections.has(id) and lighter.length > 0 and queue <= lighter.due < visit.due {
-      limits = Due {
-        km: min(limits.km, lighter.limits.km),
-        day: min(limits.day, lighter.limits.day),
-      }
-    }
-  }
-
-  DueVisit(fleet, workload, visit.train, visit.inspection, limits, visit.earliest)
-}
-
 // The day on which each first visit's queue begins, leaving out those that make no queue.
 fn Forecast.queues(self) -> Map<(Size, InspectionId), Size> {
   waits = List
@@ -362,102 +154,6 @@ fn Forecast.queues(self) -> Map<(Size, InspectionId), Size> {
   }
 
   queues
-}
-
-// A date may pass while the train is in a bay for something else, so visits that would overlap are
-// made back to back, and neither is brought forward for the other.
-fn joined(own: [DueVisit]) -> List<DueVisit> {
-  var visits = List<DueVisit>()
-  for visit in own.sorted_by(visit => (visit.due, -visit.length)) {
-    if edit visits.last_where(other => not other.is_due_by_km()) is some(last)
-        and not visit.is_due_by_km()
-        and visit.is_first
-        and visit.due < last.due + last.length {
-      last.length += visit.length
-      last.followers.push(visit)
-    } else {
-      visits.push(visit)
-    }
-  }
-
-  visits
-}
-
-// The workshop time that's needed apart from `visits`: for the other inspections, and for any that
-// comes round again within the year. `time_for` says how much a visit of so many days takes.
-pub fn chores_of(
-  fleet: Fleet,
-  workload: Workload,
-  visits: [DueVisit],
-  margin_percent: Int,
-  time_for: fn(Size) -> Size,
-) -> List<Chore> {
-  var firsts = fleet.trains.map(_ => fleet.inspections.map(_ => 0)), chores = List<Chore>()
-  for visit in visits + visits.flat_map(visit => visit.followers) {
-    next_due = F64(visit.due + 1) + visit.cycle
-    firsts[visit.train][visit.inspection] = next_due.to_int_clamped(0, fleet.year_days())
-  }
-
-  for train, is_in_service in workload.in_service {
-    for id, inspection in fleet.inspections {
-      from = firsts[train][id]
-      length = F64(time_for(inspection.workshop_days)) * workload.own_share(fleet, train, id)
-      if length == 0.0 { continue }
-      cycle = workload.cycle(train, inspection)
-      period = F64(inspection.workshop_days) + cycle
-      if not is_in_service or from == fleet.year_days() or period > F64(fleet.year_days()) {
-        continue
-      }
-
-      share = (1.0 + F64(margin_percent) / 100.0) * length / period
-      is_taken_over = workload.wears_out(train, inspection) and workload.can_spare(train, 7)
-      chores.push(Chore { train, from, length, period, cycle, share, is_taken_over })
-    }
-  }
-
-  chores
-}
-
-// Works back from the end of the year, so that each visit only makes way for those due after it.
-pub fn latest_starts(
-  visits: [DueVisit],
-  take capacity: Capacity,
-  year_days: Size,
-  needs_stand_in: Bool,
-) -> List<Size?> {
-  book_slots(visits, edit capacity, year_days)
-  var starts = List<Size?>()
-  for visit in reverse visits {
-    if visit.slot is not none or visit.due == year_days {
-      starts.push(visit.slot else year_days)
-      continue
-    }
-
-    found = visit.latest_start(capacity, needs_stand_in)
-    if found is some(start) { capacity.book(visit.train, start, visit.length, :start) }
-    starts.push(found)
-  }
-
-  starts.reversed()
-}
-
-// If a stand-in would be had too soon to be worth it, the visit does without.
-fn DueVisit.latest_start(self, capacity: Capacity, needs_stand_in: Bool) -> Size? {
-  for start in reverse @earliest..=@due {
-    if needs_stand_in and start < @worth_from {
-      return @latest_start(capacity, needs_stand_in: false)
-    }
-
-    if @fits(capacity, start, :start, needs_stand_in) { return start }
-  }
-
-  none
-}
-
-fn book_slots(visits: [DueVisit], edit capacity: Capacity, year_days: Size) {
-  for DueVisit { train, length, slot, .. } in visits {
-    if slot is some(start) and start < year_days { capacity.book(train, start, length, :start) }
-  }
 }
 
 // Each visit with its first day, after those that were settled.
@@ -524,40 +220,6 @@ fn Forecast.queue(self, release: fn(Size) -> Size, must_go: fn(Size) -> Int) -> 
   }
 
   starts
-}
-
-// A visit that would fall on one of its train's pins changes places with another that's as long, so
-// the bays are taken just as they were. The nearest is chosen, and of the same class if possible.
-pub fn Forecast.around_pins(self, fleet: Fleet, take starts: List<Size>) -> List<Size> {
-  pins = fleet.pins_by_train(@year_days)
-  for at, visit in @visits {
-    if not visit.is_on_pin(starts[at], pins) { continue }
-    others = List.filled_by(@visits.size, other => other).filter(other => {
-      @visits[other].length == visit.length
-        and visit.can_move(starts[at], starts[other], pins)
-        and @visits[other].can_move(starts[other], starts[at], pins)
-    })
-
-    nearest = others.min_by(
-      other => (
-        fleet.trains[@visits[other].train].class != fleet.trains[visit.train].class,
-        (starts[other] - starts[at]).abs(),
-      )
-    )
-
-    starts.swap(at, nearest else continue)
-  }
-
-  starts
-}
-
-fn DueVisit.is_on_pin(self, start: Size, pins: [List<Pin>]) -> Bool {
-  pins[@train].any(pin => start <= pin.day < start + @length)
-}
-
-// It mustn't leave a slot, become late, or be later than it was.
-fn DueVisit.can_move(self, from: Size, to: Size, pins: [List<Pin>]) -> Bool {
-  @slot is none and @earliest <= to <= max(@due, from) and not @is_on_pin(to, pins)
 }
 
 // Whether some train has to last longer than its share of the duties would allow.

@@ -1,10 +1,11 @@
 // What a visit would cost in the year ahead, on each day that it might start, even with a bay.
 import ../fleet { Fleet }
 import ../score { Score }
-import ./capacity { night_count }
+import ./capacity
+import ./chores { chores_of, night_count }
 import ./commitments { Commitments }
 import ./crowd { Crowd }
-import ./forecast { DueVisit, chores_of }
+import ./due_visit { DueVisit }
 import ./workload { Workload }
 
 // The chores in the bays by day, and by night.

@@ -7,7 +7,8 @@ import ../score { Score, Tally }
 import ../tracker { can_begin }
 import ./booking { Booking, Stake }
 import ./commitments { Commitments }
-import ./forecast { DueVisit, Forecast }
+import ./due_visit { DueVisit }
+import ./forecast { Forecast }
 import ./rehearsal { Rehearsal }
 import ./timetable { Timetable }
 import ./workload { Workload }

@@ -1,8 +1,9 @@
 // Runs through the year with a timetable of visits, to see whether the trains can be steered so as
 // to last until their turns. It knows their classes and their km, but not where they are.
 import ../fleet { Fleet }
-import ./capacity { Chore }
-import ./forecast { DueVisit, Forecast }
+import ./chores { Chore }
+import ./due_visit { DueVisit }
+import ./forecast { Forecast }
 import ./workload { PinnedRun, Run, Workload }
 
 // A real plan can't steer as freely, so each run counts for this share more than it is.

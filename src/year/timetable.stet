@@ -4,8 +4,10 @@ import ../fleet { Fleet }
 import ../score { Breaches, Score }
 import ./capacity { Capacity }
 import ./commitments { Commitments }
-import ./forecast { DueVisit, Forecast, latest_starts }
+import ./due_visit { DueVisit }
+import ./forecast { Forecast }
 import ./harm { Harms }
+import ./latest { latest_starts }
 import ./rehearsal { Rehearsal }
 import ./workload { Workload }
 
@@ -44,7 +46,13 @@ data Offer { start: Size, cost: Rank, loss: Score }
 data Wish { at: Size, options: List<Option>, times_let_down: Int = 0 }
 
 // `capacity` has no margin, and none of the forecast's visits.
-data Planner { fleet: read Fleet, workload: read Workload, harms: Harms, capacity: Capacity }
+data Planner {
+  fleet: read Fleet,
+  workload: read Workload,
+  commitments: [Commitments],
+  harms: Harms,
+  capacity: Capacity,
+}
 
 pub fn Timetable.new(
   fleet: Fleet,
@@ -55,6 +63,7 @@ pub fn Timetable.new(
   planner = Planner {
     fleet,
     workload,
+    commitments,
     harms: Harms(fleet, workload, commitments, forecast.dated_visits()),
     capacity: forecast.bare_capacity(fleet, workload),
   }
@@ -103,8 +112,39 @@ pub fn Timetable.ignore_pins(
 }
 
 fn Planner.queued(self, take forecast: Forecast) -> Timetable {
-  starts = forecast.around_pins(@fleet, rehearsal.latest_timetable(@fleet, @workload, forecast))
+  starts = @around_pins(forecast.visits, rehearsal.latest_timetable(@fleet, @workload, forecast))
   Timetable { forecast, starts }
+}
+
+// A visit that would fall on one of its train's pins changes places with another that's as long, so
+// the bays are taken just as they were. The nearest is chosen, and of the same class if possible.
+fn Planner.around_pins(self, visits: [DueVisit], take starts: List<Size>) -> List<Size> {
+  for at, visit in visits {
+    if @commitments[visit.train].under(visit, starts[at]) == 0 { continue }
+    others = List.filled_by(visits.size, other => other).filter(other => {
+      visits[other].length == visit.length
+        and @can_move(visit, starts[at], starts[other])
+        and @can_move(visits[other], starts[other], starts[at])
+    })
+
+    nearest = others.min_by(
+      other => (
+        @fleet.trains[visits[other].train].class != @fleet.trains[visit.train].class,
+        (starts[other] - starts[at]).abs(),
+      )
+    )
+
+    starts.swap(at, nearest else continue)
+  }
+
+  starts
+}
+
+// It mustn't leave a slot, become late, be later than it was, or fall on a pin.
+fn Planner.can_move(self, visit: DueVisit, from: Size, to: Size) -> Bool {
+  visit.slot is none
+    and visit.earliest <= to <= max(visit.due, from)
+    and @commitments[visit.train].under(visit, to) == 0
 }
 
 fn Planner.score_of(self, timetable: Timetable) -> Score {
