@@ -137,5 +137,5 @@ fn Morning.call_others(edit self, fleet: Fleet) -> List<Call> {
 }
 
 fn Morning.latest_starts(self, fleet: Fleet, capacity: Capacity) -> List<Size?> {
-  latest.latest_starts(@others, capacity, fleet.year_days(), needs_stand_in: true)
+  latest.latest_starts(fleet, @others, capacity, needs_stand_in: true)
 }

@@ -113,6 +113,12 @@ pub const days_foreseen = 367
 // The days of the month, and those after it that are estimated.
 pub fn Fleet.year_days(self) -> Size { @month_days + days_foreseen }
 
+// The first day that isn't estimated. A visit that falls due or starts any later is given this day,
+// so that it still sorts last, and its train's wait can be counted as far as the year goes.
+pub fn Fleet.horizon(self) -> Size { @year_days() }
+
+pub fn Fleet.is_in_year(self, day: Size) -> Bool { day < @horizon() }
+
 // Duties repeat every week, so this holds for any day of the year.
 pub fn Fleet.weekday(self, day: Size) -> Weekday { Weekday.on(@days[day % 7].date) }
 

@@ -27,7 +27,7 @@ data Room {
 }
 
 // Without checks, a visit that has a bay by day has one by night too, so there are no `nights`.
-pub type Capacity { bays: Room, nights: Room?, pools: List<Room> }
+pub type Capacity { bays: Room, nights: Room?, pools: List<Room>, horizon: Size }
 
 // The direction in which a timetable is being filled.
 pub table Toward | step: Int {
@@ -57,6 +57,7 @@ pub fn Capacity.new(
         chores,
       )
     }),
+    horizon: fleet.horizon(),
   }
 
   for id, train in fleet.trains {
@@ -82,7 +83,9 @@ pub fn Capacity.can_spare(self, train: Size, start: Size, length: Size, toward: 
   @pools.all(room => not room.members[train] or room.fits(start, length, toward))
 }
 
+// A visit that doesn't start in the year takes no room.
 pub fn Capacity.book(edit self, train: Size, start: Size, length: Size, toward: Toward) {
+  if start >= @horizon { return }
   @bays.book(start, length, toward)
   (first_night, nights) = nights_of(start, length)
   if edit @nights is some(room) { room.book(first_night, nights, toward) }

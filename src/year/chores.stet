@@ -1,5 +1,5 @@
 // Visits that get no dates in the estimate, but only a share of the workshop's time.
-import ../fleet { Counter, Fleet, InspectionId }
+import ../fleet { Fleet }
 import ./due_visit { DueVisit }
 import ./workload { Workload }
 
@@ -31,7 +31,7 @@ pub fn chores_of(
   var firsts = fleet.trains.map(_ => fleet.inspections.map(_ => 0)), chores = List<Chore>()
   for visit in visits + visits.flat_map(visit => visit.followers) {
     next_due = F64(visit.due + 1) + visit.cycle
-    firsts[visit.train][visit.inspection] = next_due.to_int_clamped(0, fleet.year_days())
+    firsts[visit.train][visit.inspection] = next_due.to_int_clamped(0, fleet.horizon())
   }
 
   for train, is_in_service in workload.in_service {
@@ -41,7 +41,7 @@ pub fn chores_of(
       if length == 0.0 { continue }
       cycle = workload.cycle(train, inspection)
       period = F64(inspection.workshop_days) + cycle
-      if not is_in_service or from == fleet.year_days() or period > F64(fleet.year_days()) {
+      if not is_in_service or not fleet.is_in_year(from) or period > F64(fleet.year_days()) {
         continue
       }
 

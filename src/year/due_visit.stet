@@ -34,8 +34,8 @@ pub fn DueVisit.new(
   limits: Due,
   earliest: Size,
 ) -> DueVisit {
-  var km = 0.0, due = min(earliest, fleet.year_days())
-  while due < fleet.year_days() and due <= limits.day {
+  var km = 0.0, due = min(earliest, fleet.horizon())
+  while fleet.is_in_year(due) and due <= limits.day {
     km += workload.daily_km[train][due]
     if km.round() > F64(limits.km) { break }
     due += 1
@@ -51,7 +51,7 @@ pub fn DueVisit.is_due_by_km(self) -> Bool { @due <= @limits.day }
 
 // The day on which it would be due if its train ran no km.
 pub fn DueVisit.due_by_date(self, fleet: Fleet) -> Size {
-  max(@due, min(@limits.day, fleet.year_days() - 1) + 1)
+  max(@due, min(@limits.day, fleet.horizon() - 1) + 1)
 }
 
 // How long its train would be out of date, if it started on this day.
@@ -72,4 +72,8 @@ pub fn DueVisit.fits(
   capacity.has_bay(start, @length, toward)
     and (not (needs_stand_in and @can_be_spared)
       or capacity.can_spare(@train, start, @length, toward))
+}
+
+pub fn DueVisit.book(self, edit capacity: Capacity, start: Size, toward: Toward) {
+  capacity.book(@train, start, @length, toward)
 }

@@ -100,7 +100,7 @@ fn visits_from(
 ) -> List<DueVisit> {
   (train, id) = (first.train, first.inspection)
   covers = others.filter(
-    ((other, start)) => start < fleet.year_days() and other.is_for(done => fleet.resets(done, id))
+    ((other, start)) => fleet.is_in_year(start) and other.is_for(done => fleet.resets(done, id))
   )
   var visit = copy first, visits = List<DueVisit>(), end = -1
   loop {

@@ -1,6 +1,5 @@
 // Estimates when each train falls due in the year ahead, and draws up timetables for those visits.
-// A timetable has a first day for each visit, which is `year_days` if it has none within the year.
-import ../fleet { Counter, Fleet, InspectionId, Pin }
+import ../fleet { Fleet, InspectionId }
 import ./capacity { Capacity }
 import ./chores { Chore, chores_of, night_count }
 import ./due_visit { DueVisit }
@@ -26,7 +25,7 @@ pub type Forecast {
   pub readonly chores: List<Chore>,
   pub readonly night_chores: List<Chore>,
   settled: List<(DueVisit, Size)>,
-  year_days: Size,
+  horizon: Size,
   pub readonly capacity: Capacity,
   last_bays: List<Size?>,
   last_chances: List<Size?>,
@@ -108,15 +107,13 @@ fn Forecast.with_margin(
   }
 
   var capacity = Capacity(fleet, workload, chores, night_chores)
-  for (visit, start) in settled {
-    if start < fleet.year_days() { capacity.book(visit.train, start, visit.length, :start) }
-  }
+  for (visit, start) in settled { visit.book(edit capacity, start, :start) }
 
   Forecast {
     visits,
-    year_days: fleet.year_days(),
-    last_bays: latest_starts(visits, capacity, fleet.year_days(), needs_stand_in: false),
-    last_chances: latest_starts(visits, capacity, fleet.year_days(), needs_stand_in: true),
+    horizon: fleet.horizon(),
+    last_bays: latest_starts(fleet, visits, capacity, needs_stand_in: false),
+    last_chances: latest_starts(fleet, visits, capacity, needs_stand_in: true),
     chores,
     night_chores,
     settled,
@@ -177,13 +174,13 @@ pub fn Forecast.held_until(self, hold: Size, hurry_from: Size) -> List<Size> {
   @queue(
     at => {
       (visit, release) = (@visits[at], @release(at, hold))
-      if not visit.is_due_by_km() or visit.due == @year_days { return release }
+      if not visit.is_due_by_km() or visit.due == @horizon { return release }
       min(release, max(max(hurry_from, visit.earliest), release - days_of_hurry))
     },
     at => {
       visit = @visits[at]
       if all_fit or visit.is_due_by_km() {
-        min(visit.limits.day, @year_days) + 1
+        min(visit.limits.day, @horizon) + 1
       } else {
         @last_bay(at, hold)
       }
@@ -192,7 +189,7 @@ pub fn Forecast.held_until(self, hold: Size, hurry_from: Size) -> List<Size> {
 }
 
 // No visit is brought forward, except to a slot.
-pub fn Forecast.when_due(self) -> List<Size> { @held_until(@year_days, hurry_from: @year_days) }
+pub fn Forecast.when_due(self) -> List<Size> { @held_until(@horizon, hurry_from: @horizon) }
 
 fn Forecast.release(self, at: Size, hold: Size) -> Size {
   min(max(@last_chances[at] else @visits[at].earliest, hold), @visits[at].due)
@@ -205,14 +202,14 @@ fn Forecast.last_bay(self, at: Size, hold: Size) -> Size {
 // Gives each visit in turn the first day that has room, from its `release`. From the day when it
 // `must_go`, it does without a stand-in.
 fn Forecast.queue(self, release: fn(Size) -> Size, must_go: fn(Size) -> Int) -> List<Size> {
-  var capacity = copy @capacity, starts = @visits.map(visit => visit.slot else @year_days)
-  book_slots(@visits, edit capacity, @year_days)
+  var capacity = copy @capacity, starts = @visits.map(visit => visit.slot else @horizon)
+  book_slots(@visits, edit capacity)
   for at in List.filled_by(@visits.size, at => at).sorted_by(at => @last_chances[at] else -1) {
     visit = @visits[at]
     if visit.slot is not none { continue }
-    for start in release(at)..@year_days {
+    for start in release(at)..@horizon {
       if visit.fits(capacity, start, :end, needs_stand_in: start < must_go(at)) {
-        capacity.book(visit.train, start, visit.length, :end)
+        visit.book(edit capacity, start, :end)
         starts[at] = start
         break
       }
@@ -243,7 +240,7 @@ pub fn Forecast.leeway(self, starts: [Size], end: Size) -> List<Size?> {
       if start < end { deadlines[at] = start }
     }
 
-    if start < @year_days { capacity.book(visit.train, start, visit.length, :start) }
+    visit.book(edit capacity, start, :start)
   }
 
   deadlines

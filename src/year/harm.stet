@@ -41,7 +41,7 @@ pub fn Harms.of(self, visit: DueVisit, start: Size) -> Score {
 
 // Leaves out the harm of waiting until then.
 fn Harms.of_days(self, visit: DueVisit, start: Size) -> Score {
-  if start == @fleet.year_days() { return Score {} }
+  if not @fleet.is_in_year(start) { return Score {} }
   Score {
     overdue_days: @for_dates.shut_out(visit, start),
     missed_pins: @commitments[visit.train].under(visit, start),
@@ -49,17 +49,17 @@ fn Harms.of_days(self, visit: DueVisit, start: Size) -> Score {
   }
 }
 
-// The harm for each start in the year, and for none, along with the least for the visit's next
+// The harm for each start up to the horizon, along with the least for the visit's next
 // repeat. So there's no gain in leaving the day `queued` early, only to meet the same harm next
 // time.
 pub fn Harms.with_repeat(self, visit: DueVisit, queued: Size) -> List<Score> {
-  year_days = @fleet.year_days()
-  var least_by = List.filled_by(year_days + 1, start => @of_days(visit, start))
-  for day in queued + 1..=year_days { least_by[day] = min(least_by[day - 1], least_by[day]) }
+  horizon = @fleet.horizon()
+  var least_by = List.filled_by(horizon + 1, start => @of_days(visit, start))
+  for day in queued + 1..=horizon { least_by[day] = min(least_by[day - 1], least_by[day]) }
   List.filled_by(least_by.size, start => {
     alone = @of(visit, start)
-    next_due = (F64(start + visit.length) + visit.cycle).to_int_clamped(queued, year_days)
-    if next_due == year_days { alone } else { alone.plus(least_by[next_due]) }
+    next_due = (F64(start + visit.length) + visit.cycle).to_int_clamped(queued, horizon)
+    if @fleet.is_in_year(next_due) { alone.plus(least_by[next_due]) } else { alone }
   })
 }
 

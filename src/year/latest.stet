@@ -1,25 +1,26 @@
 // Finds the last day on which each visit can start, if none is to be late.
+import ../fleet { Fleet }
 import ./capacity { Capacity }
 import ./due_visit { DueVisit }
 
 // Works back from the end of the year, so that each visit only makes way for those due after it.
 // One that finds no room has none.
 pub fn latest_starts(
+  fleet: Fleet,
   visits: [DueVisit],
   take capacity: Capacity,
-  year_days: Size,
   needs_stand_in: Bool,
 ) -> List<Size?> {
-  book_slots(visits, edit capacity, year_days)
+  book_slots(visits, edit capacity)
   var starts = List<Size?>()
   for visit in reverse visits {
-    if visit.slot is not none or visit.due == year_days {
-      starts.push(visit.slot else year_days)
+    if visit.slot is not none or not fleet.is_in_year(visit.due) {
+      starts.push(visit.slot else visit.due)
       continue
     }
 
     found = latest_start(visit, capacity, needs_stand_in)
-    if found is some(start) { capacity.book(visit.train, start, visit.length, :start) }
+    if found is some(start) { visit.book(edit capacity, start, :start) }
     starts.push(found)
   }
 
@@ -39,8 +40,8 @@ fn latest_start(visit: DueVisit, capacity: Capacity, needs_stand_in: Bool) -> Si
   none
 }
 
-pub fn book_slots(visits: [DueVisit], edit capacity: Capacity, year_days: Size) {
-  for DueVisit { train, length, slot, .. } in visits {
-    if slot is some(start) and start < year_days { capacity.book(train, start, length, :start) }
+pub fn book_slots(visits: [DueVisit], edit capacity: Capacity) {
+  for visit in visits {
+    if visit.slot is some(start) { visit.book(edit capacity, start, :start) }
   }
 }

@@ -137,7 +137,7 @@ fn Outlook.ration(edit self, fleet: Fleet, workload: Workload, forecast: Forecas
   if not forecast.needs_steering(starts) { return }
   allowed = Rehearsal.of(fleet, workload, forecast, starts).month_km
   for at, visit in forecast.visits {
-    if visit.is_due_by_km() and visit.due < fleet.year_days() and starts[at] > fleet.month_days {
+    if visit.is_due_by_km() and fleet.is_in_year(visit.due) and starts[at] > fleet.month_days {
       @most_km[visit.train] = allowed[visit.train]
     }
   }

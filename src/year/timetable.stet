@@ -105,9 +105,7 @@ pub fn Timetable.ignore_pins(
       }
     }
 
-    if @starts[at] < fleet.year_days() {
-      capacity.book(visit.train, @starts[at], visit.length, :start)
-    }
+    visit.book(edit capacity, @starts[at], :start)
   }
 }
 
@@ -222,12 +220,11 @@ fn Planner.options_for(self, visit: DueVisit, queued: Size, leaning: Leaning) ->
 // without. No slot may make a train wait longer past its date. Also returns whether every wish had
 // the best of its options.
 fn Planner.grant(self, unslotted: [DueVisit], edit wishes: [Wish]) -> (List<DueVisit>, Bool) {
-  year_days = @fleet.year_days()
   var visits = copy unslotted, taken = copy @capacity, loss = @loss_of(visits), is_content = true
   for edit wish in wishes {
     visit = unslotted[wish.at]
     open = wish.options.filter(option => {
-      option.start == year_days or taken.has_bay(option.start, visit.length, :start)
+      not @fleet.is_in_year(option.start) or taken.has_bay(option.start, visit.length, :start)
     })
 
     var best: Offer? = none
@@ -238,7 +235,7 @@ fn Planner.grant(self, unslotted: [DueVisit], edit wishes: [Wish]) -> (List<DueV
       if after.overdue_days > loss.overdue_days { continue }
       var cost = rank
       cost.uncovered += max(after.uncovered - loss.uncovered, 0)
-      if start < year_days and not visit.fits(taken, start, :start, needs_stand_in: true) {
+      if @fleet.is_in_year(start) and not visit.fits(taken, start, :start, needs_stand_in: true) {
         cost.uncovered += visit.length
       }
 
@@ -247,7 +244,7 @@ fn Planner.grant(self, unslotted: [DueVisit], edit wishes: [Wish]) -> (List<DueV
 
     visits[wish.at].slot = best?.start
     if best is some(offer) {
-      if offer.start < year_days { taken.book(visit.train, offer.start, visit.length, :start) }
+      visit.book(edit taken, offer.start, :start)
       loss = offer.loss
     }
 
@@ -262,9 +259,8 @@ fn Planner.grant(self, unslotted: [DueVisit], edit wishes: [Wish]) -> (List<DueV
 
 // The days that trains would wait past their dates, and those of the visits that find no stand-in.
 fn Planner.loss_of(self, visits: [DueVisit]) -> Score {
-  year_days = @fleet.year_days()
   var loss = Score {}
-  for at, start in latest_starts(visits, @capacity, year_days, needs_stand_in: true) {
+  for at, start in latest_starts(@fleet, visits, @capacity, needs_stand_in: true) {
     if start is none { loss.uncovered += max(visits[at].length, 1) }
   }
 
@@ -272,19 +268,17 @@ fn Planner.loss_of(self, visits: [DueVisit]) -> Score {
 
   // A train that's short of km can wait.
   by_date = visits.map(visit => DueVisit { ..visit, due: visit.due_by_date(@fleet) })
-  starts = latest_starts(by_date, @capacity, year_days, needs_stand_in: false)
+  starts = latest_starts(@fleet, by_date, @capacity, needs_stand_in: false)
   var left = copy @capacity
   for at, visit in by_date {
-    if starts[at] is some(start) and start < year_days {
-      left.book(visit.train, start, visit.length, :start)
-    }
+    if starts[at] is some(start) { visit.book(edit left, start, :start) }
   }
 
   for at, visit in by_date {
     if starts[at] is not none { continue }
     var start = visit.due
-    while start < year_days and not left.has_bay(start, visit.length, :end) { start += 1 }
-    if start < year_days { left.book(visit.train, start, visit.length, :end) }
+    while @fleet.is_in_year(start) and not left.has_bay(start, visit.length, :end) { start += 1 }
+    visit.book(edit left, start, :end)
     loss.overdue_days += start - visit.due
   }
 
