@@ -2,7 +2,9 @@
 import ../fleet { Fleet, InspectionId, Task, lookahead_days }
 import ./commitments { Commitments }
 import ./due_visit { DueVisit }
-import ./forecast { Forecast }
+import ./forecast { Estimate }
+import ./queue
+import ./timetable { Entry, Timetable }
 
 // What's lost after the plan if a booking is late.
 pub type Stake = limits | pins | cover
@@ -11,24 +13,26 @@ pub type Stake = limits | pins | cover
 // `deadline`, the plan can see all that depends on it, and the search may find it a better day.
 pub data Booking { visit: DueVisit, day: Size, fallback: Size, deadline: Size?, stake: Stake }
 
-pub fn all_in(fleet: Fleet, forecast: Forecast, starts: [Size], stake: Stake) -> List<Booking> {
-  end = fleet.days.size
-  var fallbacks = forecast.when_due()
-  for at, visit in forecast.visits {
-    if visit.slot is not none { fallbacks[at] = max(visit.due, starts[at]) }
-  }
+pub fn all_in(fleet: Fleet, estimate: Estimate, stake: Stake) -> List<Booking> {
+  (end, entries) = (fleet.days.size, estimate.timetable.entries)
+  unhurried = queue.when_due(fleet, estimate.forecast)
+  fallbacks = List.filled_by(entries.size, at => {
+    Entry { visit, start } = entries[at]
+    if visit.slot is none { unhurried.entries[at].start } else { max(visit.due, start) }
+  })
 
-  leeway = forecast.leeway(starts, end)
-  needs_steering = forecast.needs_steering(starts)
+  leeway = leeway_in(estimate, end)
+  needs_steering = estimate.timetable.needs_steering()
 
   // The plan can't see a queue that reaches from its own days to later ones.
-  is_unseen = any at, visit in forecast.visits {
-    min(starts[at], visit.due) < min(fallbacks[at], end) and fallbacks[at] + visit.length > end
+  is_unseen = any at, entry in entries {
+    min(entry.start, entry.visit.due) < min(fallbacks[at], end)
+      and fallbacks[at] + entry.visit.length > end
   }
 
   var bookings = List<Booking>()
-  for at, visit in forecast.visits {
-    (day, fallback) = (starts[at], fallbacks[at])
+  for at, entry in entries {
+    (visit, day, fallback) = (entry.visit, entry.start, fallbacks[at])
     if day >= end { continue }
 
     is_fixed = if visit.is_due_by_km() {
@@ -59,18 +63,37 @@ pub fn all_in(fleet: Fleet, forecast: Forecast, starts: [Size], stake: Stake) ->
   bookings
 }
 
+// A plan can put a visit off by resting its train. For each that it could, this gives the last day
+// that leaves the timetable as it is from the day `end`, or none if any day before that will do.
+fn leeway_in(estimate: Estimate, end: Size) -> List<Size?> {
+  Estimate { forecast, timetable } = estimate
+  var capacity = copy forecast.capacity
+  var deadlines: List<Size?> = List.filled(timetable.entries.size, none)
+  for at in reverse timetable.order() {
+    Entry { visit, start: planned } = timetable.entries[at]
+    var start = planned
+    if start < end and visit.is_due_by_km() {
+      start = end
+      while start > planned and not visit.fits(capacity, start, :start, needs_stand_in: true) {
+        start -= 1
+      }
+
+      if start < end { deadlines[at] = start }
+    }
+
+    visit.book(edit capacity, start, :start)
+  }
+
+  deadlines
+}
+
 // A visit can't be left until after the plan, if its train's pins there leave no room for it. One
 // that loses a pin whenever it's made gains nothing by waiting at all.
-pub fn for_pins(
-  fleet: Fleet,
-  commitments: [Commitments],
-  forecast: Forecast,
-  starts: [Size],
-) -> List<Booking> {
+pub fn for_pins(fleet: Fleet, commitments: [Commitments], timetable: Timetable) -> List<Booking> {
   end = fleet.days.size
   var bookings = List<Booking>()
-  for at, visit in forecast.visits {
-    (own, day) = (commitments[visit.train], starts[at])
+  for Entry { visit, start: day } in timetable.entries {
+    own = commitments[visit.train]
     if day >= end or not own.outlast_plan(fleet) { continue }
     if own.under(visit, day) > 0 {
       bookings.push(Booking { visit, day, fallback: end, deadline: day, stake: :pins })

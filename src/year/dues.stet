@@ -5,6 +5,7 @@ import ../tracker { Due, Tracker }
 import ./chores { chores_of }
 import ./crowd { Crowd }
 import ./due_visit { DueVisit }
+import ./timetable { Entry, Timetable }
 import ./workload { Workload }
 
 // The visits for these inspections, in the order in which they'd end. `queues` has the day on which
@@ -13,7 +14,7 @@ pub fn visits_for(
   fleet: Fleet,
   workload: Workload,
   inspections: [InspectionId],
-  settled: [(DueVisit, Size)],
+  settled: Timetable,
   queues: Map<(Size, InspectionId), Size>,
 ) -> List<DueVisit> {
   // Each comes after all that include it.
@@ -23,18 +24,19 @@ pub fn visits_for(
   var visits = List<DueVisit>()
   for train, is_in_service in workload.in_service {
     if not is_in_service { continue }
-    var own = settled.filter(((visit, _)) => visit.train == train)
+    var own = Timetable { entries: settled.entries.filter(entry => entry.visit.train == train) }
     for id in order {
-      if own.any(((visit, _)) => visit.is_for(other => other == id)) { continue }
+      if own.entries.any(entry => entry.visit.is_for(other => other == id)) { continue }
       var first = first_visit(fleet, workload, train, id)
       if queues.get((train, id)) is some(queue) {
         first = hastened(fleet, workload, first, inspections, queue)
       }
 
-      own.append(visits_from(fleet, workload, first, own).map(visit => (visit, visit.due)))
+      needed = visits_from(fleet, workload, first, own)
+      own.entries.append(needed.map(visit => Entry { visit, start: visit.due }))
     }
 
-    wanted = own.map(((visit, _)) => visit).filter(visit => inspections.has(visit.inspection))
+    wanted = own.visits().filter(visit => inspections.has(visit.inspection))
     visits.append(joined(wanted))
   }
 
@@ -45,13 +47,8 @@ pub fn visits_for(
 // Where the chores need the spare trains, a long visit loses duties even with one to itself. Going
 // in early for that saves the rest, but throws away part of a cycle, and so brings the next visit's
 // loss nearer. It's only worth as much of a cycle as it saves of that loss.
-fn weigh_stand_ins(
-  fleet: Fleet,
-  workload: Workload,
-  settled: [(DueVisit, Size)],
-  edit visits: [DueVisit],
-) {
-  chores = chores_of(fleet, workload, settled.map(((visit, _)) => visit) + visits, 0, days => days)
+fn weigh_stand_ins(fleet: Fleet, workload: Workload, settled: Timetable, edit visits: [DueVisit]) {
+  chores = chores_of(fleet, workload, settled.visits() + visits, 0, days => days)
   for pool in workload.pools {
     places = List.filled_by(fleet.year_bays.size, day => pool.spare[day % 7])
     crowd = Crowd(fleet.trains.size, places, chores.filter(chore => pool.members[chore.train]))
@@ -91,23 +88,23 @@ fn limits_from(fleet: Fleet, id: InspectionId, morning: Size) -> Due {
 }
 
 // A train's visits for one inspection, as far as the first that's due after the month. None is
-// needed where one of the `others`, which come with their first days, takes it in.
+// needed where one of the `others` takes it in.
 fn visits_from(
   fleet: Fleet,
   workload: Workload,
   first: DueVisit,
-  others: [(DueVisit, Size)],
+  others: Timetable,
 ) -> List<DueVisit> {
   (train, id) = (first.train, first.inspection)
-  covers = others.filter(
-    ((other, start)) => fleet.is_in_year(start) and other.is_for(done => fleet.resets(done, id))
-  )
+  covers = others.entries.filter(other => {
+    fleet.is_in_year(other.start) and other.visit.is_for(done => fleet.resets(done, id))
+  })
+
   var visit = copy first, visits = List<DueVisit>(), end = -1
   loop {
-    if covers.first_where(((cover, start)) => start <= visit.due and start + cover.length > end)
-        is some((cover, start)) {
+    if covers.first_where(other => other.start <= visit.due and other.end() > end) is some(cover) {
       if workload.own_share(fleet, train, id) == 0.0 { return visits }
-      end = start + cover.length
+      end = cover.end()
     } else {
       visits.push(visit)
       if visit.due >= fleet.month_days { return visits }

@@ -1,10 +1,12 @@
-// Estimates when each train falls due in the year ahead, and draws up timetables for those visits.
+// The visits that some inspections will need in the year ahead, and the room that there is for them
+// once the chores have had theirs.
 import ../fleet { Fleet, InspectionId }
 import ./capacity { Capacity }
 import ./chores { Chore, chores_of, night_count }
 import ./due_visit { DueVisit }
 import ./dues { visits_for }
-import ./latest { book_slots, latest_starts }
+import ./latest { latest_starts }
+import ./timetable { Timetable }
 import ./workload { Workload }
 
 // Chores can't all be done on their last day, so they're given some percent more time. This mustn't
@@ -14,28 +16,27 @@ const usual_margin = 14
 const widest_margin = 40
 const margin_step = 2
 
-// How much sooner than its share of the duties says a train may be taken to run out of km.
-const days_of_hurry = 28
-
 // `visits` is in the order in which they'd end if none were moved. They have to fit around the
-// `settled` visits, which have their first days already. `last_bays` has the last day on which each
+// `settled` timetable of rarer inspections. `last_bays` has the last day on which each
 // can start if none is to be late, and `last_chances` the same if each needs a stand-in as well.
 pub type Forecast {
   pub readonly visits: List<DueVisit>,
   pub readonly chores: List<Chore>,
   pub readonly night_chores: List<Chore>,
-  settled: List<(DueVisit, Size)>,
-  horizon: Size,
+  pub readonly settled: Timetable,
   pub readonly capacity: Capacity,
-  last_bays: List<Size?>,
-  last_chances: List<Size?>,
+  pub readonly last_bays: List<Size?>,
+  pub readonly last_chances: List<Size?>,
 }
+
+// A forecast, and a timetable that has an entry for each of its visits, in the same order.
+pub data Estimate { forecast: Forecast, timetable: Timetable }
 
 pub fn Forecast.new(
   fleet: Fleet,
   workload: Workload,
   inspections: [InspectionId],
-  settled: [(DueVisit, Size)],
+  settled: Timetable,
 ) -> Forecast {
   var visits = visits_for(fleet, workload, inspections, settled, Map())
   heaviest = inspections.filter(id => not fleet.includers(id).any(other => inspections.has(other)))
@@ -67,15 +68,13 @@ pub fn Forecast.bare_capacity(self, fleet: Fleet, workload: Workload) -> Capacit
   Forecast.with_margin(fleet, workload, @visits, @settled, 0).capacity
 }
 
-pub fn Forecast.dated_visits(self) -> List<DueVisit> {
-  @settled.map(((visit, _)) => visit) + @visits
-}
+pub fn Forecast.dated_visits(self) -> List<DueVisit> { @settled.visits() + @visits }
 
 fn Forecast.with_best_margin(
   fleet: Fleet,
   workload: Workload,
   visits: [DueVisit],
-  settled: [(DueVisit, Size)],
+  settled: Timetable,
 ) -> Forecast {
   bare = Forecast.with_margin(fleet, workload, visits, settled, 0)
   least_lead = bare.lead() else return bare
@@ -93,10 +92,10 @@ fn Forecast.with_margin(
   fleet: Fleet,
   workload: Workload,
   visits: [DueVisit],
-  settled: [(DueVisit, Size)],
+  settled: Timetable,
   percent: Int,
 ) -> Forecast {
-  dated = settled.map(((visit, _)) => visit) + visits
+  dated = settled.visits() + visits
   chores = chores_of(fleet, workload, dated, percent, days => days)
   night_chores = if fleet.has_checks() {
     // A few full nights in a row are enough to lose a duty, so each round of checks has the margin.
@@ -107,11 +106,9 @@ fn Forecast.with_margin(
   }
 
   var capacity = Capacity(fleet, workload, chores, night_chores)
-  for (visit, start) in settled { visit.book(edit capacity, start, :start) }
-
+  settled.book(edit capacity)
   Forecast {
     visits,
-    horizon: fleet.horizon(),
     last_bays: latest_starts(fleet, visits, capacity, needs_stand_in: false),
     last_chances: latest_starts(fleet, visits, capacity, needs_stand_in: true),
     chores,
@@ -153,95 +150,4 @@ fn Forecast.queues(self) -> Map<(Size, InspectionId), Size> {
   queues
 }
 
-// Each visit with its first day, after those that were settled.
-pub fn Forecast.with_starts(self, starts: [Size]) -> List<(DueVisit, Size)> {
-  @settled + List.filled_by(@visits.size, at => (@visits[at], starts[at]))
-}
-
 pub fn Forecast.all_fit(self) -> Bool { @lead() is not none }
-
-// Each visit is as late as it can be with none waiting. If they don't all fit, they begin at once.
-pub fn Forecast.just_in_time(self) -> List<Size> {
-  if @all_fit() { return @last_chances.filter_map(start => start) }
-  @queue(at => @release(at, 0), at => @last_bay(at, 0))
-}
-
-// No visit is brought forward to before the day `hold`, so the queue may run late, and a train
-// that's short of km waits for a stand-in. The others then do more of the work and run out sooner,
-// so from the day `hurry_from` they're offered their visits early.
-pub fn Forecast.held_until(self, hold: Size, hurry_from: Size) -> List<Size> {
-  all_fit = @all_fit()
-  @queue(
-    at => {
-      (visit, release) = (@visits[at], @release(at, hold))
-      if not visit.is_due_by_km() or visit.due == @horizon { return release }
-      min(release, max(max(hurry_from, visit.earliest), release - days_of_hurry))
-    },
-    at => {
-      visit = @visits[at]
-      if all_fit or visit.is_due_by_km() {
-        min(visit.limits.day, @horizon) + 1
-      } else {
-        @last_bay(at, hold)
-      }
-    },
-  )
-}
-
-// No visit is brought forward, except to a slot.
-pub fn Forecast.when_due(self) -> List<Size> { @held_until(@horizon, hurry_from: @horizon) }
-
-fn Forecast.release(self, at: Size, hold: Size) -> Size {
-  min(max(@last_chances[at] else @visits[at].earliest, hold), @visits[at].due)
-}
-
-fn Forecast.last_bay(self, at: Size, hold: Size) -> Size {
-  min(max(@last_bays[at] else @visits[at].earliest, hold), @visits[at].due)
-}
-
-// Gives each visit in turn the first day that has room, from its `release`. From the day when it
-// `must_go`, it does without a stand-in.
-fn Forecast.queue(self, release: fn(Size) -> Size, must_go: fn(Size) -> Int) -> List<Size> {
-  var capacity = copy @capacity, starts = @visits.map(visit => visit.slot else @horizon)
-  book_slots(@visits, edit capacity)
-  for at in List.filled_by(@visits.size, at => at).sorted_by(at => @last_chances[at] else -1) {
-    visit = @visits[at]
-    if visit.slot is not none { continue }
-    for start in release(at)..@horizon {
-      if visit.fits(capacity, start, :end, needs_stand_in: start < must_go(at)) {
-        visit.book(edit capacity, start, :end)
-        starts[at] = start
-        break
-      }
-    }
-  }
-
-  starts
-}
-
-// Whether some train has to last longer than its share of the duties would allow.
-pub fn Forecast.needs_steering(self, starts: [Size]) -> Bool {
-  any at, visit in @visits { visit.is_due_by_km() and starts[at] > visit.due }
-}
-
-// A plan can put a visit off by resting its train. For each that it could, this gives the last day
-// that leaves the timetable as it is from the day `end`, or none if any day before that will do.
-pub fn Forecast.leeway(self, starts: [Size], end: Size) -> List<Size?> {
-  var capacity = copy @capacity, deadlines: List<Size?> = List.filled(@visits.size, none)
-  for at in reverse List.filled_by(@visits.size, at => at).sorted_by(at => starts[at]) {
-    visit = @visits[at]
-    var start = starts[at]
-    if start < end and visit.is_due_by_km() {
-      start = end
-      while start > starts[at] and not visit.fits(capacity, start, :start, needs_stand_in: true) {
-        start -= 1
-      }
-
-      if start < end { deadlines[at] = start }
-    }
-
-    visit.book(edit capacity, start, :start)
-  }
-
-  deadlines
-}

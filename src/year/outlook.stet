@@ -7,10 +7,10 @@ import ../score { Score, Tally }
 import ../tracker { can_begin }
 import ./booking { Booking, Stake }
 import ./commitments { Commitments }
-import ./due_visit { DueVisit }
-import ./forecast { Forecast }
+import ./forecast { Estimate, Forecast }
 import ./rehearsal { Rehearsal }
-import ./timetable { Timetable }
+import ./slots
+import ./timetable { Entry, Timetable }
 import ./workload { Workload }
 
 // An inspection is rare if trains work for more days than this between visits.
@@ -78,28 +78,30 @@ pub fn Outlook.next_booking(
 fn Outlook.allow_for(edit self, fleet: Fleet, workload: Workload, stake: Stake) {
   cycles = fleet.inspections.map(inspection => workload.shortest_cycle(inspection))
   ids = List.filled_by(cycles.size, id => InspectionId(id)).sorted_by(id => -cycles[id])
-  var settled = List<(DueVisit, Size)>()
+  var settled = Timetable {}
   for group in ids.chunks_by(id => if cycles[id] > rare_cycle { -1 } else { id }) {
     cycle = cycles[group[0]]
     if cycle <= F64(lookahead_days) { break }  // The plan's own days show it in full.
-    var timetable =
-      Timetable(fleet, workload, @commitments, Forecast(fleet, workload, group, settled))
-    if stake is :limits { timetable.ignore_pins(fleet, workload, @commitments) }
-    Timetable { forecast, starts } = timetable
-    var bookings = booking.all_in(fleet, forecast, starts, stake)
+    var estimate =
+      slots.settle(fleet, workload, @commitments, Forecast(fleet, workload, group, settled))
+    if stake is :limits {
+      slots.ignore_pins(fleet, workload, @commitments, edit estimate)
+    }
+
+    var bookings = booking.all_in(fleet, estimate, stake)
     needs_all = @needs_all(fleet, bookings, cycle)
     if needs_all {
-      @ration(fleet, workload, forecast, starts)
+      @ration(fleet, workload, estimate)
     } else {
       bookings.retain(booking => booking.is_hidden(fleet) or booking.guards_dates(fleet))
     }
 
     if stake is :cover {
-      bookings.append(@allow_for_pins(fleet, timetable, needs_all))
+      bookings.append(@allow_for_pins(fleet, estimate.timetable, needs_all))
     }
 
     for booking in bookings { @bookings[booking.visit.train].push(booking) }
-    settled = forecast.with_starts(starts)
+    settled = settled.plus(estimate.timetable)
   }
 }
 
@@ -111,9 +113,11 @@ fn Outlook.allow_for_pins(
   timetable: Timetable,
   needs_all: Bool,
 ) -> List<Booking> {
-  Timetable { forecast, starts } = timetable
-  for at, visit in forecast.visits { @commitments[visit.train].save_for(fleet, visit, starts[at]) }
-  booking.for_pins(fleet, @commitments, forecast, starts).filter(booking => {
+  for Entry { visit, start } in timetable.entries {
+    @commitments[visit.train].save_for(fleet, visit, start)
+  }
+
+  booking.for_pins(fleet, @commitments, timetable).filter(booking => {
     needs_all or (booking.day < fleet.month_days and booking.visit.due >= fleet.days.size)
   })
 }
@@ -133,11 +137,12 @@ fn Outlook.needs_all(self, fleet: Fleet, bookings: [Booking], cycle: F64) -> Boo
 
 // All the trains that are waiting for a visit are held to what the rehearsal allowed them, so that
 // none takes another's rest.
-fn Outlook.ration(edit self, fleet: Fleet, workload: Workload, forecast: Forecast, starts: [Size]) {
-  if not forecast.needs_steering(starts) { return }
-  allowed = Rehearsal.of(fleet, workload, forecast, starts).month_km
-  for at, visit in forecast.visits {
-    if visit.is_due_by_km() and fleet.is_in_year(visit.due) and starts[at] > fleet.month_days {
+fn Outlook.ration(edit self, fleet: Fleet, workload: Workload, estimate: Estimate) {
+  Estimate { forecast, timetable } = estimate
+  if not timetable.needs_steering() { return }
+  allowed = Rehearsal.of(fleet, workload, forecast, timetable).month_km
+  for Entry { visit, start } in timetable.entries {
+    if visit.is_due_by_km() and fleet.is_in_year(visit.due) and start > fleet.month_days {
       @most_km[visit.train] = allowed[visit.train]
     }
   }

@@ -2,8 +2,8 @@
 // to last until their turns. It knows their classes and their km, but not where they are.
 import ../fleet { Fleet }
 import ./chores { Chore }
-import ./due_visit { DueVisit }
 import ./forecast { Forecast }
+import ./timetable { Entry, Timetable }
 import ./workload { PinnedRun, Run, Workload }
 
 // A real plan can't steer as freely, so each run counts for this share more than it is.
@@ -34,43 +34,7 @@ data Runner {
   km: Int = 0,
 }
 
-// Puts the visits off for as long as steering keeps that from costing a limit or a duty.
-pub fn latest_timetable(fleet: Fleet, workload: Workload, forecast: Forecast) -> List<Size> {
-  end = fleet.days.size
-  var starts = forecast.just_in_time()
-  is_none_early = every at, visit in forecast.visits { starts[at] >= min(visit.due, end) }
-
-  // If there's a way to do the year's work with no loss, no other will do.
-  var standard = Rehearsal(fleet, workload, [], [], [])
-  if not forecast.all_fit() {
-    patient = forecast.held_until(0, hurry_from: end)
-    standard = Rehearsal.of(fleet, workload, forecast, starts)
-    trial = Rehearsal.of(fleet, workload, forecast, patient)
-    if trial.meets(standard) { (starts, standard) = (patient, trial) }
-  } else if is_none_early or not forecast.visits.any(visit => visit.is_due_by_km()) {
-    return starts
-  } else if forecast.has_frequent_chores() {
-    // A plan that has to steer for chores as well can't be relied on to shorten a queue.
-    lazy = forecast.when_due()
-    return if Rehearsal.of(fleet, workload, forecast, lazy).meets(standard) { lazy } else { starts }
-  }
-
-  var safe = 0, unsafe = end + 1, hold = end
-  while hold > safe {
-    held = forecast.held_until(hold, hurry_from: end)
-    if Rehearsal.of(fleet, workload, forecast, held).meets(standard) {
-      (starts, safe) = (held, hold)
-    } else {
-      unsafe = hold
-    }
-
-    hold = (safe + unsafe) / 2
-  }
-
-  starts
-}
-
-fn Rehearsal.meets(self, standard: Rehearsal) -> Bool {
+pub fn Rehearsal.meets(self, standard: Rehearsal) -> Bool {
   @overdue_days <= standard.overdue_days and @uncovered <= standard.uncovered
 }
 
@@ -78,9 +42,20 @@ pub fn Rehearsal.of(
   fleet: Fleet,
   workload: Workload,
   forecast: Forecast,
-  starts: [Size],
+  timetable: Timetable,
 ) -> Rehearsal {
-  Rehearsal(fleet, workload, forecast.chores, forecast.night_chores, forecast.with_starts(starts))
+  Rehearsal(
+    fleet,
+    workload,
+    forecast.chores,
+    forecast.night_chores,
+    forecast.settled.plus(timetable),
+  )
+}
+
+// The year as it would go if no train needed the workshop.
+pub fn Rehearsal.without_visits(fleet: Fleet, workload: Workload) -> Rehearsal {
+  Rehearsal(fleet, workload, [], [], Timetable {})
 }
 
 fn Rehearsal.new(
@@ -88,7 +63,7 @@ fn Rehearsal.new(
   workload: Workload,
   chores: [Chore],
   night_chores: [Chore],
-  timetable: [(DueVisit, Size)],
+  timetable: Timetable,
 ) -> Rehearsal {
   var runners = List.filled_by(fleet.trains.size, train => Runner { train })
   for chore in chores {
@@ -99,7 +74,7 @@ fn Rehearsal.new(
     if chore.is_frequent() { runners[chore.train].nights += chore.share }
   }
 
-  for (visit, start) in timetable {
+  for Entry { visit, start } in timetable.entries {
     runners[visit.train].legs.push(Leg {
       from: visit.earliest,
       visit: start,

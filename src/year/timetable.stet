@@ -1,286 +1,38 @@
-// Settles the days of a forecast's visits. One that would do harm where the queue puts it gets a
-// slot of its own, and the others queue around that.
-import ../fleet { Fleet }
-import ../score { Breaches, Score }
+// Visits of the year ahead, each with the day on which it starts.
 import ./capacity { Capacity }
-import ./commitments { Commitments }
 import ./due_visit { DueVisit }
-import ./forecast { Forecast }
-import ./harm { Harms }
-import ./latest { latest_starts }
-import ./rehearsal { Rehearsal }
-import ./workload { Workload }
 
-// In a full queue, only one start in a visit's length lines up with the others. So that many are
-// tried for a slot, and this many more.
-const extra_slots_tried = 20
+// `start` is the fleet's horizon, if the visit has to wait until after the year.
+pub data Entry { visit: DueVisit, start: Size }
 
-// A visit that has to move anyway goes this much further to save a day that's tight for the chores.
-const days_per_tight_day = 2
+// The day after the visit.
+pub fn Entry.end(self) -> Size { @start + @visit.length }
 
-// How often the wishes are granted again in another order, if some were let down.
-const most_retries = 4
+pub data Timetable { entries: List<Entry> = [] }
 
-pub data Timetable { forecast: Forecast, starts: List<Size> }
-
-// A visit that's due by km can be made before it's due, or its train can be rested until later.
-type Leaning = early | late
-
-// A start's harm, as far as that's known. Only a rehearsal can tell how many duties are lost by
-// resting a train, so a start that `risks_rest` ranks behind any number of those that are
-// `uncovered`.
-data Rank { breaches: Breaches, risks_rest: Bool = false, uncovered: Int = 0 }
-
-Rank is Ordered
-
-fn Rank.of(harm: Score) -> Rank {
-  Rank { breaches: harm.breaches(), uncovered: harm.uncovered }
-}
-
-data Option { start: Size, rank: Rank }
-
-// `loss` is that of all the visits, if this one has the slot.
-data Offer { start: Size, cost: Rank, loss: Score }
-
-// The visit `at` this place in the forecast would be better on any of its `options`, best first.
-data Wish { at: Size, options: List<Option>, times_let_down: Int = 0 }
-
-// `capacity` has no margin, and none of the forecast's visits.
-data Planner {
-  fleet: read Fleet,
-  workload: read Workload,
-  commitments: [Commitments],
-  harms: Harms,
-  capacity: Capacity,
-}
-
-pub fn Timetable.new(
-  fleet: Fleet,
-  workload: Workload,
-  commitments: [Commitments],
-  take forecast: Forecast,
-) -> Timetable {
-  planner = Planner {
-    fleet,
-    workload,
-    commitments,
-    harms: Harms(fleet, workload, commitments, forecast.dated_visits()),
-    capacity: forecast.bare_capacity(fleet, workload),
-  }
-
-  plain = planner.queued(forecast)
-  early = planner.with_slots(plain, :early)
-  could_rest = early.forecast.visits.any(visit => {
-    visit.is_due_by_km() and visit.slot is some(day) and day < min(visit.due, fleet.days.size)
-  })
-
-  if not could_rest { return early }
-
-  // Going in early wastes mileage, so it's only done if resting would cost more than that.
-  late = planner.with_slots(plain, :late)
-  if planner.score_of(late) <= planner.score_of(early) { late } else { early }
-}
-
-// Puts each visit off for as long as the order and the chores allow, even onto a pin. What's left
-// of a move for a pin is then what the dates need.
-pub fn Timetable.ignore_pins(
-  edit self,
-  fleet: Fleet,
-  workload: Workload,
-  commitments: [Commitments],
-) {
-  visits = @forecast.visits
-  if not visits.any(visit => visit.slot is not none) { return }
-  harms = Harms(fleet, workload, commitments, @forecast.dated_visits())
-  var capacity = copy @forecast.capacity
-  order = List.filled_by(visits.size, at => at).sorted_by(at => @starts[at])
-  for at in reverse order {
-    (visit, planned) = (visits[at], @starts[at])
-    for start in reverse planned..=visit.due {
-      if harms.of(visit, start).overdue_days <= harms.of(visit, planned).overdue_days
-          and harms.tight_days(visit, start) <= harms.tight_days(visit, planned)
-          and capacity.has_bay(start, visit.length, :start) {
-        @starts[at] = start
-        break
-      }
-    }
-
-    visit.book(edit capacity, @starts[at], :start)
+// `start_of` is given each visit's place in the list.
+pub fn Timetable.of(visits: [DueVisit], start_of: fn(Size) -> Size) -> Timetable {
+  Timetable {
+    entries: List.filled_by(visits.size, at => Entry { visit: visits[at], start: start_of(at) }),
   }
 }
 
-fn Planner.queued(self, take forecast: Forecast) -> Timetable {
-  starts = @around_pins(forecast.visits, rehearsal.latest_timetable(@fleet, @workload, forecast))
-  Timetable { forecast, starts }
+pub fn Timetable.plus(take self, other: Timetable) -> Timetable {
+  Timetable { entries: @entries + other.entries }
 }
 
-// A visit that would fall on one of its train's pins changes places with another that's as long, so
-// the bays are taken just as they were. The nearest is chosen, and of the same class if possible.
-fn Planner.around_pins(self, visits: [DueVisit], take starts: List<Size>) -> List<Size> {
-  for at, visit in visits {
-    if @commitments[visit.train].under(visit, starts[at]) == 0 { continue }
-    others = List.filled_by(visits.size, other => other).filter(other => {
-      visits[other].length == visit.length
-        and @can_move(visit, starts[at], starts[other])
-        and @can_move(visits[other], starts[other], starts[at])
-    })
+pub fn Timetable.visits(self) -> List<DueVisit> { @entries.map(entry => entry.visit) }
 
-    nearest = others.min_by(
-      other => (
-        @fleet.trains[visits[other].train].class != @fleet.trains[visit.train].class,
-        (starts[other] - starts[at]).abs(),
-      )
-    )
-
-    starts.swap(at, nearest else continue)
-  }
-
-  starts
+// The places of its entries, in the order in which they start.
+pub fn Timetable.order(self) -> List<Size> {
+  List.filled_by(@entries.size, at => Size(at)).sorted_by(at => @entries[at].start)
 }
 
-// It mustn't leave a slot, become late, be later than it was, or fall on a pin.
-fn Planner.can_move(self, visit: DueVisit, from: Size, to: Size) -> Bool {
-  visit.slot is none
-    and visit.earliest <= to <= max(visit.due, from)
-    and @commitments[visit.train].under(visit, to) == 0
+pub fn Timetable.book(self, edit capacity: Capacity) {
+  for Entry { visit, start } in @entries { visit.book(edit capacity, start, :start) }
 }
 
-fn Planner.score_of(self, timetable: Timetable) -> Score {
-  Timetable { forecast, starts } = timetable
-  Rehearsal { overdue_days, uncovered, .. } = Rehearsal.of(@fleet, @workload, forecast, starts)
-  var total = Score { overdue_days, uncovered }
-  for at, visit in forecast.visits { total = total.plus(@harms.of(visit, starts[at])) }
-  total
-}
-
-// Slots move the other visits, which may then wish for their own. One slot may also take the days
-// that another needed, so a wish that's let down comes sooner in the next round. Otherwise the
-// latest come first, as in a queue.
-fn Planner.with_slots(self, plain: Timetable, leaning: Leaning) -> Timetable {
-  var wishes = List<Wish>()
-  if not @add_wishes(edit wishes, plain, leaning) { return plain }
-  var best = (@score_of(plain), copy plain), retries = 0
-  loop {
-    wishes.sort_by(wish => (-wish.times_let_down, -wish.options[0].start))
-    (visits, is_content) = @grant(plain.forecast.visits, edit wishes)
-    latest = @queued(plain.forecast.with_visits(@fleet, @workload, visits))
-    score = @score_of(latest)
-    has_new_wishes = @add_wishes(edit wishes, latest, leaning)
-    if score < best.0 { best = (score, latest) }
-    if has_new_wishes { continue }
-    if is_content or retries == most_retries { return best.1 }
-    retries += 1
-  }
-}
-
-// Returns whether there were any new ones.
-fn Planner.add_wishes(
-  self,
-  edit wishes: List<Wish>,
-  timetable: Timetable,
-  leaning: Leaning,
-) -> Bool {
-  known = Set.of(wishes.map(wish => wish.at))
-  for at, visit in timetable.forecast.visits {
-    if known.has(at) { continue }
-    options = @options_for(visit, timetable.starts[at], leaning)
-    if not options.is_empty() { wishes.push(Wish { at, options }) }
-  }
-
-  wishes.size > known.size
-}
-
-// The starts that would do less harm than `queued`. A visit that's already late is left to queue.
-fn Planner.options_for(self, visit: DueVisit, queued: Size, leaning: Leaning) -> List<Option> {
-  now = @harms.of(visit, queued)
-  if now == Score {} or visit.days_overdue(queued) > 0 { return [] }
-  in_all = @harms.with_repeat(visit, queued)
-  var options = List<Option>()
-  for start in visit.earliest..=visit.due_by_date(@fleet) {
-    harm = @harms.of(visit, start)
-    rank = if start > visit.due and leaning is :early {
-      Rank { breaches: harm.breaches(), risks_rest: true }
-    } else {
-      Rank.of(harm)
-    }
-
-    if rank < Rank.of(now) and in_all[start] < in_all[queued] {
-      options.push(Option { start, rank })
-    }
-  }
-
-  options.sorted_by(option => {
-    tight_days = @harms.tight_days(visit, option.start)
-    days_off = (option.start - visit.due).abs() + days_per_tight_day * tight_days
-    (option.rank, option.start <= visit.due, days_off)
-  })
-}
-
-// Gives each wish the slot that does least harm, counting the stand-ins that it leaves any visit
-// without. No slot may make a train wait longer past its date. Also returns whether every wish had
-// the best of its options.
-fn Planner.grant(self, unslotted: [DueVisit], edit wishes: [Wish]) -> (List<DueVisit>, Bool) {
-  var visits = copy unslotted, taken = copy @capacity, loss = @loss_of(visits), is_content = true
-  for edit wish in wishes {
-    visit = unslotted[wish.at]
-    open = wish.options.filter(option => {
-      not @fleet.is_in_year(option.start) or taken.has_bay(option.start, visit.length, :start)
-    })
-
-    var best: Offer? = none
-    for Option { start, rank } in open.first_items(visit.length + extra_slots_tried) {
-      if best is some(offer) and offer.cost <= rank { break }
-      visits[wish.at].slot = start
-      after = @loss_of(visits)
-      if after.overdue_days > loss.overdue_days { continue }
-      var cost = rank
-      cost.uncovered += max(after.uncovered - loss.uncovered, 0)
-      if @fleet.is_in_year(start) and not visit.fits(taken, start, :start, needs_stand_in: true) {
-        cost.uncovered += visit.length
-      }
-
-      if best is not some(offer) or cost < offer.cost { best = Offer { start, cost, loss: after } }
-    }
-
-    visits[wish.at].slot = best?.start
-    if best is some(offer) {
-      visit.book(edit taken, offer.start, :start)
-      loss = offer.loss
-    }
-
-    if best?.cost != wish.options[0].rank {
-      wish.times_let_down += 1
-      is_content = false
-    }
-  }
-
-  (visits, is_content)
-}
-
-// The days that trains would wait past their dates, and those of the visits that find no stand-in.
-fn Planner.loss_of(self, visits: [DueVisit]) -> Score {
-  var loss = Score {}
-  for at, start in latest_starts(@fleet, visits, @capacity, needs_stand_in: true) {
-    if start is none { loss.uncovered += max(visits[at].length, 1) }
-  }
-
-  if loss.uncovered == 0 { return loss }
-
-  // A train that's short of km can wait.
-  by_date = visits.map(visit => DueVisit { ..visit, due: visit.due_by_date(@fleet) })
-  starts = latest_starts(@fleet, by_date, @capacity, needs_stand_in: false)
-  var left = copy @capacity
-  for at, visit in by_date {
-    if starts[at] is some(start) { visit.book(edit left, start, :start) }
-  }
-
-  for at, visit in by_date {
-    if starts[at] is not none { continue }
-    var start = visit.due
-    while @fleet.is_in_year(start) and not left.has_bay(start, visit.length, :end) { start += 1 }
-    visit.book(edit left, start, :end)
-    loss.overdue_days += start - visit.due
-  }
-
-  loss
+// Whether some train has to last longer than its share of the duties would allow.
+pub fn Timetable.needs_steering(self) -> Bool {
+  @entries.any(entry => entry.visit.is_due_by_km() and entry.start > entry.visit.due)
 }
