@@ -108,27 +108,6 @@ pub fn for_pins(fleet: Fleet, commitments: [Commitments], timetable: Timetable) 
 // Whether the train has to go in on its day, even if it isn't due.
 pub fn Booking.is_firm(self) -> Bool { @day < @fallback or @deadline == @day }
 
-// Whether it's brought forward for a reason that the plan's own days don't show: it isn't yet due
-// when they end, or it falls due after the workshop has lost bays. A small overlap at the plan's
-// end can be left to next month's.
-pub fn Booking.is_hidden(self, fleet: Fleet) -> Bool {
-  DueVisit { due, length, is_first, .. } = @visit
-  if @day >= @fallback or @fallback + length <= fleet.days.size { return false }
-  eve = if length == 0 { 1 } else { 0 }  // A check has the bays of the date before its start.
-  (is_first and due >= fleet.days.size and due - @day > lookahead_days / 2)
-    or fleet.year_bays[due - eve] < fleet.year_bays[@day - eve]
-}
-
-// Whether a long visit has to keep its place in a queue that runs on past the plan's own days, or a
-// train would be stood down. Next month may be too late to begin that queue.
-pub fn Booking.guards_dates(self, fleet: Fleet) -> Bool {
-  @stake is :limits
-    and @visit.is_first
-    and @visit.length > 1
-    and @day < @fallback
-    and @fallback + @visit.length > fleet.days.size
-}
-
 // The day on which a train begins the visit or one that includes it, if it does. One that's much
 // sooner than its booking stands for the visit before.
 pub fn Booking.start_in(self, fleet: Fleet, tasks: [Task], checks: [InspectionId?]) -> Size? {

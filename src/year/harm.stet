@@ -26,6 +26,8 @@ pub fn Harms.new(
   commitments: [Commitments],
   dated: [DueVisit],
 ) -> Harms {
+  from fleet, commitments
+
   Harms {
     fleet,
     commitments,

@@ -2,19 +2,18 @@
 // ones or of pins, and trains that have to save their km. It's all estimated, so it only steers the
 // planner, and no rule rests on it.
 import ../board { Board }
-import ../fleet { Fleet, InspectionId, Task, lookahead_days }
+import ../fleet { Fleet, InspectionId, Task }
 import ../score { Score, Tally }
 import ../tracker { can_begin }
-import ./booking { Booking, Stake }
+import ./binding
+import ./booking { Booking }
 import ./commitments { Commitments }
 import ./forecast { Estimate, Forecast }
+import ./groups { Group }
 import ./rehearsal { Rehearsal }
 import ./slots
 import ./timetable { Entry, Timetable }
 import ./workload { Workload }
-
-// An inspection is rare if trains work for more days than this between visits.
-const rare_cycle = 120.0
 
 // The lists have an entry for each train. One that has to save its km has `most_km` for the month,
 // toward which each duty counts its `duty_km`.
@@ -36,9 +35,8 @@ pub fn Outlook.new(fleet: Fleet) -> Outlook {
     commitments: commitments.all_in(fleet),
   }
 
-  // What has to be done even with no duties to run is needed to keep within the limits.
-  outlook.allow_for(fleet, Workload(fleet, []), :limits)
-  outlook.allow_for(fleet, workload, :cover)
+  outlook.allow_for_limits(fleet)
+  outlook.allow_for_duties(fleet, workload)
   outlook
 }
 
@@ -73,66 +71,50 @@ pub fn Outlook.next_booking(
   open.min_by(booking => booking.day)
 }
 
-// The rare inspections get their dates together. Each of the others is then fitted around those
-// that come round less often.
-fn Outlook.allow_for(edit self, fleet: Fleet, workload: Workload, stake: Stake) {
-  cycles = fleet.inspections.map(inspection => workload.shortest_cycle(inspection))
-  ids = List.filled_by(cycles.size, id => InspectionId(id)).sorted_by(id => -cycles[id])
+// What has to be done even with no duties to run is needed to keep within the limits.
+fn Outlook.allow_for_limits(edit self, fleet: Fleet) {
+  idle = Workload(fleet, [])
   var settled = Timetable {}
-  for group in ids.chunks_by(id => if cycles[id] > rare_cycle { -1 } else { id }) {
-    cycle = cycles[group[0]]
-    if cycle <= F64(lookahead_days) { break }  // The plan's own days show it in full.
-    var estimate =
-      slots.settle(fleet, workload, @commitments, Forecast(fleet, workload, group, settled))
-    if stake is :limits {
-      slots.ignore_pins(fleet, workload, @commitments, edit estimate)
-    }
-
-    var bookings = booking.all_in(fleet, estimate, stake)
-    needs_all = @needs_all(fleet, bookings, cycle)
-    if needs_all {
-      @ration(fleet, workload, estimate)
-    } else {
-      bookings.retain(booking => booking.is_hidden(fleet) or booking.guards_dates(fleet))
-    }
-
-    if stake is :cover {
-      bookings.append(@allow_for_pins(fleet, estimate.timetable, needs_all))
-    }
-
-    for booking in bookings { @bookings[booking.visit.train].push(booking) }
+  for group in groups.all_in(fleet, idle) {
+    forecast = Forecast(fleet, idle, group.inspections, settled)
+    estimate = slots.for_limits(fleet, idle, @commitments, forecast)
+    @adopt(fleet, idle, group, estimate, booking.all_in(fleet, estimate, :limits))
     settled = settled.plus(estimate.timetable)
   }
 }
 
-// Returns the bookings that pins after the plan need. Unless it `needs_all`, that's only for a
-// visit that has to come into the month from beyond the plan's end.
-fn Outlook.allow_for_pins(
-  edit self,
-  fleet: Fleet,
-  timetable: Timetable,
-  needs_all: Bool,
-) -> List<Booking> {
-  for Entry { visit, start } in timetable.entries {
-    @commitments[visit.train].save_for(fleet, visit, start)
-  }
+// The duties bring visits sooner and need stand-ins, and their pins need days and km kept for them.
+fn Outlook.allow_for_duties(edit self, fleet: Fleet, workload: Workload) {
+  var settled = Timetable {}
+  for group in groups.all_in(fleet, workload) {
+    forecast = Forecast(fleet, workload, group.inspections, settled)
+    estimate = slots.for_duties(fleet, workload, @commitments, forecast)
+    for Entry { visit, start } in estimate.timetable.entries {
+      @commitments[visit.train].save_for(fleet, visit, start)
+    }
 
-  booking.for_pins(fleet, @commitments, timetable).filter(booking => {
-    needs_all or (booking.day < fleet.month_days and booking.visit.due >= fleet.days.size)
-  })
+    for_pins = booking.for_pins(fleet, @commitments, estimate.timetable)
+    @adopt(fleet, workload, group, estimate, booking.all_in(fleet, estimate, :cover) + for_pins)
+    settled = settled.plus(estimate.timetable)
+  }
 }
 
-// The search times frequent visits better than the estimate does, so it's left to wherever it can
-// see them. But dates are exact, and give a draft that has no other bookings a better start.
-fn Outlook.needs_all(self, fleet: Fleet, bookings: [Booking], cycle: F64) -> Bool {
-  if cycle > rare_cycle { return true }
-  if cycle <= F64(fleet.days.size) { return false }
-
-  // Checks fill the nights that the search would have to move a queue of long visits into.
-  is_queue = bookings.any(booking => booking.visit.length > 1 and booking.is_firm())
-  if is_queue and fleet.has_checks() { return true }
-  is_by_date = bookings.all(booking => booking.stake is :cover and not booking.visit.is_due_by_km())
-  bookings.any(booking => booking.is_hidden(fleet)) or (is_by_date and not @has_bookings())
+// Holds the plan to those of a group's bookings that bind, and if they all do, to its km as well.
+fn Outlook.adopt(
+  edit self,
+  fleet: Fleet,
+  workload: Workload,
+  group: Group,
+  estimate: Estimate,
+  bookings: [Booking],
+) {
+  is_in_full = binding.binds_in_full(fleet, group, bookings, has_others: @has_bookings())
+  if is_in_full { @ration(fleet, workload, estimate) }
+  for booking in bookings {
+    if is_in_full or binding.binds_alone(fleet, booking) {
+      @bookings[booking.visit.train].push(booking)
+    }
+  }
 }
 
 // All the trains that are waiting for a visit are held to what the rehearsal allowed them, so that

@@ -54,58 +54,88 @@ data Planner {
   capacity: Capacity,
 }
 
-pub fn settle(
+// The timetable that does least harm to the limits, the pins and the cover.
+pub fn for_duties(
   fleet: Fleet,
   workload: Workload,
   commitments: [Commitments],
   take forecast: Forecast,
 ) -> Estimate {
-  planner = Planner {
+  Planner(fleet, workload, commitments, forecast).least_harmful(forecast)
+}
+
+// The last days that the limits allow, for a fleet with an `idle` workload. Pins still decide the
+// order of the visits, so that these days don't rule out a timetable that keeps them.
+pub fn for_limits(
+  fleet: Fleet,
+  idle: Workload,
+  commitments: [Commitments],
+  take forecast: Forecast,
+) -> Estimate {
+  planner = Planner(fleet, idle, commitments, forecast)
+  ordered = planner.least_harmful(forecast)
+  timetable = planner.latest_in_order(ordered)
+  Estimate { forecast: take ordered.forecast, timetable }
+}
+
+fn Planner.new(
+  fleet: Fleet,
+  workload: Workload,
+  commitments: [Commitments],
+  forecast: Forecast,
+) -> Planner {
+  from fleet, workload, commitments
+
+  Planner {
     fleet,
     workload,
     commitments,
     harms: Harms(fleet, workload, commitments, forecast.dated_visits()),
     capacity: forecast.bare_capacity(fleet, workload),
   }
+}
 
-  plain = planner.queued(forecast)
-  early = planner.with_slots(plain, :early)
+fn Planner.least_harmful(self, take forecast: Forecast) -> Estimate {
+  plain = @queued(forecast)
+  early = @with_slots(plain, :early)
   could_rest = early.forecast.visits.any(visit => {
-    visit.is_due_by_km() and visit.slot is some(day) and day < min(visit.due, fleet.days.size)
+    visit.is_due_by_km() and visit.slot is some(day) and day < min(visit.due, @fleet.days.size)
   })
 
   if not could_rest { return early }
 
   // Going in early wastes mileage, so it's only done if resting would cost more than that.
-  late = planner.with_slots(plain, :late)
-  if planner.score_of(late) <= planner.score_of(early) { late } else { early }
+  late = @with_slots(plain, :late)
+  if @score_of(late) <= @score_of(early) { late } else { early }
 }
 
-// Puts each visit off for as long as the order and the chores allow, even onto a pin. What's left
-// of a move for a pin is then what the dates need.
-pub fn ignore_pins(
-  fleet: Fleet,
-  workload: Workload,
-  commitments: [Commitments],
-  edit estimate: Estimate,
-) {
-  if not estimate.forecast.visits.any(visit => visit.slot is not none) { return }
-  harms = Harms(fleet, workload, commitments, estimate.forecast.dated_visits())
+// Each visit's last day that leaves the later ones their bays and the chores their time, whether or
+// not it's on a pin. With no slots, the queue has already found those.
+fn Planner.latest_in_order(self, estimate: Estimate) -> Timetable {
+  var timetable = copy estimate.timetable
+  if estimate.forecast.visits.all(visit => visit.slot is none) { return timetable }
   var capacity = copy estimate.forecast.capacity
   for at in reverse estimate.timetable.order() {
-    edit entry = estimate.timetable.entries[at]
-    (visit, planned) = (entry.visit, entry.start)
-    for start in reverse planned..=visit.due {
-      if harms.of(visit, start).overdue_days <= harms.of(visit, planned).overdue_days
-          and harms.tight_days(visit, start) <= harms.tight_days(visit, planned)
-          and capacity.has_bay(start, visit.length, :start) {
-        entry.start = start
-        break
-      }
-    }
-
-    visit.book(edit capacity, entry.start, :start)
+    entry = estimate.timetable.entries[at]
+    start = @last_start(entry, capacity)
+    entry.visit.book(edit capacity, start, :start)
+    timetable.entries[at].start = start
   }
+
+  timetable
+}
+
+fn Planner.last_start(self, entry: Entry, capacity: Capacity) -> Size {
+  Entry { visit, start: planned } = entry
+  for start in reverse planned..=visit.due {
+    if @harms.of(visit, start).overdue_days <= @harms.of(visit, planned).overdue_days
+        and @harms.tight_days(visit, start) <= @harms.tight_days(visit, planned)
+        and capacity.has_bay(start, visit.length, :start) {
+      return start
+    }
+  }
+
+  planned
 }
 
 fn Planner.queued(self, take forecast: Forecast) -> Estimate {
