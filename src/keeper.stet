@@ -2,7 +2,7 @@
 // once, of which none helps alone, so the search's other trades seldom find it. This only proposes.
 import random { Rng }
 import ./board { Board }
-import ./fleet { Fleet, InspectionId, Pin, Task, check_in }
+import ./fleet { Fleet, InspectionId, Pin, check_in }
 import ./network { workshop }
 import ./nights { Scheduler }
 import ./score { Breaches, Score, Tally }

@@ -14,9 +14,8 @@ pub data Breaches { overdue_days: Int = 0, missed_pins: Int = 0 }
 
 Breaches is Ordered
 
-// One train's part in a plan. Its `score` has what goes wrong through that train alone. A duty in
-// the plan's own days is no one train's to leave uncovered, so it counts those that it has
-// `covered`.
+// One train's part in a plan. Its `score` has what goes wrong through that train alone. It can't
+// tell which duties the others leave open, so it counts those that it has `covered` instead.
 pub data Tally { score: Score = Score {}, covered: Int = 0 }
 
 // The month counts for more than the lookahead, which will be planned again.

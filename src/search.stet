@@ -4,7 +4,7 @@ import random { Rng }
 import ./board { Board }
 import ./diary { Diary }
 import ./draft { first_draft }
-import ./fleet { Day, Fleet, InspectionId, Pin, Task, check_in }
+import ./fleet { Day, Fleet, InspectionId, Task, check_in }
 import ./keeper { Keeper, Remit }
 import ./nights { Scheduler }
 import ./proposals
@@ -45,9 +45,8 @@ const tries_per_idle_try = 10
 // `tallies` has each train's on `board`, and `total` is the score that they come to.
 type State { board: Board, tallies: List<Tally>, total: Score }
 
-// The `first` pass improves the draft. If that leaves a train overdue, the fleet is searched when
-// it's `idle`, for the visits that its dates need, and then `again` with its duties, starting from
-// those.
+// The `first` pass improves the draft. If that leaves a train overdue, the `idle` pass finds the
+// visits that the dates need with no duties, and the search begins `again` from those.
 // - A pass that `holds_dates` never adds an overdue day, even on the way to something better.
 // - One that `mends_dates` has the keeper work on overdue trains, as well as on missed pins.
 // - One that `slides_visits` spends some of its tries on moving a queue forward.

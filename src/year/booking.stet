@@ -1,5 +1,5 @@
 // The visits of the year's timetable that start in the plan's own days.
-import ../fleet { Fleet, InspectionId, Task, lookahead_days }
+import ../fleet { Fleet, InspectionId, Task }
 import ./commitments { Commitments }
 import ./due_visit { DueVisit }
 import ./forecast { Estimate }

@@ -9,8 +9,7 @@ import ./due_visit { DueVisit }
 // The train needs this many km of an inspection for the pins between the plan and its next visit.
 data Reserve { inspection: InspectionId, km: Int }
 
-// `pins` is in order of day. Those in the plan's own days add `weight_in_plan` to a score if
-// they're all missed.
+// `pins` is in order of day. Missing all of those in the plan's own days costs `weight_in_plan`.
 pub type Commitments {
   train: Size,
   pins: List<Pin>,

@@ -1,6 +1,6 @@
 // One visit that a train will need in the year ahead, and when it falls due.
-import ../fleet { Counter, Fleet, InspectionId }
-import ../tracker { Due, Tracker }
+import ../fleet { Fleet, InspectionId }
+import ../tracker { Due }
 import ./capacity { Capacity, Toward }
 import ./workload { Workload }
 

@@ -5,8 +5,7 @@ import ./workload { Workload }
 // An inspection is rare if trains work for more days than this between visits.
 const rare_cycle = 120.0
 
-// `cycle` is the days between visits, for the one of its `inspections` that comes round least
-// often.
+// `cycle` is the days between visits, for the rarest of its `inspections`.
 pub data Group { inspections: List<InspectionId>, cycle: F64 }
 
 pub fn Group.is_rare(self) -> Bool { @cycle > rare_cycle }

@@ -1,6 +1,17 @@
 // What the year ahead asks of the plan: visits that have to start by some day for the sake of later
 // ones or of pins, and trains that have to save their km. It's all estimated, so it only steers the
 // planner, and no rule rests on it.
+//
+// This is the way in to this folder. Its modules are used in this order:
+// 1. workload tells how far each train will run, and commitments what its pins ask of it.
+// 2. groups divides the inspections by how often they come round. The rest is done for each group.
+// 3. dues lists each train's next visits, each a due_visit. All other work is left as chores.
+// 4. forecast sets those against the workshop's capacity, where latest finds their last days.
+// 5. queue draws up a timetable from the forecast, as late as a rehearsal of the year says is safe.
+// 6. slots moves the visits that would do harm there, to pins or to the crowd of chores.
+// 7. booking takes the visits that start in the plan's own days, and binding says which are kept.
+//
+// Steps 2 to 7 are taken twice: with no duties, for what the limits need, and then with them.
 import ../board { Board }
 import ../fleet { Fleet, InspectionId, Task }
 import ../score { Score, Tally }
@@ -130,8 +141,7 @@ fn Outlook.ration(edit self, fleet: Fleet, workload: Workload, estimate: Estimat
   }
 }
 
-// A train's tally for the plan's own days and the year after them, or none if it can't do its
-// tasks.
+// A train's tally for the plan's own days and the year after, or none if its tasks can't be done.
 pub fn Outlook.tally_of(
   self,
   fleet: Fleet,

@@ -1,5 +1,5 @@
-// Settles the days of a forecast's visits. One that would do harm where the queue puts it gets a
-// slot of its own, and the others queue around that.
+// Mends the queue's timetable. A visit that would do harm where the queue puts it changes places,
+// or gets a slot of its own that the others queue around.
 import ../fleet { Fleet }
 import ../score { Breaches, Score }
 import ./capacity { Capacity }
@@ -26,9 +26,8 @@ const most_retries = 4
 // A visit that's due by km can be made before it's due, or its train can be rested until later.
 type Leaning = early | late
 
-// A start's harm, as far as that's known. Only a rehearsal can tell how many duties are lost by
-// resting a train, so a start that `risks_rest` ranks behind any number of those that are
-// `uncovered`.
+// A start's harm, as far as that's known. Only a rehearsal can tell what resting a train loses, so
+// a start that `risks_rest` ranks behind any number of `uncovered` duties.
 data Rank { breaches: Breaches, risks_rest: Bool = false, uncovered: Int = 0 }
 
 Rank is Ordered
@@ -46,7 +45,7 @@ data Offer { start: Size, cost: Rank, loss: Score }
 data Wish { at: Size, options: List<Option>, times_let_down: Int = 0 }
 
 // `capacity` has no margin, and none of the forecast's visits.
-data Planner {
+data Mender {
   fleet: read Fleet,
   workload: read Workload,
   commitments: [Commitments],
@@ -61,7 +60,7 @@ pub fn for_duties(
   commitments: [Commitments],
   take forecast: Forecast,
 ) -> Estimate {
-  Planner(fleet, workload, commitments, forecast).least_harmful(forecast)
+  Mender(fleet, workload, commitments, forecast).least_harmful(forecast)
 }
 
 // The last days that the limits allow, for a fleet with an `idle` workload. Pins still decide the
@@ -72,21 +71,21 @@ pub fn for_limits(
   commitments: [Commitments],
   take forecast: Forecast,
 ) -> Estimate {
-  planner = Planner(fleet, idle, commitments, forecast)
-  ordered = planner.least_harmful(forecast)
-  timetable = planner.latest_in_order(ordered)
+  mender = Mender(fleet, idle, commitments, forecast)
+  ordered = mender.least_harmful(forecast)
+  timetable = mender.latest_in_order(ordered)
   Estimate { forecast: take ordered.forecast, timetable }
 }
 
-fn Planner.new(
+fn Mender.new(
   fleet: Fleet,
   workload: Workload,
   commitments: [Commitments],
   forecast: Forecast,
-) -> Planner {
+) -> Mender {
   from fleet, workload, commitments
 
-  Planner {
+  Mender {
     fleet,
     workload,
     commitments,
@@ -95,7 +94,7 @@ fn Planner.new(
   }
 }
 
-fn Planner.least_harmful(self, take forecast: Forecast) -> Estimate {
+fn Mender.least_harmful(self, take forecast: Forecast) -> Estimate {
   plain = @queued(forecast)
   early = @with_slots(plain, :early)
   could_rest = early.forecast.visits.any(visit => {
@@ -110,8 +109,8 @@ fn Planner.least_harmful(self, take forecast: Forecast) -> Estimate {
 }
 
 // Each visit's last day that leaves the later ones their bays and the chores their time, whether or
-// not it's on a pin. With no slots, the queue has already found those.
-fn Planner.latest_in_order(self, estimate: Estimate) -> Timetable {
+// not it's on a pin. A timetable that has no slots is left as the queue made it.
+fn Mender.latest_in_order(self, estimate: Estimate) -> Timetable {
   var timetable = copy estimate.timetable
   if estimate.forecast.visits.all(visit => visit.slot is none) { return timetable }
   var capacity = copy estimate.forecast.capacity
@@ -125,7 +124,7 @@ fn Planner.latest_in_order(self, estimate: Estimate) -> Timetable {
   timetable
 }
 
-fn Planner.last_start(self, entry: Entry, capacity: Capacity) -> Size {
+fn Mender.last_start(self, entry: Entry, capacity: Capacity) -> Size {
   Entry { visit, start: planned } = entry
   for start in reverse planned..=visit.due {
     if @harms.of(visit, start).overdue_days <= @harms.of(visit, planned).overdue_days
@@ -138,7 +137,7 @@ fn Planner.last_start(self, entry: Entry, capacity: Capacity) -> Size {
   planned
 }
 
-fn Planner.queued(self, take forecast: Forecast) -> Estimate {
+fn Mender.queued(self, take forecast: Forecast) -> Estimate {
   var timetable = queue.latest_timetable(@fleet, @workload, forecast)
   @swap_off_pins(edit timetable.entries)
   Estimate { forecast, timetable }
@@ -146,7 +145,7 @@ fn Planner.queued(self, take forecast: Forecast) -> Estimate {
 
 // A visit that would fall on one of its train's pins changes places with another that's as long, so
 // the bays are taken just as they were. The nearest is chosen, and of the same class if possible.
-fn Planner.swap_off_pins(self, edit entries: [Entry]) {
+fn Mender.swap_off_pins(self, edit entries: [Entry]) {
   for at in 0..entries.size {
     Entry { visit, start } = entries[at]
     if @commitments[visit.train].under(visit, start) == 0 { continue }
@@ -168,14 +167,14 @@ fn Planner.swap_off_pins(self, edit entries: [Entry]) {
 }
 
 // It mustn't leave a slot, become late, be later than it was, or fall on a pin.
-fn Planner.can_move(self, entry: Entry, to: Size) -> Bool {
+fn Mender.can_move(self, entry: Entry, to: Size) -> Bool {
   visit = entry.visit
   visit.slot is none
     and visit.earliest <= to <= max(visit.due, entry.start)
     and @commitments[visit.train].under(visit, to) == 0
 }
 
-fn Planner.score_of(self, estimate: Estimate) -> Score {
+fn Mender.score_of(self, estimate: Estimate) -> Score {
   Estimate { forecast, timetable } = estimate
   Rehearsal { overdue_days, uncovered, .. } = Rehearsal.of(@fleet, @workload, forecast, timetable)
   var total = Score { overdue_days, uncovered }
@@ -186,7 +185,7 @@ fn Planner.score_of(self, estimate: Estimate) -> Score {
 // Slots move the other visits, which may then wish for their own. One slot may also take the days
 // that another needed, so a wish that's let down comes sooner in the next round. Otherwise the
 // latest come first, as in a queue.
-fn Planner.with_slots(self, plain: Estimate, leaning: Leaning) -> Estimate {
+fn Mender.with_slots(self, plain: Estimate, leaning: Leaning) -> Estimate {
   var wishes = List<Wish>()
   if not @add_wishes(edit wishes, plain.timetable, leaning) { return plain }
   var best = (@score_of(plain), copy plain), retries = 0
@@ -204,7 +203,7 @@ fn Planner.with_slots(self, plain: Estimate, leaning: Leaning) -> Estimate {
 }
 
 // Returns whether there were any new ones.
-fn Planner.add_wishes(
+fn Mender.add_wishes(
   self,
   edit wishes: List<Wish>,
   timetable: Timetable,
@@ -221,7 +220,7 @@ fn Planner.add_wishes(
 }
 
 // The starts that would do less harm than `queued`. A visit that's already late is left to queue.
-fn Planner.options_for(self, visit: DueVisit, queued: Size, leaning: Leaning) -> List<Option> {
+fn Mender.options_for(self, visit: DueVisit, queued: Size, leaning: Leaning) -> List<Option> {
   now = @harms.of(visit, queued)
   if now == Score {} or visit.days_overdue(queued) > 0 { return [] }
   in_all = @harms.with_repeat(visit, queued)
@@ -249,7 +248,7 @@ fn Planner.options_for(self, visit: DueVisit, queued: Size, leaning: Leaning) ->
 // Gives each wish the slot that does least harm, counting the stand-ins that it leaves any visit
 // without. No slot may make a train wait longer past its date. Also returns whether every wish had
 // the best of its options.
-fn Planner.grant(self, unslotted: [DueVisit], edit wishes: [Wish]) -> (List<DueVisit>, Bool) {
+fn Mender.grant(self, unslotted: [DueVisit], edit wishes: [Wish]) -> (List<DueVisit>, Bool) {
   var visits = copy unslotted, taken = copy @capacity, loss = @loss_of(visits), is_content = true
   for edit wish in wishes {
     visit = unslotted[wish.at]
@@ -288,7 +287,7 @@ fn Planner.grant(self, unslotted: [DueVisit], edit wishes: [Wish]) -> (List<DueV
 }
 
 // The days that trains would wait past their dates, and those of the visits that find no stand-in.
-fn Planner.loss_of(self, visits: [DueVisit]) -> Score {
+fn Mender.loss_of(self, visits: [DueVisit]) -> Score {
   var loss = Score {}
   for at, start in latest_starts(@fleet, visits, @capacity, needs_stand_in: true) {
     if start is none { loss.uncovered += max(visits[at].length, 1) }
