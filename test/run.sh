@@ -1,6 +1,6 @@
 #!/bin/sh
 # Runs the built program, $PROGRAM, on the example, and then carries its plan on for three months.
-# It ends with the examples that have overnight checks and pins.
+# It ends with the examples that have overnight checks and pins. Each prints what README.md shows.
 set -eu
 
 top=$(dirname "$0")/..
@@ -10,7 +10,16 @@ expect_line() {
   grep -qE -- "$1" plan || { echo "expected '$1' in: $(cat plan)"; exit 1; }
 }
 
+# The lines that README.md shows in the section with this title are all in the plan.
+expect_shown() {
+  sed -n "/^## $1/,/^## /s/^    //p" "$top/README.md" |
+    grep -v -e 'tmp/' -e '^stet ' -e '^\.\.\.$' -e '^[^ ]*,' > shown
+  if grep -vxFf plan shown; then echo "those lines of README.md aren't in: $(cat plan)"; exit 1; fi
+}
+
 "$PROGRAM" fleet 2027-02 > plan
+expect_shown 'A first plan'
+expect_shown Carrying
 expect_line '^Plan for 2027-02: 264 of 264 duties covered, .* visits, 0 km run empty$'
 expect_line '^light .* [0-7]\.[0-9]%$'
 expect_line '^bogie .* [01]\.[0-9]%$'
@@ -32,17 +41,10 @@ for month in 2027-03 2027-04 2027-05; do
   "$PROGRAM" fleet "$month" > plan || { head -20 plan; exit 1; }
 done
 
-# The second example prints the lines that README.md shows for it.
 "$PROGRAM" "$top/example-overnight" 2027-02 > plan
-sed -n '/^    tmp.main example-overnight/,/^## /s/^    //p' "$top/README.md" |
-  grep -v -e '^tmp/main' -e '^\.\.\.$' > shown
-test -s shown
-if grep -vxFf plan shown; then echo "those lines of README.md aren't in: $(cat plan)"; exit 1; fi
+expect_shown Overnight
 
-# So does the first, with README.md's pins.
 cp -R "$top/example" pinned
-sed -n '/^## Pinning/,/^- /s/^    //p' "$top/README.md" > section
-grep '^[^ ]*,' section > pinned/pins.csv
+sed -n '/^## Pinning/,/^## /s/^    //p' "$top/README.md" | grep '^[^ ]*,' > pinned/pins.csv
 "$PROGRAM" pinned 2027-02 > plan
-grep ' ' section > shown
-if grep -vxFf plan shown; then echo "those lines of README.md aren't in: $(cat plan)"; exit 1; fi
+expect_shown Pinning
