@@ -158,7 +158,8 @@ S2 ends the month in Lyon, ready for 1 March:
 - A long visit takes a gap in its train's pins, even months early, and the others queue around it. Or
   the train is rested until a later gap. A pin outranks any number of other duties, even if it's months
   ahead, so **leave a gap** as long as the longest visit. With none, a train that's due by km may run
-  nothing but its pins until they end. If most of the fleet is like that, thousands of duties can be lost.
+  nothing but its pins until they end. If most of the fleet is like that, thousands of duties can
+  be lost in a year.
 - Whatever its date, a row is refused if its duty or train is unknown, if the duty doesn't run on that
   weekday, or if a row above has the same duty or the same train on that date. A pins.csv that links
   to a missing file is refused too.
@@ -209,11 +210,11 @@ nearly due, which loses about 90 duties and 100,000 km. [slow/years.sh](slow/yea
   different lengths. Much more effort doesn't always help.
 - **An idle train may go in weeks early with every bay free,** if its inspection has both a distance and
   a calendar limit and the fleet has a shorter inspection too. One reserve train that was due on the 28th
-  went in on the 9th. Otherwise a visit is brought forward only for a queue, a loss of bays or a pin.
+  went in on the 9th.
 - **The length of a duty that no train can run may change the plan, in two cases.** One is a fleet with
   pins: with one pin, the example has 36 visits or 34 as such a duty is 500 or 50,000 km long. The other,
   with or without pins, is a duty that only the calendar rules out, such as one that starts away from the
-  workshop when every train needs a check there every night. Otherwise its length has no effect.
+  workshop when every train needs a check there every night.
 - **There's no warning of trouble after the month.** A stand-down, a missed pin or an uncovered duty
   that's foreseen then is only reported in its own month's plan, when it may be too late to mend.
 - **A misspelt optional name is ignored without a word.** A file named `Pins.csv` pins nothing where
@@ -226,7 +227,8 @@ nearly due, which loses about 90 duties and 100,000 km. [slow/years.sh](slow/yea
 
 ## What is proved, and what is only tested
 
-**These things are proved.** The proofs begin once the files have been read, and end before the report is put together.
+**These things are proved.** The proofs begin once the files have been read, and end before the
+report is put together.
 - Every plan keeps the eight rules of [NOTES.md](NOTES.md), which
   [src/promises.stet](src/promises.stet) states apart from the code.
   - No duty has two trains or an unsuitable one, and work starts where the train spent the night.

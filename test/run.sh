@@ -14,6 +14,7 @@ expect_line() {
 expect_shown() {
   sed -n "/^## $1/,/^## /s/^    //p" "$top/README.md" |
     grep -v -e 'tmp/' -e '^stet ' -e '^\.\.\.$' -e '^[^ ]*,' > shown
+  test -s shown
   if grep -vxFf plan shown; then echo "those lines of README.md aren't in: $(cat plan)"; exit 1; fi
 }
 
