@@ -212,8 +212,8 @@ pub fn Fleet.visit_task(self, inspection: InspectionId, days_done: Size) -> Task
 
 // The inspection whose visit begins with this task, if one does.
 pub fn Fleet.visit_begun_by(self, task: Task) -> InspectionId? {
-  :visit(inspection, _) = task else return none
-  if task == @visit_task(inspection, 0) { inspection } else { none }
+  :visit(inspection, days_left) = task else return none
+  if days_left == @inspections[inspection].workshop_days - 1 { inspection } else { none }
 }
 
 // The day after a visit, or the end of the plan if that's sooner.
